@@ -1,0 +1,189 @@
+// Recognizes the details that vary from host to host, such as times and addresses. Each function
+// returns where the detail that starts at `at` ends, or none if there isn't one.
+
+// How many more groups can follow the first in "1,000,000", "1h 2m 3s" or a UUID. With no limit, a
+// long list of numbers would be scanned again from each of them.
+const max_groups = 6
+
+const digits = ascii_set("0123456789")
+const letters = ascii_set_where(byte => byte.is_letter())
+const hex_digits = ascii_set("0123456789abcdefABCDEF")
+
+const weekdays: List<Text> = ["Mon", "Tue", "Wed", "Thu", "Fri", "Sat", "Sun"]
+const months = "Jan Feb Mar Apr May Jun Jul Aug Sep Oct Nov Dec".words().map(word => copy word)
+
+const time_units = """
+  ns us ms s sec secs second seconds m min mins minute minutes h hour hours
+  """.words()
+  .map(word => copy word)
+
+const size_units = "B bytes k K kB KB KiB M MB MiB G GB GiB T TB TiB".words().map(word => copy word)
+
+// The bytes of a character that isn't ASCII count as letters.
+pub fn is_word_byte(byte: u8) -> Bool { byte.is_letter() or byte.is_digit() or byte >= 0x80 }
+
+fn is_digit_at(line: [u8], at: Int) -> Bool { line.get(at) is some(byte) and byte.is_digit() }
+
+// A dot or a colon between digits continues a word, so that no part of the version 1.0.2s is taken
+// for a duration.
+fn continues_word(line: [u8], at: Size) -> Bool {
+  byte = line.get(at) else return false
+  is_word_byte(byte)
+    or (byte is '.' | ':' and is_digit_at(line, at - 1) and is_digit_at(line, at + 1))
+}
+
+pub fn word_end(line: [u8], at: Size) -> Size {
+  var end = at
+  while continues_word(line, end) { end += 1 }
+  end
+}
+
+fn if_word_ends(line: [u8], end: Size) -> Size? {
+  if continues_word(line, end) { none } else { end }
+}
+
+// In a form, 9 stands for any digit.
+fn form(line: [u8], at: Size, wanted: [u8]) -> Size? {
+  for offset, byte in wanted {
+    found = try line.get(at + offset)
+    if not (if byte == '9' { found.is_digit() } else { found == byte }) { return none }
+  }
+
+  at + wanted.size
+}
+
+fn digit_run(line: [u8], at: Size) -> Size? {
+  if is_digit_at(line, at) { line.skip(at, digits) } else { none }
+}
+
+fn one_of(line: [u8], at: Size, words: [Text]) -> Size? {
+  end = line.skip(at, letters)
+  if end > at and words.any(word => line[at..end] == word) { end } else { none }
+}
+
+fn after_spaces(line: [u8], at: Size) -> Size? {
+  end = line.skip(at, " ")
+  if end > at { end } else { none }
+}
+
+// The digits after a decimal point or comma, if there are any.
+fn with_fraction(line: [u8], at: Size) -> Size {
+  if line.get(at) is some('.' | ',') { digit_run(line, at + 1) else at } else { at }
+}
+
+fn clock(line: [u8], at: Size) -> Size? {
+  if (form(line, at, "99:99:99") else form(line, at, "9:99:99")) is some(seconds_end) {
+    end = with_fraction(line, seconds_end)
+    zone = form(line, end, "Z") else form(line, end, "+99:99") else form(line, end, "-99:99")
+    return zone else end
+  }
+
+  form(line, at, "99:99")
+}
+
+fn numeric_date(line: [u8], at: Size) -> Size? {
+  end = try (form(line, at, "9999-99-99")
+    else form(line, at, "9999/99/99")
+    else form(line, at, "99/99/9999"))
+  if form(line, end, "T") is some(start) { clock(line, start) } else { end }
+}
+
+// Such as "Jan  8" or "08 Jan 2027".
+fn named_date(line: [u8], at: Size) -> Size? {
+  if one_of(line, at, months) is some(month_end) {
+    day = try after_spaces(line, month_end)
+    return form(line, day, "99") else form(line, day, "9")
+  }
+
+  month = try (form(line, at, "99 ") else form(line, at, "9 "))
+  form(line, try one_of(line, month, months), " 9999")
+}
+
+fn date_or_clock(line: [u8], at: Size) -> Size? {
+  if_word_ends(line, try (numeric_date(line, at) else clock(line, at) else named_date(line, at)))
+}
+
+// A date, a time of day or both.
+pub fn time(line: [u8], at: Size) -> Size? {
+  var start = at
+  if one_of(line, at, weekdays) is some(weekday_end) {
+    start = try after_spaces(line, form(line, weekday_end, ",") else weekday_end)
+  }
+
+  end = try date_or_clock(line, start)
+  next = after_spaces(line, end) else return end
+  date_or_clock(line, next) else end
+}
+
+// Such as "1,024.5".
+fn amount(line: [u8], at: Size) -> Size? {
+  var end = try digit_run(line, at)
+  for _ in 0..max_groups { end = form(line, end, ",999") else break }
+  with_fraction(line, end)
+}
+
+fn quantity(line: [u8], at: Size, units: [Text]) -> Size? {
+  end = try amount(line, at)
+  one_of(line, form(line, end, " ") else end, units)
+}
+
+// Such as "3s", "0m1.2s" or "1 minute 5 seconds".
+pub fn duration(line: [u8], at: Size) -> Size? {
+  var end = try quantity(line, at, time_units)
+
+  // There's room for hours, minutes, seconds and milliseconds.
+  for _ in 1..4 {
+    end = quantity(line, form(line, end, " ") else end, time_units) else break
+  }
+
+  if_word_ends(line, end)
+}
+
+pub fn size(line: [u8], at: Size) -> Size? {
+  if_word_ends(line, try quantity(line, at, size_units))
+}
+
+pub fn speed(line: [u8], at: Size) -> Size? {
+  if_word_ends(line, try form(line, try size(line, at), "/s"))
+}
+
+// An IPv4 address, which a port may follow.
+pub fn address(line: [u8], at: Size) -> Size? {
+  var end = at
+  for part in 0..4 {
+    start = if part == 0 { end } else { try form(line, end, ".") }
+    end = try digit_run(line, start)
+    if end - start > 3 { return none }
+  }
+
+  if line.get(end) == ':' { end } else { if_word_ends(line, end) }
+}
+
+// Eight hexadecimal digits or more, with any groups that follow as in a UUID.
+pub fn id(line: [u8], at: Size) -> Size? {
+  var end = line.skip(at, hex_digits)
+  if end - at < 8 { return none }
+  for _ in 0..max_groups {
+    group = form(line, end, "-") else break
+    group_end = line.skip(group, hex_digits)
+    if group_end - group < 4 { break }
+    end = group_end
+  }
+
+  if_word_ends(line, end)
+}
+
+// An amount, or a version such as 1.2.3.
+pub fn number(line: [u8], at: Size) -> Size? {
+  var end = try amount(line, at)
+  while line.get(end) == '.' { end = digit_run(line, end + 1) else break }
+  if_word_ends(line, end)
+}
+
+// A terminal's control sequence, such as one that sets a color.
+pub fn control_sequence(line: [u8], at: Size) -> Size? {
+  if form(line, at, "\x1b(B") is some(end) { return end }
+  var end = try form(line, at, "\x1b[")
+  while line.get(end) is some(0x20..=0x3f) { end += 1 }
+  if line.get(end) is some(0x40..=0x7e) { end + 1 } else { none }
+}
