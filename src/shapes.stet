@@ -26,7 +26,7 @@ fn is_digit_at(line: [u8], at: Int) -> Bool { line.get(at) is some(byte) and byt
 
 // A dot or a colon between digits continues a word, so that no part of the version 1.0.2s is taken
 // for a duration.
-fn continues_word(line: [u8], at: Size) -> Bool {
+pub fn continues_word(line: [u8], at: Size) -> Bool {
   byte = line.get(at) else return false
   is_word_byte(byte)
     or (byte is '.' | ':' and is_digit_at(line, at - 1) and is_digit_at(line, at + 1))

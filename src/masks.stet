@@ -1,0 +1,179 @@
+// Chooses which parts of a line to hide.
+import glob
+import ./masking { Masked, Span }
+import ./shapes
+
+// A label is what the transcript shows in place of the detail.
+pub table Kind | label: Str   | example: Str               | is_default: Bool {
+  host         | "‹host›"     | "any host's name"          | true
+  time         | "‹time›"     | "2027-01-08 12:00:01"      | true
+  duration     | "‹duration›" | "1m 3.5s"                  | true
+  speed        | "‹speed›"    | "4,123 kB/s"               | true
+  size         | "‹size›"     | "12.5 MB"                  | false
+  address      | "‹address›"  | "10.0.0.12"                | false
+  id           | "‹id›"       | "9f86d081, or a UUID"      | false
+  number       | "‹number›"   | "4711, or a version"       | false
+  redraw       | ""           | "colors and progress bars" | true
+}
+
+// Words to hide, in which * stands for any part of a word and ? for one character.
+pub type Pattern = Text where not it.is_blank(), "a pattern can't be blank"
+
+// What the user has chosen to hide.
+pub data Choice { kinds: Set<Kind>, patterns: List<Pattern> = [] }
+
+pub fn Choice.usual() -> Choice {
+  Choice { kinds: Set.of(Kind.all.filter(kind => kind.is_default)) }
+}
+
+type WordPattern { words: List<Text>, label: Text }
+
+// Every host's name is hidden in every host's output. If each hid only its own, a host named "mail"
+// would differ from the rest when they all said "Setting up mail".
+pub type Masks {
+  kinds: List<Kind>,
+  patterns: List<WordPattern>,
+  host_names: Set<List<u8>>,
+  longest_name: Size,
+}
+
+const spaces = ascii_set(" \t\r")
+const word_breaks = ascii_set(" \t\r\x1b")
+
+pub fn Masks.new(choice: Choice, hosts: [Text]) -> Masks {
+  var host_names = Set<List<u8>>()
+  for name in hosts {
+    host_names.add(copy name.bytes)
+
+    // A host often calls itself by its name's first part, but an address has no such part.
+    if name.get(0) is some(first) and first.is_letter() {
+      host_names.add(copy name.cut('.').0.bytes)
+    }
+  }
+
+  Masks {
+    kinds: Kind.all.filter(kind => choice.kinds.has(kind)),
+    patterns: choice.patterns.map(pattern => WordPattern {
+      words: pattern.words().map(word => copy word),
+      label: "‹{pattern.trim()}›",
+    }),
+    host_names,
+    longest_name: hosts.map(name => name.size).max() else 0,
+  }
+}
+
+pub fn Masks.apply(self, line: [u8]) -> Masked {
+  claim masking.restored(result.text, result.details) == line
+
+  masking.hide(line, @spans(line))
+}
+
+fn Masks.spans(self, line: [u8]) -> List<Span> {
+  hides_redraws = @kinds.has(:redraw)
+  (start, end) = if hides_redraws { last_drawn(line) } else { (0, line.trim_end().size) }
+  var spans = List<Span>()
+  if start > 0 { spans.push(Span { start: 0, end: start, label: "" }) }
+
+  shown = line[..end]
+  var at = start, is_after_break = true
+  while at < end {
+    byte = shown[at]
+    if byte == 0x1b and shapes.control_sequence(shown, at) is some(sequence_end) {
+      if hides_redraws { spans.push(Span { start: at, end: sequence_end, label: "" }) }
+      at = sequence_end
+    } else if spaces.has(byte) {
+      at += 1
+    } else if @longest_match(shown, at, is_after_break) is some(span) {
+      spans.push(span)
+      at = span.end
+    } else {
+      at = max(shapes.word_end(shown, at), at + 1)
+    }
+
+    is_after_break = word_breaks.has(byte)
+  }
+
+  // Nobody could see a difference in the spaces at the end.
+  if end < line.size { spans.push(Span { start: end, end: line.size, label: "" }) }
+  spans
+}
+
+// A progress bar redraws its line after a carriage return. This returns the start and the end of
+// the last version that has anything to see.
+fn last_drawn(line: [u8]) -> (Size, Size) {
+  var start: Size = 0, end: Size = 0, redraw_start: Size = 0, at: Size = 0
+  while at < line.size {
+    byte = line[at]
+    if byte == 0x1b and shapes.control_sequence(line, at) is some(sequence_end) {
+      at = sequence_end
+      continue
+    }
+
+    at += 1
+    if byte == '\r' { redraw_start = at }
+    if not spaces.has(byte) { (start, end) = (redraw_start, at) }
+  }
+
+  (start, end)
+}
+
+fn Masks.longest_match(self, line: [u8], at: Size, is_after_break: Bool) -> Span? {
+  var best = Span { start: at, end: at, label: "" }
+  if is_after_break {
+    for pattern in @patterns {
+      if pattern.match_end(line, at) is some(end) and end > best.end {
+        best = Span { start: at, end, label: pattern.label }
+      }
+    }
+  }
+
+  if shapes.is_word_byte(line[at]) {
+    for kind in @kinds {
+      if @match_end(kind, line, at) is some(end) and end > best.end {
+        best = Span { start: at, end, label: kind.label }
+      }
+    }
+  }
+
+  if best.end > at { best } else { none }
+}
+
+fn Masks.match_end(self, kind: Kind, line: [u8], at: Size) -> Size? {
+  match kind {
+    :host => @host_name_end(line, at)
+    :time => shapes.time(line, at)
+    :duration => shapes.duration(line, at)
+    :speed => shapes.speed(line, at)
+    :size => shapes.size(line, at)
+    :address => shapes.address(line, at)
+    :id => shapes.id(line, at)
+    :number => shapes.number(line, at)
+    :redraw => none
+  }
+}
+
+// The end of the longest name that starts here and doesn't stop in the middle of a word. A port
+// may follow it.
+fn Masks.host_name_end(self, line: [u8], at: Size) -> Size? {
+  var found: Size? = none, end = at
+  while end - at < @longest_name {
+    while line.get(end) is some(byte) and shapes.is_word_byte(byte) { end += 1 }
+    is_whole = line.get(end) == ':' or not shapes.continues_word(line, end)
+    if is_whole and @host_names.has(line[at..end]) { found = end }
+    if line.get(end) is not some('-' | '_' | '.' | '@' | ':') { break }
+    end += 1
+  }
+
+  found
+}
+
+fn WordPattern.match_end(self, line: [u8], at: Size) -> Size? {
+  var end = at
+  for word in @words {
+    start = line.skip(end, spaces)
+    end = start + (line[start..].find_in(word_breaks) else line.size - start)
+    if end == start or not glob.matches_wildcard(word, line[start..end]) { return none }
+  }
+
+  end
+}

@@ -1,0 +1,56 @@
+const hosts: List<Text> = ["web-1", "web-12", "db.example.com", "10.0.0.7"]
+
+fn masked_by(choice: Choice, line: [u8]) -> Text {
+  Masks(choice, hosts).apply(line).text.utf8_lossy()
+}
+
+fn masked(line: [u8]) -> Text { masked_by(Choice.usual(), line) }
+
+fn masked_by_pattern(pattern: Pattern, line: [u8]) -> Text {
+  masked_by(Choice { kinds: Set(), patterns: [pattern] }, line)
+}
+
+test "host names, times, durations and speeds are hidden unless the user says otherwise" {
+  line = "[12:00:01] web-12 fetched 5 MB from 10.1.1.1 in 3s (1,700 kB/s)"
+  expect masked(line) == "[‹time›] ‹host› fetched 5 MB from 10.1.1.1 in ‹duration› (‹speed›)"
+  expect masked_by(Choice { kinds: Set() }, line) == line
+  expect masked_by(Choice { kinds: Set.of(Kind.all) }, line)
+    == "[‹time›] ‹host› fetched ‹size› from ‹address› in ‹duration› (‹speed›)"
+}
+
+test "a name is hidden only as a whole" {
+  expect masked("web-1, web-123, dbus, db, db.example.com")
+    == "‹host›, web-123, dbus, ‹host›, ‹host›"
+  expect masked("root@web-1:/backup_web-12.tar") == "root@‹host›:/backup_‹host›.tar"
+  expect masked("web-1:22 and 10.0.0.7:22") == "‹host›:22 and ‹host›:22"
+  expect masked("10 of 10.0.0.7 and 10.0.0.71") == "10 of ‹host› and 10.0.0.71"
+}
+
+test "the usual masks leave versions and exit codes alone" {
+  line = each("openssl 1.0.2s", "emacs (1:27.1-3)", "exit status 100", "linux-image-6.1.0-18")
+  expect masked(line) == line
+}
+
+test "colors, redrawn text and spaces at the end are hidden" {
+  expect masked("\x1b[1;32mweb-1\x1b[0m is up \x1b[0m\r") == "‹host› is up"
+  expect masked("10%\r55%\r100% done\r") == "100% done"
+  expect masked("failed\r\x1b[K") == "failed"
+  expect masked_by(Choice { kinds: Set() }, "10%\r\x1b[1mok \r") == "10%\r\x1b[1mok"
+}
+
+test "a pattern hides whole words" {
+  expect masked_by_pattern("pid=*", "start pid=12 rapid=3") == "start ‹pid=*› rapid=3"
+  expect masked_by_pattern("session *", "session  a7 of session") == "‹session *› of session"
+  expect masked_by_pattern("/tmp/*.deb", "got /tmp/x/1.deb") == "got ‹/tmp/*.deb›"
+}
+
+const fragments: List<Text> = [
+  "web-1", "db", "12:00", ":01", "2027-01-08", "T", "Jan", "Fri", " ", "\r", "\x1b[", "m", "s", "1",
+  ",000", ".", "-", "kB", "/s", "deadbeef", "pid=", "é", "‹host›",
+]
+
+test "any line can be masked and restored" (picks: List<u8>, kinds: List<Kind>, noise: List<u8>) {
+  line = concat([picks.map(pick => fragments[pick % fragments.size]).join(""), noise])
+  result = Masks(Choice { kinds: Set.of(kinds), patterns: ["pid=*", "Jan ?"] }, hosts).apply(line)
+  expect masking.restore(result.text, result.details) == line
+}
