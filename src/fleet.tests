@@ -1,0 +1,39 @@
+import ./helpers { fleet_of }
+
+fn lines_of(fleet: Fleet, host: HostId) -> List<Text> {
+  fleet.hosts[host].keys.map(key => fleet.phrases.texts[key].utf8_lossy())
+}
+
+test "lines that differ only in masked details have the same keys" {
+  fleet = fleet_of(["h0 up at 10:00\nok\n", "h1 up at 10:07\nfailed\n"])
+  expect fleet.streams()[0] == [1, 2] and fleet.streams()[1] == [1, 3]
+}
+
+test "a line counts only once it's whole" {
+  var fleet = fleet_of(["one\ntw"])
+  expect lines_of(fleet, 0) == ["one"] and fleet.hosts[0].unfinished == "tw"
+  fleet.append(0, "o\n\n")
+  expect lines_of(fleet, 0) == ["one", "two", ""] and fleet.hosts[0].unfinished.is_empty()
+}
+
+test "a host that's named like a word in the output doesn't differ" {
+  var fleet = Fleet(Choice.usual())
+  fleet.set_hosts(["web"])
+  fleet.append(0, "Setting up mail\n")
+  fleet.set_hosts(["web", "mail"])
+  fleet.append(0, "Setting up mail\n")
+  expect fleet.hosts[0].name == "mail" and fleet.streams()[0] == fleet.streams()[1]
+}
+
+test "a new choice of masks applies to what's already there" {
+  var fleet = fleet_of(["h0 pid 12\nhalf"])
+  fleet.set_choice(Choice { kinds: Set.of([masks.Kind.number]) })
+  expect lines_of(fleet, 0) == ["h0 pid ‹number›"] and fleet.hosts[0].unfinished == "half"
+}
+
+test "hosts can leave and start again" {
+  var fleet = fleet_of(["a\n", "b\n", "c\nd"])
+  fleet.set_hosts(["h2", "h1"])
+  fleet.restart(1)
+  expect lines_of(fleet, 0) == ["b"] and fleet.hosts[1] == Host { name: "h2" }
+}
