@@ -1,0 +1,97 @@
+// Arranges a story's rows from top to bottom, and in lanes from left to right. The busiest way
+// through is lane 0, and a branch is one lane to the right of the row that it leaves.
+import ./story { RowId, Story }
+
+// Apart from `order`, these are indexed by RowId. `said` counts the hosts that have reached a row,
+// and `heir` is the successor that carries on in its lane.
+pub data Layout { order: List<RowId>, lane: List<Size>, heir: List<RowId?>, said: List<Size> }
+
+pub fn arrange(merged: Story, paths: [List<RowId>]) -> Layout {
+  said = head_counts(merged, paths)
+  heir = choose_heirs(merged, paths, said)
+  order = top_to_bottom(merged, heir)
+  Layout { lane: assign_lanes(merged, heir, order), order, heir, said }
+}
+
+fn head_counts(merged: Story, paths: [List<RowId>]) -> List<Size> {
+  var said = List.filled(merged.rows.size, Size(0))
+  said[story.start] = paths.size
+  for path in paths {
+    for row in path { said[row] += 1 }
+  }
+
+  said
+}
+
+// The heir is the successor that leads to the largest head count, and then the one that most hosts
+// took. Going by the hosts alone, two that died with one error would outvote a hundred that each
+// said something of their own and went on.
+fn choose_heirs(merged: Story, paths: [List<RowId>], said: [Size]) -> List<RowId?> {
+  var traffic = Map<(RowId, RowId), Int>()
+  for path in paths {
+    var from = story.start
+    for row in path {
+      if merged.rows[from].next.size > 1 { traffic.increment((from, row)) }
+      from = row
+    }
+  }
+
+  var by_depth = List.filled_by(merged.rows.size, row => RowId(row))
+  by_depth.sort_by_int(row => merged.rows[row].depth)
+  var peak = copy said, heirs = List<RowId?>.filled(merged.rows.size, none)
+  for row in reverse by_depth {
+    next = merged.rows[row].next
+    heir = if next.size == 1 {
+      next[0]
+    } else {
+      next.min_by(to => (-peak[to], -traffic[(row, to)])) else continue
+    }
+
+    heirs[row] = heir
+    peak[row] = max(peak[row], peak[heir])
+  }
+
+  heirs
+}
+
+// Each row comes after all that lead to it, and a branch comes as soon after its fork as it can.
+fn top_to_bottom(merged: Story, heir: [RowId?]) -> List<RowId> {
+  var waiting_for = List.filled(merged.rows.size, 0)
+  for row in merged.rows {
+    for next in row.next { waiting_for[next] += 1 }
+  }
+
+  var order = List<RowId>(), ready: List<RowId> = [story.start]
+  while ready.pop() is some(row) {
+    order.push(row)
+    below_branches = ready.size
+    for next in reverse merged.rows[row].next {
+      waiting_for[next] -= 1
+      if waiting_for[next] > 0 { continue }
+      if heir[row] == next { ready.insert(below_branches, next) } else { ready.push(next) }
+    }
+  }
+
+  if order.size != merged.rows.size { panic("a story has no cycles") }
+  order
+}
+
+fn assign_lanes(merged: Story, heir: [RowId?], order: [RowId]) -> List<Size> {
+  var lanes = List<Size?>.filled(merged.rows.size, none)
+  fill_lane(edit lanes, heir, story.start, 0)
+  for row in order {
+    lane = lanes[row] else panic("a row gets its lane from one above it")
+    for next in merged.rows[row].next { fill_lane(edit lanes, heir, next, lane + 1) }
+  }
+
+  lanes.filter_map(lane => lane)
+}
+
+// Gives the lane to a row and its heirs, as far as one that already has a lane.
+fn fill_lane(edit lanes: [Size?], heir: [RowId?], first: RowId, lane: Size) {
+  var row = first
+  while lanes[row] is none {
+    lanes[row] = lane
+    row = heir[row] else return
+  }
+}
