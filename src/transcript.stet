@@ -1,0 +1,130 @@
+// The story as a list to read: its lines, with an entry wherever hosts leave or rejoin.
+import arrays
+import ./fleet { HostId }
+import ./lanes { Layout }
+import ./story { RowId, Story }
+
+// Deeper lanes are drawn in the last one.
+pub const drawn_lanes = 6
+
+// Which of the drawn lanes have hosts on their way to a later row.
+pub type OpenLanes = [Bool; drawn_lanes]
+
+// Hosts branch off to say something else, or skip ahead by leaving lines out.
+pub type TurnKind = branch | skip | rejoin
+
+// Some hosts move from one lane to another.
+pub data Turn { kind: TurnKind, from: Size, to: Size, hosts: List<HostId> }
+
+// Some hosts have written this text, once masked, and no line break yet.
+pub data Unfinished { text: List<u8>, hosts: List<HostId> }
+
+pub type Content = line | turn(Box<Turn>) | unfinished(Box<Unfinished>)
+
+// `row` is the line itself, or the one that a turn or an unfinished line stands next to.
+pub data Entry { row: RowId, content: Content, above: OpenLanes, below: OpenLanes }
+
+// `entry_of` finds a row's line in `entries`, and `stopped_at` counts the hosts for which it's the
+// last so far. Both are indexed by RowId.
+pub data Transcript {
+  entries: List<Entry>,
+  layout: Layout,
+  entry_of: List<Size>,
+  stopped_at: List<Size>,
+}
+
+pub fn column_of(lane: Size) -> Size { min(lane, drawn_lanes - 1) }
+
+pub fn last_row(path: [RowId]) -> RowId { path.last() else story.start }
+
+// `paths` and `unfinished` are indexed by HostId.
+pub fn Transcript.new(merged: Story, paths: [List<RowId>], unfinished: [List<u8>]) -> Transcript {
+  layout = lanes.arrange(merged, paths)
+  turns = find_turns(layout, paths)
+  endings = gather_unfinished(paths, unfinished)
+  var stopped_at = List.filled(merged.rows.size, Size(0))
+  for path in paths { stopped_at[last_row(path)] += 1 }
+
+  var writer = Writer {}, entry_of = List.filled(merged.rows.size, Size(0))
+  writer.in_lane[0] = paths.size
+  for row in layout.order {
+    if turns.before.get(row) is some(arrivals) {
+      for turn in arrivals { writer.add_turn(row, turn) }
+    }
+
+    entry_of[row] = writer.entries.size
+    writer.in_lane[column_of(layout.lane[row])] -= stopped_at[row]
+    writer.add(row, :line)
+    if endings.get(row) is some(texts) {
+      for text, hosts in texts {
+        writer.add(row, :unfinished(Box.of(Unfinished { text, hosts })))
+      }
+    }
+
+    if turns.after.get(row) is some(departures) {
+      for turn in departures { writer.add_turn(row, turn) }
+    }
+  }
+
+  Transcript { entries: take writer.entries, layout, entry_of, stopped_at }
+}
+
+// `in_lane` counts the hosts that are on their way down each drawn lane.
+type Writer { entries: List<Entry> = [], in_lane: [Size; drawn_lanes] = [0; drawn_lanes] }
+
+fn Writer.add(edit self, row: RowId, take content: Content) {
+  above = @entries.last()?.below else [false; drawn_lanes]
+  @entries.push(Entry { row, content, above, below: arrays.map(@in_lane, hosts => hosts > 0) })
+}
+
+fn Writer.add_turn(edit self, row: RowId, turn: Turn) {
+  @in_lane[column_of(turn.from)] -= turn.hosts.size
+  @in_lane[column_of(turn.to)] += turn.hosts.size
+  @add(row, :turn(Box.of(turn)))
+}
+
+type Turns { before: Map<RowId, List<Turn>> = Map(), after: Map<RowId, List<Turn>> = Map() }
+
+// A host stays in its lane until just before its next row. The exception is one that skips rows of
+// its own lane, which has to go around them.
+fn find_turns(layout: Layout, paths: [List<RowId>]) -> Turns {
+  var turns = Turns {}
+  for host, path in paths {
+    var last = story.start
+    for row in path {
+      (from, to) = (layout.lane[last], layout.lane[row])
+      is_heir = layout.heir[last] == row
+      if from != to {
+        kind: TurnKind = if from < to and not is_heir { :branch } else { :rejoin }
+        add_to_turn(edit turns.before.get_or_insert(row, []), kind, from, to, host)
+      } else if not is_heir {
+        add_to_turn(edit turns.after.get_or_insert(last, []), :skip, from, from + 1, host)
+        add_to_turn(edit turns.before.get_or_insert(row, []), :rejoin, from + 1, to, host)
+      }
+
+      last = row
+    }
+  }
+
+  turns
+}
+
+fn add_to_turn(edit turns: List<Turn>, kind: TurnKind, from: Size, to: Size, host: HostId) {
+  match turns.find_where(turn => turn.kind == kind and turn.from == from) {
+    some(at) => turns[at].hosts.push(host)
+    none => turns.push(Turn { kind, from, to, hosts: [host] })
+  }
+}
+
+fn gather_unfinished(
+  paths: [List<RowId>],
+  unfinished: [List<u8>],
+) -> Map<RowId, Map<List<u8>, List<HostId>>> {
+  var endings = Map<RowId, Map<List<u8>, List<HostId>>>()
+  for host, text in unfinished {
+    if text.is_empty() { continue }
+    endings.get_or_insert(last_row(paths[host]), Map()).get_or_insert(text, []).push(host)
+  }
+
+  endings
+}
