@@ -1,0 +1,90 @@
+// Everything that's worked out from the hosts' output. It's made afresh after each change, so it
+// can't depend on the order in which the output arrived.
+import ./fleet { Fleet, HostId }
+import ./groups { Group }
+import ./masking
+import ./story { RowId, Story }
+import ./transcript { Entry, Transcript, last_row }
+
+// `paths` is indexed by HostId. A method that takes a Fleet needs the one that this was made from.
+pub type Merge {
+  pub readonly groups: List<Group>,
+  pub readonly story: Story,
+  pub readonly paths: List<List<RowId>>,
+  pub readonly transcript: Transcript,
+  // For each group, the number of the line that sets it apart.
+  pub readonly departures: List<Size?>,
+}
+
+pub fn Merge.new(hosts: Fleet) -> Merge {
+  streams = hosts.streams()
+  formed = groups.form(streams)
+  merged = Story(formed.map(group => streams[group.leader]))
+  paths = streams.map(stream => merged.path(stream))
+  unfinished = hosts.hosts.map(host => hosts.masks.apply(host.unfinished).text)
+  Merge {
+    transcript: Transcript(merged, paths, unfinished),
+    departures: List.filled_by(formed.size, index => groups.departure(streams, formed, index)),
+    groups: formed,
+    story: merged,
+    paths,
+  }
+}
+
+// The masked text that the transcript shows for a row.
+pub fn Merge.text(self, hosts: Fleet, row: RowId) -> [u8] {
+  hosts.phrases.texts[@story.rows[row].key]
+}
+
+// One of a host's lines as it wrote it, from the transcript's text and the host's details.
+pub fn Merge.original_line(self, hosts: Fleet, host: HostId, line: Size) -> List<u8> {
+  masking.restore(@text(hosts, @paths[host][line]), hosts.hosts[host].details[line])
+}
+
+pub fn Merge.original(self, hosts: Fleet, host: HostId) -> List<u8> {
+  var output = List<u8>()
+  for line in 0..@paths[host].size {
+    output.extend(@original_line(hosts, host, line))
+    output.push('\n')
+  }
+
+  output.extend(hosts.hosts[host].unfinished)
+  output
+}
+
+// How many of a host's lines are at this row or above it.
+pub fn Merge.lines_up_to(self, host: HostId, row: RowId) -> Size {
+  @paths[host].partition_point(step => @transcript.entry_of[step] <= @transcript.entry_of[row])
+}
+
+pub fn Merge.has_said(self, host: HostId, row: RowId) -> Bool {
+  last_row(@paths[host][..@lines_up_to(host, row)]) == row
+}
+
+// Another host has gone on from this one's last line.
+pub fn Merge.is_behind(self, host: HostId) -> Bool {
+  not @story.rows[last_row(@paths[host])].next.is_empty()
+}
+
+pub fn Merge.hosts_where(self, is_wanted: fn(HostId) -> Bool) -> List<HostId> {
+  List.filled_by(@paths.size, host => HostId(host)).filter(host => is_wanted(host))
+}
+
+pub fn Merge.hosts_of(self, entry: Entry) -> List<HostId> {
+  match entry.content {
+    :line => @hosts_where(host => @has_said(host, entry.row))
+    :turn(turn) => turn.hosts
+    :unfinished(line) => line.hosts
+  }
+}
+
+pub fn Merge.group_of(self, host: HostId) -> Size {
+  @groups.find_where(group => group.members.has(host)) else panic("every host is in a group")
+}
+
+// Positions in `groups`. The main group is last, even if another is as large.
+pub fn Merge.smallest_first(self) -> List<Size> {
+  List
+    .filled_by(@groups.size, index => Size(index))
+    .sorted_by(index => (@groups[index].members.size, index == 0, @groups[index].members[0]))
+}

@@ -1,0 +1,66 @@
+import ./helpers { fleet_of }
+import ./masks { Choice, Kind }
+
+test "a row knows its hosts, and a host knows whether it's behind" {
+  hosts = fleet_of(["a\nb\nc\n", "a\nb\nc\n", "a\n", "a\nfailed\n", ""])
+  merge = Merge(hosts)
+  expect merge.transcript.entries.map(entry => merge.hosts_of(entry))
+    == [[0, 1, 2, 3, 4], [0, 1, 2, 3], [3], [3], [0, 1], [0, 1]]
+  expect merge.hosts_where(host => merge.is_behind(host)) == [2, 4]
+  expect merge.smallest_first().map(index => merge.groups[index].members) == [[3], [0, 1, 2, 4]]
+}
+
+const fragments: List<Str> = [
+  "\n", "\n", "ok\n", "failed\n", "step", " ", "h0", "h1", "12:00", "3s", "\r", "\x1b[1m", "‹host›",
+]
+
+type Piece = fragment(u8) | byte(u8)
+
+fn output_of(pieces: [Piece]) -> List<u8> {
+  pieces.flat_map(piece => match piece {
+    :fragment(pick) => copy fragments[pick % fragments.size].bytes
+    :byte(byte) => [byte]
+  })
+}
+
+type Outputs = [List<Piece>; 4]
+
+fn whole_fleet(outputs: [List<u8>]) -> Fleet {
+  var hosts = fleet_of(outputs.map(_ => ""))
+  for host, output in outputs { hosts.append(host, output) }
+  hosts
+}
+
+test "every host's output comes back exactly" (pieces: Outputs, kinds: List<Kind>) {
+  outputs = pieces.map(host => output_of(host))
+  var hosts = whole_fleet(outputs)
+  for host, output in outputs { expect Merge(hosts).original(hosts, host) == output }
+  hosts.set_choice(Choice { kinds: Set.of(kinds), patterns: ["st*"] })
+  for host, output in outputs { expect Merge(hosts).original(hosts, host) == output }
+}
+
+test "hosts that stop at any byte of one output are one group" (
+  pieces: List<Piece>,
+  cuts: [u8; 4],
+) {
+  output = output_of(pieces)
+  merge = Merge(whole_fleet(cuts.map(cut => copy output.first_items(cut))))
+  expect merge.groups.size == 1
+  expect not merge.transcript.entries.any(entry => entry.content is :turn(_))
+}
+
+test "the order of arrival doesn't matter" (pieces: Outputs, writes: List<(u8, u8)>) {
+  outputs = pieces.map(host => output_of(host))
+  var live = fleet_of(["", "", "", ""]), sent = [Size(0); 4]
+  for (pick, size) in writes {
+    host = pick % 4
+    chunk = outputs[host][sent[host]..].first_items(size % 8)
+    live.append(host, chunk)
+    sent[host] += chunk.size
+  }
+
+  for host in reverse 0..4 { live.append(host, outputs[host][sent[host]..]) }
+  (gradual, at_once) = (Merge(live), Merge(whole_fleet(outputs)))
+  expect gradual.groups == at_once.groups and gradual.paths == at_once.paths
+  expect gradual.transcript == at_once.transcript
+}
