@@ -1,0 +1,121 @@
+// Follows a folder that has a file for each host.
+import io
+import ./fleet { Fleet, HostId }
+
+// These aren't part of a host's name. Any other ending may be, as in web1.example.com.
+const extensions: List<Str> = [".log", ".out", ".txt"]
+
+// How much of what's been read is read again, to notice a file that was emptied and has since grown
+// past its old size.
+const overlap = 4096
+
+// `stat` is the file as it was when it was last read to the end. `recent` is the last bytes read.
+type Progress { stat: io.Stat? = none, offset: Size = 0, recent: List<u8> = [] }
+
+// `progress` is by host name. `warnings` says what was wrong at the last look.
+pub type Watcher {
+  folder: Path,
+  progress: Map<Text, Progress> = Map(),
+  pub readonly warnings: List<Text> = [],
+}
+
+// `stat` is none if the file couldn't be looked at.
+type HostFile { name: Text, stat: io.Stat? }
+
+pub fn Watcher.new(take folder: Path) -> Watcher { Watcher { folder } }
+
+pub fn host_name(file: Str) -> Str {
+  for extension in extensions {
+    if file.strip_suffix(extension) is some(name) { return name }
+  }
+
+  file
+}
+
+// Brings the fleet up to date, and returns whether anything changed. It fails only if the folder
+// can't be listed, and then leaves the fleet alone.
+pub fn Watcher.poll(edit self, edit hosts: Fleet) -> Bool {
+  @warnings.clear()
+  files = @list_files()
+  var has_changed =
+    files.size != hosts.hosts.size or hosts.hosts.any(host => not files.has(host.name))
+  hosts.set_hosts(files.keys())
+  @progress.retain((name, _) => files.has(name))
+
+  for host in 0..hosts.hosts.size {
+    name = copy hosts.hosts[host].name
+    file = files[name]
+    stat = file.stat else continue
+    edit progress = @progress.get_or_insert(name, Progress {})
+    if progress.stat == stat { continue }
+
+    progress.catch_up("{@folder}/{file.name}", edit hosts, host, edit has_changed) catch e {
+      @warnings.push("can't read {e.unquoted()}")
+    }
+  }
+
+  has_changed
+}
+
+// By host name.
+fn Watcher.list_files(edit self) -> Map<Text, HostFile> {
+  var files = Map<Text, HostFile>()
+  for name in io.list_names(@folder) {
+    if name.starts_with(".") { continue }
+
+    // A host whose file can't be read is still a host, and one that may need a second attempt.
+    var stat: io.Stat? = none
+    {
+      stat = io.stat("{@folder}/{name}") else continue
+    } catch e {
+      @warnings.push("can't read {e.unquoted()}")
+    }
+
+    if stat?.kind == :folder { continue }
+
+    host = host_name(name)
+    if stat is some(found) and found.kind != :file {
+      @warnings.push("{name} is left out: it isn't a regular file")
+    } else if host.chars.any(char => char.is_unsafe_to_print()) {
+      @warnings.push("{name} is left out: its name couldn't be saved as one line")
+    } else if files.get(host) is some(first) {
+      @warnings.push("{name} is left out: {first.name} is already that host's file")
+    } else {
+      files[host] = HostFile { name, stat }
+    }
+  }
+
+  files
+}
+
+fn Progress.catch_up(
+  edit self,
+  path: Path,
+  edit hosts: Fleet,
+  host: HostId,
+  edit has_changed: Bool,
+) {
+  file = io.open(path)
+  stat = file.stat()
+  if not @is_continued_by(file, stat) {
+    hosts.restart(host)
+    self = Progress {}
+    has_changed = true
+  }
+
+  // Stopping at this size keeps a host that never stops writing from holding up the rest.
+  file.read_with(at: @offset, max_bytes: stat.size - @offset, chunk => {
+    hosts.append(host, chunk)
+    @offset += chunk.size
+    @recent = copy concat([@recent, chunk.last_items(overlap)]).last_items(overlap)
+    has_changed = true
+  })
+
+  @stat = stat
+}
+
+// Whether the file looks like what's been read, with more added.
+fn Progress.is_continued_by(self, file: io.File, stat: io.Stat) -> Bool {
+  if @stat is some(earlier) and not stat.is_same_file(earlier) { return false }
+  stat.size > @offset and file.read_exact(@offset - @recent.size, @recent.size) == @recent
+}
