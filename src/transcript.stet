@@ -31,6 +31,7 @@ pub data Transcript {
   layout: Layout,
   entry_of: List<Size>,
   stopped_at: List<Size>,
+  lanes_used: Size,
 }
 
 pub fn column_of(lane: Size) -> Size { min(lane, drawn_lanes - 1) }
@@ -66,11 +67,21 @@ pub fn Transcript.new(merged: Story, paths: [List<RowId>], unfinished: [List<u8>
     }
   }
 
-  Transcript { entries: take writer.entries, layout, entry_of, stopped_at }
+  Transcript {
+    entries: take writer.entries,
+    layout,
+    entry_of,
+    stopped_at,
+    lanes_used: writer.lanes_used,
+  }
 }
 
 // `in_lane` counts the hosts that are on their way down each drawn lane.
-type Writer { entries: List<Entry> = [], in_lane: [Size; drawn_lanes] = [0; drawn_lanes] }
+type Writer {
+  entries: List<Entry> = [],
+  in_lane: [Size; drawn_lanes] = [0; drawn_lanes],
+  lanes_used: Size = 1,
+}
 
 fn Writer.add(edit self, row: RowId, take content: Content) {
   above = @entries.last()?.below else [false; drawn_lanes]
@@ -80,6 +91,7 @@ fn Writer.add(edit self, row: RowId, take content: Content) {
 fn Writer.add_turn(edit self, row: RowId, turn: Turn) {
   @in_lane[column_of(turn.from)] -= turn.hosts.size
   @in_lane[column_of(turn.to)] += turn.hosts.size
+  @lanes_used = max(@lanes_used, column_of(turn.to) + 1)
   @add(row, :turn(Box.of(turn)))
 }
 

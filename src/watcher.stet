@@ -64,9 +64,11 @@ fn Watcher.list_files(edit self) -> Map<Text, HostFile> {
     if name.starts_with(".") { continue }
 
     // A host whose file can't be read is still a host, and one that may need a second attempt.
+    // One that has gone since the listing is dropped only when a listing no longer has it.
     var stat: io.Stat? = none
     {
-      stat = io.stat("{@folder}/{name}") else continue
+      path: Path = "{@folder}/{name}"
+      stat = io.stat(path) else fail io.error(path, :missing)
     } catch e {
       @warnings.push("can't read {e.unquoted()}")
     }
