@@ -1,5 +1,5 @@
 // The merged output, and where the user is in it. This module knows nothing about the screen.
-import ./fleet { Fleet }
+import ./fleet { Fleet, HostId }
 import ./merge { Merge }
 import ./transcript { Entry, last_row }
 
@@ -7,11 +7,16 @@ import ./transcript { Entry, last_row }
 // lines, and stays `offset` entries from it.
 type Anchor { host: Text, lines: Size, offset: Int }
 
+// Which hosts the user has chosen: those of the entry at the cursor, those that have got just that
+// far, or a group. Groups change as output arrives, so one is known by a host that's in it.
+pub type Visit = entry | waiting | group(Text)
+
 // `cursor` is a position in the transcript. It follows the end while there's no anchor.
 pub type App {
   pub readonly fleet: Fleet,
   pub readonly merge: Merge,
   pub readonly cursor: Size,
+  pub readonly visit: Visit = :entry,
   anchor: Anchor? = none,
 }
 
@@ -24,6 +29,7 @@ pub fn App.new(take fleet: Fleet) -> App {
 pub fn App.update(edit self, change: fn(edit Fleet) -> Bool) {
   if not change(edit @fleet) { return }
   @merge = Merge(@fleet)
+  if @visit is :group(host) and @fleet.find(host) is none { @visit = :entry }
   @cursor = @nearest_entry(
     if @anchor is some(anchor) { @locate(anchor) else @cursor } else { @last_entry() }
   )
@@ -43,12 +49,13 @@ pub fn App.entry(self) -> read Entry { @merge.transcript.entries[@cursor] }
 pub fn App.is_following(self) -> Bool { @anchor is none }
 
 pub fn App.follow(edit self) {
+  @move_to(@last_entry())
   @anchor = none
-  @cursor = @last_entry()
 }
 
-// Moves the cursor as near as it can go.
+// Moves the cursor as near as it can go. A group stays chosen, so that its story can be read.
 pub fn App.move_to(edit self, position: Int) {
+  if @visit is :waiting { @visit = :entry }
   @cursor = @nearest_entry(position)
   row = @entry().row
   host = @merge.hosts_of(@entry()).first() else return
@@ -56,5 +63,80 @@ pub fn App.move_to(edit self, position: Int) {
     host: @fleet.hosts[host].name,
     lines: @merge.lines_up_to(host, row),
     offset: @cursor - @merge.transcript.entry_of[row],
+  }
+}
+
+pub type Direction = forward | back
+
+// The position after or before `current` among `count`, going round at the ends.
+pub fn step_round(current: Int?, count: Size, direction: Direction) -> Size {
+  require count > 0
+
+  match direction {
+    :forward => ((current else -1) + 1).floor_mod(count)
+    :back => ((current else 0) - 1).floor_mod(count)
+  }
+}
+
+// A position in `merge.groups`.
+pub fn App.visited_group(self) -> Size? {
+  :group(host) = @visit else return none
+  @merge.group_of(try @fleet.find(host))
+}
+
+pub fn App.chosen(self) -> List<HostId> {
+  if @visited_group() is some(group) { return @merge.groups[group].members }
+  if @visit is :waiting {
+    return @merge.hosts_where(host => last_row(@merge.paths[host]) == @entry().row)
+  }
+
+  @merge.hosts_of(@entry())
+}
+
+pub fn App.end_visit(edit self) { @visit = :entry }
+
+// Visits the groups from the smallest up, each at the line that sets it apart.
+pub fn App.visit_group(edit self, direction: Direction) {
+  order = @merge.smallest_first()
+  if order.is_empty() { return }
+  current = order.find_where(group => @visited_group() == group)
+  group = order[step_round(current, order.size, direction)]
+  leader = @merge.groups[group].leader
+  path = @merge.paths[leader]
+  row = if @merge.departures[group] is some(line) { path[line] } else { last_row(path) }
+  @move_to(@merge.transcript.entry_of[row])
+  @visit = :group(@fleet.hosts[leader].name)
+}
+
+// Visits the lines after which a host is behind or in the middle of a line, from the top down.
+// Returns false if there aren't any.
+pub fn App.visit_waiting(edit self, direction: Direction) -> Bool {
+  waiting = @merge.hosts_where(
+    host => @merge.is_behind(host) or not @fleet.hosts[host].unfinished.is_empty()
+  )
+  places = waiting.map(host => @merge.transcript.entry_of[last_row(@merge.paths[host])]).sorted()
+  from: Int? = if @visit is :waiting { @cursor } else { none }
+  @move_to(next_place(places, from, direction) else return false)
+  @visit = :waiting
+  true
+}
+
+// Moves to where hosts branch off or skip ahead, and chooses them. Returns false if none do.
+pub fn App.visit_fork(edit self, direction: Direction) -> Bool {
+  var places = List<Size>()
+  for at, entry in @merge.transcript.entries {
+    if entry.content is :turn(turn) and turn.kind != :rejoin { places.push(at) }
+  }
+
+  @move_to(next_place(places, @cursor, direction) else return false)
+  @visit = :entry
+  true
+}
+
+// The nearest of these sorted places past `from`, going round at the ends.
+fn next_place(places: [Size], from: Int?, direction: Direction) -> Size? {
+  match direction {
+    :forward => places.first_where(place => from is some(at) and place > at) else places.first()
+    :back => places.last_where(place => from is some(at) and place < at) else places.last()
   }
 }

@@ -37,3 +37,56 @@ test "the cursor survives the loss of its host" {
 
   expect app.cursor == 0
 }
+
+const outputs: List<Str> = [
+  "a\nb\nc\n", "a\nX\nb\nc\n", "a\nb\nY\n", "a\nX\nb\n", "a\n", "a\nb\nc\n", "a\nb\nc\nok? ",
+]
+
+test "groups are visited from the smallest up, at the line that sets each apart" {
+  var app = App(fleet_of(outputs))
+  app.visit_group(:forward)
+  expect app.chosen() == [2] and app.line() == "Y"
+  app.visit_group(:forward)
+  expect app.chosen() == [1, 3] and app.line() == "X"
+  app.visit_group(:forward)
+  expect app.chosen() == [0, 4, 5, 6] and app.line() == "c"
+  app.visit_group(:forward)
+  expect app.chosen() == [2]
+  app.visit_group(:back)
+  expect app.chosen() == [0, 4, 5, 6]
+}
+
+test "a group stays chosen as the cursor moves and as hosts join it" {
+  var app = App(fleet_of(outputs))
+  app.visit_group(:forward)
+  app.move_to(1)
+  app.receive(4, "b\nY\n")
+  expect app.chosen() == [2, 4]
+  app.end_visit()
+  expect app.chosen().size == 7
+}
+
+test "waiting hosts are visited from the furthest behind" {
+  var app = App(fleet_of(outputs))
+  expect app.visit_waiting(:forward) and app.chosen() == [4]
+  expect app.visit_waiting(:forward) and app.chosen() == [3]
+  expect app.visit_waiting(:forward) and app.chosen().has(6)
+  expect app.visit_waiting(:forward) and app.chosen() == [4]
+
+  // One that moves on isn't waiting there any more.
+  app.receive(4, "b\nc\n")
+  expect app.chosen().is_empty()
+}
+
+test "forks are visited in order" {
+  var app = App(fleet_of(outputs))
+  expect app.visit_fork(:forward) and app.chosen() == [1, 3]
+  expect app.visit_fork(:forward) and app.chosen() == [2]
+  expect app.visit_fork(:back) and app.chosen() == [1, 3]
+}
+
+test "there's nothing to visit without hosts" {
+  var app = App(fleet_of([]))
+  app.visit_group(:forward)
+  expect not app.visit_waiting(:forward) and not app.visit_fork(:back) and app.chosen().is_empty()
+}
