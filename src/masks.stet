@@ -68,6 +68,11 @@ pub fn Masks.apply(self, line: [u8]) -> Masked {
   masking.hide(line, @spans(line))
 }
 
+// The line with all its details, much as a terminal would have left it.
+pub fn as_drawn(line: [u8]) -> Text {
+  Masks(Choice { kinds: Set.of([Kind.redraw]) }, []).apply(line).text.utf8_lossy()
+}
+
 fn Masks.spans(self, line: [u8]) -> List<Span> {
   hides_redraws = @kinds.has(:redraw)
   (start, end) = if hides_redraws { last_drawn(line) } else { (0, line.trim_end().size) }

@@ -17,14 +17,21 @@ pub fn draw(edit frame: Frame, state: App, left: Size) {
   // The cursor rests a third of the way down, so that what follows a fork is in sight.
   top = max(min(state.cursor - height / 3, entries.size - height), 0)
   text_start = lanes_start + 2 * state.merge.transcript.lanes_used
+  leader = state.visited_group().map(index => state.merge.groups[index].leader)
   for offset, entry in entries[top..].first_items(height) {
     row = offset + 1
     draw_counts(edit frame, row, state, entry, top + offset == state.cursor)
     draw_lanes(edit frame, row, state, entry)
 
+    // While a group is visited, what it didn't say fades.
+    var runs = describe(state, entry)
+    if leader is some(host) and not state.merge.hosts_of(entry).has(host) {
+      for edit run in runs { run.style = faint }
+    }
+
     // A frame of its own keeps a scrolled line off the lanes.
     var text = Frame((frame.columns - text_start, 1))
-    text.put_row(if entry.content is :turn(_) { 0 } else { -left }, 0, describe(state, entry))
+    text.put_row(if entry.content is :turn(_) { 0 } else { -left }, 0, runs)
     frame.put_frame(text_start, row, text)
   }
 }

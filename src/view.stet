@@ -1,24 +1,37 @@
 // What the screen shows, and what each key does.
 import extra/term_ui as ui
 import extra/tui { Run, Style }
-import ./app { App }
+import ./app { App, Direction }
+import ./panels
 import ./transcript_view
 import ./wording { behind_style, faint, host_count, strong }
 
 const sideways_step = 16
 
-// `warnings` are about the folder. `left` is how far the lines are scrolled sideways.
-pub data Screen { app: App, warnings: List<Text> = [], left: Size = 0 }
+pub data Screen {
+  app: App,
+  warnings: List<Text> = [],  // about the folder
+  notice: Text = "",          // about the last key
+  left: Size = 0,             // how far the lines are scrolled sideways
+}
 
 // This runs again after every key or timer, so change the state only inside a handler.
 pub fn show(edit screen: Screen) {
+  ui.intercept_keys(_ => {
+    screen.notice.clear()
+    false
+  })
+
   summary(screen.app)
   ui.with_size((_, rows) => {
     ui.canvas((edit frame) => transcript_view.draw(edit frame, screen.app, screen.left))
     movement_keys(edit screen, max(rows - 2, 1))
   })
 
+  panels.show(screen.app)
   warnings(screen.warnings)
+  if not screen.notice.is_empty() { ui.label(screen.notice, style: strong) }
+  visiting_keys(edit screen)
   if ui.is_pressed(:char('q'), help: "quit") { ui.quit() }
   ui.key_help()
 }
@@ -46,6 +59,25 @@ fn movement_keys(edit screen: Screen, page: Int) {
   if ui.is_pressed(:end) or ui.is_pressed(:char('G')) { screen.app.follow() }
   if ui.is_pressed(:left) { screen.left = max(screen.left - sideways_step, 0) }
   if ui.is_pressed(:right) { screen.left += sideways_step }
+}
+
+fn visiting_keys(edit screen: Screen) {
+  if direction_key('n', 'N', "group") is some(direction) { screen.app.visit_group(direction) }
+  if direction_key('b', 'B', "behind") is some(direction)
+      and not screen.app.visit_waiting(direction) {
+    screen.notice = "No host is behind."
+  }
+
+  if direction_key('f', 'F', "fork") is some(direction) and not screen.app.visit_fork(direction) {
+    screen.notice = "The transcript has no forks."
+  }
+
+  if ui.is_pressed(:escape) { screen.app.end_visit() }
+}
+
+fn direction_key(forward: Char, back: Char, help: Str) -> Direction? {
+  if ui.is_pressed(:char(forward), help: help) { return :forward }
+  if ui.is_pressed(:char(back)) { :back } else { none }
 }
 
 fn warnings(all: [Text]) {

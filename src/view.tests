@@ -67,3 +67,25 @@ test "a host's control characters don't reach the terminal" {
   var shown = viewer(["\x1b]0;title\x07\n"])
   expect shown.press("").contains("?]0;title?")
 }
+
+test "n visits the smallest group, and shows its hosts' own words" {
+  screen = screen_after("n")
+  expect cursor_line(screen).contains("disk is full") and screen.contains("the group of 1 host")
+  expect screen.contains(">   1 ■ disk is full") and screen.contains("    2 ╯ lock is held")
+  expect screen_after("nngj").contains("h2 h2 starts at 10:02")
+  expect screen_after("nngj\x1b").contains("6 hosts on this line")
+}
+
+test "a group's description says if it skips lines, or differs twice" {
+  var shown =
+    viewer(["a\nb\nc\n", "a\nb\nc\n", "a\nb\nc\n", "a\nc\n", "X\na\nb\nc\n", "X\na\nb\nY\n"])
+  screen = shown.press("")
+  expect screen.contains("1 ╯ skips to c") and screen.contains("1 ■ also Y")
+}
+
+test "b shows what a waiting host is in the middle of" {
+  expect screen_after("b").contains("h5 Restart?")
+  var shown = viewer(["a\n"])
+  expect shown.press("b").contains("No host is behind.")
+    and not shown.press("j").contains("No host")
+}

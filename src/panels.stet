@@ -1,0 +1,103 @@
+// The two panels below the transcript: every group, and the hosts that are chosen.
+import extra/term_ui as ui
+import extra/tui { Frame, Run, Style }
+import ./app { App }
+import ./fleet { HostId }
+import ./masks
+import ./story
+import ./transcript { last_row }
+import ./wording { behind_style, faint, host_count, lane_color, masked_runs, strong }
+
+pub fn show(state: App) {
+  chosen = state.chosen()
+  ui.row(height: :percent(33), () => {
+    ui.panel("Groups, smallest first", width: :fill, () => {
+      ui.canvas((edit frame) => draw_groups(edit frame, state))
+    })
+
+    ui.panel(title(state, chosen), width: :fill, () => {
+      ui.canvas((edit frame) => draw_hosts(edit frame, state, chosen))
+    })
+  })
+}
+
+fn title(state: App, chosen: [HostId]) -> Text {
+  count = host_count(chosen.size)
+  match state.visit {
+    :entry => "Chosen: {count} on this line"
+    :waiting => "Chosen: {count} that got this far"
+    :group(_) => "Chosen: the group of {count}"
+  }
+}
+
+fn draw_groups(edit frame: Frame, state: App) {
+  order = state.merge.smallest_first()
+  visited = order.find_where(group => state.visited_group() == group)
+  top = max(min((visited else 0) - frame.rows / 2, order.size - frame.rows), 0)
+  for row, group in order[top..].first_items(frame.rows) {
+    is_visited = visited == top + row
+    size = "{state.merge.groups[group].members.size}".pad_start(4)
+    frame.put(0, row, if is_visited { ">{size}" } else { " {size}" }, Style {
+      bold: true,
+      reverse: is_visited,
+    })
+
+    frame.put_row(6, row, describe_group(state, group))
+  }
+}
+
+// A group's color and mark say whether it has rejoined the main lane.
+fn describe_group(state: App, group: Size) -> List<Run> {
+  line = state.merge.departures[group]
+    else return [Run { text: "● the main group", style: Style { color: lane_color(0) } }]
+  layout = state.merge.transcript.layout
+  path = state.merge.paths[state.merge.groups[group].leader]
+  (before, row) = (last_row(path[..line]), path[line])
+  has_rejoined = layout.lane[last_row(path)] == 0
+  style = Style { color: if has_rejoined { :usual } else { lane_color(1) } }
+
+  var lead = ""
+  if not state.merge.paths[state.merge.groups[0].leader].starts_with(path[..line]) {
+    lead.add("also ")
+  }
+
+  if layout.lane[row] <= layout.lane[before] and layout.heir[before] != row {
+    lead.add("skips to ")
+  }
+
+  [Run { text: if has_rejoined { "╯ " } else { "■ " }, style }, Run { text: lead, style: faint }]
+    + masked_runs(state.merge.text(state.fleet, row), style)
+}
+
+fn draw_hosts(edit frame: Frame, state: App, chosen: [HostId]) {
+  shown =
+    chosen.first_items(if chosen.size > frame.rows { max(frame.rows - 1, 0) } else { frame.rows })
+  name_width = shown.map(host => tui.display_width(state.fleet.hosts[host].name)).max() else 0
+  for row, host in shown {
+    frame.put(1, row, state.fleet.hosts[host].name, strong)
+    frame.put_row(name_width + 2, row, [own_words(state, host)])
+  }
+
+  if shown.size < chosen.size {
+    frame.put(1, shown.size, "and {chosen.size - shown.size} more", faint)
+  }
+}
+
+// What the host itself wrote at the cursor.
+fn own_words(state: App, host: HostId) -> Run {
+  entry = state.entry()
+  unfinished = state.fleet.hosts[host].unfinished
+  is_after_line = state.visit is :waiting or entry.content is :unfinished(_)
+  if is_after_line
+      and last_row(state.merge.paths[host]) == entry.row
+      and not unfinished.is_empty() {
+    return Run { text: masks.as_drawn(unfinished), style: behind_style }
+  }
+
+  if entry.row == story.start or not state.merge.has_said(host, entry.row) {
+    return Run { text: "" }
+  }
+
+  line = state.merge.lines_up_to(host, entry.row) - 1
+  Run { text: masks.as_drawn(state.merge.original_line(state.fleet, host, line)) }
+}
