@@ -11,12 +11,14 @@ type Anchor { host: Text, lines: Size, offset: Int }
 // far, or a group. Groups change as output arrives, so one is known by a host that's in it.
 pub type Visit = entry | waiting | group(Text)
 
-// `cursor` is a position in the transcript. It follows the end while there's no anchor.
+// `cursor` is a position in the transcript. It follows the end while there's no anchor. `marked`
+// has the names that have been gathered for a second attempt.
 pub type App {
   pub readonly fleet: Fleet,
   pub readonly merge: Merge,
   pub readonly cursor: Size,
   pub readonly visit: Visit = :entry,
+  pub readonly marked: Set<Text> = Set(),
   anchor: Anchor? = none,
 }
 
@@ -91,6 +93,21 @@ pub fn App.chosen(self) -> List<HostId> {
   }
 
   @merge.hosts_of(@entry())
+}
+
+fn App.chosen_names(self) -> List<Text> { @chosen().map(host => copy @fleet.hosts[host].name) }
+
+// Marks the chosen hosts, or unmarks them if they're all marked.
+pub fn App.toggle_marks(edit self) {
+  names = Set.of(@chosen_names())
+  @marked = if @marked.has_all(names) { @marked.difference(names) } else { @marked.union(names) }
+}
+
+pub fn App.clear_marks(edit self) { @marked = Set() }
+
+// The marked hosts, or else the chosen ones.
+pub fn App.names_to_save(self) -> List<Text> {
+  if @marked.is_empty() { @chosen_names() } else { @marked.keys().sorted() }
 }
 
 pub fn App.end_visit(edit self) { @visit = :entry }

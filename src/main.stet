@@ -13,9 +13,12 @@ import ./view { Screen }
 import ./watcher { Watcher }
 
 // Merges the output of one command on many hosts. FOLDER has a file for each host.
-data Options { folder: cli.File }
+data Options {
+  folder: cli.File,
+  out: cli.File?,  // save in this folder, and not in ./saved
+}
 
-Options is cli.Cli { folder as "FOLDER" }
+Options is cli.Cli { folder as "FOLDER", out as "-o --out DIR" }
 
 // How long the program has to finish after a signal such as SIGTERM.
 const time_to_stop = 5s
@@ -58,10 +61,24 @@ fn run_on_screen(edit screen: Screen, edit files: Watcher) -> ui.Ending {
 
 fn main() -> u8 {
   options = cli.read<Options>("chorus") catch e { return cli.report(e) }
+  out: Path = if options.out is some(folder) { folder.path() } else { "saved" }
+  is_watched = io.is_same_file(out, options.folder.path()) catch e {
+    return io.report(1, "chorus: {e}")
+  }
+
+  if is_watched {
+    return cli.report(
+      cli.invalid(
+        "chorus",
+        "a file saved in FOLDER would be taken for a host, so choose another --out",
+      )
+    )
+  }
+
   var files = Watcher(options.folder.path()), hosts = Fleet(Choice.usual())
   _ = files.poll(edit hosts) catch e { return io.report(1, "chorus: {e}") }
 
-  var screen = Screen { app: App(hosts), warnings: files.warnings }
+  var screen = Screen { app: App(hosts), out, warnings: files.warnings }
   ending = run_on_screen(edit screen, edit files) catch e {
     return io.report(1, "chorus: can't use the terminal: {e}")
   }

@@ -77,3 +77,18 @@ test "it shows output as it's written, and keeps it if the folder goes" {
     },
   )
 }
+
+test "it saves in the folder that --out names" {
+  run_as_written()
+  Env.arguments = ["logs", "--out", "logs/again"]
+  Stdin.after(1s, "gs")
+  Stdin.after(2s, "s")
+  Stdin.after(3s, "q")
+  expect main() == 0 and io.read("logs/again/hosts-2.txt") == "web1\nweb2\nweb3\n"
+}
+
+test "it won't save among the hosts' files" {
+  run_as_written()
+  Env.arguments = ["logs", "--out", "./logs/"]
+  expect main() == 2
+}

@@ -42,7 +42,13 @@ fn draw_groups(edit frame: Frame, state: App) {
       reverse: is_visited,
     })
 
-    frame.put_row(6, row, describe_group(state, group))
+    if state.merge.groups[group].members.all(
+      host => state.marked.has(state.fleet.hosts[host].name)
+    ) {
+      frame.append("*", strong)
+    }
+
+    frame.put_row(7, row, describe_group(state, group))
   }
 }
 
@@ -74,7 +80,8 @@ fn draw_hosts(edit frame: Frame, state: App, chosen: [HostId]) {
     chosen.first_items(if chosen.size > frame.rows { max(frame.rows - 1, 0) } else { frame.rows })
   name_width = shown.map(host => tui.display_width(state.fleet.hosts[host].name)).max() else 0
   for row, host in shown {
-    frame.put(1, row, state.fleet.hosts[host].name, strong)
+    name = state.fleet.hosts[host].name
+    frame.put(0, row, if state.marked.has(name) { "*{name}" } else { " {name}" }, strong)
     frame.put_row(name_width + 2, row, [own_words(state, host)])
   }
 

@@ -3,6 +3,7 @@ import extra/term_ui as ui
 import extra/tui { Run, Style }
 import ./app { App, Direction }
 import ./panels
+import ./saving
 import ./transcript_view
 import ./wording { behind_style, faint, host_count, strong }
 
@@ -10,6 +11,7 @@ const sideways_step = 16
 
 pub data Screen {
   app: App,
+  out: Path,                  // the folder to save in
   warnings: List<Text> = [],  // about the folder
   notice: Text = "",          // about the last key
   left: Size = 0,             // how far the lines are scrolled sideways
@@ -32,6 +34,7 @@ pub fn show(edit screen: Screen) {
   warnings(screen.warnings)
   if not screen.notice.is_empty() { ui.label(screen.notice, style: strong) }
   visiting_keys(edit screen)
+  saving_keys(edit screen)
   if ui.is_pressed(:char('q'), help: "quit") { ui.quit() }
   ui.key_help()
 }
@@ -43,6 +46,7 @@ fn summary(state: App) {
     runs: List<Run> = [
       Run { text: " {host_count(state.fleet.hosts.size)} in {groups}", style: strong },
       Run { text: if behind > 0 { ", {behind} behind" } else { "" }, style: behind_style },
+      Run { text: if state.marked.is_empty() { "" } else { ", {state.marked.size} marked" } },
     ]
     ui.styled_text(runs, wraps: false, width: :fill)
     ui.label(if state.is_following() { "following " } else { "End to follow " }, style: faint)
@@ -78,6 +82,21 @@ fn visiting_keys(edit screen: Screen) {
 fn direction_key(forward: Char, back: Char, help: Str) -> Direction? {
   if ui.is_pressed(:char(forward), help: help) { return :forward }
   if ui.is_pressed(:char(back)) { :back } else { none }
+}
+
+fn saving_keys(edit screen: Screen) {
+  if ui.is_pressed(:char(' '), help: "mark") { screen.app.toggle_marks() }
+  if ui.is_pressed(:char('u')) { screen.app.clear_marks() }
+  if ui.is_pressed(:char('s'), help: "save") { screen.notice = save_hosts(edit screen) }
+}
+
+// Returns what to tell the user. After a failure the marks stay, for another try.
+fn save_hosts(edit screen: Screen) -> Text {
+  names = screen.app.names_to_save()
+  if names.is_empty() { return "No host is chosen." }
+  path = saving.save_hosts(screen.out, names) catch e { return "Not saved: {e.unquoted()}" }
+  screen.app.clear_marks()
+  "Saved {host_count(names.size)} in {path}"
 }
 
 fn warnings(all: [Text]) {

@@ -1,5 +1,9 @@
 // A Session runs the view with no terminal.
+import io
+import system { FakeDisk }
 import ./helpers { fleet_of }
+
+with Fs, Disk, FileInfo, FileControl = FakeDisk.new()
 
 const upgrade: List<Str> = [
   "h0 starts at 10:00\nunpack\nconfigure\ndone\n",
@@ -13,7 +17,7 @@ const upgrade: List<Str> = [
 type Viewer { screen: Screen, session: ui.Session }
 
 fn viewer(outputs: [Str] = upgrade, size: (Int, Int) = (80, 24)) -> Viewer {
-  Viewer { screen: Screen { app: App(fleet_of(outputs)) }, session: ui.Session(size) }
+  Viewer { screen: Screen { app: App(fleet_of(outputs)), out: "saved" }, session: ui.Session(size) }
 }
 
 // Returns the text on the screen after these keys are typed.
@@ -71,7 +75,7 @@ test "a host's control characters don't reach the terminal" {
 test "n visits the smallest group, and shows its hosts' own words" {
   screen = screen_after("n")
   expect cursor_line(screen).contains("disk is full") and screen.contains("the group of 1 host")
-  expect screen.contains(">   1 ■ disk is full") and screen.contains("    2 ╯ lock is held")
+  expect screen.contains(">   1  ■ disk is full") and screen.contains("    2  ╯ lock is held")
   expect screen_after("nngj").contains("h2 h2 starts at 10:02")
   expect screen_after("nngj\x1b").contains("6 hosts on this line")
 }
@@ -80,7 +84,7 @@ test "a group's description says if it skips lines, or differs twice" {
   var shown =
     viewer(["a\nb\nc\n", "a\nb\nc\n", "a\nb\nc\n", "a\nc\n", "X\na\nb\nc\n", "X\na\nb\nY\n"])
   screen = shown.press("")
-  expect screen.contains("1 ╯ skips to c") and screen.contains("1 ■ also Y")
+  expect screen.contains("1  ╯ skips to c") and screen.contains("1  ■ also Y")
 }
 
 test "b shows what a waiting host is in the middle of" {
@@ -88,4 +92,28 @@ test "b shows what a waiting host is in the middle of" {
   var shown = viewer(["a\n"])
   expect shown.press("b").contains("No host is behind.")
     and not shown.press("j").contains("No host")
+}
+
+test "s saves the chosen hosts" {
+  expect screen_after("nns").contains("Saved 2 hosts in saved/hosts-1.txt")
+  expect io.read("saved/hosts-1.txt") == "h2\nh3\n"
+}
+
+test "s saves the marked hosts instead, each once, and then unmarks them" {
+  var shown = viewer()
+  expect shown.press("n n b gf  ").contains("4 marked")
+  expect shown.press("n").contains("*h4") and not shown.press("Gs").contains("marked")
+  expect io.read("saved/hosts-1.txt") == "h2\nh3\nh4\nh5\n"
+  expect not shown.press(" u").contains("marked")
+}
+
+test "a save that fails says so, and keeps the marks" {
+  Fs.free_bytes = 0
+  screen = screen_after("n s")
+  expect screen.contains("Not saved") and screen.contains("1 marked") and Fs.files.is_empty()
+}
+
+test "an empty list isn't saved" {
+  var shown = viewer([])
+  expect shown.press("s").contains("No host is chosen.") and Fs.files.is_empty()
 }

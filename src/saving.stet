@@ -1,0 +1,23 @@
+// Saves files for the user. Each gets a new number, since a second attempt may still be reading the
+// last list.
+import io
+
+// Returns the file's path, to show.
+fn save_numbered(folder: Path, stem: Str, extension: Str, contents: [u8]) -> Text {
+  io.make_folders(folder)
+  var number = 0
+  loop {
+    number += 1
+    name = "{stem}-{number}.{extension}"
+    path: Path = "{folder}/{name}"
+    io.save_new(path, contents) catch io.Error { reason: :exists, .. } { continue }
+    return path.display()
+  }
+}
+
+// One name on each line, as pssh, clush and xargs read them.
+pub fn save_hosts(folder: Path, names: [Text]) -> Text {
+  claim never uses files except [io.make_folders, io.save_new]
+
+  save_numbered(folder, "hosts", "txt", names.map(name => "{name}\n").join(""))
+}
