@@ -95,7 +95,7 @@ pub fn App.chosen(self) -> List<HostId> {
   @merge.hosts_of(@entry())
 }
 
-fn App.chosen_names(self) -> List<Text> { @chosen().map(host => copy @fleet.hosts[host].name) }
+pub fn App.chosen_names(self) -> List<Text> { @chosen().map(host => copy @fleet.hosts[host].name) }
 
 // Marks the chosen hosts, or unmarks them if they're all marked.
 pub fn App.toggle_marks(edit self) {

@@ -21,3 +21,9 @@ pub fn save_hosts(folder: Path, names: [Text]) -> Text {
 
   save_numbered(folder, "hosts", "txt", names.map(name => "{name}\n").join(""))
 }
+
+pub fn save_output(folder: Path, host: Str, output: [u8]) -> Text {
+  claim never uses files except [io.make_folders, io.save_new]
+
+  save_numbered(folder, host, "log", output)
+}

@@ -98,8 +98,7 @@ fn describe(state: App, entry: Entry) -> List<Run> {
   match entry.content {
     :line if entry.row == story.start => [Run { text: "(start)", style: faint }]
     :line => {
-      lane = state.merge.transcript.layout.lane[entry.row]
-      style = Style { color: if lane == 0 { :usual } else { lane_color(lane) } }
+      style = wording.line_style(state.merge.transcript.layout.lane[entry.row])
       masked_runs(state.merge.text(state.fleet, entry.row), style)
     }
     :unfinished(line) =>

@@ -1,13 +1,13 @@
 // What the screen shows, and what each key does.
 import extra/term_ui as ui
 import extra/tui { Run, Style }
-import ./app { App, Direction }
+import ./app { App }
+import ./keys
+import ./original_view { Reader }
 import ./panels
 import ./saving
 import ./transcript_view
 import ./wording { behind_style, faint, host_count, strong }
-
-const sideways_step = 16
 
 pub data Screen {
   app: App,
@@ -15,6 +15,7 @@ pub data Screen {
   warnings: List<Text> = [],  // about the folder
   notice: Text = "",          // about the last key
   left: Size = 0,             // how far the lines are scrolled sideways
+  reader: Reader? = none,     // shown in place of the transcript
 }
 
 // This runs again after every key or timer, so change the state only inside a handler.
@@ -24,6 +25,20 @@ pub fn show(edit screen: Screen) {
     false
   })
 
+  if edit screen.reader is some(reader) {
+    reader.show(screen.app, screen.out, edit screen.notice)
+    if ui.is_pressed(:escape, help: "back") or ui.is_pressed(:enter) { screen.reader = none }
+  } else {
+    merged_view(edit screen)
+  }
+
+  warnings(screen.warnings)
+  if not screen.notice.is_empty() { ui.label(screen.notice, style: strong) }
+  if ui.is_pressed(:char('q'), help: "quit") { ui.quit() }
+  ui.key_help()
+}
+
+fn merged_view(edit screen: Screen) {
   summary(screen.app)
   ui.with_size((_, rows) => {
     ui.canvas((edit frame) => transcript_view.draw(edit frame, screen.app, screen.left))
@@ -31,12 +46,9 @@ pub fn show(edit screen: Screen) {
   })
 
   panels.show(screen.app)
-  warnings(screen.warnings)
-  if not screen.notice.is_empty() { ui.label(screen.notice, style: strong) }
   visiting_keys(edit screen)
   saving_keys(edit screen)
-  if ui.is_pressed(:char('q'), help: "quit") { ui.quit() }
-  ui.key_help()
+  if ui.is_pressed(:enter, help: "original") { screen.reader = Reader.open(screen.app) }
 }
 
 fn summary(state: App) {
@@ -54,34 +66,27 @@ fn summary(state: App) {
 }
 
 fn movement_keys(edit screen: Screen, page: Int) {
-  cursor = screen.app.cursor
-  if ui.is_pressed(:up) or ui.is_pressed(:char('k')) { screen.app.move_to(cursor - 1) }
-  if ui.is_pressed(:down) or ui.is_pressed(:char('j')) { screen.app.move_to(cursor + 1) }
-  if ui.is_pressed(:page_up) { screen.app.move_to(cursor - page) }
-  if ui.is_pressed(:page_down) { screen.app.move_to(cursor + page) }
-  if ui.is_pressed(:home) or ui.is_pressed(:char('g')) { screen.app.move_to(0) }
-  if ui.is_pressed(:end) or ui.is_pressed(:char('G')) { screen.app.follow() }
-  if ui.is_pressed(:left) { screen.left = max(screen.left - sideways_step, 0) }
-  if ui.is_pressed(:right) { screen.left += sideways_step }
+  keys.scroll_sideways(edit screen.left)
+  movement = keys.movement(page) else return
+  match movement {
+    :by(entries) => screen.app.move_to(screen.app.cursor + entries)
+    :top => screen.app.move_to(0)
+    :end => screen.app.follow()
+  }
 }
 
 fn visiting_keys(edit screen: Screen) {
-  if direction_key('n', 'N', "group") is some(direction) { screen.app.visit_group(direction) }
-  if direction_key('b', 'B', "behind") is some(direction)
+  if keys.direction('n', 'N', "group") is some(direction) { screen.app.visit_group(direction) }
+  if keys.direction('b', 'B', "behind") is some(direction)
       and not screen.app.visit_waiting(direction) {
     screen.notice = "No host is behind."
   }
 
-  if direction_key('f', 'F', "fork") is some(direction) and not screen.app.visit_fork(direction) {
+  if keys.direction('f', 'F', "fork") is some(direction) and not screen.app.visit_fork(direction) {
     screen.notice = "The transcript has no forks."
   }
 
   if ui.is_pressed(:escape) { screen.app.end_visit() }
-}
-
-fn direction_key(forward: Char, back: Char, help: Str) -> Direction? {
-  if ui.is_pressed(:char(forward), help: help) { return :forward }
-  if ui.is_pressed(:char(back)) { :back } else { none }
 }
 
 fn saving_keys(edit screen: Screen) {

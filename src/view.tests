@@ -117,3 +117,38 @@ test "an empty list isn't saved" {
   var shown = viewer([])
   expect shown.press("s").contains("No host is chosen.") and Fs.files.is_empty()
 }
+
+test "Enter shows the chosen hosts' own output, one at a time" {
+  expect screen_after("nn\r").starts_with("""
+     h2 as it wrote it (1 of 2 chosen)
+          1 h2 starts at 10:02
+          2 lock is held
+    """)
+  expect screen_after("nn\rn").contains("h3 starts at 10:03")
+  expect screen_after("b\r").contains("4 Restart?")
+  expect screen_after("nn\r\r").contains("the group of 2 hosts")
+}
+
+test "a host's own output opens near the cursor, and scrolls" {
+  var shown = viewer([List.filled_by(100, line => "line {line}.\n").join("")])
+  expect shown.press("\r").contains("line 99.") and not shown.press("k").contains("line 99.")
+  expect shown.press("g").contains("line 0.") and shown.press("G").contains("line 99.")
+}
+
+test "the copy of a host's output is exact" {
+  output = "\x1b[1mh0\x1b[0m at 10:00 \r\n5%\r100%\n\nno line break"
+  var shown = viewer([output])
+  expect shown.press("\rs").contains("␛[1mh0␛[0m at 10:00 ␍")
+  expect io.read("saved/h0-1.log") == output
+}
+
+test "it says so if the shown host's file goes" {
+  var shown = viewer()
+  _ = shown.press("n\r")
+  shown.screen.app.update((edit hosts) => {
+    hosts.set_hosts(["h0"])
+    true
+  })
+
+  expect shown.press("s").contains("Its file is gone.") and shown.press("\r").contains("1 host in")
+}

@@ -15,6 +15,10 @@ pub table lane_color(lane: Size) -> Color {
   else => :magenta
 }
 
+pub fn line_style(lane: Size) -> Style {
+  Style { color: if lane == 0 { :usual } else { lane_color(lane) } }
+}
+
 pub fn host_count(count: Int) -> Text { count.with_noun("host", "hosts") }
 
 // The first few names.
