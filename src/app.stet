@@ -1,5 +1,6 @@
 // The merged output, and where the user is in it. This module knows nothing about the screen.
 import ./fleet { Fleet, HostId }
+import ./masks { Choice }
 import ./merge { Merge }
 import ./transcript { Entry, last_row }
 
@@ -35,6 +36,13 @@ pub fn App.update(edit self, change: fn(edit Fleet) -> Bool) {
   @cursor = @nearest_entry(
     if @anchor is some(anchor) { @locate(anchor) else @cursor } else { @last_entry() }
   )
+}
+
+pub fn App.set_masks(edit self, choice: Choice) {
+  @update((edit hosts) => {
+    hosts.set_choice(choice)
+    true
+  })
 }
 
 fn App.locate(self, anchor: Anchor) -> Int? {

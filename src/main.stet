@@ -8,17 +8,34 @@ import terminal
 import extra/term_ui as ui
 import ./app { App }
 import ./fleet { Fleet }
-import ./masks { Choice }
+import ./masks { Choice, Kind, Pattern }
 import ./view { Screen }
 import ./watcher { Watcher }
 
 // Merges the output of one command on many hosts. FOLDER has a file for each host.
 data Options {
   folder: cli.File,
-  out: cli.File?,  // save in this folder, and not in ./saved
+  out: cli.File?,          // save in this folder, and not in ./saved
+  mask: List<Kind>,        // mask this too, besides host, time, duration, speed and redraw
+  unmask: List<Kind>,      // don't mask this
+  pattern: List<Pattern>,  // mask these words, where * is any part of a word, as in 'pid=*'
 }
 
-Options is cli.Cli { folder as "FOLDER", out as "-o --out DIR" }
+Options is cli.Cli {
+  folder as "FOLDER",
+  out as "-o --out DIR",
+  mask as "-m --mask KIND",
+  unmask as "-u --unmask KIND",
+  pattern as "-p --pattern WORDS"
+}
+
+fn Options.choice(self) -> Choice {
+  var choice = Choice.usual()
+  for kind in @mask { choice.set(kind, true) }
+  for kind in @unmask { choice.set(kind, false) }
+  for pattern in @pattern { choice.patterns.push_unique(pattern) }
+  choice
+}
 
 // How long the program has to finish after a signal such as SIGTERM.
 const time_to_stop = 5s
@@ -75,7 +92,7 @@ fn main() -> u8 {
     )
   }
 
-  var files = Watcher(options.folder.path()), hosts = Fleet(Choice.usual())
+  var files = Watcher(options.folder.path()), hosts = Fleet(options.choice())
   _ = files.poll(edit hosts) catch e { return io.report(1, "chorus: {e}") }
 
   var screen = Screen { app: App(hosts), out, warnings: files.warnings }

@@ -92,3 +92,15 @@ test "it won't save among the hosts' files" {
   Env.arguments = ["logs", "--out", "./logs/"]
   expect main() == 2
 }
+
+test "options choose the masks" {
+  run_as_written()
+  (arguments, expected) = each(
+    ("logs", "in 3 groups"),
+    ("logs -p pid=*", "in 1 group"),
+    ("logs -p pid=* --unmask host", "in 3 groups"),
+  )
+  Env.arguments = arguments.words().map(word => copy word)
+  Stdin.after(1s, "q")
+  expect main() == 0 and Stdout.out.contains(expected)
+}

@@ -26,6 +26,10 @@ pub fn Choice.usual() -> Choice {
   Choice { kinds: Set.of(Kind.all.filter(kind => kind.is_default)) }
 }
 
+pub fn Choice.set(edit self, kind: Kind, is_masked: Bool) {
+  if is_masked { _ = @kinds.add(kind) } else { _ = @kinds.swap_remove(kind) }
+}
+
 type WordPattern { words: List<Text>, label: Text }
 
 // Every host's name is hidden in every host's output. If each hid only its own, a host named "mail"

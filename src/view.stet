@@ -3,6 +3,7 @@ import extra/term_ui as ui
 import extra/tui { Run, Style }
 import ./app { App }
 import ./keys
+import ./mask_dialog { MaskDialog }
 import ./original_view { Reader }
 import ./panels
 import ./saving
@@ -16,6 +17,7 @@ pub data Screen {
   notice: Text = "",          // about the last key
   left: Size = 0,             // how far the lines are scrolled sideways
   reader: Reader? = none,     // shown in place of the transcript
+  dialog: MaskDialog? = none,
 }
 
 // This runs again after every key or timer, so change the state only inside a handler.
@@ -49,6 +51,10 @@ fn merged_view(edit screen: Screen) {
   visiting_keys(edit screen)
   saving_keys(edit screen)
   if ui.is_pressed(:enter, help: "original") { screen.reader = Reader.open(screen.app) }
+  if ui.is_pressed(:char('m'), help: "masks") { screen.dialog = MaskDialog {} }
+  if edit screen.dialog is some(dialog) and not dialog.show(edit screen.app) {
+    screen.dialog = none
+  }
 }
 
 fn summary(state: App) {

@@ -152,3 +152,42 @@ test "it says so if the shown host's file goes" {
 
   expect shown.press("s").contains("Its file is gone.") and shown.press("\r").contains("1 host in")
 }
+
+test "m changes the masks, and the groups follow" {
+  var shown = viewer(["h0 pid=10\n", "h1 pid=11\n"])
+  expect shown.press("m").contains("2 groups")
+  expect shown.press("\x1b[Zpid=*\r").contains("1 group")
+  expect shown.press("\x1b[Z ").contains("2 groups")
+    and shown.screen.app.fleet.choice.patterns.is_empty()
+  expect not shown.press("\x1b").contains("Details to mask")
+  expect shown.press("m \x1b").contains("h0 pid=10") and not shown.press("").contains("‹host›")
+}
+
+type Step = key(u8) | write(u8, u8) | remove(u8) | resize(u8, u8)
+
+const writes: List<Str> = ["unpack\n", "done\n", "failed\n", "\n", "half", "é\x1b[1m\r"]
+
+test "no keys, output or window size can break it" (steps: List<Step>) {
+  var shown = viewer()
+  _ = shown.press("")
+  for step in steps.first_items(40) {
+    match step {
+      :key(pick) => {
+        events = shown.session.active_events()
+        if not events.is_empty() { shown.session.send_event(events[pick % events.size]) }
+      }
+      :write(host, pick) => shown.screen.app.update((edit hosts) => {
+        if host % 8 < hosts.hosts.size { hosts.append(host % 8, writes[pick % writes.size]) }
+        true
+      })
+      :remove(count) => shown.screen.app.update((edit hosts) => {
+        hosts.set_hosts(List.filled_by(count % 8, host => "h{host}"))
+        true
+      })
+      :resize(columns, rows) => shown.session.resize((columns % 100, rows % 30))
+    }
+
+    _ = shown.press("")
+    expect shown.screen.app.cursor < shown.screen.app.merge.transcript.entries.size
+  }
+}
