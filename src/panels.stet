@@ -8,9 +8,9 @@ import ./story
 import ./transcript { last_row }
 import ./wording { behind_style, faint, host_count, lane_color, masked_runs, strong }
 
-pub fn show(state: App) {
+pub fn show(state: App, rows: Size) {
   chosen = state.chosen()
-  ui.row(height: :percent(33), () => {
+  ui.row(height: :fixed(rows), () => {
     ui.panel("Groups, smallest first", width: :fill, () => {
       ui.canvas((edit frame) => draw_groups(edit frame, state))
     })

@@ -10,6 +10,8 @@ import ./saving
 import ./transcript_view
 import ./wording { behind_style, faint, host_count, strong }
 
+const max_panel_rows = 12
+
 pub data Screen {
   app: App,
   out: Path,                  // the folder to save in
@@ -43,11 +45,12 @@ pub fn show(edit screen: Screen) {
 fn merged_view(edit screen: Screen) {
   summary(screen.app)
   ui.with_size((_, rows) => {
+    panel_rows = min(rows / 3 + 1, max_panel_rows)
     ui.canvas((edit frame) => transcript_view.draw(edit frame, screen.app, screen.left))
-    movement_keys(edit screen, max(rows - 2, 1))
+    panels.show(screen.app, panel_rows)
+    movement_keys(edit screen, max(rows - panel_rows - 2, 1))
   })
 
-  panels.show(screen.app)
   visiting_keys(edit screen)
   saving_keys(edit screen)
   if ui.is_pressed(:enter, help: "original") { screen.reader = Reader.open(screen.app) }
