@@ -1,6 +1,6 @@
 // Types into the built program, PROGRAM, on a terminal of its own, and checks what it draws.
 //
-// Keep this to starting, a key or two and quitting. Test whole screens with a ui.Session.
+// It watches 200 hosts write a million lines between them, and saves the ones that fail.
 import exec
 import io
 import net
@@ -11,9 +11,23 @@ import extra/tui
 // Plays the program's output on `screen`, which is a terminal emulator, until that shows `text`.
 fn wait_for(terminal: net.Conn, edit screen: tui.Pane, text: Str) {
   while not screen.frame(0).text().contains(text) {
-    output = tasks.limit_waits(10s, () => terminal.next()) catch _ { none }
+    output = tasks.limit_waits(60s, () => terminal.next()) catch _ { none }
     _ = screen.push(output else panic("it didn't show {text}, but {screen.frame(0).text()}"))
   }
+}
+
+const host_count = 200
+const lines_per_host = 5000
+
+fn host_name(host: Int) -> Text { "web-{host.zero_pad(3)}" }
+
+fn output_of(host: Int) -> Text {
+  List
+    .filled_by(
+      lines_per_host,
+      line => "[12:00:{((line + host) % 60).zero_pad(2)}] {host_name(host)} sets up package {line}\r\n",
+    )
+    .join("")
 }
 
 fn main() {
@@ -27,17 +41,32 @@ fn main() {
   }
 
   io.make_folders("logs")
-  for host in ["web1", "web2", "web3"] { io.save("logs/{host}.log", "{host} is upgrading\n") }
+  for host in 0..host_count {
+    io.save("logs/{host_name(host)}.log", output_of(host), durable: false)
+  }
+
   :started(child) = exec.start("{program} logs", options) else panic("it didn't start")
   terminal = Exec.stream(child, :input) else panic("it has no terminal")
   var screen = tui.Pane.new(80, 24, 0)
-  wait_for(terminal, edit screen, "‹host› is upgrading")
-  io.append_lines("logs/web1.log", "done\n")
-  io.append_lines("logs/web2.log", "disk is full\n")
-  wait_for(terminal, edit screen, "3 hosts in 2 groups, 1 behind")
+  wait_for(terminal, edit screen, "[‹time›] ‹host› sets up package 4999")
+
+  // Two hosts fail, and the last ten are left behind.
+  for host in 0..host_count - 10 {
+    file = io.open_to_write("logs/{host_name(host)}.log")
+    file.add(if host is 17 | 42 { "disk is full\n" } else { "done\n" })
+  }
+
+  wait_for(terminal, edit screen, "200 hosts in 2 groups, 10 behind")
+  terminal.add("ns".bytes)
+  wait_for(terminal, edit screen, "Saved 2 hosts in saved/hosts-1.txt")
+  if io.read("saved/hosts-1.txt") != "web-017\nweb-042\n" { panic("it saved the wrong hosts") }
+
+  terminal.add("\rs".bytes)
+  wait_for(terminal, edit screen, "Saved the output of web-017")
+  if io.read("saved/web-017-1.log") != io.read("logs/web-017.log") { panic("the copy isn't exact") }
   terminal.add("q".bytes)
 
   // Read to the end, since it can't end while the terminal's buffer is full.
-  while tasks.limit_waits(10s, () => terminal.next()) is not none {}
+  while tasks.limit_waits(60s, () => terminal.next()) is not none {}
   if not exec.wait_for_end(child) is :exited(0) { panic("it didn't end cleanly") }
 }
