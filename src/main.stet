@@ -12,6 +12,9 @@ import ./masks { Choice, Kind, Pattern }
 import ./view { Screen }
 import ./watcher { Watcher }
 
+// No file is ever changed, replaced or removed.
+claim never uses files except [files.read, io.make_folders, io.save_new]
+
 // Merges the output of one command on many hosts. FOLDER has a file for each host.
 data Options {
   folder: cli.File,

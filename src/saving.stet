@@ -17,13 +17,9 @@ fn save_numbered(folder: Path, stem: Str, extension: Str, contents: [u8]) -> Tex
 
 // One name on each line, as pssh, clush and xargs read them.
 pub fn save_hosts(folder: Path, names: [Text]) -> Text {
-  claim never uses files except [io.make_folders, io.save_new]
-
   save_numbered(folder, "hosts", "txt", names.map(name => "{name}\n").join(""))
 }
 
 pub fn save_output(folder: Path, host: Str, output: [u8]) -> Text {
-  claim never uses files except [io.make_folders, io.save_new]
-
   save_numbered(folder, host, "log", output)
 }
