@@ -1,5 +1,4 @@
 // The story as a list to read: its lines, with an entry wherever hosts leave or rejoin.
-import arrays
 import ./fleet { HostId }
 import ./lanes { Layout }
 import ./story { RowId, Story }
@@ -85,7 +84,9 @@ type Writer {
 
 fn Writer.add(edit self, row: RowId, take content: Content) {
   above = @entries.last()?.below else [false; drawn_lanes]
-  @entries.push(Entry { row, content, above, below: arrays.map(@in_lane, hosts => hosts > 0) })
+  var below = [false; drawn_lanes]
+  for lane, hosts in @in_lane { below[lane] = hosts > 0 }
+  @entries.push(Entry { row, content, above, below })
 }
 
 fn Writer.add_turn(edit self, row: RowId, turn: Turn) {
