@@ -6,6 +6,9 @@
   since a host that printed an error and then "Done" is one that the administrator has to find.
 - **How can a finished host be told from a slow one?** A file doesn't say. So a host that stops
   early without a word is behind, and never different, however long it stays quiet.
+- **Is "host names" each host's own name, or every host's?** Here it's every host's, or a host named
+  "mail" would differ from the rest when they all said "Setting up mail". The price is that
+  "syncing from db1" matches "syncing from db2", if both are watched hosts.
 
 ## Rules that must always hold
 1. Every host is in exactly one group.
@@ -15,3 +18,23 @@
 5. The number beside a line is the number of hosts that said it there.
 6. A saved list has just the hosts that I chose, and saving never overwrites a file.
 7. What I see depends on what the files hold now, and not on the order in which it arrived.
+
+## Other rules
+- A host's name is its file's, without a final .log, .out or .txt. The part before its first dot is
+  masked too, if it starts with a letter.
+- Hidden files and subfolders are ignored. A second file for one host, a pipe or a device, and a name
+  with a control character are left out with a warning.
+- A file that can't be read, such as a link out of the folder, is a host that says nothing new, with
+  a warning. A host whose file is removed leaves the view.
+- A file that's replaced or emptied is read again from its start. The exception to rule 7 is a file
+  that's rewritten in place between two looks, ends up longer, and has the same bytes as before in
+  the last 4 KB that had been read. That's taken for one that grew.
+- The folder is looked at four times a second, or less often if a look is slow.
+- A line is compared only once its line break has arrived. Until then it's shown as unfinished.
+- Spaces at the end of a line are always masked.
+- The main group is the one that most hosts agree with. A host that's behind goes in the group that
+  most hosts agree with, among those that it could still belong to, and is saved with that group.
+- A blank line rejoins a branch only if the line after it agrees too.
+- Branches that are nested more than five deep share the last lane.
+- Saving unmarks every host. The folder to save in can't be the watched one, but may be inside it.
+- Masks that are changed in the dialog last until the program ends.
