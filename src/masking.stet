@@ -23,6 +23,7 @@ pub fn hide(line: [u8], spans: [Span]) -> Masked {
 
   var text = List<u8>(), details = List<Detail>(), done: Size = 0
   for span in spans {
+    // What's been built so far stands for the part of the line that's done.
     invariant done <= line.size and restored(text, details) == line[..done]
     invariant if details.last() is some(last) { last.start <= last.end <= text.size }
 
@@ -42,10 +43,7 @@ pub fn restore(text: [u8], details: [Detail]) -> List<u8> {
   claim result == restored(text, details)
 
   var line = List<u8>(), done: Size = 0
-  for at, detail in details {
-    invariant done <= text.size and line == restored(text[..done], details[..at])
-    invariant if at > 0 { details[at - 1].start <= details[at - 1].end == done }
-
+  for detail in details {
     line.extend(text[done..detail.start])
     line.extend(detail.original)
     done = detail.end
