@@ -63,6 +63,6 @@ These hold for every input, in the calls that return. It isn't proved that nothi
 
 ## What's only tested
 Reading the files and splitting them into lines, what the masks recognize, where branches rejoin,
-the lanes and head counts, the screen and its keys, and which names are saved. So is the whole way
-from a file to its exact copy, and that the order of arrival doesn't matter. test/run.stet runs the
-built program on 200 hosts and a million lines.
+the lanes and head counts, the screen and its keys, and which names are saved. So is the code that
+joins the proved parts, such as the whole way from a file to its exact copy, and that the order of
+arrival doesn't matter. test/run.stet runs the built program on 200 hosts and a million lines.
