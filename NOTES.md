@@ -1,15 +1,5 @@
 # Notes
 
-## Open questions
-- **Does a host that rejoins go back into the main group?** SPEC.md says that the transcript
-  rejoins, and speaks of a "current group". Here the transcript rejoins but the group stays apart,
-  since a host that printed an error and then "Done" is one that the administrator has to find.
-- **How can a finished host be told from a slow one?** A file doesn't say. So a host that stops
-  early without a word is behind, and never different, however long it stays quiet.
-- **Is "host names" each host's own name, or every host's?** Here it's every host's, or a host named
-  "mail" would differ from the rest when they all said "Setting up mail". The price is that
-  "syncing from db1" matches "syncing from db2", if both are watched hosts.
-
 ## Rules that must always hold
 1. Every host is in exactly one group.
 2. A host that's merely behind, even in the middle of a line, is never shown as different.
@@ -18,6 +8,9 @@
 5. The number beside a line is the number of hosts that said it there.
 6. A saved list has just the hosts that I chose, and saving never overwrites a file.
 7. What I see depends on what the files hold now, and not on the order in which it arrived.
+8. A host that rejoins the transcript keeps its own group, so I can still find it.
+9. Silence alone only makes a host behind, however long it lasts.
+10. While host names are masked, every watched host's name is masked in every host's output.
 
 ## Other rules
 - A host's name is its file's, without a final .log, .out or .txt. The part before its first dot is

@@ -16,8 +16,8 @@ that branches where hosts say different things and rejoins when they agree again
 `said` is how many hosts said the line there, and `here` is how many have got no further. ■ is a
 line that nobody has gone on from. Hosts that are only behind, like the 4 above, make no branch.
 
-A *group* is the hosts whose masked output is the same so far. In the list of groups, ╯ marks one
-that has rejoined the main lane, and ■ one that hasn't.
+A *group* is the hosts whose masked output is the same so far, so a host that rejoins keeps its own
+group. In the list of groups, ╯ marks one that has rejoined the main lane, and ■ one that hasn't.
 
 ## Running it
 Build it with `stet build`. Then, to watch a pretend upgrade of 200 servers:
@@ -47,6 +47,14 @@ word and `?` is one character.
 
 With 200 hosts and a million lines in all, it starts in under 2 s and takes about 170 MB, or 900 MB
 if no two lines match.
+
+## Limits
+- A file doesn't say whether its host is slow, hung or finished. So a host that stops without a word
+  is only behind, however long it stays quiet. It gets no branch or group of its own, and it's saved
+  with the group that it's in. Use b to find it.
+- Every watched host's name is masked in every host's output, so a difference in those names alone
+  is hidden. "syncing from db1" matches "syncing from db2" if both are watched hosts. To see it, read
+  a host's original lines, or use `--unmask host`.
 
 ## What's proved
 These hold for every input, in the calls that return. It isn't proved that nothing panics.
