@@ -54,6 +54,117 @@ test "the transcript branches and rejoins, with a head count beside each line" {
     """)
 }
 
+const usual_run = "Start\nReading lists\nUnpacking\nSetting up\nDone\n"
+const locked_run = "Start\nWaiting for lock\nReading lists\nUnpacking\nSetting up\nDone\n"
+const failed_run = "Start\nE: no space\n"
+
+// The hosts are named web1, web2 and so on, and the window is tall enough for every entry.
+fn web_viewer(outputs: [Str]) -> Viewer {
+  var hosts = fleet_of([])
+  hosts.set_hosts(List.filled_by(outputs.size, host => "web{host + 1}"))
+  for host, output in outputs { hosts.append(host, output) }
+  Viewer { screen: Screen { app: App(hosts), out: "saved" }, session: ui.Session((80, 40)) }
+}
+
+// The transcript's entries, each as its counts and its words.
+fn entries_on(screen: Str) -> List<Text> {
+  screen.cut_text("Groups, smallest first").0
+    .lines()[2..]
+    .map(line => line.words().filter(word => word.is_ascii() and word != ">").join(" "))
+    .filter(entry => not entry.is_empty())
+}
+
+// Whether the screen has these entries, in this order from the top.
+fn has_in_order(screen: Str, wanted: [Str]) -> Bool {
+  entries = entries_on(screen)
+  places = wanted.filter_map(entry => entries.find_where(shown => shown == entry))
+  places.size == wanted.size and places.is_sorted()
+}
+
+fn follows_on(screen: Str, last: Str) -> Bool {
+  screen.contains("following")
+    and entries_on(screen).last() == last
+    and cursor_line(screen).words().filter(word => word.is_ascii()).join(" ") == "> {last}"
+}
+
+test "a host that failed at the start is drawn there, though another branch rejoins" {
+  var shown = web_viewer([usual_run, usual_run, usual_run, locked_run, failed_run])
+  screen = shown.press("")
+  for (turn, line) in [
+    ("1 branches off: web4", "1 Waiting for lock"),
+    ("1 branches off: web5", "1 1 E: no space"),
+  ] {
+    expect has_in_order(screen, ["5 Start", turn, line, "4 Reading lists"])
+  }
+
+  expect follows_on(screen, "4 4 Done") and screen.contains("5 hosts in 3 groups")
+
+  var visited = List<Text>()
+  for keys in ["gf", "f"] {
+    expect shown.press(keys).cut_text("Reading lists").0.contains("\n>")
+    visited.append(shown.screen.app.chosen_names())
+  }
+
+  expect visited.sorted() == ["web4", "web5"]
+}
+
+test "a host that refused the connection is drawn before the first line" {
+  (warned, refused) = each((4, 5), (5, 4))
+  warned_run = "Warning: new key\n{usual_run}"
+  var outputs: List<Str> = List.filled(5, usual_run)
+  outputs[warned - 1] = warned_run
+  outputs[refused - 1] = "Connection refused\n"
+  var shown = web_viewer(outputs)
+  screen = shown.press("")
+  for (host, line) in [(warned, "1 Warning: new key"), (refused, "1 1 Connection refused")] {
+    expect has_in_order(screen, ["5 (start)", "1 branches off: web{host}", line, "4 Start"])
+  }
+}
+
+test "a branch that rejoins much later is drawn where it left" {
+  var shown =
+    web_viewer([usual_run, usual_run, usual_run, locked_run, "Start\nAlready up to date\nDone\n"])
+  expect has_in_order(shown.press(""), [
+    "5 Start",
+    "1 branches off: web5",
+    "1 Already up to date",
+    "4 Reading lists",
+    "4 Setting up",
+    "1 rejoins: web5",
+    "5 5 Done",
+  ])
+}
+
+test "a branch of a branch is drawn where it left" {
+  retried = "Start\nRetrying\nMirror ok\nFetching\nDone\n"
+  var outputs: List<Str> = List.filled(5, "Start\nDone\n")
+  outputs.extend([
+    retried,
+    retried,
+    "Start\nRetrying\nSlow mirror\nMirror ok\nFetching\nDone\n",
+    "Start\nRetrying\nGave up\n",
+  ])
+  var shown = web_viewer(outputs)
+  screen = shown.press("")
+  expect has_in_order(screen, ["4 Retrying", "1 branches off: web9", "1 1 Gave up", "3 Mirror ok"])
+  expect follows_on(screen, "8 8 Done")
+}
+
+test "the cursor follows the run, and not an old error" {
+  halfway = "Start\nReading lists\nUnpacking\n"
+  locked = "Start\nWaiting for lock\nReading lists\nUnpacking\n"
+  var shown = web_viewer([halfway, halfway, halfway, locked, failed_run])
+  expect follows_on(shown.press(""), "4 4 Unpacking")
+  shown.screen.app.update((edit hosts) => {
+    hosts.append(0, "Setting up\n")
+    true
+  })
+
+  screen = shown.press("")
+  expect follows_on(screen, "1 1 Setting up")
+  expect has_in_order(screen, ["1 branches off: web5", "1 1 E: no space", "4 Reading lists"])
+}
+
 test "keys move the cursor, and scroll sideways" {
   expect cursor_line(screen_after("gjjjk")).contains("2 branch off")
   expect cursor_line(screen_after("g\x1b[6~")).contains("done")
