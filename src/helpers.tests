@@ -1,3 +1,4 @@
+import random
 import ./fleet { Fleet }
 import ./masks { Choice }
 import ./phrases { Key }
@@ -14,3 +15,22 @@ pub fn fleet_of(outputs: [Str]) -> Fleet {
 pub type Letter = Int where 0 <= it <= 3
 
 pub fn keys_of(letters: [Letter]) -> List<Key> { letters.map(letter => Key(letter)) }
+
+// Up to twelve hosts' lines. Each host copies an earlier one, and then adds, changes or leaves out
+// lines, or stops early. So there are branches of branches, and branches that meet.
+pub fn varied_runs(edit rng: random.Rng) -> List<List<Key>> {
+  var runs: List<List<Key>> = [List.filled_by(rng.between(0, 6), line => Key(line + 1))]
+  for _ in 0..rng.below(12) {
+    var run = copy runs[rng.below(runs.size)]
+    for _ in 0..rng.below(3) {
+      at = rng.between(0, run.size)
+      if rng.chance(0.4) { run.remove_range(at, rng.between(at, run.size)) }
+      if rng.chance(0.3) { run.truncate(at) }
+      for _ in 0..rng.below(4) { run.insert(at, Key(rng.below(16))) }
+    }
+
+    runs.push(run)
+  }
+
+  runs
+}
