@@ -11,6 +11,8 @@
 8. A host that rejoins the transcript keeps its own group, so I can still find it.
 9. Silence alone only makes a host behind, however long it lasts.
 10. While host names are masked, every watched host's name is masked in every host's output.
+11. A branch that all its hosts enter from one line has its own lines below that line, and above
+    the next line in that line's lane. That goes for a branch of a branch too.
 
 ## Other rules
 - A host's name is its file's, without a final .log, .out or .txt. The part before its first dot is
@@ -27,6 +29,7 @@
 - Spaces at the end of a line are always masked.
 - The main group is the one that most hosts agree with. A host that's behind goes in the group that
   most hosts agree with, among those that it could still belong to, and is saved with that group.
+- The transcript ends with the main lane's last line, so that's where following rests.
 - A blank line rejoins a branch only if the line after it agrees too.
 - Branches that are nested more than five deep share the last lane.
 - Saving unmarks every host. The folder to save in can't be the watched one, but may be inside it.

@@ -9,8 +9,11 @@ pub data Layout { order: List<RowId>, lane: List<Size>, heir: List<RowId?>, said
 pub fn arrange(merged: Story, paths: [List<RowId>]) -> Layout {
   said = head_counts(merged, paths)
   heir = choose_heirs(merged, paths, said)
-  order = top_to_bottom(merged, heir)
-  Layout { lane: assign_lanes(merged, heir, order), order, heir, said }
+  lane = assign_lanes(merged, heir)
+
+  // Outer lanes go first, so a lane goes on only when its branches have got as far as they can.
+  order = walk(merged, heir, row => lane[row])
+  Layout { order, lane, heir, said }
 }
 
 fn head_counts(merged: Story, paths: [List<RowId>]) -> List<Size> {
@@ -54,8 +57,9 @@ fn choose_heirs(merged: Story, paths: [List<RowId>], said: [Size]) -> List<RowId
   heirs
 }
 
-// Each row comes after all that lead to it, and a branch comes as soon after its fork as it can.
-fn top_to_bottom(merged: Story, heir: [RowId?]) -> List<RowId> {
+// Lists each row after all that lead to it. Of the rows that could come next, it takes the one with
+// the highest rank, and then the one that it reached last. A row's branches go before its heir.
+fn walk(merged: Story, heir: [RowId?], rank: fn(RowId) -> Int) -> List<RowId> {
   var waiting_for = List.filled(merged.rows.size, 0)
   for row in merged.rows {
     for next in row.next { waiting_for[next] += 1 }
@@ -64,11 +68,10 @@ fn top_to_bottom(merged: Story, heir: [RowId?]) -> List<RowId> {
   var order = List<RowId>(), ready: List<RowId> = [story.start]
   while ready.pop() is some(row) {
     order.push(row)
-    below_branches = ready.size
+    for next in merged.rows[row].next { waiting_for[next] -= 1 }
+    if heir[row] is some(next) and waiting_for[next] == 0 { add_by_rank(edit ready, next, rank) }
     for next in reverse merged.rows[row].next {
-      waiting_for[next] -= 1
-      if waiting_for[next] > 0 { continue }
-      if heir[row] == next { ready.insert(below_branches, next) } else { ready.push(next) }
+      if heir[row] != next and waiting_for[next] == 0 { add_by_rank(edit ready, next, rank) }
     }
   }
 
@@ -76,11 +79,16 @@ fn top_to_bottom(merged: Story, heir: [RowId?]) -> List<RowId> {
   order
 }
 
-fn assign_lanes(merged: Story, heir: [RowId?], order: [RowId]) -> List<Size> {
+fn add_by_rank(edit ready: List<RowId>, row: RowId, rank: fn(RowId) -> Int) {
+  ready.insert(ready.partition_point(other => rank(other) <= rank(row)), row)
+}
+
+// If a row can be reached from several lanes, the first way there that the walk finds decides.
+fn assign_lanes(merged: Story, heir: [RowId?]) -> List<Size> {
   var lanes = List<Size?>.filled(merged.rows.size, none)
   fill_lane(edit lanes, heir, story.start, 0)
-  for row in order {
-    lane = lanes[row] else panic("a row gets its lane from one above it")
+  for row in walk(merged, heir, _ => 0) {
+    lane = lanes[row] else panic("a row gets its lane from one that leads to it")
     for next in merged.rows[row].next { fill_lane(edit lanes, heir, next, lane + 1) }
   }
 
