@@ -150,6 +150,27 @@ test "a branch of a branch is drawn where it left" {
   expect follows_on(screen, "8 8 Done")
 }
 
+const late_failure = "Start\nReading lists\nUnpacking\nE: no space\n"
+
+test "hosts that reach one error from different lines each branch off at their own" {
+  var shown = web_viewer([usual_run, usual_run, usual_run, failed_run, late_failure])
+  expect entries_on(shown.press("")) == [
+    "5 (start)",
+    "5 Start",
+    "1 branches off: web4",
+    "4 Reading lists",
+    "4 Unpacking",
+    "1 branches off: web5",
+    "2 2 E: no space",
+    "3 Setting up",
+    "3 3 Done",
+  ]
+
+  // At its fork, a host is shown with what it went on to say.
+  expect shown.press("gf").contains("web4 E: no space") and shown.screen.app.chosen() == [3]
+  expect shown.press("f").contains("web5 E: no space") and shown.screen.app.chosen() == [4]
+}
+
 test "the cursor follows the run, and not an old error" {
   halfway = "Start\nReading lists\nUnpacking\n"
   locked = "Start\nWaiting for lock\nReading lists\nUnpacking\n"
