@@ -1,4 +1,5 @@
-import ./helpers { Letter, keys_of }
+import random
+import ./helpers { Letter, keys_of, varied_runs }
 import ./phrases { Key }
 
 fn transcript_of(streams: [List<Key>], unfinished: [List<u8>]) -> (Story, Transcript) {
@@ -52,4 +53,49 @@ test "each host's lines are in order, and are counted once" (outputs: List<List<
   }
 
   expect transcript.entries.last()?.below == [false; drawn_lanes]
+}
+
+// Moves the runs a lane further out, by adding as many hosts that say something else first.
+fn in_a_branch(runs: [List<Key>]) -> List<List<Key>> {
+  (usual, other) = (Key(100 + 2 * runs.size), Key(101 + 2 * runs.size))
+  List<List<Key>>.filled(runs.size, [usual]) + runs.map(run => List.filled(1, other) + run)
+}
+
+// Follows one host down the picture, as a reader would.
+fn expect_true_to(transcript: Transcript, host: HostId, path: [RowId]) {
+  var lane: Size = 0, last_said = story.start, nearest_line = [story.start; drawn_lanes]
+  for entry in transcript.entries {
+    if entry.content is :line {
+      nearest_line[column_of(transcript.layout.lane[entry.row])] = entry.row
+      if path.has(entry.row) {
+        expect transcript.layout.lane[entry.row] == lane
+        last_said = entry.row
+      }
+    } else if entry.content is :turn(turn) and turn.hosts.has(host) {
+      expect turn.from == lane
+      if turn.kind != :rejoin {
+        expect nearest_line[column_of(lane)] == last_said
+
+        // Nor has a lane nearer to the main one gone on in the meantime.
+        expect nearest_line[..column_of(lane)].all(
+          row => transcript.entry_of[row] <= transcript.entry_of[last_said]
+        )
+      }
+
+      lane = turn.to
+    }
+  }
+}
+
+test "a host leaves its lane below the line that it had just said" (seed: u64) {
+  var rng = random.new(seed)
+  for depth in [0, 0, 0, 0, 0, 0, 1, drawn_lanes - 2] {
+    var runs = varied_runs(edit rng)
+    varied = runs.size
+    for _ in 0..depth { runs = in_a_branch(runs) }
+    (merged, transcript) = transcript_of(runs, runs.map(_ => List<u8>()))
+    for host in runs.size - varied..runs.size {
+      expect_true_to(transcript, host, merged.path(runs[host]))
+    }
+  }
 }
