@@ -13,6 +13,8 @@
 10. While host names are masked, every watched host's name is masked in every host's output.
 11. A branch that all its hosts enter from one line has its own lines below that line, and above
     the next line in that line's lane. That goes for a branch of a branch too.
+12. Where a host branches off or skips ahead, the nearest line above, in the lane that it leaves, is
+    the one that it had just said.
 
 ## Other rules
 - A host's name is its file's, without a final .log, .out or .txt. The part before its first dot is
@@ -29,6 +31,7 @@
 - Spaces at the end of a line are always masked.
 - The main group is the one that most hosts agree with. A host that's behind goes in the group that
   most hosts agree with, among those that it could still belong to, and is saved with that group.
+- A branch that hosts enter from several lines is drawn once, below the last of those lines.
 - The transcript ends with the main lane's last line, so that's where following rests.
 - A blank line rejoins a branch only if the line after it agrees too.
 - Branches that are nested more than five deep share the last lane.

@@ -5,8 +5,9 @@ import ./merge { Merge }
 import ./transcript { Entry, last_row }
 
 // Entries move as output arrives, so the cursor holds on to the last of a host's first `lines`
-// lines, and stays `offset` entries from it.
-type Anchor { host: Text, lines: Size, offset: Int }
+// lines, and stays `offset` entries from it. The host's branch to that line may be far above it,
+// so a cursor that's on the branch stays with it, for as long as there is one.
+type Anchor { host: Text, lines: Size, offset: Int, is_on_branch: Bool }
 
 // Which hosts the user has chosen: those of the entry at the cursor, those that have got just that
 // far, or a group. Groups change as output arrives, so one is known by a host that's in it.
@@ -46,8 +47,10 @@ pub fn App.set_masks(edit self, choice: Choice) {
 }
 
 fn App.locate(self, anchor: Anchor) -> Int? {
-  path = @merge.paths[try @fleet.find(anchor.host)]
-  @merge.transcript.entry_of[last_row(try path.slice(0, anchor.lines))] + anchor.offset
+  host = try @fleet.find(anchor.host)
+  row = last_row(try @merge.paths[host].slice(0, anchor.lines))
+  if anchor.is_on_branch and @merge.transcript.find_branch(host, row) is some(at) { return at }
+  @merge.transcript.entry_of[row] + anchor.offset
 }
 
 fn App.last_entry(self) -> Size { @merge.transcript.entries.size - 1 }
@@ -73,6 +76,7 @@ pub fn App.move_to(edit self, position: Int) {
     host: @fleet.hosts[host].name,
     lines: @merge.lines_up_to(host, row),
     offset: @cursor - @merge.transcript.entry_of[row],
+    is_on_branch: @entry().content is :turn(turn) and turn.kind == :branch,
   }
 }
 

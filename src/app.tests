@@ -27,6 +27,13 @@ test "the cursor stays on its line when a branch appears above it" {
   expect app.line() == "c" and app.cursor == 6
 }
 
+test "the cursor stays on a fork when entries appear between it and its branch" {
+  var app = App(fleet_of(["a\nb\nc\n", "a\nb\nc\n", "a\nb\nE\n", "a\nE\n", "a\n"]))
+  expect app.visit_fork(:forward) and app.chosen() == [3]
+  app.receive(4, each("half", "b\nhalf", "X\nb\n", "c\n"))
+  expect app.entry().content is :turn(_) and app.chosen() == [3]
+}
+
 test "the cursor survives the loss of its host" {
   var app = App(fleet_of(["a\nb\nc\n"]))
   app.move_to(2)

@@ -20,7 +20,8 @@ pub data Unfinished { text: List<u8>, hosts: List<HostId> }
 
 pub type Content = line | turn(Box<Turn>) | unfinished(Box<Unfinished>)
 
-// `row` is the line itself, or the one that a turn or an unfinished line stands next to.
+// `row` is the line itself, the one that a branch or a rejoin leads to, or the one that a skip or
+// an unfinished line follows. A branch may stand far above the row that it leads to.
 pub data Entry { row: RowId, content: Content, above: OpenLanes, below: OpenLanes }
 
 // `entry_of` finds a row's line in `entries`, and `stopped_at` counts the hosts for which it's the
@@ -62,7 +63,9 @@ pub fn Transcript.new(merged: Story, paths: [List<RowId>], unfinished: [List<u8>
     }
 
     if turns.after.get(row) is some(departures) {
-      for turn in departures { writer.add_turn(row, turn) }
+      for entry_row, leaving in departures {
+        for turn in leaving { writer.add_turn(entry_row, turn) }
+      }
     }
   }
 
@@ -73,6 +76,16 @@ pub fn Transcript.new(merged: Story, paths: [List<RowId>], unfinished: [List<u8>
     stopped_at,
     lanes_used: writer.lanes_used,
   }
+}
+
+// The position in `entries` at which a host branches off to this row, if it does.
+pub fn Transcript.find_branch(self, host: HostId, row: RowId) -> Int? {
+  @entries[..@entry_of[row]].find_last_where(entry => {
+    entry.row == row
+      and entry.content is :turn(turn)
+      and turn.kind == :branch
+      and turn.hosts.has(host)
+  })
 }
 
 // `in_lane` counts the hosts that are on their way down each drawn lane.
@@ -96,22 +109,36 @@ fn Writer.add_turn(edit self, row: RowId, turn: Turn) {
   @add(row, :turn(Box.of(turn)))
 }
 
-type Turns { before: Map<RowId, List<Turn>> = Map(), after: Map<RowId, List<Turn>> = Map() }
+// The turns just above and just below each row. Those below it are listed by their `Entry.row`.
+type Turns {
+  before: Map<RowId, List<Turn>> = Map(),
+  after: Map<RowId, Map<RowId, List<Turn>>> = Map(),
+}
 
-// A host stays in its lane until just before its next row. The exception is one that skips rows of
-// its own lane, which has to go around them.
+fn Turns.below(edit self, row: RowId, entry_row: RowId) -> edit List<Turn> {
+  @after.get_or_insert(row, Map()).get_or_insert(entry_row, [])
+}
+
+// A host stays in its lane until just before its next row, unless that would take it past lines
+// that it didn't say. If it skips them or branches off, it leaves at once and goes around them.
 fn find_turns(layout: Layout, paths: [List<RowId>]) -> Turns {
+  stretches = stretches_of(layout)
   var turns = Turns {}
   for host, path in paths {
     var last = story.start
     for row in path {
       (from, to) = (layout.lane[last], layout.lane[row])
       is_heir = layout.heir[last] == row
-      if from != to {
-        kind: TurnKind = if from < to and not is_heir { :branch } else { :rejoin }
-        add_to_turn(edit turns.before.get_or_insert(row, []), kind, from, to, host)
+      if from < to and not is_heir {
+        if stretches[row].start <= stretches[last].end {
+          add_to_turn(edit turns.before.get_or_insert(row, []), :branch, from, to, host)
+        } else {
+          add_to_turn(edit turns.below(last, row), :branch, from, to, host)
+        }
+      } else if from != to {
+        add_to_turn(edit turns.before.get_or_insert(row, []), :rejoin, from, to, host)
       } else if not is_heir {
-        add_to_turn(edit turns.after.get_or_insert(last, []), :skip, from, from + 1, host)
+        add_to_turn(edit turns.below(last, last), :skip, from, from + 1, host)
         add_to_turn(edit turns.before.get_or_insert(row, []), :rejoin, from + 1, to, host)
       }
 
@@ -120,6 +147,23 @@ fn find_turns(layout: Layout, paths: [List<RowId>]) -> Turns {
   }
 
   turns
+}
+
+// The positions in `Layout.order` of a row, and of the next one that's drawn in its lane or to the
+// left of it.
+type Stretch { start: Size, end: Size }
+
+// The result is indexed by RowId.
+fn stretches_of(layout: Layout) -> List<Stretch> {
+  var stretches = List.filled(layout.order.size, Stretch { start: 0, end: 0 })
+  var ends = [Size(layout.order.size); drawn_lanes]
+  for at, row in reverse layout.order {
+    column = column_of(layout.lane[row])
+    stretches[row] = Stretch { start: at, end: ends[column] }
+    for edit end in ends[column..] { end = at }
+  }
+
+  stretches
 }
 
 fn add_to_turn(edit turns: List<Turn>, kind: TurnKind, from: Size, to: Size, host: HostId) {
