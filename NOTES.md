@@ -31,6 +31,7 @@
 - Spaces at the end of a line are always masked.
 - The main group is the one that most hosts agree with. A host that's behind goes in the group that
   most hosts agree with, among those that it could still belong to, and is saved with that group.
+- Of the branches from one line, those that haven't rejoined are drawn first.
 - A branch that hosts enter from several lines is drawn once, below the last of those lines.
 - The transcript ends with the main lane's last line, so that's where following rests.
 - A blank line rejoins a branch only if the line after it agrees too.

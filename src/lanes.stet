@@ -9,10 +9,13 @@ pub data Layout { order: List<RowId>, lane: List<Size>, heir: List<RowId?>, said
 pub fn arrange(merged: Story, paths: [List<RowId>]) -> Layout {
   said = head_counts(merged, paths)
   heir = choose_heirs(merged, paths, said)
-  lane = assign_lanes(merged, heir)
+  reached = walk(merged, heir, _ => 0)
+  lane = assign_lanes(merged, heir, reached)
+  rejoins = find_rejoining(heir, lane, reached)
 
   // Outer lanes go first, so a lane goes on only when its branches have got as far as they can.
-  order = walk(merged, heir, row => lane[row])
+  // Within a lane dead ends go first, or hosts on their way to rejoin would be drawn through them.
+  order = walk(merged, heir, row => 2 * lane[row] + if rejoins[row] { 0 } else { 1 })
   Layout { order, lane, heir, said }
 }
 
@@ -83,11 +86,11 @@ fn add_by_rank(edit ready: List<RowId>, row: RowId, rank: fn(RowId) -> Int) {
   ready.insert(ready.partition_point(other => rank(other) <= rank(row)), row)
 }
 
-// If a row can be reached from several lanes, the first way there that the walk finds decides.
-fn assign_lanes(merged: Story, heir: [RowId?]) -> List<Size> {
+// If a row can be reached from several lanes, the order decides which it gets its own from.
+fn assign_lanes(merged: Story, heir: [RowId?], order: [RowId]) -> List<Size> {
   var lanes = List<Size?>.filled(merged.rows.size, none)
   fill_lane(edit lanes, heir, story.start, 0)
-  for row in walk(merged, heir, _ => 0) {
+  for row in order {
     lane = lanes[row] else panic("a row gets its lane from one that leads to it")
     for next in merged.rows[row].next { fill_lane(edit lanes, heir, next, lane + 1) }
   }
@@ -102,4 +105,14 @@ fn fill_lane(edit lanes: [Size?], heir: [RowId?], first: RowId, lane: Size) {
     lanes[row] = lane
     row = heir[row] else return
   }
+}
+
+// For each row, whether its heirs lead to a lane further left.
+fn find_rejoining(heir: [RowId?], lane: [Size], order: [RowId]) -> List<Bool> {
+  var rejoins = List.filled(order.size, false)
+  for row in reverse order {
+    rejoins[row] = heir[row] is some(next) and (lane[next] < lane[row] or rejoins[next])
+  }
+
+  rejoins
 }

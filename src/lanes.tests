@@ -27,6 +27,11 @@ test "a dead end doesn't take the main lane from hosts that go on" {
   expect arranged(["E", "E", "Xab", "Yab", "Zab"]) == "E1 Y1 Z1 X0 a0 b0"
 }
 
+test "a dead end comes before a branch that rejoins, whichever host is first" {
+  (first, second) = each(("aXYb", "aEF"), ("aEF", "aXYb"))
+  expect arranged(["ab", "ab", first, second]) == "a0 E1 F1 X1 Y1 b0"
+}
+
 // The rows, in lanes further out than `fork`, that no host can reach except by leaving it.
 fn own_rows_of_branches(merged: Story, layout: Layout, fork: RowId) -> List<RowId> {
   var own = List<RowId>()
