@@ -1,5 +1,10 @@
 # Notes
 
+## Open questions
+- **Where should following rest when most hosts have failed?** The main lane takes the way that
+  leads to the largest head count. If three hosts refuse the connection and two go on, the refusal
+  is the main lane, and rule 11 puts the run above it. So following rests on the refusal.
+
 ## Rules that must always hold
 1. Every host is in exactly one group.
 2. A host that's merely behind, even in the middle of a line, is never shown as different.

@@ -16,6 +16,10 @@ that branches where hosts say different things and rejoins when they agree again
 `said` is how many hosts said the line there, and `here` is how many have got no further. ■ is a
 line that nobody has gone on from. Hosts that are only behind, like the 4 above, make no branch.
 
+A host branches off below the line that it had just said, and above that lane's next line. The
+branch's own lines come there too, unless other hosts join it further down. Then the lines that
+they share are drawn once, below the last place where any of them left.
+
 A *group* is the hosts whose masked output is the same so far, so a host that rejoins keeps its own
 group. In the list of groups, ╯ marks one that has rejoined the main lane, and ■ one that hasn't.
 
@@ -70,7 +74,8 @@ These hold for every input, in the calls that return. It isn't proved that nothi
 - The program touches files only to read them, to make folders and to save under a name that's free.
 
 ## What's only tested
-Reading the files and splitting them into lines, what the masks recognize, where branches rejoin,
-the lanes and head counts, the screen and its keys, and which names are saved. So is the code that
-joins the proved parts, such as the whole way from a file to its exact copy, and that the order of
-arrival doesn't matter. test/run.stet runs the built program on 200 hosts and a million lines.
+Reading the files and splitting them into lines, what the masks recognize, where branches are drawn
+and where they rejoin, the lanes and head counts, the screen and its keys, and which names are
+saved. So is the code that joins the proved parts, such as the whole way from a file to its exact
+copy, and that the order of arrival doesn't matter. test/run.stet runs the built program on 200
+hosts and a million lines.

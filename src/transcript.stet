@@ -119,8 +119,9 @@ fn Turns.below(edit self, row: RowId, entry_row: RowId) -> edit List<Turn> {
   @after.get_or_insert(row, Map()).get_or_insert(entry_row, [])
 }
 
-// A host stays in its lane until just before its next row, unless that would take it past lines
-// that it didn't say. If it skips them or branches off, it leaves at once and goes around them.
+// A host stays in its lane until just before its next row, with two exceptions that leave at once.
+// One skips rows of its own lane, and has to go around them. The other branches off to a row that's
+// drawn only after the run has gone on, and would seem to have gone on with it.
 fn find_turns(layout: Layout, paths: [List<RowId>]) -> Turns {
   stretches = stretches_of(layout)
   var turns = Turns {}
