@@ -1,4 +1,6 @@
 // Sorts the hosts into groups that have said the same thing so far.
+part proofs/groups
+
 import ./fleet { HostId }
 import ./phrases { Key }
 
@@ -8,6 +10,11 @@ pub data Group { leader: HostId, members: List<HostId> }
 // Both hosts have reached some line, and they said different things there.
 pub spec fn disagree(a: [Key], b: [Key]) -> Bool {
   any at in 0..min(a.size, b.size) { a[at] != b[at] }
+}
+
+// How many hosts agree with a run of lines: they've said all of it or a beginning, and no more.
+pub spec fn agreeing(streams: [[Key]], run: [Key]) -> Int {
+  streams.count(stream => run.starts_with(stream))
 }
 
 // The first group is the main one. A host that's too far behind to have chosen between two groups
@@ -39,15 +46,70 @@ pub fn form(streams: [[Key]]) -> List<Group> {
     }
   }
 
-  leaders = by_support(streams, find_leaders(streams))
-  group_of = streams.map(stream => {
-    leaders.find_where(leader => streams[leader].starts_with(stream))
-      else panic("every host has a leader")
-  })
+  // The main group has every host that agrees with it, and no host's lines have more that do.
+  claim if result.first() is some(main) {
+    main.members.size == agreeing(streams, streams[main.leader])
+      and every stream in streams { agreeing(streams, stream) <= main.members.size }
+  }
 
-  List.filled_by(leaders.size, index => Group {
+  claim every group in result { group.members.size <= result[0].members.size }
+
+  // Of the groups that a host could still belong to, it's in one that the most hosts agree with.
+  claim every group in result {
+    every member in group.members {
+      streams[group.leader].starts_with(streams[member]) and every other in result {
+        if streams[other.leader].starts_with(streams[member]) {
+          agreeing(streams, streams[other.leader]) <= agreeing(streams, streams[group.leader])
+        }
+      }
+    }
+  }
+
+  leaders = by_support(streams, find_leaders(streams))
+  group_of = first_leaders(streams, leaders)
+  formed = List.filled_by(leaders.size, index => Group {
     leader: leaders[index],
     members: members(group_of, index),
+  })
+
+  prove every host in 0..streams.size { formed.count(group => group.members.has(host)) == 1 } by {
+    count_differs_at(formed, group_of[host], group => group.members.has(host), _ => false)
+  }
+
+  prove every index in 0..leaders.size {
+    formed[index].members.size <= agreeing(streams, streams[leaders[index]])
+      and (index > 0 or formed[index].members.size == agreeing(streams, streams[leaders[index]]))
+  } by {
+    members_agree(streams, leaders, group_of, index)
+  }
+
+  prove every stream in streams { agreeing(streams, stream) <= formed[0].members.size } by {
+    if leaders.find_where(leader => streams[leader].starts_with(stream)) is some(index) {
+      more_agree_with_longer(streams, stream, streams[leaders[index]])
+    }
+  }
+
+  formed
+}
+
+spec fn are_first_leaders(streams: [[Key]], leaders: [HostId], group_of: [Int]) -> Bool {
+  (every leader in leaders { leader < streams.size })
+    and group_of.size == streams.size
+    and every host, index in group_of {
+      0 <= index < leaders.size
+        and streams[leaders[index]].starts_with(streams[host])
+        and every earlier in 0..index { not streams[leaders[earlier]].starts_with(streams[host]) }
+    }
+}
+
+// For each host, the position of the first leader that it agrees with.
+fn first_leaders(streams: [[Key]], leaders: [HostId]) -> List<Int> {
+  proved require every leader in leaders { leader < streams.size }
+  claim are_first_leaders(streams, leaders, result)
+
+  streams.map(stream => {
+    leaders.find_where(leader => streams[leader].starts_with(stream))
+      else panic("every host has a leader")
   })
 }
 
@@ -88,10 +150,19 @@ fn find_leaders(streams: [[Key]]) -> List<HostId> {
 
 // Puts first the leader that most hosts agree with, and after that the one that has got furthest.
 fn by_support(streams: [[Key]], leaders: [HostId]) -> List<HostId> {
+  proved require every leader in leaders { leader < streams.size }
   claim is_permutation(result, leaders)
+  claim every later in 0..result.size {
+    every earlier in 0..later {
+      agreeing(streams, streams[result[later]]) <= agreeing(streams, streams[result[earlier]])
+    }
+  }
 
   var support = List.filled(streams.size, 0)
-  for leader in leaders {
+  for at, leader in leaders {
+    invariant support.size == streams.size
+    invariant every done in leaders[..at] { support[done] == agreeing(streams, streams[done]) }
+
     support[leader] = streams.count(stream => streams[leader].starts_with(stream))
   }
 
@@ -104,6 +175,7 @@ fn members(group_of: [Int], index: Int) -> List<HostId> {
   }
 
   claim every at in 1..result.size { result[at - 1] < result[at] }
+  claim result.size == group_of.count(group => group == index)
 
   var found = List<HostId>()
   for host, group in group_of {

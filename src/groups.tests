@@ -20,6 +20,15 @@ test "a host that's behind goes with the most hosts, and not with the one that's
   expect members_of(["aXYZ", "a", "ab", "ab"]) == [[1, 2, 3], [0]]
 }
 
+test "of two groups that as many hosts agree with, the main one has got further, or is first" {
+  expect members_of(["aX", "a", "abc"]) == [[1, 2], [0]]
+  expect members_of(["aX", "a", "ab"]) == [[0, 1], [2]]
+}
+
+test "a host that's behind in a branch goes with the most hosts there" {
+  expect members_of(["a", "a", "a", "a", "Xbb", "X", "Xc", "Xc"]) == [[0, 1, 2, 3], [5, 6, 7], [4]]
+}
+
 test "every member has said its group's departing line" (outputs: List<List<Letter>>) {
   owned = outputs.map(keys_of)
   streams = owned.map(stream => stream[..])
