@@ -7,19 +7,46 @@ import ./phrases { Key, Phrases }
 pub type HostId = Size
 
 // `unfinished` is what follows the last line break. It isn't compared, since half a line says
-// nothing about how the line will end.
+// nothing about how the line will end. Only proofs have `lines`, which are as the host wrote them.
 pub type Host {
   pub readonly name: Text,
   pub readonly keys: List<Key> = [],
   pub readonly details: List<List<Detail>> = [],
   pub readonly unfinished: List<u8> = [],
+  pub readonly lines: ProofOnly<List<List<u8>>> = proof_only([]),
 }
-  claim @keys.size == @details.size
+  claim @keys.size == @details.size == @lines.size
+  // The output is split at every line break.
+  claim not @unfinished.has('\n') and every line in @lines { not line.has('\n') }
+
+pub spec fn with_breaks(lines: [List<u8>]) -> [u8] { lines.flat_map(line => line + "\n") }
+
+// All the bytes that the host has written.
+pub spec fn Host.output(self) -> [u8] { with_breaks(@lines) + @unfinished }
+
+// Each line can be put together from its phrase and its details.
+pub spec fn Host.is_kept_in(self, texts: [List<u8>]) -> Bool {
+  every at, key in @keys {
+    key < texts.size and masking.restored(texts[key], @details[at]) == @lines[at]
+  }
+}
+
+// Each line's phrase is what these masks make of it.
+pub spec fn Host.is_masked_by(self, masks: Masks, texts: [List<u8>]) -> Bool {
+  every at, key in @keys {
+    line = @lines[at]
+    key < texts.size and line.size <= Size.max_items() and texts[key] == masks.apply(line).text
+  }
+}
+
+spec fn Host.is_current(self, masks: Masks, known: Phrases) -> Bool {
+  @is_kept_in(known.texts) and @is_masked_by(masks, known.texts)
+}
 
 fn Host.add_line(edit self, line: [u8], masks: Masks, edit known: Phrases) {
-  // The line can be put together from what's kept, and earlier lines are left alone.
-  claim @keys.size == old @keys.size + 1 and @keys[old @keys.size] < known.texts.size
-  claim masking.restored(known.texts[@keys[old @keys.size]], @details[old @keys.size]) == line
+  proved require not line.has('\n') and @is_current(masks, known)
+  claim @lines == old @lines + [line] and @is_current(masks, known)
+  claim @name == old @name and @unfinished == old @unfinished
   claim @keys.starts_with(old @keys) and @details.starts_with(old @details)
   claim known.texts.starts_with(old known.texts)
 
@@ -27,11 +54,19 @@ fn Host.add_line(edit self, line: [u8], masks: Masks, edit known: Phrases) {
   key = known.key_for(masked.text)
   @keys.push(key)
   @details.push(take masked.details)
+  @lines = proof_only(@lines + [line])
 }
 
 fn Host.append(edit self, bytes: [u8], masks: Masks, edit known: Phrases) {
+  proved require @is_current(masks, known)
+  claim @output() == (old self).output() + bytes and @is_current(masks, known)
+  claim @name == old @name and known.texts.starts_with(old known.texts)
+
   var rest = bytes
   while rest.find('\n') is some(end) {
+    invariant @output() + rest == (old self).output() + bytes and @is_current(masks, known)
+    invariant @name == old @name and known.texts.starts_with(old known.texts)
+
     var line = replace(edit @unfinished, [])
     line.extend(rest[..end])
     @add_line(line, masks, edit known)
@@ -48,8 +83,17 @@ pub type Fleet {
   pub readonly choice: Choice,
   pub readonly masks: Masks,
 }
+  // No line is lost, and none is left as some earlier masks made it.
+  claim every host in @hosts { host.is_current(@masks, @phrases) }
+  claim have_own_names(@hosts)
+  // The masks are those that were chosen, and they know every host's name.
+  claim identical(@masks, Masks(@choice, names_of(@hosts)))
+
+fn names_of(hosts: [Host]) -> List<Text> { hosts.map(host => copy host.name) }
 
 pub fn Fleet.new(take choice: Choice) -> Fleet {
+  claim result.hosts.is_empty()
+
   Fleet { hosts: [], phrases: Phrases.new(), masks: Masks(choice, []), choice }
 }
 
@@ -57,40 +101,179 @@ pub fn Fleet.find(self, name: Str) -> HostId? { @hosts.find_where(host => host.n
 
 // Adds and removes hosts. One that stays keeps its output.
 pub fn Fleet.set_hosts(edit self, names: [Text]) {
+  claim identical(@choice, old @choice) and are_named(@hosts, names)
+  claim every host in @hosts { is_carried_over(host, old @hosts) }
+  claim if are_named(old @hosts, names) { identical(self, old self) }
+
   wanted = Set.of(names)
-  present = Set.of(@hosts.map(host => copy host.name))
+  present = name_set(@hosts)
+  prove (wanted == present) == are_named(@hosts, names)
   if wanted == present { return }
 
-  @hosts.retain(host => wanted.has(host.name))
-  for name in wanted.difference(present) { @hosts.push(Host { name }) }
-  @hosts.sort_by(host => host.name[..])
-  @mask_again()
+  keep_hosts(edit @hosts, wanted)
+  add_hosts(edit @hosts, wanted.difference(present))
+  prove are_named(@hosts, names)
+  prove every host in @hosts {
+    is_carried_over(host, old @hosts) and host.is_kept_in(@phrases.texts)
+  }
+
+  sort_hosts(edit @hosts)
+  prove are_named(@hosts, names)
+  prove every host in @hosts {
+    is_carried_over(host, old @hosts) and host.is_kept_in(@phrases.texts)
+  }
+
+  @masks = Masks(@choice, names_of(@hosts))
+  mask_again(edit @hosts, @masks, edit @phrases)
+}
+
+fn name_set(hosts: [Host]) -> Set<Text> {
+  claim every host in hosts { result.has(host.name) }
+  claim every name in result {
+    any host in hosts { host.name == name }
+  }
+
+  Set.of(names_of(hosts))
+}
+
+fn keep_hosts(edit hosts: List<Host>, names: Set<Text>) {
+  claim every host in hosts { names.has(host.name) and is_among(host, old hosts) }
+  claim every host in old hosts { not names.has(host.name) or is_among(host, hosts) }
+  claim if have_own_names(old hosts) { have_own_names(hosts) }
+
+  hosts.retain(host => names.has(host.name))
+}
+
+fn add_hosts(edit hosts: List<Host>, names: Set<Text>) {
+  proved require have_own_names(hosts) and every host in hosts { not names.has(host.name) }
+  claim every host in hosts {
+    is_among(host, old hosts) or (names.has(host.name) and host.is_silent())
+  }
+
+  claim every host in old hosts { is_among(host, hosts) }
+  claim every name in names {
+    any host in hosts { host.name == name }
+  }
+
+  claim have_own_names(hosts)
+
+  added = names.keys()
+  for at, name in added {
+    invariant hosts.size == old hosts.size + at
+    invariant every kept, host in old hosts { identical(hosts[kept], host) }
+    invariant every done in old hosts.size..hosts.size {
+      hosts[done].name == added[done - old hosts.size] and hosts[done].is_silent()
+    }
+
+    hosts.push(Host { name })
+  }
+
+  prove every at, name in added { hosts[old hosts.size + at].name == name }
+}
+
+fn sort_hosts(edit hosts: List<Host>) {
+  claim every host in hosts { is_among(host, old hosts) }
+  claim every host in old hosts { is_among(host, hosts) }
+  claim if have_own_names(old hosts) { have_own_names(hosts) }
+
+  hosts.sort_by(host => host.name[..])
+}
+
+spec fn is_among(host: Host, hosts: [Host]) -> Bool {
+  any other in hosts { identical(other, host) }
+}
+
+spec fn have_own_names(hosts: [Host]) -> Bool {
+  every later in 0..hosts.size {
+    every earlier in 0..later { hosts[earlier].name != hosts[later].name }
+  }
+}
+
+pub spec fn Host.is_silent(self) -> Bool { @lines.is_empty() and @unfinished.is_empty() }
+
+pub spec fn are_named(hosts: [Host], names: [Text]) -> Bool {
+  (every host in hosts { names.has(host.name) }) and every name in names {
+    any host in hosts { host.name == name }
+  }
+}
+
+// The host has the output that it had before, or it's new and has none.
+pub spec fn is_carried_over(host: Host, before: [Host]) -> Bool {
+  (any was in before { is_same_output(host, was) })
+    or (host.is_silent() and every was in before { was.name != host.name })
 }
 
 pub fn Fleet.set_choice(edit self, take choice: Choice) {
+  claim identical(@choice, choice) and have_same_output(@hosts, old @hosts)
+
   @choice = choice
-  @mask_again()
+  @masks = Masks(@choice, names_of(@hosts))
+  mask_again(edit @hosts, @masks, edit @phrases)
 }
 
 pub fn Fleet.append(edit self, host: HostId, bytes: [u8]) {
+  claim @hosts[host].output() == (old @hosts)[host].output() + bytes
+  claim @only_changes(old self, host)
+
   @hosts[host].append(bytes, @masks, edit @phrases)
 }
 
 // Forgets a host's output, as when its file is written again from the start.
-pub fn Fleet.restart(edit self, host: HostId) { @hosts[host] = Host { name: @hosts[host].name } }
+pub fn Fleet.restart(edit self, host: HostId) {
+  claim @hosts[host].output().is_empty() and @only_changes(old self, host)
+
+  @hosts[host] = Host { name: @hosts[host].name }
+}
+
+// Nothing but this host's output is different.
+pub spec fn Fleet.only_changes(self, before: Fleet, changed: HostId) -> Bool {
+  identical(@choice, before.choice)
+    and @hosts.size == before.hosts.size
+    and every at, host in @hosts {
+      host.name == before.hosts[at].name and (at == changed or identical(host, before.hosts[at]))
+    }
+}
 
 // Each host's lines as keys, by HostId.
 pub fn Fleet.streams(self) -> List<[Key]> { @hosts.map(host => host.keys[..]) }
 
-fn Fleet.mask_again(edit self) {
-  @masks = Masks(@choice, @hosts.map(host => copy host.name))
-  earlier = replace(edit @phrases, Phrases.new())
-  for edit host in @hosts {
-    var again = Host { name: host.name, unfinished: host.unfinished }
-    for at, key in host.keys {
-      again.add_line(masking.restore(earlier.texts[key], host.details[at]), @masks, edit @phrases)
-    }
+pub spec fn have_same_output(a: [Host], b: [Host]) -> Bool {
+  a.size == b.size and every at in 0..a.size { is_same_output(a[at], b[at]) }
+}
 
-    host = again
+spec fn is_same_output(a: Host, b: Host) -> Bool {
+  a.name == b.name and a.lines == b.lines and a.unfinished == b.unfinished
+}
+
+fn mask_again(edit hosts: List<Host>, masks: Masks, edit known: Phrases) {
+  proved require every host in hosts { host.is_kept_in(known.texts) }
+  claim have_same_output(hosts, old hosts)
+  claim every host in hosts { host.is_current(masks, known) }
+
+  earlier = replace(edit known, Phrases.new())
+  for index, edit host in hosts {
+    invariant have_same_output(hosts, old hosts)
+    invariant every at in index..hosts.size { hosts[at].is_kept_in(earlier.texts) }
+    invariant every at in 0..index { hosts[at].is_current(masks, known) }
+
+    host = host.masked_again(earlier, masks, edit known)
   }
+}
+
+fn Host.masked_again(self, earlier: Phrases, masks: Masks, edit known: Phrases) -> Host {
+  proved require @is_kept_in(earlier.texts)
+  claim is_same_output(result, self) and result.is_current(masks, known)
+  claim known.texts.starts_with(old known.texts)
+
+  var again = Host { name: @name, unfinished: copy @unfinished }
+  for at, key in @keys {
+    invariant again.name == @name
+      and again.unfinished == @unfinished
+      and again.lines == @lines[..at]
+    invariant again.is_current(masks, known) and known.texts.starts_with(old known.texts)
+
+    again.add_line(masking.restore(earlier.texts[key], @details[at]), masks, edit known)
+  }
+
+  again
 }

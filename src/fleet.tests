@@ -35,5 +35,8 @@ test "hosts can leave and start again" {
   var fleet = fleet_of(["a\n", "b\n", "c\nd"])
   fleet.set_hosts(["h2", "h1"])
   fleet.restart(1)
-  expect lines_of(fleet, 0) == ["b"] and fleet.hosts[1] == Host { name: "h2" }
+  expect lines_of(fleet, 0) == ["b"] and fleet.hosts.map(host => copy host.name) == ["h1", "h2"]
+  restarted = fleet.hosts[1]
+  expect restarted.keys.is_empty() and restarted.details.is_empty()
+  expect restarted.unfinished.is_empty()
 }
