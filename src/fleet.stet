@@ -1,4 +1,6 @@
 // What every host has said so far. A line is kept only as a shared phrase and the host's details.
+part proofs/fleet
+
 import ./masking { Detail }
 import ./masks { Choice, Masks }
 import ./phrases { Key, Phrases }
@@ -236,6 +238,38 @@ pub spec fn Fleet.only_changes(self, before: Fleet, changed: HostId) -> Bool {
 
 // Each host's lines as keys, by HostId.
 pub fn Fleet.streams(self) -> List<[Key]> { @hosts.map(host => host.keys[..]) }
+
+// Two hosts' lines are compared as equal just when the masks make them so.
+pub proof fn keys_stand_for_masked_lines(fleet: Fleet, a: Host, b: Host, at: Size) {
+  require is_among(a, fleet.hosts)
+    and is_among(b, fleet.hosts)
+    and at < min(a.keys.size, b.keys.size)
+  claim (a.keys[at] == b.keys[at])
+    == (fleet.masks.apply(a.lines[at]).text == fleet.masks.apply(b.lines[at]).text)
+}
+
+// A host that has written only the beginning of another's output, up to any byte, has only the
+// beginning of its keys.
+pub proof fn behind_has_the_same_keys(fleet: Fleet, ahead: Host, behind: Host) {
+  require is_among(ahead, fleet.hosts) and is_among(behind, fleet.hosts)
+  require ahead.output().starts_with(behind.output())
+  claim ahead.keys.starts_with(behind.keys)
+
+  lines_begin_alike(ahead.lines, ahead.unfinished, behind.lines, behind.unfinished)
+  prove every at in 0..behind.keys.size { ahead.keys[at] == behind.keys[at] } by {
+    keys_stand_for_masked_lines(fleet, ahead, behind, at)
+  }
+}
+
+// A host's lines depend on its bytes alone, and not on the pieces in which they arrived.
+pub proof fn same_bytes_make_the_same_lines(a: Host, b: Host) {
+  require a.output() == b.output()
+  claim a.lines == b.lines and a.unfinished == b.unfinished
+
+  lines_begin_alike(a.lines, a.unfinished, b.lines, b.unfinished)
+  lines_begin_alike(b.lines, b.unfinished, a.lines, a.unfinished)
+  prove a.lines == b.lines
+}
 
 pub spec fn have_same_output(a: [Host], b: [Host]) -> Bool {
   a.size == b.size and every at in 0..a.size { is_same_output(a[at], b[at]) }
