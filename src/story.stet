@@ -3,6 +3,8 @@
 //
 // A row has at most one successor for each line. So what a host has said decides its path, and one
 // that's behind another walks the very same rows.
+part proofs/story
+
 import ./phrases { Key }
 
 // A position in `Story.rows`.
@@ -23,6 +25,34 @@ const doubt = 2
 
 // `by_key` has the rows for each line, in order of depth.
 pub type Story { pub readonly rows: List<Row>, by_key: Map<Key, List<RowId>> }
+  claim @rows.size > 0 and @rows[start].depth == 0 and every row in @rows { row.depth >= 0 }
+  // There are no cycles.
+  claim every from, row in @rows {
+    every to in row.next { to < @rows.size and is_earlier(@rows, from, to) }
+  }
+  // A row has at most one successor for each line.
+  claim every row in @rows {
+    every later in 0..row.next.size {
+      every earlier in 0..later {
+        key_at(@rows, row.next[earlier]) != key_at(@rows, row.next[later])
+      }
+    }
+  }
+  claim every key, same_key in @by_key {
+    every row in same_key { key_at(@rows, row) == key }
+  }
+
+spec fn key_at(rows: [Row], row: Int) -> Key? { rows.get(row)?.key }
+
+spec fn is_earlier(rows: [Row], a: Int, b: Int) -> Bool {
+  0 <= a < rows.size
+    and 0 <= b < rows.size
+    and (rows[a].depth < rows[b].depth or (rows[a].depth == rows[b].depth and a < b))
+}
+
+pub spec fn Story.has_link(self, from: Int, to: Int) -> Bool {
+  0 <= from < @rows.size and any next in @rows[from].next { next == to }
+}
 
 // A host's next `own_lines` lines are a branch, and the one after them is `row`.
 type Rejoin { own_lines: Size, row: RowId }
@@ -41,6 +71,9 @@ pub fn Story.path(self, stream: [Key]) -> List<RowId> {
   claim every at, row in result { row < @rows.size and @rows[row].key == stream[at] }
   claim @follows(stream, result)
 
+  // No host is on a row twice.
+  claim is_simple(result) by { never_comes_back(self, stream, result) }
+
   var path = List<RowId>(), row = start
   for at, key in stream {
     invariant path.size == at and row == row_before(path, at) and @follows(stream, path)
@@ -52,18 +85,24 @@ pub fn Story.path(self, stream: [Key]) -> List<RowId> {
   path
 }
 
-spec fn row_before(path: [RowId], at: Int) -> Int {
+// A path that leaves the start, and has no row twice.
+pub spec fn is_simple(path: [RowId]) -> Bool {
+  every later, row in path {
+    row != start and every earlier in 0..later { path[earlier] != row }
+  }
+}
+
+pub spec fn row_before(path: [RowId], at: Int) -> Int {
   if 0 < at <= path.size { path[at - 1] } else { start }
 }
 
-spec fn Story.follows(self, stream: [Key], path: [RowId]) -> Bool {
+pub spec fn Story.follows(self, stream: [Key], path: [RowId]) -> Bool {
   path.size <= stream.size
     and every at, row in path { @leads_to(row_before(path, at), stream[at], row) }
 }
 
 spec fn Story.leads_to(self, from: Int, key: Key, to: RowId) -> Bool {
-  0 <= from < @rows.size
-    and @rows[from].next.first_where(row => row < @rows.size and @rows[row].key == key) == to
+  @has_link(from, to) and key_at(@rows, to) == key
 }
 
 // A host that's behind another is on no row that the other hasn't passed.
@@ -78,29 +117,19 @@ pub proof fn behind_is_on_the_same_path(story: Story, ahead: [Key], behind: [Key
   }
 }
 
-proof fn paths_match(
-  story: Story,
-  a: [Key],
-  a_path: [RowId],
-  b: [Key],
-  b_path: [RowId],
-  count: Int,
-) {
-  require a.starts_with(b) and story.follows(a, a_path) and story.follows(b, b_path)
-  require 0 <= count <= min(a_path.size, b_path.size)
-  claim every at in 0..count { a_path[at] == b_path[at] }
-
-  if count > 0 { paths_match(story, a, a_path, b, b_path, count - 1) }
-}
-
 fn Story.step(self, from: RowId, key: Key) -> RowId? {
   claim if result is some(row) { @leads_to(from, key, row) }
+  claim if result is none { @lacks_step(from, key) }
 
   for row in @rows[from].next {
     if @rows[row].key == key { return row }
   }
 
   none
+}
+
+spec fn Story.lacks_step(self, from: RowId, key: Key) -> Bool {
+  from < @rows.size and every to in @rows[from].next { key_at(@rows, to) != key }
 }
 
 fn Story.add(edit self, stream: [Key]) {
@@ -113,7 +142,7 @@ fn Story.add(edit self, stream: [Key]) {
       room = @rows[rejoin.row].depth - @rows[row].depth
       spacing = min(room / (rejoin.own_lines + 1), line_depth)
       last = @add_branch(row, stream[done..done + rejoin.own_lines], spacing)
-      @rows[last].next.push(rejoin.row)
+      @link(last, rejoin.row)
       row = rejoin.row
       done += rejoin.own_lines + 1
     } else {
@@ -123,29 +152,73 @@ fn Story.add(edit self, stream: [Key]) {
   }
 }
 
+fn Story.link(edit self, from: RowId, to: RowId) {
+  proved require is_earlier(@rows, from, to) and @lacks_step(from, @rows[to].key)
+  claim @rows.size == old @rows.size and @keeps_rows_of(old self)
+  claim every at, row in @rows {
+    row.next == (old @rows)[at].next + if at == from { [to] } else { [] }
+  }
+
+  @rows[from].next.push(to)
+}
+
+spec fn Story.keeps_rows_of(self, before: Story) -> Bool {
+  before.rows.size <= @rows.size
+    and every at, row in before.rows { @rows[at].key == row.key and @rows[at].depth == row.depth }
+}
+
 // Returns the branch's last row, which is `from` if it has no lines.
 fn Story.add_branch(edit self, from: RowId, keys: [Key], spacing: Int) -> RowId {
+  proved require from < @rows.size and spacing >= 0
+  proved require keys.is_empty() or @lacks_step(from, keys[0])
+  claim @keeps_rows_of(old self) and result < @rows.size
+  claim @rows[result].depth == @rows[from].depth + keys.size * spacing
+  claim if keys.is_empty() {
+    result == from and identical(self, old self)
+  } else {
+    @rows[result].next.is_empty()
+  }
+
   var last = from
-  for key in keys {
-    row = @rows.size
-    depth = @rows[last].depth + spacing
-    @rows.push(Row { key, depth })
-    @rows[last].next.push(row)
-    edit same_key = @by_key.get_or_insert(key, [])
-    same_key.insert(same_key.partition_point(other => @rows[other].depth <= depth), row)
+  for at, key in keys {
+    invariant @keeps_rows_of(old self) and last < @rows.size
+    invariant @rows[last].depth == @rows[from].depth + at * spacing
+    invariant if at == 0 {
+      last == from and identical(self, old self)
+    } else {
+      @rows[last].next.is_empty()
+    }
+
+    row = @add_row(key, @rows[last].depth + spacing)
+    @link(last, row)
     last = row
   }
 
   last
 }
 
+fn Story.add_row(edit self, key: Key, depth: Int) -> RowId {
+  proved require depth >= 0
+  claim result == old @rows.size and @rows == old @rows + [Row { key, depth }]
+
+  row = @rows.size
+  @rows.push(Row { key, depth })
+  edit same_key = @by_key.get_or_insert(key, [])
+  same_key.insert(same_key.partition_point(other => @rows[other].depth <= depth), row)
+  row
+}
+
 // Finds the nearest place where `rest` meets the story again, counting both the host's own lines
 // and those that it skips. An ordinary diff won't do, since it lines up the two ends, and a host's
 // end is only where it has got to.
 fn Story.find_rejoin(self, from: RowId, rest: [Key]) -> Rejoin? {
+  claim if result is some(rejoin) { @can_rejoin(from, rest, rejoin) }
+
   depth = @rows[from].depth
   var best: Rejoin? = none, best_cost = Int.max_value()
   for own_lines, key in rest {
+    invariant if best is some(rejoin) { @can_rejoin(from, rest, rejoin) }
+
     if own_lines > best_cost { break }
     row = @first_deeper(key, depth) else continue
     is_confirmed = rest.get(own_lines + 1) is some(next) and @step(row, next) is not none
@@ -160,7 +233,16 @@ fn Story.find_rejoin(self, from: RowId, rest: [Key]) -> Rejoin? {
   best
 }
 
+spec fn Story.can_rejoin(self, from: RowId, rest: [Key], rejoin: Rejoin) -> Bool {
+  from < @rows.size
+    and rejoin.own_lines < rest.size
+    and key_at(@rows, rejoin.row) == rest[rejoin.own_lines]
+    and @rows[rejoin.row].depth > @rows[from].depth
+}
+
 fn Story.first_deeper(self, key: Key, depth: Int) -> RowId? {
+  claim if result is some(row) { key_at(@rows, row) == key and @rows[row].depth > depth }
+
   rows = try @by_key.get(key)
   rows.get(rows.partition_point(row => @rows[row].depth <= depth))
 }
