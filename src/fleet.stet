@@ -237,7 +237,11 @@ pub spec fn Fleet.only_changes(self, before: Fleet, changed: HostId) -> Bool {
 }
 
 // Each host's lines as keys, by HostId.
-pub fn Fleet.streams(self) -> List<[Key]> { @hosts.map(host => host.keys[..]) }
+pub fn Fleet.streams(self) -> List<[Key]> {
+  claim result.size == @hosts.size and every at, host in @hosts { result[at] == host.keys }
+
+  @hosts.map(host => host.keys[..])
+}
 
 // Two hosts' lines are compared as equal just when the masks make them so.
 pub proof fn keys_stand_for_masked_lines(fleet: Fleet, a: Host, b: Host, at: Size) {

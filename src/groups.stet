@@ -28,6 +28,10 @@ pub fn form(streams: [[Key]]) -> List<Group> {
       and every at in 1..group.members.size { group.members[at - 1] < group.members[at] }
   }
 
+  claim every stream in streams {
+    any group in result { streams[group.leader].starts_with(stream) }
+  }
+
   // No difference hides inside a group.
   claim every group in result {
     every a in group.members {

@@ -3,6 +3,7 @@
 import ./fleet { Fleet, HostId }
 import ./groups { Group }
 import ./masking
+import ./phrases { Key }
 import ./story { RowId, Story }
 import ./transcript { Entry, Transcript, last_row }
 
@@ -17,10 +18,11 @@ pub type Merge {
 }
 
 pub fn Merge.new(hosts: Fleet) -> Merge {
+  claim result.spells_out(hosts)
+
   streams = hosts.streams()
   formed = groups.form(streams)
-  merged = Story(formed.map(group => streams[group.leader]))
-  paths = streams.map(stream => merged.path(stream))
+  (merged, paths) = tell(streams, formed)
   unfinished = hosts.hosts.map(host => hosts.masks.apply(host.unfinished).text)
   Merge {
     transcript: Transcript(merged, paths, unfinished),
@@ -29,6 +31,36 @@ pub fn Merge.new(hosts: Fleet) -> Merge {
     story: merged,
     paths,
   }
+}
+
+// Each host has a path through the story, whose rows are its lines.
+pub spec fn Merge.spells_out(self, hosts: Fleet) -> Bool {
+  @paths.size == hosts.hosts.size and every host, path in @paths {
+    path.size == hosts.hosts[host].keys.size and @story.follows(hosts.hosts[host].keys, path)
+  }
+}
+
+// Returns the story and each host's path through it.
+fn tell(streams: [[Key]], formed: [Group]) -> (Story, List<List<RowId>>) {
+  proved require every group in formed { group.leader < streams.size }
+  proved require every stream in streams {
+    any group in formed { streams[group.leader].starts_with(stream) }
+  }
+
+  claim result.1.size == streams.size and every host, path in result.1 {
+    path.size == streams[host].size and result.0.follows(streams[host], path)
+  }
+
+  leading = formed.map(group => streams[group.leader])
+  merged = Story(leading)
+  prove every stream in streams { merged.has_path_for(stream) } by {
+    if formed.find_where(group => streams[group.leader].starts_with(stream)) is some(index) {
+      story.has_every_path(merged, leading, index, stream)
+    }
+  }
+
+  paths = streams.map(stream => merged.path(stream))
+  (merged, paths)
 }
 
 // The masked text that the transcript shows for a row.

@@ -23,8 +23,21 @@ const line_depth = 1 << 16
 // What it costs, in lines, to rejoin at a row when the next line doesn't follow from it too.
 const doubt = 2
 
-// `by_key` has the rows for each line, in order of depth.
-pub type Story { pub readonly rows: List<Row>, by_key: Map<Key, List<RowId>> }
+// `by_key` has the rows for each line, in order of depth. Only proofs have `trails`, the paths of
+// the streams that have been added, and `trail`, the path so far of the one that's being added.
+pub type Story {
+  pub readonly rows: List<Row>,
+  by_key: Map<Key, List<RowId>>,
+  trails: ProofOnly<List<List<RowId>>> = proof_only([]),
+  trail: ProofOnly<List<RowId>> = proof_only([]),
+}
+  // The links are just the steps that streams have taken.
+  claim is_walk(@rows, @trail) and every trail in @trails { is_walk(@rows, trail) }
+  claim every from, row in @rows {
+    every to in row.next {
+      has_step(@trail, from, to) or any trail in @trails { has_step(trail, from, to) }
+    }
+  }
   claim @rows.size > 0 and @rows[start].depth == 0 and every row in @rows { row.depth >= 0 }
   // There are no cycles.
   claim every from, row in @rows {
@@ -50,8 +63,26 @@ spec fn is_earlier(rows: [Row], a: Int, b: Int) -> Bool {
     and (rows[a].depth < rows[b].depth or (rows[a].depth == rows[b].depth and a < b))
 }
 
-pub spec fn Story.has_link(self, from: Int, to: Int) -> Bool {
-  0 <= from < @rows.size and any next in @rows[from].next { next == to }
+pub spec fn has_link(rows: [Row], from: Int, to: Int) -> Bool {
+  0 <= from < rows.size and any next in rows[from].next { next == to }
+}
+
+pub spec fn is_walk(rows: [Row], path: [RowId]) -> Bool {
+  every at, row in path { has_link(rows, row_before(path, at), row) }
+}
+
+pub spec fn has_step(path: [RowId], from: Int, to: Int) -> Bool {
+  any at, row in path { row == to and row_before(path, at) == from }
+}
+
+spec fn spells(rows: [Row], path: [RowId], stream: [Key]) -> Bool {
+  path.size == stream.size and every at, row in path { key_at(rows, row) == stream[at] }
+}
+
+pub spec fn Story.is_made_from(self, streams: [[Key]]) -> Bool {
+  @trail.is_empty()
+    and @trails.size == streams.size
+    and every at, trail in @trails { spells(@rows, trail, streams[at]) }
 }
 
 // A host's next `own_lines` lines are a branch, and the one after them is `row`.
@@ -59,13 +90,24 @@ type Rejoin { own_lines: Size, row: RowId }
 
 // Later streams are lined up with earlier ones, so the most usual should come first.
 pub fn Story.new(streams: [[Key]]) -> Story {
+  claim result.is_made_from(streams)
+
   var story = Story { rows: [Row { key: phrases.blank, depth: 0 }], by_key: Map() }
-  for stream in streams { story.add(stream) }
+  for at, stream in streams {
+    invariant story.is_made_from(streams[..at])
+
+    story.add(stream)
+    story.end_trail()
+  }
+
   story
 }
 
 // The row of each line in a stream that the story was made from, or in any beginning of one.
 pub fn Story.path(self, stream: [Key]) -> List<RowId> {
+  proved require @has_path_for(stream)
+  claim never panics
+
   // The rows along a host's path spell out just what it said.
   claim result.size == stream.size
   claim every at, row in result { row < @rows.size and @rows[row].key == stream[at] }
@@ -78,11 +120,27 @@ pub fn Story.path(self, stream: [Key]) -> List<RowId> {
   for at, key in stream {
     invariant path.size == at and row == row_before(path, at) and @follows(stream, path)
 
+    proof goes_on(self, stream, path)
     row = @step(row, key) else panic("the story has every host's lines")
     path.push(row)
   }
 
   path
+}
+
+pub spec fn Story.has_path_for(self, stream: [Key]) -> Bool {
+  any trail in @trails {
+    stream.size <= trail.size and spells(@rows, trail[..stream.size], stream)
+  }
+}
+
+// A story has a path for any beginning of a stream that it was made from.
+pub proof fn has_every_path(story: Story, streams: [[Key]], index: Int, stream: [Key]) {
+  require story.is_made_from(streams) and 0 <= index < streams.size
+  require streams[index].starts_with(stream)
+  claim story.has_path_for(stream)
+
+  prove spells(story.rows, story.trails[index][..stream.size], stream)
 }
 
 // A path that leaves the start, and has no row twice.
@@ -102,12 +160,12 @@ pub spec fn Story.follows(self, stream: [Key], path: [RowId]) -> Bool {
 }
 
 spec fn Story.leads_to(self, from: Int, key: Key, to: RowId) -> Bool {
-  @has_link(from, to) and key_at(@rows, to) == key
+  has_link(@rows, from, to) and key_at(@rows, to) == key
 }
 
 // A host that's behind another is on no row that the other hasn't passed.
 pub proof fn behind_is_on_the_same_path(story: Story, ahead: [Key], behind: [Key]) {
-  require ahead.starts_with(behind)
+  require ahead.starts_with(behind) and story.has_path_for(ahead) and story.has_path_for(behind)
   claim if story.path(ahead) returns long and story.path(behind) returns short {
     long.starts_with(short)
   }
@@ -132,10 +190,39 @@ spec fn Story.lacks_step(self, from: RowId, key: Key) -> Bool {
   from < @rows.size and every to in @rows[from].next { key_at(@rows, to) != key }
 }
 
+spec fn Story.is_at(self, row: RowId) -> Bool {
+  row < @rows.size and row == row_before(@trail, @trail.size)
+}
+
+fn Story.extend_trail(edit self, to: RowId) {
+  proved require has_link(@rows, row_before(@trail, @trail.size), to)
+  claim @rows == old @rows and @trails == old @trails and @trail == old @trail + [to]
+
+  @trail = proof_only(@trail + [to])
+  proof steps_are_kept(old @trail, to)
+}
+
+fn Story.end_trail(edit self) {
+  claim @rows == old @rows and @trails == old @trails + [old @trail] and @trail.is_empty()
+
+  (@trails, @trail) = (proof_only(@trails + [@trail]), proof_only([]))
+  prove @trails[@trails.size - 1] == old @trail
+  prove every at, trail in old @trails { @trails[at] == trail }
+}
+
 fn Story.add(edit self, stream: [Key]) {
+  proved require @trail.is_empty()
+  claim @keeps_rows_of(old self) and spells(@rows, @trail, stream)
+
   var row = start, done: Size = 0
   while done < stream.size {
+    invariant done <= stream.size
+      and @keeps_rows_of(old self)
+      and @is_at(row)
+      and spells(@rows, @trail, stream[..done])
+
     if @step(row, stream[done]) is some(next) {
+      @extend_trail(next)
       row = next
       done += 1
     } else if @find_rejoin(row, stream[done..]) is some(rejoin) {
@@ -153,25 +240,34 @@ fn Story.add(edit self, stream: [Key]) {
 }
 
 fn Story.link(edit self, from: RowId, to: RowId) {
-  proved require is_earlier(@rows, from, to) and @lacks_step(from, @rows[to].key)
+  proved require @is_at(from) and is_earlier(@rows, from, to) and @lacks_step(from, @rows[to].key)
+  claim @trail == old @trail + [to]
   claim @rows.size == old @rows.size and @keeps_rows_of(old self)
   claim every at, row in @rows {
     row.next == (old @rows)[at].next + if at == from { [to] } else { [] }
   }
 
   @rows[from].next.push(to)
+  @trail = proof_only(@trail + [to])
+  proof steps_are_kept(old @trail, to)
+  prove has_link(@rows, from, to)
+  prove every at, row in old @rows {
+    every next in row.next { has_link(@rows, at, next) }
+  }
 }
 
 spec fn Story.keeps_rows_of(self, before: Story) -> Bool {
-  before.rows.size <= @rows.size
+  @trails == before.trails
+    and before.rows.size <= @rows.size
     and every at, row in before.rows { @rows[at].key == row.key and @rows[at].depth == row.depth }
 }
 
 // Returns the branch's last row, which is `from` if it has no lines.
 fn Story.add_branch(edit self, from: RowId, keys: [Key], spacing: Int) -> RowId {
-  proved require from < @rows.size and spacing >= 0
+  proved require @is_at(from) and spacing >= 0
   proved require keys.is_empty() or @lacks_step(from, keys[0])
-  claim @keeps_rows_of(old self) and result < @rows.size
+  claim @keeps_rows_of(old self) and @is_at(result)
+  claim (old @trail).is_prefix_of(@trail) and spells(@rows, @trail[old @trail.size..], keys)
   claim @rows[result].depth == @rows[from].depth + keys.size * spacing
   claim if keys.is_empty() {
     result == from and identical(self, old self)
@@ -181,7 +277,9 @@ fn Story.add_branch(edit self, from: RowId, keys: [Key], spacing: Int) -> RowId 
 
   var last = from
   for at, key in keys {
-    invariant @keeps_rows_of(old self) and last < @rows.size
+    invariant @keeps_rows_of(old self) and @is_at(last)
+    invariant (old @trail).is_prefix_of(@trail)
+      and spells(@rows, @trail[old @trail.size..], keys[..at])
     invariant @rows[last].depth == @rows[from].depth + at * spacing
     invariant if at == 0 {
       last == from and identical(self, old self)
@@ -200,6 +298,7 @@ fn Story.add_branch(edit self, from: RowId, keys: [Key], spacing: Int) -> RowId 
 fn Story.add_row(edit self, key: Key, depth: Int) -> RowId {
   proved require depth >= 0
   claim result == old @rows.size and @rows == old @rows + [Row { key, depth }]
+  claim @trails == old @trails and @trail == old @trail
 
   row = @rows.size
   @rows.push(Row { key, depth })

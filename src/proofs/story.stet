@@ -30,7 +30,7 @@ proof fn goes_down(story: Story, stream: [Key], path: [RowId], later: Int) {
   if later > 0 { goes_down(story, stream, path, later - 1) }
 }
 
-proof fn paths_match(
+pub proof fn paths_match(
   story: Story,
   a: [Key],
   a_path: [RowId],
@@ -38,9 +38,32 @@ proof fn paths_match(
   b_path: [RowId],
   count: Int,
 ) {
-  require a.starts_with(b) and story.follows(a, a_path) and story.follows(b, b_path)
-  require 0 <= count <= min(a_path.size, b_path.size)
+  require story.follows(a, a_path) and story.follows(b, b_path)
+  require 0 <= count <= min(a_path.size, b_path.size) and every at in 0..count { a[at] == b[at] }
   claim every at in 0..count { a_path[at] == b_path[at] }
 
   if count > 0 { paths_match(story, a, a_path, b, b_path, count - 1) }
+}
+
+proof fn steps_are_kept(path: [RowId], next: RowId) {
+  claim has_step(path + [next], row_before(path, path.size), next)
+  claim every at, row in path { has_step(path + [next], row_before(path, at), row) }
+
+  prove (path + [next])[path.size] == next
+  prove every at, row in path { (path + [next])[at] == row }
+}
+
+proof fn goes_on(story: Story, stream: [Key], path: [RowId]) {
+  require story.has_path_for(stream) and story.follows(stream, path) and path.size < stream.size
+  claim any to in story.rows[row_before(path, path.size)].next {
+    key_at(story.rows, to) == stream[path.size]
+  }
+
+  if story.trails.find_where(
+    trail => stream.size <= trail.size and spells(story.rows, trail[..stream.size], stream)
+  ) is some(index) {
+    trail = story.trails[index][..stream.size]
+    paths_match(story, stream, trail, stream, path, path.size)
+    prove story.leads_to(row_before(path, path.size), stream[path.size], trail[path.size])
+  }
 }
