@@ -23,6 +23,8 @@ pub type App {
   pub readonly marked: Set<Text> = Set(),
   anchor: Anchor? = none,
 }
+  // What's shown is never out of date.
+  claim identical(@merge, Merge(@fleet)) and @merge.spells_out(@fleet)
 
 pub fn App.new(take fleet: Fleet) -> App {
   merge = Merge(fleet)

@@ -38,7 +38,7 @@ test "the cursor survives the loss of its host" {
   var app = App(fleet_of(["a\nb\nc\n"]))
   app.move_to(2)
   app.update((edit hosts) => {
-    if each(true, false) { hosts.restart(0) } else { hosts.set_hosts([]) }
+    if each(true, false) { hosts.restart(0) } else { _ = hosts.set_hosts([]) }
     true
   })
 

@@ -101,16 +101,17 @@ pub fn Fleet.new(take choice: Choice) -> Fleet {
 
 pub fn Fleet.find(self, name: Str) -> HostId? { @hosts.find_where(host => host.name == name) }
 
-// Adds and removes hosts. One that stays keeps its output.
-pub fn Fleet.set_hosts(edit self, names: [Text]) {
+// Adds and removes hosts, and returns whether there were any. One that stays keeps its output.
+pub fn Fleet.set_hosts(edit self, names: [Text]) -> Bool {
   claim identical(@choice, old @choice) and are_named(@hosts, names)
   claim every host in @hosts { is_carried_over(host, old @hosts) }
-  claim if are_named(old @hosts, names) { identical(self, old self) }
+  claim result == not are_named(old @hosts, names)
+  claim result or identical(self, old self)
 
   wanted = Set.of(names)
   present = name_set(@hosts)
   prove (wanted == present) == are_named(@hosts, names)
-  if wanted == present { return }
+  if wanted == present { return false }
 
   keep_hosts(edit @hosts, wanted)
   add_hosts(edit @hosts, wanted.difference(present))
@@ -127,6 +128,7 @@ pub fn Fleet.set_hosts(edit self, names: [Text]) {
 
   @masks = Masks(@choice, names_of(@hosts))
   mask_again(edit @hosts, @masks, edit @phrases)
+  true
 }
 
 fn name_set(hosts: [Host]) -> Set<Text> {

@@ -18,9 +18,9 @@ test "a line counts only once it's whole" {
 
 test "a host that's named like a word in the output doesn't differ" {
   var fleet = Fleet(Choice.usual())
-  fleet.set_hosts(["web"])
+  _ = fleet.set_hosts(["web"])
   fleet.append(0, "Setting up mail\n")
-  fleet.set_hosts(["web", "mail"])
+  _ = fleet.set_hosts(["web", "mail"])
   fleet.append(0, "Setting up mail\n")
   expect fleet.hosts[0].name == "mail" and fleet.streams()[0] == fleet.streams()[1]
 }
@@ -33,7 +33,7 @@ test "a new choice of masks applies to what's already there" {
 
 test "hosts can leave and start again" {
   var fleet = fleet_of(["a\n", "b\n", "c\nd"])
-  fleet.set_hosts(["h2", "h1"])
+  _ = fleet.set_hosts(["h2", "h1"])
   fleet.restart(1)
   expect lines_of(fleet, 0) == ["b"] and fleet.hosts.map(host => copy host.name) == ["h1", "h2"]
   restarted = fleet.hosts[1]

@@ -70,12 +70,20 @@ pub fn Merge.text(self, hosts: Fleet, row: RowId) -> [u8] {
 
 // One of a host's lines as it wrote it, from the transcript's text and the host's details.
 pub fn Merge.original_line(self, hosts: Fleet, host: HostId, line: Size) -> List<u8> {
+  proved require @spells_out(hosts)
+  claim result == hosts.hosts[host].lines[line]
+
   masking.restore(@text(hosts, @paths[host][line]), hosts.hosts[host].details[line])
 }
 
 pub fn Merge.original(self, hosts: Fleet, host: HostId) -> List<u8> {
+  proved require @spells_out(hosts)
+  claim result == hosts.hosts[host].output()
+
   var output = List<u8>()
   for line in 0..@paths[host].size {
+    invariant output == fleet.with_breaks(hosts.hosts[host].lines[..line])
+
     output.extend(@original_line(hosts, host, line))
     output.push('\n')
   }

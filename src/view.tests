@@ -61,7 +61,7 @@ const failed_run = "Start\nE: no space\n"
 // The hosts are named web1, web2 and so on, and the window is tall enough for every entry.
 fn web_viewer(outputs: [Str]) -> Viewer {
   var hosts = fleet_of([])
-  hosts.set_hosts(List.filled_by(outputs.size, host => "web{host + 1}"))
+  _ = hosts.set_hosts(List.filled_by(outputs.size, host => "web{host + 1}"))
   for host, output in outputs { hosts.append(host, output) }
   Viewer { screen: Screen { app: App(hosts), out: "saved" }, session: ui.Session((80, 40)) }
 }
@@ -278,7 +278,7 @@ test "it says so if the shown host's file goes" {
   var shown = viewer()
   _ = shown.press("n\r")
   shown.screen.app.update((edit hosts) => {
-    hosts.set_hosts(["h0"])
+    _ = hosts.set_hosts(["h0"])
     true
   })
 
@@ -313,7 +313,7 @@ test "no keys, output or window size can break it" (steps: List<Step>) {
         true
       })
       :remove(count) => shown.screen.app.update((edit hosts) => {
-        hosts.set_hosts(List.filled_by(count % 8, host => "h{host}"))
+        _ = hosts.set_hosts(List.filled_by(count % 8, host => "h{host}"))
         true
       })
       :resize(columns, rows) => shown.session.resize((columns % 100, rows % 30))

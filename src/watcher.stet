@@ -35,14 +35,17 @@ pub fn host_name(file: Str) -> Str {
 // Brings the fleet up to date, and returns whether anything changed. It fails only if the folder
 // can't be listed, and then leaves the fleet alone.
 pub fn Watcher.poll(edit self, edit hosts: Fleet) -> Bool {
+  // The view is only merged again after a change, so none may go unreported.
+  claim if fails { identical(hosts, old hosts) } else { result or identical(hosts, old hosts) }
+
   @warnings.clear()
   files = @list_files()
-  var has_changed =
-    files.size != hosts.hosts.size or hosts.hosts.any(host => not files.has(host.name))
-  hosts.set_hosts(files.keys())
+  var has_changed = hosts.set_hosts(files.keys())
   @progress.retain((name, _) => files.has(name))
 
   for host in 0..hosts.hosts.size {
+    invariant has_changed or identical(hosts, old hosts)
+
     name = copy hosts.hosts[host].name
     file = files[name]
     stat = file.stat else continue
@@ -97,6 +100,8 @@ fn Progress.catch_up(
   host: HostId,
   edit has_changed: Bool,
 ) {
+  claim has_changed or (not old has_changed and identical(hosts, old hosts))
+
   file = io.open(path)
   stat = file.stat()
   if not @is_continued_by(file, stat) {
@@ -107,6 +112,8 @@ fn Progress.catch_up(
 
   // Stopping at this size keeps a host that never stops writing from holding up the rest.
   file.read_with(at: @offset, max_bytes: stat.size - @offset, chunk => {
+    invariant has_changed or (not old has_changed and identical(hosts, old hosts))
+
     hosts.append(host, chunk)
     @offset += chunk.size
     @recent = copy concat([@recent, chunk.last_items(overlap)]).last_items(overlap)
