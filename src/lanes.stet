@@ -7,6 +7,9 @@ import ./story { RowId, Story }
 pub data Layout { order: List<RowId>, lane: List<Size>, heir: List<RowId?>, said: List<Size> }
 
 pub fn arrange(merged: Story, paths: [List<RowId>]) -> Layout {
+  proved require merged.has_paths(paths)
+  claim are_head_counts(result.said, merged, paths)
+
   said = head_counts(merged, paths)
   heir = choose_heirs(merged, paths, said)
   reached = walk(merged, heir, _ => 0)
@@ -19,11 +22,32 @@ pub fn arrange(merged: Story, paths: [List<RowId>]) -> Layout {
   Layout { order, lane, heir, said }
 }
 
+// Each row's count is the number of hosts that have reached it, and every host is at the start.
+pub spec fn are_head_counts(said: [Size], merged: Story, paths: [List<RowId>]) -> Bool {
+  said.size == merged.rows.size
+    and said[story.start] == paths.size
+    and every row in 1..said.size { said[row] == paths.count(path => path.has(row)) }
+}
+
 fn head_counts(merged: Story, paths: [List<RowId>]) -> List<Size> {
+  proved require merged.has_paths(paths)
+  claim are_head_counts(result, merged, paths)
+
   var said = List.filled(merged.rows.size, Size(0))
   said[story.start] = paths.size
-  for path in paths {
-    for row in path { said[row] += 1 }
+  for host, path in paths {
+    invariant said.size == merged.rows.size and said[story.start] == paths.size
+    invariant every row in 1..said.size { said[row] == paths[..host].count(done => done.has(row)) }
+
+    spec before = said
+    for at, row in path {
+      invariant said.size == before.size
+      invariant every other in 0..said.size {
+        said[other] == before[other] + Int(path[..at].has(other))
+      }
+
+      said[row] += 1
+    }
   }
 
   said

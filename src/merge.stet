@@ -19,6 +19,7 @@ pub type Merge {
 
 pub fn Merge.new(hosts: Fleet) -> Merge {
   claim result.spells_out(hosts)
+  claim result.transcript.has_head_counts(result.story, result.paths)
 
   streams = hosts.streams()
   formed = groups.form(streams)
@@ -50,6 +51,8 @@ fn tell(streams: [[Key]], formed: [Group]) -> (Story, List<List<RowId>>) {
   claim result.1.size == streams.size and every host, path in result.1 {
     path.size == streams[host].size and result.0.follows(streams[host], path)
   }
+
+  claim result.0.has_paths(result.1)
 
   leading = formed.map(group => streams[group.leader])
   merged = Story(leading)

@@ -143,6 +143,10 @@ pub proof fn has_every_path(story: Story, streams: [[Key]], index: Int, stream: 
   prove spells(story.rows, story.trails[index][..stream.size], stream)
 }
 
+pub spec fn Story.has_paths(self, paths: [List<RowId>]) -> Bool {
+  every path in paths { is_walk(@rows, path) and is_simple(path) }
+}
+
 // A path that leaves the start, and has no row twice.
 pub spec fn is_simple(path: [RowId]) -> Bool {
   every later, row in path {

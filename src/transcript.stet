@@ -40,11 +40,13 @@ pub fn last_row(path: [RowId]) -> RowId { path.last() else story.start }
 
 // `paths` and `unfinished` are indexed by HostId.
 pub fn Transcript.new(merged: Story, paths: [List<RowId>], unfinished: [List<u8>]) -> Transcript {
+  proved require merged.has_paths(paths)
+  claim result.has_head_counts(merged, paths)
+
   layout = lanes.arrange(merged, paths)
   turns = find_turns(layout, paths)
   endings = gather_unfinished(paths, unfinished)
-  var stopped_at = List.filled(merged.rows.size, Size(0))
-  for path in paths { stopped_at[last_row(path)] += 1 }
+  stopped_at = count_stopped(merged, paths)
 
   var writer = Writer {}, entry_of = List.filled(merged.rows.size, Size(0))
   writer.in_lane[0] = paths.size
@@ -76,6 +78,31 @@ pub fn Transcript.new(merged: Story, paths: [List<RowId>], unfinished: [List<u8>
     stopped_at,
     lanes_used: writer.lanes_used,
   }
+}
+
+// The two numbers beside a line are how many hosts said it there, and how many have got no further.
+pub spec fn Transcript.has_head_counts(self, merged: Story, paths: [List<RowId>]) -> Bool {
+  lanes.are_head_counts(@layout.said, merged, paths)
+    and are_stopped_counts(@stopped_at, merged, paths)
+}
+
+spec fn are_stopped_counts(stopped_at: [Size], merged: Story, paths: [List<RowId>]) -> Bool {
+  stopped_at.size == merged.rows.size and every row, stopped in stopped_at {
+    stopped == paths.count(path => story.row_before(path, path.size) == row)
+  }
+}
+
+fn count_stopped(merged: Story, paths: [List<RowId>]) -> List<Size> {
+  claim are_stopped_counts(result, merged, paths)
+
+  var stopped_at = List.filled(merged.rows.size, Size(0))
+  for host, path in paths {
+    invariant are_stopped_counts(stopped_at, merged, paths[..host])
+
+    stopped_at[last_row(path)] += 1
+  }
+
+  stopped_at
 }
 
 // The position in `entries` at which a host branches off to this row, if it does.
