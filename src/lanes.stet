@@ -1,5 +1,7 @@
 // Arranges a story's rows from top to bottom, and in lanes from left to right. The busiest way
 // through is lane 0, and a branch is one lane to the right of the row that it leaves.
+part proofs/lanes
+
 import ./story { RowId, Story }
 
 // Apart from `order`, these are indexed by RowId. `said` counts the hosts that have reached a row,
@@ -9,6 +11,7 @@ pub data Layout { order: List<RowId>, lane: List<Size>, heir: List<RowId?>, said
 pub fn arrange(merged: Story, paths: [List<RowId>]) -> Layout {
   proved require merged.has_paths(paths)
   claim are_head_counts(result.said, merged, paths)
+  claim is_in_order(merged, result.order) and are_heirs(merged, result.heir)
 
   said = head_counts(merged, paths)
   heir = choose_heirs(merged, paths, said)
@@ -53,10 +56,22 @@ fn head_counts(merged: Story, paths: [List<RowId>]) -> List<Size> {
   said
 }
 
+// A row has an heir if it has any successor, and the heir is one of those.
+pub spec fn are_heirs(merged: Story, heirs: [RowId?]) -> Bool {
+  heirs.size == merged.rows.size
+    and every row in 0..heirs.size { is_heir(merged.rows[row].next, heirs[row]) }
+}
+
+spec fn is_heir(successors: [RowId], heir: RowId?) -> Bool {
+  if heir is some(next) { successors.has(next) } else { successors.is_empty() }
+}
+
 // The heir is the successor that leads to the largest head count, and then the one that most hosts
 // took. Going by the hosts alone, two that died with one error would outvote a hundred that each
 // said something of their own and went on.
 fn choose_heirs(merged: Story, paths: [List<RowId>], said: [Size]) -> List<RowId?> {
+  claim are_heirs(merged, result)
+
   var traffic = Map<(RowId, RowId), Int>()
   for path in paths {
     var from = story.start
@@ -66,10 +81,13 @@ fn choose_heirs(merged: Story, paths: [List<RowId>], said: [Size]) -> List<RowId
     }
   }
 
-  var by_depth = List.filled_by(merged.rows.size, row => RowId(row))
-  by_depth.sort_by_int(row => merged.rows[row].depth)
+  by_depth = rows_by_depth(merged)
   var peak = copy said, heirs = List<RowId?>.filled(merged.rows.size, none)
-  for row in reverse by_depth {
+  for at, row in reverse by_depth {
+    invariant heirs.size == merged.rows.size and every other, heir in heirs {
+      is_heir(merged.rows[other].next, heir) or (heir is none and by_depth[..at].has(other))
+    }
+
     next = merged.rows[row].next
     heir = if next.size == 1 {
       next[0]
@@ -84,29 +102,134 @@ fn choose_heirs(merged: Story, paths: [List<RowId>], said: [Size]) -> List<RowId
   heirs
 }
 
+fn rows_by_depth(merged: Story) -> List<RowId> {
+  claim every row in 0..merged.rows.size { result.has(row) }
+
+  var rows = List.filled_by(merged.rows.size, row => RowId(row))
+  prove every row in 0..merged.rows.size { rows[row] == row }
+  rows.sort_by_int(row => merged.rows[row].depth)
+  rows
+}
+
+// Every row is listed once, and after all that lead to it.
+pub spec fn is_in_order(merged: Story, order: [RowId]) -> Bool {
+  order.size == merged.rows.size
+    and is_in_order_so_far(merged, order)
+    and every row in 0..merged.rows.size { order.has(row) }
+}
+
+spec fn is_in_order_so_far(merged: Story, order: [RowId]) -> Bool {
+  has_no_repeats(order) and every at, row in order { can_follow(merged, order[..at], row) }
+}
+
+spec fn has_no_repeats(rows: [RowId]) -> Bool {
+  every later, row in rows {
+    every earlier in 0..later { rows[earlier] != row }
+  }
+}
+
+spec fn can_follow(merged: Story, listed: [RowId], row: RowId) -> Bool {
+  row < merged.rows.size and every from in 0..merged.rows.size {
+    if story.has_link(merged.rows, from, row) { listed.has(from) }
+  }
+}
+
 // Lists each row after all that lead to it. Of the rows that could come next, it takes the one with
 // the highest rank, and then the one that it reached last. A row's branches go before its heir.
 fn walk(merged: Story, heir: [RowId?], rank: fn(RowId) -> Int) -> List<RowId> {
-  var waiting_for = List.filled(merged.rows.size, 0)
-  for row in merged.rows {
-    for next in row.next { waiting_for[next] += 1 }
-  }
+  proved require are_heirs(merged, heir)
+  claim is_in_order(merged, result)
 
+  var waiting_for = count_links(merged)
   var order = List<RowId>(), ready: List<RowId> = [story.start]
   while ready.pop() is some(row) {
+    invariant is_in_order_so_far(merged, order) and are_ready(merged, order, ready)
+    invariant are_awaited(merged, order, waiting_for)
+
+    spec listed = order
     order.push(row)
-    for next in merged.rows[row].next { waiting_for[next] -= 1 }
-    if heir[row] is some(next) and waiting_for[next] == 0 { add_by_rank(edit ready, next, rank) }
-    for next in reverse merged.rows[row].next {
-      if heir[row] != next and waiting_for[next] == 0 { add_by_rank(edit ready, next, rank) }
+    add_to_each(edit waiting_for, merged.rows[row].next, -1)
+    proof lists_one_more(merged, listed, row)
+    prove is_in_order_so_far(merged, order) and are_awaited(merged, order, waiting_for)
+    prove are_ready(merged, order, ready)
+    prove every next in merged.rows[row].next { not order.has(next) and not ready.has(next) }
+    add_successors(edit ready, merged.rows[row].next, heir[row], waiting_for, rank)
+    prove every next in merged.rows[row].next {
+      if waiting_for[next] == 0 { can_follow(merged, order, next) }
+    } by {
+      none_awaited(merged, order, next)
     }
   }
 
   if order.size != merged.rows.size { panic("a story has no cycles") }
+  proof pigeonhole_in_range(order, row => Int(row), 0, order.size)
   order
 }
 
+// For each row, how many lead to it.
+fn count_links(merged: Story) -> List<Int> {
+  claim are_awaited(merged, [], result)
+
+  var links = List.filled(merged.rows.size, 0)
+  for at, row in merged.rows {
+    invariant links.size == merged.rows.size and every to, count in links {
+      count == range_list(0, at).count(from => story.has_link(merged.rows, from, to))
+    }
+
+    add_to_each(edit links, row.next, 1)
+  }
+
+  links
+}
+
+fn add_to_each(edit counts: [Int], rows: [RowId], amount: Int) {
+  proved require has_no_repeats(rows)
+  claim every row, count in counts {
+    count == (old counts)[row] + if rows.has(row) { amount } else { 0 }
+  }
+
+  for at, row in rows {
+    invariant every other, count in counts {
+      count == (old counts)[other] + if rows[..at].has(other) { amount } else { 0 }
+    }
+
+    counts[row] += amount
+  }
+}
+
+// Adds those of a row's successors that wait for no other row.
+fn add_successors(
+  edit ready: List<RowId>,
+  successors: [RowId],
+  heir: RowId?,
+  waiting_for: [Int],
+  rank: fn(RowId) -> Int,
+) {
+  proved require has_no_repeats(ready) and has_no_repeats(successors)
+  proved require every next in successors { next < waiting_for.size and not ready.has(next) }
+  proved require if heir is some(next) { successors.has(next) }
+  claim has_no_repeats(ready)
+  claim every row in ready {
+    (old ready).has(row) or (successors.has(row) and waiting_for[row] == 0)
+  }
+
+  if heir is some(next) and waiting_for[next] == 0 { add_by_rank(edit ready, next, rank) }
+  for at, next in reverse successors {
+    invariant has_no_repeats(ready) and every row in ready {
+      (old ready).has(row)
+        or (successors.has(row)
+          and (heir == row or successors[at..].has(row))
+          and waiting_for[row] == 0)
+    }
+
+    if heir != next and waiting_for[next] == 0 { add_by_rank(edit ready, next, rank) }
+  }
+}
+
 fn add_by_rank(edit ready: List<RowId>, row: RowId, rank: fn(RowId) -> Int) {
+  claim every other in ready { other == row or (old ready).has(other) }
+  claim if has_no_repeats(old ready) and not (old ready).has(row) { has_no_repeats(ready) }
+
   ready.insert(ready.partition_point(other => rank(other) <= rank(row)), row)
 }
 
