@@ -4,6 +4,11 @@ part proofs/lanes
 
 import ./story { RowId, Story }
 
+// Deeper lanes are drawn in the last one.
+pub const drawn_lanes = 6
+
+pub fn column_of(lane: Size) -> Size { min(lane, drawn_lanes - 1) }
+
 // Apart from `order`, these are indexed by RowId. `said` counts the hosts that have reached a row,
 // and `heir` is the successor that carries on in its lane.
 pub data Layout { order: List<RowId>, lane: List<Size>, heir: List<RowId?>, said: List<Size> }

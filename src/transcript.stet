@@ -1,19 +1,11 @@
 // The story as a list to read: its lines, with an entry wherever hosts leave or rejoin.
 import ./fleet { HostId }
-import ./lanes { Layout }
+import ./lanes { Layout, column_of, drawn_lanes }
 import ./story { RowId, Story }
-
-// Deeper lanes are drawn in the last one.
-pub const drawn_lanes = 6
+import ./turns { Turn, Turns }
 
 // Which of the drawn lanes have hosts on their way to a later row.
 pub type OpenLanes = [Bool; drawn_lanes]
-
-// Hosts branch off to say something else, or skip ahead by leaving lines out.
-pub type TurnKind = branch | skip | rejoin
-
-// Some hosts move from one lane to another.
-pub data Turn { kind: TurnKind, from: Size, to: Size, hosts: List<HostId> }
 
 // Some hosts have written this text, once masked, and no line break yet.
 pub data Unfinished { text: List<u8>, hosts: List<HostId> }
@@ -34,8 +26,6 @@ pub data Transcript {
   lanes_used: Size,
 }
 
-pub fn column_of(lane: Size) -> Size { min(lane, drawn_lanes - 1) }
-
 pub fn last_row(path: [RowId]) -> RowId { path.last() else story.start }
 
 // `paths` and `unfinished` are indexed by HostId.
@@ -44,14 +34,14 @@ pub fn Transcript.new(merged: Story, paths: [List<RowId>], unfinished: [List<u8>
   claim result.has_head_counts(merged, paths)
 
   layout = lanes.arrange(merged, paths)
-  turns = find_turns(layout, paths)
+  found = Turns(layout, paths)
   endings = gather_unfinished(paths, unfinished)
   stopped_at = count_stopped(merged, paths)
 
   var writer = Writer {}, entry_of = List.filled(merged.rows.size, Size(0))
   writer.in_lane[0] = paths.size
   for row in layout.order {
-    if turns.before.get(row) is some(arrivals) {
+    if found.before.get(row) is some(arrivals) {
       for turn in arrivals { writer.add_turn(row, turn) }
     }
 
@@ -64,7 +54,7 @@ pub fn Transcript.new(merged: Story, paths: [List<RowId>], unfinished: [List<u8>
       }
     }
 
-    if turns.after.get(row) is some(departures) {
+    if found.after.get(row) is some(departures) {
       for entry_row, leaving in departures {
         for turn in leaving { writer.add_turn(entry_row, turn) }
       }
@@ -134,71 +124,6 @@ fn Writer.add_turn(edit self, row: RowId, turn: Turn) {
   @in_lane[column_of(turn.to)] += turn.hosts.size
   @lanes_used = max(@lanes_used, column_of(turn.to) + 1)
   @add(row, :turn(Box.of(turn)))
-}
-
-// The turns just above and just below each row. Those below it are listed by their `Entry.row`.
-type Turns {
-  before: Map<RowId, List<Turn>> = Map(),
-  after: Map<RowId, Map<RowId, List<Turn>>> = Map(),
-}
-
-fn Turns.below(edit self, row: RowId, entry_row: RowId) -> edit List<Turn> {
-  @after.get_or_insert(row, Map()).get_or_insert(entry_row, [])
-}
-
-// A host stays in its lane until just before its next row, with two exceptions that leave at once.
-// One skips rows of its own lane, and has to go around them. The other branches off to a row that's
-// drawn only after the run has gone on, and would seem to have gone on with it.
-fn find_turns(layout: Layout, paths: [List<RowId>]) -> Turns {
-  stretches = stretches_of(layout)
-  var turns = Turns {}
-  for host, path in paths {
-    var last = story.start
-    for row in path {
-      (from, to) = (layout.lane[last], layout.lane[row])
-      is_heir = layout.heir[last] == row
-      if from < to and not is_heir {
-        if stretches[row].start <= stretches[last].end {
-          add_to_turn(edit turns.before.get_or_insert(row, []), :branch, from, to, host)
-        } else {
-          add_to_turn(edit turns.below(last, row), :branch, from, to, host)
-        }
-      } else if from != to {
-        add_to_turn(edit turns.before.get_or_insert(row, []), :rejoin, from, to, host)
-      } else if not is_heir {
-        add_to_turn(edit turns.below(last, last), :skip, from, from + 1, host)
-        add_to_turn(edit turns.before.get_or_insert(row, []), :rejoin, from + 1, to, host)
-      }
-
-      last = row
-    }
-  }
-
-  turns
-}
-
-// The positions in `Layout.order` of a row, and of the next one that's drawn in its lane or to the
-// left of it.
-type Stretch { start: Size, end: Size }
-
-// The result is indexed by RowId.
-fn stretches_of(layout: Layout) -> List<Stretch> {
-  var stretches = List.filled(layout.order.size, Stretch { start: 0, end: 0 })
-  var ends = [Size(layout.order.size); drawn_lanes]
-  for at, row in reverse layout.order {
-    column = column_of(layout.lane[row])
-    stretches[row] = Stretch { start: at, end: ends[column] }
-    for edit end in ends[column..] { end = at }
-  }
-
-  stretches
-}
-
-fn add_to_turn(edit turns: List<Turn>, kind: TurnKind, from: Size, to: Size, host: HostId) {
-  match turns.find_where(turn => turn.kind == kind and turn.from == from) {
-    some(at) => turns[at].hosts.push(host)
-    none => turns.push(Turn { kind, from, to, hosts: [host] })
-  }
 }
 
 fn gather_unfinished(

@@ -1,8 +1,10 @@
 // Draws the transcript: head counts on the left, then the lanes, and then the lines.
 import extra/tui { Frame, Run, Style }
 import ./app { App }
+import ./lanes { column_of }
 import ./story
-import ./transcript { Entry, Turn, column_of }
+import ./transcript { Entry }
+import ./turns { Turn, TurnKind }
 import ./wording { behind_style, faint, lane_color, masked_runs, strong }
 
 const count_width = 6
@@ -110,7 +112,7 @@ fn describe(state: App, entry: Entry) -> List<Run> {
   }
 }
 
-table verb(kind: transcript.TurnKind, is_one: Bool) -> Str {
+table verb(kind: TurnKind, is_one: Bool) -> Str {
   :branch | true  => "branches off"
   :branch | false => "branch off"
   :skip   | true  => "skips ahead"
