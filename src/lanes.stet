@@ -13,9 +13,16 @@ pub fn column_of(lane: Size) -> Size { min(lane, drawn_lanes - 1) }
 // and `heir` is the successor that carries on in its lane.
 pub data Layout { order: List<RowId>, lane: List<Size>, heir: List<RowId?>, said: List<Size> }
 
+pub spec fn Layout.lists_every_row(self) -> Bool {
+  has_no_repeats(@order)
+    and (every row in @order { row < @order.size })
+    and every row in 0..@order.size { @order.has(row) }
+}
+
 pub fn arrange(merged: Story, paths: [List<RowId>]) -> Layout {
   proved require merged.has_paths(paths)
   claim are_head_counts(result.said, merged, paths)
+  claim result.lists_every_row()
   claim is_in_order(merged, result.order) and are_heirs(merged, result.heir)
 
   said = head_counts(merged, paths)

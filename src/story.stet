@@ -154,7 +154,7 @@ pub spec fn is_simple(path: [RowId]) -> Bool {
   }
 }
 
-pub spec fn row_before(path: [RowId], at: Int) -> Int {
+pub spec fn row_before(path: [RowId], at: Int) -> RowId {
   if 0 < at <= path.size { path[at - 1] } else { start }
 }
 

@@ -1,7 +1,9 @@
 // Finds where hosts branch off, skip ahead and rejoin.
+part proofs/turns
+
 import ./fleet { HostId }
 import ./lanes { Layout, column_of, drawn_lanes }
-import ./story { RowId }
+import ./story { RowId, row_before }
 
 // Hosts branch off to say something else, or skip ahead by leaving lines out.
 pub type TurnKind = branch | skip | rejoin
@@ -9,45 +11,212 @@ pub type TurnKind = branch | skip | rejoin
 // Some hosts move from one lane to another.
 pub data Turn { kind: TurnKind, from: Size, to: Size, hosts: List<HostId> }
 
+// A turn stands just above a row's line, or else below it, on the way to `entry_row`.
+pub type Place = above(row: RowId) | below(row: RowId, entry_row: RowId)
+
+// A turn and where it stands, without its hosts.
+pub data Move { place: Place, kind: TurnKind, from: Size, to: Size }
+
 // The turns just above and just below each row. Those below it are listed by their `Entry.row`.
 pub type Turns {
   pub readonly before: Map<RowId, List<Turn>> = Map(),
   pub readonly after: Map<RowId, Map<RowId, List<Turn>>> = Map(),
 }
+  claim every _, turns in @before { are_distinct(turns) }
+  claim every _, departures in @after {
+    every _, turns in departures { are_distinct(turns) }
+  }
 
-fn Turns.below(edit self, row: RowId, entry_row: RowId) -> edit List<Turn> {
-  @after.get_or_insert(row, Map()).get_or_insert(entry_row, [])
+pub spec fn Turns.at(self, place: Place) -> [Turn] {
+  match place {
+    :above(row) => @before.get(row) else []
+    :below(row, entry_row) => if @after.get(row) is some(departures) {
+      departures.get(entry_row) else []
+    } else {
+      []
+    }
+  }
+}
+
+pub spec fn Turn.is_for(self, move: Move) -> Bool {
+  @kind == move.kind and @from == move.from and @to == move.to
+}
+
+// Each turn has some hosts, and no two are for the same move.
+spec fn are_distinct(turns: [Turn]) -> Bool {
+  every later, turn in turns {
+    not turn.hosts.is_empty() and every earlier in 0..later {
+      other = turns[earlier]
+      other.kind != turn.kind or other.from != turn.from or other.to != turn.to
+    }
+  }
+}
+
+spec fn hosts_in(turns: [Turn], move: Move) -> [HostId] {
+  if turns.find_where(turn => turn.is_for(move)) is some(at) { turns[at].hosts } else { [] }
+}
+
+pub spec fn Turns.hosts(self, move: Move) -> [HostId] { hosts_in(@at(move.place), move) }
+
+// No row between these two is drawn in the lane of the first, or to the left of it.
+pub spec fn is_clear_between(layout: Layout, last: RowId, row: RowId) -> Bool {
+  every at in position(layout, last) + 1..position(layout, row) {
+    column(layout, layout.order[at]) > column(layout, last)
+  }
+}
+
+pub spec fn position(layout: Layout, row: RowId) -> Int { layout.order.find(row) else 0 }
+
+pub spec fn lane_of(layout: Layout, row: RowId) -> Size { layout.lane.get(row) else 0 }
+
+pub spec fn column(layout: Layout, row: RowId) -> Int { min(lane_of(layout, row), drawn_lanes - 1) }
+
+pub spec fn is_heir(layout: Layout, last: RowId, row: RowId) -> Bool {
+  last < layout.heir.size and layout.heir[last] == row
+}
+
+// Whether a host that says `row` straight after `last` makes this move.
+pub spec fn is_due(layout: Layout, last: RowId, row: RowId, move: Move) -> Bool {
+  (from, to) = (lane_of(layout, last), lane_of(layout, row))
+  goes_on = is_heir(layout, last, row)
+  match move.kind {
+    :branch => not goes_on
+      and from < to
+      and move.from == from
+      and move.to == to
+      and move.place
+        == if is_clear_between(layout, last, row) {
+          Place.above(row)
+        } else {
+          Place.below(last, row)
+        }
+    :skip => not goes_on
+      and from == to
+      and move.from == from
+      and move.to == from + 1
+      and move.place == Place.below(last, last)
+    :rejoin => move.place == Place.above(row)
+      and move.to == to
+      and if from == to {
+        not goes_on and move.from == from + 1
+      } else {
+        (goes_on or from > to) and move.from == from
+      }
+  }
+}
+
+pub spec fn makes(layout: Layout, path: [RowId], move: Move) -> Bool {
+  any at, row in path { is_due(layout, row_before(path, at), row, move) }
+}
+
+// The hosts are just those whose paths make the move, each once.
+pub spec fn are_movers(hosts: [HostId], layout: Layout, paths: [List<RowId>], move: Move) -> Bool {
+  (every at in 1..hosts.size { hosts[at - 1] < hosts[at] })
+    and (every host in hosts { host < paths.size and makes(layout, paths[host], move) })
+    and every host, path in paths {
+      if makes(layout, path, move) { hosts.has(host) }
+    }
+}
+
+pub fn Turns.new(layout: Layout, paths: [List<RowId>]) -> Turns {
+  proved require layout.lists_every_row() and every path in paths { story.is_simple(path) }
+  claim every move: Move { are_movers(result.hosts(move), layout, paths, move) }
+
+  stretches = stretches_of(layout)
+  var turns = Turns {}
+  for host, path in paths {
+    invariant every move: Move { are_movers(turns.hosts(move), layout, paths[..host], move) }
+
+    turns.add_path(layout, stretches, path, host)
+  }
+
+  turns
+}
+
+fn Turns.add_path(edit self, layout: Layout, stretches: [Stretch], path: [RowId], host: HostId) {
+  proved require are_stretches(stretches, layout) and story.is_simple(path)
+  claim every move: Move {
+    @hosts(move) == (old self).hosts(move) + if makes(layout, path, move) { [host] } else { [] }
+  }
+
+  var last = story.start
+  for at, row in path {
+    invariant last == row_before(path, at)
+    invariant every move: Move {
+      @hosts(move)
+        == (old self).hosts(move) + if makes(layout, path[..at], move) { [host] } else { [] }
+    }
+
+    @add_step(layout, stretches, last, row, host)
+    prove every move: Move {
+      makes(layout, path[..at + 1], move)
+          == (makes(layout, path[..at], move) or is_due(layout, last, row, move))
+        and not (makes(layout, path[..at], move) and is_due(layout, last, row, move))
+    } by {
+      one_more_step(layout, path, at, move)
+    }
+
+    last = row
+  }
 }
 
 // A host stays in its lane until just before its next row, with two exceptions that leave at once.
 // One skips rows of its own lane, and has to go around them. The other branches off to a row that's
 // drawn only after the run has gone on, and would seem to have gone on with it.
-pub fn Turns.new(layout: Layout, paths: [List<RowId>]) -> Turns {
-  stretches = stretches_of(layout)
-  var turns = Turns {}
-  for host, path in paths {
-    var last = story.start
-    for row in path {
-      (from, to) = (layout.lane[last], layout.lane[row])
-      is_heir = layout.heir[last] == row
-      if from < to and not is_heir {
-        if stretches[row].start <= stretches[last].end {
-          add_to_turn(edit turns.before.get_or_insert(row, []), :branch, from, to, host)
-        } else {
-          add_to_turn(edit turns.below(last, row), :branch, from, to, host)
-        }
-      } else if from != to {
-        add_to_turn(edit turns.before.get_or_insert(row, []), :rejoin, from, to, host)
-      } else if not is_heir {
-        add_to_turn(edit turns.below(last, last), :skip, from, from + 1, host)
-        add_to_turn(edit turns.before.get_or_insert(row, []), :rejoin, from + 1, to, host)
-      }
-
-      last = row
-    }
+fn Turns.add_step(
+  edit self,
+  layout: Layout,
+  stretches: [Stretch],
+  last: RowId,
+  row: RowId,
+  host: HostId,
+) {
+  proved require are_stretches(stretches, layout)
+  claim every move: Move {
+    @hosts(move)
+      == (old self).hosts(move) + if is_due(layout, last, row, move) { [host] } else { [] }
   }
 
-  turns
+  (from, to) = (layout.lane[last], layout.lane[row])
+  goes_on = layout.heir[last] == row
+  if from < to and not goes_on {
+    is_clear = stretches[row].start <= stretches[last].end
+    prove is_clear == is_clear_between(layout, last, row)
+    place: Place = if is_clear { :above(row) } else { :below(last, row) }
+    @add(Move { place, kind: :branch, from, to }, host)
+  } else if from != to {
+    @add(Move { place: :above(row), kind: :rejoin, from, to }, host)
+  } else if not goes_on {
+    @add(Move { place: :below(last, last), kind: :skip, from, to: from + 1 }, host)
+    @add(Move { place: :above(row), kind: :rejoin, from: from + 1, to }, host)
+  }
+}
+
+fn Turns.add(edit self, move: Move, host: HostId) {
+  claim every other: Move {
+    @hosts(other) == (old self).hosts(other) + if other == move { [host] } else { [] }
+  }
+
+  match move.place {
+    :above(row) => add_to_turn(edit @before.get_or_insert(row, []), move, host)
+    :below(row, entry_row) =>
+      add_to_turn(edit @after.get_or_insert(row, Map()).get_or_insert(entry_row, []), move, host)
+  }
+}
+
+fn add_to_turn(edit turns: List<Turn>, move: Move, host: HostId) {
+  proved require are_distinct(turns)
+  claim are_distinct(turns)
+  claim every other: Move {
+    is_same = other.kind == move.kind and other.from == move.from and other.to == move.to
+    hosts_in(turns, other) == hosts_in(old turns, other) + if is_same { [host] } else { [] }
+  }
+
+  Move { kind, from, to, .. } = move
+  match turns.find_where(turn => turn.kind == kind and turn.from == from and turn.to == to) {
+    some(at) => turns[at].hosts.push(host)
+    none => turns.push(Turn { kind, from, to, hosts: [host] })
+  }
 }
 
 // The positions in `Layout.order` of a row, and of the next one that's drawn in its lane or to the
@@ -56,20 +225,23 @@ type Stretch { start: Size, end: Size }
 
 // The result is indexed by RowId.
 fn stretches_of(layout: Layout) -> List<Stretch> {
+  proved require layout.lists_every_row()
+  claim are_stretches(result, layout)
+
   var stretches = List.filled(layout.order.size, Stretch { start: 0, end: 0 })
   var ends = [Size(layout.order.size); drawn_lanes]
   for at, row in reverse layout.order {
-    column = column_of(layout.lane[row])
-    stretches[row] = Stretch { start: at, end: ends[column] }
-    for edit end in ends[column..] { end = at }
+    invariant stretches.size == layout.order.size
+    invariant every done in at..layout.order.size {
+      is_stretch(stretches[layout.order[done]], layout, layout.order[done])
+    }
+
+    invariant every drawn in 0..drawn_lanes { is_next_in(layout, at, drawn, ends[drawn]) }
+
+    drawn = column_of(layout.lane[row])
+    stretches[row] = Stretch { start: at, end: ends[drawn] }
+    for edit end in ends[drawn..] { end = at }
   }
 
   stretches
-}
-
-fn add_to_turn(edit turns: List<Turn>, kind: TurnKind, from: Size, to: Size, host: HostId) {
-  match turns.find_where(turn => turn.kind == kind and turn.from == from) {
-    some(at) => turns[at].hosts.push(host)
-    none => turns.push(Turn { kind, from, to, hosts: [host] })
-  }
 }

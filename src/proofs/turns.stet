@@ -1,0 +1,37 @@
+// What the loops in `turns` keep true.
+part of turns
+
+proof fn one_more_step(layout: Layout, path: [RowId], at: Int, move: Move) {
+  require story.is_simple(path) and 0 <= at < path.size
+
+  spec is_new = is_due(layout, row_before(path, at), path[at], move)
+  claim makes(layout, path[..at + 1], move) == (makes(layout, path[..at], move) or is_new)
+  claim not (makes(layout, path[..at], move) and is_new)
+
+  prove every step in 0..=at {
+    row_before(path[..at + 1], step) == row_before(path, step)
+      and path[..at + 1][step] == path[step]
+  }
+
+  prove every step in 0..at {
+    row_before(path[..at], step) == row_before(path, step) and path[..at][step] == path[step]
+  }
+}
+
+// `end` is the first position from `first` on whose row is drawn in this column or to its left.
+spec fn is_next_in(layout: Layout, first: Int, drawn: Int, end: Int) -> Bool {
+  0 <= first <= end <= layout.order.size
+    and (end == layout.order.size or column(layout, layout.order[end]) <= drawn)
+    and every at in first..end { column(layout, layout.order[at]) > drawn }
+}
+
+spec fn is_stretch(stretch: Stretch, layout: Layout, row: RowId) -> Bool {
+  stretch.start == position(layout, row)
+    and is_next_in(layout, stretch.start + 1, column(layout, row), stretch.end)
+}
+
+spec fn are_stretches(stretches: [Stretch], layout: Layout) -> Bool {
+  every row in 0..stretches.size {
+    row <= Size.largest() and is_stretch(stretches[row], layout, Size(row))
+  }
+}
