@@ -8,6 +8,12 @@ import ./phrases { Key, Phrases }
 // A position in `Fleet.hosts`.
 pub type HostId = Size
 
+pub spec fn is_ascending(hosts: [HostId]) -> Bool {
+  every later, host in hosts {
+    every earlier in 0..later { hosts[earlier] < host }
+  }
+}
+
 // `unfinished` is what follows the last line break. It isn't compared, since half a line says
 // nothing about how the line will end. Only proofs have `lines`, which are as the host wrote them.
 pub type Host {

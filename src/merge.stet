@@ -16,10 +16,11 @@ pub type Merge {
   // For each group, the number of the line that sets it apart.
   pub readonly departures: List<Size?>,
 }
+  claim @story.has_paths(@paths)
+  claim @transcript.has_head_counts(@story, @paths) and @transcript.has_lines_of(@story, @paths)
 
 pub fn Merge.new(hosts: Fleet) -> Merge {
   claim result.spells_out(hosts)
-  claim result.transcript.has_head_counts(result.story, result.paths)
 
   streams = hosts.streams()
   formed = groups.form(streams)
@@ -97,11 +98,28 @@ pub fn Merge.original(self, hosts: Fleet, host: HostId) -> List<u8> {
 
 // How many of a host's lines are at this row or above it.
 pub fn Merge.lines_up_to(self, host: HostId, row: RowId) -> Size {
-  @paths[host].partition_point(step => @transcript.entry_of[step] <= @transcript.entry_of[row])
+  claim result <= @paths[host].size
+  claim every at, step in @paths[host] {
+    (at < result) == (@transcript.line_of(step) <= @transcript.line_of(row))
+  }
+
+  path = @paths[host]
+  proof transcript.is_sorted_by_line(@transcript, path)
+  path.partition_point(step => @transcript.entry_of[step] <= @transcript.entry_of[row])
 }
 
+pub spec fn reaches(path: [RowId], row: RowId) -> Bool { row == story.start or path.has(row) }
+
 pub fn Merge.has_said(self, host: HostId, row: RowId) -> Bool {
-  last_row(@paths[host][..@lines_up_to(host, row)]) == row
+  claim if row < @story.rows.size { result == reaches(@paths[host], row) }
+
+  path = @paths[host]
+  proof transcript.is_sorted_by_line(@transcript, path)
+  prove every step in path {
+    @transcript.line_of(story.row_before(path, 0)) < @transcript.line_of(step)
+  }
+
+  last_row(path[..@lines_up_to(host, row)]) == row
 }
 
 // Another host has gone on from this one's last line.
@@ -113,9 +131,43 @@ pub fn Merge.hosts_where(self, is_wanted: fn(HostId) -> Bool) -> List<HostId> {
   List.filled_by(@paths.size, host => HostId(host)).filter(host => is_wanted(host))
 }
 
+// The hosts are just those that said this line, each once.
+pub spec fn are_hosts_of_line(hosts: [HostId], paths: [List<RowId>], row: RowId) -> Bool {
+  fleet.is_ascending(hosts)
+    and (every host in hosts { host < paths.size and reaches(paths[host], row) })
+    and every host, path in paths {
+      if reaches(path, row) { hosts.has(host) }
+    }
+}
+
+fn Merge.hosts_on(self, row: RowId) -> List<HostId> {
+  claim if row < @story.rows.size {
+    are_hosts_of_line(result, @paths, row) and result.size == @transcript.layout.said[row]
+  }
+
+  var hosts = List<HostId>()
+  for host in 0..@paths.size {
+    invariant if row < @story.rows.size {
+      are_hosts_of_line(hosts, @paths[..host], row)
+        and hosts.size
+          == if row == story.start { host } else { @paths[..host].count(path => path.has(row)) }
+    }
+
+    if @has_said(host, row) { hosts.push(host) }
+  }
+
+  hosts
+}
+
 pub fn Merge.hosts_of(self, entry: Entry) -> List<HostId> {
+  // A line's hosts are those that said it there, and the number beside it is theirs.
+  claim if entry.content is :line and entry.row < @story.rows.size {
+    are_hosts_of_line(result, @paths, entry.row)
+      and result.size == @transcript.layout.said[entry.row]
+  }
+
   match entry.content {
-    :line => @hosts_where(host => @has_said(host, entry.row))
+    :line => @hosts_on(entry.row)
     :turn(turn) => turn.hosts
     :unfinished(line) => line.hosts
   }

@@ -111,7 +111,7 @@ pub spec fn makes(layout: Layout, path: [RowId], move: Move) -> Bool {
 
 // The hosts are just those whose paths make the move, each once.
 pub spec fn are_movers(hosts: [HostId], layout: Layout, paths: [List<RowId>], move: Move) -> Bool {
-  (every at in 1..hosts.size { hosts[at - 1] < hosts[at] })
+  fleet.is_ascending(hosts)
     and (every host in hosts { host < paths.size and makes(layout, paths[host], move) })
     and every host, path in paths {
       if makes(layout, path, move) { hosts.has(host) }
