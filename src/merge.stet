@@ -18,6 +18,7 @@ pub type Merge {
 }
   claim @story.has_paths(@paths)
   claim @transcript.has_head_counts(@story, @paths) and @transcript.has_lines_of(@story, @paths)
+  claim @transcript.has_turns_of(@paths)
 
 pub fn Merge.new(hosts: Fleet) -> Merge {
   claim result.spells_out(hosts)

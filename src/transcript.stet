@@ -4,7 +4,7 @@ part proofs/transcript
 import ./fleet { HostId }
 import ./lanes { Layout, column_of, drawn_lanes }
 import ./story { RowId, Story, row_before }
-import ./turns { Turn, Turns }
+import ./turns { Move, Place, Turn, Turns }
 
 // Which of the drawn lanes have hosts on their way to a later row.
 pub type OpenLanes = [Bool; drawn_lanes]
@@ -34,6 +34,7 @@ pub fn last_row(path: [RowId]) -> RowId { path.last() else story.start }
 pub fn Transcript.new(merged: Story, paths: [List<RowId>], unfinished: [List<u8>]) -> Transcript {
   proved require merged.has_paths(paths)
   claim result.has_head_counts(merged, paths) and result.has_lines_of(merged, paths)
+  claim result.has_turns_of(paths)
 
   layout = lanes.arrange(merged, paths)
   found = Turns(layout, paths)
@@ -44,6 +45,7 @@ pub fn Transcript.new(merged: Story, paths: [List<RowId>], unfinished: [List<u8>
     walks_go_down(transcript, merged, path)
   }
 
+  proof turns_are_shown(transcript, merged, paths, found)
   transcript
 }
 
@@ -62,18 +64,28 @@ fn write(
   claim are_lines_listed(result.entries, result.entry_of, layout.order)
     and result.entry_of.size == layout.order.size
 
+  claim are_turns_listed(result.entries, result.entry_of, layout.order, found)
+
   var writer = Writer {}, entry_of = List.filled(layout.order.size, Size(0))
   writer.in_lane[0] = host_count
   for at, row in layout.order {
     invariant entry_of.size == layout.order.size
       and are_lines_listed(writer.entries, entry_of, layout.order[..at])
 
-    if found.before.get(row) is some(arrivals) { writer.add_turns(row, arrivals) }
-    entry_of[row] = writer.entries.size
-    writer.in_lane[column_of(layout.lane[row])] -= stopped_at[row]
-    writer.add(row, :line)
-    if endings.get(row) is some(texts) { writer.add_unfinished(row, texts) }
-    if found.after.get(row) is some(departures) { writer.add_departures(departures) }
+    invariant are_turns_listed(writer.entries, entry_of, layout.order[..at], found)
+
+    spec (entries_before, lines_before) = (writer.entries, entry_of)
+    entry_of[row] = writer.add_row(row, layout.lane[row], stopped_at[row], found, endings)
+    proof one_more_row(
+      entries_before,
+      lines_before,
+      writer.entries,
+      entry_of,
+      layout.order[..at],
+      row,
+      found,
+    )
+    prove layout.order[..at + 1] == layout.order[..at] + [row]
   }
 
   Transcript {
@@ -92,6 +104,53 @@ pub spec fn Transcript.has_lines_of(self, merged: Story, paths: [List<RowId>]) -
     and (every entry in @entries { entry.row < @entry_of.size or entry.content is not :line })
     and (every at, entry in @entries { entry.content is not :line or @line_of(entry.row) == at })
     and every path in paths { @goes_down(path) }
+}
+
+// Each turn has just the hosts whose paths take it, and no host's turn is left out.
+pub spec fn Transcript.has_turns_of(self, paths: [List<RowId>]) -> Bool {
+  (every at, entry in @entries {
+    if entry.content is :turn(turn) {
+      not turn.hosts.is_empty() and any move: Move {
+        @shows(at, move) and turns.are_movers(turn.hosts, @layout, paths, move)
+      }
+    }
+  })
+    and every host, path in paths {
+      every move: Move {
+        if turns.makes(@layout, path, move) {
+          any at in 0..@entries.size { @shows(at, move) and @turn_has(at, host) }
+        }
+      }
+    }
+}
+
+pub spec fn Transcript.shows(self, at: Int, move: Move) -> Bool {
+  stands_at(@entries, @entry_of, at, move.place)
+    and @entries[at].content is :turn(turn)
+    and turn.is_for(move)
+}
+
+pub spec fn Transcript.turn_has(self, at: Int, host: Int) -> Bool {
+  0 <= at < @entries.size
+    and @entries[at].content is :turn(turn)
+    and any member in turn.hosts { member == host }
+}
+
+// No other line comes between the entry and the one that it's above or below.
+spec fn stands_at(entries: [Entry], entry_of: [Size], at: Int, place: Place) -> Bool {
+  0 <= at < entries.size and row_of(place) < entry_of.size and match place {
+    :above(row) =>
+      entries[at].row == row and at < entry_of[row] and has_no_line(entries, at, entry_of[row])
+    :below(row, entry_row) => entries[at].row == entry_row
+      and entry_of[row] < at
+      and has_no_line(entries, entry_of[row] + 1, at + 1)
+  }
+}
+
+spec fn row_of(place: Place) -> RowId {
+  match place {
+    :above(row) | :below(row, _) => row
+  }
 }
 
 pub spec fn Transcript.line_of(self, row: RowId) -> Int { @entry_of.get(row) else 0 }
@@ -157,11 +216,38 @@ fn Writer.add(edit self, row: RowId, take content: Content) {
   @entries.push(Entry { row, content, above, below })
 }
 
-fn Writer.add_turns(edit self, row: RowId, added: [Turn]) {
-  claim adds_no_line(@entries, old @entries)
+// Adds a row's line and all that stands beside it, and returns the line's position.
+fn Writer.add_row(
+  edit self,
+  row: RowId,
+  lane: Size,
+  stopped: Size,
+  found: Turns,
+  endings: Endings,
+) -> Size {
+  claim begins_with(@entries, old @entries)
+    and is_block(@entries, old @entries.size, result, row, found)
 
-  for turn in added {
-    invariant adds_no_line(@entries, old @entries)
+  if found.before.get(row) is some(arrivals) { @add_turns(row, arrivals) }
+  line = @entries.size
+  prove are_turns(@entries, old @entries.size, line, row, found.at(:above(row)))
+  @in_lane[column_of(lane)] -= stopped
+  @add(row, :line)
+  if endings.get(row) is some(texts) { @add_unfinished(row, texts) }
+  spec first_departure = @entries.size
+  if found.after.get(row) is some(departures) { @add_departures(departures) }
+  prove are_turns(@entries, old @entries.size, line, row, found.at(:above(row)))
+  prove every at in line + 1..first_departure { @entries[at].content is :unfinished(_) }
+  line
+}
+
+fn Writer.add_turns(edit self, row: RowId, added: [Turn]) {
+  claim begins_with(@entries, old @entries)
+    and are_turns(@entries, old @entries.size, @entries.size, row, added)
+
+  for at, turn in added {
+    invariant begins_with(@entries, old @entries)
+      and are_turns(@entries, old @entries.size, @entries.size, row, added[..at])
 
     @in_lane[column_of(turn.from)] -= turn.hosts.size
     @in_lane[column_of(turn.to)] += turn.hosts.size
@@ -171,20 +257,31 @@ fn Writer.add_turns(edit self, row: RowId, added: [Turn]) {
 }
 
 fn Writer.add_departures(edit self, departures: Map<RowId, List<Turn>>) {
-  claim adds_no_line(@entries, old @entries)
+  claim begins_with(@entries, old @entries)
+    and are_departures(@entries, old @entries.size, departures)
+  claim every entry_row, leaving in departures {
+    has_turns(@entries, old @entries.size, entry_row, leaving)
+  }
 
   for entry_row, leaving in departures {
-    invariant adds_no_line(@entries, old @entries)
+    invariant begins_with(@entries, old @entries)
+      and are_departures(@entries, old @entries.size, departures)
+    invariant every done, left in departures {
+      _rest.has(done) or has_turns(@entries, old @entries.size, done, left)
+    }
 
+    spec first = @entries.size
     @add_turns(entry_row, leaving)
+    prove every index, turn in leaving { is_turn(@entries[first + index], entry_row, turn) }
   }
 }
 
 fn Writer.add_unfinished(edit self, row: RowId, texts: Map<List<u8>, List<HostId>>) {
-  claim adds_no_line(@entries, old @entries)
+  claim begins_with(@entries, old @entries) and are_endings(@entries, old @entries.size, row, texts)
 
   for text, hosts in texts {
-    invariant adds_no_line(@entries, old @entries)
+    invariant begins_with(@entries, old @entries)
+      and are_endings(@entries, old @entries.size, row, texts)
 
     @add(row, :unfinished(Box.of(Unfinished { text, hosts })))
   }

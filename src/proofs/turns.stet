@@ -35,3 +35,12 @@ spec fn are_stretches(stretches: [Stretch], layout: Layout) -> Bool {
     row <= Size.largest() and is_stretch(stretches[row], layout, Size(row))
   }
 }
+
+pub proof fn each_has_its_hosts(found: Turns, place: Place) {
+  claim every turn in found.at(place) {
+    not turn.hosts.is_empty()
+      and turn.hosts == found.hosts(Move { place, kind: turn.kind, from: turn.from, to: turn.to })
+  }
+
+  prove are_distinct(found.at(place))
+}
