@@ -1,11 +1,14 @@
 // Everything that's worked out from the hosts' output. It's made afresh after each change, so it
 // can't depend on the order in which the output arrived.
+part promises
+
 import ./fleet { Fleet, HostId }
 import ./groups { Group }
 import ./masking
 import ./phrases { Key }
 import ./story { RowId, Story }
 import ./transcript { Entry, Transcript, last_row }
+import ./turns
 
 // `paths` is indexed by HostId. A method that takes a Fleet needs the one that this was made from.
 pub type Merge {

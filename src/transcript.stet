@@ -100,6 +100,8 @@ fn write(
 // Each row has one line, and each host's lines are in the order in which it said them.
 pub spec fn Transcript.has_lines_of(self, merged: Story, paths: [List<RowId>]) -> Bool {
   @entry_of.size == merged.rows.size
+    and lanes.is_in_order(merged, @layout.order)
+    and are_lines_listed(@entries, @entry_of, @layout.order)
     and (every row, at in @entry_of { is_line(@entries, at, row) })
     and (every entry in @entries { entry.row < @entry_of.size or entry.content is not :line })
     and (every at, entry in @entries { entry.content is not :line or @line_of(entry.row) == at })
@@ -134,6 +136,14 @@ pub spec fn Transcript.turn_has(self, at: Int, host: Int) -> Bool {
   0 <= at < @entries.size
     and @entries[at].content is :turn(turn)
     and any member in turn.hosts { member == host }
+}
+
+// Any line between this row's and the entry is drawn further to the right.
+pub spec fn Transcript.is_nearest_line(self, row: RowId, at: Int) -> Bool {
+  at <= @entries.size and every between in @line_of(row) + 1..at {
+    @entries[between].content is not :line
+      or turns.column(@layout, @entries[between].row) > turns.column(@layout, row)
+  }
 }
 
 // No other line comes between the entry and the one that it's above or below.

@@ -15,7 +15,7 @@ pub data Turn { kind: TurnKind, from: Size, to: Size, hosts: List<HostId> }
 pub type Place = above(row: RowId) | below(row: RowId, entry_row: RowId)
 
 // A turn and where it stands, without its hosts.
-pub data Move { place: Place, kind: TurnKind, from: Size, to: Size }
+pub data Move { place: Place, kind: TurnKind, from: Int, to: Int }
 
 // The turns just above and just below each row. Those below it are listed by their `Entry.row`.
 pub type Turns {

@@ -264,3 +264,62 @@ proof fn is_below_earlier(transcript: Transcript, path: [RowId], later: Int) {
 
   if later > 0 { is_below_earlier(transcript, path, later - 1) }
 }
+
+pub proof fn due_turns_are_in_place(
+  shown: Transcript,
+  merged: Story,
+  paths: [List<RowId>],
+  at: Int,
+  host: HostId,
+) {
+  require merged.has_paths(paths)
+    and shown.has_lines_of(merged, paths)
+    and shown.has_turns_of(paths)
+  require shown.turn_has(at, host)
+  claim host < paths.size and any move: Move {
+    shown.shows(at, move) and turns.makes(shown.layout, paths[host], move)
+  }
+
+  claim every move: Move {
+    every step, row in paths[host] {
+      if shown.shows(at, move)
+          and turns.is_due(shown.layout, row_before(paths[host], step), row, move) {
+        shown.line_of(row_before(paths[host], step)) < at < shown.line_of(row)
+          and (move.kind == :rejoin or shown.is_nearest_line(row_before(paths[host], step), at))
+      }
+    }
+  } by {
+    due_turn_is_in_place(shown, merged, paths, at, move, row_before(paths[host], step), row)
+  }
+}
+
+pub proof fn due_turn_is_in_place(
+  shown: Transcript,
+  merged: Story,
+  paths: [List<RowId>],
+  at: Int,
+  move: Move,
+  last: RowId,
+  row: RowId,
+) {
+  require shown.has_lines_of(merged, paths)
+    and shown.shows(at, move)
+    and turns.is_due(shown.layout, last, row, move)
+  require story.has_link(merged.rows, last, row) and shown.line_of(last) < shown.line_of(row)
+  claim shown.line_of(last) < at < shown.line_of(row)
+  claim move.kind == :rejoin or shown.is_nearest_line(last, at)
+
+  prove is_line(shown.entries, shown.line_of(last), last)
+    and is_line(shown.entries, shown.line_of(row), row)
+  prove every between in shown.line_of(last) + 1..shown.line_of(row) {
+    if shown.entries[between].content is :line {
+      other = shown.entries[between].row
+      shown.layout.order.has(other)
+        and turns.position(shown.layout, last)
+          < turns.position(shown.layout, other)
+          < turns.position(shown.layout, row)
+    }
+  } by {
+    prove shown.layout.order.has(last) and shown.layout.order.has(row)
+  }
+}

@@ -44,3 +44,16 @@ pub proof fn each_has_its_hosts(found: Turns, place: Place) {
 
   prove are_distinct(found.at(place))
 }
+
+// The move that's due of a host that says `row` straight after `last`, if any is.
+pub spec fn first_move(layout: Layout, last: RowId, row: RowId) -> Move {
+  (from, to) = (lane_of(layout, last), lane_of(layout, row))
+  if from < to and not is_heir(layout, last, row) {
+    place: Place = if is_clear_between(layout, last, row) { :above(row) } else { :below(last, row) }
+    Move { place, kind: :branch, from, to }
+  } else if from != to {
+    Move { place: :above(row), kind: :rejoin, from, to }
+  } else {
+    Move { place: :below(last, last), kind: :skip, from, to: from + 1 }
+  }
+}
