@@ -19,10 +19,19 @@ pub spec fn Layout.lists_every_row(self) -> Bool {
     and every row in 0..@order.size { @order.has(row) }
 }
 
+// The start is in the main lane, and so is the heir of any row that's in it.
+pub spec fn Layout.has_main_lane(self) -> Bool { is_main_lane_whole(@lane, @heir) }
+
+spec fn is_main_lane_whole(lane: [Size], heir: [RowId?]) -> Bool {
+  lane.size == heir.size and lane.get(story.start) == 0 and every row, next in heir {
+    if lane[row] == 0 and next is some(to) { lane.get(to) == 0 }
+  }
+}
+
 pub fn arrange(merged: Story, paths: [List<RowId>]) -> Layout {
   proved require merged.has_paths(paths)
   claim are_head_counts(result.said, merged, paths)
-  claim result.lists_every_row()
+  claim result.lists_every_row() and result.has_main_lane()
   claim is_in_order(merged, result.order) and are_heirs(merged, result.heir)
 
   said = head_counts(merged, paths)
@@ -247,20 +256,38 @@ fn add_by_rank(edit ready: List<RowId>, row: RowId, rank: fn(RowId) -> Int) {
 
 // If a row can be reached from several lanes, the order decides which it gets its own from.
 fn assign_lanes(merged: Story, heir: [RowId?], order: [RowId]) -> List<Size> {
+  proved require are_heirs(merged, heir)
+  claim is_main_lane_whole(result, heir)
+
   var lanes = List<Size?>.filled(merged.rows.size, none)
   fill_lane(edit lanes, heir, story.start, 0)
+  spec main = lanes
   for row in order {
+    invariant has_same_main_lane(lanes, main)
+
     lane = lanes[row] else panic("a row gets its lane from one that leads to it")
-    for next in merged.rows[row].next { fill_lane(edit lanes, heir, next, lane + 1) }
+    for next in merged.rows[row].next {
+      invariant has_same_main_lane(lanes, main)
+
+      fill_lane(edit lanes, heir, next, lane + 1)
+    }
   }
 
-  lanes.filter_map(lane => lane)
+  lanes.map(lane => lane else panic("every row has a lane"))
 }
 
 // Gives the lane to a row and its heirs, as far as one that already has a lane.
 fn fill_lane(edit lanes: [Size?], heir: [RowId?], first: RowId, lane: Size) {
+  proved require heir.size == lanes.size
+  claim first < lanes.size
+    and lanes[first] is not none
+    and is_filled_up_to(lanes, old lanes, heir, lane, none)
+
   var row = first
   while lanes[row] is none {
+    invariant is_filled_up_to(lanes, old lanes, heir, lane, row)
+    invariant row == first or (first < lanes.size and lanes[first] is not none)
+
     lanes[row] = lane
     row = heir[row] else return
   }

@@ -1,9 +1,10 @@
 // Everything that's worked out from the hosts' output. It's made afresh after each change, so it
 // can't depend on the order in which the output arrived.
-part promises
+part promises, proofs/merge
 
 import ./fleet { Fleet, HostId }
 import ./groups { Group }
+import ./lanes
 import ./masking
 import ./phrases { Key }
 import ./story { RowId, Story }
@@ -19,7 +20,8 @@ pub type Merge {
   // For each group, the number of the line that sets it apart.
   pub readonly departures: List<Size?>,
 }
-  claim @story.has_paths(@paths)
+  claim @story.has_paths(@paths) and @story.is_covered_by(@paths)
+  claim @transcript.layout.has_main_lane() and lanes.are_heirs(@story, @transcript.layout.heir)
   claim @transcript.has_head_counts(@story, @paths) and @transcript.has_lines_of(@story, @paths)
   claim @transcript.has_turns_of(@paths)
 
@@ -57,7 +59,7 @@ fn tell(streams: [[Key]], formed: [Group]) -> (Story, List<List<RowId>>) {
     path.size == streams[host].size and result.0.follows(streams[host], path)
   }
 
-  claim result.0.has_paths(result.1)
+  claim result.0.has_paths(result.1) and result.0.is_covered_by(result.1)
 
   leading = formed.map(group => streams[group.leader])
   merged = Story(leading)
@@ -68,6 +70,8 @@ fn tell(streams: [[Key]], formed: [Group]) -> (Story, List<List<RowId>>) {
   }
 
   paths = streams.map(stream => merged.path(stream))
+  prove every index, group in formed { merged.follows(leading[index], paths[group.leader]) }
+  proof story.is_covered(merged, leading, paths)
   (merged, paths)
 }
 

@@ -48,3 +48,67 @@ pub proof fn no_turn_is_hidden(merge: Merge, host: HostId, step: Size) {
     transcript.due_turn_is_in_place(shown, merge.story, merge.paths, at, move, last, row)
   }
 }
+
+// A host whose masked lines are the beginning of another's is on the other's rows, and takes no
+// turn without it. `fleet.behind_has_the_same_keys` says that stopping at any byte is such a
+// beginning.
+pub proof fn behind_makes_no_turn_of_its_own(
+  merge: Merge,
+  hosts: Fleet,
+  ahead: HostId,
+  behind: HostId,
+) {
+  require merge.spells_out(hosts) and ahead < hosts.hosts.size and behind < hosts.hosts.size
+  require hosts.hosts[ahead].keys.starts_with(hosts.hosts[behind].keys)
+  claim merge.paths[ahead].starts_with(merge.paths[behind])
+  claim every at in 0..merge.transcript.entries.size {
+    if merge.transcript.turn_has(at, behind) { merge.transcript.turn_has(at, ahead) }
+  }
+
+  (long, short) = (merge.paths[ahead], merge.paths[behind])
+  story.paths_match(
+    merge.story,
+    hosts.hosts[ahead].keys,
+    long,
+    hosts.hosts[behind].keys,
+    short,
+    short.size,
+  )
+  prove every step, row in short {
+    long[step] == row and story.row_before(long, step) == story.row_before(short, step)
+  }
+
+  prove every move: turns.Move {
+    if turns.makes(merge.transcript.layout, short, move) {
+      turns.makes(merge.transcript.layout, long, move)
+    }
+  }
+}
+
+// A host that has said nothing different from any other, as far as both have got, stays in the main
+// lane and takes no turn at all.
+pub proof fn agreement_makes_no_branch(merge: Merge, hosts: Fleet, host: HostId) {
+  require merge.spells_out(hosts) and host < hosts.hosts.size
+  require every other in hosts.hosts { not groups.disagree(hosts.hosts[host].keys, other.keys) }
+  claim every row in merge.paths[host] { merge.transcript.layout.lane.get(row) == 0 }
+  claim every at in 0..merge.transcript.entries.size { not merge.transcript.turn_has(at, host) }
+
+  path = merge.paths[host]
+  prove every other, its_path in merge.paths { run_together(path, its_path) } by {
+    story.paths_match(
+      merge.story,
+      hosts.hosts[host].keys,
+      path,
+      hosts.hosts[other].keys,
+      its_path,
+      min(path.size, its_path.size),
+    )
+  }
+
+  stays_in_the_main_lane(merge, path, path.size)
+  prove every step in 0..path.size {
+    turns.lane_of(merge.transcript.layout, story.row_before(path, step)) == 0
+  }
+
+  prove every move: turns.Move { not turns.makes(merge.transcript.layout, path, move) }
+}

@@ -147,6 +147,15 @@ pub spec fn Story.has_paths(self, paths: [List<RowId>]) -> Bool {
   every path in paths { is_walk(@rows, path) and is_simple(path) }
 }
 
+// Some host has taken each link.
+pub spec fn Story.is_covered_by(self, paths: [List<RowId>]) -> Bool {
+  every from, row in @rows {
+    every to in row.next {
+      any path in paths { has_step(path, from, to) }
+    }
+  }
+}
+
 // A path that leaves the start, and has no row twice.
 pub spec fn is_simple(path: [RowId]) -> Bool {
   every later, row in path {

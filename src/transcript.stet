@@ -35,6 +35,7 @@ pub fn Transcript.new(merged: Story, paths: [List<RowId>], unfinished: [List<u8>
   proved require merged.has_paths(paths)
   claim result.has_head_counts(merged, paths) and result.has_lines_of(merged, paths)
   claim result.has_turns_of(paths)
+  claim result.layout.has_main_lane() and lanes.are_heirs(merged, result.layout.heir)
 
   layout = lanes.arrange(merged, paths)
   found = Turns(layout, paths)

@@ -1,4 +1,4 @@
-// What `walk` keeps true as it lists the rows.
+// What the loops in `lanes` keep true.
 part of lanes
 
 spec fn are_ready(merged: Story, listed: [RowId], ready: [RowId]) -> Bool {
@@ -40,5 +40,27 @@ proof fn lists_one_more(merged: Story, listed: [RowId], row: RowId) {
       from => story.has_link(merged.rows, from, to) and not listed.has(from),
       from => story.has_link(merged.rows, from, to) and not (listed + [row]).has(from),
     )
+  }
+}
+
+spec fn has_same_main_lane(lanes: [Size?], before: [Size?]) -> Bool {
+  lanes.size == before.size and every row, lane in lanes { (lane == 0) == (before[row] == 0) }
+}
+
+// Some rows that had no lane now have this one, and each one's heir has a lane, or is `next`.
+spec fn is_filled_up_to(
+  lanes: [Size?],
+  before: [Size?],
+  heir: [RowId?],
+  lane: Size,
+  next: RowId?,
+) -> Bool {
+  lanes.size == before.size == heir.size and every row, now in lanes {
+    now == before[row]
+      or (before[row] is none
+        and now == lane
+        and (heir[row] is none
+          or heir[row] == next
+          or (heir[row] is some(to) and to < lanes.size and lanes[to] is not none)))
   }
 }

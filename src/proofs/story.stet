@@ -67,3 +67,23 @@ proof fn goes_on(story: Story, stream: [Key], path: [RowId]) {
     prove story.leads_to(row_before(path, path.size), stream[path.size], trail[path.size])
   }
 }
+
+pub proof fn is_covered(story: Story, streams: [[Key]], paths: [List<RowId>]) {
+  require story.is_made_from(streams)
+  require every stream in streams {
+    any path in paths { path.size == stream.size and story.follows(stream, path) }
+  }
+
+  claim story.is_covered_by(paths)
+
+  prove every index, trail in story.trails {
+    any path in paths { path == trail }
+  } by {
+    if paths.find_where(
+      path => path.size == streams[index].size and story.follows(streams[index], path)
+    ) is some(host) {
+      paths_match(story, streams[index], trail, streams[index], paths[host], trail.size)
+      prove paths[host] == trail
+    }
+  }
+}
