@@ -27,18 +27,26 @@ pub type Merge {
 
 pub fn Merge.new(hosts: Fleet) -> Merge {
   claim result.spells_out(hosts)
+  claim identical(result.groups, groups.form(hosts.streams()))
+  claim result.transcript.has_endings_of(result.paths, masked_endings(hosts))
 
   streams = hosts.streams()
   formed = groups.form(streams)
   (merged, paths) = tell(streams, formed)
-  unfinished = hosts.hosts.map(host => hosts.masks.apply(host.unfinished).text)
   Merge {
-    transcript: Transcript(merged, paths, unfinished),
+    transcript: Transcript(merged, paths, masked_endings(hosts)),
     departures: List.filled_by(formed.size, index => groups.departure(streams, formed, index)),
     groups: formed,
     story: merged,
     paths,
   }
+}
+
+fn masked_endings(hosts: Fleet) -> List<List<u8>> {
+  claim result.size == hosts.hosts.size
+  claim every at, host in hosts.hosts { result[at] == hosts.masks.apply(host.unfinished).text }
+
+  hosts.hosts.map(host => hosts.masks.apply(host.unfinished).text)
 }
 
 // Each host has a path through the story, whose rows are its lines.

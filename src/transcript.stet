@@ -32,9 +32,9 @@ pub fn last_row(path: [RowId]) -> RowId { path.last() else story.start }
 
 // `paths` and `unfinished` are indexed by HostId.
 pub fn Transcript.new(merged: Story, paths: [List<RowId>], unfinished: [List<u8>]) -> Transcript {
-  proved require merged.has_paths(paths)
+  proved require merged.has_paths(paths) and unfinished.size == paths.size
   claim result.has_head_counts(merged, paths) and result.has_lines_of(merged, paths)
-  claim result.has_turns_of(paths)
+  claim result.has_turns_of(paths) and result.has_endings_of(paths, unfinished)
   claim result.layout.has_main_lane() and lanes.are_heirs(merged, result.layout.heir)
 
   layout = lanes.arrange(merged, paths)
@@ -44,6 +44,10 @@ pub fn Transcript.new(merged: Story, paths: [List<RowId>], unfinished: [List<u8>
   transcript = write(layout, found, endings, stopped_at, paths.size)
   prove every path in paths { transcript.goes_down(path) } by {
     walks_go_down(transcript, merged, path)
+  }
+
+  prove every entry in transcript.entries {
+    if entry.content is :unfinished(line) { line.hosts == writers(endings, entry.row, line.text) }
   }
 
   proof turns_are_shown(transcript, merged, paths, found)
@@ -67,6 +71,8 @@ fn write(
 
   claim are_turns_listed(result.entries, result.entry_of, layout.order, found)
 
+  claim every entry in result.entries { is_ending_of(entry, endings) }
+
   var writer = Writer {}, entry_of = List.filled(layout.order.size, Size(0))
   writer.in_lane[0] = host_count
   for at, row in layout.order {
@@ -74,6 +80,7 @@ fn write(
       and are_lines_listed(writer.entries, entry_of, layout.order[..at])
 
     invariant are_turns_listed(writer.entries, entry_of, layout.order[..at], found)
+    invariant every entry in writer.entries { is_ending_of(entry, endings) }
 
     spec (entries_before, lines_before) = (writer.entries, entry_of)
     entry_of[row] = writer.add_row(row, layout.lane[row], stopped_at[row], found, endings)
@@ -126,6 +133,34 @@ pub spec fn Transcript.has_turns_of(self, paths: [List<RowId>]) -> Bool {
       }
     }
 }
+
+// An unfinished line has just the hosts that have written that text after that line.
+pub spec fn Transcript.has_endings_of(self, paths: [List<RowId>], unfinished: [List<u8>]) -> Bool {
+  every entry in @entries {
+    if entry.content is :unfinished(line) {
+      not line.hosts.is_empty() and are_writing(line.hosts, paths, unfinished, entry.row, line.text)
+    }
+  }
+}
+
+spec fn are_writing(
+  hosts: [HostId],
+  paths: [List<RowId>],
+  unfinished: [List<u8>],
+  row: RowId,
+  text: [u8],
+) -> Bool {
+  unfinished.size <= paths.size
+    and fleet.is_ascending(hosts)
+    and (every host in hosts {
+      host < unfinished.size and unfinished[host] == text and end_of(paths[host]) == row
+    })
+    and every host, written in unfinished {
+      if written == text and end_of(paths[host]) == row { hosts.has(host) }
+    }
+}
+
+pub spec fn end_of(path: [RowId]) -> RowId { row_before(path, path.size) }
 
 pub spec fn Transcript.shows(self, at: Int, move: Move) -> Bool {
   stands_at(@entries, @entry_of, at, move.place)
@@ -181,9 +216,8 @@ pub spec fn Transcript.has_head_counts(self, merged: Story, paths: [List<RowId>]
 }
 
 spec fn are_stopped_counts(stopped_at: [Size], merged: Story, paths: [List<RowId>]) -> Bool {
-  stopped_at.size == merged.rows.size and every row, stopped in stopped_at {
-    stopped == paths.count(path => row_before(path, path.size) == row)
-  }
+  stopped_at.size == merged.rows.size
+    and every row, stopped in stopped_at { stopped == paths.count(path => end_of(path) == row) }
 }
 
 fn count_stopped(merged: Story, paths: [List<RowId>]) -> List<Size> {
@@ -238,6 +272,7 @@ fn Writer.add_row(
 ) -> Size {
   claim begins_with(@entries, old @entries)
     and is_block(@entries, old @entries.size, result, row, found)
+  claim every at in old @entries.size..@entries.size { is_ending_of(@entries[at], endings) }
 
   if found.before.get(row) is some(arrivals) { @add_turns(row, arrivals) }
   line = @entries.size
@@ -299,11 +334,30 @@ fn Writer.add_unfinished(edit self, row: RowId, texts: Map<List<u8>, List<HostId
 }
 
 fn gather_unfinished(paths: [List<RowId>], unfinished: [List<u8>]) -> Endings {
-  var endings = Map<RowId, Map<List<u8>, List<HostId>>>()
+  proved require unfinished.size == paths.size
+  claim are_gathered(result, paths, unfinished)
+
+  var endings: Endings = Map()
   for host, text in unfinished {
+    invariant are_gathered(endings, paths, unfinished[..host])
+
     if text.is_empty() { continue }
-    endings.get_or_insert(last_row(paths[host]), Map()).get_or_insert(text, []).push(host)
+    add_ending(edit endings, last_row(paths[host]), text, host)
   }
 
   endings
+}
+
+fn add_ending(edit endings: Endings, row: RowId, text: List<u8>, host: HostId) {
+  claim every other_row: RowId {
+    every other: List<u8> {
+      writers(endings, other_row, other)
+        == writers(old endings, other_row, other)
+          + if other_row == row and other == text { [host] } else { [] }
+    }
+  }
+
+  claim if all_have_hosts(old endings) { all_have_hosts(endings) }
+
+  endings.get_or_insert(row, Map()).get_or_insert(text, []).push(host)
 }

@@ -66,6 +66,36 @@ spec fn are_endings(
   }
 }
 
+spec fn writers(endings: Endings, row: RowId, text: List<u8>) -> [HostId] {
+  if endings.get(row) is some(texts) { texts.get(text) else [] } else { [] }
+}
+
+spec fn is_ending_of(entry: Entry, endings: Endings) -> Bool {
+  entry.content is not :unfinished(_)
+    or (entry.content is :unfinished(line)
+      and endings.get(entry.row) is some(texts)
+      and texts.get(line.text) == line.hosts)
+}
+
+spec fn all_have_hosts(endings: Endings) -> Bool {
+  every _, texts in endings {
+    every _, hosts in texts { not hosts.is_empty() }
+  }
+}
+
+spec fn are_gathered(endings: Endings, paths: [List<RowId>], unfinished: [List<u8>]) -> Bool {
+  all_have_hosts(endings) and every row: RowId {
+    every text: List<u8> {
+      hosts = writers(endings, row, text)
+      if text.is_empty() {
+        hosts.is_empty()
+      } else {
+        are_writing(hosts, paths, unfinished, row, text)
+      }
+    }
+  }
+}
+
 // From `first` on, the entries are a row's line and all that stands above and below it.
 spec fn is_block(entries: [Entry], first: Int, line: Int, row: RowId, found: Turns) -> Bool {
   are_turns(entries, first, line, row, found.at(:above(row)))
