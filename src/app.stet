@@ -25,6 +25,8 @@ pub type App {
 }
   // What's shown is never out of date.
   claim identical(@merge, Merge(@fleet)) and @merge.spells_out(@fleet)
+  // Only the user marks or unmarks a host.
+  claim every method except [toggle_marks, clear_marks] { identical(@marked, old @marked) }
 
 pub fn App.new(take fleet: Fleet) -> App {
   merge = Merge(fleet)
@@ -100,27 +102,79 @@ pub fn App.visited_group(self) -> Size? {
   @merge.group_of(try @fleet.find(host))
 }
 
-pub fn App.chosen(self) -> List<HostId> {
-  if @visited_group() is some(group) { return @merge.groups[group].members }
-  if @visit is :waiting {
-    return @merge.hosts_where(host => last_row(@merge.paths[host]) == @entry().row)
+// These are the members of the visited host's group, or else the hosts of the entry at the cursor.
+spec fn App.are_chosen(self, hosts: [HostId]) -> Bool {
+  if @visit is :group(name)
+      and @fleet.hosts.find_where(host => host.name == name) is some(visited) {
+    return any group in @merge.groups {
+      hosts == group.members and any member in hosts { member == visited }
+    }
   }
 
+  entry = @merge.transcript.entries.get(@cursor) else return false
+  if @visit is :waiting { return merge.are_stopped_at(hosts, @merge.paths, entry.row) }
+  match entry.content {
+    :line => merge.are_hosts_of_line(hosts, @merge.paths, entry.row)
+    :turn(turn) => hosts == turn.hosts
+    :unfinished(line) => hosts == line.hosts
+  }
+}
+
+pub fn App.chosen(self) -> List<HostId> {
+  claim @are_chosen(result) and fleet.is_ascending(result)
+
+  if @visited_group() is some(group) { return @merge.groups[group].members }
+  if @visit is :waiting { return @merge.hosts_stopped_at(@entry().row) }
   @merge.hosts_of(@entry())
 }
 
-pub fn App.chosen_names(self) -> List<Text> { @chosen().map(host => copy @fleet.hosts[host].name) }
+spec fn App.are_names_of(self, names: [Text], hosts: [HostId]) -> Bool {
+  names.size == hosts.size and every at, host in hosts {
+    host < @fleet.hosts.size and names[at] == @fleet.hosts[host].name
+  }
+}
+
+pub fn App.chosen_names(self) -> List<Text> {
+  claim @are_names_of(result, @chosen())
+
+  @chosen().map(host => copy @fleet.hosts[host].name)
+}
 
 // Marks the chosen hosts, or unmarks them if they're all marked.
 pub fn App.toggle_marks(edit self) {
+  spec chosen = (old self).chosen_names()
+  claim every name: Text {
+    @marked.has(name)
+      == if chosen.has(name) {
+        not chosen.all(other => (old @marked).has(other))
+      } else {
+        (old @marked).has(name)
+      }
+  }
+
   names = Set.of(@chosen_names())
   @marked = if @marked.has_all(names) { @marked.difference(names) } else { @marked.union(names) }
 }
 
-pub fn App.clear_marks(edit self) { @marked = Set() }
+pub fn App.clear_marks(edit self) {
+  claim @marked.is_empty()
+
+  @marked = Set()
+}
 
 // The marked hosts, or else the chosen ones.
 pub fn App.names_to_save(self) -> List<Text> {
+  claim if @marked.is_empty() {
+    result == @chosen_names()
+  } else {
+    is_permutation(result, @marked.keys())
+  }
+
+  // No host is tried twice.
+  claim every later, name in result {
+    every earlier in 0..later { result[earlier] != name }
+  }
+
   if @marked.is_empty() { @chosen_names() } else { @marked.keys().sorted() }
 }
 

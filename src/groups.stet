@@ -25,7 +25,7 @@ pub fn form(streams: [[Key]]) -> List<Group> {
   claim every group in result {
     group.members.has(group.leader)
       and (every member in group.members { member < streams.size })
-      and every at in 1..group.members.size { group.members[at - 1] < group.members[at] }
+      and fleet.is_ascending(group.members)
   }
 
   claim every stream in streams {
@@ -178,7 +178,7 @@ fn members(group_of: [Int], index: Int) -> List<HostId> {
     result.has(host) == (host < group_of.size and group_of[host] == index)
   }
 
-  claim every at in 1..result.size { result[at - 1] < result[at] }
+  claim fleet.is_ascending(result)
   claim result.size == group_of.count(group => group == index)
 
   var found = List<HostId>()

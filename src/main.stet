@@ -9,11 +9,18 @@ import extra/term_ui as ui
 import ./app { App }
 import ./fleet { Fleet }
 import ./masks { Choice, Kind, Pattern }
+import ./original_view
+import ./saving
 import ./view { Screen }
 import ./watcher { Watcher }
 
 // No file is ever changed, replaced or removed.
 claim never uses files except [files.read, io.make_folders, io.save_new]
+
+// Every save goes through one of the two functions that claim what it holds.
+claim never uses io.save_new except [saving.save_hosts, saving.save_output]
+claim never uses saving.save_hosts except [view.save_hosts]
+claim never uses saving.save_output except [original_view.save]
 
 // Merges the output of one command on many hosts. FOLDER has a file for each host.
 data Options {

@@ -24,6 +24,11 @@ pub type Merge {
   claim @transcript.layout.has_main_lane() and lanes.are_heirs(@story, @transcript.layout.heir)
   claim @transcript.has_head_counts(@story, @paths) and @transcript.has_lines_of(@story, @paths)
   claim @transcript.has_turns_of(@paths)
+  // No list has a host twice.
+  claim every group in @groups { fleet.is_ascending(group.members) }
+  claim every entry in @transcript.entries {
+    if entry.content is :unfinished(line) { fleet.is_ascending(line.hosts) }
+  }
 
 pub fn Merge.new(hosts: Fleet) -> Merge {
   claim result.spells_out(hosts)
@@ -175,6 +180,30 @@ fn Merge.hosts_on(self, row: RowId) -> List<HostId> {
   hosts
 }
 
+// The hosts whose last whole line is this one, each once. They're the line's second count.
+pub fn Merge.hosts_stopped_at(self, row: RowId) -> List<HostId> {
+  claim are_stopped_at(result, @paths, row)
+  claim if row < @story.rows.size { result.size == @transcript.stopped_at[row] }
+
+  var hosts = List<HostId>()
+  for host, path in @paths {
+    invariant are_stopped_at(hosts, @paths[..host], row)
+    invariant hosts.size == @paths[..host].count(done => transcript.end_of(done) == row)
+
+    if last_row(path) == row { hosts.push(host) }
+  }
+
+  hosts
+}
+
+pub spec fn are_stopped_at(hosts: [HostId], paths: [List<RowId>], row: RowId) -> Bool {
+  fleet.is_ascending(hosts)
+    and (every host in hosts { host < paths.size and transcript.end_of(paths[host]) == row })
+    and every host, path in paths {
+      if transcript.end_of(path) == row { hosts.has(host) }
+    }
+}
+
 pub fn Merge.hosts_of(self, entry: Entry) -> List<HostId> {
   // A line's hosts are those that said it there, and the number beside it is theirs.
   claim if entry.content is :line and entry.row < @story.rows.size {
@@ -190,6 +219,8 @@ pub fn Merge.hosts_of(self, entry: Entry) -> List<HostId> {
 }
 
 pub fn Merge.group_of(self, host: HostId) -> Size {
+  claim result < @groups.size and @groups[result].members.has(host)
+
   @groups.find_where(group => group.members.has(host)) else panic("every host is in a group")
 }
 

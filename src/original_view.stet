@@ -55,6 +55,11 @@ pub fn Reader.show(edit self, state: App, out: Path, edit notice: Text) {
 }
 
 fn save(state: App, host: HostId, out: Path) -> Text {
+  // The copy has every byte that the host wrote, under that host's name.
+  claim before saving.save_output(_, saved_name, output) {
+    saved_name == state.fleet.hosts[host].name and output == state.fleet.hosts[host].output()
+  }
+
   name = state.fleet.hosts[host].name
   path = saving.save_output(out, name, state.merge.original(state.fleet, host)) catch e {
     return "Not saved: {e.unquoted()}"

@@ -4,6 +4,9 @@ import io
 
 // Returns the file's path, to show.
 fn save_numbered(folder: Path, stem: Str, extension: Str, contents: [u8]) -> Text {
+  claim before io.save_new(_, saved, _) { saved == contents and not io.save_new returned _ }
+  claim if succeeds { io.save_new returned _ }
+
   io.make_folders(folder)
   var number = 0
   loop {
@@ -17,9 +20,15 @@ fn save_numbered(folder: Path, stem: Str, extension: Str, contents: [u8]) -> Tex
 
 // One name on each line, as pssh, clush and xargs read them.
 pub fn save_hosts(folder: Path, names: [Text]) -> Text {
+  claim before io.save_new(_, saved, _) { saved == names.flat_map(name => name.bytes + "\n") }
+  claim if succeeds { io.save_new returned _ }
+
   save_numbered(folder, "hosts", "txt", names.map(name => "{name}\n").join(""))
 }
 
 pub fn save_output(folder: Path, host: Str, output: [u8]) -> Text {
+  claim before io.save_new(_, saved, _) { saved == output }
+  claim if succeeds { io.save_new returned _ }
+
   save_numbered(folder, host, "log", output)
 }

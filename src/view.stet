@@ -106,6 +106,14 @@ fn saving_keys(edit screen: Screen) {
 
 // Returns what to tell the user. After a failure the marks stay, for another try.
 fn save_hosts(edit screen: Screen) -> Text {
+  claim before saving.save_hosts(_, names) { names == (old screen).app.names_to_save() }
+  claim saving.save_hosts.calls.size <= 1
+  claim if saving.save_hosts returned _ {
+    screen.app.marked.is_empty()
+  } else {
+    identical(screen.app.marked, old screen.app.marked)
+  }
+
   names = screen.app.names_to_save()
   if names.is_empty() { return "No host is chosen." }
   path = saving.save_hosts(screen.out, names) catch e { return "Not saved: {e.unquoted()}" }
