@@ -25,6 +25,7 @@ pub type App {
 }
   // What's shown is never out of date.
   claim identical(@merge, Merge(@fleet)) and @merge.spells_out(@fleet)
+  claim every name in @marked { fleet.is_one_line(name) }
   // Only the user marks or unmarks a host.
   claim every method except [toggle_marks, clear_marks] { identical(@marked, old @marked) }
 
@@ -169,6 +170,8 @@ pub fn App.names_to_save(self) -> List<Text> {
   } else {
     is_permutation(result, @marked.keys())
   }
+
+  claim every name in result { fleet.is_one_line(name) }
 
   // No host is tried twice.
   claim every later, name in result {

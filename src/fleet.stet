@@ -93,9 +93,12 @@ pub type Fleet {
 }
   // No line is lost, and none is left as some earlier masks made it.
   claim every host in @hosts { host.is_current(@masks, @phrases) }
-  claim have_own_names(@hosts)
+  claim have_own_names(@hosts) and every host in @hosts { is_one_line(host.name) }
   // The masks are those that were chosen, and they know every host's name.
   claim identical(@masks, Masks(@choice, names_of(@hosts)))
+
+// In a saved list, a name with a line break would be read as two hosts.
+pub spec fn is_one_line(name: Str) -> Bool { not name.bytes.has('\n') }
 
 fn names_of(hosts: [Host]) -> List<Text> { hosts.map(host => copy host.name) }
 
@@ -109,6 +112,7 @@ pub fn Fleet.find(self, name: Str) -> HostId? { @hosts.find_where(host => host.n
 
 // Adds and removes hosts, and returns whether there were any. One that stays keeps its output.
 pub fn Fleet.set_hosts(edit self, names: [Text]) -> Bool {
+  proved require every name in names { is_one_line(name) }
   claim identical(@choice, old @choice) and are_named(@hosts, names)
   claim every host in @hosts { is_carried_over(host, old @hosts) }
   claim result == not are_named(old @hosts, names)

@@ -1,6 +1,7 @@
 // Saves files for the user. Each gets a new number, since a second attempt may still be reading the
 // last list.
 import io
+import ./fleet
 
 // Returns the file's path, to show.
 fn save_numbered(folder: Path, stem: Str, extension: Str, contents: [u8]) -> Text {
@@ -20,6 +21,7 @@ fn save_numbered(folder: Path, stem: Str, extension: Str, contents: [u8]) -> Tex
 
 // One name on each line, as pssh, clush and xargs read them.
 pub fn save_hosts(folder: Path, names: [Text]) -> Text {
+  proved require every name in names { fleet.is_one_line(name) }
   claim before io.save_new(_, saved, _) { saved == names.flat_map(name => name.bytes + "\n") }
   claim if succeeds { io.save_new returned _ }
 

@@ -60,10 +60,28 @@ pub fn Watcher.poll(edit self, edit hosts: Fleet) -> Bool {
   has_changed
 }
 
+fn can_be_saved(name: Str) -> Bool {
+  claim if result { fleet.is_one_line(name) }
+
+  proof if name.bytes.find('\n') is some(at) {
+    utf8_chars_cut(name, at)
+    prove utf8_chars(name.bytes[at..])[0] == '\n'
+    prove utf8_chars(name)[utf8_chars(name.bytes[..at]).size] == '\n'
+  }
+
+  not name.chars.any(char => char.is_unsafe_to_print())
+}
+
 // By host name.
 fn Watcher.list_files(edit self) -> Map<Text, HostFile> {
+  claim if succeeds {
+    every host, _ in result { fleet.is_one_line(host) }
+  }
+
   var files = Map<Text, HostFile>()
   for name in io.list_names(@folder) {
+    invariant every host, _ in files { fleet.is_one_line(host) }
+
     if name.starts_with(".") { continue }
 
     // A host whose file can't be read is still a host, and one that may need a second attempt.
@@ -81,7 +99,7 @@ fn Watcher.list_files(edit self) -> Map<Text, HostFile> {
     host = host_name(name)
     if stat is some(found) and found.kind != :file {
       @warnings.push("{name} is left out: it isn't a regular file")
-    } else if host.chars.any(char => char.is_unsafe_to_print()) {
+    } else if not can_be_saved(host) {
       @warnings.push("{name} is left out: its name couldn't be saved as one line")
     } else if files.get(host) is some(first) {
       @warnings.push("{name} is left out: {first.name} is already that host's file")
