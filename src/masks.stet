@@ -136,7 +136,7 @@ fn Masks.longest_match(self, line: [u8], at: Size, is_after_break: Bool) -> Span
     }
   }
 
-  if shapes.is_word_byte(line[at]) {
+  if shapes.is_word_at(line, at) {
     for kind in @kinds {
       if @match_end(kind, line, at) is some(end) and end > best.end {
         best = Span { start: at, end, label: kind.label }
@@ -166,7 +166,7 @@ fn Masks.match_end(self, kind: Kind, line: [u8], at: Size) -> Size? {
 fn Masks.host_name_end(self, line: [u8], at: Size) -> Size? {
   var found: Size? = none, end = at
   while end - at < @longest_name {
-    while line.get(end) is some(byte) and shapes.is_word_byte(byte) { end += 1 }
+    while shapes.is_word_at(line, end) { end += 1 }
     is_whole = line.get(end) == ':' or not shapes.continues_word(line, end)
     if is_whole and @host_names.has(line[at..end]) { found = end }
     if line.get(end) is not some('-' | '_' | '.' | '@' | ':') { break }

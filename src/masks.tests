@@ -26,6 +26,26 @@ test "a name is hidden only as a whole" {
   expect masked("10 of 10.0.0.7 and 10.0.0.71") == "10 of ‹host› and 10.0.0.71"
 }
 
+test "a name is hidden beside punctuation that isn't ASCII" {
+  (before, after) = each(
+    ("‘", "’"),
+    ("“", "”"),
+    ("«\u{a0}", "\u{a0}»"),
+    ("→", "…"),
+    ("│", "│"),
+    ("「", "」，"),
+    ("✅", "🎉"),
+  )
+  expect masked("on {before}web-1{after} at {before}12:00{after}")
+    == "on {before}‹host›{after} at {before}‹time›{after}"
+}
+
+test "a letter that isn't ASCII is part of a word" {
+  line = each("édb", "dbé", "db\u{301}", "µdb", "дb db主")
+  expect masked(line) == line
+  expect masked(concat(["db", [u8(0xe9)]])) == "db\u{fffd}"
+}
+
 test "the usual masks leave versions and exit codes alone" {
   line = each("openssl 1.0.2s", "emacs (1:27.1-3)", "exit status 100", "linux-image-6.1.0-18")
   expect masked(line) == line

@@ -19,8 +19,29 @@ const time_units = """
 
 const size_units = "B bytes k K kB KB KiB M MB MiB G GB GiB T TB TiB".words().map(word => copy word)
 
-// The bytes of a character that isn't ASCII count as letters.
-pub fn is_word_byte(byte: u8) -> Bool { byte.is_letter() or byte.is_digit() or byte >= 0x80 }
+// Whether this byte is part of a letter or a digit. What isn't ASCII counts as a letter, unless
+// it's a sign, such as the curved quotes that many tools put around a name.
+pub fn is_word_at(line: [u8], at: Size) -> Bool {
+  byte = line.get(at) else return false
+  if byte < 0x80 { byte.is_letter() or byte.is_digit() } else { not is_sign_at(line, at) }
+}
+
+fn is_sign_at(line: [u8], at: Size) -> Bool {
+  var start = at
+  while start > max(at - 3, 0) and line[start] is 0x80..=0xbf { start -= 1 }
+  (char, length) = line.decode_char(start) else return false
+  at < start + length and is_sign(Int(char))
+}
+
+table is_sign(code: Int) -> Bool {
+  0xaa or 0xb5 or 0xba               => false  // ª, µ and º
+  0x80..=0xbf or 0xd7 or 0xf7        => true   // such as « and the space that doesn't break
+  0x2000..=0x2bff                    => true   // quotes, dashes, arrows, boxes and check marks
+  0x3000..=0x303f                    => true   // Chinese and Japanese punctuation
+  0xff01..=0xff0f or 0xff1a..=0xff20 => true   // wide punctuation
+  0xfe0f or 0x1f000..=0x1faff        => true   // emoji
+  else                               => false
+}
 
 fn is_digit_at(line: [u8], at: Int) -> Bool { line.get(at) is some(byte) and byte.is_digit() }
 
@@ -28,7 +49,7 @@ fn is_digit_at(line: [u8], at: Int) -> Bool { line.get(at) is some(byte) and byt
 // for a duration.
 pub fn continues_word(line: [u8], at: Size) -> Bool {
   byte = line.get(at) else return false
-  is_word_byte(byte)
+  is_word_at(line, at)
     or (byte is '.' | ':' and is_digit_at(line, at - 1) and is_digit_at(line, at + 1))
 }
 
