@@ -39,15 +39,24 @@ pub type Masks {
   patterns: List<WordPattern>,
   host_names: Set<List<u8>>,
   longest_name: Size,
+  // By byte: whether a name has it outside a word, as web-1 has the dash, and whether one starts
+  // so.
+  is_joiner: [Bool; 256],
+  is_opener: [Bool; 256],
 }
 
 const spaces = ascii_set(" \t\r")
 const word_breaks = ascii_set(" \t\r\x1b")
 
 pub fn Masks.new(choice: Choice, hosts: [Text]) -> Masks {
-  var host_names = Set<List<u8>>()
+  var host_names = Set<List<u8>>(), is_joiner = [false; 256], is_opener = [false; 256]
   for name in hosts {
     host_names.add(copy name.bytes)
+    for at, byte in name.bytes {
+      if shapes.is_word_at(name, at) { continue }
+      is_joiner[byte] = true
+      if at == 0 { is_opener[byte] = true }
+    }
 
     // A host often calls itself by its name's first part, but an address has no such part.
     if name.get(0) is some(first) and first.is_letter() {
@@ -63,6 +72,8 @@ pub fn Masks.new(choice: Choice, hosts: [Text]) -> Masks {
     }),
     host_names,
     longest_name: hosts.map(name => name.size).max() else 0,
+    is_joiner,
+    is_opener,
   }
 }
 
@@ -136,9 +147,11 @@ fn Masks.longest_match(self, line: [u8], at: Size, is_after_break: Bool) -> Span
     }
   }
 
-  if shapes.is_word_at(line, at) {
+  if shapes.is_word_at(line, at) or @is_opener[line[at]] {
     for kind in @kinds {
-      if @match_end(kind, line, at) is some(end) and end > best.end {
+      if @match_end(kind, line, at) is some(end)
+          and end > best.end
+          and not @cuts_a_name(line, at, end) {
         best = Span { start: at, end, label: kind.label }
       }
     }
@@ -165,15 +178,31 @@ fn Masks.match_end(self, kind: Kind, line: [u8], at: Size) -> Size? {
 // may follow it.
 fn Masks.host_name_end(self, line: [u8], at: Size) -> Size? {
   var found: Size? = none, end = at
-  while end - at < @longest_name {
+  while end - at <= @longest_name {
     while shapes.is_word_at(line, end) { end += 1 }
     is_whole = line.get(end) == ':' or not shapes.continues_word(line, end)
     if is_whole and @host_names.has(line[at..end]) { found = end }
-    if line.get(end) is not some('-' | '_' | '.' | '@' | ':') { break }
+    if not @could_join(line, end) { break }
     end += 1
   }
 
   found
+}
+
+fn Masks.could_join(self, line: [u8], at: Size) -> Bool {
+  line.get(at) is some(byte) and @is_joiner[byte]
+}
+
+// Whether a name starts after a space in `start..end` and goes on past it, as in "412 us-east-1".
+fn Masks.cuts_a_name(self, line: [u8], start: Size, end: Size) -> Bool {
+  if not @could_join(line, end) or not @kinds.has(:host) { return false }
+  for at in start + 1..end {
+    if line[at - 1] == ' ' and @host_name_end(line, at) is some(name_end) and name_end > end {
+      return true
+    }
+  }
+
+  false
 }
 
 fn WordPattern.match_end(self, line: [u8], at: Size) -> Size? {

@@ -46,6 +46,38 @@ test "a letter that isn't ASCII is part of a word" {
   expect masked(concat(["db", [u8(0xe9)]])) == "db\u{fffd}"
 }
 
+fn masked_with_name(name: Str, line: Str) -> Text {
+  Masks(Choice.usual(), [copy name]).apply(line).text.utf8_lossy()
+}
+
+test "a name is hidden whatever signs it has" {
+  name = each("web+2", "db 3", "_spare", "[::1]", "web1(old)", "rack,4", "web–1", "root@web1")
+  expect masked_with_name(name, "on {name} now") == "on ‹host› now"
+}
+
+test "a name isn't taken for a unit" {
+  expect masked_with_name("us-east-1", "pid 412 us-east-1") == "pid 412 ‹host›"
+  expect masked_with_name("ns-1", "try 5 ns-1") == "try 5 ‹host›"
+  expect masked_with_name("us-east-1", "took 412 us-ish") == "took ‹duration›-ish"
+}
+
+const name_parts: List<Str> = [
+  "web", "us", "s", "kB", "Jan", "1", "12", "é", "-", ".", ":", "_", "+", "/",
+]
+
+const neighbors: List<Str> = [
+  "", "on", "5", "1m 5", "12:00", "Fri", "3s", "8 Jan", "‘", "(", "\x1b[1m",
+]
+
+test "any name that stands as a word is hidden" (picks: List<u8>, before: u8, after: u8) {
+  name = picks.first_items(5).map(pick => name_parts[pick % name_parts.size]).join("")
+  if name.is_empty() { return }
+  line = "{neighbors[before % neighbors.size]} {name} {neighbors[after % neighbors.size]}"
+  start = neighbors[before % neighbors.size].size + 1
+  spans = Masks(Choice.usual(), [name]).spans(line)
+  expect spans.any(span => span.start <= start and start + name.size <= span.end)
+}
+
 test "the usual masks leave versions and exit codes alone" {
   line = each("openssl 1.0.2s", "emacs (1:27.1-3)", "exit status 100", "linux-image-6.1.0-18")
   expect masked(line) == line
