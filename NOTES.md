@@ -43,5 +43,9 @@
 - The transcript ends with the main lane's last line, so that's where following rests.
 - A blank line rejoins a branch only if the line after it agrees too.
 - Branches that are nested more than five deep share the last lane.
+- As output arrives, the cursor stays with the first of the hosts that it chose, so others can join
+  or leave the choice. If that host's turn goes, the cursor moves to the host's line there, and if
+  its unfinished line is finished, to that line. Marks don't change, even if a host's file goes.
+- At a line where some host is waiting, b chooses every host that has got just that far.
 - Saving unmarks every host. The folder to save in can't be the watched one, but may be inside it.
 - Masks that are changed in the dialog last until the program ends.

@@ -2,12 +2,12 @@
 import ./fleet { Fleet, HostId }
 import ./masks { Choice }
 import ./merge { Merge }
-import ./transcript { Entry, last_row }
+import ./transcript { Entry, EntryKind, last_row }
 
 // Entries move as output arrives, so the cursor holds on to the last of a host's first `lines`
-// lines, and stays `offset` entries from it. The host's branch to that line may be far above it,
-// so a cursor that's on the branch stays with it, for as long as there is one.
-type Anchor { host: Text, lines: Size, offset: Int, is_on_branch: Bool }
+// lines, and to the host's entry of this kind there. A distance from the line wouldn't do, since
+// other hosts' entries can come between, and then those hosts would be chosen and saved.
+type Anchor { host: Text, lines: Size, kind: EntryKind }
 
 // Which hosts the user has chosen: those of the entry at the cursor, those that have got just that
 // far, or a group. Groups change as output arrives, so one is known by a host that's in it.
@@ -54,8 +54,13 @@ pub fn App.set_masks(edit self, choice: Choice) {
 fn App.locate(self, anchor: Anchor) -> Int? {
   host = try @fleet.find(anchor.host)
   row = last_row(try @merge.paths[host].slice(0, anchor.lines))
-  if anchor.is_on_branch and @merge.transcript.find_branch(host, row) is some(at) { return at }
-  @merge.transcript.entry_of[row] + anchor.offset
+  if anchor.kind != :line and @merge.transcript.find(host, row, anchor.kind) is some(at) {
+    return at
+  }
+
+  // An unfinished line that has gone has become the host's next line.
+  next = if anchor.kind == :unfinished { @merge.paths[host].get(anchor.lines) } else { none }
+  @merge.transcript.entry_of[next else row]
 }
 
 fn App.last_entry(self) -> Size { @merge.transcript.entries.size - 1 }
@@ -80,8 +85,7 @@ pub fn App.move_to(edit self, position: Int) {
   @anchor = Anchor {
     host: @fleet.hosts[host].name,
     lines: @merge.lines_up_to(host, row),
-    offset: @cursor - @merge.transcript.entry_of[row],
-    is_on_branch: @entry().content is :turn(turn) and turn.kind == :branch,
+    kind: @entry().kind(),
   }
 }
 

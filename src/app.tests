@@ -1,3 +1,4 @@
+import random
 import ./helpers { fleet_of }
 
 fn App.receive(edit self, host: Size, output: Str) {
@@ -32,6 +33,50 @@ test "the cursor stays on a fork when entries appear between it and its branch" 
   expect app.visit_fork(:forward) and app.chosen() == [3]
   app.receive(4, each("half", "b\nhalf", "X\nb\n", "c\n"))
   expect app.entry().content is :turn(_) and app.chosen() == [3]
+}
+
+test "hosts that skip ahead stay chosen when another starts a line there" {
+  var app = App(fleet_of(["a\nb\nc\n", "a\nb\nc\n", "a\nc\n", "a\n"]))
+  expect app.visit_fork(:forward) and app.names_to_save() == ["h2"]
+  app.receive(3, "half")
+  expect app.names_to_save() == ["h2"]
+}
+
+test "hosts that rejoin stay chosen when others rejoin there from another lane" {
+  usual = "a\nb\n"
+  var app = App(fleet_of([usual, usual, usual, usual, "a\nX\nY\nb\n", "a\nX\nY\n", "a\nX\nZ\n"]))
+  app.move_to(app.cursor - 1)
+  expect app.names_to_save() == ["h4"]
+  app.receive(6, "b\n")
+  expect app.names_to_save() == ["h4"]
+}
+
+test "a host in the middle of a line stays chosen when another starts one" {
+  var app = App(fleet_of(["a\n", "a\nRestart? "]))
+  app.move_to(app.cursor)
+  expect app.names_to_save() == ["h1"]
+  app.receive(0, "Working")
+  expect app.names_to_save() == ["h1"]
+  app.receive(1, "no\n")
+  expect app.names_to_save() == ["h1"] and app.line() == "Restart? no"
+}
+
+const arrivals: List<Str> = ["a\n", "b\n", "c\n", "d\n", "X\n", "\n", "half"]
+
+fn App.receive_some(edit self, edit rng: random.Rng) {
+  @receive(rng.below(@fleet.hosts.size), arrivals[rng.below(arrivals.size)])
+}
+
+test "whatever arrives, the cursor stays with a host that was chosen" (seed: u64) {
+  var rng = random.new(seed)
+  var app = App(fleet_of(List.filled(rng.between(2, 8), "")))
+  for _ in 0..rng.below(30) { app.receive_some(edit rng) }
+  app.move_to(rng.below(app.cursor + 1))
+  (host, kind) = (app.chosen()[0], app.entry().kind())
+  for _ in 0..10 {
+    app.receive_some(edit rng)
+    expect app.chosen().has(host) and (app.entry().kind() == kind or app.entry().kind() == :line)
+  }
 }
 
 test "the cursor survives the loss of its host" {

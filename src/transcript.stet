@@ -4,7 +4,7 @@ part proofs/transcript
 import ./fleet { HostId }
 import ./lanes { Layout, column_of, drawn_lanes }
 import ./story { RowId, Story, row_before }
-import ./turns { Move, Place, Turn, Turns }
+import ./turns { Move, Place, Turn, TurnKind, Turns }
 
 // Which of the drawn lanes have hosts on their way to a later row.
 pub type OpenLanes = [Bool; drawn_lanes]
@@ -17,6 +17,16 @@ pub type Content = line | turn(Box<Turn>) | unfinished(Box<Unfinished>)
 // `row` is the line itself, the one that a branch or a rejoin leads to, or the one that a skip or
 // an unfinished line follows. A branch may stand far above the row that it leads to.
 pub data Entry { row: RowId, content: Content, above: OpenLanes, below: OpenLanes }
+
+pub type EntryKind = line | turn(TurnKind) | unfinished
+
+pub fn Entry.kind(self) -> EntryKind {
+  match @content {
+    :line => :line
+    :turn(turn) => :turn(turn.kind)
+    :unfinished(_) => :unfinished
+  }
+}
 
 // `entry_of` finds a row's line in `entries`, and `stopped_at` counts the hosts for which it's the
 // last so far. Both are indexed by RowId.
@@ -233,14 +243,15 @@ fn count_stopped(merged: Story, paths: [List<RowId>]) -> List<Size> {
   stopped_at
 }
 
-// The position in `entries` at which a host branches off to this row, if it does.
-pub fn Transcript.find_branch(self, host: HostId, row: RowId) -> Int? {
-  @entries[..@entry_of[row]].find_last_where(entry => {
-    entry.row == row
-      and entry.content is :turn(turn)
-      and turn.kind == :branch
-      and turn.hosts.has(host)
-  })
+// The position in `entries` of a host's turn or unfinished line at this row, if it has one.
+pub fn Transcript.find(self, host: HostId, row: RowId, kind: EntryKind) -> Int? {
+  @entries.find_where(
+    entry => entry.row == row and entry.kind() == kind and match entry.content {
+      :line => false
+      :turn(turn) => turn.hosts.has(host)
+      :unfinished(line) => line.hosts.has(host)
+    }
+  )
 }
 
 // `in_lane` counts the hosts that are on their way down each drawn lane.
