@@ -82,3 +82,74 @@ test "a file that can't be read is a silent host until it can" {
   Fs.denied = []
   expect watched.outputs() == ["a=x\n"] and watched.watcher.warnings.is_empty()
 }
+
+table File | host: Str | path: Str {
+  a_log    | "a"       | "a.log"
+  a_out    | "a"       | "a.out"
+  b        | "b"       | "b"
+}
+
+table Piece  | text: Str {
+  nothing    | ""
+  line       | "ok\n"
+  named      | "a calls b at 12:00\r\n"
+  half       | "fail"
+  line_break | "\n"
+}
+
+type Step = add(File, Piece) | overwrite(File, Piece) | replace(File, Piece) | remove(File) | look
+
+fn take_step(step: Step) {
+  match step {
+    :add(file, piece) => io.open_to_write("logs/{file.path}").add(piece.text)
+    :overwrite(file, piece) => overwrite("logs/{file.path}", piece.text)
+    :replace(file, piece) => io.save("logs/{file.path}", piece.text)
+    :remove(file) => io.remove("logs/{file.path}")
+    :look => {}
+  }
+}
+
+// What the files hold now, as `outputs` words it.
+fn outputs_on_disk() -> List<Text> {
+  var outputs = Map<Text, Text>()
+  for file in File.all {
+    if io.exists("logs/{file.path}") and not outputs.has(file.host) {
+      outputs[file.host] = "{file.host}={io.read_text("logs/{file.path}")}"
+    }
+  }
+
+  outputs.values()
+}
+
+test "what's shown depends only on what the files hold now" (steps: List<Step>) {
+  run_as_written()
+  var watched = watch()
+  for step in steps.first_items(30) {
+    take_step(step)
+    if step is :look { expect watched.outputs() == outputs_on_disk() }
+  }
+
+  var fresh = watch()
+  expect watched.outputs() == outputs_on_disk() and fresh.outputs() == outputs_on_disk()
+  (gradual, at_once) = (Merge(watched.hosts), Merge(fresh.hosts))
+  expect gradual.groups == at_once.groups and gradual.transcript == at_once.transcript
+}
+
+test "reads that fail lose no byte and repeat none" {
+  var watched = watch(), written = ""
+  for round in 0..2 {
+    // This takes several reads, so one can fail after another has worked.
+    text = List.filled_by(40, line => "{round}.{line} {"x".repeat(4000)}\n").join("") + "half"
+    io.open_to_write("logs/a").add(text)
+    written.add(text)
+    simulate(() => {
+      _ = watched.has_changed() catch _ { false }
+    })
+
+    if watched.hosts.hosts.size == 1 {
+      expect written.bytes.starts_with(Merge(watched.hosts).original(watched.hosts, 0))
+    }
+  }
+
+  expect watched.outputs() == ["a={written}"]
+}
