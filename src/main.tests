@@ -78,6 +78,20 @@ test "it shows output as it's written, and keeps it if the folder goes" {
   )
 }
 
+test "a host that stays quiet is only ever behind" {
+  run_as_written()
+  Env.arguments = ["logs", "-p", "pid=*"]
+  for host in ["web1", "web2"] { io.append_lines("logs/{host}.log", "done\n") }
+  Stdin.after(11m, "q")
+  _ = tasks.all(
+    () => main(),
+    () => {
+      _ = tasks.sleep(10m)
+      expect shown().contains("3 hosts in 1 group, 1 behind") and not shown().contains("branch")
+    },
+  )
+}
+
 test "it saves in the folder that --out names" {
   run_as_written()
   Env.arguments = ["logs", "--out", "logs/again"]

@@ -1,7 +1,8 @@
 // A Session runs the view with no terminal.
 import io
+import random
 import system { FakeDisk }
-import ./helpers { fleet_of }
+import ./helpers { fleet_of, varied_runs }
 
 with Fs, Disk, FileInfo, FileControl = FakeDisk.new()
 
@@ -186,6 +187,30 @@ test "the cursor follows the run, and not an old error" {
   expect has_in_order(screen, ["1 branches off: web5", "1 1 E: no space", "4 Reading lists"])
 }
 
+// The number in these columns of a row on the screen, or 0 if they're blank.
+fn number_at(row: Str, first: Size, width: Size) -> Int {
+  digits = row.char_list().filter_map(char => "{char}")[first..].first_items(width).join("")
+  digits.replace(">", "").trim().to_int() else 0
+}
+
+test "the numbers on the screen add up to what the hosts said" (seed: u64) {
+  var rng = random.new(seed)
+  runs = varied_runs(edit rng)
+  outputs = runs.map(run => run.map(key => "<{key}>\n").join(""))
+  var shown = web_viewer(outputs.map(output => output[..]))
+  shown.session.resize((80, shown.screen.app.merge.transcript.entries.size + 20))
+  rows =
+    shown.press("").cut_text("Groups, smallest first").0.lines()[2..].filter(row => row.size > 12)
+  for key in 0..16 {
+    said = rows.filter(row => row.ends_with("<{key}>"))
+    expect said.sum(row => number_at(row, 0, 6))
+      == runs.sum(run => run.count(other => other == key))
+    expect said.sum(row => number_at(row, 6, 6)) == runs.count(run => run.last() == Size(key))
+  }
+
+  expect rows.sum(row => number_at(row, 6, 6)) == runs.size
+}
+
 test "keys move the cursor, and scroll sideways" {
   expect cursor_line(screen_after("gjjjk")).contains("2 branch off")
   expect cursor_line(screen_after("g\x1b[6~")).contains("done")
@@ -237,6 +262,46 @@ test "s saves the marked hosts instead, each once, and then unmarks them" {
   expect shown.press("n").contains("*h4") and not shown.press("Gs").contains("marked")
   expect io.read("saved/hosts-1.txt") == "h2\nh3\nh4\nh5\n"
   expect not shown.press(" u").contains("marked")
+}
+
+// The names in the panel of chosen hosts.
+fn chosen_on(screen: Str) -> List<Text> {
+  screen.cut_text("Chosen: ").1.map(panel => panel.lines().filter_map(row => {
+    name = try (try row.cut_text("││").1).words().first()
+    if name.trim_prefix("*").starts_with("h") { copy name.trim_prefix("*") } else { none }
+  })) else []
+}
+
+const choosing_keys: List<Str> = [
+  "n", "N", "b", "f", "j", "k", "g", "G", "\x1b", " ", " ", "u", "s", "s",
+]
+
+test "whatever keys are pressed, a list has the hosts that were marked or shown as chosen" (
+  picks: List<u8>,
+) {
+  run_as_written()
+  var shown = viewer(), marked = Set<Text>(), lists = List<Text>()
+  var chosen = chosen_on(shown.press(""))
+  for pick in picks.first_items(30) {
+    key = choosing_keys[pick % choosing_keys.size]
+    expect not chosen.is_empty()
+    if key == " " {
+      names = Set.of(chosen)
+      marked = if marked.has_all(names) { marked.difference(names) } else { marked.union(names) }
+    }
+
+    if key == "s" {
+      lists.push(
+        (if marked.is_empty() { copy chosen } else { marked.keys().sorted() }).join("\n") + "\n"
+      )
+    }
+
+    if key == "s" or key == "u" { marked = Set() }
+    chosen = chosen_on(shown.press(key))
+  }
+
+  expect Fs.files.size == lists.size
+  for at, list in lists { expect io.read("saved/hosts-{at + 1}.txt") == list }
 }
 
 test "a save that fails says so, and keeps the marks" {
