@@ -137,14 +137,17 @@ test "what's shown depends only on what the files hold now" (steps: List<Step>) 
 
 test "reads that fail lose no byte and repeat none" {
   var watched = watch(), written = ""
+  faulty_round = each(0..2)
   for round in 0..2 {
     // This takes several reads, so one can fail after another has worked.
     text = List.filled_by(40, line => "{round}.{line} {"x".repeat(4000)}\n").join("") + "half"
     io.open_to_write("logs/a").add(text)
     written.add(text)
-    simulate(() => {
-      _ = watched.has_changed() catch _ { false }
-    })
+    _ = if round == faulty_round {
+      simulate(() => watched.has_changed() catch _ { false })
+    } else {
+      watched.has_changed()
+    }
 
     if watched.hosts.hosts.size == 1 {
       expect written.bytes.starts_with(Merge(watched.hosts).original(watched.hosts, 0))
