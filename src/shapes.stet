@@ -23,8 +23,16 @@ const size_units = "B bytes k K kB KB KiB M MB MiB G GB GiB T TB TiB".words().ma
 // it's a sign, such as the curved quotes that many tools put around a name.
 pub fn is_word_at(line: [u8], at: Size) -> Bool {
   byte = line.get(at) else return false
-  if byte < 0x80 { byte.is_letter() or byte.is_digit() } else { not is_sign_at(line, at) }
+  if byte < 0x80 { return byte.is_letter() or byte.is_digit() }
+
+  // Most scripts are known by a character's first byte, which is far quicker than decoding it.
+  starts_letter(byte)
+    or (byte < 0xc0 and at > 0 and starts_letter(line[at - 1]))
+    or not is_sign_at(line, at)
 }
+
+// No sign begins with one of these bytes.
+fn starts_letter(byte: u8) -> Bool { byte is 0xc4..=0xe1 | 0xe4..=0xee }
 
 fn is_sign_at(line: [u8], at: Size) -> Bool {
   var start = at
