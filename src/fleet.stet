@@ -73,7 +73,6 @@ fn Host.append(edit self, bytes: [u8], masks: Masks, edit known: Phrases) {
   var rest = bytes
   while rest.find('\n') is some(end) {
     invariant @output() + rest == (old self).output() + bytes and @is_current(masks, known)
-    invariant @name == old @name and known.texts.starts_with(old known.texts)
 
     var line = replace(edit @unfinished, [])
     line.extend(rest[..end])
@@ -174,15 +173,12 @@ fn add_hosts(edit hosts: List<Host>, names: Set<Text>) {
   added = names.keys()
   for at, name in added {
     invariant hosts.size == old hosts.size + at
-    invariant every kept, host in old hosts { identical(hosts[kept], host) }
     invariant every done in old hosts.size..hosts.size {
       hosts[done].name == added[done - old hosts.size] and hosts[done].is_silent()
     }
 
     hosts.push(Host { name })
   }
-
-  prove every at, name in added { hosts[old hosts.size + at].name == name }
 }
 
 fn sort_hosts(edit hosts: List<Host>) {
@@ -272,9 +268,7 @@ pub proof fn behind_has_the_same_keys(fleet: Fleet, ahead: Host, behind: Host) {
   claim ahead.keys.starts_with(behind.keys)
 
   lines_begin_alike(ahead.lines, ahead.unfinished, behind.lines, behind.unfinished)
-  prove every at in 0..behind.keys.size { ahead.keys[at] == behind.keys[at] } by {
-    keys_stand_for_masked_lines(fleet, ahead, behind, at)
-  }
+  prove every at in 0..behind.keys.size { ahead.keys[at] == behind.keys[at] }
 }
 
 // A host's lines depend on its bytes alone, and not on the pieces in which they arrived.
@@ -284,7 +278,6 @@ pub proof fn same_bytes_make_the_same_lines(a: Host, b: Host) {
 
   lines_begin_alike(a.lines, a.unfinished, b.lines, b.unfinished)
   lines_begin_alike(b.lines, b.unfinished, a.lines, a.unfinished)
-  prove a.lines == b.lines
 }
 
 pub spec fn have_same_output(a: [Host], b: [Host]) -> Bool {
@@ -301,13 +294,7 @@ fn mask_again(edit hosts: List<Host>, masks: Masks, edit known: Phrases) {
   claim every host in hosts { host.is_current(masks, known) }
 
   earlier = replace(edit known, Phrases.new())
-  for index, edit host in hosts {
-    invariant have_same_output(hosts, old hosts)
-    invariant every at in index..hosts.size { hosts[at].is_kept_in(earlier.texts) }
-    invariant every at in 0..index { hosts[at].is_current(masks, known) }
-
-    host = host.masked_again(earlier, masks, edit known)
-  }
+  for edit host in hosts { host = host.masked_again(earlier, masks, edit known) }
 }
 
 fn Host.masked_again(self, earlier: Phrases, masks: Masks, edit known: Phrases) -> Host {
@@ -317,11 +304,6 @@ fn Host.masked_again(self, earlier: Phrases, masks: Masks, edit known: Phrases) 
 
   var again = Host { name: @name, unfinished: copy @unfinished }
   for at, key in @keys {
-    invariant again.name == @name
-      and again.unfinished == @unfinished
-      and again.lines == @lines[..at]
-    invariant again.is_current(masks, known) and known.texts.starts_with(old known.texts)
-
     again.add_line(masking.restore(earlier.texts[key], @details[at]), masks, edit known)
   }
 

@@ -87,11 +87,7 @@ pub fn form(streams: [[Key]]) -> List<Group> {
     members_agree(streams, leaders, group_of, index)
   }
 
-  prove every stream in streams { agreeing(streams, stream) <= formed[0].members.size } by {
-    if leaders.find_where(leader => streams[leader].starts_with(stream)) is some(index) {
-      more_agree_with_longer(streams, stream, streams[leaders[index]])
-    }
-  }
+  prove every stream in streams { agreeing(streams, stream) <= formed[0].members.size }
 
   formed
 }
@@ -164,7 +160,6 @@ fn by_support(streams: [[Key]], leaders: [HostId]) -> List<HostId> {
 
   var support = List.filled(streams.size, 0)
   for at, leader in leaders {
-    invariant support.size == streams.size
     invariant every done in leaders[..at] { support[done] == agreeing(streams, streams[done]) }
 
     support[leader] = streams.count(stream => streams[leader].starts_with(stream))

@@ -59,13 +59,11 @@ fn head_counts(merged: Story, paths: [List<RowId>]) -> List<Size> {
 
   var said = List.filled(merged.rows.size, Size(0))
   said[story.start] = paths.size
-  for host, path in paths {
+  for path in paths {
     invariant said.size == merged.rows.size and said[story.start] == paths.size
-    invariant every row in 1..said.size { said[row] == paths[..host].count(done => done.has(row)) }
 
     spec before = said
     for at, row in path {
-      invariant said.size == before.size
       invariant every other in 0..said.size {
         said[other] == before[other] + Int(path[..at].has(other))
       }
@@ -127,7 +125,6 @@ fn rows_by_depth(merged: Story) -> List<RowId> {
   claim every row in 0..merged.rows.size { result.has(row) }
 
   var rows = List.filled_by(merged.rows.size, row => RowId(row))
-  prove every row in 0..merged.rows.size { rows[row] == row }
   rows.sort_by_int(row => merged.rows[row].depth)
   rows
 }
@@ -165,6 +162,8 @@ fn walk(merged: Story, heir: [RowId?], rank: fn(RowId) -> Int) -> List<RowId> {
   var order = List<RowId>(), ready: List<RowId> = [story.start]
   while ready.pop() is some(row) {
     invariant is_in_order_so_far(merged, order) and are_ready(merged, order, ready)
+
+    // A row waits for as many rows as lead to it and aren't listed yet.
     invariant are_awaited(merged, order, waiting_for)
 
     spec listed = order
@@ -209,13 +208,7 @@ fn add_to_each(edit counts: [Int], rows: [RowId], amount: Int) {
     count == (old counts)[row] + if rows.has(row) { amount } else { 0 }
   }
 
-  for at, row in rows {
-    invariant every other, count in counts {
-      count == (old counts)[other] + if rows[..at].has(other) { amount } else { 0 }
-    }
-
-    counts[row] += amount
-  }
+  for row in rows { counts[row] += amount }
 }
 
 // Adds those of a row's successors that wait for no other row.
@@ -266,11 +259,7 @@ fn assign_lanes(merged: Story, heir: [RowId?], order: [RowId]) -> List<Size> {
     invariant has_same_main_lane(lanes, main)
 
     lane = lanes[row] else panic("a row gets its lane from one that leads to it")
-    for next in merged.rows[row].next {
-      invariant has_same_main_lane(lanes, main)
-
-      fill_lane(edit lanes, heir, next, lane + 1)
-    }
+    for next in merged.rows[row].next { fill_lane(edit lanes, heir, next, lane + 1) }
   }
 
   lanes.map(lane => lane else panic("every row has a lane"))

@@ -76,14 +76,9 @@ fn tell(streams: [[Key]], formed: [Group]) -> (Story, List<List<RowId>>) {
 
   leading = formed.map(group => streams[group.leader])
   merged = Story(leading)
-  prove every stream in streams { merged.has_path_for(stream) } by {
-    if formed.find_where(group => streams[group.leader].starts_with(stream)) is some(index) {
-      story.has_every_path(merged, leading, index, stream)
-    }
-  }
+  prove every stream in streams { merged.has_path_for(stream) }
 
   paths = streams.map(stream => merged.path(stream))
-  prove every index, group in formed { merged.follows(leading[index], paths[group.leader]) }
   proof story.is_covered(merged, leading, paths)
   (merged, paths)
 }
@@ -135,7 +130,6 @@ pub fn Merge.has_said(self, host: HostId, row: RowId) -> Bool {
   claim if row < @story.rows.size { result == reaches(@paths[host], row) }
 
   path = @paths[host]
-  proof transcript.is_sorted_by_line(@transcript, path)
   prove every step in path {
     @transcript.line_of(story.row_before(path, 0)) < @transcript.line_of(step)
   }
@@ -187,7 +181,6 @@ pub fn Merge.hosts_stopped_at(self, row: RowId) -> List<HostId> {
 
   var hosts = List<HostId>()
   for host, path in @paths {
-    invariant are_stopped_at(hosts, @paths[..host], row)
     invariant hosts.size == @paths[..host].count(done => transcript.end_of(done) == row)
 
     if last_row(path) == row { hosts.push(host) }

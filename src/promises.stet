@@ -74,9 +74,6 @@ pub proof fn behind_makes_no_turn_of_its_own(
     short,
     short.size,
   )
-  prove every step, row in short {
-    long[step] == row and story.row_before(long, step) == story.row_before(short, step)
-  }
 
   prove every move: turns.Move {
     if turns.makes(merge.transcript.layout, short, move) {
@@ -106,9 +103,6 @@ pub proof fn agreement_makes_no_branch(merge: Merge, hosts: Fleet, host: HostId)
   }
 
   stays_in_the_main_lane(merge, path, path.size)
-  prove every step in 0..path.size {
-    turns.lane_of(merge.transcript.layout, story.row_before(path, step)) == 0
-  }
 
   prove every move: turns.Move { not turns.makes(merge.transcript.layout, path, move) }
 }

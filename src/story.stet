@@ -93,9 +93,7 @@ pub fn Story.new(streams: [[Key]]) -> Story {
   claim result.is_made_from(streams)
 
   var story = Story { rows: [Row { key: phrases.blank, depth: 0 }], by_key: Map() }
-  for at, stream in streams {
-    invariant story.is_made_from(streams[..at])
-
+  for stream in streams {
     story.add(stream)
     story.end_trail()
   }
@@ -132,15 +130,6 @@ pub spec fn Story.has_path_for(self, stream: [Key]) -> Bool {
   any trail in @trails {
     stream.size <= trail.size and spells(@rows, trail[..stream.size], stream)
   }
-}
-
-// A story has a path for any beginning of a stream that it was made from.
-pub proof fn has_every_path(story: Story, streams: [[Key]], index: Int, stream: [Key]) {
-  require story.is_made_from(streams) and 0 <= index < streams.size
-  require streams[index].starts_with(stream)
-  claim story.has_path_for(stream)
-
-  prove spells(story.rows, story.trails[index][..stream.size], stream)
 }
 
 pub spec fn Story.has_paths(self, paths: [List<RowId>]) -> Bool {
@@ -212,15 +201,12 @@ fn Story.extend_trail(edit self, to: RowId) {
   claim @rows == old @rows and @trails == old @trails and @trail == old @trail + [to]
 
   @trail = proof_only(@trail + [to])
-  proof steps_are_kept(old @trail, to)
 }
 
 fn Story.end_trail(edit self) {
   claim @rows == old @rows and @trails == old @trails + [old @trail] and @trail.is_empty()
 
   (@trails, @trail) = (proof_only(@trails + [@trail]), proof_only([]))
-  prove @trails[@trails.size - 1] == old @trail
-  prove every at, trail in old @trails { @trails[at] == trail }
 }
 
 fn Story.add(edit self, stream: [Key]) {
@@ -262,7 +248,6 @@ fn Story.link(edit self, from: RowId, to: RowId) {
 
   @rows[from].next.push(to)
   @trail = proof_only(@trail + [to])
-  proof steps_are_kept(old @trail, to)
   prove has_link(@rows, from, to)
   prove every at, row in old @rows {
     every next in row.next { has_link(@rows, at, next) }
@@ -290,9 +275,7 @@ fn Story.add_branch(edit self, from: RowId, keys: [Key], spacing: Int) -> RowId 
 
   var last = from
   for at, key in keys {
-    invariant @keeps_rows_of(old self) and @is_at(last)
-    invariant (old @trail).is_prefix_of(@trail)
-      and spells(@rows, @trail[old @trail.size..], keys[..at])
+    // This is why a branch fits above the row that it rejoins.
     invariant @rows[last].depth == @rows[from].depth + at * spacing
     invariant if at == 0 {
       last == from and identical(self, old self)
@@ -329,8 +312,6 @@ fn Story.find_rejoin(self, from: RowId, rest: [Key]) -> Rejoin? {
   depth = @rows[from].depth
   var best: Rejoin? = none, best_cost = Int.max_value()
   for own_lines, key in rest {
-    invariant if best is some(rejoin) { @can_rejoin(from, rest, rejoin) }
-
     if own_lines > best_cost { break }
     row = @first_deeper(key, depth) else continue
     is_confirmed = rest.get(own_lines + 1) is some(next) and @step(row, next) is not none

@@ -56,10 +56,6 @@ pub fn Transcript.new(merged: Story, paths: [List<RowId>], unfinished: [List<u8>
     walks_go_down(transcript, merged, path)
   }
 
-  prove every entry in transcript.entries {
-    if entry.content is :unfinished(line) { line.hosts == writers(endings, entry.row, line.text) }
-  }
-
   proof turns_are_shown(transcript, merged, paths, found)
   transcript
 }
@@ -86,11 +82,9 @@ fn write(
   var writer = Writer {}, entry_of = List.filled(layout.order.size, Size(0))
   writer.in_lane[0] = host_count
   for at, row in layout.order {
-    invariant entry_of.size == layout.order.size
-      and are_lines_listed(writer.entries, entry_of, layout.order[..at])
-
+    // The entries so far are the lines of the rows that are done, and the turns beside those.
+    invariant are_lines_listed(writer.entries, entry_of, layout.order[..at])
     invariant are_turns_listed(writer.entries, entry_of, layout.order[..at], found)
-    invariant every entry in writer.entries { is_ending_of(entry, endings) }
 
     spec (entries_before, lines_before) = (writer.entries, entry_of)
     entry_of[row] = writer.add_row(row, layout.lane[row], stopped_at[row], found, endings)
@@ -103,7 +97,6 @@ fn write(
       row,
       found,
     )
-    prove layout.order[..at + 1] == layout.order[..at] + [row]
   }
 
   Transcript {
@@ -234,11 +227,7 @@ fn count_stopped(merged: Story, paths: [List<RowId>]) -> List<Size> {
   claim are_stopped_counts(result, merged, paths)
 
   var stopped_at = List.filled(merged.rows.size, Size(0))
-  for host, path in paths {
-    invariant are_stopped_counts(stopped_at, merged, paths[..host])
-
-    stopped_at[last_row(path)] += 1
-  }
+  for path in paths { stopped_at[last_row(path)] += 1 }
 
   stopped_at
 }
@@ -287,14 +276,11 @@ fn Writer.add_row(
 
   if found.before.get(row) is some(arrivals) { @add_turns(row, arrivals) }
   line = @entries.size
-  prove are_turns(@entries, old @entries.size, line, row, found.at(:above(row)))
   @in_lane[column_of(lane)] -= stopped
   @add(row, :line)
   if endings.get(row) is some(texts) { @add_unfinished(row, texts) }
-  spec first_departure = @entries.size
   if found.after.get(row) is some(departures) { @add_departures(departures) }
   prove are_turns(@entries, old @entries.size, line, row, found.at(:above(row)))
-  prove every at in line + 1..first_departure { @entries[at].content is :unfinished(_) }
   line
 }
 
@@ -302,10 +288,7 @@ fn Writer.add_turns(edit self, row: RowId, added: [Turn]) {
   claim begins_with(@entries, old @entries)
     and are_turns(@entries, old @entries.size, @entries.size, row, added)
 
-  for at, turn in added {
-    invariant begins_with(@entries, old @entries)
-      and are_turns(@entries, old @entries.size, @entries.size, row, added[..at])
-
+  for turn in added {
     @in_lane[column_of(turn.from)] -= turn.hosts.size
     @in_lane[column_of(turn.to)] += turn.hosts.size
     @lanes_used = max(@lanes_used, column_of(turn.to) + 1)
@@ -320,28 +303,13 @@ fn Writer.add_departures(edit self, departures: Map<RowId, List<Turn>>) {
     has_turns(@entries, old @entries.size, entry_row, leaving)
   }
 
-  for entry_row, leaving in departures {
-    invariant begins_with(@entries, old @entries)
-      and are_departures(@entries, old @entries.size, departures)
-    invariant every done, left in departures {
-      _rest.has(done) or has_turns(@entries, old @entries.size, done, left)
-    }
-
-    spec first = @entries.size
-    @add_turns(entry_row, leaving)
-    prove every index, turn in leaving { is_turn(@entries[first + index], entry_row, turn) }
-  }
+  for entry_row, leaving in departures { @add_turns(entry_row, leaving) }
 }
 
 fn Writer.add_unfinished(edit self, row: RowId, texts: Map<List<u8>, List<HostId>>) {
   claim begins_with(@entries, old @entries) and are_endings(@entries, old @entries.size, row, texts)
 
-  for text, hosts in texts {
-    invariant begins_with(@entries, old @entries)
-      and are_endings(@entries, old @entries.size, row, texts)
-
-    @add(row, :unfinished(Box.of(Unfinished { text, hosts })))
-  }
+  for text, hosts in texts { @add(row, :unfinished(Box.of(Unfinished { text, hosts }))) }
 }
 
 fn gather_unfinished(paths: [List<RowId>], unfinished: [List<u8>]) -> Endings {

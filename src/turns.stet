@@ -142,19 +142,8 @@ fn Turns.add_path(edit self, layout: Layout, stretches: [Stretch], path: [RowId]
   var last = story.start
   for at, row in path {
     invariant last == row_before(path, at)
-    invariant every move: Move {
-      @hosts(move)
-        == (old self).hosts(move) + if makes(layout, path[..at], move) { [host] } else { [] }
-    }
 
     @add_step(layout, stretches, last, row, host)
-    prove every move: Move {
-      makes(layout, path[..at + 1], move)
-          == (makes(layout, path[..at], move) or is_due(layout, last, row, move))
-        and not (makes(layout, path[..at], move) and is_due(layout, last, row, move))
-    } by {
-      one_more_step(layout, path, at, move)
-    }
 
     last = row
   }
@@ -181,7 +170,6 @@ fn Turns.add_step(
   goes_on = layout.heir[last] == row
   if from < to and not goes_on {
     is_clear = stretches[row].start <= stretches[last].end
-    prove is_clear == is_clear_between(layout, last, row)
     place: Place = if is_clear { :above(row) } else { :below(last, row) }
     @add(Move { place, kind: :branch, from, to }, host)
   } else if from != to {
@@ -231,7 +219,6 @@ fn stretches_of(layout: Layout) -> List<Stretch> {
   var stretches = List.filled(layout.order.size, Stretch { start: 0, end: 0 })
   var ends = [Size(layout.order.size); drawn_lanes]
   for at, row in reverse layout.order {
-    invariant stretches.size == layout.order.size
     invariant every done in at..layout.order.size {
       is_stretch(stretches[layout.order[done]], layout, layout.order[done])
     }

@@ -63,12 +63,6 @@ pub fn Watcher.poll(edit self, edit hosts: Fleet) -> Bool {
 fn can_be_saved(name: Str) -> Bool {
   claim if result { fleet.is_one_line(name) }
 
-  proof if name.bytes.find('\n') is some(at) {
-    utf8_chars_cut(name, at)
-    prove utf8_chars(name.bytes[at..])[0] == '\n'
-    prove utf8_chars(name)[utf8_chars(name.bytes[..at]).size] == '\n'
-  }
-
   not name.chars.any(char => char.is_unsafe_to_print())
 }
 
@@ -80,8 +74,6 @@ fn Watcher.list_files(edit self) -> Map<Text, HostFile> {
 
   var files = Map<Text, HostFile>()
   for name in io.list_names(@folder) {
-    invariant every host, _ in files { fleet.is_one_line(host) }
-
     if name.starts_with(".") { continue }
 
     // A host whose file can't be read is still a host, and one that may need a second attempt.
@@ -130,8 +122,6 @@ fn Progress.catch_up(
 
   // Stopping at this size keeps a host that never stops writing from holding up the rest.
   file.read_with(at: @offset, max_bytes: stat.size - @offset, chunk => {
-    invariant has_changed or (not old has_changed and identical(hosts, old hosts))
-
     hosts.append(host, chunk)
     @offset += chunk.size
     @recent = copy concat([@recent, chunk.last_items(overlap)]).last_items(overlap)

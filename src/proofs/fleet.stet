@@ -10,9 +10,6 @@ proof fn lines_begin_alike(long: [List<u8>], long_end: [u8], short: [List<u8>], 
 
   if short.size > 0 {
     first_line_comes_first(short)
-    prove (with_breaks(long) + long_end)[short[0].size] == '\n'
-    prove long.size > 0
-    first_line_comes_first(long)
     first_lines_match(
       long[0],
       with_breaks(long[1..]) + long_end,
@@ -32,8 +29,4 @@ proof fn first_lines_match(a: [u8], a_rest: [u8], b: [u8], b_rest: [u8]) {
   require not a.has('\n') and not b.has('\n')
   require (a + "\n" + a_rest).starts_with(b + "\n" + b_rest)
   claim a == b and a_rest.starts_with(b_rest)
-
-  prove (a + "\n" + a_rest)[b.size] == '\n'
-  prove if a.size < b.size { (b + "\n" + b_rest)[a.size] == '\n' }
-  prove a.size == b.size
 }

@@ -1,11 +1,6 @@
 // Lemmas about how many hosts agree with a leader.
 part of groups
 
-proof fn more_agree_with_longer(streams: [[Key]], short: [Key], long: [Key]) {
-  require long.starts_with(short)
-  claim agreeing(streams, short) <= agreeing(streams, long)
-}
-
 proof fn members_agree(streams: [[Key]], leaders: [HostId], group_of: [Int], index: Int) {
   require 0 <= index < leaders.size and every leader in leaders { leader < streams.size }
   require are_first_leaders(streams, leaders, group_of)

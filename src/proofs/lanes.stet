@@ -21,10 +21,6 @@ proof fn none_awaited(merged: Story, listed: [RowId], row: RowId) {
   require row < merged.rows.size and awaited(merged, listed, row) == 0
   claim can_follow(merged, listed, row)
 
-  count_range(
-    range_list(0, merged.rows.size),
-    from => story.has_link(merged.rows, from, row) and not listed.has(from),
-  )
   prove every from in 0..merged.rows.size { range_list(0, merged.rows.size)[from] == from }
 }
 

@@ -18,18 +18,6 @@ proof fn stays_in_the_main_lane(merge: Merge, path: [RowId], count: Int) {
   if count > 0 {
     stays_in_the_main_lane(merge, path, count - 1)
     last = story.row_before(path, count - 1)
-    prove story.has_link(merge.story.rows, last, path[count - 1])
-    prove every to in merge.story.rows[last].next { to == path[count - 1] } by {
-      if merge.paths.find_where(other => story.has_step(other, last, to)) is some(host) {
-        takes_the_same_step(path, merge.paths[host], count - 1, to)
-      }
-    }
+    prove every to in merge.story.rows[last].next { to == path[count - 1] }
   }
-}
-
-// Two paths that run together leave a row in the same way.
-proof fn takes_the_same_step(path: [RowId], other: [RowId], step: Int, to: RowId) {
-  require story.is_simple(path) and story.is_simple(other) and run_together(path, other)
-  require 0 <= step < path.size and story.has_step(other, story.row_before(path, step), to)
-  claim to == path[step]
 }

@@ -12,13 +12,6 @@ proof fn never_comes_back(story: Story, stream: [Key], path: [RowId]) {
   } by {
     goes_down(story, stream, path, later)
   }
-
-  prove every later in 0..path.size { is_earlier(story.rows, row_before(path, 0), path[later]) }
-  prove every later in 0..path.size {
-    every earlier in 0..later {
-      is_earlier(story.rows, row_before(path, earlier + 1), path[later])
-    }
-  }
 }
 
 proof fn goes_down(story: Story, stream: [Key], path: [RowId], later: Int) {
@@ -43,14 +36,6 @@ pub proof fn paths_match(
   claim every at in 0..count { a_path[at] == b_path[at] }
 
   if count > 0 { paths_match(story, a, a_path, b, b_path, count - 1) }
-}
-
-proof fn steps_are_kept(path: [RowId], next: RowId) {
-  claim has_step(path + [next], row_before(path, path.size), next)
-  claim every at, row in path { has_step(path + [next], row_before(path, at), row) }
-
-  prove (path + [next])[path.size] == next
-  prove every at, row in path { (path + [next])[at] == row }
 }
 
 proof fn goes_on(story: Story, stream: [Key], path: [RowId]) {
@@ -83,7 +68,6 @@ pub proof fn is_covered(story: Story, streams: [[Key]], paths: [List<RowId>]) {
       path => path.size == streams[index].size and story.follows(streams[index], path)
     ) is some(host) {
       paths_match(story, streams[index], trail, streams[index], paths[host], trail.size)
-      prove paths[host] == trail
     }
   }
 }

@@ -167,40 +167,7 @@ proof fn one_more_row(
     }
   }
 
-  prove every at in 0..entries.size {
-    is_accounted_for(entries, entry_of, rows + [row], found, at)
-  } by {
-    if at < before.size {
-      prove is_accounted_for(before, lines_before, rows, found, at)
-    } else {
-      if at < line {
-        prove stands_at(entries, entry_of, at, :above(row))
-          and is_one_of(entries[at], found.at(:above(row)))
-      }
-
-      if at > line {
-        prove stands_at(entries, entry_of, at, :below(row, entries[at].row))
-      }
-    }
-  }
-
-  prove every place: Place {
-    if (rows + [row]).has(row_of(place)) { is_filled(entries, entry_of, found, place) }
-  } by {
-    if row_of(place) != row {
-      prove is_filled(before, lines_before, found, place)
-    } else {
-      if place is :above(_) {
-        prove every index, turn in found.at(place) {
-          is_placed(entries, entry_of, before.size + index, place, turn)
-        }
-      }
-
-      if place is :below(_, entry_row) {
-        prove has_turns(entries, line + 1, entry_row, found.at(:below(row, entry_row)))
-      }
-    }
-  }
+  prove every at in 0..entries.size { is_accounted_for(entries, entry_of, rows + [row], found, at) }
 }
 
 proof fn turns_are_shown(
@@ -225,7 +192,6 @@ proof fn turns_are_shown(
       }
     }
   } by {
-    prove is_accounted_for(entries, entry_of, layout.order, found, at)
     prove every place: Place {
       if stands_at(entries, entry_of, at, place)
           and is_one_of(entry, found.at(place))
@@ -239,19 +205,6 @@ proof fn turns_are_shown(
       turns.each_has_its_hosts(found, place)
     }
   }
-
-  prove every host, path in paths {
-    every move: Move {
-      if turns.makes(layout, path, move) {
-        any at in 0..entries.size { transcript.shows(at, move) and transcript.turn_has(at, host) }
-      }
-    }
-  } by {
-    prove found.hosts(move).has(host)
-    prove row_of(move.place) < merged.rows.size
-    prove is_filled(entries, entry_of, found, move.place)
-    prove any turn in found.at(move.place) { turn.is_for(move) and turn.hosts.has(host) }
-  }
 }
 
 proof fn walks_go_down(transcript: Transcript, merged: Story, path: [RowId]) {
@@ -264,7 +217,6 @@ proof fn walks_go_down(transcript: Transcript, merged: Story, path: [RowId]) {
     transcript.line_of(row_before(path, at)) < transcript.line_of(row)
   } by {
     prove order.has(row)
-    if order.find(row) is some(later) { prove order[..later].has(row_before(path, at)) }
   }
 }
 
@@ -274,25 +226,11 @@ pub proof fn is_sorted_by_line(transcript: Transcript, path: [RowId]) {
     every earlier in 0..=later {
       transcript.line_of(row_before(path, earlier)) < transcript.line_of(row)
     }
-  } by {
-    is_below_earlier(transcript, path, later)
   }
 
   claim every later, row in path {
     every earlier in 0..later { transcript.line_of(path[earlier]) < transcript.line_of(row) }
-  } by {
-    is_below_earlier(transcript, path, later)
-    prove row_before(path, earlier + 1) == path[earlier]
   }
-}
-
-proof fn is_below_earlier(transcript: Transcript, path: [RowId], later: Int) {
-  require transcript.goes_down(path) and 0 <= later < path.size
-  claim every earlier in 0..=later {
-    transcript.line_of(row_before(path, earlier)) < transcript.line_of(path[later])
-  }
-
-  if later > 0 { is_below_earlier(transcript, path, later - 1) }
 }
 
 pub proof fn due_turns_are_in_place(
@@ -338,18 +276,4 @@ pub proof fn due_turn_is_in_place(
   require story.has_link(merged.rows, last, row) and shown.line_of(last) < shown.line_of(row)
   claim shown.line_of(last) < at < shown.line_of(row)
   claim move.kind == :rejoin or shown.is_nearest_line(last, at)
-
-  prove is_line(shown.entries, shown.line_of(last), last)
-    and is_line(shown.entries, shown.line_of(row), row)
-  prove every between in shown.line_of(last) + 1..shown.line_of(row) {
-    if shown.entries[between].content is :line {
-      other = shown.entries[between].row
-      shown.layout.order.has(other)
-        and turns.position(shown.layout, last)
-          < turns.position(shown.layout, other)
-          < turns.position(shown.layout, row)
-    }
-  } by {
-    prove shown.layout.order.has(last) and shown.layout.order.has(row)
-  }
 }

@@ -1,23 +1,6 @@
 // What the loops in `turns` keep true.
 part of turns
 
-proof fn one_more_step(layout: Layout, path: [RowId], at: Int, move: Move) {
-  require story.is_simple(path) and 0 <= at < path.size
-
-  spec is_new = is_due(layout, row_before(path, at), path[at], move)
-  claim makes(layout, path[..at + 1], move) == (makes(layout, path[..at], move) or is_new)
-  claim not (makes(layout, path[..at], move) and is_new)
-
-  prove every step in 0..=at {
-    row_before(path[..at + 1], step) == row_before(path, step)
-      and path[..at + 1][step] == path[step]
-  }
-
-  prove every step in 0..at {
-    row_before(path[..at], step) == row_before(path, step) and path[..at][step] == path[step]
-  }
-}
-
 // `end` is the first position from `first` on whose row is drawn in this column or to its left.
 spec fn is_next_in(layout: Layout, first: Int, drawn: Int, end: Int) -> Bool {
   0 <= first <= end <= layout.order.size
@@ -41,8 +24,6 @@ pub proof fn each_has_its_hosts(found: Turns, place: Place) {
     not turn.hosts.is_empty()
       and turn.hosts == found.hosts(Move { place, kind: turn.kind, from: turn.from, to: turn.to })
   }
-
-  prove are_distinct(found.at(place))
 }
 
 // The move that's due of a host that says `row` straight after `last`, if any is.
