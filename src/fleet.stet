@@ -109,7 +109,7 @@ pub fn Fleet.new(take choice: Choice) -> Fleet {
 
 pub fn Fleet.find(self, name: Str) -> HostId? { @hosts.find_where(host => host.name == name) }
 
-// Adds and removes hosts, and returns whether there were any. One that stays keeps its output.
+// Adds and removes hosts, and returns whether any came or went. One that stays keeps its output.
 pub fn Fleet.set_hosts(edit self, names: [Text]) -> Bool {
   proved require every name in names { is_one_line(name) }
   claim identical(@choice, old @choice) and are_named(@hosts, names)

@@ -139,6 +139,12 @@ pub fn Merge.has_said(self, host: HostId, row: RowId) -> Bool {
 
 // Another host has gone on from this one's last line.
 pub fn Merge.is_behind(self, host: HostId) -> Bool {
+  claim result == any path in @paths {
+    any step in 0..path.size {
+      story.row_before(path, step) == transcript.end_of(@paths[host])
+    }
+  }
+
   not @story.rows[last_row(@paths[host])].next.is_empty()
 }
 
