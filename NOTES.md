@@ -4,6 +4,9 @@
 - **Where should following rest when most hosts have failed?** The main lane takes the way that
   leads to the largest head count. If three hosts refuse the connection and two go on, the refusal
   is the main lane, and rule 11 puts the run above it. So following rests on the refusal.
+- **Should a choice be frozen once it's made?** It follows the output, so hosts that catch up are
+  saved too. If the chosen branch becomes the main lane, every host on its line is chosen. Marking
+  with Space is the way to keep a fixed list.
 
 ## Rules that must always hold
 1. Every host is in exactly one group.
@@ -44,8 +47,9 @@
 - A blank line rejoins a branch only if the line after it agrees too.
 - Branches that are nested more than five deep share the last lane.
 - As output arrives, the cursor stays with the first of the hosts that it chose, so others can join
-  or leave the choice. If that host's turn goes, the cursor moves to the host's line there, and if
-  its unfinished line is finished, to that line. Marks don't change, even if a host's file goes.
+  or leave the choice. If that host's branch, skip or rejoin goes, the cursor moves to the host's
+  line there, and if its unfinished line is finished, to that line.
+- A marked host stays marked, and is saved, even if its file is removed.
 - At a line where some host is waiting, b chooses every host that has got just that far.
 - Saving unmarks every host. The folder to save in can't be the watched one, but may be inside it.
 - Masks that are changed in the dialog last until the program ends.

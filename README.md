@@ -61,21 +61,63 @@ if no two lines match.
   a host's original lines, or use `--unmask host`.
 
 ## What's proved
-These hold for every input, in the calls that return. It isn't proved that nothing panics.
+These hold for every input, in the calls that return. It isn't proved that nothing panics. The proofs
+begin at the bytes that were read for each host, and end at the transcript's entries and at what's
+handed to the disk to save. Where a claim repeats a call of the program's own, such as masking a line
+or merging, it supposes that the call returns.
+
+**A host's output** (src/fleet.stet, src/masking.stet, src/merge.stet, src/original_view.stet)
+- The merged view gives back all the bytes that were read for a host, and that's what an exact copy
+  holds. This covers splitting them into lines, changing the masks, and hosts that come and go.
+- Lines are compared as equal just when today's masks make them so, and those masks are made from
+  the current choice and every host's name. What the masks recognize is only tested.
+- A host's lines don't depend on the pieces in which its bytes arrived, and the merged view is never
+  out of date with what has been read (src/app.stet, src/watcher.stet).
+
+**Groups** (src/groups.stet)
 - Every host is in exactly one group, and no two hosts in a group have different masked lines at a
-  place that both have reached (src/groups.stet).
+  place that both have reached.
 - A host is outside the main group only if it has itself said a line that differs from that
-  group's, and any two groups really disagree somewhere (src/groups.stet).
-- The rows on a host's path spell out its masked lines, and a host that's behind another is on the
-  same rows as far as it has got (src/story.stet). That the story has a path for every host is
-  checked on every merge.
-- Whatever is masked, a line's shared text and its host's details give back the line, byte for byte
-  (src/masking.stet, src/fleet.stet).
-- The program touches files only to read them, to make folders and to save under a name that's free.
+  group's, and any two groups really disagree somewhere.
+- A host *agrees* with another if its masked lines are the other's, or a beginning of them. The main
+  group is all those that agree with its furthest host. No host has more that agree with it, and no
+  group is larger.
+- Of the groups that a host could still belong to, it's in one that the most hosts agree with.
+
+**The transcript** (src/story.stet, src/turns.stet, src/transcript.stet, src/promises.stet)
+- Every host has a path whose rows spell out its masked lines, and they're listed in the order in
+  which it said them. No row is listed twice. That none is left out is checked on every merge.
+- `said` is the number of hosts that said the line there, and `here` is the number for which it's
+  the last whole line. An unfinished line that's listed has just the hosts that are in the middle of
+  that text there.
+- A branch, a skip or a rejoin has just the hosts whose paths take it, each once, and stands between
+  two lines that each of them said one after the other. A host that changes lanes, or doesn't say
+  the line that its lane goes on with, is always in one.
+- Where a host branches off or skips ahead, the nearest line above in the lane that it leaves is the
+  one that it had just said.
+- A host that has stopped at any byte of another's output is on the other's rows, and never branches
+  off, skips or rejoins without it. One whose whole lines differ from nobody's, as far as both have
+  got, stays in the main lane and does none of those.
+- A host counts as behind just when another has gone on from its last whole line (src/merge.stet).
+
+**Saving** (src/app.stet, src/view.stet, src/saving.stet, src/main.stet)
+- A saved list has just the marked hosts, or else the chosen ones, each once and on a line of its
+  own. The chosen hosts are the visited group's, or else those of the entry at the cursor, or after b
+  those that have got just that far. Which group or entry that is, is only tested.
+- Marking and unmarking change just the chosen hosts' marks, and u or a saved list clears them all.
+  New output, a move or a save that fails changes none.
+- The program touches files only to read them, to make folders and to save a list or an exact copy
+  under a name that's free. A save that succeeds has written one file.
 
 ## What's only tested
-Reading the files and splitting them into lines, what the masks recognize, where branches are drawn
-and where they rejoin, the lanes and head counts, the screen and its keys, and which names are
-saved. So is the code that joins the proved parts, such as the whole way from a file to its exact
-copy, and that the order of arrival doesn't matter. test/run.stet runs the built program on 200
-hosts and a million lines.
+- Reading the files, and noticing one that's replaced, emptied or removed. So the way from a file to
+  its exact copy is proved only from the bytes that were read. The tests compare the view with the
+  files after drawn changes, and with reads that fail.
+- What the masks recognize, including that every host's name is masked.
+- Where a branch rejoins, which way is the main lane, and that a branch's own lines come before its
+  lane goes on. So is the line that sets a group apart, and that every unfinished line is listed.
+- That the whole picture is the same whatever order the output arrived in.
+- Drawing the entries, the counts and the panels on the screen, what each key does, and that the
+  cursor stays with its hosts as output arrives.
+
+test/run.stet runs the built program on 200 hosts and a million lines.
