@@ -64,3 +64,26 @@ test "the order of arrival doesn't matter" (pieces: Outputs, writes: List<(u8, u
   expect gradual.groups == at_once.groups and gradual.paths == at_once.paths
   expect gradual.transcript == at_once.transcript
 }
+
+// The head count at each place where the transcript has this line.
+fn head_counts(hosts: Fleet, line: Str) -> List<Size> {
+  merge = Merge(hosts)
+  merge.transcript.layout.order
+    .filter(row => merge.text(hosts, row) == line)
+    .map(row => merge.transcript.layout.said[row])
+}
+
+test "a host that waited and went on rejoins, though others that waited gave up" {
+  usual = "Start\nUnpack\nSet up\nDone\n"
+  waiting = "Start\n" + "Waiting for lock\n".repeat(4)
+  (failed, recovered) = ("{waiting}E: gave up\n", "{waiting}Unpack\nSet up\nDone\n")
+  hosts = fleet_of([usual, usual, usual, failed, failed, recovered])
+  expect head_counts(hosts, each("Unpack", "Set up", "Done")) == [4]
+}
+
+test "a host that retried and went on rejoins, though another retried much later" {
+  (usual, late) = ("a\nb\nc\nd\n", "a\nb\nc\nRetry\nd\n")
+  (failed, recovered) = ("a\nRetry\nE\n", "a\nRetry\nb\nc\nd\n")
+  hosts = fleet_of([usual, usual, usual, late, late, failed, failed, recovered])
+  expect head_counts(hosts, "b") == [6]
+}
