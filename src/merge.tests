@@ -1,3 +1,4 @@
+import random
 import ./helpers { fleet_of }
 import ./masks { Choice, Kind }
 
@@ -86,4 +87,44 @@ test "a host that retried and went on rejoins, though another retried much later
   (failed, recovered) = ("a\nRetry\nE\n", "a\nRetry\nb\nc\nd\n")
   hosts = fleet_of([usual, usual, usual, late, late, failed, failed, recovered])
   expect head_counts(hosts, "b") == [6]
+}
+
+// A host says the run's lines in order. Before each of the `troubled` ones it may wait, and then
+// give up. It may have got only part of the way.
+fn troubled_output(edit rng: random.Rng, run: [Text], troubled: [Int]) -> Text {
+  var lines = List<Text>()
+  for at, line in run {
+    if troubled.has(at) and rng.chance(0.5) {
+      lines.grow_by(rng.between(1, 8), "Waiting to start {line}")
+      if rng.chance(0.3) {
+        lines.push("E: gave up")
+        break
+      }
+    }
+
+    lines.push(line)
+  }
+
+  if rng.chance(0.3) { lines.truncate(rng.between(0, lines.size)) }
+  lines.map(line => "{line}\n").join("")
+}
+
+test "hosts that go on with a run share its lines, wherever others waited or gave up" (seed: u64) {
+  var rng = random.new(seed)
+  run = List.filled_by(rng.between(2, 12), step => "step {step}")
+
+  // README.md's limits say why there's only one trouble unless most hosts had none.
+  (of_most_hosts, troubles) =
+    each((run.map(line => "{line}\n").join(""), 3), ("Connection refused\n", 1), ("", 1))
+  troubled = List.filled_by(troubles, _ => rng.below(run.size))
+  var outputs = List.filled(25, of_most_hosts)
+  for _ in 0..8 {
+    outputs.grow_by(rng.between(1, 3), troubled_output(edit rng, run, troubled))
+  }
+
+  hosts = fleet_of(outputs.map(output => output[..]))
+  for line in run {
+    said = outputs.count(output => output.lines().has(line))
+    if said > 0 { expect head_counts(hosts, line) == [said] }
+  }
 }
