@@ -59,6 +59,9 @@ if no two lines match.
 - Every watched host's name is masked in every host's output, so a difference in those names alone
   is hidden. "syncing from db1" matches "syncing from db2" if both are watched hosts. To see it, read
   a host's original lines, or use `--unmask host`.
+- Hosts are lined up one group at a time, and not in the best possible way. If the main group met
+  trouble too and the run has several troubles, or if one message comes up at several places, a host
+  can rejoin late or not at all. Some lines are then shown twice. Its group isn't affected.
 
 ## What's proved
 These hold for every input, in the calls that return. It isn't proved that nothing panics. The proofs

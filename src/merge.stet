@@ -5,6 +5,7 @@ part promises, proofs/merge
 import ./fleet { Fleet, HostId }
 import ./groups { Group }
 import ./lanes
+import ./lineup
 import ./masking
 import ./phrases { Key }
 import ./story { RowId, Story }
@@ -74,7 +75,8 @@ fn tell(streams: [[Key]], formed: [Group]) -> (Story, List<List<RowId>>) {
 
   claim result.0.has_paths(result.1) and result.0.is_covered_by(result.1)
 
-  leading = formed.map(group => streams[group.leader])
+  leaders = lineup.closest_first(streams, formed.map(group => group.leader))
+  leading = leaders.map(leader => streams[leader])
   merged = Story(leading)
   prove every stream in streams { merged.has_path_for(stream) }
 
