@@ -1,6 +1,6 @@
 // Types into the built program, PROGRAM, on a terminal of its own, and checks what it draws.
 //
-// It watches 200 hosts write a million lines between them, and saves the ones that fail.
+// It has 200 hosts write a million lines between them.
 import exec
 import io
 import net
@@ -30,7 +30,7 @@ fn output_of(host: Int) -> Text {
     .join("")
 }
 
-fn main() {
+fn start() -> exec.Child {
   program = settings.program("PROGRAM") else panic("PROGRAM isn't set")
   options = exec.Start {
     input: :terminal,
@@ -40,12 +40,43 @@ fn main() {
     input_permit: exec.any_input(),
   }
 
+  :started(child) = exec.start("{program} logs", options) else panic("it didn't start")
+  child
+}
+
+fn write_logs(output: fn(Int) -> Text) {
   io.make_folders("logs")
   for host in 0..host_count {
-    io.save("logs/{host_name(host)}.log", output_of(host), durable: false)
+    io.save("logs/{host_name(host)}.log", output(host), durable: false)
   }
+}
 
-  :started(child) = exec.start("{program} logs", options) else panic("it didn't start")
+// How long it takes to start when no two hosts agree, and `separator` follows each of their lines.
+fn time_to_start(separator: fn(Int) -> Text) -> Duration {
+  write_logs(host => {
+    List.filled_by(lines_per_host / 2, line => "{host} says {line}\n{separator(host)}\n").join("")
+  })
+
+  started = Clock.monotonic()
+  child = start()
+  terminal = Exec.stream(child, :input) else panic("it has no terminal")
+  var screen = tui.Pane.new(80, 24, 0)
+  wait_for(terminal, edit screen, "200 hosts in 200 groups")
+  Clock.monotonic() - started
+}
+
+// The two times are compared with each other, so the machine's speed doesn't matter.
+fn blank_lines_cost_no_more_than_others() {
+  usual = time_to_start(host => "end of {host}")
+  blank = time_to_start(_ => "")
+  if blank > usual * 3 {
+    panic("it took {blank} with blank lines, and {usual} without")
+  }
+}
+
+fn failed_hosts_are_saved() {
+  write_logs(output_of)
+  child = start()
   terminal = Exec.stream(child, :input) else panic("it has no terminal")
   var screen = tui.Pane.new(80, 24, 0)
   wait_for(terminal, edit screen, "[‹time›] ‹host› sets up package 4999")
@@ -69,4 +100,9 @@ fn main() {
   // Read to the end, since it can't end while the terminal's buffer is full.
   while tasks.limit_waits(60s, () => terminal.next()) is not none {}
   if not exec.wait_for_end(child) is :exited(0) { panic("it didn't end cleanly") }
+}
+
+fn main() {
+  failed_hosts_are_saved()
+  blank_lines_cost_no_more_than_others()
 }
