@@ -49,8 +49,8 @@ word and `?` is one character.
 
     tmp/main tmp/logs --mask size --unmask duration --pattern 'pid=*' --out tmp/again
 
-With 200 hosts and a million lines in all, it starts in under 2 s and takes about 170 MB, or 900 MB
-if no two lines match.
+With 200 hosts and a million lines in all, it starts in under 1 s and takes about 170 MB. If they
+all differ, that's up to 3 s and 550 MB.
 
 ## Limits
 - A file doesn't say whether its host is slow, hung or finished. So a host that stops without a word

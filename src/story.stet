@@ -5,6 +5,7 @@
 // that's behind another walks the very same rows.
 part proofs/story
 
+import sorted { SortedMap }
 import ./phrases { Key }
 
 // A position in `Story.rows`.
@@ -23,11 +24,11 @@ const line_depth = 1 << 16
 // What it costs, in lines, to rejoin at a row when the next line doesn't follow from it too.
 const doubt = 2
 
-// `by_key` has the rows for each line, in order of depth. Only proofs have `trails`, the paths of
+// `by_key` has the rows in order of their line and depth. Only proofs have `trails`, the paths of
 // the streams that have been added, and `trail`, the path so far of the one that's being added.
 pub type Story {
   pub readonly rows: List<Row>,
-  by_key: Map<Key, List<RowId>>,
+  by_key: SortedMap<(Key, Int, RowId), ()>,
   trails: ProofOnly<List<List<RowId>>> = proof_only([]),
   trail: ProofOnly<List<RowId>> = proof_only([]),
 }
@@ -51,8 +52,9 @@ pub type Story {
       }
     }
   }
-  claim every key, same_key in @by_key {
-    every row in same_key { key_at(@rows, row) == key }
+  claim @by_key.is_valid() and every entry in @by_key.entries() {
+    (key, depth, row) = entry.key
+    key_at(@rows, row) == key and @rows[row].depth == depth
   }
 
 spec fn key_at(rows: [Row], row: Int) -> Key? { rows.get(row)?.key }
@@ -92,7 +94,7 @@ type Rejoin { own_lines: Size, row: RowId }
 pub fn Story.new(streams: [[Key]]) -> Story {
   claim result.is_made_from(streams)
 
-  var story = Story { rows: [Row { key: phrases.blank, depth: 0 }], by_key: Map() }
+  var story = Story { rows: [Row { key: phrases.blank, depth: 0 }], by_key: SortedMap.new() }
   for stream in streams {
     story.add(stream)
     story.end_trail()
@@ -298,8 +300,7 @@ fn Story.add_row(edit self, key: Key, depth: Int) -> RowId {
 
   row = @rows.size
   @rows.push(Row { key, depth })
-  edit same_key = @by_key.get_or_insert(key, [])
-  same_key.insert(same_key.partition_point(other => @rows[other].depth <= depth), row)
+  _ = @by_key.put((key, depth, row), ())
   row
 }
 
@@ -336,6 +337,7 @@ spec fn Story.can_rejoin(self, from: RowId, rest: [Key], rejoin: Rejoin) -> Bool
 fn Story.first_deeper(self, key: Key, depth: Int) -> RowId? {
   claim if result is some(row) { key_at(@rows, row) == key and @rows[row].depth > depth }
 
-  rows = try @by_key.get(key)
-  rows.get(rows.partition_point(row => @rows[row].depth <= depth))
+  var later = @by_key.iter().at_least((key, depth + 1, start))
+  (found, _, row) = (try later.next()).key
+  if found == key { row } else { none }
 }

@@ -44,6 +44,14 @@ fn start() -> exec.Child {
   child
 }
 
+fn quit(child: exec.Child, terminal: net.Conn) {
+  terminal.add("q".bytes)
+
+  // Read to the end, since it can't end while the terminal's buffer is full.
+  while tasks.limit_waits(60s, () => terminal.next()) is not none {}
+  if not exec.wait_for_end(child) is :exited(0) { panic("it didn't end cleanly") }
+}
+
 fn write_logs(output: fn(Int) -> Text) {
   io.make_folders("logs")
   for host in 0..host_count {
@@ -62,7 +70,9 @@ fn time_to_start(separator: fn(Int) -> Text) -> Duration {
   terminal = Exec.stream(child, :input) else panic("it has no terminal")
   var screen = tui.Pane.new(80, 24, 0)
   wait_for(terminal, edit screen, "200 hosts in 200 groups")
-  Clock.monotonic() - started
+  elapsed = Clock.monotonic() - started
+  quit(child, terminal)
+  elapsed
 }
 
 // The two times are compared with each other, so the machine's speed doesn't matter.
@@ -95,11 +105,7 @@ fn failed_hosts_are_saved() {
   terminal.add("\rs".bytes)
   wait_for(terminal, edit screen, "Saved the output of web-017")
   if io.read("saved/web-017-1.log") != io.read("logs/web-017.log") { panic("the copy isn't exact") }
-  terminal.add("q".bytes)
-
-  // Read to the end, since it can't end while the terminal's buffer is full.
-  while tasks.limit_waits(60s, () => terminal.next()) is not none {}
-  if not exec.wait_for_end(child) is :exited(0) { panic("it didn't end cleanly") }
+  quit(child, terminal)
 }
 
 fn main() {
