@@ -54,6 +54,15 @@ test "a second attempt replaces the first" {
   expect watched.has_changed() and watched.outputs() == ["a={second}"]
 }
 
+test "a second attempt replaces the first, though it ends the same way and is longer" {
+  var watched = watch()
+  rest = "a line of output\n".repeat(300)
+  io.save("logs/a", "status 0\n{rest}")
+  _ = watched.has_changed()
+  overwrite("logs/a", "status 1\n{rest}done\n")
+  expect watched.outputs()[0].starts_with("a=status 1")
+}
+
 test "a large file is read whole" {
   var watched = watch()
   text = "a line of output\n".repeat(3000)
