@@ -1,3 +1,4 @@
+import random
 import system { FakeDisk }
 import ./masks { Choice }
 import ./merge { Merge }
@@ -142,6 +143,21 @@ test "what's shown depends only on what the files hold now" (steps: List<Step>) 
   expect watched.outputs() == outputs_on_disk() and fresh.outputs() == outputs_on_disk()
   (gradual, at_once) = (Merge(watched.hosts), Merge(fresh.hosts))
   expect gradual.groups == at_once.groups and gradual.transcript == at_once.transcript
+}
+
+test "a change to any byte of a long file is noticed" (seed: u64) {
+  run_as_written()
+  var rng = random.new(seed), watched = watch()
+  line = "{"x".repeat(999)}\n"
+  var contents = line.repeat(rng.between(1, 150))
+  io.save("logs/a", contents)
+  _ = watched.has_changed()
+
+  at = rng.below(contents.size)
+  contents = "{contents[..at]}!{contents[at + 1..]}{line.repeat(each(0, 1))}"
+  overwrite("logs/a", contents)
+  expect watched.outputs()[0].find('!') == "a=".size + at
+  expect watched.outputs() == ["a={contents}"]
 }
 
 test "reads that fail lose no byte and repeat none" {
