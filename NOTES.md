@@ -33,9 +33,8 @@
   with a control character are left out with a warning.
 - A file that can't be read, such as a link out of the folder, is a host that says nothing new, with
   a warning. A host whose file is removed leaves the view.
-- A file that's replaced or emptied is read again from its start. The exception to rule 7 is a file
-  that's rewritten in place between two looks, ends up longer, and has the same bytes as before in
-  the last 4 KB that had been read. That's taken for one that grew.
+- A file that no longer begins with what was read is a new attempt, and is read again from its start.
+  A file is only looked into when its size, its time or its inode has changed.
 - The folder is looked at four times a second, or less often if a look is slow.
 - A line is compared only once its line break has arrived. Until then it's shown as unfinished.
 - Spaces at the end of a line are always masked.

@@ -1,16 +1,14 @@
 // Follows a folder that has a file for each host.
+import crc
 import io
 import ./fleet { Fleet, HostId }
 
 // These aren't part of a host's name. Any other ending may be, as in web1.example.com.
 const extensions: List<Str> = [".log", ".out", ".txt"]
 
-// How much of what's been read is read again, to notice a file that was emptied and has since grown
-// past its old size.
-const overlap = 4096
-
-// `stat` is the file as it was when it was last read to the end. `recent` is the last bytes read.
-type Progress { stat: io.Stat? = none, offset: Size = 0, recent: List<u8> = [] }
+// `stat` is the file as it was when it was last read to the end. `checksum` is of the `offset`
+// bytes that have been read.
+type Progress { stat: io.Stat? = none, offset: Size = 0, checksum: u64 = 0 }
 
 // `progress` is by host name. `warnings` says what was wrong at the last look.
 pub type Watcher {
@@ -124,15 +122,18 @@ fn Progress.catch_up(
   file.read_with(at: @offset, max_bytes: stat.size - @offset, chunk => {
     hosts.append(host, chunk)
     @offset += chunk.size
-    @recent = copy concat([@recent, chunk.last_items(overlap)]).last_items(overlap)
+    @checksum = crc.crc64(@checksum, chunk)
     has_changed = true
   })
 
   @stat = stat
 }
 
-// Whether the file looks like what's been read, with more added.
+// Whether the file still begins with what's been read. It may have been emptied and have grown past
+// its old size since, so that's all read again, which costs less than the merge that follows.
 fn Progress.is_continued_by(self, file: io.File, stat: io.Stat) -> Bool {
-  if @stat is some(earlier) and not stat.is_same_file(earlier) { return false }
-  stat.size > @offset and file.read_exact(@offset - @recent.size, @recent.size) == @recent
+  if stat.size < @offset { return false }
+  var checksum: u64 = 0
+  file.read_with(max_bytes: @offset, chunk => { checksum = crc.crc64(checksum, chunk) })
+  checksum == @checksum
 }

@@ -164,8 +164,8 @@ test "reads that fail lose no byte and repeat none" {
   var watched = watch(), written = ""
   faulty_round = each(0..2)
   for round in 0..2 {
-    // This takes several reads, so one can fail after another has worked.
-    text = List.filled_by(40, line => "{round}.{line} {"x".repeat(4000)}\n").join("") + "half"
+    // This takes two reads, so one can fail after the other has worked.
+    text = List.filled_by(20, line => "{round}.{line} {"x".repeat(4000)}\n").join("") + "half"
     io.open_to_write("logs/a").add(text)
     written.add(text)
     _ = if round == faulty_round {
