@@ -79,6 +79,26 @@ test "whatever arrives, the cursor stays with a host that was chosen" (seed: u64
   }
 }
 
+fn App.try_again(edit self, host: Size, output: Str) {
+  @update((edit hosts) => {
+    hosts.restart(host)
+    hosts.append(host, output)
+    true
+  })
+}
+
+test "trying one failed host again doesn't choose the hosts that succeeded" {
+  (usual, failed) = ("a\nb\nc\n", "a\nE\n")
+  var app = App(fleet_of([usual, usual, usual, failed, failed]))
+  app.visit_group(:forward)
+  if each(true, false) { app.end_visit() }
+  expect app.names_to_save() == ["h3", "h4"]
+  app.try_again(3, usual)
+  expect app.names_to_save() == ["h4"]
+  app.try_again(4, usual)
+  expect app.names_to_save().is_empty()
+}
+
 test "the cursor survives the loss of its host" {
   var app = App(fleet_of(["a\nb\nc\n"]))
   app.move_to(2)
