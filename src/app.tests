@@ -99,6 +99,36 @@ test "trying one failed host again doesn't choose the hosts that succeeded" {
   expect app.names_to_save().is_empty()
 }
 
+test "when hosts start again or go, the choice stays with the rest, or is nobody" (seed: u64) {
+  var rng = random.new(seed)
+  var app = App(fleet_of(List.filled(rng.between(2, 8), "")))
+  for _ in 0..rng.below(40) { app.receive_some(edit rng) }
+  app.move_to(rng.below(app.cursor + 1))
+  match each(0..4) {
+    0 => app.visit_group(:forward)
+    1 => _ = app.visit_fork(:forward)
+    2 => _ = app.visit_waiting(:forward)
+    else => {}
+  }
+
+  var undisturbed = app.chosen_names()
+  for _ in 0..app.fleet.hosts.size {
+    host = rng.below(app.fleet.hosts.size)
+    name = copy app.fleet.hosts[host].name
+    undisturbed.retain(other => other != name)
+    if rng.chance(0.7) {
+      app.try_again(host, arrivals.filter(_ => rng.chance(0.5)).join(""))
+    } else {
+      app.update((edit hosts) => {
+        hosts.set_hosts(hosts.hosts.map(other => copy other.name).filter(other => other != name))
+      })
+    }
+
+    chosen = app.chosen_names()
+    expect chosen.any(other => undisturbed.has(other)) or (chosen + undisturbed).is_empty()
+  }
+}
+
 test "the cursor survives the loss of its host" {
   var app = App(fleet_of(["a\nb\nc\n"]))
   app.move_to(2)
