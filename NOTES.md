@@ -48,6 +48,8 @@
 - As output arrives, the cursor stays with the first of the hosts that it chose, so others can join
   or leave the choice. If that host's branch, skip or rejoin goes, the cursor moves to the host's
   line there, and if its unfinished line is finished, to that line.
+- A chosen host that starts a new attempt, or whose file is removed, no longer holds the choice, which
+  stays with the rest. When none is left, nobody is chosen until the next move.
 - A marked host stays marked, and is saved, even if its file is removed.
 - At a line where some host is waiting, b chooses every host that has got just that far.
 - Saving unmarks every host. The folder to save in can't be the watched one, but may be inside it.

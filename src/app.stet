@@ -1,27 +1,30 @@
 // The merged output, and where the user is in it. This module knows nothing about the screen.
-import ./fleet { Fleet, HostId }
+import ./fleet { Attempt, Fleet, HostId }
 import ./masks { Choice }
 import ./merge { Merge }
 import ./transcript { Entry, EntryKind, last_row }
 
-// Entries move as output arrives, so the cursor holds on to the last of a host's first `lines`
-// lines, and to the host's entry of this kind there. A distance from the line wouldn't do, since
-// other hosts' entries can come between, and then those hosts would be chosen and saved.
-type Anchor { host: Text, lines: Size, kind: EntryKind }
+// The last of the first `lines` lines of an attempt, and the host's entry of this kind there.
+type Anchor { attempt: Attempt, lines: Size, kind: EntryKind }
 
 // Which hosts the user has chosen: those of the entry at the cursor, those that have got just that
-// far, or a group. Groups change as output arrives, so one is known by a host that's in it.
-pub type Visit = entry | waiting | group(Text)
+// far, a group, or nobody once they've all started again or gone. Groups change as output arrives,
+// so one is known by the first of the members that it had.
+pub type Visit = entry | waiting | group(List<Attempt>) | nobody
 
-// `cursor` is a position in the transcript. It follows the end while there's no anchor. `marked`
-// has the names that have been gathered for a second attempt.
+// `cursor` is a position in the transcript. `marked` has the names that have been gathered for a
+// second attempt.
+//
+// Entries move as output arrives, so the cursor holds on to the first of its `anchors`, and follows
+// the end if it has none. A position or a distance from a line wouldn't do, since other hosts'
+// entries can come there, and then those hosts would be chosen and saved.
 pub type App {
   pub readonly fleet: Fleet,
   pub readonly merge: Merge,
   pub readonly cursor: Size,
   pub readonly visit: Visit = :entry,
   pub readonly marked: Set<Text> = Set(),
-  anchor: Anchor? = none,
+  anchors: List<Anchor> = [],
 }
   // What's shown is never out of date.
   claim identical(@merge, Merge(@fleet)) and @merge.spells_out(@fleet)
@@ -38,10 +41,23 @@ pub fn App.new(take fleet: Fleet) -> App {
 pub fn App.update(edit self, change: fn(edit Fleet) -> Bool) {
   if not change(edit @fleet) { return }
   @merge = Merge(@fleet)
-  if @visit is :group(host) and @fleet.find(host) is none { @visit = :entry }
-  @cursor = @nearest_entry(
-    if @anchor is some(anchor) { @locate(anchor) else @cursor } else { @last_entry() }
-  )
+  if edit @visit is :group(members) {
+    members.retain(attempt => @fleet.has_attempt(attempt))
+    if members.is_empty() { @visit = :nobody }
+  }
+
+  if @is_following() {
+    @cursor = @last_entry()
+    return
+  }
+
+  @anchors.retain(anchor => @fleet.has_attempt(anchor.attempt))
+  if @anchors.first() is some(anchor) {
+    @cursor = @locate(anchor)
+  } else {
+    @move_to(@cursor)
+    if @visit is not :group(_) { @visit = :nobody }
+  }
 }
 
 pub fn App.set_masks(edit self, choice: Choice) {
@@ -51,9 +67,9 @@ pub fn App.set_masks(edit self, choice: Choice) {
   })
 }
 
-fn App.locate(self, anchor: Anchor) -> Int? {
-  host = try @fleet.find(anchor.host)
-  row = last_row(try @merge.paths[host].slice(0, anchor.lines))
+fn App.locate(self, anchor: Anchor) -> Size {
+  host = @fleet.find(anchor.attempt.host) else panic("an anchor goes when its host does")
+  row = last_row(@merge.paths[host][..anchor.lines])
   if anchor.kind != :line and @merge.transcript.find(host, row, anchor.kind) is some(at) {
     return at
   }
@@ -65,28 +81,28 @@ fn App.locate(self, anchor: Anchor) -> Int? {
 
 fn App.last_entry(self) -> Size { @merge.transcript.entries.size - 1 }
 
-fn App.nearest_entry(self, position: Int) -> Size { position.clamp(0, @last_entry()) }
-
 pub fn App.entry(self) -> read Entry { @merge.transcript.entries[@cursor] }
 
-pub fn App.is_following(self) -> Bool { @anchor is none }
+pub fn App.is_following(self) -> Bool { @anchors.is_empty() }
 
 pub fn App.follow(edit self) {
   @move_to(@last_entry())
-  @anchor = none
+  @anchors.clear()
 }
 
 // Moves the cursor as near as it can go. A group stays chosen, so that its story can be read.
 pub fn App.move_to(edit self, position: Int) {
-  if @visit is :waiting { @visit = :entry }
-  @cursor = @nearest_entry(position)
-  row = @entry().row
-  host = @merge.hosts_of(@entry()).first() else return
-  @anchor = Anchor {
-    host: @fleet.hosts[host].name,
-    lines: @merge.lines_up_to(host, row),
+  if @visit is not :group(_) { @visit = :entry }
+  @cursor = position.clamp(0, @last_entry())
+  @anchor_to(@merge.hosts_of(@entry()))
+}
+
+fn App.anchor_to(edit self, hosts: [HostId]) {
+  @anchors = hosts.map(host => Anchor {
+    attempt: @fleet.hosts[host].attempt(),
+    lines: @merge.lines_up_to(host, @entry().row),
     kind: @entry().kind(),
-  }
+  })
 }
 
 pub type Direction = forward | back
@@ -103,14 +119,16 @@ pub fn step_round(current: Int?, count: Size, direction: Direction) -> Size {
 
 // A position in `merge.groups`.
 pub fn App.visited_group(self) -> Size? {
-  :group(host) = @visit else return none
-  @merge.group_of(try @fleet.find(host))
+  :group(members) = @visit else return none
+  @merge.group_of(try @fleet.find((try members.first()).host))
 }
 
 // These are the members of the visited host's group, or else the hosts of the entry at the cursor.
 spec fn App.are_chosen(self, hosts: [HostId]) -> Bool {
-  if @visit is :group(name)
-      and @fleet.hosts.find_where(host => host.name == name) is some(visited) {
+  if @visit is :nobody { return hosts.is_empty() }
+  if @visit is :group(members)
+      and members.first() is some(first)
+      and @fleet.hosts.find_where(host => host.name == first.host) is some(visited) {
     return any group in @merge.groups {
       hosts == group.members and any member in hosts { member == visited }
     }
@@ -128,6 +146,7 @@ spec fn App.are_chosen(self, hosts: [HostId]) -> Bool {
 pub fn App.chosen(self) -> List<HostId> {
   claim @are_chosen(result) and fleet.is_ascending(result)
 
+  if @visit is :nobody { return [] }
   if @visited_group() is some(group) { return @merge.groups[group].members }
   if @visit is :waiting { return @merge.hosts_stopped_at(@entry().row) }
   @merge.hosts_of(@entry())
@@ -197,7 +216,10 @@ pub fn App.visit_group(edit self, direction: Direction) {
   path = @merge.paths[leader]
   row = if @merge.departures[group] is some(line) { path[line] } else { last_row(path) }
   @move_to(@merge.transcript.entry_of[row])
-  @visit = :group(@fleet.hosts[leader].name)
+
+  // The further a member has got, the surer it is to stay in the group.
+  members = @merge.groups[group].members.sorted_by(host => -@merge.paths[host].size)
+  @visit = :group(members.map(host => @fleet.hosts[host].attempt()))
 }
 
 // Visits the lines after which a host is behind or in the middle of a line, from the top down.
@@ -210,6 +232,7 @@ pub fn App.visit_waiting(edit self, direction: Direction) -> Bool {
   from: Int? = if @visit is :waiting { @cursor } else { none }
   @move_to(next_place(places, from, direction) else return false)
   @visit = :waiting
+  @anchor_to(@chosen())
   true
 }
 

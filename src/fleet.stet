@@ -18,6 +18,7 @@ pub spec fn is_ascending(hosts: [HostId]) -> Bool {
 // nothing about how the line will end. Only proofs have `lines`, which are as the host wrote them.
 pub type Host {
   pub readonly name: Text,
+  pub readonly restarts: Int = 0,
   pub readonly keys: List<Key> = [],
   pub readonly details: List<List<Detail>> = [],
   pub readonly unfinished: List<u8> = [],
@@ -26,6 +27,11 @@ pub type Host {
   claim @keys.size == @details.size == @lines.size
   // The output is split at every line break.
   claim not @unfinished.has('\n') and every line in @lines { not line.has('\n') }
+
+// One run of the command on a host. It's over once the host starts again or goes.
+pub data Attempt { host: Text, restarts: Int }
+
+pub fn Host.attempt(self) -> Attempt { Attempt { host: @name, restarts: @restarts } }
 
 pub spec fn with_breaks(lines: [List<u8>]) -> [u8] { lines.flat_map(line => line + "\n") }
 
@@ -54,7 +60,7 @@ spec fn Host.is_current(self, masks: Masks, known: Phrases) -> Bool {
 fn Host.add_line(edit self, line: [u8], masks: Masks, edit known: Phrases) {
   proved require not line.has('\n') and @is_current(masks, known)
   claim @lines == old @lines + [line] and @is_current(masks, known)
-  claim @name == old @name and @unfinished == old @unfinished
+  claim @attempt() == (old self).attempt() and @unfinished == old @unfinished
   claim @keys.starts_with(old @keys) and @details.starts_with(old @details)
   claim known.texts.starts_with(old known.texts)
 
@@ -68,7 +74,7 @@ fn Host.add_line(edit self, line: [u8], masks: Masks, edit known: Phrases) {
 fn Host.append(edit self, bytes: [u8], masks: Masks, edit known: Phrases) {
   proved require @is_current(masks, known)
   claim @output() == (old self).output() + bytes and @is_current(masks, known)
-  claim @name == old @name and known.texts.starts_with(old known.texts)
+  claim @attempt() == (old self).attempt() and known.texts.starts_with(old known.texts)
 
   var rest = bytes
   while rest.find('\n') is some(end) {
@@ -108,6 +114,10 @@ pub fn Fleet.new(take choice: Choice) -> Fleet {
 }
 
 pub fn Fleet.find(self, name: Str) -> HostId? { @hosts.find_where(host => host.name == name) }
+
+pub fn Fleet.has_attempt(self, attempt: Attempt) -> Bool {
+  @find(attempt.host) is some(host) and @hosts[host].restarts == attempt.restarts
+}
 
 // Adds and removes hosts, and returns whether any came or went. One that stays keeps its output.
 pub fn Fleet.set_hosts(edit self, names: [Text]) -> Bool {
@@ -223,7 +233,7 @@ pub fn Fleet.set_choice(edit self, take choice: Choice) {
 
 pub fn Fleet.append(edit self, host: HostId, bytes: [u8]) {
   claim @hosts[host].output() == (old @hosts)[host].output() + bytes
-  claim @only_changes(old self, host)
+  claim @only_changes(old self, host) and @hosts[host].attempt() == (old @hosts)[host].attempt()
 
   @hosts[host].append(bytes, @masks, edit @phrases)
 }
@@ -231,8 +241,9 @@ pub fn Fleet.append(edit self, host: HostId, bytes: [u8]) {
 // Forgets a host's output, as when its file is written again from the start.
 pub fn Fleet.restart(edit self, host: HostId) {
   claim @hosts[host].output().is_empty() and @only_changes(old self, host)
+  claim @hosts[host].restarts > (old @hosts)[host].restarts
 
-  @hosts[host] = Host { name: @hosts[host].name }
+  @hosts[host] = Host { name: @hosts[host].name, restarts: @hosts[host].restarts + 1 }
 }
 
 // Nothing but this host's output is different.
@@ -285,7 +296,7 @@ pub spec fn have_same_output(a: [Host], b: [Host]) -> Bool {
 }
 
 spec fn is_same_output(a: Host, b: Host) -> Bool {
-  a.name == b.name and a.lines == b.lines and a.unfinished == b.unfinished
+  a.attempt() == b.attempt() and a.lines == b.lines and a.unfinished == b.unfinished
 }
 
 fn mask_again(edit hosts: List<Host>, masks: Masks, edit known: Phrases) {
@@ -302,7 +313,7 @@ fn Host.masked_again(self, earlier: Phrases, masks: Masks, edit known: Phrases) 
   claim is_same_output(result, self) and result.is_current(masks, known)
   claim known.texts.starts_with(old known.texts)
 
-  var again = Host { name: @name, unfinished: copy @unfinished }
+  var again = Host { name: @name, restarts: @restarts, unfinished: copy @unfinished }
   for at, key in @keys {
     again.add_line(masking.restore(earlier.texts[key], @details[at]), masks, edit known)
   }

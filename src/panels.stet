@@ -27,6 +27,7 @@ fn title(state: App, chosen: [HostId]) -> Text {
     :entry => "Chosen: {count} on this line"
     :waiting => "Chosen: {count} that got this far"
     :group(_) => "Chosen: the group of {count}"
+    :nobody => "The chosen hosts restarted or left"
   }
 }
 
