@@ -180,6 +180,16 @@ test "waiting hosts are visited from the furthest behind" {
   expect app.chosen().is_empty()
 }
 
+test "hosts that have finished aren't waiting because another is at a prompt" {
+  var app = App(fleet_of(["done\n", "done\n", "done\nReboot? "]))
+  expect app.visit_waiting(:forward) and app.names_to_save() == ["h2"]
+}
+
+test "a host that only resets its color after its last line isn't waiting" {
+  var app = App(fleet_of(["\x1b[32mdone\n\x1b[0m"]))
+  expect not app.visit_waiting(:forward)
+}
+
 test "forks are visited in order" {
   var app = App(fleet_of(outputs))
   expect app.visit_fork(:forward) and app.chosen() == [1, 3]
