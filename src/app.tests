@@ -1,5 +1,5 @@
 import random
-import ./helpers { fleet_of }
+import ./helpers { fleet_of, varied_runs }
 
 fn App.receive(edit self, host: Size, output: Str) {
   @update((edit hosts) => {
@@ -188,6 +188,35 @@ test "hosts that have finished aren't waiting because another is at a prompt" {
 test "a host that only resets its color after its last line isn't waiting" {
   var app = App(fleet_of(["\x1b[32mdone\n\x1b[0m"]))
   expect not app.visit_waiting(:forward)
+}
+
+// What may follow a host's last line break, and whether there's anything to see in it.
+const endings: List<(Str, Bool)> = [
+  ("", false),
+  ("\x1b[0m", false),
+  (" \r", false),
+  ("ok? ", true),
+  ("5%\r", true),
+]
+
+test "going round the waiting hosts finds each that's behind or mid-line, and no other" (
+  seed: u64,
+) {
+  var rng = random.new(seed)
+  runs = varied_runs(edit rng).first_items(10).map(run => run.map(key => "<{key}>\n").join(""))
+  ends = runs.map(_ => endings[rng.below(endings.size)])
+  written = List.filled_by(runs.size, host => runs[host] + ends[host].0)
+  var app = App(fleet_of(written.map(output => output[..]))), found = Set<HostId>()
+  for _ in runs {
+    if app.visit_waiting(:forward) { found.extend(app.chosen()) }
+  }
+
+  entries = app.merge.transcript.entries
+  for host, (_, is_mid_line) in ends {
+    expect found.has(host) == (is_mid_line or app.merge.is_behind(host))
+    expect entries.any(entry => entry.content is :unfinished(line) and line.hosts.has(host))
+      == is_mid_line
+  }
 }
 
 test "forks are visited in order" {
