@@ -51,6 +51,6 @@
 - A chosen host that starts a new attempt, or whose file is removed, no longer holds the choice, which
   stays with the rest. When none is left, nobody is chosen until the next move.
 - A marked host stays marked, and is saved, even if its file is removed.
-- At a line where some host is waiting, b chooses every host that has got just that far.
+- A host is in the middle of a line only if the masks leave something to see after its last break.
 - Saving unmarks every host. The folder to save in can't be the watched one, but may be inside it.
 - Masks that are changed in the dialog last until the program ends.

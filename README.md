@@ -106,7 +106,7 @@ or merging, it supposes that the call returns.
 **Saving** (src/app.stet, src/view.stet, src/saving.stet, src/main.stet)
 - A saved list has just the marked hosts, or else the chosen ones, each once and on a line of its
   own. The chosen hosts are the visited group's, or else those of the entry at the cursor, or after b
-  those that have got just that far. Which group or entry that is, is only tested.
+  those that are behind or in the middle of a line there. Which group or entry that is, is only tested.
 - Marking and unmarking change just the chosen hosts' marks, and u or a saved list clears them all.
   New output, a move or a save that fails changes none.
 - The program touches files only to read them, to make folders and to save a list or an exact copy

@@ -7,9 +7,9 @@ import ./transcript { Entry, EntryKind, last_row }
 // The last of the first `lines` lines of an attempt, and the host's entry of this kind there.
 type Anchor { attempt: Attempt, lines: Size, kind: EntryKind }
 
-// Which hosts the user has chosen: those of the entry at the cursor, those that have got just that
-// far, a group, or nobody once they've all started again or gone. Groups change as output arrives,
-// so one is known by the first of the members that it had.
+// Which hosts the user has chosen: those of the entry at the cursor, those that are waiting
+// there, a group, or nobody once they've all started again or gone. Groups change as output
+// arrives, so one is known by the first of the members that it had.
 pub type Visit = entry | waiting | group(List<Attempt>) | nobody
 
 // `cursor` is a position in the transcript. `marked` has the names that have been gathered for a
@@ -135,7 +135,7 @@ spec fn App.are_chosen(self, hosts: [HostId]) -> Bool {
   }
 
   entry = @merge.transcript.entries.get(@cursor) else return false
-  if @visit is :waiting { return merge.are_stopped_at(hosts, @merge.paths, entry.row) }
+  if @visit is :waiting { return @merge.are_waiting_at(hosts, entry.row) }
   match entry.content {
     :line => merge.are_hosts_of_line(hosts, @merge.paths, entry.row)
     :turn(turn) => hosts == turn.hosts
@@ -148,7 +148,7 @@ pub fn App.chosen(self) -> List<HostId> {
 
   if @visit is :nobody { return [] }
   if @visited_group() is some(group) { return @merge.groups[group].members }
-  if @visit is :waiting { return @merge.hosts_stopped_at(@entry().row) }
+  if @visit is :waiting { return @merge.hosts_waiting_at(@entry().row) }
   @merge.hosts_of(@entry())
 }
 
@@ -225,9 +225,7 @@ pub fn App.visit_group(edit self, direction: Direction) {
 // Visits the lines after which a host is behind or in the middle of a line, from the top down.
 // Returns false if there aren't any.
 pub fn App.visit_waiting(edit self, direction: Direction) -> Bool {
-  waiting = @merge.hosts_where(
-    host => @merge.is_behind(host) or not @fleet.hosts[host].unfinished.is_empty()
-  )
+  waiting = @merge.hosts_where(host => @merge.is_waiting(host))
   places = waiting.map(host => @merge.transcript.entry_of[last_row(@merge.paths[host])]).sorted()
   from: Int? = if @visit is :waiting { @cursor } else { none }
   @move_to(next_place(places, from, direction) else return false)

@@ -124,6 +124,15 @@ test "when hosts start again or go, the choice stays with the rest, or is nobody
       })
     }
 
+    // A host stops waiting if those that were ahead of it have gone.
+    if app.visit is :waiting
+        and undisturbed.first() is some(first)
+        and app.fleet.find(first) is some(kept)
+        and not app.merge.is_waiting(kept) {
+      expect not app.chosen().has(kept)
+      continue
+    }
+
     chosen = app.chosen_names()
     expect chosen.any(other => undisturbed.has(other)) or (chosen + undisturbed).is_empty()
   }
@@ -172,7 +181,7 @@ test "waiting hosts are visited from the furthest behind" {
   var app = App(fleet_of(outputs))
   expect app.visit_waiting(:forward) and app.chosen() == [4]
   expect app.visit_waiting(:forward) and app.chosen() == [3]
-  expect app.visit_waiting(:forward) and app.chosen().has(6)
+  expect app.visit_waiting(:forward) and app.chosen() == [6]
   expect app.visit_waiting(:forward) and app.chosen() == [4]
 
   // One that moves on isn't waiting there any more.

@@ -20,6 +20,8 @@ pub type Merge {
   pub readonly transcript: Transcript,
   // For each group, the number of the line that sets it apart.
   pub readonly departures: List<Size?>,
+  // For each host, whether there's anything to see after its last line break.
+  pub readonly is_mid_line: List<Bool>,
 }
   claim @story.has_paths(@paths) and @story.is_covered_by(@paths)
   claim @transcript.layout.has_main_lane() and lanes.are_heirs(@story, @transcript.layout.heir)
@@ -35,12 +37,15 @@ pub fn Merge.new(hosts: Fleet) -> Merge {
   claim result.spells_out(hosts)
   claim identical(result.groups, groups.form(hosts.streams()))
   claim result.transcript.has_endings_of(result.paths, masked_endings(hosts))
+  claim result.is_mid_line == masked_endings(hosts).map(text => not text.is_empty())
 
   streams = hosts.streams()
   formed = groups.form(streams)
   (merged, paths) = tell(streams, formed)
+  endings = masked_endings(hosts)
   Merge {
-    transcript: Transcript(merged, paths, masked_endings(hosts)),
+    transcript: Transcript(merged, paths, endings),
+    is_mid_line: endings.map(text => not text.is_empty()),
     departures: List.filled_by(formed.size, index => groups.departure(streams, formed, index)),
     groups: formed,
     story: merged,
@@ -150,6 +155,8 @@ pub fn Merge.is_behind(self, host: HostId) -> Bool {
   not @story.rows[last_row(@paths[host])].next.is_empty()
 }
 
+pub fn Merge.is_waiting(self, host: HostId) -> Bool { @is_behind(host) or @is_mid_line[host] }
+
 pub fn Merge.hosts_where(self, is_wanted: fn(HostId) -> Bool) -> List<HostId> {
   List.filled_by(@paths.size, host => HostId(host)).filter(host => is_wanted(host))
 }
@@ -182,27 +189,33 @@ fn Merge.hosts_on(self, row: RowId) -> List<HostId> {
   hosts
 }
 
-// The hosts whose last whole line is this one, each once. They're the line's second count.
-pub fn Merge.hosts_stopped_at(self, row: RowId) -> List<HostId> {
-  claim are_stopped_at(result, @paths, row)
-  claim if row < @story.rows.size { result.size == @transcript.stopped_at[row] }
+// The hosts that are waiting after this line, each once.
+pub fn Merge.hosts_waiting_at(self, row: RowId) -> List<HostId> {
+  claim @are_waiting_at(result, row)
 
   var hosts = List<HostId>()
   for host, path in @paths {
-    invariant hosts.size == @paths[..host].count(done => transcript.end_of(done) == row)
-
-    if last_row(path) == row { hosts.push(host) }
+    if last_row(path) == row and @is_waiting(host) { hosts.push(host) }
   }
 
   hosts
 }
 
-pub spec fn are_stopped_at(hosts: [HostId], paths: [List<RowId>], row: RowId) -> Bool {
+pub spec fn Merge.are_waiting_at(self, hosts: [HostId], row: RowId) -> Bool {
   fleet.is_ascending(hosts)
-    and (every host in hosts { host < paths.size and transcript.end_of(paths[host]) == row })
-    and every host, path in paths {
-      if transcript.end_of(path) == row { hosts.has(host) }
+    and (every host in hosts { host < @paths.size and @waits_at(host, row) })
+    and every host in 0..@paths.size {
+      if @waits_at(host, row) { hosts.has(host) }
     }
+}
+
+// This is the host's last whole line, and either another has gone on or it has begun the next.
+spec fn Merge.waits_at(self, host: HostId, row: RowId) -> Bool {
+  host < @paths.size
+    and transcript.end_of(@paths[host]) == row
+    and (@is_mid_line.get(host) == true or any path in @paths {
+      any step in 0..path.size { story.row_before(path, step) == row }
+    })
 }
 
 pub fn Merge.hosts_of(self, entry: Entry) -> List<HostId> {

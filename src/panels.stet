@@ -25,7 +25,7 @@ fn title(state: App, chosen: [HostId]) -> Text {
   count = host_count(chosen.size)
   match state.visit {
     :entry => "Chosen: {count} on this line"
-    :waiting => "Chosen: {count} that got this far"
+    :waiting => "Chosen: {count} waiting here"
     :group(_) => "Chosen: the group of {count}"
     :nobody => "The chosen hosts restarted or left"
   }
@@ -94,12 +94,11 @@ fn draw_hosts(edit frame: Frame, state: App, chosen: [HostId]) {
 // What the host itself wrote at the cursor.
 fn own_words(state: App, host: HostId) -> Run {
   entry = state.entry()
-  unfinished = state.fleet.hosts[host].unfinished
   is_after_line = state.visit is :waiting or entry.content is :unfinished(_)
   if is_after_line
       and last_row(state.merge.paths[host]) == entry.row
-      and not unfinished.is_empty() {
-    return Run { text: masks.as_drawn(unfinished), style: behind_style }
+      and state.merge.is_mid_line[host] {
+    return Run { text: masks.as_drawn(state.fleet.hosts[host].unfinished), style: behind_style }
   }
 
   if entry.row == story.start or not state.merge.has_said(host, entry.row) {
