@@ -83,6 +83,11 @@ test "the usual masks leave versions and exit codes alone" {
   expect masked(line) == line
 }
 
+test "the usual masks leave ports and part numbers alone" {
+  line = each("publishing 80:81", "chown 99:99", "part 1234-56-78")
+  expect masked(line) == line
+}
+
 test "colors, redrawn text and spaces at the end are hidden" {
   expect masked("\x1b[1;32mweb-1\x1b[0m is up \x1b[0m\r") == "‹host› is up"
   expect masked("10%\r55%\r100% done\r") == "100% done"
