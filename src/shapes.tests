@@ -20,6 +20,26 @@ test "versions and words aren't times" {
     is none
 }
 
+fn is_time(text: Str) -> Bool { time(text, 0) == text.size }
+
+test "numbers are a time only if a clock or a calendar could show them" {
+  for a in 0..100 {
+    for b in 0..100 {
+      (first, second) = (a.zero_pad(2), b.zero_pad(2))
+      expect is_time("{first}:{second}") == (a < 60 and b < 60)
+      expect is_time("36:{first}:{second}") == (a < 60 and b <= 60)
+
+      (is_month_and_day, is_day_and_month) =
+        (1 <= a <= 12 and 1 <= b <= 31, 1 <= a <= 31 and 1 <= b <= 12)
+      expect is_time("2027-{first}-{second}") == is_month_and_day
+      expect is_time("2027/{first}/{second}") == is_month_and_day
+      expect is_time("{first}/{second}/2027") == (is_month_and_day or is_day_and_month)
+    }
+
+    expect is_time("Jan {a}") == (1 <= a <= 31) and is_time("{a} Jan 2027") == (1 <= a <= 31)
+  }
+}
+
 test "durations" {
   text = each("3s", "1.5 s", "0m1.250s", "1min 3s", "1 minute 5 seconds", "1,200ms")
   expect duration(text, 0) == text.size and duration("{text} 4 left", 0) == text.size
