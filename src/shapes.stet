@@ -100,31 +100,56 @@ fn with_fraction(line: [u8], at: Size) -> Size {
   if line.get(at) is some('.' | ',') { digit_run(line, at + 1) else at } else { at }
 }
 
+fn value(numeral: [u8]) -> Int { numeral.to_int() else panic("a form has matched its digits") }
+
+// The hours have no limit, since a clock may show the time that has passed. A minute may have a
+// leap second.
 fn clock(line: [u8], at: Size) -> Size? {
   if (form(line, at, "99:99:99") else form(line, at, "9:99:99")) is some(seconds_end) {
+    rest = line[seconds_end - 5..seconds_end]
+    if value(rest[..2]) >= 60 or value(rest[3..]) > 60 { return none }
     end = with_fraction(line, seconds_end)
     zone = form(line, end, "Z") else form(line, end, "+99:99") else form(line, end, "-99:99")
     return zone else end
   }
 
-  form(line, at, "99:99")
+  end = try form(line, at, "99:99")
+  if value(line[at..at + 2]) < 60 and value(line[at + 3..end]) < 60 { end } else { none }
+}
+
+fn is_day(day: [u8]) -> Bool { 1 <= value(day) <= 31 }
+
+fn is_date(month: [u8], day: [u8]) -> Bool { 1 <= value(month) <= 12 and is_day(day) }
+
+fn year_first(line: [u8], at: Size) -> Size? {
+  end = try (form(line, at, "9999-99-99") else form(line, at, "9999/99/99"))
+  if is_date(line[at + 5..at + 7], line[at + 8..end]) { end } else { none }
+}
+
+// The month may come before the day or after it.
+fn year_last(line: [u8], at: Size) -> Size? {
+  end = try form(line, at, "99/99/9999")
+  (first, second) = (line[at..at + 2], line[at + 3..at + 5])
+  if is_date(first, second) or is_date(second, first) { end } else { none }
 }
 
 fn numeric_date(line: [u8], at: Size) -> Size? {
-  end = try (form(line, at, "9999-99-99")
-    else form(line, at, "9999/99/99")
-    else form(line, at, "99/99/9999"))
+  end = try (year_first(line, at) else year_last(line, at))
   if form(line, end, "T") is some(start) { clock(line, start) } else { end }
+}
+
+fn day_of_month(line: [u8], at: Size) -> Size? {
+  end = try (form(line, at, "99") else form(line, at, "9"))
+  if is_day(line[at..end]) { end } else { none }
 }
 
 // Such as "Jan  8" or "08 Jan 2027".
 fn named_date(line: [u8], at: Size) -> Size? {
   if one_of(line, at, months) is some(month_end) {
-    day = try after_spaces(line, month_end)
-    return form(line, day, "99") else form(line, day, "9")
+    return day_of_month(line, try after_spaces(line, month_end))
   }
 
-  month = try (form(line, at, "99 ") else form(line, at, "9 "))
+  month = try form(line, try day_of_month(line, at), " ")
   form(line, try one_of(line, month, months), " 9999")
 }
 
