@@ -95,6 +95,12 @@ test "colors, redrawn text and spaces at the end are hidden" {
   expect masked_by(Choice { kinds: Set() }, "10%\r\x1b[1mok \r") == "10%\r\x1b[1mok"
 }
 
+test "a detail is hidden though its color changes in the middle" {
+  choice = Choice { ..Choice.usual(), patterns: ["pid=*"] }
+  line = "\x1b[36mpid\x1b[0m=12 on \x1b[01;31m\x1b[Kweb\x1b[m\x1b[K-1 took \x1b[1m3\x1b[0ms"
+  expect masked_by(choice, line) == "‹pid=*› on ‹host› took ‹duration›"
+}
+
 test "a pattern hides whole words" {
   expect masked_by_pattern("pid=*", "start pid=12 rapid=3") == "start ‹pid=*› rapid=3"
   expect masked_by_pattern("session *", "session  a7 of session") == "‹session *› of session"
