@@ -1,3 +1,5 @@
+import random
+
 const hosts: List<Text> = ["web-1", "web-12", "db.example.com", "10.0.0.7"]
 
 fn masked_by(choice: Choice, line: [u8]) -> Text {
@@ -111,6 +113,17 @@ const fragments: List<Text> = [
   "web-1", "db", "12:00", ":01", "2027-01-08", "T", "Jan", "Fri", " ", "\r", "\x1b[", "m", "s", "1",
   ",000", ".", "-", "kB", "/s", "deadbeef", "pid=", "é", "‹host›",
 ]
+
+const colors: List<Str> = ["", "", "\x1b[0m", "\x1b[1;31m", "\x1b[m\x1b[K", "\x1b(B\x1b[m"]
+
+test "colors make no difference to a masked line, wherever they are" (seed: u64) {
+  var rng = random.new(seed)
+  choice = Choice { kinds: Set.of(Kind.all), patterns: ["pid=*", "Jan ?"] }
+  words = fragments.filter(fragment => not fragment.contains("\x1b"))
+  line = List.filled_by(rng.below(12), _ => copy words[rng.below(words.size)]).join("")
+  colored = line.chars.map(char => "{colors[rng.below(colors.size)]}{char}").join("")
+  expect masked_by(choice, colored + colors[rng.below(colors.size)]) == masked_by(choice, line)
+}
 
 test "any line can be masked and restored" (picks: List<u8>, kinds: List<Kind>, noise: List<u8>) {
   line = concat([picks.map(pick => fragments[pick % fragments.size]).join(""), noise])
