@@ -88,7 +88,50 @@ pub fn as_drawn(line: [u8]) -> Text {
   Masks(Choice { kinds: Set.of([Kind.redraw]) }, []).apply(line).text.utf8_lossy()
 }
 
+// A color may change in the middle of a detail, so those are looked for in the line without colors.
 fn Masks.spans(self, line: [u8]) -> List<Span> {
+  colors = if @kinds.has(:redraw) { find_colors(line) } else { List<Span>() }
+  if colors.is_empty() { return @plain_spans(line) }
+  with_colors(@plain_spans(masking.hide(line, colors).text), colors)
+}
+
+fn find_colors(line: [u8]) -> List<Span> {
+  var colors = List<Span>(), at: Size = 0
+  while line[at..].find(0x1b) is some(offset) {
+    start = at + offset
+    at = start + 1
+    if shapes.color(line, start) is some(end) { colors.push(Span { start, end, label: "" }) }
+  }
+
+  colors
+}
+
+// Moves spans from the line without its colors to the whole line. A color that's inside a span
+// becomes part of it, and the others are spans of their own.
+fn with_colors(plain: [Span], colors: [Span]) -> List<Span> {
+  var spans = List<Span>(), rest = colors, shift: Size = 0
+  for span in plain {
+    var start = span.start + shift
+    while rest.first() is some(color) and color.start < span.end + shift {
+      if color.start <= start {
+        spans.push(color)
+        start += color.end - color.start
+      }
+
+      shift += color.end - color.start
+      rest = rest[1..]
+    }
+
+    spans.push(Span { start, end: span.end + shift, label: span.label })
+  }
+
+  spans.extend(rest)
+  spans
+}
+
+fn Masks.plain_spans(self, line: [u8]) -> List<Span> {
+  from self
+
   hides_redraws = @kinds.has(:redraw)
   (start, end) = if hides_redraws { last_drawn(line) } else { (0, line.trim_end().size) }
   var spans = List<Span>()
@@ -138,6 +181,8 @@ fn last_drawn(line: [u8]) -> (Size, Size) {
 }
 
 fn Masks.longest_match(self, line: [u8], at: Size, is_after_break: Bool) -> Span? {
+  from self
+
   var best = Span { start: at, end: at, label: "" }
   if is_after_break {
     for pattern in @patterns {

@@ -92,6 +92,7 @@ test "the usual masks leave ports and part numbers alone" {
 
 test "colors, redrawn text and spaces at the end are hidden" {
   expect masked("\x1b[1;32mweb-1\x1b[0m is up \x1b[0m\r") == "‹host› is up"
+  expect masked("up\x1b[40Gweb-1") == "up‹host›"
   expect masked("10%\r55%\r100% done\r") == "100% done"
   expect masked("failed\r\x1b[K") == "failed"
   expect masked_by(Choice { kinds: Set() }, "10%\r\x1b[1mok \r") == "10%\r\x1b[1mok"
