@@ -20,6 +20,16 @@ test "host names, times, durations and speeds are hidden unless the user says ot
     == "[‹time›] ‹host› fetched ‹size› from ‹address› in ‹duration› (‹speed›)"
 }
 
+test "times and durations are hidden as common tools write them" {
+  (line, expected) = each(
+    ("ok (512µs)", "ok (‹duration›)"),                           // Go and Rust
+    ("CPU: 850μs", "CPU: ‹duration›"),                           // systemd, with the Greek letter
+    ("[09/Jan/2027:12:00:01 +0000] GET", "[‹time› +0000] GET"),  // nginx and Apache
+    ("at 2027-01-09T12:00Z", "at ‹time›"),                       // ISO 8601, to the minute
+  )
+  expect masked(line) == expected
+}
+
 test "a name is hidden only as a whole" {
   expect masked("web-1, web-123, dbus, db, db.example.com")
     == "‹host›, web-123, dbus, ‹host›, ‹host›"
