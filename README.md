@@ -45,7 +45,7 @@ Build it with `stet build`. Then, to watch a pretend upgrade of 200 servers:
 
 Host names, times, durations, speeds, colors and redrawn progress bars are masked from the start.
 Sizes, addresses, ids, numbers and words of your own can be too. In a pattern, `*` is any part of a
-word and `?` is one character.
+word and `?` is one character. A backslash makes the next character plain, so write `\\` for one.
 
     tmp/main tmp/logs --mask size --unmask duration --pattern 'pid=*' --out tmp/again
 
@@ -59,6 +59,9 @@ all differ, that's up to 3 s and 550 MB.
 - Every watched host's name is masked in every host's output, so a difference in those names alone
   is hidden. "syncing from db1" matches "syncing from db2" if both are watched hosts. To see it, read
   a host's original lines, or use `--unmask host`.
+- A mask goes by a detail's shape. The ports 22:22 are taken for a time, and 512m for a duration.
+  Some forms need a pattern, such as 9:05, 3:04PM, 3 days, the kernel's [12.345678], and a name that
+  touches other letters, as in Chinese.
 - Hosts are lined up one group at a time, and not in the best possible way. If the main group met
   trouble too and the run has several troubles, or if one message comes up at several places, a host
   can rejoin late or not at all. Some lines are then shown twice. Its group isn't affected.

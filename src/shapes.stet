@@ -100,6 +100,10 @@ fn with_fraction(line: [u8], at: Size) -> Size {
   if line.get(at) is some('.' | ',') { digit_run(line, at + 1) else at } else { at }
 }
 
+fn with_zone(line: [u8], at: Size) -> Size {
+  form(line, at, "Z") else form(line, at, "+99:99") else form(line, at, "-99:99") else at
+}
+
 fn value(numeral: [u8]) -> Int { numeral.to_int() else panic("a form has matched its digits") }
 
 // The hours have no limit, since a clock may show the time that has passed. A minute may have a
@@ -108,9 +112,7 @@ fn clock(line: [u8], at: Size) -> Size? {
   if (form(line, at, "99:99:99") else form(line, at, "9:99:99")) is some(seconds_end) {
     rest = line[seconds_end - 5..seconds_end]
     if value(rest[..2]) >= 60 or value(rest[3..]) > 60 { return none }
-    end = with_fraction(line, seconds_end)
-    zone = form(line, end, "Z") else form(line, end, "+99:99") else form(line, end, "-99:99")
-    return zone else end
+    return with_zone(line, with_fraction(line, seconds_end))
   }
 
   end = try form(line, at, "99:99")
@@ -135,7 +137,7 @@ fn year_last(line: [u8], at: Size) -> Size? {
 
 fn numeric_date(line: [u8], at: Size) -> Size? {
   end = try (year_first(line, at) else year_last(line, at))
-  if form(line, end, "T") is some(start) { clock(line, start) } else { end }
+  if form(line, end, "T") is some(start) { with_zone(line, try clock(line, start)) } else { end }
 }
 
 fn day_of_month(line: [u8], at: Size) -> Size? {
@@ -153,8 +155,18 @@ fn named_date(line: [u8], at: Size) -> Size? {
   form(line, try one_of(line, month, months), " 9999")
 }
 
+// Such as "08/Jan/2027:12:00:01".
+fn web_log_time(line: [u8], at: Size) -> Size? {
+  month = try form(line, try day_of_month(line, at), "/")
+  clock(line, try form(line, try one_of(line, month, months), "/9999:"))
+}
+
 fn date_or_clock(line: [u8], at: Size) -> Size? {
-  if_word_ends(line, try (numeric_date(line, at) else clock(line, at) else named_date(line, at)))
+  end = numeric_date(line, at)
+    else clock(line, at)
+    else named_date(line, at)
+    else web_log_time(line, at)
+  if_word_ends(line, try end)
 }
 
 // A date, a time of day or both.
@@ -176,25 +188,32 @@ fn amount(line: [u8], at: Size) -> Size? {
   with_fraction(line, end)
 }
 
-fn quantity(line: [u8], at: Size, units: [Text]) -> Size? {
+// Where the unit would start, after an amount.
+fn unit_start(line: [u8], at: Size) -> Size? {
   end = try amount(line, at)
-  one_of(line, form(line, end, " ") else end, units)
+  form(line, end, " ") else end
+}
+
+// Some tools write microseconds with the micro sign, and some with the Greek letter.
+fn time_quantity(line: [u8], at: Size) -> Size? {
+  unit = try unit_start(line, at)
+  one_of(line, unit, time_units) else form(line, unit, "\u{b5}s") else form(line, unit, "\u{3bc}s")
 }
 
 // Such as "3s", "0m1.2s" or "1 minute 5 seconds".
 pub fn duration(line: [u8], at: Size) -> Size? {
-  var end = try quantity(line, at, time_units)
+  var end = try time_quantity(line, at)
 
   // There's room for hours, minutes, seconds and milliseconds.
   for _ in 1..4 {
-    end = quantity(line, form(line, end, " ") else end, time_units) else break
+    end = time_quantity(line, form(line, end, " ") else end) else break
   }
 
   if_word_ends(line, end)
 }
 
 pub fn size(line: [u8], at: Size) -> Size? {
-  if_word_ends(line, try quantity(line, at, size_units))
+  if_word_ends(line, try one_of(line, try unit_start(line, at), size_units))
 }
 
 pub fn speed(line: [u8], at: Size) -> Size? {
