@@ -1,12 +1,23 @@
 # Notes
 
 ## Open questions
+- **Should a last line with no line break set hosts apart?** If two hosts end with "200" and one with
+  "500", as `curl -w` writes them, they're one group, so n doesn't find the third. The two texts are
+  listed as unfinished. Comparing them would keep rule 3, but could break rule 2, since "200" and
+  "500" may go on to be durations or be redrawn. A key could say that the run is over.
+- **Should a host that says more than all the others stand out?** If 199 end with "Done" and one adds
+  "E: reboot failed", they're one group, and the 199 count as behind. The same key would settle it.
+- **Should a name that's just a number be masked?** With files named 0, 1 and 2, rule 10 makes "exit
+  status 0" and "exit status 1" the same line. Such names could be left to the mask for numbers.
+- **Should a name be masked where it touches Chinese or Japanese letters?** It's masked only as a
+  whole word, so "正在连接web1失败" puts each host in its own group. A change of script could end a word.
+- **Should a choice be frozen once it's made?** It follows the output, so hosts that catch up are
+  saved too. If f chose one host that skips ahead, and the skip then becomes the main lane, every
+  host on the line above is chosen. Marking with Space is the way to keep a fixed list.
 - **Where should following rest when most hosts have failed?** The main lane takes the way that
   leads to the largest head count. If three hosts refuse the connection and two go on, the refusal
-  is the main lane, and rule 11 puts the run above it. So following rests on the refusal.
-- **Should a choice be frozen once it's made?** It follows the output, so hosts that catch up are
-  saved too. If the chosen branch becomes the main lane, every host on its line is chosen. Marking
-  with Space is the way to keep a fixed list.
+  is the main lane, and rule 11 puts the run above it. So following rests on the refusal, with the
+  run's newest lines just above.
 
 ## Rules that must always hold
 1. Every host is in exactly one group.
@@ -49,7 +60,7 @@
   or leave the choice. If that host's branch, skip or rejoin goes, the cursor moves to the host's
   line there, and if its unfinished line is finished, to that line.
 - A chosen host that starts a new attempt, or whose file is removed, no longer holds the choice, which
-  stays with the rest. When none is left, nobody is chosen until the next move.
+  stays with the rest. When none is left, nobody is chosen until the next move or Esc.
 - A marked host stays marked, and is saved, even if its file is removed.
 - A host is in the middle of a line only if the masks leave something to see after its last break.
 - Saving unmarks every host. The folder to save in can't be the watched one, but may be inside it.

@@ -49,16 +49,20 @@ word and `?` is one character. A backslash makes the next character plain, so wr
 
     tmp/main tmp/logs --mask size --unmask duration --pattern 'pid=*' --out tmp/again
 
-With 200 hosts and a million lines in all, it starts in under 1 s and takes about 170 MB. If they
-all differ, that's up to 3 s and 550 MB.
+With 200 hosts and a million lines in all, it starts in under 1 s and takes about 170 MB, or 400 MB
+if they're in color. If the hosts all differ, that's up to 3 s and 550 MB.
 
 ## Limits
 - A file doesn't say whether its host is slow, hung or finished. So a host that stops without a word
   is only behind, however long it stays quiet. It gets no branch or group of its own, and it's saved
-  with the group that it's in. Use b to find it.
+  with the group that it's in. Use b to find it. And a host that adds an error after everyone else's
+  last line is only ahead. It's the one at the end of the transcript.
+- A last line with no line break is shown as unfinished, and never sets a group apart. To choose its
+  hosts, move to it.
 - Every watched host's name is masked in every host's output, so a difference in those names alone
   is hidden. "syncing from db1" matches "syncing from db2" if both are watched hosts. To see it, read
-  a host's original lines, or use `--unmask host`.
+  a host's original lines, or use `--unmask host`. Do that if the files are named by numbers alone, or
+  exit codes will be masked too.
 - A mask goes by a detail's shape. The ports 22:22 are taken for a time, and 512m for a duration.
   Some forms need a pattern, such as 9:05, 3:04PM, 3 days, the kernel's [12.345678], and a name that
   touches other letters, as in Chinese.
@@ -81,8 +85,8 @@ or merging, it supposes that the call returns.
   out of date with what has been read (src/app.stet, src/watcher.stet).
 
 **Groups** (src/groups.stet)
-- Every host is in exactly one group, and no two hosts in a group have different masked lines at a
-  place that both have reached.
+- Every host is in exactly one group, and no two hosts in a group have different whole lines, once
+  masked, at a place that both have reached.
 - A host is outside the main group only if it has itself said a line that differs from that
   group's, and any two groups really disagree somewhere.
 - A host *agrees* with another if its masked lines are the other's, or a beginning of them. The main
@@ -109,7 +113,8 @@ or merging, it supposes that the call returns.
 **Saving** (src/app.stet, src/view.stet, src/saving.stet, src/main.stet)
 - A saved list has just the marked hosts, or else the chosen ones, each once and on a line of its
   own. The chosen hosts are the visited group's, or else those of the entry at the cursor, or after b
-  those that are behind or in the middle of a line there. Which group or entry that is, is only tested.
+  those that are behind or in the middle of a line there, or else nobody. Which of these it is, and
+  which group or entry, is only tested.
 - Marking and unmarking change just the chosen hosts' marks, and u or a saved list clears them all.
   New output, a move or a save that fails changes none.
 - The program touches files only to read them, to make folders and to save a list or an exact copy
@@ -124,6 +129,6 @@ or merging, it supposes that the call returns.
   lane goes on. So is the line that sets a group apart, and that every unfinished line is listed.
 - That the whole picture is the same whatever order the output arrived in.
 - Drawing the entries, the counts and the panels on the screen, what each key does, and that the
-  cursor stays with its hosts as output arrives.
+  choice stays with its hosts as output arrives, and as some of them start again or go.
 
 test/run.stet runs the built program on 200 hosts and a million lines.
