@@ -304,6 +304,110 @@ test "whatever keys are pressed, a list has the hosts that were marked or shown 
   for at, list in lists { expect io.read("saved/hosts-{at + 1}.txt") == list }
 }
 
+fn Viewer.receive(edit self, name: Str, output: Str) {
+  @screen.app.update((edit hosts) => {
+    hosts.append(hosts.find(name) else panic("there's no {name}"), output)
+    true
+  })
+}
+
+fn Viewer.set_hosts(edit self, names: [Text]) {
+  @screen.app.update((edit hosts) => hosts.set_hosts(names))
+}
+
+fn Viewer.empty_file(edit self, name: Str) {
+  @screen.app.update((edit hosts) => {
+    hosts.restart(hosts.find(name) else panic("there's no {name}"))
+    true
+  })
+}
+
+// Presses s, and returns the names in the list that it saved.
+fn Viewer.save(edit self) -> List<Text> {
+  lists = Fs.files.size
+  _ = @press("s")
+  if Fs.files.size == lists { return [] }
+  io.read_text("saved/hosts-{lists + 1}.txt").lines().map(name => copy name)
+}
+
+test "a fork's hosts are still the only ones chosen once their way is the main lane" {
+  locked = "Start\nWaiting for lock\nUnpacking\n"
+  var shown = web_viewer([locked, locked, "Start\nUnpacking\n", "Start\n", "Start\n"])
+  _ = shown.press("f")
+  for name in ["web4", "web5"] { shown.receive(name, "Unpacking\n") }
+  expect shown.save() == ["web3"]
+  screen = shown.press("")
+  expect cursor_line(screen).ends_with("Start") and screen.contains("Chosen: 1 of 5 hosts on")
+  _ = shown.press("\x1b")
+  expect shown.save() == ["web1", "web2", "web3", "web4", "web5"]
+}
+
+// web3 is chosen by n. Then two more meet its error, and three that are behind go in its group.
+fn viewer_with_grown_group() -> Viewer {
+  var outputs: List<Str> = ["Start\nUnpacking\n", "Start\nUnpacking\n", failed_run]
+  outputs.grow_by(5, "Start\n")
+  var shown = web_viewer(outputs)
+  _ = shown.press("n")
+  for name in ["web4", "web5"] { shown.receive(name, "E: no space\n") }
+  shown
+}
+
+test "hosts that join a chosen group aren't chosen" {
+  var shown = viewer_with_grown_group()
+  expect shown.save() == ["web3"]
+  screen = shown.press("")
+  expect screen.contains("Chosen: 1 of 6 hosts in")
+  expect screen.contains("    2  ■ Unpacking") and screen.contains(">   6  ● the main group")
+  expect shown.press(" ").contains("1 marked") and shown.save() == ["web3"]
+  expect shown.press("nn").contains("the group of 6 hosts")
+  expect shown.save() == ["web3", "web4", "web5", "web6", "web7", "web8"]
+}
+
+test "Enter shows just the chosen hosts, and closing it or the masks makes no new choice" {
+  var shown = viewer_with_grown_group()
+  expect shown.press("\r").contains("web3 as it wrote it (1 of 1 chosen)")
+  for keys in ["n", "j", "\x1b", "m", "\x1b"] { _ = shown.press(keys) }
+  expect shown.save() == ["web3"]
+}
+
+test "a host that catches up with the waiting ones isn't chosen" {
+  halfway = "Start\nUnpacking\n"
+  var shown = web_viewer(["{halfway}Done\n", halfway, halfway, "Start\n"])
+  _ = shown.press("bb")
+  expect shown.save() == ["web2", "web3"]
+  shown.receive("web2", "Done\n")
+  shown.receive("web4", "Unpacking\n")
+  expect shown.save() == ["web3"] and shown.press("").contains("Chosen: 1 of 2 hosts waiting")
+}
+
+test "the choice is live while the cursor follows the end, and only then" {
+  var shown = web_viewer(["Start\nDone\n", "Start\n"])
+  shown.receive("web2", "Done\n")
+  expect shown.save() == ["web1", "web2"]
+  _ = shown.press("\x1b[A")
+  shown.set_hosts(["web1", "web2", "web3"])
+  shown.receive("web3", "Start\n")
+  expect shown.save() == ["web1", "web2"]
+  screen = shown.press("")
+  expect cursor_line(screen).ends_with("Start") and number_at(cursor_line(screen), 0, 6) == 3
+  expect screen.contains("Chosen: 2 of 3 hosts on")
+}
+
+test "a chosen host that starts again or goes doesn't come back" {
+  done = "Start\nDone\n"
+  var shown = web_viewer([done, done, failed_run, failed_run, done])
+  _ = shown.press("n")
+  if each(true, false) {
+    shown.empty_file("web3")
+  } else {
+    shown.set_hosts(["web1", "web2", "web4", "web5"])
+    shown.set_hosts(["web1", "web2", "web3", "web4", "web5"])
+  }
+
+  shown.receive("web3", failed_run)
+  expect shown.save() == ["web4"]
+}
+
 test "a save that fails says so, and keeps the marks" {
   Fs.free_bytes = 0
   screen = screen_after("n s")
