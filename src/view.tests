@@ -408,6 +408,74 @@ test "a chosen host that starts again or goes doesn't come back" {
   expect shown.save() == ["web4"]
 }
 
+const arrivals: List<Str> = ["a\n", "a\n", "b\n", "c\n", "took 1s\n", "took 2s\n", "half"]
+
+// Output arrives, a file is emptied, appears or goes, or the masks change. Returns the name of any
+// host whose attempt that ended.
+fn Viewer.disturb(edit self, edit rng: random.Rng) -> Text? {
+  name = "web{rng.between(1, 6)}"
+  names = @screen.app.fleet.hosts.map(host => copy host.name)
+  match rng.below(20) {
+    _ if not names.has(name) => @set_hosts(names + [copy name])
+    0 => {
+      @empty_file(name)
+      return name
+    }
+    1 => {
+      @set_hosts(names.filter(other => other != name))
+      return name
+    }
+    2 => {
+      var choice = copy @screen.app.fleet.choice
+      choice.set(:duration, rng.chance(0.5))
+      @screen.app.set_masks(choice)
+    }
+    else => @receive(name, arrivals[rng.below(arrivals.size)])
+  }
+
+  none
+}
+
+// The hosts that the visited group, line or fork has now.
+fn names_there(state: App) -> List<Text> {
+  hosts: List<Size> = match state.visit {
+    :nobody => []
+    :entry => state.merge.hosts_of(state.entry())
+    :waiting => state.merge.hosts_waiting_at(state.entry().row)
+    else => state.merge.groups[state.visited_group() else panic("it's a group")].members
+  }
+
+  hosts.map(host => copy state.fleet.hosts[host].name)
+}
+
+test "whatever happens after a choice, s saves those of its hosts that are still there" (
+  seed: u64,
+) {
+  run_as_written()
+  var rng = random.new(seed), shown = web_viewer(["", "", "", "", ""])
+  var picked = List<Text>(), is_live = true
+  for _ in 0..6 {
+    for _ in 0..rng.below(12) {
+      if shown.disturb(edit rng) is some(ended) { picked.retain(name => name != ended) }
+    }
+
+    there = names_there(shown.screen.app)
+    chosen = there.filter(name => is_live or picked.has(name))
+    expect shown.save() == chosen
+    expect shown.press("").contains("Chosen: {chosen.size} of {there.size} host")
+      == (chosen.size < there.size)
+
+    keys: List<Str> = ["n", "N", "b", "B", "f", "F", "\x1b", "j", "k", "g", "G"]
+    key = keys[rng.below(keys.size)]
+    screen = shown.press(key)
+    has_group = shown.screen.app.visited_group() is not none
+    if screen.contains("No host is behind") or screen.contains("has no forks") { continue }
+    if has_group and "jkgG".contains(key) { continue }
+    picked = names_there(shown.screen.app)
+    is_live = screen.contains("following") and not has_group
+  }
+}
+
 test "a save that fails says so, and keeps the marks" {
   Fs.free_bytes = 0
   screen = screen_after("n s")
