@@ -11,9 +11,6 @@
   status 0" and "exit status 1" the same line. Such names could be left to the mask for numbers.
 - **Should a name be masked where it touches Chinese or Japanese letters?** It's masked only as a
   whole word, so "正在连接web1失败" puts each host in its own group. A change of script could end a word.
-- **Should a choice be frozen once it's made?** It follows the output, so hosts that catch up are
-  saved too. If f chose one host that skips ahead, and the skip then becomes the main lane, every
-  host on the line above is chosen. Marking with Space is the way to keep a fixed list.
 - **Where should following rest when most hosts have failed?** The main lane takes the way that
   leads to the largest head count. If three hosts refuse the connection and two go on, the refusal
   is the main lane, and rule 11 puts the run above it. So following rests on the refusal, with the
@@ -34,6 +31,8 @@
     the next line in that line's lane. That goes for a branch of a branch too.
 12. Where a host branches off or skips ahead, the nearest line above, in the lane that it leaves, is
     the one that it had just said.
+13. Unless I'm following the end with no group chosen, s saves only hosts that I marked, or that were
+    in the choice when I made it.
 
 ## Other rules
 - A host's name is its file's, without a final .log, .out or .txt. The part before its first dot is
@@ -56,11 +55,15 @@
 - The transcript ends with the main lane's last line, so that's where following rests.
 - A blank line rejoins a branch only if the line after it agrees too.
 - Branches that are nested more than five deep share the last lane.
-- As output arrives, the cursor stays with the first of the hosts that it chose, so others can join
-  or leave the choice. If that host's branch, skip or rejoin goes, the cursor moves to the host's
-  line there, and if its unfinished line is finished, to that line.
-- A chosen host that starts a new attempt, or whose file is removed, no longer holds the choice, which
-  stays with the rest. When none is left, nobody is chosen until the next move or Esc.
+- As output arrives, the cursor stays with the first of the hosts that it chose. If that host's
+  branch, skip or rejoin goes, the cursor moves to the host's line there, and if its unfinished line
+  is finished, to that line.
+- A host leaves the choice while it isn't in the chosen line, fork or group. It's chosen again if it
+  returns there, as when a mask is changed and changed back.
+- A chosen host that starts a new attempt, or whose file is removed, is out of the choice for good.
+  That stays with the rest. When none is left, nobody is chosen until the next choice is made.
+- A b or an f that finds nothing makes no new choice, and nor does an Esc that closes a host's
+  original lines or the masks.
 - A marked host stays marked, and is saved, even if its file is removed.
 - A host is in the middle of a line only if the masks leave something to see after its last break.
 - Saving unmarks every host. The folder to save in can't be the watched one, but may be inside it.

@@ -43,6 +43,10 @@ Build it with `stet build`. Then, to watch a pretend upgrade of 200 servers:
 | Home or g, End or G | Go to the top, or follow the end. |
 | q | Quits. |
 
+A choice is made by n, b, f, Esc, or a move while no group is chosen. Hosts may leave it, but those
+that reach its line, fork or group later aren't chosen, and the panel's title then says so, as in
+"1 of 6". Only while you follow the end with no group chosen does the choice take in new hosts.
+
 Host names, times, durations, speeds, colors and redrawn progress bars are masked from the start.
 Sizes, addresses, ids, numbers and words of your own can be too. In a pattern, `*` is any part of a
 word and `?` is one character. A backslash makes the next character plain, so write `\\` for one.
@@ -112,9 +116,13 @@ or merging, it supposes that the call returns.
 
 **Saving** (src/app.stet, src/view.stet, src/saving.stet, src/main.stet)
 - A saved list has just the marked hosts, or else the chosen ones, each once and on a line of its
-  own. The chosen hosts are the visited group's, or else those of the entry at the cursor, or after b
-  those that are behind or in the middle of a line there, or else nobody. Which of these it is, and
-  which group or entry, is only tested.
+  own. The visited hosts are a group's, or else those of the entry at the cursor, or after b those
+  that are behind or in the middle of a line there, or else nobody. Which of these it is, and which
+  group or entry, is only tested.
+- The chosen hosts are just the visited ones that were picked when the choice was made, or all of
+  them while you follow the end with no group chosen. New output, files and masks, marking, and a
+  move while a group is chosen never add to those that were picked, and one that starts again or
+  goes is dropped. Which keys make a choice, and whom they pick, is only tested.
 - Marking and unmarking change just the chosen hosts' marks, and u or a saved list clears them all.
   New output, a move or a save that fails changes none.
 - The program touches files only to read them, to make folders and to save a list or an exact copy

@@ -7,13 +7,15 @@ import ./transcript { Entry, EntryKind, last_row }
 // The last of the first `lines` lines of an attempt, and the host's entry of this kind there.
 type Anchor { attempt: Attempt, lines: Size, kind: EntryKind }
 
-// Which hosts the user has chosen: those of the entry at the cursor, those that are waiting
-// there, a group, or nobody once they've all started again or gone. Groups change as output
-// arrives, so one is known by the first of the members that it had.
-pub type Visit = entry | waiting | group(List<Attempt>) | nobody
+// Where the user has chosen hosts: in the entry at the cursor, among those that are waiting there,
+// or in a group. It's nobody once they've all started again or gone.
+pub type Visit = entry | waiting | group | nobody
 
 // `cursor` is a position in the transcript. `marked` has the names that have been gathered for a
 // second attempt.
+//
+// `picked` has the hosts that were visited when the choice was made, so that none that comes later
+// is chosen. Groups change as output arrives, so one is known by the first of them.
 //
 // Entries move as output arrives, so the cursor holds on to the first of its `anchors`, and follows
 // the end if it has none. A position or a distance from a line wouldn't do, since other hosts'
@@ -24,6 +26,7 @@ pub type App {
   pub readonly cursor: Size,
   pub readonly visit: Visit = :entry,
   pub readonly marked: Set<Text> = Set(),
+  picked: List<Attempt> = [],
   anchors: List<Anchor> = [],
 }
   // What's shown is never out of date.
@@ -31,6 +34,21 @@ pub type App {
   claim every name in @marked { fleet.is_one_line(name) }
   // Only the user marks or unmarks a host.
   claim every method except [toggle_marks, clear_marks] { identical(@marked, old @marked) }
+  // Only the user adds to a choice, and a host that starts again or goes is out of it for good.
+  claim every method except [
+    choose,
+    move_to,
+    follow,
+    end_visit,
+    visit_group,
+    visit_waiting,
+    visit_fork,
+  ] { @adds_no_host_to(old self) }
+  claim every attempt in @picked { @fleet.has_attempt(attempt) }
+
+spec fn App.adds_no_host_to(self, before: App) -> Bool {
+  before.is_live() or (not @is_live() and every attempt in @picked { before.picked.has(attempt) })
+}
 
 pub fn App.new(take fleet: Fleet) -> App {
   merge = Merge(fleet)
@@ -41,10 +59,8 @@ pub fn App.new(take fleet: Fleet) -> App {
 pub fn App.update(edit self, change: fn(edit Fleet) -> Bool) {
   if not change(edit @fleet) { return }
   @merge = Merge(@fleet)
-  if edit @visit is :group(members) {
-    members.retain(attempt => @fleet.has_attempt(attempt))
-    if members.is_empty() { @visit = :nobody }
-  }
+  @picked.retain(attempt => @fleet.has_attempt(attempt))
+  if @visit == :group and @picked.is_empty() { @visit = :nobody }
 
   if @is_following() {
     @cursor = @last_entry()
@@ -56,7 +72,7 @@ pub fn App.update(edit self, change: fn(edit Fleet) -> Bool) {
     @cursor = @locate(anchor)
   } else {
     @move_to(@cursor)
-    if @visit is not :group(_) { @visit = :nobody }
+    if @visit != :group { @choose(:nobody, []) }
   }
 }
 
@@ -85,20 +101,33 @@ pub fn App.entry(self) -> read Entry { @merge.transcript.entries[@cursor] }
 
 pub fn App.is_following(self) -> Bool { @anchors.is_empty() }
 
+// Whether the choice takes in the hosts that arrive.
+fn App.is_live(self) -> Bool { @is_following() and @visit == :entry }
+
 pub fn App.follow(edit self) {
+  claim if old @visit == :group { @adds_no_host_to(old self) }
+
   @move_to(@last_entry())
   @anchors.clear()
 }
 
 // Moves the cursor as near as it can go. A group stays chosen, so that its story can be read.
 pub fn App.move_to(edit self, position: Int) {
-  if @visit is not :group(_) { @visit = :entry }
+  claim if old @visit == :group { @visit == :group and @picked == old @picked }
+
   @cursor = position.clamp(0, @last_entry())
-  @anchor_to(@merge.hosts_of(@entry()))
+  hosts = @merge.hosts_of(@entry())
+  @anchors = @anchors_for(hosts)
+  if @visit != :group { @choose(:entry, hosts) }
 }
 
-fn App.anchor_to(edit self, hosts: [HostId]) {
-  @anchors = hosts.map(host => Anchor {
+fn App.choose(edit self, visit: Visit, hosts: [HostId]) {
+  @visit = visit
+  @picked = hosts.map(host => @fleet.hosts[host].attempt())
+}
+
+fn App.anchors_for(self, hosts: [HostId]) -> List<Anchor> {
+  hosts.map(host => Anchor {
     attempt: @fleet.hosts[host].attempt(),
     lines: @merge.lines_up_to(host, @entry().row),
     kind: @entry().kind(),
@@ -119,15 +148,15 @@ pub fn step_round(current: Int?, count: Size, direction: Direction) -> Size {
 
 // A position in `merge.groups`.
 pub fn App.visited_group(self) -> Size? {
-  :group(members) = @visit else return none
-  @merge.group_of(try @fleet.find((try members.first()).host))
+  if @visit != :group { return none }
+  @merge.group_of(try @fleet.find((try @picked.first()).host))
 }
 
 // These are the members of the visited host's group, or else the hosts of the entry at the cursor.
-spec fn App.are_chosen(self, hosts: [HostId]) -> Bool {
+spec fn App.are_visited(self, hosts: [HostId]) -> Bool {
   if @visit is :nobody { return hosts.is_empty() }
-  if @visit is :group(members)
-      and members.first() is some(first)
+  if @visit == :group
+      and @picked.first() is some(first)
       and @fleet.hosts.find_where(host => host.name == first.host) is some(visited) {
     return any group in @merge.groups {
       hosts == group.members and any member in hosts { member == visited }
@@ -143,13 +172,28 @@ spec fn App.are_chosen(self, hosts: [HostId]) -> Bool {
   }
 }
 
-pub fn App.chosen(self) -> List<HostId> {
-  claim @are_chosen(result) and fleet.is_ascending(result)
+// The hosts that are now where the choice was made.
+pub fn App.visited(self) -> List<HostId> {
+  claim @are_visited(result) and fleet.is_ascending(result)
 
   if @visit is :nobody { return [] }
   if @visited_group() is some(group) { return @merge.groups[group].members }
   if @visit is :waiting { return @merge.hosts_waiting_at(@entry().row) }
   @merge.hosts_of(@entry())
+}
+
+pub fn App.chosen(self) -> List<HostId> {
+  claim fleet.is_ascending(result)
+  claim every host in result { @visited().has(host) and @may_choose(host) }
+  claim every host in @visited() { result.has(host) or not @may_choose(host) }
+
+  if @is_live() { return @visited() }
+  picked = Set.of(@picked)
+  @visited().filter(host => picked.has(@fleet.hosts[host].attempt()))
+}
+
+spec fn App.may_choose(self, host: HostId) -> Bool {
+  @is_live() or (host < @fleet.hosts.size and @picked.has(@fleet.hosts[host].attempt()))
 }
 
 spec fn App.are_names_of(self, names: [Text], hosts: [HostId]) -> Bool {
@@ -204,7 +248,11 @@ pub fn App.names_to_save(self) -> List<Text> {
   if @marked.is_empty() { @chosen_names() } else { @marked.keys().sorted() }
 }
 
-pub fn App.end_visit(edit self) { @visit = :entry }
+// Chooses all the hosts of the entry at the cursor.
+pub fn App.end_visit(edit self) {
+  @visit = :entry
+  if not @is_following() { @move_to(@cursor) }
+}
 
 // Visits the groups from the smallest up, each at the line that sets it apart.
 pub fn App.visit_group(edit self, direction: Direction) {
@@ -218,8 +266,7 @@ pub fn App.visit_group(edit self, direction: Direction) {
   @move_to(@merge.transcript.entry_of[row])
 
   // The further a member has got, the surer it is to stay in the group.
-  members = @merge.groups[group].members.sorted_by(host => -@merge.paths[host].size)
-  @visit = :group(members.map(host => @fleet.hosts[host].attempt()))
+  @choose(:group, @merge.groups[group].members.sorted_by(host => -@merge.paths[host].size))
 }
 
 // Visits the lines after which a host is behind or in the middle of a line, from the top down.
@@ -229,8 +276,9 @@ pub fn App.visit_waiting(edit self, direction: Direction) -> Bool {
   places = waiting.map(host => @merge.transcript.entry_of[last_row(@merge.paths[host])]).sorted()
   from: Int? = if @visit is :waiting { @cursor } else { none }
   @move_to(next_place(places, from, direction) else return false)
-  @visit = :waiting
-  @anchor_to(@chosen())
+  hosts = @merge.hosts_waiting_at(@entry().row)
+  @anchors = @anchors_for(hosts)
+  @choose(:waiting, hosts)
   true
 }
 
@@ -242,7 +290,7 @@ pub fn App.visit_fork(edit self, direction: Direction) -> Bool {
   }
 
   @move_to(next_place(places, @cursor, direction) else return false)
-  @visit = :entry
+  @end_visit()
   true
 }
 

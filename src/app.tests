@@ -138,6 +138,14 @@ test "when hosts start again or go, the choice stays with the rest, or is nobody
   }
 }
 
+test "after Esc, the choice stays with the line's hosts when the waiting ones start again" {
+  var app = App(fleet_of(["a\n", "a\nb\n"]))
+  expect app.visit_waiting(:forward) and app.chosen() == [0]
+  app.end_visit()
+  app.try_again(0, "a\n")
+  expect app.chosen() == [1]
+}
+
 test "the cursor survives the loss of its host" {
   var app = App(fleet_of(["a\nb\nc\n"]))
   app.move_to(2)
@@ -167,12 +175,12 @@ test "groups are visited from the smallest up, at the line that sets each apart"
   expect app.chosen() == [0, 4, 5, 6]
 }
 
-test "a group stays chosen as the cursor moves and as hosts join it" {
+test "a group stays chosen as the cursor moves, without the hosts that join it" {
   var app = App(fleet_of(outputs))
   app.visit_group(:forward)
   app.move_to(1)
   app.receive(4, "b\nY\n")
-  expect app.chosen() == [2, 4]
+  expect app.chosen() == [2] and app.visited() == [2, 4]
   app.end_visit()
   expect app.chosen().size == 7
 }

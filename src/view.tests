@@ -442,7 +442,7 @@ fn names_there(state: App) -> List<Text> {
     :nobody => []
     :entry => state.merge.hosts_of(state.entry())
     :waiting => state.merge.hosts_waiting_at(state.entry().row)
-    else => state.merge.groups[state.visited_group() else panic("it's a group")].members
+    :group => state.merge.groups[state.visited_group() else panic("it's a group")].members
   }
 
   hosts.map(host => copy state.fleet.hosts[host].name)
