@@ -172,6 +172,46 @@ test "hosts that reach one error from different lines each branch off at their o
   expect shown.press("f").contains("web5 E: no space") and shown.screen.app.chosen() == [4]
 }
 
+// The transcript's rows on the screen, from the first below "(start)".
+fn picture_of(outputs: [Str]) -> Text {
+  var shown = web_viewer(outputs)
+  rows = shown.press("").cut_text("Groups, smallest first").0.lines()[3..]
+  rows.filter(row => row.size > 12).join("\n")
+}
+
+test "a host that skips ahead is drawn beside another's failure" {
+  (locked, failed) = ("Start\nW: lock held\nDone\n", "Start\nW: lock held\nE: gave up\n")
+  outputs = [locked, locked, failed, "Start\nDone\n"]
+  expect picture_of(outputs) == """
+         4        ●     Start
+                  ├─╮   1 skips ahead: web4
+         3        ● │   W: lock held
+                  ├─┼─╮ 1 branches off: web3
+         1     1  │ │ ■ E: gave up
+                  ├─╯   1 rejoins: web4
+    >    3     3  ■     Done
+    """
+  expect App(fleet_of(outputs)).merge.groups.size == 3
+}
+
+test "a host that has yet to rejoin is drawn beside every line of another's failure" {
+  (early, broken) =
+    ("Start\nAlready up to date\nDone\n", "Start\nReading lists\ndpkg: error\nE: broken\n")
+  expect picture_of([usual_run, usual_run, usual_run, early, broken]) == """
+         5        ●     Start
+                  ├─╮   1 branches off: web4
+         1        │ ●   Already up to date
+         4        ● │   Reading lists
+                  ├─┼─╮ 1 branches off: web5
+         1        │ │ ● dpkg: error
+         1     1  │ │ ■ E: broken
+         3        ● │   Unpacking
+         3        ● │   Setting up
+                  ├─╯   1 rejoins: web4
+    >    4     4  ■     Done
+    """
+}
+
 test "the cursor follows the run, and not an old error" {
   halfway = "Start\nReading lists\nUnpacking\n"
   locked = "Start\nWaiting for lock\nReading lists\nUnpacking\n"
