@@ -33,6 +33,8 @@
     the one that it had just said.
 13. Unless I'm following the end with no group chosen, s saves only hosts that I marked, or that were
     in the choice when I made it.
+14. While a lane is free, no host is drawn through a dead end that it didn't enter, and nothing leads
+    on down from a ■.
 
 ## Other rules
 - A host's name is its file's, without a final .log, .out or .txt. The part before its first dot is
@@ -54,7 +56,11 @@
 - A branch that hosts enter from several lines is drawn once, below the last of those lines.
 - The transcript ends with the main lane's last line, so that's where following rests.
 - A blank line rejoins a branch only if the line after it agrees too.
-- Branches that are nested more than five deep share the last lane.
+- A branch is one lane to the right of the one that it leaves, or else in the nearest free lane, on
+  the right if there is one. If none is free, it shares the one that will be free first.
+- A host that gets out of a dead end and rejoins is shown skipping ahead, around the rest of it.
+- Hosts that enter one dead end at different lines share its lane, so one that enters lower down may
+  be drawn through its earlier lines.
 - As output arrives, the cursor stays with the first of the hosts that it chose. If that host's
   branch, skip or rejoin goes, the cursor moves to the host's line there, and if its unfinished line
   is finished, to that line.

@@ -20,6 +20,9 @@ A host branches off below the line that it had just said, and above that lane's 
 branch's own lines come there too, unless other hosts join it further down. Then the lines that
 they share are drawn once, below the last place where any of them left.
 
+A branch that ends in ■ is a *dead end*, and has a lane to itself. Hosts on their way to rejoin are
+drawn beside it, and lines may cross for that. Branches that rejoin may share a lane.
+
 A *group* is the hosts whose masked output is the same so far, so a host that rejoins keeps its own
 group. In the list of groups, ╯ marks one that has rejoined the main lane, and ■ one that hasn't.
 
@@ -73,6 +76,8 @@ if they're in color. If the hosts all differ, that's up to 3 s and 550 MB.
 - Hosts are lined up one group at a time, and not in the best possible way. If the main group met
   trouble too and the run has several troubles, or if one message comes up at several places, a host
   can rejoin late or not at all. Some lines are then shown twice. Its group isn't affected.
+- There are five lanes beside the main one. While all five are in use, further branches have to share
+  them, and a host may be drawn through a dead end that it didn't enter. The counts are still right.
 
 ## What's proved
 These hold for every input, in the calls that return. It isn't proved that nothing panics. The proofs
@@ -135,6 +140,8 @@ or merging, it supposes that the call returns.
 - What the masks recognize, including that every host's name is masked.
 - Where a branch rejoins, which way is the main lane, and that a branch's own lines come before its
   lane goes on. So is the line that sets a group apart, and that every unfinished line is listed.
+- Which lane each branch is drawn in, and that only a dead end's own hosts are drawn through it while
+  a lane is free. The test follows each host of drawn fleets down the screen.
 - That the whole picture is the same whatever order the output arrived in.
 - Drawing the entries, the counts and the panels on the screen, what each key does, and that the
   choice stays with its hosts as output arrives, and as some of them start again or go.

@@ -4,14 +4,39 @@ part proofs/lanes
 
 import ./story { RowId, Story }
 
-// Deeper lanes are drawn in the last one.
 pub const drawn_lanes = 6
 
+// Where a lane is drawn unless something is in its way. Deeper lanes have the last column.
 pub fn column_of(lane: Size) -> Size { min(lane, drawn_lanes - 1) }
 
-// Apart from `order`, these are indexed by RowId. `said` counts the hosts that have reached a row,
-// and `heir` is the successor that carries on in its lane.
-pub data Layout { order: List<RowId>, lane: List<Size>, heir: List<RowId?>, said: List<Size> }
+// Apart from `order`, the lists are indexed by RowId. `said` counts the hosts that have reached a
+// row, `heir` is the successor that carries on in its lane, and `column` is where it's drawn.
+// `bypass` has the column for hosts that go from one row to another around the first one's heir.
+pub data Layout {
+  order: List<RowId>,
+  lane: List<Size>,
+  heir: List<RowId?>,
+  said: List<Size>,
+  column: List<Size>,
+  bypass: Map<(RowId, RowId), Size> = Map(),
+}
+
+// The column that hosts come down, on their way from `last` to rejoin at `row`.
+pub fn Layout.way(self, last: RowId, row: RowId) -> Size {
+  @bypass.get((last, row)) else @column[last]
+}
+
+// A row is drawn straight above an heir that's in its lane.
+pub spec fn Layout.runs_straight(self) -> Bool {
+  every row in 0..@heir.size { @keeps_to_lane(@column, row) }
+}
+
+// If the row's heir is in its lane, the two have the same value.
+pub spec fn Layout.keeps_to_lane(self, values: [Size], row: Int) -> Bool {
+  if 0 <= row < @heir.size and @heir[row] is some(next) and @lane.get(next) == @lane.get(row) {
+    values.get(next) == values.get(row)
+  }
+}
 
 pub spec fn Layout.lists_every_row(self) -> Bool {
   has_no_repeats(@order)
@@ -41,9 +66,9 @@ pub fn arrange(merged: Story, paths: [List<RowId>]) -> Layout {
   rejoins = find_rejoining(heir, lane, reached)
 
   // Outer lanes go first, so a lane goes on only when its branches have got as far as they can.
-  // Within a lane dead ends go first, or hosts on their way to rejoin would be drawn through them.
+  // Within a lane dead ends go first, so that fewer of them need a column of their own.
   order = walk(merged, heir, row => 2 * lane[row] + if rejoins[row] { 0 } else { 1 })
-  Layout { order, lane, heir, said }
+  Layout { order, column: lane.map(column_of), lane, heir, said }
 }
 
 // Each row's count is the number of hosts that have reached it, and every host is at the start.

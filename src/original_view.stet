@@ -77,7 +77,7 @@ fn draw(edit frame: Frame, state: App, host: HostId, top: Size, left: Size) {
   for line in top..min(top + frame.rows, line_count(state, host)) {
     var text = Frame((frame.columns - number_width - 1, 1))
     if state.merge.paths[host].get(line) is some(row) {
-      style = wording.line_style(state.merge.transcript.layout.lane[row])
+      style = wording.line_style(state.merge.transcript.layout.column[row])
       text.put(-left, 0, visible(state.merge.original_line(state.fleet, host, line)), style)
     } else {
       text.put(-left, 0, visible(state.fleet.hosts[host].unfinished), behind_style)

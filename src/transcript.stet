@@ -2,8 +2,9 @@
 part proofs/transcript
 
 import ./fleet { HostId }
-import ./lanes { Layout, column_of, drawn_lanes }
+import ./lanes { Layout, drawn_lanes }
 import ./story { RowId, Story, row_before }
+import ./tracks
 import ./turns { Move, Place, Turn, TurnKind, Turns }
 
 // Which of the drawn lanes have hosts on their way to a later row.
@@ -46,8 +47,9 @@ pub fn Transcript.new(merged: Story, paths: [List<RowId>], unfinished: [List<u8>
   claim result.has_head_counts(merged, paths) and result.has_lines_of(merged, paths)
   claim result.has_turns_of(paths) and result.has_endings_of(paths, unfinished)
   claim result.layout.has_main_lane() and lanes.are_heirs(merged, result.layout.heir)
+  claim result.layout.runs_straight()
 
-  layout = lanes.arrange(merged, paths)
+  layout = tracks.separate(merged, lanes.arrange(merged, paths))
   found = Turns(layout, paths)
   endings = gather_unfinished(paths, unfinished)
   stopped_at = count_stopped(merged, paths)
@@ -87,7 +89,7 @@ fn write(
     invariant are_turns_listed(writer.entries, entry_of, layout.order[..at], found)
 
     spec (entries_before, lines_before) = (writer.entries, entry_of)
-    entry_of[row] = writer.add_row(row, layout.lane[row], stopped_at[row], found, endings)
+    entry_of[row] = writer.add_row(row, layout.column[row], stopped_at[row], found, endings)
     proof one_more_row(
       entries_before,
       lines_before,
@@ -177,11 +179,10 @@ pub spec fn Transcript.turn_has(self, at: Int, host: Int) -> Bool {
     and any member in turn.hosts { member == host }
 }
 
-// Any line between this row's and the entry is drawn further to the right.
+// Any line between this row's and the entry is in a deeper lane, and in another column.
 pub spec fn Transcript.is_nearest_line(self, row: RowId, at: Int) -> Bool {
   at <= @entries.size and every between in @line_of(row) + 1..at {
-    @entries[between].content is not :line
-      or turns.column(@layout, @entries[between].row) > turns.column(@layout, row)
+    @entries[between].content is not :line or turns.is_aside(@layout, @entries[between].row, row)
   }
 }
 
@@ -265,7 +266,7 @@ fn Writer.add(edit self, row: RowId, take content: Content) {
 fn Writer.add_row(
   edit self,
   row: RowId,
-  lane: Size,
+  column: Size,
   stopped: Size,
   found: Turns,
   endings: Endings,
@@ -276,7 +277,7 @@ fn Writer.add_row(
 
   if found.before.get(row) is some(arrivals) { @add_turns(row, arrivals) }
   line = @entries.size
-  @in_lane[column_of(lane)] -= stopped
+  @in_lane[column] -= stopped
   @add(row, :line)
   if endings.get(row) is some(texts) { @add_unfinished(row, texts) }
   if found.after.get(row) is some(departures) { @add_departures(departures) }
@@ -289,9 +290,9 @@ fn Writer.add_turns(edit self, row: RowId, added: [Turn]) {
     and are_turns(@entries, old @entries.size, @entries.size, row, added)
 
   for turn in added {
-    @in_lane[column_of(turn.from)] -= turn.hosts.size
-    @in_lane[column_of(turn.to)] += turn.hosts.size
-    @lanes_used = max(@lanes_used, column_of(turn.to) + 1)
+    @in_lane[turn.from] -= turn.hosts.size
+    @in_lane[turn.to] += turn.hosts.size
+    @lanes_used = max(@lanes_used, turn.to + 1)
     @add(row, :turn(Box.of(turn)))
   }
 }

@@ -48,7 +48,7 @@ test "each host's lines are in order, and are counted once" (outputs: List<List<
   for row in 1..merged.rows.size {
     entry = transcript.entries[transcript.entry_of[row]]
     expect entry.row == row and entry.content is :line
-    expect entry.above[column_of(transcript.layout.lane[row])]
+    expect entry.above[transcript.layout.column[row]]
     expect transcript.layout.said[row] == paths.count(path => path.has(row))
   }
 
@@ -63,26 +63,29 @@ fn in_a_branch(runs: [List<Key>]) -> List<List<Key>> {
 
 // Follows one host down the picture, as a reader would.
 fn expect_true_to(transcript: Transcript, host: HostId, path: [RowId]) {
-  var lane: Size = 0, last_said = story.start, nearest_line = [story.start; drawn_lanes]
+  layout = transcript.layout
+  var column: Size = 0, last_said = story.start
+  var nearest_in_column = [story.start; drawn_lanes], nearest_in_lane = copy nearest_in_column
   for entry in transcript.entries {
     if entry.content is :line {
-      nearest_line[column_of(transcript.layout.lane[entry.row])] = entry.row
+      nearest_in_column[layout.column[entry.row]] = entry.row
+      nearest_in_lane[lanes.column_of(layout.lane[entry.row])] = entry.row
       if path.has(entry.row) {
-        expect transcript.layout.lane[entry.row] == lane
+        expect layout.column[entry.row] == column
         last_said = entry.row
       }
     } else if entry.content is :turn(turn) and turn.hosts.has(host) {
-      expect turn.from == lane
+      expect turn.from == column
       if turn.kind != :rejoin {
-        expect nearest_line[column_of(lane)] == last_said
+        expect nearest_in_column[column] == last_said
 
-        // Nor has a lane nearer to the main one gone on in the meantime.
-        expect nearest_line[..column_of(lane)].all(
+        // Nor has its lane, or one nearer to the main one, gone on in the meantime.
+        expect nearest_in_lane[..lanes.column_of(layout.lane[last_said]) + 1].all(
           row => transcript.entry_of[row] <= transcript.entry_of[last_said]
         )
       }
 
-      lane = turn.to
+      column = turn.to
     }
   }
 }

@@ -1,7 +1,6 @@
 // Draws the transcript: head counts on the left, then the lanes, and then the lines.
 import extra/tui { Frame, Run, Style }
 import ./app { App }
-import ./lanes { column_of }
 import ./story
 import ./transcript { Entry }
 import ./turns { Turn, TurnKind }
@@ -63,7 +62,7 @@ fn draw_lanes(edit frame: Frame, row: Size, state: App, entry: Entry) {
     }
   }
 
-  lane = column_of(state.merge.transcript.layout.lane[entry.row])
+  lane = state.merge.transcript.layout.column[entry.row]
   match entry.content {
     :line => {
       is_end = state.merge.story.rows[entry.row].next.is_empty()
@@ -76,7 +75,7 @@ fn draw_lanes(edit frame: Frame, row: Size, state: App, entry: Entry) {
 }
 
 fn draw_turn(edit frame: Frame, row: Size, entry: Entry, turn: Turn) {
-  (first, last) = (column_of(min(turn.from, turn.to)), column_of(max(turn.from, turn.to)))
+  (first, last) = (min(turn.from, turn.to), max(turn.from, turn.to))
   for lane in first..=last {
     glyph = junction(entry.above[lane], entry.below[lane], lane > first, lane < last)
     frame.put(lanes_start + 2 * lane, row, glyph, Style { color: lane_color(lane) })
@@ -100,7 +99,7 @@ fn describe(state: App, entry: Entry) -> List<Run> {
   match entry.content {
     :line if entry.row == story.start => [Run { text: "(start)", style: faint }]
     :line => {
-      style = wording.line_style(state.merge.transcript.layout.lane[entry.row])
+      style = wording.line_style(state.merge.transcript.layout.column[entry.row])
       masked_runs(state.merge.text(state.fleet, entry.row), style)
     }
     :unfinished(line) =>

@@ -99,3 +99,15 @@ test "while a lane is free, only a dead end's own hosts are drawn through it" (s
     expect_clear_dead_ends(runs.map(run => run.map(key => "<{key}>\n").join("")))
   }
 }
+
+test "five dead ends fit beside the main lane at once, and a sixth shares a lane" {
+  errors = each(5, 6)
+  var outputs = List<Text>.filled(10, "Start\nUnpacking\nDone\n")
+  for error in 0..errors {
+    outputs.append(["Start\nE{error}\n", "Start\nUnpacking\nE{error}\n"])
+  }
+
+  expect_clear_dead_ends(outputs)
+  signs = signs_of(App(fleet_of(outputs.map(output => output[..]))))
+  expect Set.of(signs.filter_map(row => row.find('■'))).size == drawn_lanes
+}

@@ -8,7 +8,7 @@ import ./story { RowId, row_before }
 // Hosts branch off to say something else, or skip ahead by leaving lines out.
 pub type TurnKind = branch | skip | rejoin
 
-// Some hosts move from one lane to another.
+// Some hosts move from one column to another.
 pub data Turn { kind: TurnKind, from: Size, to: Size, hosts: List<HostId> }
 
 // A turn stands just above a row's line, or else below it, on the way to `entry_row`.
@@ -58,18 +58,28 @@ spec fn hosts_in(turns: [Turn], move: Move) -> [HostId] {
 
 pub spec fn Turns.hosts(self, move: Move) -> [HostId] { hosts_in(@at(move.place), move) }
 
-// No row between these two is drawn in the lane of the first, or to the left of it.
 pub spec fn is_clear_between(layout: Layout, last: RowId, row: RowId) -> Bool {
   every at in position(layout, last) + 1..position(layout, row) {
-    column(layout, layout.order[at]) > column(layout, last)
+    is_aside(layout, layout.order[at], last)
   }
+}
+
+// The row is in a deeper lane than the other, and is drawn in a different column.
+pub spec fn is_aside(layout: Layout, row: RowId, other: RowId) -> Bool {
+  home(layout, row) > home(layout, other) and column(layout, row) != column(layout, other)
 }
 
 pub spec fn position(layout: Layout, row: RowId) -> Int { layout.order.find(row) else 0 }
 
 pub spec fn lane_of(layout: Layout, row: RowId) -> Size { layout.lane.get(row) else 0 }
 
-pub spec fn column(layout: Layout, row: RowId) -> Int { min(lane_of(layout, row), drawn_lanes - 1) }
+spec fn home(layout: Layout, row: RowId) -> Int { min(lane_of(layout, row), drawn_lanes - 1) }
+
+pub spec fn column(layout: Layout, row: RowId) -> Size { layout.column.get(row) else 0 }
+
+spec fn way_of(layout: Layout, last: RowId, row: RowId) -> Size {
+  layout.bypass.get((last, row)) else column(layout, last)
+}
 
 pub spec fn is_heir(layout: Layout, last: RowId, row: RowId) -> Bool {
   last < layout.heir.size and layout.heir[last] == row
@@ -82,8 +92,8 @@ pub spec fn is_due(layout: Layout, last: RowId, row: RowId, move: Move) -> Bool 
   match move.kind {
     :branch => not goes_on
       and from < to
-      and move.from == from
-      and move.to == to
+      and move.from == column(layout, last)
+      and move.to == column(layout, row)
       and move.place
         == if is_clear_between(layout, last, row) {
           Place.above(row)
@@ -91,17 +101,14 @@ pub spec fn is_due(layout: Layout, last: RowId, row: RowId, move: Move) -> Bool 
           Place.below(last, row)
         }
     :skip => not goes_on
-      and from == to
-      and move.from == from
-      and move.to == from + 1
+      and (from == to or (from > to and way_of(layout, last, row) != column(layout, last)))
+      and move.from == column(layout, last)
+      and move.to == way_of(layout, last, row)
       and move.place == Place.below(last, last)
     :rejoin => move.place == Place.above(row)
-      and move.to == to
-      and if from == to {
-        not goes_on and move.from == from + 1
-      } else {
-        (goes_on or from > to) and move.from == from
-      }
+      and move.from == way_of(layout, last, row)
+      and move.to == column(layout, row)
+      and if goes_on { from != to } else { from >= to }
   }
 }
 
@@ -150,8 +157,9 @@ fn Turns.add_path(edit self, layout: Layout, stretches: [Stretch], path: [RowId]
 }
 
 // A host stays in its lane until just before its next row, with two exceptions that leave at once.
-// One skips rows of its own lane, and has to go around them. The other branches off to a row that's
-// drawn only after the run has gone on, and would seem to have gone on with it.
+// One skips rows of its own lane, or the rest of a dead end, and has to go around them. The other
+// branches off to a row that's drawn only after the run has gone on, and would seem to have gone on
+// with it.
 fn Turns.add_step(
   edit self,
   layout: Layout,
@@ -168,16 +176,21 @@ fn Turns.add_step(
 
   (from, to) = (layout.lane[last], layout.lane[row])
   goes_on = layout.heir[last] == row
+  if goes_on and from == to { return }
+
+  (here, there) = (layout.column[last], layout.column[row])
   if from < to and not goes_on {
-    is_clear = stretches[row].start <= stretches[last].end
-    place: Place = if is_clear { :above(row) } else { :below(last, row) }
-    @add(Move { place, kind: :branch, from, to }, host)
-  } else if from != to {
-    @add(Move { place: :above(row), kind: :rejoin, from, to }, host)
-  } else if not goes_on {
-    @add(Move { place: :below(last, last), kind: :skip, from, to: from + 1 }, host)
-    @add(Move { place: :above(row), kind: :rejoin, from: from + 1, to }, host)
+    place: Place = if is_clear(stretches, last, row) { :above(row) } else { :below(last, row) }
+    @add(Move { place, kind: :branch, from: here, to: there }, host)
+    return
   }
+
+  way = layout.way(last, row)
+  if not goes_on and (from == to or way != here) {
+    @add(Move { place: :below(last, last), kind: :skip, from: here, to: way }, host)
+  }
+
+  @add(Move { place: :above(row), kind: :rejoin, from: way, to: there }, host)
 }
 
 fn Turns.add(edit self, move: Move, host: HostId) {
@@ -207,27 +220,36 @@ fn add_to_turn(edit turns: List<Turn>, move: Move, host: HostId) {
   }
 }
 
-// The positions in `Layout.order` of a row, and of the next one that's drawn in its lane or to the
-// left of it.
-type Stretch { start: Size, end: Size }
+// The positions in `Layout.order` of a row, and of the next one that's no deeper, or that's drawn
+// in its column.
+pub data Stretch { start: Size, end: Size }
+
+// Whether hosts can wait below `last` until just above `row`, and then branch off to it.
+pub fn is_clear(stretches: [Stretch], last: RowId, row: RowId) -> Bool {
+  stretches[row].start <= stretches[last].end
+}
 
 // The result is indexed by RowId.
-fn stretches_of(layout: Layout) -> List<Stretch> {
+pub fn stretches_of(layout: Layout) -> List<Stretch> {
   proved require layout.lists_every_row()
   claim are_stretches(result, layout)
 
   var stretches = List.filled(layout.order.size, Stretch { start: 0, end: 0 })
-  var ends = [Size(layout.order.size); drawn_lanes]
+  var ends = [Size(layout.order.size); drawn_lanes], next_in_column = copy ends
   for at, row in reverse layout.order {
     invariant every done in at..layout.order.size {
       is_stretch(stretches[layout.order[done]], layout, layout.order[done])
     }
 
-    invariant every drawn in 0..drawn_lanes { is_next_in(layout, at, drawn, ends[drawn]) }
+    invariant every depth in 0..drawn_lanes { is_next_in(layout, at, depth, ends[depth]) }
+    invariant every drawn in 0..drawn_lanes {
+      is_next_in_column(layout, at, drawn, next_in_column[drawn])
+    }
 
-    drawn = column_of(layout.lane[row])
-    stretches[row] = Stretch { start: at, end: ends[drawn] }
-    for edit end in ends[drawn..] { end = at }
+    (depth, drawn) = (column_of(layout.lane[row]), layout.column[row])
+    stretches[row] = Stretch { start: at, end: min(ends[depth], next_in_column[drawn]) }
+    for edit end in ends[depth..] { end = at }
+    next_in_column[drawn] = at
   }
 
   stretches

@@ -212,6 +212,39 @@ test "a host that has yet to rejoin is drawn beside every line of another's fail
     """
 }
 
+test "a host that gets out of a dead end goes around the rest of it" {
+  (halfway, failed) = ("Start\nUnpacking\n", "Start\nRetrying\nE: gave up\n")
+  outputs = [halfway, halfway, halfway, failed, failed, "Start\nRetrying\nDone\n"]
+  expect picture_of(outputs + ["{halfway}Done\n"[..], failed]) == """
+         8        ●     Start
+                  ├─╮   4 branch off: web4 web5 web6 web8
+         4        │ ●   Retrying
+                  │ ├─╮ 1 skips ahead: web6
+         3     3  │ ■ │ E: gave up
+         4     3  ●   │ Unpacking
+                  ├───╯ 1 rejoins: web6
+    >    2     2  ■     Done
+    """
+}
+
+test "branches that rejoin share a lane, and a dead end has it when it's free" {
+  (early, locked) = ("Start\nUp to date\nDone\n", "Start\nWaiting\nUnpacking\nDone\n")
+  usual = "Start\nUnpacking\nDone\n"
+  expect picture_of([usual, usual, early, locked, failed_run]) == """
+         5        ●   Start
+                  ├─╮ 1 branches off: web5
+         1     1  │ ■ E: no space
+                  ├─╮ 1 branches off: web4
+         1        │ ● Waiting
+                  ├─┤ 1 branches off: web3
+         1        │ ● Up to date
+                  ├─┤ 1 rejoins: web4
+         3        ● │ Unpacking
+                  ├─╯ 1 rejoins: web3
+    >    4     4  ■   Done
+    """
+}
+
 test "the cursor follows the run, and not an old error" {
   halfway = "Start\nReading lists\nUnpacking\n"
   locked = "Start\nWaiting for lock\nReading lists\nUnpacking\n"
