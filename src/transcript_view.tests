@@ -111,3 +111,9 @@ test "five dead ends fit beside the main lane at once, and a sixth shares a lane
   signs = signs_of(App(fleet_of(outputs.map(output => output[..]))))
   expect Set.of(signs.filter_map(row => row.find('■'))).size == drawn_lanes
 }
+
+test "a host that has to leave a shared lane early is given room too" {
+  // Each word is a host, and each letter is a line.
+  runs = "dell delo fm nld bmcpld chlp g cng bcdefgh dee cdhg chmdf hbdpf fen felo hcdpe ceh cmh"
+  expect_clear_dead_ends(runs.words().map(run => run.chars.map(line => "{line}\n").join("")))
+}
