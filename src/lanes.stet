@@ -11,7 +11,8 @@ pub fn column_of(lane: Size) -> Size { min(lane, drawn_lanes - 1) }
 
 // Apart from `order`, the lists are indexed by RowId. `said` counts the hosts that have reached a
 // row, `heir` is the successor that carries on in its lane, and `column` is where it's drawn.
-// `bypass` has the column for hosts that go from one row to another around the first one's heir.
+// `bypass` has the column for hosts that go from one row to another around the first one's heir,
+// and `early` has the steps at which hosts branch off as soon as they've said the first row.
 pub data Layout {
   order: List<RowId>,
   lane: List<Size>,
@@ -19,6 +20,7 @@ pub data Layout {
   said: List<Size>,
   column: List<Size>,
   bypass: Map<(RowId, RowId), Size> = Map(),
+  early: Set<(RowId, RowId)> = Set(),
 }
 
 // The column that hosts come down, on their way from `last` to rejoin at `row`.

@@ -9,6 +9,7 @@ import ./lineup
 import ./masking
 import ./phrases { Key }
 import ./story { RowId, Story }
+import ./tracks
 import ./transcript { Entry, Transcript, last_row }
 import ./turns
 
@@ -26,7 +27,8 @@ pub type Merge {
   claim @story.has_paths(@paths) and @story.is_covered_by(@paths)
   claim @transcript.layout.has_main_lane() and lanes.are_heirs(@story, @transcript.layout.heir)
   claim @transcript.has_head_counts(@story, @paths) and @transcript.has_lines_of(@story, @paths)
-  claim @transcript.has_turns_of(@paths) and @transcript.layout.runs_straight()
+  claim @transcript.has_turns_of(@paths)
+  claim @transcript.layout.runs_straight() and tracks.leaves_in_time(@story, @transcript.layout)
   // No list has a host twice.
   claim every group in @groups { fleet.is_ascending(group.members) }
   claim every entry in @transcript.entries {

@@ -47,7 +47,7 @@ pub fn Transcript.new(merged: Story, paths: [List<RowId>], unfinished: [List<u8>
   claim result.has_head_counts(merged, paths) and result.has_lines_of(merged, paths)
   claim result.has_turns_of(paths) and result.has_endings_of(paths, unfinished)
   claim result.layout.has_main_lane() and lanes.are_heirs(merged, result.layout.heir)
-  claim result.layout.runs_straight()
+  claim result.layout.runs_straight() and tracks.leaves_in_time(merged, result.layout)
 
   layout = tracks.separate(merged, lanes.arrange(merged, paths))
   found = Turns(layout, paths)

@@ -2,7 +2,7 @@
 part proofs/turns
 
 import ./fleet { HostId }
-import ./lanes { Layout, column_of, drawn_lanes }
+import ./lanes { Layout, drawn_lanes }
 import ./story { RowId, row_before }
 
 // Hosts branch off to say something else, or skip ahead by leaving lines out.
@@ -73,7 +73,7 @@ pub spec fn position(layout: Layout, row: RowId) -> Int { layout.order.find(row)
 
 pub spec fn lane_of(layout: Layout, row: RowId) -> Size { layout.lane.get(row) else 0 }
 
-spec fn home(layout: Layout, row: RowId) -> Int { min(lane_of(layout, row), drawn_lanes - 1) }
+pub spec fn home(layout: Layout, row: RowId) -> Int { min(lane_of(layout, row), drawn_lanes - 1) }
 
 pub spec fn column(layout: Layout, row: RowId) -> Size { layout.column.get(row) else 0 }
 
@@ -95,11 +95,7 @@ pub spec fn is_due(layout: Layout, last: RowId, row: RowId, move: Move) -> Bool 
       and move.from == column(layout, last)
       and move.to == column(layout, row)
       and move.place
-        == if is_clear_between(layout, last, row) {
-          Place.above(row)
-        } else {
-          Place.below(last, row)
-        }
+        == if layout.early.has((last, row)) { Place.below(last, row) } else { Place.above(row) }
     :skip => not goes_on
       and (from == to or (from > to and way_of(layout, last, row) != column(layout, last)))
       and move.from == column(layout, last)
@@ -129,19 +125,18 @@ pub fn Turns.new(layout: Layout, paths: [List<RowId>]) -> Turns {
   proved require layout.lists_every_row() and every path in paths { story.is_simple(path) }
   claim every move: Move { are_movers(result.hosts(move), layout, paths, move) }
 
-  stretches = stretches_of(layout)
   var turns = Turns {}
   for host, path in paths {
     invariant every move: Move { are_movers(turns.hosts(move), layout, paths[..host], move) }
 
-    turns.add_path(layout, stretches, path, host)
+    turns.add_path(layout, path, host)
   }
 
   turns
 }
 
-fn Turns.add_path(edit self, layout: Layout, stretches: [Stretch], path: [RowId], host: HostId) {
-  proved require are_stretches(stretches, layout) and story.is_simple(path)
+fn Turns.add_path(edit self, layout: Layout, path: [RowId], host: HostId) {
+  proved require story.is_simple(path)
   claim every move: Move {
     @hosts(move) == (old self).hosts(move) + if makes(layout, path, move) { [host] } else { [] }
   }
@@ -150,7 +145,7 @@ fn Turns.add_path(edit self, layout: Layout, stretches: [Stretch], path: [RowId]
   for at, row in path {
     invariant last == row_before(path, at)
 
-    @add_step(layout, stretches, last, row, host)
+    @add_step(layout, last, row, host)
 
     last = row
   }
@@ -160,15 +155,7 @@ fn Turns.add_path(edit self, layout: Layout, stretches: [Stretch], path: [RowId]
 // One skips rows of its own lane, or the rest of a dead end, and has to go around them. The other
 // branches off to a row that's drawn only after the run has gone on, and would seem to have gone on
 // with it.
-fn Turns.add_step(
-  edit self,
-  layout: Layout,
-  stretches: [Stretch],
-  last: RowId,
-  row: RowId,
-  host: HostId,
-) {
-  proved require are_stretches(stretches, layout)
+fn Turns.add_step(edit self, layout: Layout, last: RowId, row: RowId, host: HostId) {
   claim every move: Move {
     @hosts(move)
       == (old self).hosts(move) + if is_due(layout, last, row, move) { [host] } else { [] }
@@ -180,7 +167,7 @@ fn Turns.add_step(
 
   (here, there) = (layout.column[last], layout.column[row])
   if from < to and not goes_on {
-    place: Place = if is_clear(stretches, last, row) { :above(row) } else { :below(last, row) }
+    place: Place = if layout.early.has((last, row)) { :below(last, row) } else { :above(row) }
     @add(Move { place, kind: :branch, from: here, to: there }, host)
     return
   }
@@ -218,39 +205,4 @@ fn add_to_turn(edit turns: List<Turn>, move: Move, host: HostId) {
     some(at) => turns[at].hosts.push(host)
     none => turns.push(Turn { kind, from, to, hosts: [host] })
   }
-}
-
-// The positions in `Layout.order` of a row, and of the next one that's no deeper, or that's drawn
-// in its column.
-pub data Stretch { start: Size, end: Size }
-
-// Whether hosts can wait below `last` until just above `row`, and then branch off to it.
-pub fn is_clear(stretches: [Stretch], last: RowId, row: RowId) -> Bool {
-  stretches[row].start <= stretches[last].end
-}
-
-// The result is indexed by RowId.
-pub fn stretches_of(layout: Layout) -> List<Stretch> {
-  proved require layout.lists_every_row()
-  claim are_stretches(result, layout)
-
-  var stretches = List.filled(layout.order.size, Stretch { start: 0, end: 0 })
-  var ends = [Size(layout.order.size); drawn_lanes], next_in_column = copy ends
-  for at, row in reverse layout.order {
-    invariant every done in at..layout.order.size {
-      is_stretch(stretches[layout.order[done]], layout, layout.order[done])
-    }
-
-    invariant every depth in 0..drawn_lanes { is_next_in(layout, at, depth, ends[depth]) }
-    invariant every drawn in 0..drawn_lanes {
-      is_next_in_column(layout, at, drawn, next_in_column[drawn])
-    }
-
-    (depth, drawn) = (column_of(layout.lane[row]), layout.column[row])
-    stretches[row] = Stretch { start: at, end: min(ends[depth], next_in_column[drawn]) }
-    for edit end in ends[depth..] { end = at }
-    next_in_column[drawn] = at
-  }
-
-  stretches
 }

@@ -243,7 +243,7 @@ pub proof fn due_turns_are_in_place(
   require merged.has_paths(paths)
     and shown.has_lines_of(merged, paths)
     and shown.has_turns_of(paths)
-  require shown.turn_has(at, host)
+  require tracks.leaves_in_time(merged, shown.layout) and shown.turn_has(at, host)
   claim host < paths.size and any move: Move {
     shown.shows(at, move) and turns.makes(shown.layout, paths[host], move)
   }
@@ -273,6 +273,7 @@ pub proof fn due_turn_is_in_place(
   require shown.has_lines_of(merged, paths)
     and shown.shows(at, move)
     and turns.is_due(shown.layout, last, row, move)
+  require tracks.leaves_in_time(merged, shown.layout)
   require story.has_link(merged.rows, last, row) and shown.line_of(last) < shown.line_of(row)
   claim shown.line_of(last) < at < shown.line_of(row)
   claim move.kind == :rejoin or shown.is_nearest_line(last, at)
