@@ -107,6 +107,38 @@ test "it won't save among the hosts' files" {
   expect main() == 2
 }
 
+test "exit codes aren't hidden by files that are named by numbers" {
+  run_as_written()
+  Env.arguments = ["runs"]
+  io.make_folders("runs")
+  for name, status in [0, 0, 1] { io.save("runs/{name}.log", "exit status {status}\n") }
+  Stdin.after(2s, "ns")
+  Stdin.after(3s, "q")
+  _ = tasks.all(
+    () => main(),
+    () => {
+      _ = tasks.sleep(1s)
+      expect shown().contains("3 hosts in 2 groups")
+      expect shown().contains("exit status 0") and shown().contains("exit status 1")
+    },
+  )
+  expect io.read("saved/hosts-1.txt") == "2\n"
+
+  Env.arguments = ["runs", "--mask", "number"]
+  Stdin.after(1s, "q")
+  expect main() == 0 and Stdout.out.contains("3 hosts in 1 group")
+}
+
+test "names that have more than digits are masked, though they start with one" {
+  run_as_written()
+  Env.arguments = ["runs"]
+  io.make_folders("runs")
+  for name in ["10.0.0.1", "7a"] { io.save("runs/{name}.log", "from {name}\n") }
+  Stdin.after(1s, "q")
+  expect main() == 0 and Stdout.out.contains("2 hosts in 1 group")
+  expect Stdout.out.contains("‹host›")
+}
+
 test "options choose the masks" {
   run_as_written()
   (arguments, expected) = each(
