@@ -90,6 +90,15 @@ test "any name that stands as a word is hidden" (picks: List<u8>, before: u8, af
   expect spans.any(span => span.start <= start and start + name.size <= span.end)
 }
 
+test "hosts that are named by digits alone make no difference to any line" (seed: u64) {
+  var rng = random.new(seed)
+  numbers = List.filled_by(rng.between(1, 4), _ => rng.below(200).zero_pad(rng.between(1, 4)))
+  words = numbers + numbers + fragments + [" ", " ", ":"]
+  line = List.filled_by(rng.below(12), _ => copy words[rng.below(words.size)]).join("")
+  choice = Choice { kinds: Set.of(Kind.all.filter(_ => rng.chance(0.7))) }
+  expect Masks(choice, hosts + numbers).apply(line).text.utf8_lossy() == masked_by(choice, line)
+}
+
 test "the usual masks leave versions and exit codes alone" {
   line = each("openssl 1.0.2s", "emacs (1:27.1-3)", "exit status 100", "linux-image-6.1.0-18")
   expect masked(line) == line
