@@ -7,8 +7,6 @@
   "500" may go on to be durations or be redrawn. A key could say that the run is over.
 - **Should a host that says more than all the others stand out?** If 199 end with "Done" and one adds
   "E: reboot failed", they're one group, and the 199 count as behind. The same key would settle it.
-- **Should a name that's just a number be masked?** With files named 0, 1 and 2, rule 10 makes "exit
-  status 0" and "exit status 1" the same line. Such names could be left to the mask for numbers.
 - **Should a name be masked where it touches Chinese or Japanese letters?** It's masked only as a
   whole word, so "正在连接web1失败" puts each host in its own group. A change of script could end a word.
 - **Where should following rest when most hosts have failed?** The main lane takes the way that
@@ -26,7 +24,8 @@
 7. What I see depends on what the files hold now, and not on the order in which it arrived.
 8. A host that rejoins the transcript keeps its own group, so I can still find it.
 9. Silence alone only makes a host behind, however long it lasts.
-10. While host names are masked, every watched host's name is masked in every host's output.
+10. While host names are masked, every watched host's name is masked in every host's output, unless
+    it's made of digits alone.
 11. A branch that all its hosts enter from one line has its own lines below that line, and above
     the next line in that line's lane. That goes for a branch of a branch too.
 12. Where a host branches off or skips ahead, the nearest line above, in the lane that it leaves, is

@@ -68,8 +68,8 @@ if they're in color. If the hosts all differ, that's up to 3 s and 550 MB.
   hosts, move to it.
 - Every watched host's name is masked in every host's output, so a difference in those names alone
   is hidden. "syncing from db1" matches "syncing from db2" if both are watched hosts. To see it, read
-  a host's original lines, or use `--unmask host`. Do that if the files are named by numbers alone, or
-  exit codes will be masked too.
+  a host's original lines, or use `--unmask host`. A name of digits alone is left to the mask for
+  numbers, so that exit codes aren't hidden. Hosts that say such a name differ, until that mask is on.
 - A mask goes by a detail's shape. The ports 22:22 are taken for a time, and 512m for a duration.
   Some forms need a pattern, such as 9:05, 3:04PM, 3 days, the kernel's [12.345678], and a name that
   touches other letters, as in Chinese.
@@ -137,7 +137,7 @@ or merging, it supposes that the call returns.
 - Reading the files, and noticing one that's replaced, emptied or removed. So the way from a file to
   its exact copy is proved only from the bytes that were read. The tests compare the view with the
   files after drawn changes, and with reads that fail.
-- What the masks recognize, including that every host's name is masked.
+- What the masks recognize, including that every host's name is masked unless it's digits alone.
 - Where a branch rejoins, which way is the main lane, and that a branch's own lines come before its
   lane goes on. So is the line that sets a group apart, and that every unfinished line is listed.
 - Which lane each branch is drawn in, and that only a dead end's own hosts are drawn through it while

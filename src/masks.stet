@@ -51,6 +51,9 @@ const word_breaks = ascii_set(" \t\r\x1b")
 pub fn Masks.new(choice: Choice, hosts: [Text]) -> Masks {
   var host_names = Set<List<u8>>(), is_joiner = [false; 256], is_opener = [false; 256]
   for name in hosts {
+    // Such a name can't be told from an exit code or a count, so it's left to the mask for numbers.
+    if name.bytes.all(byte => byte.is_digit()) { continue }
+
     host_names.add(copy name.bytes)
     for at, byte in name.bytes {
       if shapes.is_word_at(name, at) { continue }

@@ -81,9 +81,13 @@ const neighbors: List<Str> = [
   "", "on", "5", "1m 5", "12:00", "Fri", "3s", "8 Jan", "‘", "(", "\x1b[1m",
 ]
 
-test "any name that stands as a word is hidden" (picks: List<u8>, before: u8, after: u8) {
+test "any name that stands as a word is hidden, unless it's digits alone" (
+  picks: List<u8>,
+  before: u8,
+  after: u8,
+) {
   name = picks.first_items(5).map(pick => name_parts[pick % name_parts.size]).join("")
-  if name.is_empty() { return }
+  if name.trim_chars(ascii_set("12")).is_empty() { return }
   line = "{neighbors[before % neighbors.size]} {name} {neighbors[after % neighbors.size]}"
   start = neighbors[before % neighbors.size].size + 1
   spans = Masks(Choice.usual(), [name]).spans(line)
