@@ -24,12 +24,12 @@ pub fn show(state: App, rows: Size) {
 fn title(state: App, chosen: [HostId]) -> Text {
   there = state.visited().size
   is_all = chosen.size == there
-  count = if is_all { host_count(there) } else { "{chosen.size} of {host_count(there)}" }
+  count = if is_all { host_count(there) } else { "{chosen.size} of {there}" }
   match state.visit {
     :entry => "Chosen: {count} on this line"
     :waiting => "Chosen: {count} waiting here"
     :group if is_all => "Chosen: the group of {count}"
-    :group => "Chosen: {count} in a group"
+    :group => "Chosen: {count} in the group"
     :nobody => "The chosen hosts restarted or left"
   }
 }

@@ -410,7 +410,7 @@ test "a fork's hosts are still the only ones chosen once their way is the main l
   for name in ["web4", "web5"] { shown.receive(name, "Unpacking\n") }
   expect shown.save() == ["web3"]
   screen = shown.press("")
-  expect cursor_line(screen).ends_with("Start") and screen.contains("Chosen: 1 of 5 hosts on")
+  expect cursor_line(screen).ends_with("Start") and screen.contains("Chosen: 1 of 5 on this line")
   _ = shown.press("\x1b")
   expect shown.save() == ["web1", "web2", "web3", "web4", "web5"]
 }
@@ -429,7 +429,7 @@ test "hosts that join a chosen group aren't chosen" {
   var shown = viewer_with_grown_group()
   expect shown.save() == ["web3"]
   screen = shown.press("")
-  expect screen.contains("Chosen: 1 of 6 hosts in")
+  expect screen.contains("Chosen: 1 of 6 in the group")
   expect screen.contains("    2  ■ Unpacking") and screen.contains(">   6  ● the main group")
   expect shown.press(" ").contains("1 marked") and shown.save() == ["web3"]
   expect shown.press("nn").contains("the group of 6 hosts")
@@ -450,7 +450,7 @@ test "a host that catches up with the waiting ones isn't chosen" {
   expect shown.save() == ["web2", "web3"]
   shown.receive("web2", "Done\n")
   shown.receive("web4", "Unpacking\n")
-  expect shown.save() == ["web3"] and shown.press("").contains("Chosen: 1 of 2 hosts waiting")
+  expect shown.save() == ["web3"] and shown.press("").contains("Chosen: 1 of 2 waiting here")
 }
 
 test "the choice is live while the cursor follows the end, and only then" {
@@ -463,7 +463,15 @@ test "the choice is live while the cursor follows the end, and only then" {
   expect shown.save() == ["web1", "web2"]
   screen = shown.press("")
   expect cursor_line(screen).ends_with("Start") and number_at(cursor_line(screen), 0, 6) == 3
-  expect screen.contains("Chosen: 2 of 3 hosts on")
+  expect screen.contains("Chosen: 2 of 3 on this line")
+}
+
+test "the panel's title fits when hundreds of hosts are chosen" {
+  var shown = viewer(List.filled(200, ""))
+  for host in 0..195 { shown.receive("h{host}", "Start\n") }
+  _ = shown.press("j")
+  for host in 195..200 { shown.receive("h{host}", "Start\n") }
+  expect shown.press("").contains("Chosen: 195 of 200 on this line")
 }
 
 test "a chosen host that starts again or goes doesn't come back" {
@@ -535,7 +543,7 @@ test "whatever happens after a choice, s saves those of its hosts that are still
     there = names_there(shown.screen.app)
     chosen = there.filter(name => is_live or picked.has(name))
     expect shown.save() == chosen
-    expect shown.press("").contains("Chosen: {chosen.size} of {there.size} host")
+    expect shown.press("").contains("Chosen: {chosen.size} of {there.size} ")
       == (chosen.size < there.size)
 
     keys: List<Str> = ["n", "N", "b", "B", "f", "F", "\x1b", "j", "k", "g", "G"]
