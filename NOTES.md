@@ -1,18 +1,7 @@
 # Notes
 
 ## Open questions
-- **Should a last line with no line break set hosts apart?** If two hosts end with "200" and one with
-  "500", as `curl -w` writes them, they're one group, so n doesn't find the third. The two texts are
-  listed as unfinished. Comparing them would keep rule 3, but could break rule 2, since "200" and
-  "500" may go on to be durations or be redrawn. A key could say that the run is over.
-- **Should a host that says more than all the others stand out?** If 199 end with "Done" and one adds
-  "E: reboot failed", they're one group, and the 199 count as behind. The same key would settle it.
-- **Should a name be masked where it touches Chinese or Japanese letters?** It's masked only as a
-  whole word, so "正在连接web1失败" puts each host in its own group. A change of script could end a word.
-- **Where should following rest when most hosts have failed?** The main lane takes the way that
-  leads to the largest head count. If three hosts refuse the connection and two go on, the refusal
-  is the main lane, and rule 11 puts the run above it. So following rests on the refusal, with the
-  run's newest lines just above.
+None.
 
 ## Rules that must always hold
 1. Every host is in exactly one group.

@@ -66,10 +66,14 @@ if they're in color. If the hosts all differ, that's up to 3 s and 550 MB.
   last line is only ahead. It's the one at the end of the transcript.
 - A last line with no line break is shown as unfinished, and never sets a group apart. To choose its
   hosts, move to it.
+- Following rests on the main lane's last line, even if that's a failure. If most hosts refused the
+  connection, that's the refusal, and the newest lines of those that went on are just above it.
+- A link out of the folder isn't followed. It's a host that says nothing, with a warning.
 - Every watched host's name is masked in every host's output, so a difference in those names alone
   is hidden. "syncing from db1" matches "syncing from db2" if both are watched hosts. To see it, read
-  a host's original lines, or use `--unmask host`. A name of digits alone is left to the mask for
-  numbers, so that exit codes aren't hidden. Hosts that say such a name differ, until that mask is on.
+  a host's original lines, or use `--unmask host`.
+- A name of digits alone isn't masked as a host's, since that would hide exit codes. So hosts that
+  print such a name of their own differ, unless you use `--mask number` or a pattern.
 - A mask goes by a detail's shape. The ports 22:22 are taken for a time, and 512m for a duration.
   Some forms need a pattern, such as 9:05, 3:04PM, 3 days, the kernel's [12.345678], and a name that
   touches other letters, as in Chinese.
