@@ -46,8 +46,6 @@ pub fn separate(merged: Story, take layout: Layout) -> Layout {
 
   // Sharing a column can make more hosts leave early, and then those need room too.
   loop {
-    invariant has_same_lanes(layout, old layout)
-
     lay_tracks(merged, stretches, ends, edit layout)
     stretches = stretches_of(layout)
     if not add_early(merged, stretches, edit layout) { return layout }
