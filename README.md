@@ -57,7 +57,7 @@ word and `?` is one character. A backslash makes the next character plain, so wr
     tmp/main tmp/logs --mask size --unmask duration --pattern 'pid=*' --out tmp/again
 
 With 200 hosts and a million lines in all, it starts in under 1 s and takes about 170 MB, or 400 MB
-if they're in color. If the hosts all differ, that's up to 3 s and 550 MB.
+if they're in color. If the hosts all differ, that's up to about 3 s and 550 MB.
 
 ## Limits
 - A file doesn't say whether its host is slow, hung or finished. So a host that stops without a word
