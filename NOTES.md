@@ -6,7 +6,8 @@ None.
 ## Rules that must always hold
 1. Every host is in exactly one group.
 2. A host that's merely behind, even in the middle of a line, is never shown as different.
-3. Hosts that said different things are never in one group, unless a mask covers the difference.
+3. Hosts that said different things are never in one group, unless a mask covers the difference or
+   a rule ignores it.
 4. I can get any host's output back from the merged view, byte for byte.
 5. The number beside a line is the number of hosts that said it there.
 6. A saved list has just the hosts that I chose, and saving never overwrites a file.
@@ -23,6 +24,11 @@ None.
     in the choice when I made it.
 14. While a lane is free, no host is drawn through a dead end that it didn't enter, and nothing leads
     on down from a ■.
+15. No line vanishes. Each whole line of each host is counted either in the transcript or in I's
+    list, never both, and its exact copy has them all.
+16. The groups, head counts and forks are just those that I'd get if the ignored lines had never
+    been written.
+17. An unfinished line is never ignored.
 
 ## Other rules
 - A host's name is its file's, without a final .log, .out or .txt. The part before its first dot is
@@ -57,8 +63,19 @@ None.
 - A chosen host that starts a new attempt, or whose file is removed, is out of the choice for good.
   That stays with the rest. When none is left, nobody is chosen until the next choice is made.
 - A b or an f that finds nothing makes no new choice, and nor does an Esc that closes a host's
-  original lines or the masks.
+  original lines, the masks, i's box or I's list.
 - A marked host stays marked, and is saved, even if its file is removed.
 - A host is in the middle of a line only if the masks leave something to see after its last break.
 - Saving unmarks every host. The folder to save in can't be the watched one, but may be inside it.
-- Masks that are changed in the dialog last until the program ends.
+- Masks and rules that are changed on the screen last until the program ends, unless w saves them.
+- Adding or removing a rule is like changing a mask: marks stay, and the choice gains nobody, unless
+  I'm following the end with no group chosen.
+- While the cursor's line is ignored, the cursor is on its host's last line before that one.
+- A line has no spaces at its end for a rule to match, so `W: *` doesn't match "W: ".
+- Spaces and tabs at the end of a rule are dropped, even after a backslash. A backslash that ends a
+  rule stands for itself. A rule with a line break is refused, since it couldn't be saved.
+- A byte that isn't UTF-8 is one character to a rule.
+- In I, texts with equally many hosts are in the order of their bytes. If the cursor's text goes, the
+  cursor moves to its rule, and if that goes, to the next rule, or else the last.
+- In a rules file, a later `mask` or `unmask` overrides an earlier one. w writes a line for every
+  kind of mask, and writes a line break in a pattern as a space.
