@@ -2,9 +2,11 @@
 import ./fleet { Attempt, Fleet, HostId }
 import ./masks { Choice }
 import ./merge { Merge }
+import ./rules { Rule }
 import ./transcript { Entry, EntryKind, last_row }
 
 // The last of the first `lines` lines of an attempt, and the host's entry of this kind there.
+// Ignored lines are counted, so that it means the same under any rules.
 type Anchor { attempt: Attempt, lines: Size, kind: EntryKind }
 
 // Where the user has chosen hosts: in the entry at the cursor, among those that are waiting there,
@@ -83,15 +85,33 @@ pub fn App.set_masks(edit self, choice: Choice) {
   })
 }
 
+// Returns false if the rule is already there.
+pub fn App.add_rule(edit self, rule: Rule) -> Bool {
+  if @fleet.sieve.rules.has(rule) { return false }
+  @set_rules(@fleet.sieve.rules + [rule])
+  true
+}
+
+pub fn App.remove_rule(edit self, rule: Rule) {
+  @set_rules(@fleet.sieve.rules.filter(other => other != rule))
+}
+
+fn App.set_rules(edit self, wanted: List<Rule>) {
+  @update((edit hosts) => {
+    hosts.set_rules(wanted)
+    true
+  })
+}
+
 fn App.locate(self, anchor: Anchor) -> Size {
   host = @fleet.find(anchor.attempt.host) else panic("an anchor goes when its host does")
-  row = last_row(@merge.paths[host][..anchor.lines])
+  row = last_row(@merge.paths[host][..@merge.steps_in(host, anchor.lines)])
   if anchor.kind != :line and @merge.transcript.find(host, row, anchor.kind) is some(at) {
     return at
   }
 
   // An unfinished line that has gone has become the host's next line.
-  next = if anchor.kind == :unfinished { @merge.paths[host].get(anchor.lines) } else { none }
+  next = if anchor.kind == :unfinished { @merge.row_of(host, anchor.lines) } else { none }
   @merge.transcript.entry_of[next else row]
 }
 
@@ -129,7 +149,11 @@ fn App.choose(edit self, visit: Visit, hosts: [HostId]) {
 fn App.anchors_for(self, hosts: [HostId]) -> List<Anchor> {
   hosts.map(host => Anchor {
     attempt: @fleet.hosts[host].attempt(),
-    lines: @merge.lines_up_to(host, @entry().row),
+    lines: if @entry().content is :unfinished(_) {
+      @fleet.hosts[host].keys.size
+    } else {
+      @merge.lines_up_to(host, @entry().row)
+    },
     kind: @entry().kind(),
   })
 }

@@ -4,6 +4,8 @@ part proofs/fleet
 import ./masking { Detail }
 import ./masks { Choice, Masks }
 import ./phrases { Key, Phrases }
+import ./rules { Rule }
+import ./sieve { Sieve }
 
 // A position in `Fleet.hosts`.
 pub type HostId = Size
@@ -95,12 +97,15 @@ pub type Fleet {
   pub readonly phrases: Phrases,
   pub readonly choice: Choice,
   pub readonly masks: Masks,
+  pub readonly sieve: Sieve,
 }
   // No line is lost, and none is left as some earlier masks made it.
   claim every host in @hosts { host.is_current(@masks, @phrases) }
   claim have_own_names(@hosts) and every host in @hosts { is_one_line(host.name) }
   // The masks are those that were chosen, and they know every host's name.
   claim identical(@masks, Masks(@choice, names_of(@hosts)))
+  // What's ignored is never out of date.
+  claim @sieve.is_for(@phrases.texts)
 
 // In a saved list, a name with a line break would be read as two hosts.
 pub spec fn is_one_line(name: Str) -> Bool { not name.bytes.has('\n') }
@@ -110,7 +115,14 @@ fn names_of(hosts: [Host]) -> List<Text> { hosts.map(host => copy host.name) }
 pub fn Fleet.new(take choice: Choice) -> Fleet {
   claim result.hosts.is_empty()
 
-  Fleet { hosts: [], phrases: Phrases.new(), masks: Masks(choice, []), choice }
+  known = Phrases.new()
+  Fleet {
+    hosts: [],
+    sieve: Sieve([], known.texts),
+    phrases: known,
+    masks: Masks(choice, []),
+    choice,
+  }
 }
 
 pub fn Fleet.find(self, name: Str) -> HostId? { @hosts.find_where(host => host.name == name) }
@@ -122,7 +134,8 @@ pub fn Fleet.has_attempt(self, attempt: Attempt) -> Bool {
 // Adds and removes hosts, and returns whether any came or went. One that stays keeps its output.
 pub fn Fleet.set_hosts(edit self, names: [Text]) -> Bool {
   proved require every name in names { is_one_line(name) }
-  claim identical(@choice, old @choice) and are_named(@hosts, names)
+  claim identical(@choice, old @choice) and identical(@sieve.rules, old @sieve.rules)
+  claim are_named(@hosts, names)
   claim every host in @hosts { is_carried_over(host, old @hosts) }
   claim result == not are_named(old @hosts, names)
   claim result or identical(self, old self)
@@ -147,6 +160,7 @@ pub fn Fleet.set_hosts(edit self, names: [Text]) -> Bool {
 
   @masks = Masks(@choice, names_of(@hosts))
   mask_again(edit @hosts, @masks, edit @phrases)
+  @sieve = Sieve(@sieve.rules, @phrases.texts)
   true
 }
 
@@ -225,10 +239,18 @@ pub spec fn is_carried_over(host: Host, before: [Host]) -> Bool {
 
 pub fn Fleet.set_choice(edit self, take choice: Choice) {
   claim identical(@choice, choice) and have_same_output(@hosts, old @hosts)
+  claim identical(@sieve.rules, old @sieve.rules)
 
   @choice = choice
   @masks = Masks(@choice, names_of(@hosts))
   mask_again(edit @hosts, @masks, edit @phrases)
+  @sieve = Sieve(@sieve.rules, @phrases.texts)
+}
+
+pub fn Fleet.set_rules(edit self, take wanted: List<Rule>) {
+  claim identical(@sieve.rules, wanted) and identical(self, Fleet { ..old self, sieve: @sieve })
+
+  @sieve = Sieve(wanted, @phrases.texts)
 }
 
 pub fn Fleet.append(edit self, host: HostId, bytes: [u8]) {
@@ -236,6 +258,7 @@ pub fn Fleet.append(edit self, host: HostId, bytes: [u8]) {
   claim @only_changes(old self, host) and @hosts[host].attempt() == (old @hosts)[host].attempt()
 
   @hosts[host].append(bytes, @masks, edit @phrases)
+  @sieve.catch_up(@phrases.texts)
 }
 
 // Forgets a host's output, as when its file is written again from the start.
@@ -249,17 +272,21 @@ pub fn Fleet.restart(edit self, host: HostId) {
 // Nothing but this host's output is different.
 pub spec fn Fleet.only_changes(self, before: Fleet, changed: HostId) -> Bool {
   identical(@choice, before.choice)
+    and identical(@sieve.rules, before.sieve.rules)
     and @hosts.size == before.hosts.size
     and every at, host in @hosts {
       host.name == before.hosts[at].name and (at == changed or identical(host, before.hosts[at]))
     }
 }
 
-// Each host's lines as keys, by HostId.
-pub fn Fleet.streams(self) -> List<[Key]> {
-  claim result.size == @hosts.size and every at, host in @hosts { result[at] == host.keys }
+// The keys of those of a host's lines that aren't ignored.
+pub spec fn Fleet.stream(self, host: Host) -> [Key] { host.keys.filter(key => @sieve.keeps(key)) }
 
-  @hosts.map(host => host.keys[..])
+// Each host's stream, by HostId.
+pub fn Fleet.streams(self) -> List<List<Key>> {
+  claim result.size == @hosts.size and every at, host in @hosts { result[at] == @stream(host) }
+
+  @hosts.map(host => @sieve.kept_keys(host.keys))
 }
 
 // Two hosts' lines are compared as equal just when the masks make them so.
@@ -277,6 +304,7 @@ pub proof fn behind_has_the_same_keys(fleet: Fleet, ahead: Host, behind: Host) {
   require is_among(ahead, fleet.hosts) and is_among(behind, fleet.hosts)
   require ahead.output().starts_with(behind.output())
   claim ahead.keys.starts_with(behind.keys)
+    and fleet.stream(ahead).starts_with(fleet.stream(behind))
 
   lines_begin_alike(ahead.lines, ahead.unfinished, behind.lines, behind.unfinished)
   prove every at in 0..behind.keys.size { ahead.keys[at] == behind.keys[at] }

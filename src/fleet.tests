@@ -1,4 +1,4 @@
-import ./helpers { fleet_of }
+import ./helpers { fleet_of, rule_of }
 
 fn lines_of(fleet: Fleet, host: HostId) -> List<Text> {
   fleet.hosts[host].keys.map(key => fleet.phrases.texts[key].utf8_lossy())
@@ -39,4 +39,14 @@ test "hosts can leave and start again" {
   restarted = fleet.hosts[1]
   expect restarted.keys.is_empty() and restarted.details.is_empty()
   expect restarted.unfinished.is_empty()
+}
+
+test "a rule goes by the masks as they are now, which know every host's name" {
+  var fleet = fleet_of(["from db\npid 17\n"])
+  fleet.set_rules([rule_of("from ‹host›"), rule_of("pid ‹number›")])
+  expect fleet.streams()[0].size == 2
+  _ = fleet.set_hosts(["h0", "db"])
+  expect fleet.streams()[1].size == 1
+  fleet.set_choice(Choice { kinds: Set.of([masks.Kind.host, :number]) })
+  expect fleet.streams()[1].is_empty()
 }

@@ -2,6 +2,7 @@ import random
 import ./fleet { Fleet }
 import ./masks { Choice }
 import ./phrases { Key }
+import ./rules { Rule }
 
 // Up to ten hosts, named h0, h1 and so on, that have written these outputs.
 pub fn fleet_of(outputs: [Str]) -> Fleet {
@@ -9,6 +10,10 @@ pub fn fleet_of(outputs: [Str]) -> Fleet {
   _ = fleet.set_hosts(List.filled_by(outputs.size, host => "h{host}"))
   for host, output in outputs { fleet.append(host, output) }
   fleet
+}
+
+pub fn rule_of(typed: Str) -> Rule {
+  Rule.parse(typed) catch e { panic("{e.message}") }
 }
 
 // With so few different lines, generated hosts often agree. 0 is the blank line.

@@ -13,13 +13,16 @@ import ./tracks
 import ./transcript { Entry, Transcript, last_row }
 import ./turns
 
-// `paths` is indexed by HostId. A method that takes a Fleet needs the one that this was made from.
+// `paths` is indexed by HostId, and has a step for each line that isn't ignored. A method that
+// takes a Fleet needs the one that this was made from.
 pub type Merge {
   pub readonly groups: List<Group>,
   pub readonly story: Story,
   pub readonly paths: List<List<RowId>>,
+  // For each step of each path, which of the host's own lines it is.
+  pub readonly line_numbers: List<List<Size>>,
   pub readonly transcript: Transcript,
-  // For each group, the number of the line that sets it apart.
+  // For each group, the step that sets it apart.
   pub readonly departures: List<Size?>,
   // For each host, whether there's anything to see after its last line break.
   pub readonly is_mid_line: List<Bool>,
@@ -37,11 +40,12 @@ pub type Merge {
 
 pub fn Merge.new(hosts: Fleet) -> Merge {
   claim result.spells_out(hosts)
-  claim identical(result.groups, groups.form(hosts.streams()))
+  claim identical(result.groups, groups.form(as_slices(hosts.streams())))
   claim result.transcript.has_endings_of(result.paths, masked_endings(hosts))
   claim result.is_mid_line == masked_endings(hosts).map(text => not text.is_empty())
 
-  streams = hosts.streams()
+  kept = hosts.streams()
+  streams = as_slices(kept)
   formed = groups.form(streams)
   (merged, paths) = tell(streams, formed)
   endings = masked_endings(hosts)
@@ -49,10 +53,17 @@ pub fn Merge.new(hosts: Fleet) -> Merge {
     transcript: Transcript(merged, paths, endings),
     is_mid_line: endings.map(text => not text.is_empty()),
     departures: List.filled_by(formed.size, index => groups.departure(streams, formed, index)),
+    line_numbers: hosts.hosts.map(host => hosts.sieve.kept_numbers(host.keys)),
     groups: formed,
     story: merged,
     paths,
   }
+}
+
+fn as_slices(streams: [List<Key>]) -> List<[Key]> {
+  claim result.size == streams.size and every at, stream in streams { result[at] == stream }
+
+  streams.map(stream => stream[..])
 }
 
 fn masked_endings(hosts: Fleet) -> List<List<u8>> {
@@ -62,10 +73,13 @@ fn masked_endings(hosts: Fleet) -> List<List<u8>> {
   hosts.hosts.map(host => hosts.masks.apply(host.unfinished).text)
 }
 
-// Each host has a path through the story, whose rows are its lines.
+// Each host has a path through the story, whose rows are those of its lines that aren't ignored.
 pub spec fn Merge.spells_out(self, hosts: Fleet) -> Bool {
-  @paths.size == hosts.hosts.size and every host, path in @paths {
-    path.size == hosts.hosts[host].keys.size and @story.follows(hosts.hosts[host].keys, path)
+  @paths.size == @line_numbers.size == hosts.hosts.size and every host, path in @paths {
+    stream = hosts.stream(hosts.hosts[host])
+    path.size == stream.size
+      and @story.follows(stream, path)
+      and hosts.sieve.are_kept(@line_numbers[host], hosts.hosts[host].keys)
   }
 }
 
@@ -97,12 +111,30 @@ pub fn Merge.text(self, hosts: Fleet, row: RowId) -> [u8] {
   hosts.phrases.texts[@story.rows[row].key]
 }
 
-// One of a host's lines as it wrote it, from the transcript's text and the host's details.
+// How many of a host's first `lines` lines are in the transcript.
+pub fn Merge.steps_in(self, host: HostId, lines: Size) -> Size {
+  @line_numbers[host].partition_point(number => number < lines)
+}
+
+// The row of one of a host's own lines. It's none if that's ignored, or isn't a whole line yet.
+pub fn Merge.row_of(self, host: HostId, line: Size) -> RowId? {
+  step = @steps_in(host, line)
+  if @line_numbers[host].get(step) == line { @paths[host][step] } else { none }
+}
+
+// One of a host's lines as it wrote it, from its details and the text that the transcript shows, or
+// else the one that's ignored.
 pub fn Merge.original_line(self, hosts: Fleet, host: HostId, line: Size) -> List<u8> {
   proved require @spells_out(hosts)
   claim result == hosts.hosts[host].lines[line]
 
-  masking.restore(@text(hosts, @paths[host][line]), hosts.hosts[host].details[line])
+  key = if @row_of(host, line) is some(row) {
+    @story.rows[row].key
+  } else {
+    hosts.hosts[host].keys[line]
+  }
+
+  masking.restore(hosts.phrases.texts[key], hosts.hosts[host].details[line])
 }
 
 pub fn Merge.original(self, hosts: Fleet, host: HostId) -> List<u8> {
@@ -110,7 +142,7 @@ pub fn Merge.original(self, hosts: Fleet, host: HostId) -> List<u8> {
   claim result == hosts.hosts[host].output()
 
   var output = List<u8>()
-  for line in 0..@paths[host].size {
+  for line in 0..hosts.hosts[host].keys.size {
     invariant output == fleet.with_breaks(hosts.hosts[host].lines[..line])
 
     output.extend(@original_line(hosts, host, line))
@@ -121,8 +153,8 @@ pub fn Merge.original(self, hosts: Fleet, host: HostId) -> List<u8> {
   output
 }
 
-// How many of a host's lines are at this row or above it.
-pub fn Merge.lines_up_to(self, host: HostId, row: RowId) -> Size {
+// How many of a host's steps are at this row or above it.
+fn Merge.steps_up_to(self, host: HostId, row: RowId) -> Size {
   claim result <= @paths[host].size
   claim every at, step in @paths[host] {
     (at < result) == (@transcript.line_of(step) <= @transcript.line_of(row))
@@ -131,6 +163,12 @@ pub fn Merge.lines_up_to(self, host: HostId, row: RowId) -> Size {
   path = @paths[host]
   proof transcript.is_sorted_by_line(@transcript, path)
   path.partition_point(step => @transcript.entry_of[step] <= @transcript.entry_of[row])
+}
+
+// How many lines a host had written by its last one at this row or above it, ignored ones included.
+pub fn Merge.lines_up_to(self, host: HostId, row: RowId) -> Size {
+  steps = @steps_up_to(host, row)
+  if steps == 0 { 0 } else { @line_numbers[host][steps - 1] + 1 }
 }
 
 pub spec fn reaches(path: [RowId], row: RowId) -> Bool { row == story.start or path.has(row) }
@@ -143,7 +181,7 @@ pub fn Merge.has_said(self, host: HostId, row: RowId) -> Bool {
     @transcript.line_of(story.row_before(path, 0)) < @transcript.line_of(step)
   }
 
-  last_row(path[..@lines_up_to(host, row)]) == row
+  last_row(path[..@steps_up_to(host, row)]) == row
 }
 
 // Another host has gone on from this one's last line.

@@ -1,5 +1,5 @@
 import random
-import ./helpers { fleet_of }
+import ./helpers { fleet_of, rule_of, varied_runs }
 import ./masks { Choice, Kind }
 
 test "a row knows its hosts, and a host knows whether it's behind" {
@@ -37,6 +37,8 @@ test "every host's output comes back exactly" (pieces: Outputs, kinds: List<Kind
   var hosts = whole_fleet(outputs)
   for host, output in outputs { expect Merge(hosts).original(hosts, host) == output }
   hosts.set_choice(Choice { kinds: Set.of(kinds), patterns: ["st*"] })
+  for host, output in outputs { expect Merge(hosts).original(hosts, host) == output }
+  hosts.set_rules([rule_of(""), rule_of("*ok"), rule_of("*‹*")])
   for host, output in outputs { expect Merge(hosts).original(hosts, host) == output }
 }
 
@@ -126,5 +128,41 @@ test "hosts that go on with a run share its lines, wherever others waited or gav
   for line in run {
     said = outputs.count(output => output.lines().has(line))
     if said > 0 { expect head_counts(hosts, line) == [said] }
+  }
+}
+
+// Key 0 is a blank line.
+fn line_for(key: Key) -> Text {
+  if key == 0 { "\n" } else { "<{key}>\n" }
+}
+
+test "the picture is the one that there'd be if the ignored lines had never been written" (
+  seed: u64,
+) {
+  var rng = random.new(seed)
+  runs = varied_runs(edit rng)
+  endings = runs.map(_ => if rng.chance(0.2) { "<{rng.below(16)}>" } else { "" })
+  ignored = List.filled_by(rng.below(6), _ => Key(rng.below(16)))
+  var noisy = fleet_of(runs.map(_ => "")), quiet = fleet_of(runs.map(_ => ""))
+
+  // The rules come after some hosts' output, and before the others'.
+  rules_come_at = rng.below(runs.size)
+  for host, run in runs {
+    if host == rules_come_at {
+      noisy.set_rules(ignored.map(key => rule_of(line_for(key).trim())))
+    }
+
+    noisy.append(host, run.map(line_for).join("") + endings[host])
+    quiet.append(
+      host,
+      run.filter(key => not ignored.has(key)).map(line_for).join("") + endings[host],
+    )
+  }
+
+  (sifted, plain) = (Merge(noisy), Merge(quiet))
+  expect sifted.groups == plain.groups and sifted.departures == plain.departures
+  expect sifted.paths == plain.paths and sifted.transcript == plain.transcript
+  for row in plain.transcript.layout.order {
+    expect sifted.text(noisy, row) == plain.text(quiet, row)
   }
 }

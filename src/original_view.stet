@@ -69,15 +69,21 @@ fn save(state: App, host: HostId, out: Path) -> Text {
 }
 
 fn line_count(state: App, host: HostId) -> Size {
-  state.merge.paths[host].size + if state.fleet.hosts[host].unfinished.is_empty() { 0 } else { 1 }
+  state.fleet.hosts[host].keys.size
+    + if state.fleet.hosts[host].unfinished.is_empty() { 0 } else { 1 }
 }
 
 // A line has the color of its branch.
 fn draw(edit frame: Frame, state: App, host: HostId, top: Size, left: Size) {
   for line in top..min(top + frame.rows, line_count(state, host)) {
     var text = Frame((frame.columns - number_width - 1, 1))
-    if state.merge.paths[host].get(line) is some(row) {
-      style = wording.line_style(state.merge.transcript.layout.column[row])
+    if line < state.fleet.hosts[host].keys.size {
+      style = if state.merge.row_of(host, line) is some(row) {
+        wording.line_style(state.merge.transcript.layout.column[row])
+      } else {
+        faint
+      }
+
       text.put(-left, 0, visible(state.merge.original_line(state.fleet, host, line)), style)
     } else {
       text.put(-left, 0, visible(state.fleet.hosts[host].unfinished), behind_style)

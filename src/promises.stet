@@ -61,7 +61,7 @@ pub proof fn behind_makes_no_turn_of_its_own(
   behind: HostId,
 ) {
   require merge.spells_out(hosts) and ahead < hosts.hosts.size and behind < hosts.hosts.size
-  require hosts.hosts[ahead].keys.starts_with(hosts.hosts[behind].keys)
+  require hosts.stream(hosts.hosts[ahead]).starts_with(hosts.stream(hosts.hosts[behind]))
   claim merge.paths[ahead].starts_with(merge.paths[behind])
   claim every at in 0..merge.transcript.entries.size {
     if merge.transcript.turn_has(at, behind) { merge.transcript.turn_has(at, ahead) }
@@ -70,9 +70,9 @@ pub proof fn behind_makes_no_turn_of_its_own(
   (long, short) = (merge.paths[ahead], merge.paths[behind])
   story.paths_match(
     merge.story,
-    hosts.hosts[ahead].keys,
+    hosts.stream(hosts.hosts[ahead]),
     long,
-    hosts.hosts[behind].keys,
+    hosts.stream(hosts.hosts[behind]),
     short,
     short.size,
   )
@@ -88,7 +88,10 @@ pub proof fn behind_makes_no_turn_of_its_own(
 // lane and takes no turn at all.
 pub proof fn agreement_makes_no_branch(merge: Merge, hosts: Fleet, host: HostId) {
   require merge.spells_out(hosts) and host < hosts.hosts.size
-  require every other in hosts.hosts { not groups.disagree(hosts.hosts[host].keys, other.keys) }
+  require every other in hosts.hosts {
+    not groups.disagree(hosts.stream(hosts.hosts[host]), hosts.stream(other))
+  }
+
   claim every row in merge.paths[host] { merge.transcript.layout.lane.get(row) == 0 }
   claim every at in 0..merge.transcript.entries.size { not merge.transcript.turn_has(at, host) }
 
@@ -96,9 +99,9 @@ pub proof fn agreement_makes_no_branch(merge: Merge, hosts: Fleet, host: HostId)
   prove every other, its_path in merge.paths { run_together(path, its_path) } by {
     story.paths_match(
       merge.story,
-      hosts.hosts[host].keys,
+      hosts.stream(hosts.hosts[host]),
       path,
-      hosts.hosts[other].keys,
+      hosts.stream(hosts.hosts[other]),
       its_path,
       min(path.size, its_path.size),
     )

@@ -2,7 +2,7 @@
 import io
 import random
 import system { FakeDisk }
-import ./helpers { fleet_of, varied_runs }
+import ./helpers { fleet_of, rule_of, varied_runs }
 
 with Fs, Disk, FileInfo, FileControl = FakeDisk.new()
 
@@ -491,8 +491,8 @@ test "a chosen host that starts again or goes doesn't come back" {
 
 const arrivals: List<Str> = ["a\n", "a\n", "b\n", "c\n", "took 1s\n", "took 2s\n", "half"]
 
-// Output arrives, a file is emptied, appears or goes, or the masks change. Returns the name of any
-// host whose attempt that ended.
+// Output arrives, a file is emptied, appears or goes, or the masks or the rules change. Returns the
+// name of any host whose attempt that ended.
 fn Viewer.disturb(edit self, edit rng: random.Rng) -> Text? {
   name = "web{rng.between(1, 6)}"
   names = @screen.app.fleet.hosts.map(host => copy host.name)
@@ -510,6 +510,10 @@ fn Viewer.disturb(edit self, edit rng: random.Rng) -> Text? {
       var choice = copy @screen.app.fleet.choice
       choice.set(:duration, rng.chance(0.5))
       @screen.app.set_masks(choice)
+    }
+    3 | 4 => {
+      rule = rule_of(if rng.chance(0.5) { "a" } else { "took *" })
+      if not @screen.app.add_rule(rule) { @screen.app.remove_rule(rule) }
     }
     else => @receive(name, arrivals[rng.below(arrivals.size)])
   }
