@@ -10,6 +10,7 @@ import ./app { App }
 import ./fleet { Fleet }
 import ./masks { Choice, Kind, Pattern }
 import ./original_view
+import ./rules { Rule }
 import ./saving
 import ./view { Screen }
 import ./watcher { Watcher }
@@ -25,10 +26,11 @@ claim never uses saving.save_output except [original_view.save]
 // Merges the output of one command on many hosts. FOLDER has a file for each host.
 data Options {
   folder: cli.File,
-  out: cli.File?,          // save in this folder, and not in ./saved
-  mask: List<Kind>,        // mask this too, besides host, time, duration, speed and redraw
-  unmask: List<Kind>,      // don't mask this
-  pattern: List<Pattern>,  // mask these words, where * is any part of a word, as in 'pid=*'
+  out: cli.File?,             // save in this folder, and not in ./saved
+  mask: List<Kind>,           // mask this too, besides host, time, duration, speed and redraw
+  unmask: List<Kind>,         // don't mask this
+  pattern: List<Pattern>,     // mask these words, where * is any part of a word, as in 'pid=*'
+  ignore: List<cli.AnyText>,  // leave out the lines that match, where * is any text, as in 'Hit:*'
 }
 
 Options is cli.Cli {
@@ -36,7 +38,8 @@ Options is cli.Cli {
   out as "-o --out DIR",
   mask as "-m --mask KIND",
   unmask as "-u --unmask KIND",
-  pattern as "-p --pattern WORDS"
+  pattern as "-p --pattern WORDS",
+  ignore as "-i --ignore RULE"
 }
 
 fn Options.choice(self) -> Choice {
@@ -45,6 +48,12 @@ fn Options.choice(self) -> Choice {
   for kind in @unmask { choice.set(kind, false) }
   for pattern in @pattern { choice.patterns.push_unique(pattern) }
   choice
+}
+
+fn Options.wanted_rules(self) -> List<Rule> {
+  var wanted = List<Rule>()
+  for typed in @ignore { wanted.push_unique(Rule.parse(typed.text())) }
+  wanted
 }
 
 // How long the program has to finish after a signal such as SIGTERM.
@@ -88,6 +97,10 @@ fn run_on_screen(edit screen: Screen, edit files: Watcher) -> ui.Ending {
 
 fn main() -> u8 {
   options = cli.read<Options>("chorus") catch e { return cli.report(e) }
+  wanted = options.wanted_rules() catch e {
+    return cli.report(cli.invalid("chorus", "--ignore: {e.message}"))
+  }
+
   out: Path = if options.out is some(folder) { folder.path() } else { "saved" }
   is_watched = io.is_same_file(out, options.folder.path()) catch e {
     return io.report(1, "chorus: {e}")
@@ -103,6 +116,7 @@ fn main() -> u8 {
   }
 
   var files = Watcher(options.folder.path()), hosts = Fleet(options.choice())
+  hosts.set_rules(wanted)
   _ = files.poll(edit hosts) catch e { return io.report(1, "chorus: {e}") }
 
   var screen = Screen { app: App(hosts), out, warnings: files.warnings }

@@ -150,3 +150,29 @@ test "options choose the masks" {
   Stdin.after(1s, "q")
   expect main() == 0 and Stdout.out.contains(expected)
 }
+
+test "a rule has to match the whole line as it's masked" {
+  run_as_written()
+  io.make_folders("runs")
+  io.save("runs/web1", "Start\npid 17\nDone\n")
+  io.save("runs/web2", "Start\nDone\n")
+  (arguments, expected) = each(
+    ("-i,pid ‹number›", "in 2 groups"),
+    ("-i,pid ‹number›,--mask,number", "in 1 group"),
+    ("--ignore,pid ??", "in 1 group"),
+    ("-i,pid", "in 2 groups"),
+    ("-i,PID *", "in 2 groups"),
+    ("-i,pid 17,--mask,number", "in 2 groups"),
+    ("-i,--- *,-i,,-i,pid *", "in 1 group"),
+  )
+  Env.arguments = "runs,{arguments}".split(',').map(word => copy word)
+  Stdin.after(1s, "q")
+  expect main() == 0 and Stdout.out.contains(expected)
+}
+
+test "a rule of stars alone stops it before it takes the screen" {
+  Env.arguments = ["logs", "-i", "**"]
+  expect main() == 2
+    and Stdout.out.is_empty()
+    and Log.lines.any(line => line.contains("stars alone"))
+}

@@ -111,6 +111,11 @@ pub fn Merge.text(self, hosts: Fleet, row: RowId) -> [u8] {
   hosts.phrases.texts[@story.rows[row].key]
 }
 
+// How many of the hosts' whole lines are left out.
+pub fn Merge.ignored_count(self, hosts: Fleet) -> Int {
+  hosts.hosts.sum(host => host.keys.size) - @paths.sum(path => path.size)
+}
+
 // How many of a host's first `lines` lines are in the transcript.
 pub fn Merge.steps_in(self, host: HostId, lines: Size) -> Size {
   @line_numbers[host].partition_point(number => number < lines)

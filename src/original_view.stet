@@ -8,6 +8,7 @@ import ./saving
 import ./wording { behind_style, faint, strong }
 
 const number_width = 7
+const ignored_sign = "~"
 
 // The names of the hosts that were chosen, and which of them is shown.
 pub type Reader { names: List<Text>, shown: Size = 0, top: Size = 0, left: Size = 0 }
@@ -29,8 +30,15 @@ fn Reader.scroll_to_cursor(edit self, state: App) {
   @top = max(state.merge.lines_up_to(host, state.entry().row) - 1 - lines_above, 0)
 }
 
+fn Reader.title(self, state: App) -> Text {
+  title = " {@names[@shown]} as it wrote it ({@shown + 1} of {@names.size} chosen)"
+  has_ignored =
+    @host(state) is some(host) and state.merge.paths[host].size < state.fleet.hosts[host].keys.size
+  if has_ignored { "{title}, with {ignored_sign} beside ignored lines" } else { title }
+}
+
 pub fn Reader.show(edit self, state: App, out: Path, edit notice: Text) {
-  ui.label(" {@names[@shown]} as it wrote it ({@shown + 1} of {@names.size} chosen)", style: strong)
+  ui.label(@title(state), style: strong)
   if keys.direction('n', 'N', "next host") is some(direction) {
     @shown = app.step_round(@shown, @names.size, direction)
     @scroll_to_cursor(state)
@@ -76,12 +84,12 @@ fn line_count(state: App, host: HostId) -> Size {
 // A line has the color of its branch.
 fn draw(edit frame: Frame, state: App, host: HostId, top: Size, left: Size) {
   for line in top..min(top + frame.rows, line_count(state, host)) {
-    var text = Frame((frame.columns - number_width - 1, 1))
+    var text = Frame((frame.columns - number_width - 1, 1)), sign = ""
     if line < state.fleet.hosts[host].keys.size {
-      style = if state.merge.row_of(host, line) is some(row) {
-        wording.line_style(state.merge.transcript.layout.column[row])
-      } else {
-        faint
+      var style = faint
+      match state.merge.row_of(host, line) {
+        some(row) => style = wording.line_style(state.merge.transcript.layout.column[row])
+        none => sign = ignored_sign
       }
 
       text.put(-left, 0, visible(state.merge.original_line(state.fleet, host, line)), style)
@@ -89,7 +97,7 @@ fn draw(edit frame: Frame, state: App, host: HostId, top: Size, left: Size) {
       text.put(-left, 0, visible(state.fleet.hosts[host].unfinished), behind_style)
     }
 
-    frame.put(0, line - top, "{line + 1}".pad_start(number_width), faint)
+    frame.put(0, line - top, sign + "{line + 1}".pad_start(number_width - sign.size), faint)
     frame.put_frame(number_width + 1, line - top, text)
   }
 }

@@ -6,7 +6,7 @@ import system
 // line that's shorter than `min_size` can match.
 pub type Rule { pub readonly text: Text, min_size: Size }
 
-pub table Refusal | message: Str {
+pub table Refusal | message: LogLine {
   only_stars      | "a rule of stars alone would ignore every line"
   line_break      | "a rule can't have a line break"
 }

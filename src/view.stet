@@ -63,14 +63,23 @@ fn merged_view(edit screen: Screen) {
 fn summary(state: App) {
   behind = state.merge.hosts_where(host => state.merge.is_behind(host)).size
   groups = state.merge.groups.size.with_noun("group", "groups")
+  ignored = state.merge.ignored_count(state.fleet)
   ui.row(() => {
     runs: List<Run> = [
       Run { text: " {host_count(state.fleet.hosts.size)} in {groups}", style: strong },
       Run { text: if behind > 0 { ", {behind} behind" } else { "" }, style: behind_style },
       Run { text: if state.marked.is_empty() { "" } else { ", {state.marked.size} marked" } },
+      Run { text: if ignored > 0 { ", {wording.line_count(ignored)} ignored " } else { "" } },
     ]
-    ui.styled_text(runs, wraps: false, width: :fill)
-    ui.label(if state.is_following() { "following " } else { "End to follow " }, style: faint)
+
+    // With ignored lines, the counts can need the whole row.
+    ui.styled_text(runs, wraps: false, width: if ignored > 0 { :fit } else { :fill })
+    ui.label(
+      if state.is_following() { "following " } else { "End to follow " },
+      style: faint,
+      align: :right,
+      width: if ignored > 0 { :fill } else { :auto },
+    )
   })
 }
 

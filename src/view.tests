@@ -617,6 +617,82 @@ test "m changes the masks, and the groups follow" {
   expect shown.press("m \x1b").contains("h0 pid=10") and not shown.press("").contains("‹host›")
 }
 
+const apt_runs: List<Str> = [
+  "Start\nHit:1 main\nHit:2 updates\nUnpacking\nDone\n",
+  "Start\nHit:1 updates\nHit:2 main\nUnpacking\nDone\n",
+  "Start\nHit:1 main\nHit:2 updates\nUnpacking\nE: no space\n",
+  "Start\nHit:1 mirror down\n",
+  "Start\nHit:1 main\nHit:2 updates\nUnpacking\nDone\n",
+]
+
+fn viewer_ignoring(typed: [Str], outputs: [Str]) -> Viewer {
+  var shown = web_viewer(outputs)
+  for rule in typed { _ = shown.screen.app.add_rule(rule_of(rule)) }
+  shown
+}
+
+test "ignored lines set no host apart, and the header counts them" {
+  var noisy = web_viewer(apt_runs), shown = viewer_ignoring(["Hit:*"], apt_runs)
+  expect noisy.press("").starts_with(" 5 hosts in 4 groups  ")
+  screen = shown.press("")
+  expect screen.lines()[0]
+    == " 5 hosts in 2 groups, 1 behind, 9 lines ignored".pad_end(70) + "following"
+  expect entries_on(screen) == [
+    "5 (start)",
+    "5 1 Start",
+    "4 Unpacking",
+    "1 branches off: web3",
+    "1 1 E: no space",
+    "3 3 Done",
+  ]
+
+  expect shown.press("n").contains("web3 E: no space") and shown.save() == ["web3"]
+  _ = shown.press("b")
+  expect shown.save() == ["web4"]
+}
+
+test "the header's counts fit when there are hundreds of each" {
+  var outputs = List.filled_by(100, host => "{"noise\n".repeat(100)}step {host}\n")
+  outputs.grow_by(100, "")
+  var shown = viewer(outputs.map(output => output[..]))
+  _ = shown.screen.app.add_rule(rule_of("noise"))
+  expect shown.press("g ")
+    .contains("200 hosts in 100 groups, 100 behind, 200 marked, 10,000 lines ignored ")
+}
+
+test "a host's own output has its ignored lines, each with a sign" {
+  var shown = viewer_ignoring(["Hit:*"], apt_runs)
+  expect shown.press("\rn").starts_with("""
+     web2 as it wrote it (2 of 3 chosen), with ~ beside ignored lines
+          1 Start
+    ~     2 Hit:1 updates
+    ~     3 Hit:2 main
+          4 Unpacking
+          5 Done
+
+    """)
+  _ = shown.press("s")
+  expect io.read("saved/web2-1.log") == apt_runs[1]
+}
+
+test "a host's own output opens near the cursor, though many lines before it are ignored" {
+  var shown = viewer_ignoring(["noise"], ["{"noise\n".repeat(100)}failed\n{"noise\n".repeat(100)}"])
+  expect shown.press("\r").contains("101 failed")
+}
+
+test "a line is ignored only once it's whole" {
+  var shown = viewer_ignoring(["W: *"], ["Start\nDone\n", "Start\nW: overwrite? "])
+  expect shown.press("").contains("W: overwrite? (unfinished)")
+  expect shown.press("").starts_with(" 2 hosts in 1 group, 1 behind  ")
+  shown.receive("web2", "y\nDone\n")
+  expect shown.press("").starts_with(" 2 hosts in 1 group, 1 line ignored  ")
+  expect entries_on(shown.press("")) == ["2 (start)", "2 Start", "2 2 Done"]
+  shown.empty_file("web2")
+  shown.receive("web2", "W: a\nW: a\n")
+  expect shown.press("").starts_with(" 2 hosts in 1 group, 1 behind, 2 lines ignored  ")
+  expect entries_on(shown.press("")) == ["2 1 (start)", "1 Start", "1 1 Done"]
+}
+
 type Step = key(u8) | write(u8, u8) | remove(u8) | resize(u8, u8)
 
 const writes: List<Str> = ["unpack\n", "done\n", "failed\n", "\n", "half", "é\x1b[1m\r"]

@@ -21,6 +21,8 @@ pub fn line_style(lane: Size) -> Style {
 
 pub fn host_count(count: Int) -> Text { count.with_noun("host", "hosts") }
 
+pub fn line_count(count: Int) -> Text { count.with_noun("line", "lines") }
+
 // The first few names.
 pub fn some_names(hosts: Fleet, ids: [HostId]) -> Text {
   shown = ids.first_items(4)
