@@ -25,6 +25,8 @@ pub type Visit = entry | waiting | group | nobody
 pub type App {
   pub readonly fleet: Fleet,
   pub readonly merge: Merge,
+  // This changes whenever the fleet does.
+  pub readonly revision: Int = 0,
   pub readonly cursor: Size,
   pub readonly visit: Visit = :entry,
   pub readonly marked: Set<Text> = Set(),
@@ -61,6 +63,7 @@ pub fn App.new(take fleet: Fleet) -> App {
 pub fn App.update(edit self, change: fn(edit Fleet) -> Bool) {
   if not change(edit @fleet) { return }
   @merge = Merge(@fleet)
+  @revision += 1
   @picked.retain(attempt => @fleet.has_attempt(attempt))
   if @visit == :group and @picked.is_empty() { @visit = :nobody }
 

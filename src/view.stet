@@ -6,6 +6,7 @@ import ./keys
 import ./mask_dialog { MaskDialog }
 import ./original_view { Reader }
 import ./panels
+import ./rule_dialog { RuleDialog }
 import ./saving
 import ./transcript_view
 import ./wording { behind_style, faint, host_count, strong }
@@ -20,6 +21,7 @@ pub data Screen {
   left: Size = 0,             // how far the lines are scrolled sideways
   reader: Reader? = none,     // shown in place of the transcript
   dialog: MaskDialog? = none,
+  rule_dialog: RuleDialog? = none,
 }
 
 // This runs again after every key or timer, so change the state only inside a handler.
@@ -58,6 +60,8 @@ fn merged_view(edit screen: Screen) {
   if edit screen.dialog is some(dialog) and not dialog.show(edit screen.app) {
     screen.dialog = none
   }
+
+  ignoring_keys(edit screen)
 }
 
 fn summary(state: App) {
@@ -105,6 +109,18 @@ fn visiting_keys(edit screen: Screen) {
   }
 
   if ui.is_pressed(:escape) { screen.app.end_visit() }
+}
+
+fn ignoring_keys(edit screen: Screen) {
+  if ui.is_pressed(:char('i'), help: "ignore") {
+    screen.rule_dialog = RuleDialog.open(screen.app)
+    if screen.rule_dialog is none { screen.notice = "There's nothing to ignore here." }
+  }
+
+  if edit screen.rule_dialog is some(dialog)
+      and not dialog.show(edit screen.app, edit screen.notice) {
+    screen.rule_dialog = none
+  }
 }
 
 fn saving_keys(edit screen: Screen) {

@@ -1,6 +1,7 @@
 // Text and styles that several parts of the screen share.
 import extra/tui { Color, Run, Style }
 import ./fleet { Fleet, HostId }
+import ./tallies { Tally }
 
 pub const faint = Style { dim: true }
 pub const strong = Style { bold: true }
@@ -22,6 +23,10 @@ pub fn line_style(lane: Size) -> Style {
 pub fn host_count(count: Int) -> Text { count.with_noun("host", "hosts") }
 
 pub fn line_count(count: Int) -> Text { count.with_noun("line", "lines") }
+
+pub fn lines_on_hosts(tally: Tally) -> Text {
+  "{line_count(tally.lines)} on {host_count(tally.hosts.size)}"
+}
 
 // The first few names.
 pub fn some_names(hosts: Fleet, ids: [HostId]) -> Text {
