@@ -37,7 +37,9 @@ pub type App {
   claim identical(@merge, Merge(@fleet)) and @merge.spells_out(@fleet)
   claim every name in @marked { fleet.is_one_line(name) }
   // Only the user marks or unmarks a host.
-  claim every method except [toggle_marks, clear_marks] { identical(@marked, old @marked) }
+  claim every method except [toggle_marks, toggle_marks_of, clear_marks] {
+    identical(@marked, old @marked)
+  }
   // Only the user adds to a choice, and a host that starts again or goes is out of it for good.
   claim every method except [
     choose,
@@ -232,7 +234,13 @@ spec fn App.are_names_of(self, names: [Text], hosts: [HostId]) -> Bool {
 pub fn App.chosen_names(self) -> List<Text> {
   claim @are_names_of(result, @chosen())
 
-  @chosen().map(host => copy @fleet.hosts[host].name)
+  @names_of(@chosen())
+}
+
+fn App.names_of(self, hosts: [HostId]) -> List<Text> {
+  claim @are_names_of(result, hosts)
+
+  hosts.map(host => copy @fleet.hosts[host].name)
 }
 
 // Marks the chosen hosts, or unmarks them if they're all marked.
@@ -247,7 +255,22 @@ pub fn App.toggle_marks(edit self) {
       }
   }
 
-  names = Set.of(@chosen_names())
+  @toggle_marks_of(@chosen())
+}
+
+// Marks these hosts, or unmarks them if they're all marked.
+pub fn App.toggle_marks_of(edit self, hosts: [HostId]) {
+  spec toggled = (old self).names_of(hosts)
+  claim every name: Text {
+    @marked.has(name)
+      == if toggled.has(name) {
+        not toggled.all(other => (old @marked).has(other))
+      } else {
+        (old @marked).has(name)
+      }
+  }
+
+  names = Set.of(@names_of(hosts))
   @marked = if @marked.has_all(names) { @marked.difference(names) } else { @marked.union(names) }
 }
 

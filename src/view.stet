@@ -2,6 +2,7 @@
 import extra/term_ui as ui
 import extra/tui { Run, Style }
 import ./app { App }
+import ./ignored_list { IgnoredList }
 import ./keys
 import ./mask_dialog { MaskDialog }
 import ./original_view { Reader }
@@ -15,11 +16,12 @@ const max_panel_rows = 12
 
 pub data Screen {
   app: App,
-  out: Path,                  // the folder to save in
-  warnings: List<Text> = [],  // about the folder
-  notice: Text = "",          // about the last key
-  left: Size = 0,             // how far the lines are scrolled sideways
-  reader: Reader? = none,     // shown in place of the transcript
+  out: Path,                     // the folder to save in
+  warnings: List<Text> = [],     // about the folder
+  notice: Text = "",             // about the last key
+  left: Size = 0,                // how far the lines are scrolled sideways
+  reader: Reader? = none,        // shown in place of the transcript
+  ignored: IgnoredList? = none,  // and so is this
   dialog: MaskDialog? = none,
   rule_dialog: RuleDialog? = none,
 }
@@ -34,6 +36,10 @@ pub fn show(edit screen: Screen) {
   if edit screen.reader is some(reader) {
     reader.show(screen.app, screen.out, edit screen.notice)
     if ui.is_pressed(:escape, help: "back") or ui.is_pressed(:enter) { screen.reader = none }
+  } else if edit screen.ignored is some(list) {
+    summary(screen.app)
+    list.show(edit screen.app, edit screen.notice)
+    if ui.is_pressed(:escape, help: "back") { screen.ignored = none }
   } else {
     merged_view(edit screen)
   }
@@ -117,6 +123,7 @@ fn ignoring_keys(edit screen: Screen) {
     if screen.rule_dialog is none { screen.notice = "There's nothing to ignore here." }
   }
 
+  if ui.is_pressed(:char('I'), help: "list ignored") { screen.ignored = IgnoredList() }
   if edit screen.rule_dialog is some(dialog)
       and not dialog.show(edit screen.app, edit screen.notice) {
     screen.rule_dialog = none

@@ -764,12 +764,94 @@ test "i ignores a blank line, or one that has odd characters" {
   expect shown.press("nix\x7f\r").contains("3 hosts in 1 group, 1 line ignored")
 }
 
+// The rows of I's list, each as its words.
+fn items_on(screen: Str) -> List<Text> {
+  rows = screen.cut_text("space mark").0.lines()[2..]
+  rows.map(row => row.words().list().join(" ")).filter(row => not row.is_empty())
+}
+
+test "I lists each rule's texts, and Space marks their hosts" {
+  var shown = viewer_ignoring(["Hit:2*", "Hit:*"], apt_runs)
+  expect shown.press("I").starts_with("""
+     5 hosts in 2 groups, 1 behind, 9 lines ignored                       following
+     hosts   each rule, and the texts that it hides
+    >        4 lines on 4 hosts by 'Hit:2*'
+         1   Hit:2 main  web2
+         3   Hit:2 updates  web1 web3 web5
+             5 lines on 5 hosts by 'Hit:*'
+         1   Hit:1 mirror down  web4
+         1   Hit:1 updates  web2
+         3   Hit:1 main  web1 web3 web5
+
+    """)
+  expect cursor_line(shown.press("jjjj ")) == ">    1*  Hit:1 mirror down  *web4"
+  expect shown.press("g ").contains("5 marked") and shown.press(" ").contains("1 marked")
+  _ = shown.press("\x1b")
+  expect shown.save() == ["web4"]
+}
+
+test "d removes the cursor's rule, or the one that its text is under" {
+  var shown = viewer_ignoring(["Hit:2*", "Hit:*"], apt_runs)
+  (keys, at_cursor) = each(("Id", "9 lines on 5 hosts"), ("Ijd", "Hit:2 main"))
+  screen = shown.press(keys)
+  expect screen.contains("9 lines on 5 hosts by 'Hit:*'")
+    and cursor_line(screen).contains(at_cursor)
+  expect shown.press("d").starts_with(" 5 hosts in 4 groups  ")
+  expect shown.press("d j").contains("There are no rules.")
+}
+
+test "the list stays live, and its cursor stays with its text, or else its rule" {
+  var shown = viewer_ignoring(["Start", "W: *"], ["Start\nDone\n", "Start\nW: overwrite? "])
+  expect items_on(shown.press("IG")).last() == "> 0 lines on 0 hosts by 'W: *'"
+  shown.receive("web2", "y\nDone\n")
+  expect cursor_line(shown.press("j")).contains("W: overwrite? y")
+  shown.receive("web1", "W: b\n")
+  expect items_on(shown.press(""))[3..] == ["1 W: b web1", "> 1 W: overwrite? y web2"]
+  shown.empty_file("web1")
+  shown.empty_file("web2")
+  shown.receive("web2", "W: a\nW: a\n")
+  expect items_on(shown.press(""))[1..] == ["> 2 lines on 1 host by 'W: *'", "1 W: a web2"]
+}
+
+test "a rule follows the masks that are changed in m" {
+  var shown = viewer_ignoring(["pid ‹number›"], ["Start\npid 17\nDone\n", "Start\nDone\n"])
+  screen = shown.press("I")
+  expect screen.contains("2 groups")
+    and items_on(screen) == ["> 0 lines on 0 hosts by 'pid ‹number›'"]
+  _ = shown.press("\x1b")
+  expect shown.press("m{"\t".repeat(7)} ").contains("1 group,")
+    and shown.press(" ").contains("2 groups")
+}
+
+test "the list scrolls both ways, and shows only whole names" {
+  output = List.filled_by(100, line => "noise {line.zero_pad(2)} {"x".repeat(50)}\n").join("")
+  var shown = viewer_ignoring(["noise *"], [output, output, output])
+  expect not shown.press("I").contains("noise 99")
+  screen = shown.press("G")
+  expect cursor_line(screen).contains("noise 99") and cursor_line(screen).ends_with("x  web1 web2")
+  expect cursor_line(shown.press("\x1b[C")).ends_with("x  web1 web2 web3")
+}
+
+test "closing the list or the box makes no new choice" {
+  var shown = viewer_with_grown_group()
+  for keys in ["I", "j", "\x1b", "i", "\x1b"] { _ = shown.press(keys) }
+  expect shown.save() == ["web3"]
+}
+
+test "the keys for ignoring are listed on a screen of 80 columns" {
+  expect screen_after("").contains("i ignore") and screen_after("").contains("shift+i list ignored")
+}
+
 type Step = key(u8) | write(u8, u8) | remove(u8) | resize(u8, u8)
 
 const writes: List<Str> = ["unpack\n", "done\n", "failed\n", "\n", "half", "é\x1b[1m\r"]
 
-test "no keys, output or window size can break it" (steps: List<Step>) {
+test "no keys, output or window size can break it" (steps: List<Step>, has_rules: Bool) {
   var shown = viewer()
+  if has_rules {
+    for rule in ["unpack", "", "*e*"] { _ = shown.screen.app.add_rule(rule_of(rule)) }
+  }
+
   _ = shown.press("")
   for step in steps.first_items(40) {
     match step {
