@@ -4,13 +4,15 @@
 import cli
 import io
 import screen_io { ScreenIo }
+import system
 import terminal
 import extra/term_ui as ui
 import ./app { App }
 import ./fleet { Fleet }
-import ./masks { Choice, Kind, Pattern }
+import ./masks { Kind, Pattern }
 import ./original_view
 import ./rules { Rule }
+import ./rules_file { Setup }
 import ./saving
 import ./view { Screen }
 import ./watcher { Watcher }
@@ -26,34 +28,31 @@ claim never uses saving.save_output except [original_view.save]
 // Merges the output of one command on many hosts. FOLDER has a file for each host.
 data Options {
   folder: cli.File,
-  out: cli.File?,             // save in this folder, and not in ./saved
-  mask: List<Kind>,           // mask this too, besides host, time, duration, speed and redraw
-  unmask: List<Kind>,         // don't mask this
-  pattern: List<Pattern>,     // mask these words, where * is any part of a word, as in 'pid=*'
+  out: cli.File?,  // save in this folder, and not in ./saved
+  rules: cli.File?,  // start with the rules and masks in this file, as saved by I and then w
+  mask: List<Kind>,  // mask this too, besides host, time, duration, speed and redraw
+  unmask: List<Kind>,  // don't mask this
+  pattern: List<Pattern>,  // mask these words, where * is any part of a word, as in 'pid=*'
   ignore: List<cli.AnyText>,  // leave out the lines that match, where * is any text, as in 'Hit:*'
 }
 
 Options is cli.Cli {
   folder as "FOLDER",
   out as "-o --out DIR",
+  rules as "--rules FILE",
   mask as "-m --mask KIND",
   unmask as "-u --unmask KIND",
   pattern as "-p --pattern WORDS",
   ignore as "-i --ignore RULE"
 }
 
-fn Options.choice(self) -> Choice {
-  var choice = Choice.usual()
-  for kind in @mask { choice.set(kind, true) }
-  for kind in @unmask { choice.set(kind, false) }
-  for pattern in @pattern { choice.patterns.push_unique(pattern) }
-  choice
-}
-
-fn Options.wanted_rules(self) -> List<Rule> {
-  var wanted = List<Rule>()
-  for typed in @ignore { wanted.push_unique(Rule.parse(typed.text())) }
-  wanted
+// The other options apply after the rules file.
+fn Options.applied_to(self, take setup: Setup) -> Setup {
+  for kind in @mask { setup.choice.set(kind, true) }
+  for kind in @unmask { setup.choice.set(kind, false) }
+  for pattern in @pattern { setup.choice.patterns.push_unique(pattern) }
+  for typed in @ignore { setup.rules.push_unique(Rule.parse(typed.text())) }
+  setup
 }
 
 // How long the program has to finish after a signal such as SIGTERM.
@@ -97,7 +96,18 @@ fn run_on_screen(edit screen: Screen, edit files: Watcher) -> ui.Ending {
 
 fn main() -> u8 {
   options = cli.read<Options>("chorus") catch e { return cli.report(e) }
-  wanted = options.wanted_rules() catch e {
+  var setup = Setup.usual()
+  if options.rules is some(file) {
+    contents = io.read(file.path()) catch e { return io.report(2, "chorus: {e}") }
+    setup = rules_file.parse(contents) catch e {
+      return io.report(
+        2,
+        "chorus: {file.text()}, line {e.number}: {system.unquoted_line(e.problem)}",
+      )
+    }
+  }
+
+  setup = options.applied_to(setup) catch e {
     return cli.report(cli.invalid("chorus", "--ignore: {e.message}"))
   }
 
@@ -115,8 +125,8 @@ fn main() -> u8 {
     )
   }
 
-  var files = Watcher(options.folder.path()), hosts = Fleet(options.choice())
-  hosts.set_rules(wanted)
+  var files = Watcher(options.folder.path()), hosts = Fleet(setup.choice)
+  hosts.set_rules(setup.rules)
   _ = files.poll(edit hosts) catch e { return io.report(1, "chorus: {e}") }
 
   var screen = Screen { app: App(hosts), out, warnings: files.warnings }

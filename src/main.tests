@@ -176,3 +176,27 @@ test "a rule of stars alone stops it before it takes the screen" {
     and Stdout.out.is_empty()
     and Log.lines.any(line => line.contains("stars alone"))
 }
+
+test "the other options apply after a rules file" {
+  run_as_written()
+  io.save("apt.rules", "unmask host\npattern pid=*\nignore web1 *\n")
+  (arguments, expected) = each(
+    ("logs --rules apt.rules", "in 2 groups"),
+    ("logs --mask host --rules apt.rules", "in 1 group"),
+    ("logs --rules apt.rules -i web2*", "2 behind"),
+  )
+  Env.arguments = arguments.words().map(word => copy word)
+  Stdin.after(1s, "q")
+  expect main() == 0 and Stdout.out.contains(expected)
+}
+
+test "a rules file that's missing or wrong stops it before it takes the screen" {
+  run_as_written()
+  io.save("apt.rules", "# apt\n\nignore Hit:*\nmask colour\n")
+  (file, message) = each(
+    ("apt.rules", `apt.rules, line 4: "colour" isn't one of host, time`),
+    ("gone.rules", `"gone.rules": no such file`),
+  )
+  Env.arguments = ["logs", "--rules", file]
+  expect main() == 2 and Stdout.out.is_empty() and Log.lines.any(line => line.contains(message))
+}

@@ -1,0 +1,41 @@
+// The file that keeps rules and masks for the next run. Each line means what an option does.
+import system
+import ./masks { Choice, Kind, Pattern }
+import ./rules { Rule }
+
+pub data Setup { choice: Choice, rules: List<Rule> = [] }
+
+pub fn Setup.usual() -> Setup { Setup { choice: Choice.usual() } }
+
+pub data WrongLine { number: Int, problem: Text }
+
+// The file changes the usual masks. Bytes that aren't UTF-8 are read as on the command line.
+pub fn parse(contents: [u8]) -> Setup {
+  var setup = Setup.usual()
+  for at, line in system.decode_file_name(contents).lines() {
+    if line.is_blank() or line.starts_with("#") { continue }
+    if setup.apply(line) is some(problem) { fail WrongLine { number: at + 1, problem } }
+  }
+
+  setup
+}
+
+// Returns what's wrong with the line, if anything is.
+fn Setup.apply(edit self, line: Str) -> Text? {
+  (word, rest) = line.cut(' ')
+  value = rest else ""
+  match word {
+    "ignore" => @rules.push_unique(Rule.parse(value) catch e { return "{e.message}" })
+    "mask" | "unmask" => {
+      kind = Kind.from_name(value)
+        else return "\"{value}\" isn't one of {Kind.all.map(known => known.name).join(", ")}"
+
+      @choice.set(kind, word == "mask")
+    }
+    "pattern" =>
+      @choice.patterns.push_unique(Pattern.of(copy value) else return "a pattern can't be blank")
+    else => return "a line has to begin with ignore, mask, unmask or pattern, and then a space"
+  }
+
+  none
+}
