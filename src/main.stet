@@ -20,10 +20,11 @@ import ./watcher { Watcher }
 // No file is ever changed, replaced or removed.
 claim never uses files except [files.read, io.make_folders, io.save_new]
 
-// Every save goes through one of the two functions that claim what it holds.
-claim never uses io.save_new except [saving.save_hosts, saving.save_output]
+// Every save goes through one of the three functions that claim what it holds.
+claim never uses io.save_new except [saving.save_hosts, saving.save_output, saving.save_rules]
 claim never uses saving.save_hosts except [view.save_hosts]
 claim never uses saving.save_output except [original_view.save]
+claim never uses saving.save_rules except [view.save_rules]
 
 // Merges the output of one command on many hosts. FOLDER has a file for each host.
 data Options {

@@ -200,3 +200,44 @@ test "a rules file that's missing or wrong stops it before it takes the screen" 
   Env.arguments = ["logs", "--rules", file]
   expect main() == 2 and Stdout.out.is_empty() and Log.lines.any(line => line.contains(message))
 }
+
+// Runs the program, and returns what the terminal shows after each of these is typed.
+fn screens_after(arguments: List<Text>, typed: [Str]) -> List<Text> {
+  Env.arguments = arguments
+  for at, keys in typed { Stdin.after(2s * (at + 1), keys) }
+  Stdin.after(2s * (typed.size + 1), "q")
+  tasks.all(
+    () => main(),
+    () => {
+      _ = tasks.sleep(1s)
+      typed.map(_ => {
+        _ = tasks.sleep(2s)
+        shown()
+      })
+    },
+  ).1
+}
+
+test "the next run can start with the rules and masks that w saved" {
+  run_as_written()
+  io.append_lines("logs/web1.log", "  linux-image-6\n\n# note\ngot 5 MB in 3s\n")
+  (mask_sizes, look_around) = ("m\t\t\t\t ", ["", "m", "\x1b", "I"])
+  first = screens_after(
+    [
+      "logs", "--unmask", "duration", "--pattern", "pid=*", "-i", "  linux-image-*", "-i", "", "-i",
+      "#*",
+    ],
+    [mask_sizes, "\x1b"] + look_around + ["w", "w"],
+  )
+  expect first[7].contains("Saved the rules and masks in saved/rules-2.txt")
+  expect io.read("saved/rules-1.txt") == io.read("saved/rules-2.txt")
+
+  second = screens_after(["logs", "--rules", "saved/rules-1.txt"], look_around)
+  expect second == first[2..6] and second[0].contains("got ‹size› in 3s")
+  for rule in ["  linux-image-*", "", "#*"] {
+    expect second[3].contains("1 line on 1 host by '{rule}'")
+  }
+
+  third = screens_after(["logs", "--rules", "saved/rules-1.txt", "--mask", "duration"], [""])
+  expect third[0].contains("got ‹size› in ‹duration›")
+}

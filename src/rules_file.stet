@@ -7,6 +7,22 @@ pub data Setup { choice: Choice, rules: List<Rule> = [] }
 
 pub fn Setup.usual() -> Setup { Setup { choice: Choice.usual() } }
 
+// Every kind of mask is named, so the file doesn't depend on which are usual.
+pub fn Setup.contents(self) -> List<u8> {
+  var text = "# Rules and masks for chorus --rules\n"
+  for kind in Kind.all {
+    text.add(if @choice.kinds.has(kind) { "mask {kind.name}\n" } else { "unmask {kind.name}\n" })
+  }
+
+  // To a pattern, a line break is just the end of a word.
+  for pattern in @choice.patterns { text.add("pattern {pattern.replace("\n", " ")}\n") }
+  for rule in @rules {
+    text.add(if rule.text.is_empty() { "ignore\n" } else { "ignore {rule.text}\n" })
+  }
+
+  system.raw_name_bytes(text)
+}
+
 pub data WrongLine { number: Int, problem: Text }
 
 // The file changes the usual masks. Bytes that aren't UTF-8 are read as on the command line.

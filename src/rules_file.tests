@@ -39,3 +39,30 @@ test "a wrong line is refused, with its number" {
   )
   expect parse("# apt\n\nignore Hit:*\n{line}\nmask nothing\n") fails WrongLine { number: 4, .. }
 }
+
+const odd_bytes: List<u8> = ['a', ' ', '\t', '\r', '#', '*', '\\', 0x0c, 0xc3, 0xa9, 0xff]
+
+// As it would come from the command line.
+fn argument(picks: [u8]) -> Text {
+  system.decode_file_name(picks.map(pick => odd_bytes[pick % odd_bytes.size]))
+}
+
+test "what's saved reads back the same" (
+  kinds: List<Kind>,
+  patterns: List<List<u8>>,
+  typed: List<List<u8>>,
+) {
+  var setup = Setup { choice: Choice { kinds: Set.of(kinds) } }
+  for picks in patterns { setup.choice.patterns.push_unique("{argument(picks)}a") }
+  for picks in typed {
+    setup.rules.push_unique(Rule.parse(argument(picks)) catch :only_stars { continue })
+  }
+
+  expect parse(setup.contents()) == setup
+}
+
+test "a pattern that has a line break is saved as the same words" {
+  setup = Setup { choice: Choice { kinds: Set(), patterns: ["pid\nignore a*", "b\r"] } }
+  expect parse(setup.contents())
+    == Setup { choice: Choice { kinds: Set(), patterns: ["pid ignore a*", "b"] } }
+}

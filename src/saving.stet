@@ -2,6 +2,7 @@
 // last list.
 import io
 import ./fleet
+import ./rules_file { Setup }
 
 // Returns the file's path, to show.
 fn save_numbered(folder: Path, stem: Str, extension: Str, contents: [u8]) -> Text {
@@ -33,4 +34,11 @@ pub fn save_output(folder: Path, host: Str, output: [u8]) -> Text {
   claim if succeeds { io.save_new returned _ }
 
   save_numbered(folder, host, "log", output)
+}
+
+pub fn save_rules(folder: Path, setup: Setup) -> Text {
+  claim before io.save_new(_, saved, _) { saved == setup.contents() }
+  claim if succeeds { io.save_new returned _ }
+
+  save_numbered(folder, "rules", "txt", setup.contents())
 }

@@ -8,6 +8,7 @@ import ./mask_dialog { MaskDialog }
 import ./original_view { Reader }
 import ./panels
 import ./rule_dialog { RuleDialog }
+import ./rules_file { Setup }
 import ./saving
 import ./transcript_view
 import ./wording { behind_style, faint, host_count, strong }
@@ -39,6 +40,10 @@ pub fn show(edit screen: Screen) {
   } else if edit screen.ignored is some(list) {
     summary(screen.app)
     list.show(edit screen.app, edit screen.notice)
+    if ui.is_pressed(:char('w'), help: "save rules") {
+      screen.notice = save_rules(screen.app, screen.out)
+    }
+
     if ui.is_pressed(:escape, help: "back") { screen.ignored = none }
   } else {
     merged_view(edit screen)
@@ -151,6 +156,17 @@ fn save_hosts(edit screen: Screen) -> Text {
   path = saving.save_hosts(screen.out, names) catch e { return "Not saved: {e.unquoted()}" }
   screen.app.clear_marks()
   "Saved {host_count(names.size)} in {path}"
+}
+
+// Returns what to tell the user.
+fn save_rules(state: App, out: Path) -> Text {
+  claim before saving.save_rules(_, saved) {
+    identical(saved.choice, state.fleet.choice) and identical(saved.rules, state.fleet.sieve.rules)
+  }
+
+  setup = Setup { choice: state.fleet.choice, rules: state.fleet.sieve.rules }
+  path = saving.save_rules(out, setup) catch e { return "Not saved: {e.unquoted()}" }
+  "Saved the rules and masks in {path}"
 }
 
 fn warnings(all: [Text]) {

@@ -832,6 +832,11 @@ test "the list scrolls both ways, and shows only whole names" {
   expect cursor_line(shown.press("\x1b[C")).ends_with("x  web1 web2 web3")
 }
 
+test "w says so if it can't save" {
+  Fs.free_bytes = 0
+  expect screen_after("Iw").contains("Not saved") and Fs.files.is_empty()
+}
+
 test "closing the list or the box makes no new choice" {
   var shown = viewer_with_grown_group()
   for keys in ["I", "j", "\x1b", "i", "\x1b"] { _ = shown.press(keys) }
