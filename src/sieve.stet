@@ -1,5 +1,6 @@
 // Remembers which rule ignores each phrase, so that a text is matched only once, however many hosts
 // say it and however often they're merged.
+import parallel
 import ./phrases { Key }
 import ./rules { Rule, first_match }
 
@@ -26,7 +27,7 @@ pub fn Sieve.catch_up(edit self, texts: [List<u8>]) {
   proved require @rule_of.size <= texts.size and @is_for(texts[..@rule_of.size])
   claim identical(@rules, old @rules) and @is_for(texts)
 
-  for text in texts[@rule_of.size..] { @rule_of.push(first_match(@rules, text)) }
+  @rule_of.append(parallel.map(texts[@rule_of.size..], text => first_match(@rules, text)))
 }
 
 pub spec fn Sieve.keeps(self, key: Key) -> Bool { key < @rule_of.size and @rule_of[key] is none }
