@@ -8,7 +8,9 @@ import ./lanes
 import ./lineup
 import ./masking
 import ./phrases { Key }
+import ./rules
 import ./story { RowId, Story }
+import ./tallies
 import ./tracks
 import ./transcript { Entry, Transcript, last_row }
 import ./turns
@@ -41,6 +43,8 @@ pub type Merge {
 pub fn Merge.new(hosts: Fleet) -> Merge {
   claim result.spells_out(hosts)
   claim identical(result.groups, groups.form(as_slices(hosts.streams())))
+  claim identical((result.story, result.paths), tell(as_slices(hosts.streams()), result.groups))
+  claim identical(result.transcript, Transcript(result.story, result.paths, masked_endings(hosts)))
   claim result.transcript.has_endings_of(result.paths, masked_endings(hosts))
   claim result.is_mid_line == masked_endings(hosts).map(text => not text.is_empty())
 
@@ -113,6 +117,9 @@ pub fn Merge.text(self, hosts: Fleet, row: RowId) -> [u8] {
 
 // How many of the hosts' whole lines are left out.
 pub fn Merge.ignored_count(self, hosts: Fleet) -> Int {
+  proved require @spells_out(hosts)
+  claim result == hosts.hosts.sum(host => host.keys.count(key => not hosts.sieve.keeps(key)))
+
   hosts.hosts.sum(host => host.keys.size) - @paths.sum(path => path.size)
 }
 

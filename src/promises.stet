@@ -111,3 +111,24 @@ pub proof fn agreement_makes_no_branch(merge: Merge, hosts: Fleet, host: HostId)
 
   prove every move: turns.Move { not turns.makes(merge.transcript.layout, path, move) }
 }
+
+// Each whole line of a host is either a step of its path through the transcript, or else in the
+// list of what's ignored, and never both.
+pub proof fn no_line_vanishes(merge: Merge, hosts: Fleet, host: HostId, line: Size) {
+  require merge.spells_out(hosts) and host < hosts.hosts.size and line < hosts.hosts[host].keys.size
+
+  spec key = hosts.hosts[host].keys[line]
+
+  claim if tallies.list_ignored(hosts) returns items {
+    merge.line_numbers[host].has(line) != any item in items { item.covers(hosts, key) }
+  }
+}
+
+// A line is in its host's stream, which is all that the groups and the story are made from, just
+// when no rule matches it as it's masked now.
+pub proof fn only_matching_lines_are_left_out(hosts: Fleet, host: HostId, line: Size) {
+  require host < hosts.hosts.size and line < hosts.hosts[host].keys.size
+  claim hosts.sieve.keeps(hosts.hosts[host].keys[line])
+    == (rules.first_match(hosts.sieve.rules, hosts.masks.apply(hosts.hosts[host].lines[line]).text)
+      is none)
+}
