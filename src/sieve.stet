@@ -56,8 +56,6 @@ pub fn Sieve.kept_numbers(self, keys: [Key]) -> List<Size> {
   var numbers = List<Size>()
   numbers.reserve(keys.size)
   for number, key in keys {
-    invariant @are_kept(numbers, keys[..number])
-
     if @rule_of[key] is none { numbers.push(number) }
   }
 

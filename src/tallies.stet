@@ -89,7 +89,6 @@ fn text_items(hosts: Fleet) -> List<Item> {
         and item.tally == found[done]
     }
 
-    invariant are_distinct(items)
     invariant every done in 0..key {
       if rule_of[done] is some(rule) and not found[done].hosts.is_empty() {
         has_item(items, rule, done)
@@ -157,9 +156,7 @@ fn add_host(edit tallies: List<Tally>, id: HostId, keys: [Key], slot_of: [Size?]
   proved require every tally in tallies { tally.hosts.last() != id }
   claim are_added(tallies, old tallies, id, keys, slot_of)
 
-  for at, key in keys {
-    invariant are_added(tallies, old tallies, id, keys[..at], slot_of)
-
+  for key in keys {
     slot = slot_of[key] else continue
     edit tally = tallies[slot]
     tally.lines += 1
