@@ -34,6 +34,9 @@ pub type Merge {
   claim @transcript.has_head_counts(@story, @paths) and @transcript.has_lines_of(@story, @paths)
   claim @transcript.has_turns_of(@paths)
   claim @transcript.layout.runs_straight() and tracks.leaves_in_time(@story, @transcript.layout)
+  claim @line_numbers.size == @paths.size and every host, numbers in @line_numbers {
+    numbers.size == @paths[host].size and fleet.is_ascending(numbers)
+  }
   // No list has a host twice.
   claim every group in @groups { fleet.is_ascending(group.members) }
   claim every entry in @transcript.entries {
@@ -179,6 +182,10 @@ fn Merge.steps_up_to(self, host: HostId, row: RowId) -> Size {
 
 // How many lines a host had written by its last one at this row or above it, ignored ones included.
 pub fn Merge.lines_up_to(self, host: HostId, row: RowId) -> Size {
+  claim every at, step in @paths[host] {
+    (@line_numbers[host][at] < result) == (@transcript.line_of(step) <= @transcript.line_of(row))
+  }
+
   steps = @steps_up_to(host, row)
   if steps == 0 { 0 } else { @line_numbers[host][steps - 1] + 1 }
 }
