@@ -28,7 +28,7 @@ pub fn RuleDialog.open(state: App) -> RuleDialog? {
 pub fn RuleDialog.show(edit self, edit state: App, edit notice: Text) -> Bool {
   var is_open = true
   ui.dialog("rule", "Ignore the lines that match", width: :percent(95), () => {
-    is_entered = ui.text_input("draft", edit @draft, placeholder: "(blank lines)")
+    is_entered = ui.text_input("draft", edit @draft, placeholder: "(blank lines)", max_rows: 4)
     {
       rule = Rule.parse(@draft)
       ui.label("This would also ignore {wording.lines_on_hosts(@tally(state, rule))}.")

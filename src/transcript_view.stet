@@ -9,9 +9,13 @@ import ./wording { behind_style, faint, lane_color, masked_runs, strong }
 const count_width = 6
 const lanes_start = 2 * count_width + 2
 
+// The row of keys at the bottom is full at 80 columns, and a second one would shrink the panels.
+const more_keys = "i ignore  I list ignored "
+
 // `left` is how many columns of the text have been scrolled out of sight.
 pub fn draw(edit frame: Frame, state: App, left: Size) {
   frame.put(0, 0, "said".pad_start(count_width) + "here".pad_start(count_width), faint)
+  frame.put(max(frame.columns - more_keys.size, lanes_start), 0, more_keys, faint)
   entries = state.merge.transcript.entries
   height = max(frame.rows - 1, 0)
 

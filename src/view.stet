@@ -38,7 +38,7 @@ pub fn show(edit screen: Screen) {
     reader.show(screen.app, screen.out, edit screen.notice)
     if ui.is_pressed(:escape, help: "back") or ui.is_pressed(:enter) { screen.reader = none }
   } else if edit screen.ignored is some(list) {
-    summary(screen.app)
+    summary(screen.app, "")
     list.show(edit screen.app, edit screen.notice)
     if ui.is_pressed(:char('w'), help: "save rules") {
       screen.notice = save_rules(screen.app, screen.out)
@@ -56,7 +56,7 @@ pub fn show(edit screen: Screen) {
 }
 
 fn merged_view(edit screen: Screen) {
-  summary(screen.app)
+  summary(screen.app, if screen.app.is_following() { "following " } else { "End to follow " })
   ui.with_size((_, rows) => {
     panel_rows = min(rows / 3 + 1, max_panel_rows)
     ui.canvas((edit frame) => transcript_view.draw(edit frame, screen.app, screen.left))
@@ -75,7 +75,7 @@ fn merged_view(edit screen: Screen) {
   ignoring_keys(edit screen)
 }
 
-fn summary(state: App) {
+fn summary(state: App, hint: Str) {
   behind = state.merge.hosts_where(host => state.merge.is_behind(host)).size
   groups = state.merge.groups.size.with_noun("group", "groups")
   ignored = state.merge.ignored_count(state.fleet)
@@ -89,12 +89,7 @@ fn summary(state: App) {
 
     // With ignored lines, the counts can need the whole row.
     ui.styled_text(runs, wraps: false, width: if ignored > 0 { :fit } else { :fill })
-    ui.label(
-      if state.is_following() { "following " } else { "End to follow " },
-      style: faint,
-      align: :right,
-      width: if ignored > 0 { :fill } else { :auto },
-    )
+    ui.label(hint, style: faint, align: :right, width: if ignored > 0 { :fill } else { :auto })
   })
 }
 
@@ -122,13 +117,14 @@ fn visiting_keys(edit screen: Screen) {
   if ui.is_pressed(:escape) { screen.app.end_visit() }
 }
 
+// The transcript's heading lists these keys.
 fn ignoring_keys(edit screen: Screen) {
-  if ui.is_pressed(:char('i'), help: "ignore") {
+  if ui.is_pressed(:char('i')) {
     screen.rule_dialog = RuleDialog.open(screen.app)
     if screen.rule_dialog is none { screen.notice = "There's nothing to ignore here." }
   }
 
-  if ui.is_pressed(:char('I'), help: "list ignored") { screen.ignored = IgnoredList() }
+  if ui.is_pressed(:char('I')) { screen.ignored = IgnoredList() }
   if edit screen.rule_dialog is some(dialog)
       and not dialog.show(edit screen.app, edit screen.notice) {
     screen.rule_dialog = none

@@ -40,7 +40,7 @@ fn cursor_line(screen: Str) -> Text {
 test "the transcript branches and rejoins, with a head count beside each line" {
   expect screen_after("").starts_with("""
      6 hosts in 3 groups, 1 behind                                        following
-      said  here
+      said  here                                           i ignore  I list ignored
          6        ●   (start)
          6        ●   ‹host› starts at ‹time›
                   ├─╮ 2 branch off: h2 h3
@@ -717,6 +717,13 @@ test "i offers a rule for just the cursor's line, and the choice gains nobody by
   expect shown.save() == ["web3"]
 }
 
+test "the box shows all of a rule that's wider than the screen" {
+  var shown =
+    web_viewer(["Warning: Permanently added 'web1' (ED25519) to the list of known hosts.\n"])
+  box = shown.press("i").cut_text(box_title).1 else ""
+  expect box.contains("Warning: Permanently") and box.contains("hosts.")
+}
+
 test "marks stay when a rule is added" {
   var shown = web_viewer(kernel_runs)
   expect shown.press("n ni\r").contains("2 groups, 1 marked") and shown.save() == ["web3"]
@@ -773,7 +780,7 @@ fn items_on(screen: Str) -> List<Text> {
 test "I lists each rule's texts, and Space marks their hosts" {
   var shown = viewer_ignoring(["Hit:2*", "Hit:*"], apt_runs)
   expect shown.press("I").starts_with("""
-     5 hosts in 2 groups, 1 behind, 9 lines ignored                       following
+     5 hosts in 2 groups, 1 behind, 9 lines ignored
      hosts   each rule, and the texts that it hides
     >        4 lines on 4 hosts by 'Hit:2*'
          1   Hit:2 main  web2
@@ -796,7 +803,7 @@ test "d removes the cursor's rule, or the one that its text is under" {
   screen = shown.press(keys)
   expect screen.contains("9 lines on 5 hosts by 'Hit:*'")
     and cursor_line(screen).contains(at_cursor)
-  expect shown.press("d").starts_with(" 5 hosts in 4 groups  ")
+  expect shown.press("d").lines()[0] == " 5 hosts in 4 groups"
   expect shown.press("d j").contains("There are no rules.")
 }
 
@@ -843,8 +850,9 @@ test "closing the list or the box makes no new choice" {
   expect shown.save() == ["web3"]
 }
 
-test "the keys for ignoring are listed on a screen of 80 columns" {
-  expect screen_after("").contains("i ignore") and screen_after("").contains("shift+i list ignored")
+test "the keys for ignoring are listed on a screen of 80 columns, and take no row from it" {
+  screen = screen_after("gs")
+  expect screen.contains("i ignore  I list ignored") and chosen_on(screen).size == 6
 }
 
 type Step = key(u8) | write(u8, u8) | remove(u8) | resize(u8, u8)
