@@ -42,6 +42,8 @@ Build it with `stet build`. Then, to watch a pretend upgrade of 200 servers:
 | s | Saves the marked hosts' names, or else the chosen ones', in saved/hosts-1.txt, -2 and so on. |
 | Enter | Shows a chosen host's original lines. There, n is the next host and s saves an exact copy. |
 | m | Changes the masks. |
+| i | Opens a box with a rule to ignore the line at the cursor, or a branch's first line. |
+| I | Lists what's ignored. There, Space marks hosts, d removes a rule and w saves the rules. |
 | Arrows, j, k, Page Up, Page Down | Move. Unless a group is chosen, this chooses the hosts on that line. |
 | Home or g, End or G | Go to the top, or follow the end. |
 | q | Quits. |
@@ -57,7 +59,57 @@ word and `?` is one character. A backslash makes the next character plain, so wr
     tmp/main tmp/logs --mask size --unmask duration --pattern 'pid=*' --out tmp/again
 
 With 200 hosts and a million lines in all, it starts in under 1 s and takes about 170 MB, or 400 MB
-if they're in color. If the hosts all differ, that's up to about 3 s and 550 MB.
+if they're in color. If the hosts all differ, that's up to about 3 s and 550 MB. Twenty rules add
+next to nothing unless most lines differ. Then they add about half a second, changing one takes about
+a second, and memory can reach 750 MB.
+
+## Ignoring harmless lines
+No mask helps where only some hosts say a line. In this run, such lines make over 100 groups:
+
+    python3 demo/upgrade.py tmp/logs --noisy &
+    tmp/main tmp/logs
+
+     200 hosts in 111 groups, 3 behind
+       200        ●   (start)
+    >             ├─╮ 41 branch off: web-001 web-003 web-004 web-008 and 37 more
+        41        │ ● Warning: Permanently added '‹host›' (ED25519) to the list
+
+Go to a harmless line with f or n, and press i. The box has a rule for just that line. Edit it if you
+like, as from `Hit:1 bookworm-main InRelease` to `Hit:*`. The box says how many more lines that would
+ignore, and Enter adds it. With four rules, n goes straight to the failures:
+
+     200 hosts in 6 groups, 3 behind, 839 lines ignored
+       200        ●   (start)
+                  ├─╮ 1 branches off: web-053
+    >    1     1  │ ■ ssh: connect to host ‹host› port 22: Connection refused
+
+A rule that's too wide could hide an error, so press I to see what each hides. The texts that fewest
+hosts said come first, and a line counts under the first rule that matches it. Left and Right scroll
+a long text, and Esc goes back. A host's original lines still have the ignored ones, each beside a ~.
+
+     hosts   each rule, and the texts that it hides
+    >        597 lines on 199 hosts by 'Hit:*'
+        62   Hit:2 bookworm-updates InRelease  web-009 web-012 web-015 web-019
+        63   Hit:1 bookworm-security InRelease  web-005 web-007 web-008 web-009
+
+There, w saves the rules and the masks in saved/rules-1.txt, -2 and so on. Start the next run with
+that file. The other options apply after it, and `--ignore`, or `-i`, adds a rule.
+
+    tmp/main tmp/logs --rules saved/rules-1.txt --ignore 'Get:*'
+
+Each line of the file is `ignore RULE`, `mask KIND`, `unmask KIND` or `pattern WORDS`. Blank lines,
+and those that begin with #, are skipped. If a line is wrong, chorus says which, and exits with 2.
+
+    unmask size
+    ignore Warning: Permanently added *
+    ignore Hit:*
+    ignore W: ‹host› has * old kernels
+    ignore
+
+A rule is a pattern for a whole line, as it reads under the current masks. `*` is any text, `?` is one
+character, and a backslash makes the next character plain. Case and leading spaces count, and trailing
+spaces don't. The empty rule, which is last above, matches blank lines. A rule of stars alone is
+refused, and an unfinished line is never ignored.
 
 ## Limits
 - A file doesn't say whether its host is slow, hung or finished. So a host that stops without a word
@@ -87,15 +139,28 @@ if they're in color. If the hosts all differ, that's up to about 3 s and 550 MB.
 These hold for every input, in the calls that return. It isn't proved that nothing panics. The proofs
 begin at the bytes that were read for each host, and end at the transcript's entries and at what's
 handed to the disk to save. Where a claim repeats a call of the program's own, such as masking a line
-or merging, it supposes that the call returns.
+or merging, it supposes that the call returns. Under Groups and The transcript, a host's lines are
+those that aren't ignored.
 
 **A host's output** (src/fleet.stet, src/masking.stet, src/merge.stet, src/original_view.stet)
 - The merged view gives back all the bytes that were read for a host, and that's what an exact copy
-  holds. This covers splitting them into lines, changing the masks, and hosts that come and go.
+  holds. This covers splitting them into lines, ignoring lines, changing the masks, and hosts that
+  come and go.
 - Lines are compared as equal just when today's masks make them so, and those masks are made from
   the current choice and every host's name. What the masks recognize is only tested.
 - A host's lines don't depend on the pieces in which its bytes arrived, and the merged view is never
   out of date with what has been read (src/app.stet, src/watcher.stet).
+
+**Ignoring** (src/sieve.stet, src/tallies.stet, src/merge.stet, src/promises.stet)
+- A whole line is ignored just when a rule matches it under today's masks, whenever it arrived. What
+  a rule matches, and that the first of several is taken, is only tested.
+- Each whole line of each host is either on its path through the transcript or in the list that's
+  made for I, never both. The count for the header is that of the ignored lines.
+- That list has each rule and each ignored text once, with the number of its lines and just the hosts
+  that said them.
+- The groups, head counts and forks are worked out from nothing but the lines that aren't ignored and
+  the unfinished ones. That they're the same as if the others had never been written is only tested,
+  since the numbers that stand for the lines can differ.
 
 **Groups** (src/groups.stet)
 - Every host is in exactly one group, and no two hosts in a group have different whole lines, once
@@ -129,13 +194,13 @@ or merging, it supposes that the call returns.
   that are behind or in the middle of a line there, or else nobody. Which of these it is, and which
   group or entry, is only tested.
 - The chosen hosts are just the visited ones that were picked when the choice was made, or all of
-  them while you follow the end with no group chosen. New output, files and masks, marking, and a
-  move while a group is chosen never add to those that were picked, and one that starts again or
-  goes is dropped. Which keys make a choice, and whom they pick, is only tested.
-- Marking and unmarking change just the chosen hosts' marks, and u or a saved list clears them all.
-  New output, a move or a save that fails changes none.
-- The program touches files only to read them, to make folders and to save a list or an exact copy
-  under a name that's free. A save that succeeds has written one file.
+  them while you follow the end with no group chosen. New output, files, masks and rules, marking,
+  and a move while a group is chosen never add to those that were picked, and one that starts again
+  or goes is dropped. Which keys make a choice, and whom they pick, is only tested.
+- In the transcript, marking and unmarking change just the chosen hosts' marks, and u or a saved list
+  clears them all. New output, a change of rules, a move or a save that fails changes none.
+- The program touches files only to read them, to make folders and to save a list, an exact copy or
+  the current rules and masks under a name that's free. A save that succeeds has written one file.
 
 ## What's only tested
 - Reading the files, and noticing one that's replaced, emptied or removed. So the way from a file to
@@ -146,8 +211,11 @@ or merging, it supposes that the call returns.
   lane goes on. So is the line that sets a group apart, and that every unfinished line is listed.
 - Which lane each branch is drawn in, and that only a dead end's own hosts are drawn through it while
   a lane is free. The test follows each host of drawn fleets down the screen.
+- The rule that i offers and its counts, the order of I's list, its cursor, and whom Space marks there.
+- That a saved rules file reads back the same, and which files and rules are refused.
 - That the whole picture is the same whatever order the output arrived in.
 - Drawing the entries, the counts and the panels on the screen, what each key does, and that the
   choice stays with its hosts as output arrives, and as some of them start again or go.
 
-test/run.stet runs the built program on 200 hosts and a million lines.
+test/run.stet runs the built program on 200 hosts and a million lines, and test/rules.py times that
+with twenty rules.

@@ -1,5 +1,8 @@
 #!/usr/bin/env python3
-"""Pretends to upgrade 200 servers for about half a minute, with a log for each in FOLDER."""
+"""Pretends to upgrade 200 servers for about half a minute, with a log for each in FOLDER.
+
+With --noisy, each host also says some harmless lines that the others may not.
+"""
 import random
 import sys
 import time
@@ -41,14 +44,31 @@ def upgrade(host, trouble):
     yield f"[{time.strftime('%H:%M:%S')}] {host} finished in {random.uniform(20, 90):.1f}s\n"
 
 
+def with_noise(host, lines):
+    """Yields what the host writes, along with some harmless lines."""
+    if random.random() < 0.3:
+        yield f"Warning: Permanently added '{host}' (ED25519) to the list of known hosts.\n"
+    for line in lines:
+        yield line
+        if line.startswith("Reading"):
+            for number, source in enumerate(random.sample(["main", "updates", "security"], 3), 1):
+                yield f"Hit:{number} bookworm-{source} InRelease\n"
+            if random.random() < 0.5:
+                yield f"W: {host} has {random.randint(2, 9)} old kernels\n"
+            if random.random() < 0.5:
+                yield "\n"
+
+
 def main():
-    if len(sys.argv) != 2:
-        sys.exit("usage: upgrade.py FOLDER")
+    if len(sys.argv) < 2 or sys.argv[2:] not in ([], ["--noisy"]):
+        sys.exit("usage: upgrade.py FOLDER [--noisy]")
     folder = Path(sys.argv[1])
     folder.mkdir(parents=True, exist_ok=True)
     troubles = [name for name, count in TROUBLES.items() for _ in range(count)]
     trouble_of = dict(zip(random.sample(HOSTS, len(troubles)), troubles))
     running = {host: upgrade(host, trouble_of.get(host)) for host in HOSTS}
+    if sys.argv[2:]:
+        running = {host: with_noise(host, lines) for host, lines in running.items()}
     for host in HOSTS:
         (folder / f"{host}.log").write_text("")
     while running:
