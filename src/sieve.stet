@@ -27,6 +27,8 @@ pub fn Sieve.catch_up(edit self, texts: [List<u8>]) {
   proved require @rule_of.size <= texts.size and @is_for(texts[..@rule_of.size])
   claim identical(@rules, old @rules) and @is_for(texts)
 
+  // Threads would only slow a run that has no rules.
+  if @rules.is_empty() { return @rule_of.grow_to(texts.size, none) }
   @rule_of.append(parallel.map(texts[@rule_of.size..], text => first_match(@rules, text)))
 }
 
