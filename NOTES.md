@@ -1,7 +1,11 @@
 # Notes
 
 ## Open questions
-None.
+- Is a host done if ignored lines follow its good last line, or if that line is itself ignored? The
+  ticket for `--done` doesn't say. It's done in both cases, since an ignored line is harmless and
+  puts no host behind. So an ignore rule that hides an error after that line also makes the host done.
+- Should a host join the rest if it stops being done, starts again or appears after r? Rule 13 says
+  that it can't be saved unasked, so it doesn't join. The panel's title shows it, and r chooses afresh.
 
 ## Rules that must always hold
 1. Every host is in exactly one group.
@@ -20,8 +24,8 @@ None.
     the next line in that line's lane. That goes for a branch of a branch too.
 12. Where a host branches off or skips ahead, the nearest line above, in the lane that it leaves, is
     the one that it had just said.
-13. Unless I'm following the end with no group chosen, s saves only hosts that I marked, or that were
-    in the choice when I made it.
+13. Unless I'm following the end with neither a group nor the rest chosen, s saves only hosts that I
+    marked, or that were in the choice when I made it.
 14. While a lane is free, no host is drawn through a dead end that it didn't enter, and nothing leads
     on down from a ■.
 15. No line vanishes. Each whole line of each host is counted either in the transcript or in I's
@@ -29,6 +33,9 @@ None.
 16. The groups, head counts and forks are just those that I'd get if the ignored lines had never
     been written.
 17. An unfinished line is never ignored.
+18. If nothing is marked and no file changes, r and then s save just the hosts that aren't done, each
+    once.
+19. `--done` changes no group, head count or fork.
 
 ## Other rules
 - A host's name is its file's, without a final .log, .out or .txt. The part before its first dot is
@@ -58,10 +65,10 @@ None.
 - As output arrives, the cursor stays with the first of the hosts that it chose. If that host's
   branch, skip or rejoin goes, the cursor moves to the host's line there, and if its unfinished line
   is finished, to that line.
-- A host leaves the choice while it isn't in the chosen line, fork or group. It's chosen again if it
-  returns there, as when a mask is changed and changed back.
+- A host leaves the choice while it isn't in the chosen line, fork or group, or after r, while it's
+  done. It's chosen again if it returns there, as when a mask is changed and changed back.
 - A chosen host that starts a new attempt, or whose file is removed, is out of the choice for good.
-  That stays with the rest. When none is left, nobody is chosen until the next choice is made.
+  That stays with the others. When none is left, nobody is chosen until the next choice is made.
 - A b or an f that finds nothing makes no new choice, and nor does an Esc that closes a host's
   original lines, the masks, i's box or I's list.
 - A marked host stays marked, and is saved, even if its file is removed.
@@ -69,7 +76,7 @@ None.
 - Saving unmarks every host. The folder to save in can't be the watched one, but may be inside it.
 - Masks and rules that are changed on the screen last until the program ends, unless w saves them.
 - Adding or removing a rule is like changing a mask: marks stay, and the choice gains nobody, unless
-  I'm following the end with no group chosen.
+  I'm following the end with neither a group nor the rest chosen.
 - While the cursor's line is ignored, the cursor is on its host's last line before that one.
 - A line has no spaces at its end for a rule to match, so `W: *` doesn't match "W: ".
 - Spaces and tabs at the end of a rule are dropped, even after a backslash. A backslash that ends a
@@ -79,3 +86,10 @@ None.
   cursor moves to its rule, and if that goes, to the next rule, or else the last.
 - In a rules file, a later `mask` or `unmask` overrides an earlier one. w writes a line for every
   kind of mask, and writes a line break in a pattern as a space.
+- A host with no whole line isn't done, even by the empty rule. One that has only reset its color
+  after a good last line is done, since it isn't in the middle of a line.
+- r leaves the cursor where it is. If every host is done, a move still chooses nobody until Esc.
+- After r, a host's last line in the panel is the one that it's in the middle of, or else its last
+  that isn't ignored, as it wrote it.
+- After r, the title "2 of 3, 1 finished" counts the hosts that r chose. If a host that isn't done is
+  left out of the choice, it's "2 of 3 not done" instead, and counts all those that aren't done.
