@@ -4,7 +4,7 @@ part proofs/fleet
 import ./masking { Detail }
 import ./masks { Choice, Masks }
 import ./phrases { Key, Phrases }
-import ./rules { Rule }
+import ./rules { Rule, first_match }
 import ./sieve { Sieve }
 
 // A position in `Fleet.hosts`.
@@ -98,6 +98,8 @@ pub type Fleet {
   pub readonly choice: Choice,
   pub readonly masks: Masks,
   pub readonly sieve: Sieve,
+  // These match the last line of a good run.
+  pub readonly done_rules: List<Rule> = [],
 }
   // No line is lost, and none is left as some earlier masks made it.
   claim every host in @hosts { host.is_current(@masks, @phrases) }
@@ -253,6 +255,8 @@ pub fn Fleet.set_rules(edit self, take wanted: List<Rule>) {
   @sieve = Sieve(wanted, @phrases.texts)
 }
 
+pub fn Fleet.set_done_rules(edit self, take wanted: List<Rule>) { @done_rules = wanted }
+
 pub fn Fleet.append(edit self, host: HostId, bytes: [u8]) {
   claim @hosts[host].output() == (old @hosts)[host].output() + bytes
   claim @only_changes(old self, host) and @hosts[host].attempt() == (old @hosts)[host].attempt()
@@ -287,6 +291,16 @@ pub fn Fleet.streams(self) -> List<List<Key>> {
   claim result.size == @hosts.size and every at, host in @hosts { result[at] == @stream(host) }
 
   @hosts.map(host => @sieve.kept_keys(host.keys))
+}
+
+// Whether one of the host's whole lines matches a done rule, and any after it are ignored.
+pub fn Fleet.ends_well(self, host: HostId) -> Bool {
+  for key in reverse @hosts[host].keys {
+    if first_match(@done_rules, @phrases.texts[key]) is not none { return true }
+    if @sieve.rule_of[key] is none { return false }
+  }
+
+  false
 }
 
 // Two hosts' lines are compared as equal just when the masks make them so.

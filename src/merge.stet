@@ -28,6 +28,8 @@ pub type Merge {
   pub readonly departures: List<Size?>,
   // For each host, whether there's anything to see after its last line break.
   pub readonly is_mid_line: List<Bool>,
+  // For each host, whether it has ended as a done rule says, and hasn't begun another line.
+  pub readonly is_done: List<Bool>,
 }
   claim @story.has_paths(@paths) and @story.is_covered_by(@paths)
   claim @transcript.layout.has_main_lane() and lanes.are_heirs(@story, @transcript.layout.heir)
@@ -59,6 +61,10 @@ pub fn Merge.new(hosts: Fleet) -> Merge {
   Merge {
     transcript: Transcript(merged, paths, endings),
     is_mid_line: endings.map(text => not text.is_empty()),
+    is_done: List.filled_by(
+      endings.size,
+      host => endings[host].is_empty() and hosts.ends_well(host),
+    ),
     departures: List.filled_by(formed.size, index => groups.departure(streams, formed, index)),
     line_numbers: hosts.hosts.map(host => hosts.sieve.kept_numbers(host.keys)),
     groups: formed,
@@ -203,15 +209,16 @@ pub fn Merge.has_said(self, host: HostId, row: RowId) -> Bool {
   last_row(path[..@steps_up_to(host, row)]) == row
 }
 
-// Another host has gone on from this one's last line.
+// The host isn't done, and another has gone on from its last line.
 pub fn Merge.is_behind(self, host: HostId) -> Bool {
-  claim result == any path in @paths {
-    any step in 0..path.size {
-      story.row_before(path, step) == transcript.end_of(@paths[host])
-    }
-  }
+  claim result
+    == (not @is_done[host] and any path in @paths {
+      any step in 0..path.size {
+        story.row_before(path, step) == transcript.end_of(@paths[host])
+      }
+    })
 
-  not @story.rows[last_row(@paths[host])].next.is_empty()
+  not @is_done[host] and not @story.rows[last_row(@paths[host])].next.is_empty()
 }
 
 pub fn Merge.is_waiting(self, host: HostId) -> Bool { @is_behind(host) or @is_mid_line[host] }
@@ -268,13 +275,15 @@ pub spec fn Merge.are_waiting_at(self, hosts: [HostId], row: RowId) -> Bool {
     }
 }
 
-// This is the host's last whole line, and either another has gone on or it has begun the next.
+// This is the host's last whole line, and either it has begun the next, or it isn't done and
+// another has gone on.
 spec fn Merge.waits_at(self, host: HostId, row: RowId) -> Bool {
   host < @paths.size
     and transcript.end_of(@paths[host]) == row
-    and (@is_mid_line.get(host) == true or any path in @paths {
-      any step in 0..path.size { story.row_before(path, step) == row }
-    })
+    and (@is_mid_line.get(host) == true
+      or (@is_done.get(host) == false and any path in @paths {
+        any step in 0..path.size { story.row_before(path, step) == row }
+      }))
 }
 
 pub fn Merge.hosts_of(self, entry: Entry) -> List<HostId> {

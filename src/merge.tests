@@ -166,3 +166,52 @@ test "the picture is the one that there'd be if the ignored lines had never been
     expect sifted.text(noisy, row) == plain.text(quiet, row)
   }
 }
+
+fn is_done(output: Str, done: Str, ignored: Str) -> Bool {
+  var hosts = fleet_of([output])
+  hosts.set_done_rules([rule_of(done)])
+  hosts.set_rules([rule_of(ignored)])
+  Merge(hosts).is_done[0]
+}
+
+test is_done {
+  "Start\nDone\n", "Done", "W:*"                => true
+  "h0 took 7s \r\n", "‹host› took *", "W:*"     => true
+  "Done\nE: hook failed\n", "Done", "W:*"       => false
+  "Start\nDone", "Done", "W:*"                  => false
+  "Done\nReboot? ", "Done", "W:*"               => false
+  "\x1b[32mDone\n\x1b[0m", "Done", "W:*"        => true
+  "", "", "W:*"                                 => false
+  "Start\n\n", "", "W:*"                        => true
+  "Done\nW: a\nW: b\n", "Done", "W:*"           => true
+  "Done\nE: hook failed\nW: a\n", "Done", "W:*" => false
+  "Done\nW: overwrite? ", "Done", "W:*"         => false
+  "W: a\n", "Done", "W:*"                       => false
+  "Start\nDone\n\n", "Done", ""                 => true
+  "Start\nDone\n", "Done", "Done"               => true
+}
+
+test "done rules change only which hosts are done, and those aren't behind" (seed: u64) {
+  var rng = random.new(seed)
+  runs = varied_runs(edit rng)
+  endings = runs.map(_ => if rng.chance(0.2) { "<{rng.below(16)}>" } else { "" })
+  good = List.filled_by(rng.below(8), _ => Key(rng.below(16)))
+  ignored = List.filled_by(rng.below(6), _ => Key(rng.below(16)))
+  var hosts = fleet_of(runs.map(_ => ""))
+  hosts.set_rules(ignored.map(key => rule_of(line_for(key).trim())))
+  for host, run in runs {
+    hosts.append(host, run.map(line_for).join("") + endings[host])
+  }
+
+  plain = Merge(hosts)
+  hosts.set_done_rules(good.map(key => rule_of(line_for(key).trim())))
+  judged = Merge(hosts)
+  expect judged.groups == plain.groups and judged.departures == plain.departures
+  expect judged.paths == plain.paths and judged.transcript == plain.transcript
+  for host, run in runs {
+    last = run.last_where(key => good.has(key) or not ignored.has(key))
+    has_finished = endings[host].is_empty() and last is some(key) and good.has(key)
+    expect judged.is_done[host] == has_finished and not plain.is_done[host]
+    expect judged.is_behind(host) == (plain.is_behind(host) and not has_finished)
+  }
+}

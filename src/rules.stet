@@ -1,4 +1,5 @@
-// Rules for the lines to ignore. Each is a pattern for a whole masked line.
+// Rules for the lines to ignore, and for those that end a good run. Each is a pattern for a whole
+// masked line.
 import glob
 import system
 
