@@ -35,6 +35,7 @@ data Options {
   unmask: List<Kind>,  // don't mask this
   pattern: List<Pattern>,  // mask these words, where * is any part of a word, as in 'pid=*'
   ignore: List<cli.AnyText>,  // leave out the lines that match, where * is any text, as in 'Hit:*'
+  done: List<cli.AnyText>,  // a host is done when its last line matches, as in 'Finished in *'
 }
 
 Options is cli.Cli {
@@ -44,15 +45,33 @@ Options is cli.Cli {
   mask as "-m --mask KIND",
   unmask as "-u --unmask KIND",
   pattern as "-p --pattern WORDS",
-  ignore as "-i --ignore RULE"
+  ignore as "-i --ignore RULE",
+  done as "--done RULE"
 }
+
+data RefusedRule { message: LogLine }
 
 // The other options apply after the rules file.
 fn Options.applied_to(self, take setup: Setup) -> Setup {
   for kind in @mask { setup.choice.set(kind, true) }
   for kind in @unmask { setup.choice.set(kind, false) }
   for pattern in @pattern { setup.choice.patterns.push_unique(pattern) }
-  for typed in @ignore { setup.rules.push_unique(Rule.parse(typed.text())) }
+  for typed in @ignore {
+    rule = Rule.parse(typed.text()) catch e {
+      fail RefusedRule { message: "--ignore: {e.message}" }
+    }
+
+    setup.rules.push_unique(rule)
+  }
+
+  for typed in @done {
+    rule = Rule.parse(typed.text()) catch e {
+      fail RefusedRule { message: "--done: {e.message_for_done()}" }
+    }
+
+    setup.done_rules.push_unique(rule)
+  }
+
   setup
 }
 
@@ -108,9 +127,7 @@ fn main() -> u8 {
     }
   }
 
-  setup = options.applied_to(setup) catch e {
-    return cli.report(cli.invalid("chorus", "--ignore: {e.message}"))
-  }
+  setup = options.applied_to(setup) catch e { return cli.report(cli.invalid("chorus", e.message)) }
 
   out: Path = if options.out is some(folder) { folder.path() } else { "saved" }
   is_watched = io.is_same_file(out, options.folder.path()) catch e {
@@ -128,6 +145,7 @@ fn main() -> u8 {
 
   var files = Watcher(options.folder.path()), hosts = Fleet(setup.choice)
   hosts.set_rules(setup.rules)
+  hosts.set_done_rules(setup.done_rules)
   _ = files.poll(edit hosts) catch e { return io.report(1, "chorus: {e}") }
 
   var screen = Screen { app: App(hosts), out, warnings: files.warnings }

@@ -241,3 +241,32 @@ test "the next run can start with the rules and masks that w saved" {
   third = screens_after(["logs", "--rules", "saved/rules-1.txt", "--mask", "duration"], [""])
   expect third[0].contains("got ‹size› in ‹duration›")
 }
+
+fn write_three_endings() {
+  io.make_folders("runs")
+  io.save("runs/web1", "Start\nDone\n")
+  io.save("runs/web2", "Start\nW: slow mirror\nDone\n")
+  io.save("runs/web3", "Start\nNothing to do\n")
+}
+
+test "a host is done if its last line matches any --done" {
+  run_as_written()
+  write_three_endings()
+  (arguments, expected) = each(
+    ("--done,Done", "3 hosts in 3 groups, 2 done"),
+    ("--done,Done,--done,Nothing to do", "3 hosts in 3 groups, 3 done"),
+    ("--done,Start,--done,--- *", "3 hosts in 3 groups, 0 done"),
+  )
+  screens = screens_after("runs,{arguments}".split(',').map(word => copy word), [""])
+  expect screens[0].contains(expected)
+}
+
+test "a rule that's refused is reported under its own option" {
+  (option, rule, message) = each(
+    ("--done", "*", "--done: a rule of stars alone would match every line"),
+    ("--done", "a\nb", "--done: a rule can't have a line break"),
+    ("--ignore", "*", "--ignore: a rule of stars alone would ignore every line"),
+  )
+  Env.arguments = ["logs", option, rule]
+  expect main() == 2 and Stdout.out.is_empty() and Log.lines.any(line => line.contains(message))
+}

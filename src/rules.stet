@@ -12,6 +12,10 @@ pub table Refusal | message: LogLine {
   line_break      | "a rule can't have a line break"
 }
 
+pub fn Refusal.message_for_done(self) -> LogLine {
+  if self is :only_stars { "a rule of stars alone would match every line" } else { @message }
+}
+
 // These are always masked at the end of a line.
 const spaces = ascii_set(" \t\r")
 

@@ -3,7 +3,8 @@ import system
 import ./masks { Choice, Kind, Pattern }
 import ./rules { Rule }
 
-pub data Setup { choice: Choice, rules: List<Rule> = [] }
+// `rules` are for the lines to ignore.
+pub data Setup { choice: Choice, rules: List<Rule> = [], done_rules: List<Rule> = [] }
 
 pub fn Setup.usual() -> Setup { Setup { choice: Choice.usual() } }
 

@@ -77,19 +77,24 @@ fn merged_view(edit screen: Screen) {
 
 fn summary(state: App, hint: Str) {
   behind = state.merge.hosts_where(host => state.merge.is_behind(host)).size
+  done = state.merge.is_done.count(is_done => is_done)
   groups = state.merge.groups.size.with_noun("group", "groups")
   ignored = state.merge.ignored_count(state.fleet)
-  ui.row(() => {
-    runs: List<Run> = [
-      Run { text: " {host_count(state.fleet.hosts.size)} in {groups}", style: strong },
-      Run { text: if behind > 0 { ", {behind} behind" } else { "" }, style: behind_style },
-      Run { text: if state.marked.is_empty() { "" } else { ", {state.marked.size} marked" } },
-      Run { text: if ignored > 0 { ", {wording.line_count(ignored)} ignored " } else { "" } },
-    ]
+  runs: List<Run> = [
+    Run { text: " {host_count(state.fleet.hosts.size)} in {groups}", style: strong },
+    Run { text: if state.fleet.done_rules.is_empty() { "" } else { ", {done} done" } },
+    Run { text: if behind > 0 { ", {behind} behind" } else { "" }, style: behind_style },
+    Run { text: if state.marked.is_empty() { "" } else { ", {state.marked.size} marked" } },
+    Run { text: if ignored > 0 { ", {wording.line_count(ignored)} ignored" } else { "" } },
+  ]
 
-    // With ignored lines, the counts can need the whole row.
-    ui.styled_text(runs, wraps: false, width: if ignored > 0 { :fit } else { :fill })
-    ui.label(hint, style: faint, align: :right, width: if ignored > 0 { :fill } else { :auto })
+  // With ignored lines, the counts can need the whole row.
+  ui.with_size(height: :fixed(1), (columns, _) => {
+    ui.row(gap: if ignored > 0 { 1 } else { 0 }, () => {
+      ui.styled_text(runs, wraps: false, width: if ignored > 0 { :fit } else { :fill })
+      if ignored > 0 and runs.sum(run => run.text.size) + 1 >= columns { return }
+      ui.label(hint, style: faint, align: :right, width: if ignored > 0 { :fill } else { :auto })
+    })
   })
 }
 

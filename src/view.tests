@@ -855,6 +855,64 @@ test "the keys for ignoring are listed on a screen of 80 columns, and take no ro
   expect screen.contains("i ignore  I list ignored") and chosen_on(screen).size == 6
 }
 
+fn viewer_done_by(typed: [Str], outputs: [Str]) -> Viewer {
+  var shown = web_viewer(outputs)
+  shown.screen.app.update((edit hosts) => {
+    hosts.set_done_rules(typed.map(rule => rule_of(rule)))
+    true
+  })
+
+  shown
+}
+
+// The counts at the top of the screen.
+fn Viewer.header(edit self) -> Text { @press("").lines()[0].cut_text("  ").0.trim() }
+
+const finished = "‹host› finished in *"
+
+const ending_runs: List<Str> = [
+  "Start\nUnpacking\nweb1 finished in 5s\n",
+  "Start\nUnpacking\nweb2 finished in 7s\n",
+  "Start\nUnpacking\nweb3 finished in 6s\n",
+  "Start\nUnpacking\nweb4 finished in 9s\nE: hook failed\n",
+  "Start\n",
+  failed_run,
+]
+
+test "the header counts the hosts that are done, and b passes over them" {
+  var plain = web_viewer(ending_runs), shown = viewer_done_by([finished], ending_runs)
+  expect plain.header() == "6 hosts in 2 groups, 4 behind"
+  expect shown.header() == "6 hosts in 2 groups, 3 done, 1 behind"
+  expect shown.press("").lines()[1..] == plain.press("").lines()[1..]
+  _ = shown.press("n")
+  expect shown.save() == ["web6"]
+  _ = shown.press("bb")
+  expect shown.save() == ["web5"]
+  shown.receive("web5", "Unpacking\nweb5 finished in 4s\n")
+  expect shown.save().is_empty() and shown.press("b").contains("No host is behind.")
+}
+
+test "b finds a host at a prompt without those that are done on its line" {
+  var shown = viewer_done_by(["Done"], ["Done\n", "Done\nReboot? ", "Done\nE: hook failed\n"])
+  expect shown.press("b").contains("1 host waiting here") and shown.save() == ["web2"]
+}
+
+test "a done rule follows the masks that are changed in m" {
+  var shown = viewer_done_by(["exit 0"], ["exit 0\n", "exit 1\n"])
+  expect shown.header() == "2 hosts in 2 groups, 1 done"
+  expect shown.press("m{"\t".repeat(7)} ").contains("2 hosts in 1 group, 0 done")
+  expect shown.press(" ").contains("2 hosts in 2 groups, 1 done")
+}
+
+test "the header's counts fit when hundreds of hosts are done too" {
+  var outputs = List.filled_by(100, host => "{"noise\n".repeat(100)}step {host}\n")
+  outputs.grow_by(100, "")
+  var shown = viewer_done_by(["step *"], outputs.map(output => output[..]))
+  _ = shown.screen.app.add_rule(rule_of("noise"))
+  expect shown.press("g ")
+    .contains("200 hosts in 100 groups, 100 done, 100 behind, 200 marked, 10,000 lines ignored")
+}
+
 type Step = key(u8) | write(u8, u8) | remove(u8) | resize(u8, u8)
 
 const writes: List<Str> = ["unpack\n", "done\n", "failed\n", "\n", "half", "é\x1b[1m\r"]
