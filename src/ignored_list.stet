@@ -49,9 +49,10 @@ fn IgnoredList.move_to(edit self, state: App, position: Int) {
 pub fn IgnoredList.show(edit self, edit state: App, edit notice: Text) {
   @refresh(state)
   if @items.is_empty() {
+    missing = if state.fleet.done_rules.is_empty() { "rules" } else { "rules for ignoring" }
     return ui.column(
       height: :fill,
-      () => ui.label(" There are no rules. To add one, go back and press i on a line."),
+      () => ui.label(" There are no {missing}. To add one, go back and press i on a line."),
     )
   }
 

@@ -270,3 +270,29 @@ test "a rule that's refused is reported under its own option" {
   Env.arguments = ["logs", option, rule]
   expect main() == 2 and Stdout.out.is_empty() and Log.lines.any(line => line.contains(message))
 }
+
+test "the next run can start with the done rules that w saved" {
+  run_as_written()
+  write_three_endings()
+  first = screens_after(["runs", "--done", "Done", "--done", "Nothing to do"], ["Iw"])
+  expect first[0].contains("There are no rules for ignoring.")
+  expect io.read_text("saved/rules-1.txt").ends_with("\ndone Done\ndone Nothing to do\n")
+  expect screens_after(["runs", "--rules", "saved/rules-1.txt"], [""])[0].contains("3 done")
+
+  // A rule that's in the file already isn't added again.
+  _ = screens_after(
+    ["runs", "--done", "Bye", "--done", "Done", "--rules", "saved/rules-1.txt"],
+    ["Iw"],
+  )
+  expect io.read("saved/rules-2.txt") == io.read("saved/rules-1.txt") + "done Bye\n"
+}
+
+test "a done rule that's refused in a file is reported with its line" {
+  run_as_written()
+  io.save("apt.rules", "# apt\ndone **\n")
+  Env.arguments = ["logs", "--rules", "apt.rules"]
+  expect main() == 2 and Stdout.out.is_empty()
+  expect Log.lines.any(
+    line => line.contains("apt.rules, line 2: a rule of stars alone would match")
+  )
+}

@@ -17,11 +17,13 @@ pub fn Setup.contents(self) -> List<u8> {
 
   // To a pattern, a line break is just the end of a word.
   for pattern in @choice.patterns { text.add("pattern {pattern.replace("\n", " ")}\n") }
-  for rule in @rules {
-    text.add(if rule.text.is_empty() { "ignore\n" } else { "ignore {rule.text}\n" })
-  }
-
+  for rule in @rules { text.add(line_for("ignore", rule)) }
+  for rule in @done_rules { text.add(line_for("done", rule)) }
   system.raw_name_bytes(text)
+}
+
+fn line_for(word: Str, rule: Rule) -> Text {
+  if rule.text.is_empty() { "{word}\n" } else { "{word} {rule.text}\n" }
 }
 
 pub data WrongLine { number: Int, problem: Text }
@@ -43,6 +45,7 @@ fn Setup.apply(edit self, line: Str) -> Text? {
   value = rest else ""
   match word {
     "ignore" => @rules.push_unique(Rule.parse(value) catch e { return "{e.message}" })
+    "done" => @done_rules.push_unique(Rule.parse(value) catch e { return "{e.message_for_done()}" })
     "mask" | "unmask" => {
       kind = Kind.from_name(value)
         else return "\"{value}\" isn't one of {Kind.all.map(known => known.name).join(", ")}"
@@ -51,7 +54,8 @@ fn Setup.apply(edit self, line: Str) -> Text? {
     }
     "pattern" =>
       @choice.patterns.push_unique(Pattern.of(copy value) else return "a pattern can't be blank")
-    else => return "a line has to begin with ignore, mask, unmask or pattern, and then a space"
+    else =>
+      return "a line has to begin with ignore, done, mask, unmask or pattern, and then a space"
   }
 
   none

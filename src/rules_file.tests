@@ -10,6 +10,9 @@ test "each line means what its option does, and the rest are skipped" {
     "ignore #*",
     "ignore #* ",
     "ignore ",
+    "done   ok *",
+    "done",
+    "done   ok * ",
     "mask size",
     "unmask duration",
     "mask id",
@@ -23,6 +26,7 @@ test "each line means what its option does, and the rest are skipped" {
       patterns: ["pid=*"],
     },
     rules: [rule_of("  linux-image-*"), rule_of(""), rule_of("#*")],
+    done_rules: [rule_of("  ok *"), rule_of("")],
   }
 }
 
@@ -33,6 +37,7 @@ test "a wrong line is refused, with its number" {
     "mask  size",
     "pattern ",
     "ignore **",
+    "done **",
     " ignore a",
     "ignore\ta",
     "hide a",
@@ -51,11 +56,16 @@ test "what's saved reads back the same" (
   kinds: List<Kind>,
   patterns: List<List<u8>>,
   typed: List<List<u8>>,
+  typed_for_done: List<List<u8>>,
 ) {
   var setup = Setup { choice: Choice { kinds: Set.of(kinds) } }
   for picks in patterns { setup.choice.patterns.push_unique("{argument(picks)}a") }
   for picks in typed {
     setup.rules.push_unique(Rule.parse(argument(picks)) catch :only_stars { continue })
+  }
+
+  for picks in typed_for_done {
+    setup.done_rules.push_unique(Rule.parse(argument(picks)) catch :only_stars { continue })
   }
 
   expect parse(setup.contents()) == setup

@@ -162,10 +162,17 @@ fn save_hosts(edit screen: Screen) -> Text {
 // Returns what to tell the user.
 fn save_rules(state: App, out: Path) -> Text {
   claim before saving.save_rules(_, saved) {
-    identical(saved.choice, state.fleet.choice) and identical(saved.rules, state.fleet.sieve.rules)
+    identical(saved.choice, state.fleet.choice)
+      and identical(saved.rules, state.fleet.sieve.rules)
+      and identical(saved.done_rules, state.fleet.done_rules)
   }
 
-  setup = Setup { choice: state.fleet.choice, rules: state.fleet.sieve.rules }
+  setup = Setup {
+    choice: state.fleet.choice,
+    rules: state.fleet.sieve.rules,
+    done_rules: state.fleet.done_rules,
+  }
+
   path = saving.save_rules(out, setup) catch e { return "Not saved: {e.unquoted()}" }
   "Saved the rules and masks in {path}"
 }
