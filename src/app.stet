@@ -10,8 +10,12 @@ import ./transcript { Entry, EntryKind, last_row }
 type Anchor { attempt: Attempt, lines: Size, kind: EntryKind }
 
 // Where the user has chosen hosts: in the entry at the cursor, among those that are waiting there,
-// or in a group. It's nobody once they've all started again or gone.
-pub type Visit = entry | waiting | group | nobody
+// in a group, or among the rest, which aren't done. It's nobody once they've all started again or
+// gone.
+pub type Visit = entry | waiting | group | rest | nobody
+
+// Whether the choice stays as it is when the cursor moves.
+fn Visit.outlasts_moves(self) -> Bool { self is :group | :rest }
 
 // `cursor` is a position in the transcript. `marked` has the names that have been gathered for a
 // second attempt.
@@ -47,6 +51,7 @@ pub type App {
     follow,
     end_visit,
     visit_group,
+    visit_rest,
     visit_waiting,
     visit_fork,
   ] { @adds_no_host_to(old self) }
@@ -66,8 +71,9 @@ pub fn App.update(edit self, change: fn(edit Fleet) -> Bool) {
   if not change(edit @fleet) { return }
   @merge = Merge(@fleet)
   @revision += 1
+  had_picked = not @picked.is_empty()
   @picked.retain(attempt => @fleet.has_attempt(attempt))
-  if @visit == :group and @picked.is_empty() { @visit = :nobody }
+  if @visit.outlasts_moves() and had_picked and @picked.is_empty() { @visit = :nobody }
 
   if @is_following() {
     @cursor = @last_entry()
@@ -79,7 +85,7 @@ pub fn App.update(edit self, change: fn(edit Fleet) -> Bool) {
     @cursor = @locate(anchor)
   } else {
     @move_to(@cursor)
-    if @visit != :group { @choose(:nobody, []) }
+    if not @visit.outlasts_moves() { @choose(:nobody, []) }
   }
 }
 
@@ -130,20 +136,21 @@ pub fn App.is_following(self) -> Bool { @anchors.is_empty() }
 fn App.is_live(self) -> Bool { @is_following() and @visit == :entry }
 
 pub fn App.follow(edit self) {
-  claim if old @visit == :group { @adds_no_host_to(old self) }
+  claim if old @visit is :group | :rest { @adds_no_host_to(old self) }
 
   @move_to(@last_entry())
   @anchors.clear()
 }
 
-// Moves the cursor as near as it can go. A group stays chosen, so that its story can be read.
+// Moves the cursor as near as it can go. A group, or the rest, stays chosen, so that its story can
+// be read.
 pub fn App.move_to(edit self, position: Int) {
-  claim if old @visit == :group { @visit == :group and @picked == old @picked }
+  claim if old @visit is :group | :rest { @visit == old @visit and @picked == old @picked }
 
   @cursor = position.clamp(0, @last_entry())
   hosts = @merge.hosts_of(@entry())
   @anchors = @anchors_for(hosts)
-  if @visit != :group { @choose(:entry, hosts) }
+  if not @visit.outlasts_moves() { @choose(:entry, hosts) }
 }
 
 fn App.choose(edit self, visit: Visit, hosts: [HostId]) {
@@ -181,9 +188,11 @@ pub fn App.visited_group(self) -> Size? {
   @merge.group_of(try @fleet.find((try @picked.first()).host))
 }
 
-// These are the members of the visited host's group, or else the hosts of the entry at the cursor.
+// These are the hosts that aren't done, or the members of the visited host's group, or else the
+// hosts of the entry at the cursor.
 spec fn App.are_visited(self, hosts: [HostId]) -> Bool {
   if @visit is :nobody { return hosts.is_empty() }
+  if @visit is :rest { return @merge.are_the_rest(hosts) }
   if @visit == :group
       and @picked.first() is some(first)
       and @fleet.hosts.find_where(host => host.name == first.host) is some(visited) {
@@ -206,6 +215,7 @@ pub fn App.visited(self) -> List<HostId> {
   claim @are_visited(result) and fleet.is_ascending(result)
 
   if @visit is :nobody { return [] }
+  if @visit is :rest { return @merge.rest() }
   if @visited_group() is some(group) { return @merge.groups[group].members }
   if @visit is :waiting { return @merge.hosts_waiting_at(@entry().row) }
   @merge.hosts_of(@entry())
@@ -220,6 +230,9 @@ pub fn App.chosen(self) -> List<HostId> {
   picked = Set.of(@picked)
   @visited().filter(host => picked.has(@fleet.hosts[host].attempt()))
 }
+
+// How many hosts were chosen when the choice was made, less those that have started again or gone.
+pub fn App.picked_count(self) -> Size { @picked.size }
 
 spec fn App.may_choose(self, host: HostId) -> Bool {
   @is_live() or (host < @fleet.hosts.size and @picked.has(@fleet.hosts[host].attempt()))
@@ -317,6 +330,13 @@ pub fn App.visit_group(edit self, direction: Direction) {
 
   // The further a member has got, the surer it is to stay in the group.
   @choose(:group, @merge.groups[group].members.sorted_by(host => -@merge.paths[host].size))
+}
+
+// Chooses all the hosts that aren't done. Returns false if there's no rule to tell them by.
+pub fn App.visit_rest(edit self) -> Bool {
+  if @fleet.done_rules.is_empty() { return false }
+  @choose(:rest, @merge.rest())
+  true
 }
 
 // Visits the lines after which a host is behind or in the middle of a line, from the top down.

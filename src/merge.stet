@@ -227,6 +227,19 @@ pub fn Merge.hosts_where(self, is_wanted: fn(HostId) -> Bool) -> List<HostId> {
   List.filled_by(@paths.size, host => HostId(host)).filter(host => is_wanted(host))
 }
 
+// The hosts that aren't done, each once.
+pub fn Merge.rest(self) -> List<HostId> {
+  claim @are_the_rest(result)
+
+  @hosts_where(host => not @is_done[host])
+}
+
+pub spec fn Merge.are_the_rest(self, hosts: [HostId]) -> Bool {
+  fleet.is_ascending(hosts)
+    and (every host in hosts { host < @is_done.size })
+    and every host, is_done in @is_done { hosts.has(host) == not is_done }
+}
+
 // The hosts are just those that said this line, each once.
 pub spec fn are_hosts_of_line(hosts: [HostId], paths: [List<RowId>], row: RowId) -> Bool {
   fleet.is_ascending(hosts)

@@ -30,6 +30,8 @@ fn title(state: App, chosen: [HostId]) -> Text {
     :waiting => "Chosen: {count} waiting here"
     :group if is_all => "Chosen: the group of {count}"
     :group => "Chosen: {count} in the group"
+    :rest if is_all and chosen.size < state.picked_count() => "Chosen: {chosen.size} of {state.picked_count()}, {state.picked_count() - chosen.size} finished"
+    :rest => "Chosen: {count} not done"
     :nobody => "The chosen hosts restarted or left"
   }
 }
@@ -94,20 +96,17 @@ fn draw_hosts(edit frame: Frame, state: App, chosen: [HostId]) {
   }
 }
 
-// What the host itself wrote at the cursor.
+// What the host itself wrote at the cursor, or last of all if it's among the rest.
 fn own_words(state: App, host: HostId) -> Run {
-  entry = state.entry()
-  is_after_line = state.visit is :waiting or entry.content is :unfinished(_)
-  if is_after_line
-      and last_row(state.merge.paths[host]) == entry.row
-      and state.merge.is_mid_line[host] {
+  end = last_row(state.merge.paths[host])
+  row = if state.visit is :rest { end } else { state.entry().row }
+  is_after_line = state.visit is :waiting | :rest or state.entry().content is :unfinished(_)
+  if is_after_line and row == end and state.merge.is_mid_line[host] {
     return Run { text: masks.as_drawn(state.fleet.hosts[host].unfinished), style: behind_style }
   }
 
-  if entry.row == story.start or not state.merge.has_said(host, entry.row) {
-    return Run { text: "" }
-  }
+  if row == story.start or not state.merge.has_said(host, row) { return Run { text: "" } }
 
-  line = state.merge.lines_up_to(host, entry.row) - 1
+  line = state.merge.lines_up_to(host, row) - 1
   Run { text: masks.as_drawn(state.merge.original_line(state.fleet, host, line)) }
 }

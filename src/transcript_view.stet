@@ -10,7 +10,7 @@ const count_width = 6
 const lanes_start = 2 * count_width + 2
 
 // The row of keys at the bottom is full at 80 columns, and a second one would shrink the panels.
-const more_keys = "i ignore  I list ignored "
+const more_keys = "r rest  i ignore  I list ignored "
 
 // `left` is how many columns of the text have been scrolled out of sight.
 pub fn draw(edit frame: Frame, state: App, left: Size) {

@@ -119,6 +119,15 @@ fn visiting_keys(edit screen: Screen) {
     screen.notice = "The transcript has no forks."
   }
 
+  // The transcript's heading lists this key.
+  if ui.is_pressed(:char('r')) {
+    if not screen.app.visit_rest() {
+      screen.notice = "r needs --done, with a rule for the last line of a good run."
+    } else if screen.app.chosen().is_empty() {
+      screen.notice = "Every host is done."
+    }
+  }
+
   if ui.is_pressed(:escape) { screen.app.end_visit() }
 }
 

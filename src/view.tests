@@ -40,7 +40,7 @@ fn cursor_line(screen: Str) -> Text {
 test "the transcript branches and rejoins, with a head count beside each line" {
   expect screen_after("").starts_with("""
      6 hosts in 3 groups, 1 behind                                        following
-      said  here                                           i ignore  I list ignored
+      said  here                                   r rest  i ignore  I list ignored
          6        ●   (start)
          6        ●   ‹host› starts at ‹time›
                   ├─╮ 2 branch off: h2 h3
@@ -526,6 +526,7 @@ fn names_there(state: App) -> List<Text> {
   hosts: List<Size> = match state.visit {
     :nobody => []
     :entry => state.merge.hosts_of(state.entry())
+    :rest => state.merge.hosts_where(host => not state.merge.is_done[host])
     :waiting => state.merge.hosts_waiting_at(state.entry().row)
     :group => state.merge.groups[state.visited_group() else panic("it's a group")].members
   }
@@ -855,13 +856,16 @@ test "the keys for ignoring are listed on a screen of 80 columns, and take no ro
   expect screen.contains("i ignore  I list ignored") and chosen_on(screen).size == 6
 }
 
-fn viewer_done_by(typed: [Str], outputs: [Str]) -> Viewer {
-  var shown = web_viewer(outputs)
-  shown.screen.app.update((edit hosts) => {
+fn Viewer.set_done_rules(edit self, typed: [Str]) {
+  @screen.app.update((edit hosts) => {
     hosts.set_done_rules(typed.map(rule => rule_of(rule)))
     true
   })
+}
 
+fn viewer_done_by(typed: [Str], outputs: [Str]) -> Viewer {
+  var shown = web_viewer(outputs)
+  shown.set_done_rules(typed)
   shown
 }
 
@@ -913,6 +917,141 @@ test "the header's counts fit when hundreds of hosts are done too" {
     .contains("200 hosts in 100 groups, 100 done, 100 behind, 200 marked, 10,000 lines ignored")
 }
 
+// The rows in the panel of chosen hosts.
+fn panel_on(screen: Str) -> List<Text> {
+  rows = screen.lines().filter_map(row => row.cut_text("││").1)
+  rows.map(row => copy row.trim_suffix("│").trim()).filter(row => not row.is_empty())
+}
+
+test "r chooses the hosts that aren't done, whatever their groups, and shows their last lines" {
+  var shown = viewer_done_by([finished], ending_runs)
+  screen = shown.press(each("r", "gr", "nr", "br"))
+  expect screen.contains("Chosen: 3 hosts not done")
+  expect panel_on(screen) == ["web4 E: hook failed", "web5 Start", "web6 E: no space"]
+  expect shown.save() == ["web4", "web5", "web6"]
+}
+
+test "the rest stay chosen after a move, and a host that finishes leaves them" {
+  var shown = viewer_done_by([finished], ending_runs)
+  _ = shown.press(each("r\x1b[A", "r", "rgG"))
+  shown.receive("web5", "Unpacking\n")
+  expect panel_on(shown.press(""))[1] == "web5 Unpacking"
+  shown.receive("web5", "web5 finished in 4s\n")
+  expect shown.header() == "6 hosts in 2 groups, 4 done"
+  expect shown.press("").contains("Chosen: 2 of 3, 1 finished") and shown.save() == ["web4", "web6"]
+}
+
+test "a host that's in the middle of a line, or has said nothing, isn't done" {
+  var shown =
+    viewer_done_by(["Done"], ["Start\nDone\n", "Start\nDone", "Start\nDone\nReboot? ", ""])
+  expect shown.header().contains(", 1 done")
+  expect panel_on(shown.press("r")) == ["web2 Done", "web3 Reboot?", "web4"]
+  expect shown.save() == ["web2", "web3", "web4"]
+  shown.receive("web2", "\n")
+  expect shown.header().contains(", 2 done")
+}
+
+const three_endings: List<Str> = [
+  "Start\nDone\n",
+  "Start\nW: slow mirror\nDone\n",
+  "Start\nNothing to do\n",
+]
+
+test "a host that went its own way and ended well isn't among the rest" {
+  var shown = viewer_done_by(["Done"], three_endings)
+  expect shown.press("r").contains("3 hosts in 3 groups, 2 done") and shown.save() == ["web3"]
+}
+
+test "if every host is done, r says so and chooses nobody" {
+  var shown = viewer_done_by(["Done", "Nothing to do"], three_endings)
+  expect shown.press(each("r", "nr")).contains("Every host is done.") and shown.save().is_empty()
+  shown.receive("web1", "E: hook failed\n")
+  expect shown.press("k \r").contains("Chosen: 0 of 1 not done") and shown.save().is_empty()
+}
+
+test "with no done rule, r says that it needs one and leaves the choice" {
+  var shown = web_viewer(three_endings)
+  expect panel_on(shown.press("n")) == ["web1 Done"]
+  expect shown.press("r").contains("r needs --done") and shown.save() == ["web1"]
+}
+
+test "Space and Enter work on the rest, and Esc lets go of them" {
+  var shown = viewer_done_by([finished], ending_runs)
+  expect shown.press("rg\r").contains("web4 as it wrote it (1 of 3 chosen)")
+  expect shown.press("\x1b").contains("3 hosts not done") and shown.press(" ").contains("3 marked")
+  expect shown.press("\x1b").contains("6 hosts on this line")
+  expect shown.save() == ["web4", "web5", "web6"]
+}
+
+test "a host that stops being done isn't chosen until r is pressed again, and the title shows it" {
+  var shown = viewer_done_by([finished], ending_runs)
+  _ = shown.press("r")
+  shown.receive("web1", "E: hook failed\n")
+  expect shown.press("").contains("Chosen: 3 of 4 not done")
+  expect shown.save() == ["web4", "web5", "web6"]
+  _ = shown.press("r")
+  expect shown.save() == ["web1", "web4", "web5", "web6"]
+}
+
+test "the rest stay chosen when the cursor's host starts again, until they all have" {
+  var shown = viewer_done_by(["Done"], ["Start\nDone\n", "Start\n", failed_run])
+  _ = shown.press("nr")
+  shown.empty_file("web3")
+  expect shown.save() == ["web2"]
+  shown.empty_file("web2")
+  expect shown.press("").contains("restarted or left") and shown.save().is_empty()
+}
+
+test "the rest are shown with their own words, and without ignored lines" {
+  var shown = viewer_done_by(["Done"], ["Done\nbye\n", "E: web2 gave up at 10:02\nbye\n", "bye\n"])
+  _ = shown.screen.app.add_rule(rule_of("bye"))
+  expect panel_on(shown.press("r")) == ["web2 E: web2 gave up at 10:02", "web3"]
+}
+
+test "r and the longest title of the rest fit on a screen of 80 columns" {
+  var shown = viewer(List.filled(200, ""))
+  shown.set_done_rules(["Done"])
+  expect shown.press("r").contains("r rest")
+  for host in 0..100 { shown.receive("h{host}", "Done\n") }
+  expect shown.press("").contains("Chosen: 100 of 200, 100 finished")
+}
+
+// Reads each host's exact copy from the end, for the done rules "b" and "took *".
+fn names_not_done(state: App) -> List<Text> {
+  ignores_a = state.fleet.sieve.rules.has(rule_of("a"))
+  var names = List<Text>()
+  for id, host in state.fleet.hosts {
+    var output = state.merge.original(state.fleet, id).utf8_lossy()
+    while ignores_a and output.ends_with("\na\n") { output.truncate(output.size - 2) }
+    last = output.lines().last() else ""
+    if not (output.ends_with("\n") and (last == "b" or last.starts_with("took "))) {
+      names.push(host.name)
+    }
+  }
+
+  names
+}
+
+test "whatever happens after r, s saves those of its hosts that still aren't done" (seed: u64) {
+  run_as_written()
+  var rng = random.new(seed), shown = viewer_done_by(["b", "took *"], ["", "", "", "", ""])
+  for _ in 0..4 {
+    var picked = names_not_done(shown.screen.app)
+    _ = shown.press("r")
+    expect shown.save() == picked
+    for _ in 0..rng.below(16) {
+      if shown.disturb(edit rng) is some(ended) { picked.retain(name => name != ended) }
+
+      // Once they've all started again or gone, a move makes a new choice.
+      if not picked.is_empty() { _ = shown.press("{Char("jkgG"[rng.below(4)])}") }
+    }
+
+    rest = names_not_done(shown.screen.app)
+    expect shown.save() == rest.filter(name => picked.has(name))
+    expect shown.header().contains(", {shown.screen.app.fleet.hosts.size - rest.size} done")
+  }
+}
+
 type Step = key(u8) | write(u8, u8) | remove(u8) | resize(u8, u8)
 
 const writes: List<Str> = ["unpack\n", "done\n", "failed\n", "\n", "half", "é\x1b[1m\r"]
@@ -920,6 +1059,7 @@ const writes: List<Str> = ["unpack\n", "done\n", "failed\n", "\n", "half", "é\x
 test "no keys, output or window size can break it" (steps: List<Step>, has_rules: Bool) {
   var shown = viewer()
   if has_rules {
+    shown.set_done_rules(["done"])
     for rule in ["unpack", "", "*e*"] { _ = shown.screen.app.add_rule(rule_of(rule)) }
   }
 
