@@ -23,6 +23,7 @@ pub fn show(state: App, rows: Size) {
 
 fn title(state: App, chosen: [HostId]) -> Text {
   there = state.visited().size
+  picked = state.picked_count()
   is_all = chosen.size == there
   count = if is_all { host_count(there) } else { "{chosen.size} of {there}" }
   match state.visit {
@@ -30,7 +31,7 @@ fn title(state: App, chosen: [HostId]) -> Text {
     :waiting => "Chosen: {count} waiting here"
     :group if is_all => "Chosen: the group of {count}"
     :group => "Chosen: {count} in the group"
-    :rest if is_all and chosen.size < state.picked_count() => "Chosen: {chosen.size} of {state.picked_count()}, {state.picked_count() - chosen.size} finished"
+    :rest if is_all and there < picked => "Chosen: {there} of {picked}, {picked - there} finished"
     :rest => "Chosen: {count} not done"
     :nobody => "The chosen hosts restarted or left"
   }
