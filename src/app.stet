@@ -39,6 +39,7 @@ pub type App {
 }
   // What's shown is never out of date.
   claim identical(@merge, Merge(@fleet)) and @merge.spells_out(@fleet)
+  claim @merge.knows_who_is_done(@fleet)
   claim every name in @marked { fleet.is_one_line(name) }
   // Only the user marks or unmarks a host.
   claim every method except [toggle_marks, toggle_marks_of, clear_marks] {
@@ -334,8 +335,22 @@ pub fn App.visit_group(edit self, direction: Direction) {
 
 // Chooses all the hosts that aren't done. Returns false if there's no rule to tell them by.
 pub fn App.visit_rest(edit self) -> Bool {
+  claim result == not @fleet.done_rules.is_empty()
+  claim result or identical(self, old self)
+  claim identical(@fleet, old @fleet) and identical(@merge, old @merge)
+  claim if @chosen() returns hosts { not result or @merge.are_the_rest(hosts) }
+
+  // No host misses its second attempt, and none that's done gets one.
+  claim if @names_to_save() returns names {
+    if result and @marked.is_empty() {
+      every at, host in @fleet.hosts { names.has(host.name) == not @merge.is_done[at] }
+    }
+  }
+
   if @fleet.done_rules.is_empty() { return false }
   @choose(:rest, @merge.rest())
+  prove @visited() == @merge.rest()
+  prove every host in @merge.rest() { @may_choose(host) }
   true
 }
 

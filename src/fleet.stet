@@ -108,6 +108,7 @@ pub type Fleet {
   claim identical(@masks, Masks(@choice, names_of(@hosts)))
   // What's ignored is never out of date.
   claim @sieve.is_for(@phrases.texts)
+  claim every method except [set_done_rules] { identical(@done_rules, old @done_rules) }
 
 // In a saved list, a name with a line break would be read as two hosts.
 pub spec fn is_one_line(name: Str) -> Bool { not name.bytes.has('\n') }
@@ -255,7 +256,11 @@ pub fn Fleet.set_rules(edit self, take wanted: List<Rule>) {
   @sieve = Sieve(wanted, @phrases.texts)
 }
 
-pub fn Fleet.set_done_rules(edit self, take wanted: List<Rule>) { @done_rules = wanted }
+pub fn Fleet.set_done_rules(edit self, take wanted: List<Rule>) {
+  claim identical(self, Fleet { ..old self, done_rules: wanted })
+
+  @done_rules = wanted
+}
 
 pub fn Fleet.append(edit self, host: HostId, bytes: [u8]) {
   claim @hosts[host].output() == (old @hosts)[host].output() + bytes
@@ -293,8 +298,22 @@ pub fn Fleet.streams(self) -> List<List<Key>> {
   @hosts.map(host => @sieve.kept_keys(host.keys))
 }
 
-// Whether one of the host's whole lines matches a done rule, and any after it are ignored.
+// One of these lines matches a done rule, and any after it are ignored.
+pub spec fn Fleet.has_good_end(self, keys: [Key]) -> Bool {
+  any at, key in keys {
+    @is_good_line(key) and every later in at + 1..keys.size { not @sieve.keeps(keys[later]) }
+  }
+}
+
+spec fn Fleet.is_good_line(self, key: Key) -> Bool {
+  key < @phrases.texts.size
+    and @phrases.texts[key].size <= Size.max_items()
+    and first_match(@done_rules, @phrases.texts[key]) is not none
+}
+
 pub fn Fleet.ends_well(self, host: HostId) -> Bool {
+  claim result == @has_good_end(@hosts[host].keys)
+
   for key in reverse @hosts[host].keys {
     if first_match(@done_rules, @phrases.texts[key]) is not none { return true }
     if @sieve.rule_of[key] is none { return false }

@@ -39,6 +39,7 @@ pub type Merge {
   claim @line_numbers.size == @paths.size and every host, numbers in @line_numbers {
     numbers.size == @paths[host].size and fleet.is_ascending(numbers)
   }
+  claim @is_done.size == @paths.size
   // No list has a host twice.
   claim every group in @groups { fleet.is_ascending(group.members) }
   claim every entry in @transcript.entries {
@@ -52,6 +53,7 @@ pub fn Merge.new(hosts: Fleet) -> Merge {
   claim identical(result.transcript, Transcript(result.story, result.paths, masked_endings(hosts)))
   claim result.transcript.has_endings_of(result.paths, masked_endings(hosts))
   claim result.is_mid_line == masked_endings(hosts).map(text => not text.is_empty())
+  claim result.knows_who_is_done(hosts)
 
   kept = hosts.streams()
   streams = as_slices(kept)
@@ -93,6 +95,12 @@ pub spec fn Merge.spells_out(self, hosts: Fleet) -> Bool {
     path.size == stream.size
       and @story.follows(stream, path)
       and hosts.sieve.are_kept(@line_numbers[host], hosts.hosts[host].keys)
+  }
+}
+
+pub spec fn Merge.knows_who_is_done(self, hosts: Fleet) -> Bool {
+  @is_done.size == @is_mid_line.size == hosts.hosts.size and every at, host in hosts.hosts {
+    @is_done[at] == (not @is_mid_line[at] and hosts.has_good_end(host.keys))
   }
 }
 

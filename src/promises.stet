@@ -132,3 +132,36 @@ pub proof fn only_matching_lines_are_left_out(hosts: Fleet, host: HostId, line: 
     == (rules.first_match(hosts.sieve.rules, hosts.masks.apply(hosts.hosts[host].lines[line]).text)
       is none)
 }
+
+// The done rules change no group, head count or fork.
+pub proof fn done_rules_leave_the_picture_alone(plain: Fleet, judged: Fleet) {
+  require identical(plain.hosts, judged.hosts) and identical(plain.masks, judged.masks)
+  require identical(plain.sieve, judged.sieve)
+  claim if Merge(plain) returns before {
+    if Merge(judged) returns after {
+      identical(before.groups, after.groups)
+        and identical((before.story, before.paths), (after.story, after.paths))
+        and identical(before.transcript, after.transcript)
+    }
+  }
+}
+
+// Where a host's last whole line isn't ignored, that line decides, as it's masked now, whatever
+// came before it. A host that has said nothing, or is at a prompt, is never done.
+pub proof fn the_last_line_decides(merge: Merge, hosts: Fleet, id: HostId) {
+  require merge.knows_who_is_done(hosts) and id < hosts.hosts.size
+
+  spec host = hosts.hosts[id]
+
+  claim if host.keys.is_empty() or merge.is_mid_line[id] { not merge.is_done[id] }
+  claim if host.keys.last() is some(key) and hosts.sieve.keeps(key) and not merge.is_mid_line[id] {
+    last = hosts.masks.apply(host.lines[host.keys.size - 1]).text
+    merge.is_done[id] == (rules.first_match(hosts.done_rules, last) is not none)
+  }
+}
+
+// With no done rule, no host is done, so none is kept from counting as behind.
+pub proof fn nobody_is_done_without_a_rule(merge: Merge, hosts: Fleet) {
+  require merge.knows_who_is_done(hosts) and hosts.done_rules.is_empty()
+  claim not merge.is_done.has(true)
+}
