@@ -1,5 +1,6 @@
 #!/usr/bin/env python3
-"""Times the built program, PROGRAM, with 200 hosts, a million lines and twenty rules.
+"""Times the built program, PROGRAM, with 200 hosts, a million lines and twenty rules, and then
+with --done.
 
 The times are compared with that to start with no rules, so the machine's speed doesn't matter.
 """
@@ -69,4 +70,19 @@ starting, typing = run(
     ],
 )
 print(f"{plain:.2f} s to start with no rules, {starting:.2f} s with them, {typing:.2f} s for the keys")
+assert starting < plain * 3 and typing < plain * 3
+
+# All but ten hosts finish. One then adds an error, and another a line that's ignored.
+for host in range(190):
+    with open(f"logs/web-{host:03}.log", "a") as log:
+        log.write(f"web-{host:03} finished in {host}s\n")
+        log.write({17: "E: hook failed\n", 42: "Get:0\n"}.get(host, ""))
+starting, typing = run(
+    ["--ignore=Get:*", "--done=*a*a*a*a*a*a*a*b", "--done=‹host› finished in *"],
+    "200 hosts in 1 group , 189 done , 10 behind",
+    [("r" + REPAINT, "11 hosts not done"), ("s", "Saved 11 hosts")],
+)
+print(f"{starting:.2f} s to start with --done, {typing:.2f} s for r and s")
+rest = [17, *range(190, 200)]
+assert Path("saved/hosts-1.txt").read_text() == "".join(f"web-{host:03}\n" for host in rest)
 assert starting < plain * 3 and typing < plain * 3
