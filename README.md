@@ -38,19 +38,21 @@ Build it with `stet build`. Then, to watch a pretend upgrade of 200 servers:
 | n, N | Chooses the next or previous group, smallest first. Esc lets go of it. |
 | b, B | Chooses the hosts that are behind or in the middle of a line, furthest behind first. |
 | f, F | Chooses the hosts that leave at the next or previous fork. |
+| r | Chooses the rest: the hosts that aren't done. It needs `--done`. Esc lets go of them. |
 | Space, u | Marks or unmarks the chosen hosts. u unmarks every host. |
 | s | Saves the marked hosts' names, or else the chosen ones', in saved/hosts-1.txt, -2 and so on. |
 | Enter | Shows a chosen host's original lines. There, n is the next host and s saves an exact copy. |
 | m | Changes the masks. |
 | i | Opens a box with a rule to ignore the line at the cursor, or a branch's first line. |
 | I | Lists what's ignored. There, Space marks hosts, d removes a rule and w saves the rules. |
-| Arrows, j, k, Page Up, Page Down | Move. Unless a group is chosen, this chooses the hosts on that line. |
+| Arrows, j, k, Page Up, Page Down | Move. Unless a group or the rest is chosen, this chooses the hosts on that line. |
 | Home or g, End or G | Go to the top, or follow the end. |
 | q | Quits. |
 
-A choice is made by n, b, f, Esc, or a move while no group is chosen. Hosts may leave it, but those
+A choice is made by n, b, f, r, Esc, or a move while no group is chosen. Hosts may leave it, but those
 that reach its line, fork or group later aren't chosen, and the panel's title then says so, as in
-"1 of 6". Only while you follow the end with no group chosen does the choice take in new hosts.
+"1 of 6". Only while you follow the end with no group chosen does the choice take in new hosts. In
+all of this, the rest are like a group.
 
 Host names, times, durations, speeds, colors and redrawn progress bars are masked from the start.
 Sizes, addresses, ids, numbers and words of your own can be too. In a pattern, `*` is any part of a
@@ -62,6 +64,34 @@ With 200 hosts and a million lines in all, it starts in under 1 s and takes abou
 if they're in color. If the hosts all differ, that's up to about 3 s and 550 MB. Twenty rules add
 next to nothing unless most lines differ. Then they add about half a second, changing one takes about
 a second, and memory can reach 750 MB.
+
+## Saving the hosts that aren't done
+If you know how a good run ends, say so with `--done`. It takes a rule like those for ignoring, below,
+and can be repeated. A host is *done* when its last line is whole and matches one of them.
+
+    python3 demo/upgrade.py tmp/logs &
+    tmp/main tmp/logs --done '*‹host› finished in *'
+
+The header counts those hosts. They're never behind, and b passes over them. When the run has ended,
+press r to choose all the others, whatever their groups, and s to save them for a second attempt:
+
+     200 hosts in 6 groups, 193 done, 3 behind
+    >  193   193  ■   [‹time›] ‹host› finished in ‹duration›
+    ╭ Groups, smallest first ──────────────╮╭ Chosen: 7 hosts not done ────────────╮
+    │    1  ■ ssh: connect to host ‹host› p││ web-007 *** nginx.conf (Y/I/N/O/D/Z) │
+    │    2  ╯ Job for nginx.service failed ││ web-113 E: Sub-process /usr/bin/dpkg │
+    │    3  ■ dpkg: error processing archiv││ web-118 Unpacking openssl (3.0.15-1) │
+    │    5  ╯ skips to Unpacking nginx (1.2││ web-125 *** nginx.conf (Y/I/N/O/D/Z) │
+    │    9  ╯ Waiting for cache lock: Could││ web-147 E: Sub-process /usr/bin/dpkg │
+    │  180  ● the main group               ││ and 2 more                           │
+    ╰──────────────────────────────────────╯╰──────────────────────────────────────╯
+    Saved 7 hosts in saved/hosts-1.txt
+
+Each is shown with its last line, and one that finishes leaves the choice. One that stops being done,
+starts again or appears after r isn't chosen until you press r again.
+
+Only the end counts, so the two hosts above whose nginx failed are done. Use n to find those. Ignored
+lines after a good last line leave a host done, and so does ignoring that line itself.
 
 ## Ignoring harmless lines
 No mask helps where only some hosts say a line. In this run, such lines make over 100 groups:
@@ -97,8 +127,9 @@ that file. The other options apply after it, and `--ignore`, or `-i`, adds a rul
 
     tmp/main tmp/logs --rules saved/rules-1.txt --ignore 'Get:*'
 
-Each line of the file is `ignore RULE`, `mask KIND`, `unmask KIND` or `pattern WORDS`. Blank lines,
-and those that begin with #, are skipped. If a line is wrong, chorus says which, and exits with 2.
+Each line of the file is `ignore RULE`, `done RULE`, `mask KIND`, `unmask KIND` or `pattern WORDS`.
+Blank lines, and those that begin with #, are skipped. If a line is wrong, chorus says which, and
+exits with 2.
 
     unmask size
     ignore Warning: Permanently added *
@@ -115,7 +146,9 @@ refused, and an unfinished line is never ignored.
 - A file doesn't say whether its host is slow, hung or finished. So a host that stops without a word
   is only behind, however long it stays quiet. It gets no branch or group of its own, and it's saved
   with the group that it's in. Use b to find it. And a host that adds an error after everyone else's
-  last line is only ahead. It's the one at the end of the transcript.
+  last line is only ahead. It's the one at the end of the transcript. With `--done`, r finds both.
+- Ignored lines at the end of a host's output are matched against the done rules at each change. If
+  that's all of a million lines, it adds up to 0.1 s for each done rule.
 - A last line with no line break is shown as unfinished, and never sets a group apart. To choose its
   hosts, move to it.
 - Following rests on the main lane's last line, even if that's a failure. If most hosts refused the
@@ -186,17 +219,27 @@ those that aren't ignored.
 - A host that has stopped at any byte of another's output is on the other's rows, and never branches
   off, skips or rejoins without it. One whose whole lines differ from nobody's, as far as both have
   got, stays in the main lane and does none of those.
-- A host counts as behind just when another has gone on from its last whole line (src/merge.stet).
+- A host counts as behind just when it isn't done, and another has gone on from its last whole line
+  (src/merge.stet).
+
+**Done** (src/fleet.stet, src/merge.stet, src/app.stet, src/promises.stet)
+- A host is done just when it isn't in the middle of a line, and one of its whole lines matches a done
+  rule under today's masks, with only ignored lines after it. With no such rule, no host is done.
+  What a rule matches is only tested.
+- The done rules change no group, head count or fork.
+- Choosing the rest chooses just the hosts that aren't done. If nothing is marked, those are then the
+  ones to save, each once. With no done rule it changes nothing. That r does this is only tested.
 
 **Saving** (src/app.stet, src/view.stet, src/saving.stet, src/main.stet)
 - A saved list has just the marked hosts, or else the chosen ones, each once and on a line of its
   own. The visited hosts are a group's, or else those of the entry at the cursor, or after b those
-  that are behind or in the middle of a line there, or else nobody. Which of these it is, and which
-  group or entry, is only tested.
+  that are behind or in the middle of a line there, or after r those that aren't done, or else
+  nobody. Which of these it is, and which group or entry, is only tested.
 - The chosen hosts are just the visited ones that were picked when the choice was made, or all of
-  them while you follow the end with no group chosen. New output, files, masks and rules, marking,
-  and a move while a group is chosen never add to those that were picked, and one that starts again
-  or goes is dropped. Which keys make a choice, and whom they pick, is only tested.
+  them while you follow the end with neither a group nor the rest chosen. New output, files, masks
+  and rules, marking, and a move while a group or the rest is chosen never add to those that were
+  picked, and one that starts again or goes is dropped. Which keys make a choice, and whom they
+  pick, is only tested.
 - In the transcript, marking and unmarking change just the chosen hosts' marks, and u or a saved list
   clears them all. New output, a change of rules, a move or a save that fails changes none.
 - The program touches files only to read them, to make folders and to save a list, an exact copy or
@@ -218,4 +261,4 @@ those that aren't ignored.
   choice stays with its hosts as output arrives, and as some of them start again or go.
 
 test/run.stet runs the built program on 200 hosts and a million lines, and test/rules.py times that
-with twenty rules.
+with twenty rules, and with `--done`.
