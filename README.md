@@ -169,96 +169,94 @@ refused, and an unfinished line is never ignored.
   them, and a host may be drawn through a dead end that it didn't enter. The counts are still right.
 
 ## What's proved
-These hold for every input, in the calls that return. It isn't proved that nothing panics. The proofs
-begin at the bytes that were read for each host, and end at the transcript's entries and at what's
-handed to the disk to save. Where a claim repeats a call of the program's own, such as masking a line
-or merging, it supposes that the call returns. Under Groups and The transcript, a host's lines are
-those that aren't ignored.
+These hold for every input, but it isn't proved that the program never panics or hangs. The proofs
+begin at the bytes that were read for each host, and end at what's handed to the screen or the disk.
+
+They take the masks and rules as given. So for all that follows, these are only tested: what a mask
+hides, what a rule matches, that your options and rules file take effect, what each key does, and
+how the screen is drawn.
 
 **A host's output** (src/fleet.stet, src/masking.stet, src/merge.stet, src/original_view.stet)
 - The merged view gives back all the bytes that were read for a host, and that's what an exact copy
-  holds. This covers splitting them into lines, ignoring lines, changing the masks, and hosts that
-  come and go.
-- Lines are compared as equal just when today's masks make them so, and those masks are made from
-  the current choice and every host's name. What the masks recognize is only tested.
-- A host's lines don't depend on the pieces in which its bytes arrived, and the merged view is never
-  out of date with what has been read (src/app.stet, src/watcher.stet).
+  holds. Ignoring lines, changing the masks, and other hosts coming or going lose none of them.
+- Two lines count as the same just when they read the same under the current masks. Those masks are
+  made from the ones that are switched on, and from every host's name.
+- A host's lines don't depend on the pieces in which its bytes arrived, and the groups and the
+  transcript are never out of date with what has been read (src/app.stet, src/watcher.stet).
 
 **Ignoring** (src/sieve.stet, src/tallies.stet, src/merge.stet, src/promises.stet)
-- A whole line is ignored just when a rule matches it under today's masks, whenever it arrived. What
-  a rule matches, and that the first of several is taken, is only tested.
-- Each whole line of each host is either on its path through the transcript or in the list that's
-  made for I, never both. The count for the header is that of the ignored lines.
+- A whole line is ignored just when a rule matches it under the current masks, whenever it arrived.
+- Each whole line of each host is either in the transcript or in the list that's made for I, never
+  both. The header's count of ignored lines is right.
 - That list has each rule and each ignored text once, with the number of its lines and just the hosts
   that said them.
-- The groups, head counts and forks are worked out from nothing but the lines that aren't ignored and
-  the unfinished ones. That they're the same as if the others had never been written is only tested,
-  since the numbers that stand for the lines can differ.
+- No ignored line goes into working out the groups, head counts and forks. That these come out just
+  as if those lines had never been written is only tested.
 
-**Groups** (src/groups.stet)
-- Every host is in exactly one group, and no two hosts in a group have different whole lines, once
-  masked, at a place that both have reached.
+**Groups** (src/groups.stet). Here and in the transcript, a host's lines are its whole lines, once
+masked, without the ignored ones.
+- Every host is in exactly one group, and no two hosts in a group have different lines at a place
+  that both have reached.
 - A host is outside the main group only if it has itself said a line that differs from that
   group's, and any two groups really disagree somewhere.
-- A host *agrees* with another if its masked lines are the other's, or a beginning of them. The main
-  group is all those that agree with its furthest host. No host has more that agree with it, and no
-  group is larger.
+- A host *agrees* with another if its lines are the other's, or a beginning of them. The main group
+  is all those that agree with its furthest host. No host has more that agree with it, and no group
+  is larger.
 - Of the groups that a host could still belong to, it's in one that the most hosts agree with.
 
 **The transcript** (src/story.stet, src/turns.stet, src/transcript.stet, src/promises.stet)
-- Every host has a path whose rows spell out its masked lines, and they're listed in the order in
-  which it said them. No row is listed twice. That none is left out is checked on every merge.
+- All of a host's lines are in the transcript, in the order in which it said them, and none of them
+  is listed twice. That none is left out is checked on every merge.
 - `said` is the number of hosts that said the line there, and `here` is the number for which it's
-  the last whole line. An unfinished line that's listed has just the hosts that are in the middle of
-  that text there.
-- A branch, a skip or a rejoin has just the hosts whose paths take it, each once, and stands between
-  two lines that each of them said one after the other. A host that changes lanes, or doesn't say
-  the line that its lane goes on with, is always in one.
+  the last. An unfinished line that's listed has just the hosts that are in the middle of that text
+  there.
+- A branch, a skip or a rejoin has just the hosts that take it, each once, and stands between two
+  lines that each of them said one after the other. A host that changes lanes, or doesn't say the
+  line that its lane goes on with, is always in one.
 - Where a host branches off or skips ahead, the nearest line above in the lane that it leaves is the
   one that it had just said.
-- A host that has stopped at any byte of another's output is on the other's rows, and never branches
-  off, skips or rejoins without it. One whose whole lines differ from nobody's, as far as both have
+- A host that has written only the beginning of another's output, even half a line, never branches
+  off, skips or rejoins without the other. One whose lines differ from nobody's, as far as both have
   got, stays in the main lane and does none of those.
-- A host counts as behind just when it isn't done, and another has gone on from its last whole line
+- A host counts as behind just when it isn't done, and another has gone on from its last line
   (src/merge.stet).
 
 **Done** (src/fleet.stet, src/merge.stet, src/app.stet, src/promises.stet)
-- A host is done just when it isn't in the middle of a line, and one of its whole lines matches a done
-  rule under today's masks, with only ignored lines after it. With no such rule, no host is done.
-  What a rule matches is only tested.
+- A host is done just when one of its whole lines matches a done rule under the current masks, any
+  later ones are ignored, and the masks leave nothing after its last line break. With no such rule,
+  no host is done.
 - The done rules change no group, head count or fork.
-- Choosing the rest chooses just the hosts that aren't done. If nothing is marked, those are then the
-  ones to save, each once. With no done rule it changes nothing. That r does this is only tested.
+- At the moment when you choose the rest, just the hosts that aren't done are chosen. If nothing is
+  marked, those are the ones to save, each once. With no done rule, the choice stays as it was.
 
-**Saving** (src/app.stet, src/view.stet, src/saving.stet, src/main.stet)
+**Choosing and saving** (src/app.stet, src/view.stet, src/saving.stet, src/main.stet)
 - A saved list has just the marked hosts, or else the chosen ones, each once and on a line of its
-  own. The visited hosts are a group's, or else those of the entry at the cursor, or after b those
-  that are behind or in the middle of a line there, or after r those that aren't done, or else
-  nobody. Which of these it is, and which group or entry, is only tested.
-- The chosen hosts are just the visited ones that were picked when the choice was made, or all of
-  them while you follow the end with neither a group nor the rest chosen. New output, files, masks
-  and rules, marking, and a move while a group or the rest is chosen never add to those that were
-  picked, and one that starts again or goes is dropped. Which keys make a choice, and whom they
-  pick, is only tested.
-- In the transcript, marking and unmarking change just the chosen hosts' marks, and u or a saved list
+  own.
+- A choice is of a group, of a line or fork, of the hosts that are waiting at a line, or of the rest.
+  It has just the hosts that you chose and that are still there. While you follow the end with
+  neither a group nor the rest chosen, it has all the hosts at the cursor instead. That it's the
+  place and the hosts that you meant, and stays so as output arrives, is only tested.
+- Unless you're following the end in that way, new output, files, masks, rules and marks never bring
+  in a host that you didn't choose. Nor does a move while a group or the rest is chosen. A host that's
+  seen to start again or go is out of the choice for good.
+- In the transcript, marking and unmarking change just the chosen hosts' marks, and saving a list
   clears them all. New output, a change of rules, a move or a save that fails changes none.
 - The program touches files only to read them, to make folders and to save a list, an exact copy or
   the current rules and masks under a name that's free. A save that succeeds has written one file.
 
 ## What's only tested
-- Reading the files, and noticing one that's replaced, emptied or removed. So the way from a file to
-  its exact copy is proved only from the bytes that were read. The tests compare the view with the
-  files after drawn changes, and with reads that fail.
-- What the masks recognize, including that every host's name is masked unless it's digits alone.
+Besides those that are named above:
+- Reading the files, and noticing one that's replaced, emptied or removed. The tests compare the view
+  with the files after random changes, and with reads that fail.
+- That every host's name is masked unless it's digits alone.
 - Where a branch rejoins, which way is the main lane, and that a branch's own lines come before its
   lane goes on. So is the line that sets a group apart, and that every unfinished line is listed.
 - Which lane each branch is drawn in, and that only a dead end's own hosts are drawn through it while
-  a lane is free. The test follows each host of drawn fleets down the screen.
-- The rule that i offers and its counts, the order of I's list, its cursor, and whom Space marks there.
+  a lane is free. The test follows each host of random runs down the screen.
+- The rule that i offers and its counts. In I's list: that it stays up to date, its order, that a
+  line is under the first rule that matches it, its cursor, and whom Space marks.
 - That a saved rules file reads back the same, and which files and rules are refused.
 - That the whole picture is the same whatever order the output arrived in.
-- Drawing the entries, the counts and the panels on the screen, what each key does, and that the
-  choice stays with its hosts as output arrives, and as some of them start again or go.
 
 test/run.stet runs the built program on 200 hosts and a million lines, and test/rules.py times that
 with twenty rules, and with `--done`.
