@@ -56,3 +56,64 @@ The first six can leave a failed host out of the second attempt.
 7. **Once the second attempt starts, a move chooses the good hosts.** After r, if every chosen host
    starts again, the choice ends. Up and then s saved the two hosts that were done.
 8. **A second `--rules` replaces the first without a word,** though `--ignore` and `--done` add up.
+
+## 2027-01-09, a second look, at b4f1e00
+I looked where the review above didn't, and found one more bug. Nothing panicked or lost data. The
+code hasn't changed since that review, so its bug is still open too.
+
+### What I tried
+- The real output of npm, curl, wget, git, dd, apt, date and mke2fs, each run in a terminal.
+- 2,100 drawn fleets of up to 27 hosts, read back from the screen. Every host could be followed down
+  the lanes, the counts added up, and no drawn line was left hanging.
+- 400 runs of drawn keys in m, i, I and a host's original lines, while files grew, restarted and
+  went. Each ended on the same screen as a fresh start with the rules that w had saved.
+- Keys typed ahead or pasted, Ctrl-Z and `fg`, two viewers saving at once, odd folders for `--out`,
+  and rules files with CRLF or a byte order mark, or from a pipe.
+- 10,000 groups, 2,000 hosts that differ only in their last line, binary files, and lines of
+  megabytes. Each started in under 3 s. Keys lag only while such lines are on the screen, by up to
+  about 3 s each with a line of 20 MB on five hosts.
+
+### Bugs
+1. **Progress that's redrawn without a carriage return isn't masked, so hosts that ran alike are set
+   apart, and those that finished well are saved for a second attempt.** In a terminal, as under
+   `ssh -t`, npm 10 redraws its spinner with `ESC [ 1 G` and `ESC [ 0 K`. The frames depend on how long
+   it took. It also draws and erases one as it exits, so the next line is spoiled too.
+
+       mkdir logs
+       printf '\033[1G\033[0K⠙\033[1G\033[0KDone\n' > logs/web1.log
+       printf '\033[1G\033[0K⠙\033[1G\033[0K⠹\033[1G\033[0KDone\n' > logs/web2.log
+       tmp/main logs --done Done
+
+   - Right answer: "2 hosts in 1 group, 2 done". A terminal shows just "Done" for each, and README.md
+     says that redrawn progress bars are masked, with no limit on how they're redrawn. With `\r` in
+     place of `\033[1G`, that's what the program says.
+   - What it did: "2 hosts in 2 groups, 0 done". The lines read "⠙Done" and "⠙⠹Done", and r and s
+     save both hosts. Three real runs of `npm pack --dry-run; echo Done` made 3 groups, with 0 done.
+   - If npm is the last command, its good last line is followed by an unfinished "⠙", so
+     `--done 'up to date in *'` gives "0 done".
+   - Backspaces, which mke2fs uses, aren't masked either. `Waiting |\b/\b-\bok\n` and
+     `Waiting |\bok\n` both show "Waiting ok" in a terminal. Here they make 2 groups, and the first
+     reads "Waiting |?/?-?ok". Moving up a line to redraw it, with `ESC [ 1 A`, sets hosts apart too.
+
+### For the owner to decide
+I saw each of these. They follow README.md or NOTES.md, or those are silent, but they could hurt.
+
+1. **A progress bar can hide an error.** `get 10%\rE: checksum mismatch\rget 100%\n` reads "get 100%",
+   so that host is in the main group, and nothing points to it. A terminal would have left the tail
+   of the error in sight.
+2. **Any other file in the folder is saved as a host.** With web1.err beside web1.log, a rotated
+   web4.log.1 and nohup.out, r and s saved "web1.err", "web4.log.1" and "nohup", with no warning.
+   An error in web1.err leaves web1 itself done.
+3. **Copying a log again can drop its host from the choice.** After r, web2.log was emptied and then
+   refilled with the same bytes, as a slow `scp` would do. That's taken for a new attempt, so s saved
+   the list without web2, which had failed. Only the panel's title, "1 of 2 not done", shows it.
+4. **Failures can be "the main group".** If three hosts refuse the connection and six good ones each
+   differ by a pid, the list calls the three "● the main group", without their error, and n visits
+   them last.
+5. **Some things that a terminal doesn't show keep a host from being done.** After a good last line,
+   that goes for a bell, a window title (`ESC ] 0 ; … BEL`) and erased progress (`45%\r ESC [ K`).
+6. **Long names leave no room for the last line after r.** On 80 columns, a name such as
+   ec2-203-0-113-1.eu-west-1.compute.amazonaws.com fills the panel, and Right doesn't scroll it.
+7. **A file named root@web1 or web3:2222 doesn't mask "web1" or "web3",** so each such host that says
+   its own name is a group of its own.
+8. **An exact copy of a private log can be read by everyone.** The log had mode 600, and its copy 644.
