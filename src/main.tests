@@ -296,3 +296,38 @@ test "a done rule that's refused in a file is reported with its line" {
     line => line.contains("apt.rules, line 2: a rule of stars alone would match")
   )
 }
+
+// The hosts are named web1, web2 and so on.
+fn write_runs(outputs: [Str]) {
+  io.make_folders("runs")
+  for host, output in outputs { io.save("runs/web{host + 1}.log", output) }
+}
+
+fn screens_until_done(typed: [Str]) -> List<Text> {
+  screens_after(["runs", "--done", "Done"], typed)
+}
+
+test "codes that show nothing set no host apart, and keep none from being done" {
+  run_as_written()
+  write_runs([
+    "\x1b[32mDone\n\x1b(B\x1b[m",
+    "\x1b[32mDone\n\x1b[m\x0f",
+    "\x1b[32mDone\x1b[m\x0f\n",
+    "\x1b7\x1b[0;24r\x1b8\x1b[1A\x1b[JDone\n",
+    "\x1b]0;root@web5\x07Done\n\x07",
+    "\x1b]0;x\x1b\\Done\n",
+  ])
+
+  masked = screens_until_done(["r"])[0]
+  expect masked.contains("6 hosts in 1 group, 6 done") and masked.contains("Every host is done.")
+  unmasked = screens_after(["runs", "--done", "Done", "--unmask", "redraw"], [""])[0]
+  expect unmasked.contains("6 hosts in 5 groups, 0 done")
+}
+
+test "a title that isn't ended on its line hides nothing" {
+  run_as_written()
+  write_runs(["\x1b]0;E: no space\nDone\n\x07", "Done\n"])
+  screen = screens_until_done([""])[0]
+  expect screen.contains("2 hosts in 2 groups, 2 done")
+  expect screen.cut_text("Groups, smallest first").0.contains("E: no space")
+}
