@@ -39,3 +39,27 @@ pub fn varied_runs(edit rng: random.Rng) -> List<List<Key>> {
 
   runs
 }
+
+const silent_codes: List<Str> = ["\x07", "\x0e", "\x0f", "\x1b7", "\x1b8", "\x1b=", "\x1b>"]
+
+const title_parts: List<Str> = [
+  "0;", "8;;", "root@web1", "é", " ", "\\", "\r", "\x08", "\x0f", "\x1b[2K", "\x1b]",
+]
+
+// A code for which a terminal shows nothing.
+fn silent_code(edit rng: random.Rng) -> Text {
+  if rng.chance(0.7) { return silent_codes[rng.below(silent_codes.size)] }
+  title = List.filled_by(rng.below(5), _ => title_parts[rng.below(title_parts.size)]).join("")
+  "\x1b]{title}{if rng.chance(0.5) { "\x07" } else { "\x1b\\" }}"
+}
+
+// Such codes may come anywhere, even inside a character or a control sequence.
+pub fn with_silent_codes(output: [u8], edit rng: random.Rng) -> List<u8> {
+  var coded = List<u8>()
+  for at in 0..=output.size {
+    while rng.chance(0.2) { coded.extend(silent_code(edit rng)) }
+    if output.get(at) is some(byte) { coded.push(byte) }
+  }
+
+  coded
+}

@@ -1,4 +1,5 @@
 import random
+import ./helpers { with_silent_codes }
 
 const hosts: List<Text> = ["web-1", "web-12", "db.example.com", "10.0.0.7"]
 
@@ -147,6 +148,16 @@ test "colors make no difference to a masked line, wherever they are" (seed: u64)
   line = List.filled_by(rng.below(12), _ => copy words[rng.below(words.size)]).join("")
   colored = line.chars.map(char => "{colors[rng.below(colors.size)]}{char}").join("")
   expect masked_by(choice, colored + colors[rng.below(colors.size)]) == masked_by(choice, line)
+}
+
+const redraws: List<Text> = ["\r", "\x08", "\x1b[1G", "\x1b[K", "\x1b[2K", "\x1b[1A", "\x1b[32m"]
+
+test "codes that show nothing make no difference to a masked line, wherever they are" (seed: u64) {
+  var rng = random.new(seed)
+  choice = Choice { kinds: Set.of(Kind.all), patterns: ["pid=*", "Jan ?"] }
+  words = fragments + redraws
+  line = List.filled_by(rng.below(12), _ => copy words[rng.below(words.size)]).join("")
+  expect masked_by(choice, with_silent_codes(line, edit rng)) == masked_by(choice, line)
 }
 
 test "any line can be masked and restored" (picks: List<u8>, kinds: List<Kind>, noise: List<u8>) {

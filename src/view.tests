@@ -2,7 +2,7 @@
 import io
 import random
 import system { FakeDisk }
-import ./helpers { fleet_of, rule_of, varied_runs }
+import ./helpers { fleet_of, rule_of, varied_runs, with_silent_codes }
 
 with Fs, Disk, FileInfo, FileControl = FakeDisk.new()
 
@@ -1014,6 +1014,20 @@ test "r and the longest title of the rest fit on a screen of 80 columns" {
   expect shown.press("r").contains("r rest")
   for host in 0..100 { shown.receive("h{host}", "Done\n") }
   expect shown.press("").contains("Chosen: 100 of 200, 100 finished")
+}
+
+test "codes that show nothing change nothing on the screen, and nor whom r chooses" (seed: u64) {
+  var rng = random.new(seed)
+  runs = ending_runs + ["Start\r\n5%\r\x1b[32mweb2 finished in 1s\x1b[m\r\n", "Start\nReboot? ", ""]
+  outputs = List.filled_by(rng.between(1, 6), _ => runs[rng.below(runs.size)][..])
+  var plain = viewer_done_by([finished], outputs)
+  var coded = viewer_done_by([finished], outputs.map(_ => ""))
+  coded.screen.app.update((edit hosts) => {
+    for host, output in outputs { hosts.append(host, with_silent_codes(output, edit rng)) }
+    true
+  })
+
+  for keys in ["", "b", "n", "r"] { expect coded.press(keys) == plain.press(keys) }
 }
 
 // Reads each host's exact copy from the end, for the done rules "b" and "took *".
