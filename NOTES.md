@@ -36,12 +36,15 @@
 18. If nothing is marked and no file changes, r and then s save just the hosts that aren't done, each
     once.
 19. `--done` changes no group, head count or fork.
+20. While colors are masked, the codes that show nothing, which README.md lists, never set hosts
+    apart or keep one from being done.
 
 ## Other rules
 - A host's name is its file's, without a final .log, .out or .txt. The part before its first dot is
   masked too, if it starts with a letter.
 - A name is masked only as a whole word, so web1 isn't masked in web12, web1.5 or éweb1. Quotes,
-  arrows and other signs end a word, whether or not they're ASCII. A color that's masked doesn't.
+  arrows and other signs end a word, whether or not they're ASCII. A masked color doesn't, and nor
+  does a masked code that shows nothing.
 - Hidden files and subfolders are ignored. A second file for one host, a pipe or a device, and a name
   with a control character are left out with a warning.
 - A file that can't be read, such as a link out of the folder, is a host that says nothing new, with

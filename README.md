@@ -60,6 +60,9 @@ word and `?` is one character. A backslash makes the next character plain, so wr
 
     tmp/main tmp/logs --mask size --unmask duration --pattern 'pid=*' --out tmp/again
 
+Codes that show nothing are masked with the colors: the bell, `\016`, `\017`, `\e7`, `\e8`, `\e=`,
+`\e>`, and a window title or a link. A title that isn't ended on its line hides nothing.
+
 With 200 hosts and a million lines in all, it starts in under 1 s and takes about 170 MB, or 400 MB
 if they're in color. If the hosts all differ, that's up to about 3 s and 550 MB. Twenty rules add
 next to nothing unless most lines differ. Then they add about half a second, changing one takes about

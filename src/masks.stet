@@ -1,5 +1,6 @@
 // Chooses which parts of a line to hide.
 import glob
+import ./drawing
 import ./masking { Masked, Span }
 import ./shapes
 
@@ -91,14 +92,26 @@ pub fn as_drawn(line: [u8]) -> Text {
   Masks(Choice { kinds: Set.of([Kind.redraw]) }, []).apply(line).text.utf8_lossy()
 }
 
-// A color may change in the middle of a detail, so those are looked for in the line without colors.
+// A silent code may come in the middle of anything, so the rest is looked for without those.
 fn Masks.spans(self, line: [u8]) -> List<Span> {
-  colors = if @kinds.has(:redraw) { find_colors(line) } else { List<Span>() }
+  if not @kinds.has(:redraw) { return @plain_spans(line) }
+  codes = drawing.silent_codes(line)
+  if codes.is_empty() { return @drawn_spans(line) }
+  with_gaps(@drawn_spans(without(line, codes)), codes)
+}
+
+// A color may change in the middle of a detail, so those are looked for in the line without colors.
+fn Masks.drawn_spans(self, line: [u8]) -> List<Span> {
+  from self
+
+  colors = find_colors(line)
   if colors.is_empty() { return @plain_spans(line) }
-  with_colors(@plain_spans(masking.hide(line, colors).text), colors)
+  with_gaps(@plain_spans(without(line, colors)), colors)
 }
 
 fn find_colors(line: [u8]) -> List<Span> {
+  from constants
+
   var colors = List<Span>(), at: Size = 0
   while line[at..].find(0x1b) is some(offset) {
     start = at + offset
@@ -109,19 +122,31 @@ fn find_colors(line: [u8]) -> List<Span> {
   colors
 }
 
-// Moves spans from the line without its colors to the whole line. A color that's inside a span
+fn without(line: [u8], gaps: [Span]) -> List<u8> {
+  var left = List<u8>(), done: Size = 0
+  left.reserve(line.size)
+  for gap in gaps {
+    left.extend(line[done..gap.start])
+    done = gap.end
+  }
+
+  left.extend(line[done..])
+  left
+}
+
+// Moves spans from the line without these gaps to the whole line. A gap that's inside a span
 // becomes part of it, and the others are spans of their own.
-fn with_colors(plain: [Span], colors: [Span]) -> List<Span> {
-  var spans = List<Span>(), rest = colors, shift: Size = 0
+fn with_gaps(plain: [Span], gaps: [Span]) -> List<Span> {
+  var spans = List<Span>(), rest = gaps, shift: Size = 0
   for span in plain {
     var start = span.start + shift
-    while rest.first() is some(color) and color.start < span.end + shift {
-      if color.start <= start {
-        spans.push(color)
-        start += color.end - color.start
+    while rest.first() is some(gap) and gap.start < span.end + shift {
+      if gap.start <= start {
+        spans.push(gap)
+        start += gap.end - gap.start
       }
 
-      shift += color.end - color.start
+      shift += gap.end - gap.start
       rest = rest[1..]
     }
 

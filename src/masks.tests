@@ -128,6 +128,12 @@ test "a detail is hidden though its color changes in the middle" {
   expect masked_by(choice, line) == "‹pid=*› on ‹host› took ‹duration›"
 }
 
+test "a title or a link is hidden up to its end, and not at all if it has none" {
+  expect masked("see \x1b]8;;file:///a\x1b\\web-1\x1b]8;;\x1b\\ now\x07") == "see ‹host› now"
+  expect masked("\x1b]0;a\x07\x1b]0;on web-1\x0f \x1b]") == "\x1b]0;on ‹host› \x1b]"
+  expect masked_by(Choice { kinds: Set() }, "\x1b]0;a\x07\x1b7\x0f") == "\x1b]0;a\x07\x1b7\x0f"
+}
+
 test "a pattern hides whole words" {
   expect masked_by_pattern("pid=*", "start pid=12 rapid=3") == "start ‹pid=*› rapid=3"
   expect masked_by_pattern("session *", "session  a7 of session") == "‹session *› of session"

@@ -3,6 +3,7 @@ import io
 import random
 import system { FakeDisk }
 import ./helpers { fleet_of, rule_of, varied_runs, with_silent_codes }
+import ./masks
 
 with Fs, Disk, FileInfo, FileControl = FakeDisk.new()
 
@@ -299,7 +300,9 @@ test "a long transcript scrolls to the cursor" {
 
 test "a host's control characters don't reach the terminal" {
   var shown = viewer(["\x1b]0;title\x07\n"])
-  expect shown.press("").contains("?]0;title?")
+  expect shown.press("\r").contains("␛]0;title?")
+  shown.screen.app.set_masks(masks.Choice { kinds: Set() })
+  expect shown.press("\r").contains("?]0;title?")
 }
 
 test "n visits the smallest group, and shows its hosts' own words" {
