@@ -331,3 +331,36 @@ test "a title that isn't ended on its line hides nothing" {
   expect screen.contains("2 hosts in 2 groups, 2 done")
   expect screen.cut_text("Groups, smallest first").0.contains("E: no space")
 }
+
+test "progress that's redrawn or erased keeps no host from being done" {
+  run_as_written()
+  write_runs([
+    "\x1b[1G\x1b[0K⠙\x1b[1G\x1b[0KDone\n",
+    "⠙\x1b[G⠹\x1b[GDone\n",
+    "Done\n⠙\x1b[1G\x1b[0K",
+    "Done\n45%\r\x1b[K",
+    "Done\n45%\x1b[2K\r",
+    "Done\n45%\r",
+    "Done\nReboot? \x1b[K",
+  ])
+
+  expect screens_until_done(["rs", "n\rnns"])[0].contains("7 hosts in 1 group, 5 done")
+  expect io.read("saved/hosts-1.txt") == "web6\nweb7\n"
+  expect io.read("saved/web3-1.log") == io.read("runs/web3.log")
+}
+
+test "what a backspace takes back sets no host apart" {
+  run_as_written()
+  write_runs([
+    "Waiting |\x08/\x08-\x08web1 ok\n",
+    "Waiting \x1b[1m⠙\x1b[m\x08web2 ok\n",
+    "\x08Waiting 0/25\x08\x08\x08\x08    \x08\x08\x08\x08web3 ok\n",
+    "Waiting |\x08web4 failed\n",
+  ])
+
+  screen = screens_until_done(["ns"])[0]
+  expect screen.contains("4 hosts in 2 groups")
+  expect screen.contains("3     3  ■   Waiting ‹host› ok\n")
+  expect screen.contains("1     1  │ ■ Waiting ‹host› failed\n")
+  expect io.read("saved/hosts-1.txt") == "web4\n"
+}
