@@ -166,6 +166,45 @@ test "codes that show nothing make no difference to a masked line, wherever they
   expect masked_by(choice, with_silent_codes(line, edit rng)) == masked_by(choice, line)
 }
 
+// What a program can do to the line that it's writing.
+table Stroke  | spellings: List<Str> {
+  draw        | ["web-", "1", "2", "db", "3s", "45%", "⠙", "é", "🎉", " ", "  ", "\t"]
+  go_back     | ["\r", "\x1b[G", "\x1b[0G", "\x1b[1G"]
+  backspace   | ["\x08"]
+  erase_line  | ["\x1b[2K"]
+  erase_ahead | ["\x1b[K", "\x1b[0K"]
+  nothing     | ["\x1b[1m", "\x1b(B\x1b[m", "\x1b[m\x0f", "\x1b[1K", "\x1b]0;\r\x08\x07"]
+}
+
+// A plain model, which keeps the text that was drawn after each return.
+test "a line reads as the last thing that was drawn, and not taken back or erased" (seed: u64) {
+  var rng = random.new(seed)
+  for _ in 0..20 {
+    var line = "", versions: List<Text> = [""]
+    for _ in 0..rng.below(16) {
+      stroke = if rng.chance(0.4) { Stroke.draw } else { Stroke.all[rng.below(Stroke.all.size)] }
+      written = stroke.spellings[rng.below(stroke.spellings.size)]
+      line.add(written)
+      last = versions.size - 1
+      match stroke {
+        :draw => versions[last].add(written)
+        :go_back => versions.push("")
+        :backspace => _ = versions[last].pop()
+        :erase_line => versions = [""]
+        :erase_ahead => if versions[last].is_empty() { versions = [""] }
+        :nothing => {}
+      }
+    }
+
+    left = versions.last_where(version => not version.is_blank()) else ""
+    expect as_drawn(line) == left.trim_end() and masked(line) == masked(left)
+
+    result = Masks(Choice.usual(), hosts).apply(line)
+    expect masking.restore(result.text, result.details) == line
+    expect masked_by(Choice { kinds: Set() }, line) == line.trim_end()
+  }
+}
+
 test "any line can be masked and restored" (picks: List<u8>, kinds: List<Kind>, noise: List<u8>) {
   line = concat([picks.map(pick => fragments[pick % fragments.size]).join(""), noise])
   result = Masks(Choice { kinds: Set.of(kinds), patterns: ["pid=*", "Jan ?"] }, hosts).apply(line)
