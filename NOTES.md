@@ -12,7 +12,8 @@
 2. A host that's merely behind, even in the middle of a line, is never shown as different.
 3. Hosts that said different things are never in one group, unless a mask covers the difference or
    a rule ignores it.
-4. I can get any host's output back from the merged view, byte for byte.
+4. I can get any host's output back from the merged view, byte for byte, with all that was taken
+   back or erased.
 5. The number beside a line is the number of hosts that said it there.
 6. A saved list has just the hosts that I chose, and saving never overwrites a file.
 7. What I see depends on what the files hold now, and not on the order in which it arrived.
@@ -54,6 +55,11 @@
 - The folder is looked at four times a second, or less often if a look is slow.
 - A line is compared only once its line break has arrived. Until then it's shown as unfinished.
 - Spaces at the end of a line are always masked.
+- A backspace takes back one code point, however wide, or one byte that isn't UTF-8. It passes over
+  colors and other codes.
+- Spaces count as drawn, so `\e[K` after a return and spaces wipes nothing. What a backspace took
+  back doesn't count.
+- A line that's erased and then ended is a blank line.
 - The main group is the one that most hosts agree with. A host that's behind goes in the group that
   most hosts agree with, among those that it could still belong to, and is saved with that group.
 - Of the branches from one line, those that haven't rejoined are drawn first.

@@ -63,6 +63,11 @@ word and `?` is one character. A backslash makes the next character plain, so wr
 Codes that show nothing are masked with the colors: the bell, `\016`, `\017`, `\e7`, `\e8`, `\e=`,
 `\e>`, and a window title or a link. A title that isn't ended on its line hides nothing.
 
+A redrawn line reads as its last version that has anything to see. A version begins after a *return*,
+which is `\r`, `\e[G`, `\e[0G` or `\e[1G`. A backspace takes back the character before it, but never
+goes past a return. `\e[2K` wipes the line so far, and so does `\e[K` or `\e[0K` if nothing was drawn
+since a return. `--unmask redraw` leaves all of this in the text, colors and other codes too.
+
 With 200 hosts and a million lines in all, it starts in under 1 s and takes about 170 MB, or 400 MB
 if they're in color. If the hosts all differ, that's up to about 3 s and 550 MB. Twenty rules add
 next to nothing unless most lines differ. Then they add about half a second, changing one takes about
@@ -165,6 +170,10 @@ refused, and an unfinished line is never ignored.
 - A mask goes by a detail's shape. The ports 22:22 are taken for a time, and 512m for a duration.
   Some forms need a pattern, such as 9:05, 3:04PM, 3 days, the kernel's [12.345678], and a name that
   touches other letters, as in Chinese.
+- Moving to another row isn't followed, so progress that's redrawn over several rows can set hosts
+  apart.
+- An error that's drawn over or erased is hidden, like any progress. A host's original lines still
+  have it, and so does an exact copy.
 - Hosts are lined up one group at a time, and not in the best possible way. If the main group met
   trouble too and the run has several troubles, or if one message comes up at several places, a host
   can rejoin late or not at all. Some lines are then shown twice. Its group isn't affected.

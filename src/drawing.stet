@@ -1,5 +1,6 @@
 // Finds the parts of a line that a terminal wouldn't show. Each list of spans is in order.
 import ./masking { Span }
+import ./shapes
 
 const silent_starts = ascii_set("\x07\x0e\x0f\x1b")
 
@@ -36,4 +37,94 @@ fn title_end(line: [u8], start: Size) -> Size? {
   }
 
   none
+}
+
+// What a piece of a line does. A color doesn't part two words, but any other control sequence does,
+// since it may move the cursor.
+type Effect = text | color | go_back | backspace | erase_line | erase_ahead | other
+
+fn effect_of(sequence: [u8]) -> Effect {
+  match sequence[1..] {
+    "[G" | "[0G" | "[1G" => :go_back
+    "[2K" => :erase_line
+    "[K" | "[0K" => :erase_ahead
+    "(B" => :color
+    else => if sequence.last() is some('m' | 'K') { :color } else { :other }
+  }
+}
+
+// Whether this control sequence does what a carriage return does.
+pub fn goes_back(sequence: [u8]) -> Bool { effect_of(sequence) == :go_back }
+
+const text_ends = ascii_set("\r\x08\x1b")
+
+// The piece that starts here, and its end.
+fn piece_at(line: [u8], at: Size) -> (Effect, Size) {
+  match line[at] {
+    '\r' => (:go_back, at + 1)
+    0x08 => (:backspace, at + 1)
+    0x1b if shapes.control_sequence(line, at) is some(end) => (effect_of(line[at..end]), end)
+    else => (:text, at + 1 + (line[at + 1..].find_in(text_ends) else line.size - at - 1))
+  }
+}
+
+type Stretch { start: Size, end: Size }
+
+// The colors, and all that's taken back or erased, with the codes that do it. A return isn't among
+// them, since what's before it still shows unless something is drawn after it.
+pub fn colors_and_erasures(line: [u8]) -> List<Span> {
+  from constants
+
+  var spans = List<Span>(), at: Size = 0
+  if not line.has(0x1b) and not line.has(0x08) { return spans }
+
+  // The text that has been drawn since the last return, and is still there.
+  var drawn = List<Stretch>()
+  while at < line.size {
+    (effect, end) = piece_at(line, at)
+    match effect {
+      :text => drawn.push(Stretch { start: at, end })
+      :color => cover(edit spans, at, end)
+      :go_back => drawn.clear()
+      :backspace => cover(edit spans, take_back(edit drawn, line) else at, end)
+      :erase_line => {
+        drawn.clear()
+        cover(edit spans, 0, end)
+      }
+      :erase_ahead => cover(edit spans, if drawn.is_empty() { 0 } else { at }, end)
+      :other => {}
+    }
+
+    at = end
+  }
+
+  spans
+}
+
+// Adds a span that ends after the others, and takes in those that it reaches.
+fn cover(edit spans: List<Span>, start: Size, end: Size) {
+  var joined = start
+  while spans.last() is some(last) and last.end >= joined {
+    joined = min(joined, last.start)
+    _ = spans.pop()
+  }
+
+  spans.push(Span { start: joined, end, label: "" })
+}
+
+// Removes the last character that's drawn, if there is one, and returns where it started.
+fn take_back(edit drawn: List<Stretch>, line: [u8]) -> Size? {
+  last = try drawn.pop()
+  start = last.end - last_char_size(line[last.start..last.end])
+  if start > last.start { drawn.push(Stretch { start: last.start, end: start }) }
+  start
+}
+
+// A byte that isn't UTF-8 is a character of its own.
+fn last_char_size(text: [u8]) -> Size {
+  for size in 2..=min(text.size, 4) {
+    if text.decode_char(text.size - size) is some((_, length)) and length == size { return size }
+  }
+
+  1
 }

@@ -100,26 +100,14 @@ fn Masks.spans(self, line: [u8]) -> List<Span> {
   with_gaps(@drawn_spans(without(line, codes)), codes)
 }
 
-// A color may change in the middle of a detail, so those are looked for in the line without colors.
+// A color may change in the middle of a detail, and a backspace may correct one, so details are
+// looked for in what those leave.
 fn Masks.drawn_spans(self, line: [u8]) -> List<Span> {
   from self
 
-  colors = find_colors(line)
-  if colors.is_empty() { return @plain_spans(line) }
-  with_gaps(@plain_spans(without(line, colors)), colors)
-}
-
-fn find_colors(line: [u8]) -> List<Span> {
-  from constants
-
-  var colors = List<Span>(), at: Size = 0
-  while line[at..].find(0x1b) is some(offset) {
-    start = at + offset
-    at = start + 1
-    if shapes.color(line, start) is some(end) { colors.push(Span { start, end, label: "" }) }
-  }
-
-  colors
+  unseen = drawing.colors_and_erasures(line)
+  if unseen.is_empty() { return @plain_spans(line) }
+  with_gaps(@plain_spans(without(line, unseen)), unseen)
 }
 
 fn without(line: [u8], gaps: [Span]) -> List<u8> {
@@ -189,13 +177,14 @@ fn Masks.plain_spans(self, line: [u8]) -> List<Span> {
   spans
 }
 
-// A progress bar redraws its line after a carriage return. This returns the start and the end of
-// the last version that has anything to see.
+// A progress bar goes back to the start of its line to redraw it. This returns the start and the
+// end of the last version that has anything to see.
 fn last_drawn(line: [u8]) -> (Size, Size) {
   var start: Size = 0, end: Size = 0, redraw_start: Size = 0, at: Size = 0
   while at < line.size {
     byte = line[at]
     if byte == 0x1b and shapes.control_sequence(line, at) is some(sequence_end) {
+      if drawing.goes_back(line[at..sequence_end]) { redraw_start = sequence_end }
       at = sequence_end
       continue
     }

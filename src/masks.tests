@@ -118,7 +118,7 @@ test "colors, redrawn text and spaces at the end are hidden" {
   expect masked("\x1b[1;32mweb-1\x1b[0m is up \x1b[0m\r") == "‹host› is up"
   expect masked("up\x1b[40Gweb-1") == "up‹host›"
   expect masked("10%\r55%\r100% done\r") == "100% done"
-  expect masked("failed\r\x1b[K") == "failed"
+  expect masked("failed\r\x1b[m") == "failed" and masked("45%\r\x1b[K") == ""
   expect masked_by(Choice { kinds: Set() }, "10%\r\x1b[1mok \r") == "10%\r\x1b[1mok"
 }
 
@@ -126,6 +126,16 @@ test "a detail is hidden though its color changes in the middle" {
   choice = Choice { ..Choice.usual(), patterns: ["pid=*"] }
   line = "\x1b[36mpid\x1b[0m=12 on \x1b[01;31m\x1b[Kweb\x1b[m\x1b[K-1 took \x1b[1m3\x1b[0ms"
   expect masked_by(choice, line) == "‹pid=*› on ‹host› took ‹duration›"
+}
+
+test "a backspace takes back one character, and never a code" {
+  expect masked("web-12\x1b[?25l\x08 e\u{301}\x08") == "‹host› e"
+  expect masked(concat(["é", [u8(0xa9), 0x08, 0xe2, 0xa0, 0x08, 0x08]])) == "é"
+  expect masked("failed\r\x08\x08") == "failed"
+}
+
+test "erasing ahead keeps what's been drawn since the return, even if that's spaces" {
+  expect masked("45%\r  \x1b[01;31m\x1b[Kerror\x1b[m\x1b[K\r") == "  error"
 }
 
 test "a title or a link is hidden up to its end, and not at all if it has none" {
@@ -153,7 +163,11 @@ test "colors make no difference to a masked line, wherever they are" (seed: u64)
   words = fragments.filter(fragment => not fragment.contains("\x1b"))
   line = List.filled_by(rng.below(12), _ => copy words[rng.below(words.size)]).join("")
   colored = line.chars.map(char => "{colors[rng.below(colors.size)]}{char}").join("")
-  expect masked_by(choice, colored + colors[rng.below(colors.size)]) == masked_by(choice, line)
+  ended = colored + colors[rng.below(colors.size)]
+
+  // Straight after a return, grep's reset would erase the line.
+  unerased = ended.replace("\r\x1b[m\x1b[K", "\r\x1b[m")
+  expect masked_by(choice, unerased) == masked_by(choice, line)
 }
 
 const redraws: List<Text> = ["\r", "\x08", "\x1b[1G", "\x1b[K", "\x1b[2K", "\x1b[1A", "\x1b[32m"]

@@ -260,10 +260,3 @@ pub fn control_sequence(line: [u8], at: Size) -> Size? {
   while line.get(end) is some(0x20..=0x3f) { end += 1 }
   if line.get(end) is some(0x40..=0x7e) { end + 1 } else { none }
 }
-
-// A control sequence that sets a color or a style, or the one that grep adds to paint the rest of
-// the row. Unlike one that moves the cursor, it doesn't part two words.
-pub fn color(line: [u8], at: Size) -> Size? {
-  end = try control_sequence(line, at)
-  if line[at + 1] == '(' or line[end - 1] is 'm' | 'K' { end } else { none }
-}
