@@ -364,3 +364,58 @@ test "what a backspace takes back sets no host apart" {
   expect screen.contains("1     1  │ ■ Waiting ‹host› failed\n")
   expect io.read("saved/hosts-1.txt") == "web4\n"
 }
+
+const two_failures: List<Str> = ["Start\nDone\n", "Start\nE: a\n", "Start\nE: b\n"]
+
+// What the screen says about the last key.
+fn notice_on(screen: Str) -> Text { screen.lines()[22].trim_end() }
+
+test "s says so if it leaves out a host that failed after r" {
+  run_as_written()
+  write_runs(two_failures)
+  (screens, _) = tasks.all(
+    () => screens_until_done(["rs", "s", "rs"]),
+    () => {
+      _ = tasks.sleep(2.5s)
+      io.append_lines("runs/web1.log", "E: hook failed\n")
+    },
+  )
+  expect screens.map(screen => notice_on(screen)) == [
+    "Saved 2 hosts in saved/hosts-1.txt",
+    "Careful: left out 1 not done. Saved 2 hosts in saved/hosts-2.txt",
+    "Saved 3 hosts in saved/hosts-3.txt",
+  ]
+  for list in 1..=2 { expect io.read("saved/hosts-{list}.txt") == "web2\nweb3\n" }
+  expect io.read("saved/hosts-3.txt") == "web1\nweb2\nweb3\n"
+}
+
+test "s says so if earlier marks leave out one of the rest, however long the path" {
+  run_as_written()
+  write_runs(two_failures)
+  out = each("saved", "x".repeat(100))
+  screen = screens_after(["runs", "--done", "Done", "--out", out], ["n rs"])[0]
+  expect screen.contains("left out 1 not done") and io.read("./{out}/hosts-1.txt") == "web2\n"
+}
+
+test "s counts nobody as left out unless the rest are chosen" {
+  run_as_written()
+  write_runs(two_failures)
+  screen = screens_until_done([each("ns", "rns")])[0]
+  expect notice_on(screen) == "Saved 1 host in saved/hosts-1.txt"
+  expect io.read("saved/hosts-1.txt") == "web2\n"
+}
+
+test "s says so if it leaves out a host whose log was copied again after r" {
+  run_as_written()
+  write_runs(two_failures)
+  (screens, _) = tasks.all(
+    () => screens_until_done(["r", "", "s"]),
+    () => {
+      for output in ["", two_failures[1]] {
+        _ = tasks.sleep(2.5s)
+        io.save("runs/web2.log", output)
+      }
+    },
+  )
+  expect screens[2].contains("left out 1 not done") and io.read("saved/hosts-1.txt") == "web3\n"
+}
