@@ -312,6 +312,13 @@ pub fn App.names_to_save(self) -> List<Text> {
   if @marked.is_empty() { @chosen_names() } else { @marked.keys().sorted() }
 }
 
+// How many hosts aren't done, and have none of these names.
+pub spec fn App.count_not_done_outside(self, names: [Text]) -> Int {
+  range_list(0, @fleet.hosts.size).count(host => {
+    @merge.is_done.get(host) == false and not names.has(@fleet.hosts[host].name)
+  })
+}
+
 // Chooses all the hosts of the entry at the cursor.
 pub fn App.end_visit(edit self) {
   @visit = :entry

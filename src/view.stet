@@ -161,6 +161,12 @@ fn save_hosts(edit screen: Screen) -> Text {
     identical(screen.app.marked, old screen.app.marked)
   }
 
+  // While the rest are chosen, no host misses its second attempt without a word.
+  claim if saving.save_hosts returned _ and (old screen).app.visit == :rest {
+    missed = (old screen).app.count_not_done_outside((old screen).app.names_to_save())
+    missed == 0 or result.starts_with("Careful: left out {missed} not done.")
+  }
+
   names = screen.app.names_to_save()
   if names.is_empty() { return "No host is chosen." }
   path = saving.save_hosts(screen.out, names) catch e { return "Not saved: {e.unquoted()}" }

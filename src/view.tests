@@ -1069,6 +1069,32 @@ test "whatever happens after r, s saves those of its hosts that still aren't don
   }
 }
 
+test "while the rest are chosen, each host that isn't done is saved or counted as left out" (
+  seed: u64,
+) {
+  run_as_written()
+  var rng = random.new(seed), shown = viewer_done_by(["b", "took *"], ["", "", "", "", ""])
+  keys: List<Str> = ["r", "r", "r", "n r", "b r", " ", "n", "j", "G", "\x1b"]
+  for _ in 0..6 {
+    _ = shown.press(keys[rng.below(keys.size)])
+    for _ in 0..rng.below(12) { _ = shown.disturb(edit rng) }
+
+    are_rest_chosen = shown.press("").lines().any(row => {
+      row.contains("Chosen: ") and (row.contains("not done") or row.contains("finished"))
+    })
+
+    saved = shown.save()
+    if saved.is_empty() { continue }
+    missed = names_not_done(shown.screen.app).count(name => not saved.has(name))
+    screen = shown.press("")
+    if are_rest_chosen and missed > 0 {
+      expect screen.contains("left out {missed} not done")
+    } else {
+      expect not screen.contains("left out")
+    }
+  }
+}
+
 type Step = key(u8) | write(u8, u8) | remove(u8) | resize(u8, u8)
 
 const writes: List<Str> = ["unpack\n", "done\n", "failed\n", "\n", "half", "é\x1b[1m\r"]
