@@ -1,11 +1,7 @@
 # Notes
 
 ## Open questions
-- Is a host done if ignored lines follow its good last line, or if that line is itself ignored? The
-  ticket for `--done` doesn't say. It's done in both cases, since an ignored line is harmless and
-  puts no host behind. So an ignore rule that hides an error after that line also makes the host done.
-- Should a host join the rest if it stops being done, starts again or appears after r? Rule 13 says
-  that it can't be saved unasked, so it doesn't join. The panel's title shows it, and r chooses afresh.
+None.
 
 ## Rules that must always hold
 1. Every host is in exactly one group.
@@ -39,6 +35,8 @@
 19. `--done` changes no group, head count or fork.
 20. While colors are masked, the codes that show nothing, which README.md lists, never set hosts
     apart or keep one from being done.
+21. While the rest are chosen, each host that isn't done is in the saved list, or is counted in its
+    message as left out.
 
 ## Other rules
 - A host's name is its file's, without a final .log, .out or .txt. The part before its first dot is
@@ -97,6 +95,8 @@
   kind of mask, and writes a line break in a pattern as a space.
 - A host with no whole line isn't done, even by the empty rule. One that has only reset its color
   after a good last line is done, since it isn't in the middle of a line.
+- If there's nobody to save, s says only that no host is chosen, even after r. Once all the hosts
+  that r chose have started again or gone, the rest are no longer chosen, so s counts none as left out.
 - r leaves the cursor where it is. If every host is done, a move still chooses nobody until Esc.
 - After r, a host's last line in the panel is the one that it's in the middle of, or else its last
   that isn't ignored, as it wrote it.

@@ -96,7 +96,10 @@ press r to choose all the others, whatever their groups, and s to save them for 
     Saved 7 hosts in saved/hosts-1.txt
 
 Each is shown with its last line, and one that finishes leaves the choice. One that stops being done,
-starts again or appears after r isn't chosen until you press r again.
+starts again or appears after r isn't chosen until you press r again, and any marked hosts are saved
+in place of the chosen ones. If the list lacks a host that isn't done, s says so:
+
+    Careful: left out 1 not done. Saved 7 hosts in saved/hosts-2.txt
 
 Only the end counts, so the two hosts above whose nginx failed are done. Use n to find those. Ignored
 lines after a good last line leave a host done, and so does ignoring that line itself.
@@ -240,6 +243,8 @@ masked, without the ignored ones.
 - The done rules change no group, head count or fork.
 - At the moment when you choose the rest, just the hosts that aren't done are chosen. If nothing is
   marked, those are the ones to save, each once. With no done rule, the choice stays as it was.
+- If a list is saved while the rest are chosen, and it lacks any hosts that aren't done, the message
+  begins with just how many (src/view.stet). That it has no such count otherwise is only tested.
 
 **Choosing and saving** (src/app.stet, src/view.stet, src/saving.stet, src/main.stet)
 - A saved list has just the marked hosts, or else the chosen ones, each once and on a line of its

@@ -313,10 +313,13 @@ pub fn App.names_to_save(self) -> List<Text> {
 }
 
 // How many hosts aren't done, and have none of these names.
-pub spec fn App.count_not_done_outside(self, names: [Text]) -> Int {
-  range_list(0, @fleet.hosts.size).count(host => {
-    @merge.is_done.get(host) == false and not names.has(@fleet.hosts[host].name)
+pub fn App.count_not_done_outside(self, names: [Text]) -> Size {
+  claim result == range_list(0, @fleet.hosts.size).count(host => {
+    not @merge.is_done[host] and not names.has(@fleet.hosts[host].name)
   })
+
+  listed = Set.of(names)
+  @merge.rest().count(host => not listed.has(@fleet.hosts[host].name))
 }
 
 // Chooses all the hosts of the entry at the cursor.

@@ -170,8 +170,12 @@ fn save_hosts(edit screen: Screen) -> Text {
   names = screen.app.names_to_save()
   if names.is_empty() { return "No host is chosen." }
   path = saving.save_hosts(screen.out, names) catch e { return "Not saved: {e.unquoted()}" }
+  left_out = if screen.app.visit is :rest { screen.app.count_not_done_outside(names) } else { 0 }
   screen.app.clear_marks()
-  "Saved {host_count(names.size)} in {path}"
+  saved = "Saved {host_count(names.size)} in {path}"
+
+  // The count comes first, since a long path is cut off at the edge of the screen.
+  if left_out > 0 { "Careful: left out {left_out} not done. {saved}" } else { saved }
 }
 
 // Returns what to tell the user.
