@@ -1,4 +1,5 @@
 // These tests run the real main on a fake terminal. Time is simulated, so waiting takes no time.
+import file_details
 import sockets { FakeSignals }
 import system { FakeDisk, FakeEnv, FakeLog, FakeStdin, FakeStdout }
 import tasks
@@ -418,4 +419,17 @@ test "s says so if it leaves out a host whose log was copied again after r" {
     },
   )
   expect screens[2].contains("left out 1 not done") and io.read("saved/hosts-1.txt") == "web3\n"
+}
+
+fn mode_of(path: Path) -> Int? {
+  file_details.metadata(path, true).map(found => found.mode & 0o777)
+}
+
+test "only its owner can read an exact copy, and lists and rules have the usual mode" {
+  run_as_written()
+  file_details.chmod("logs/web1.log", 0o600)
+  file_details.chmod("logs/web2.log", 0o644)
+  _ = screens_after(["logs"], ["g\rsns", "\x1b", "sIw"])
+  expect mode_of("saved/web1-1.log") == 0o600 and mode_of("saved/web2-1.log") == 0o600
+  expect mode_of("saved/hosts-1.txt") == 0o644 and mode_of("saved/rules-1.txt") == 0o644
 }
