@@ -37,6 +37,7 @@ None.
     apart or keep one from being done.
 21. While the rest are chosen, each host that isn't done is in the saved list, or is counted in its
     message as left out.
+22. Only its owner can ever read or write an exact copy, whatever the log's mode.
 
 ## Other rules
 - A host's name is its file's, without a final .log, .out or .txt. The part before its first dot is
@@ -80,6 +81,7 @@ None.
   original lines, the masks, i's box or I's list.
 - A marked host stays marked, and is saved, even if its file is removed.
 - A host is in the middle of a line only if the masks leave something to see after its last break.
+- Saved lists and rules get the mode that the umask gives.
 - Saving unmarks every host. The folder to save in can't be the watched one, but may be inside it.
 - Masks and rules that are changed on the screen last until the program ends, unless w saves them.
 - Adding or removing a rule is like changing a mask: marks stay, and the choice gains nobody, unless

@@ -41,7 +41,7 @@ Build it with `stet build`. Then, to watch a pretend upgrade of 200 servers:
 | r | Chooses the rest: the hosts that aren't done. It needs `--done`. Esc lets go of them. |
 | Space, u | Marks or unmarks the chosen hosts. u unmarks every host. |
 | s | Saves the marked hosts' names, or else the chosen ones', in saved/hosts-1.txt, -2 and so on. |
-| Enter | Shows a chosen host's original lines. There, n is the next host and s saves an exact copy. |
+| Enter | Shows a chosen host's original lines. There, n is the next host and s saves an exact copy, which only you can read. |
 | m | Changes the masks. |
 | i | Opens a box with a rule to ignore the line at the cursor, or a branch's first line. |
 | I | Lists what's ignored. There, Space marks hosts, d removes a rule and w saves the rules. |
@@ -164,6 +164,7 @@ refused, and an unfinished line is never ignored.
   hosts, move to it.
 - Following rests on the main lane's last line, even if that's a failure. If most hosts refused the
   connection, that's the refusal, and the newest lines of those that went on are just above it.
+- A disk that ignores modes, such as FAT, can't keep an exact copy private.
 - A link out of the folder isn't followed. It's a host that says nothing, with a warning.
 - Every watched host's name is masked in every host's output, so a difference in those names alone
   is hidden. "syncing from db1" matches "syncing from db2" if both are watched hosts. To see it, read
@@ -260,6 +261,7 @@ masked, without the ignored ones.
   clears them all. New output, a change of rules, a move or a save that fails changes none.
 - The program touches files only to read them, to make folders and to save a list, an exact copy or
   the current rules and masks under a name that's free. A save that succeeds has written one file.
+- An exact copy is only ever saved as a private file. That this gives it mode 600 is only tested.
 
 ## What's only tested
 Besides those that are named above:

@@ -18,10 +18,17 @@ import ./view { Screen }
 import ./watcher { Watcher }
 
 // No file is ever changed, replaced or removed.
-claim never uses files except [files.read, io.make_folders, io.save_new]
+claim never uses files except [files.read, io.make_folders, io.save_new, io.save_new_private]
 
 // Every save goes through one of the three functions that claim what it holds.
 claim never uses io.save_new except [saving.save_hosts, saving.save_output, saving.save_rules]
+
+claim never uses io.save_new_private except [
+  saving.save_hosts,
+  saving.save_output,
+  saving.save_rules,
+]
+
 claim never uses saving.save_hosts except [view.save_hosts]
 claim never uses saving.save_output except [original_view.save]
 claim never uses saving.save_rules except [view.save_rules]

@@ -13,3 +13,9 @@ test "two viewers that save at once both keep their lists" {
   (first, second) = tasks.all(() => save_hosts("saved", ["a"]), () => save_hosts("saved", ["b"]))
   expect Fs.files[first] == "a\n" and Fs.files[second] == "b\n"
 }
+
+test "two viewers that copy one host's output at once both keep their copies" {
+  (first, second) =
+    tasks.all(() => save_output("saved", "web1", "a"), () => save_output("saved", "web1", "b"))
+  expect Fs.files[first] == "a" and Fs.files[second] == "b"
+}
