@@ -433,3 +433,22 @@ test "only its owner can read an exact copy, and lists and rules have the usual 
   expect mode_of("saved/web1-1.log") == 0o600 and mode_of("saved/web2-1.log") == 0o600
   expect mode_of("saved/hosts-1.txt") == 0o644 and mode_of("saved/rules-1.txt") == 0o644
 }
+
+test "a host's name is masked without the user and the port that its file has" {
+  run_as_written()
+  io.make_folders("runs")
+  for at, host in ["root@web1", "root@web2.example.com", "web3:2222", "admin@web4:22"] {
+    io.save("runs/{host}.log", "Upgrading web{at + 1}\n")
+  }
+
+  expect screens_after(["runs"], ["s"])[0].contains("4 hosts in 1 group")
+  expect io.read("saved/hosts-1.txt")
+    == "admin@web4:22\nroot@web1\nroot@web2.example.com\nweb3:2222\n"
+}
+
+test "exit codes aren't hidden by files that are named by a user and a number" {
+  run_as_written()
+  io.make_folders("runs")
+  for number in [7, 8] { io.save("runs/root@{number}.log", "exit {number}\n") }
+  expect screens_after(["runs"], [""])[0].contains("2 hosts in 2 groups")
+}
