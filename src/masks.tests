@@ -95,6 +95,28 @@ test "any name that stands as a word is hidden, unless it's digits alone" (
   expect spans.any(span => span.start <= start and start + name.size <= span.end)
 }
 
+test "a host is hidden just as it would be without its user and its port" (seed: u64) {
+  var rng = random.new(seed)
+  parts = name_parts.filter(part => part != ":")
+  name = List.filled_by(rng.between(1, 5), _ => parts[rng.below(parts.size)]).join("")
+  words =
+    [name, copy name.cut('.').0, "root", "2222"] + (neighbors + name_parts).map(word => copy word)
+  line = List
+    .filled_by(8, _ => copy words[rng.below(if rng.chance(0.5) { 4 } else { words.size })])
+    .join(" ")
+  for user in ["", "root@", "me@corp@"] {
+    for port in ["", ":2222"] {
+      expect masked_with_name("{user}{name}{port}", line) == masked_with_name(name, line)
+    }
+  }
+}
+
+test "only digits after a name's one colon are a port" {
+  expect masked_with_name("root@fe80::1", "fe80::1 fe80: fe80") == "‹host› fe80: fe80"
+  expect masked_with_name(each("web1:", "web1:ssh", "web1:22a", "web1:22:22"), "web1") == "web1"
+  expect masked_with_name(each("root@", ":22", "root@:22"), "root : 22") == "root : 22"
+}
+
 test "hosts that are named by digits alone make no difference to any line" (seed: u64) {
   var rng = random.new(seed)
   numbers = List.filled_by(rng.between(1, 4), _ => rng.below(200).zero_pad(rng.between(1, 4)))
