@@ -42,6 +42,8 @@ None.
 ## Other rules
 - A host's name is its file's, without a final .log, .out or .txt. The part before its first dot is
   masked too, if it starts with a letter.
+- A name's user is all that's before its last @, as for ssh. The rules for names apply both to the
+  whole name and to what's left without its user and its port.
 - A name is masked only as a whole word, so web1 isn't masked in web12, web1.5 or éweb1. Quotes,
   arrows and other signs end a word, whether or not they're ASCII. A masked color doesn't, and nor
   does a masked code that shows nothing.

@@ -60,6 +60,9 @@ word and `?` is one character. A backslash makes the next character plain, so wr
 
     tmp/main tmp/logs --mask size --unmask duration --pattern 'pid=*' --out tmp/again
 
+A name such as root@web1:2222 also masks web1: what's left without `user@` and, if that has just one
+colon, without a port of digits. The screen and saved lists keep the whole name.
+
 Codes that show nothing are masked with the colors: the bell, `\016`, `\017`, `\e7`, `\e8`, `\e=`,
 `\e>`, and a window title or a link. A title that isn't ended on its line hides nothing.
 
@@ -267,7 +270,9 @@ masked, without the ignored ones.
 Besides those that are named above:
 - Reading the files, and noticing one that's replaced, emptied or removed. The tests compare the view
   with the files after random changes, and with reads that fail.
-- That every host's name is masked unless it's digits alone.
+- That every host's name is masked unless it's digits alone, also without its user and port.
+- That codes which show nothing make no difference, and what's left of a redrawn line. The tests put
+  such codes between any two bytes, and compare random redraws with a plain model.
 - Where a branch rejoins, which way is the main lane, and that a branch's own lines come before its
   lane goes on. So is the line that sets a group apart, and that every unfinished line is listed.
 - Which lane each branch is drawn in, and that only a dead end's own hosts are drawn through it while

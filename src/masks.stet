@@ -49,9 +49,17 @@ pub type Masks {
 const spaces = ascii_set(" \t\r")
 const word_breaks = ascii_set(" \t\r\x1b")
 
+// A host doesn't know which user and port it was reached by, as in root@web1:2222. A name with more
+// colons is an IPv6 address.
+fn bare_name(name: Str) -> Str {
+  place = name.cut_last('@').1 else name
+  (host, some(port)) = place.cut(':') else return place
+  if not port.is_empty() and port.bytes.all(byte => byte.is_digit()) { host } else { place }
+}
+
 pub fn Masks.new(choice: Choice, hosts: [Text]) -> Masks {
   var host_names = Set<List<u8>>(), is_joiner = [false; 256], is_opener = [false; 256]
-  for name in hosts {
+  for name in hosts.map(name => name[..]) + hosts.map(name => bare_name(name)) {
     // Such a name can't be told from an exit code or a count, so it's left to the mask for numbers.
     if name.bytes.all(byte => byte.is_digit()) { continue }
 
