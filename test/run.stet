@@ -2,6 +2,7 @@
 //
 // It has 200 hosts write a million lines between them.
 import exec
+import file_details
 import io
 import net
 import settings
@@ -105,10 +106,34 @@ fn failed_hosts_are_saved() {
   terminal.add("\rs".bytes)
   wait_for(terminal, edit screen, "Saved the output of web-017")
   if io.read("saved/web-017-1.log") != io.read("logs/web-017.log") { panic("the copy isn't exact") }
+  mode = file_details.metadata("saved/web-017-1.log", true)?.mode else panic("the copy is gone")
+  if mode & 0o777 != 0o600 { panic("the copy isn't private") }
+  quit(child, terminal)
+}
+
+// Each host draws its own spinner on every line. The first also writes very long lines of codes,
+// which would take hours if each code had the line searched again.
+fn terminal_codes_set_no_host_apart() {
+  codes = [
+    "\x1b]".repeat(1_000_000) + "\r",
+    "é\x1b[m\x0f".repeat(1_000_000) + "\x08".repeat(1_000_000),
+  ]
+  write_logs(host => {
+    spinner = "⠙\x1b[1G\x1b[0K".repeat(host % 3) + "|\x08".repeat(host % 2)
+    lines = output_of(host).replace("[", "{spinner}[").replace("sets", "\x1b[1msets\x1b[m\x0f")
+    (if host == 0 { codes.join("") } else { "" }) + lines
+  })
+
+  child = start()
+  terminal = Exec.stream(child, :input) else panic("it has no terminal")
+  var screen = tui.Pane.new(80, 24, 0)
+  wait_for(terminal, edit screen, "200 hosts in 1 group ")
+  wait_for(terminal, edit screen, "200   200  ■ [‹time›] ‹host› sets up package 4999")
   quit(child, terminal)
 }
 
 fn main() {
   failed_hosts_are_saved()
+  terminal_codes_set_no_host_apart()
   blank_lines_cost_no_more_than_others()
 }
