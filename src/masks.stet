@@ -138,7 +138,7 @@ fn with_gaps(plain: [Span], gaps: [Span]) -> List<Span> {
     var start = span.start + shift
     while rest.first() is some(gap) and gap.start < span.end + shift {
       if gap.start <= start {
-        spans.push(gap)
+        add_span(edit spans, gap)
         start += gap.end - gap.start
       }
 
@@ -146,11 +146,20 @@ fn with_gaps(plain: [Span], gaps: [Span]) -> List<Span> {
       rest = rest[1..]
     }
 
-    spans.push(Span { start, end: span.end + shift, label: span.label })
+    add_span(edit spans, Span { start, end: span.end + shift, label: span.label })
   }
 
-  spans.extend(rest)
+  for gap in rest { add_span(edit spans, gap) }
   spans
+}
+
+// Each span takes memory for as long as its line is kept, so one with no label joins the last.
+fn add_span(edit spans: List<Span>, take span: Span) {
+  if span.label.is_empty() and edit spans.last() is some(last) and last.end == span.start {
+    last.end = span.end
+  } else {
+    spans.push(span)
+  }
 }
 
 fn Masks.plain_spans(self, line: [u8]) -> List<Span> {
