@@ -452,3 +452,107 @@ test "exit codes aren't hidden by files that are named by a user and a number" {
   for number in [7, 8] { io.save("runs/root@{number}.log", "exit {number}\n") }
   expect screens_after(["runs"], [""])[0].contains("2 hosts in 2 groups")
 }
+
+fn write_files(files: [(Str, Str)]) {
+  io.make_folders("runs")
+  for (name, output) in files { io.save("runs/{name}", output) }
+}
+
+test "any stray file in the folder is a host" {
+  run_as_written()
+  write_files([
+    ("web1.log", "Done\n"),
+    ("web1.err", "E: x\n"),
+    ("web4.log.1", "old\n"),
+    ("nohup.out", ""),
+  ])
+  expect screens_until_done(["rs"])[0].contains("4 hosts in 3 groups, 1 done, 1 behind")
+  expect io.read("saved/hosts-1.txt") == "nohup\nweb1.err\nweb4.log.1\n"
+}
+
+test "a host whose file is removed after r is saved only if it's marked" {
+  run_as_written()
+  write_runs(two_failures)
+  (keys, header, notice, list) = each(
+    ("r", "2 hosts in 2 groups, 1 done  ", "Saved 1 host in saved/hosts-1.txt", "web3\n"),
+    (
+      "r ",
+      "2 hosts in 2 groups, 1 done, 2 marked",
+      "Saved 2 hosts in saved/hosts-1.txt",
+      "web2\nweb3\n",
+    ),
+  )
+  (screens, _) = tasks.all(
+    () => screens_until_done([keys, "", "s"]),
+    () => {
+      _ = tasks.sleep(2.5s)
+      io.remove("runs/web2.log")
+    },
+  )
+  expect screens[1].contains(header) and notice_on(screens[2]) == notice
+  expect io.read("saved/hosts-1.txt") == list
+}
+
+test "a second --rules replaces the first" {
+  run_as_written()
+  write_runs(["A\nDone\n", "B\nDone\n", "Done\n"])
+  io.save("a", "ignore A\ndone Done\n")
+  io.save("b", "ignore B\n")
+  screens = screens_after(["runs", "--rules", "a", "--rules", "b"], ["", "I"])
+  expect screens[0].starts_with(" 3 hosts in 2 groups, 1 line ignored  ")
+  expect screens[1].contains("1 line on 1 host by 'B'") and screens[1].count(" by '") == 1
+}
+
+test "‹host› in a done rule is any watched host's name" {
+  run_as_written()
+  write_files([("db1.log", "db1 finished in 3s\n"), ("web2.log", "db1 finished in 4s\n")])
+  screen = screens_after(["runs", "--done", "‹host› finished in *"], [""])[0]
+  expect screen.contains("2 hosts in 1 group, 2 done")
+}
+
+test "a number after a time and a comma is masked with the time" {
+  run_as_written()
+  write_runs(["06:45:01,200,/health\n", "06:45:02,503,/health\n"])
+  screen = screens_after(["runs"], [""])[0]
+  expect screen.contains("2 hosts in 1 group") and screen.contains("■ ‹time›,/health\n")
+}
+
+test "the main group is the largest, even if it's a failure" {
+  run_as_written()
+  write_runs(["Refused\n", "Refused\n", "pid 1\n", "pid 2\n"])
+  expect screens_after(["runs"], ["ns", "ns", "ns"])[2].contains(">   2  ● the main group")
+  for at, list in ["web3\n", "web4\n", "web1\nweb2\n"] {
+    expect io.read("saved/hosts-{at + 1}.txt") == list
+  }
+}
+
+test "moving up a row isn't followed, and an error that's drawn over is hidden" {
+  run_as_written()
+  write_runs([
+    "10%\n\x1b[1A\x1b[2KDone\n",
+    "55%\n\x1b[1A\x1b[2KDone\n",
+    "10%\n\x1b[1A\x1b[2KE: x\rDone\n",
+  ])
+
+  expect screens_until_done(["ns"])[0].contains("3 hosts in 2 groups, 3 done")
+  expect io.read("saved/hosts-1.txt") == "web2\n"
+}
+
+test "pipes are left out, with a warning that lasts as long as they do" {
+  run_as_written()
+  write_runs(["Done\n"])
+  file_details.make_pipe("runs/web2.log", 0o644)
+  (screens, _) = tasks.all(
+    () => screens_after(["runs"], ["", "", ""]),
+    () => {
+      _ = tasks.sleep(4s)
+      file_details.make_pipe("runs/web3.log", 0o644)
+      _ = tasks.sleep(2s)
+      for pipe in ["web2.log", "web3.log"] { io.remove("runs/{pipe}") }
+    },
+  )
+  reason = "web2.log is left out: it isn't a regular file"
+  expect screens[0].contains("1 host in 1 group") and screens[0].contains("Warning: {reason}")
+  expect screens[1].contains("2 warnings, such as: {reason}")
+  expect not screens[2].contains("left out")
+}

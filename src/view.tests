@@ -1128,3 +1128,14 @@ test "no keys, output or window size can break it" (steps: List<Step>, has_rules
     expect shown.screen.app.cursor < shown.screen.app.merge.transcript.entries.size
   }
 }
+
+test "a narrow header cuts its counts short, unless lines are ignored, and then it drops its hint" {
+  var shown = viewer_done_by(["Done"], ["Start\nDone\n", "Start\nE: a\n", "Start\nE: b\n"])
+  shown.session.resize((30, 24))
+  expect shown.press("").lines()[0] == " 3 hosts in 3 group…following"
+  _ = shown.screen.app.add_rule(rule_of("Start"))
+  shown.session.resize((45, 24))
+  expect shown.press("").lines()[0] == " 3 hosts in 3 groups, 1 done, 3 lines ignored"
+  shown.session.resize((55, 24))
+  expect shown.press("").lines()[0] == " 3 hosts in 3 groups, 1 done, 3 lines ignored following"
+}
