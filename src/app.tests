@@ -1,5 +1,5 @@
 import random
-import ./helpers { fleet_of, rule_of, varied_runs }
+import ./helpers { fleet_of, output_for, rule_of, varied_runs }
 
 fn App.receive(edit self, host: Size, output: Str) {
   @update((edit hosts) => {
@@ -157,7 +157,7 @@ test "the cursor survives the loss of its host" {
   expect app.cursor == 0
 }
 
-const outputs: List<Str> = [
+const outputs: List<Text> = [
   "a\nb\nc\n", "a\nX\nb\nc\n", "a\nb\nY\n", "a\nX\nb\n", "a\n", "a\nb\nc\n", "a\nb\nc\nok? ",
 ]
 
@@ -220,10 +220,10 @@ test "going round the waiting hosts finds each that's behind or mid-line, and no
   seed: u64,
 ) {
   var rng = random.new(seed)
-  runs = varied_runs(edit rng).first_items(10).map(run => run.map(key => "<{key}>\n").join(""))
+  runs = varied_runs(edit rng).first_items(10).map(output_for)
   ends = runs.map(_ => endings[rng.below(endings.size)])
   written = List.filled_by(runs.size, host => runs[host] + ends[host].0)
-  var app = App(fleet_of(written.map(output => output[..]))), found = Set<HostId>()
+  var app = App(fleet_of(written)), found = Set<HostId>()
   for _ in runs {
     if app.visit_waiting(:forward) { found.extend(app.chosen()) }
   }

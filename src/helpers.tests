@@ -5,7 +5,7 @@ import ./phrases { Key }
 import ./rules { Rule }
 
 // Up to ten hosts, named h0, h1 and so on, that have written these outputs.
-pub fn fleet_of(outputs: [Str]) -> Fleet {
+pub fn fleet_of(outputs: [Text]) -> Fleet {
   var fleet = Fleet(Choice.usual())
   _ = fleet.set_hosts(List.filled_by(outputs.size, host => "h{host}"))
   for host, output in outputs { fleet.append(host, output) }
@@ -20,6 +20,12 @@ pub fn rule_of(typed: Str) -> Rule {
 pub type Letter = Int where 0 <= it <= 3
 
 pub fn keys_of(letters: [Letter]) -> List<Key> { letters.map(letter => Key(letter)) }
+
+// A line that stands for a key, and that no usual mask changes.
+pub fn line_for(key: Key) -> Text { "<{key}>" }
+
+// What a host writes to say these lines.
+pub fn output_for(run: [Key]) -> Text { run.map(key => "{line_for(key)}\n").join("") }
 
 // Up to twelve hosts' lines. Each host copies an earlier one, and then adds, changes or leaves out
 // lines, or stops early. So there are branches of branches, and branches that meet.

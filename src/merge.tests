@@ -1,5 +1,5 @@
 import random
-import ./helpers { fleet_of, rule_of, varied_runs }
+import ./helpers { fleet_of, line_for, output_for, rule_of, varied_runs }
 import ./masks { Choice, Kind }
 
 test "a row knows its hosts, and a host knows whether it's behind" {
@@ -124,16 +124,18 @@ test "hosts that go on with a run share its lines, wherever others waited or gav
     outputs.grow_by(rng.between(1, 3), troubled_output(edit rng, run, troubled))
   }
 
-  hosts = fleet_of(outputs.map(output => output[..]))
+  hosts = fleet_of(outputs)
   for line in run {
     said = outputs.count(output => output.lines().has(line))
     if said > 0 { expect head_counts(hosts, line) == [said] }
   }
 }
 
-// Key 0 is a blank line.
-fn line_for(key: Key) -> Text {
-  if key == 0 { "\n" } else { "<{key}>\n" }
+// Makes key 0's line a blank one, since those rejoin in a way of their own.
+fn with_blanks(text: Str) -> Text { text.replace(line_for(0), "") }
+
+fn rules_for(keys: [Key]) -> List<rules.Rule> {
+  keys.map(key => rule_of(with_blanks(line_for(key))))
 }
 
 test "the picture is the one that there'd be if the ignored lines had never been written" (
@@ -141,21 +143,19 @@ test "the picture is the one that there'd be if the ignored lines had never been
 ) {
   var rng = random.new(seed)
   runs = varied_runs(edit rng)
-  endings = runs.map(_ => if rng.chance(0.2) { "<{rng.below(16)}>" } else { "" })
+  endings = runs.map(_ => if rng.chance(0.2) { line_for(rng.below(16)) } else { "" })
   ignored = List.filled_by(rng.below(6), _ => Key(rng.below(16)))
   var noisy = fleet_of(runs.map(_ => "")), quiet = fleet_of(runs.map(_ => ""))
 
   // The rules come after some hosts' output, and before the others'.
   rules_come_at = rng.below(runs.size)
   for host, run in runs {
-    if host == rules_come_at {
-      noisy.set_rules(ignored.map(key => rule_of(line_for(key).trim())))
-    }
+    if host == rules_come_at { noisy.set_rules(rules_for(ignored)) }
 
-    noisy.append(host, run.map(line_for).join("") + endings[host])
+    noisy.append(host, with_blanks(output_for(run)) + endings[host])
     quiet.append(
       host,
-      run.filter(key => not ignored.has(key)).map(line_for).join("") + endings[host],
+      with_blanks(output_for(run.filter(key => not ignored.has(key)))) + endings[host],
     )
   }
 
@@ -194,17 +194,17 @@ test is_done {
 test "done rules change only which hosts are done, and those aren't behind" (seed: u64) {
   var rng = random.new(seed)
   runs = varied_runs(edit rng)
-  endings = runs.map(_ => if rng.chance(0.2) { "<{rng.below(16)}>" } else { "" })
+  endings = runs.map(_ => if rng.chance(0.2) { line_for(rng.below(16)) } else { "" })
   good = List.filled_by(rng.below(8), _ => Key(rng.below(16)))
   ignored = List.filled_by(rng.below(6), _ => Key(rng.below(16)))
   var hosts = fleet_of(runs.map(_ => ""))
-  hosts.set_rules(ignored.map(key => rule_of(line_for(key).trim())))
+  hosts.set_rules(rules_for(ignored))
   for host, run in runs {
-    hosts.append(host, run.map(line_for).join("") + endings[host])
+    hosts.append(host, with_blanks(output_for(run)) + endings[host])
   }
 
   plain = Merge(hosts)
-  hosts.set_done_rules(good.map(key => rule_of(line_for(key).trim())))
+  hosts.set_done_rules(rules_for(good))
   judged = Merge(hosts)
   expect judged.groups == plain.groups and judged.departures == plain.departures
   expect judged.paths == plain.paths and judged.transcript == plain.transcript

@@ -1,5 +1,5 @@
 import random
-import ./helpers { fleet_of, rule_of, varied_runs }
+import ./helpers { fleet_of, line_for, output_for, rule_of, varied_runs }
 import ./merge { Merge }
 
 // Each rule here is a beginning and a star.
@@ -17,9 +17,9 @@ fn tally_slowly(outputs: [List<Text>], is_counted: fn(Str) -> Bool) -> Tally {
 
 test "each line is counted once, in the transcript or under its first rule" (seed: u64) {
   var rng = random.new(seed)
-  var outputs = varied_runs(edit rng).first_items(10).map(run => run.map(key => "<{key}>"))
-  written = outputs.map(lines => lines.map(line => "{line}\n").join("") + "<1 unfinished")
-  var hosts = fleet_of(written.map(output => output[..]))
+  runs = varied_runs(edit rng).first_items(10)
+  var hosts = fleet_of(runs.map(run => output_for(run) + "<1 unfinished"))
+  var outputs = runs.map(run => run.map(line_for))
   starts = List.filled_by(rng.below(4), _ => beginnings[rng.below(beginnings.size)])
   hosts.set_rules(starts.map(start => rule_of("{start}*")))
   restarted = rng.below(outputs.size)

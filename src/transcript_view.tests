@@ -1,6 +1,6 @@
 // These tests read the lanes off the screen, and follow each host down them as a reader would.
 import random
-import ./helpers { fleet_of, varied_runs }
+import ./helpers { fleet_of, output_for, varied_runs }
 import ./lanes { drawn_lanes }
 
 // For each entry, the sign in each lane.
@@ -70,7 +70,7 @@ fn Reading.end_of(self, line: Size) -> Size {
 }
 
 fn expect_clear_dead_ends(outputs: [Text]) {
-  state = App(fleet_of(outputs.map(output => output[..])))
+  state = App(fleet_of(outputs))
   signs = signs_of(state)
   var reading = Reading {}
   for host in 0..outputs.size { reading.follow(state, signs, host) }
@@ -96,7 +96,7 @@ test "while a lane is free, only a dead end's own hosts are drawn through it" (s
   for fleets in [1, 1, 1, 2, 4, 8] {
     var runs = varied_runs(edit rng)
     for _ in 1..fleets { runs.append(varied_runs(edit rng)) }
-    expect_clear_dead_ends(runs.map(run => run.map(key => "<{key}>\n").join("")))
+    expect_clear_dead_ends(runs.map(output_for))
   }
 }
 
@@ -108,7 +108,7 @@ test "five dead ends fit beside the main lane at once, and a sixth shares a lane
   }
 
   expect_clear_dead_ends(outputs)
-  signs = signs_of(App(fleet_of(outputs.map(output => output[..]))))
+  signs = signs_of(App(fleet_of(outputs)))
   expect Set.of(signs.filter_map(row => row.find('■'))).size == drawn_lanes
 }
 

@@ -2,12 +2,12 @@
 import io
 import random
 import system { FakeDisk }
-import ./helpers { fleet_of, rule_of, varied_runs, with_silent_codes }
+import ./helpers { fleet_of, line_for, output_for, rule_of, varied_runs, with_silent_codes }
 import ./masks
 
 with Fs, Disk, FileInfo, FileControl = FakeDisk.new()
 
-const upgrade: List<Str> = [
+const upgrade: List<Text> = [
   "h0 starts at 10:00\nunpack\nconfigure\ndone\n",
   "h1 starts at 10:01\nunpack\nconfigure\ndone\n",
   "h2 starts at 10:02\nlock is held\nunpack\nconfigure\ndone\n",
@@ -18,7 +18,7 @@ const upgrade: List<Str> = [
 
 type Viewer { screen: Screen, session: ui.Session }
 
-fn viewer(outputs: [Str] = upgrade, size: (Int, Int) = (80, 24)) -> Viewer {
+fn viewer(outputs: [Text] = upgrade, size: (Int, Int) = (80, 24)) -> Viewer {
   Viewer { screen: Screen { app: App(fleet_of(outputs)), out: "saved" }, session: ui.Session(size) }
 }
 
@@ -61,7 +61,7 @@ const locked_run = "Start\nWaiting for lock\nReading lists\nUnpacking\nSetting u
 const failed_run = "Start\nE: no space\n"
 
 // The hosts are named web1, web2 and so on, and the window is tall enough for every entry.
-fn web_viewer(outputs: [Str]) -> Viewer {
+fn web_viewer(outputs: [Text]) -> Viewer {
   var hosts = fleet_of([])
   _ = hosts.set_hosts(List.filled_by(outputs.size, host => "web{host + 1}"))
   for host, output in outputs { hosts.append(host, output) }
@@ -113,7 +113,7 @@ test "a host that failed at the start is drawn there, though another branch rejo
 test "a host that refused the connection is drawn before the first line" {
   (warned, refused) = each((4, 5), (5, 4))
   warned_run = "Warning: new key\n{usual_run}"
-  var outputs: List<Str> = List.filled(5, usual_run)
+  var outputs: List<Text> = List.filled(5, usual_run)
   outputs[warned - 1] = warned_run
   outputs[refused - 1] = "Connection refused\n"
   var shown = web_viewer(outputs)
@@ -139,7 +139,7 @@ test "a branch that rejoins much later is drawn where it left" {
 
 test "a branch of a branch is drawn where it left" {
   retried = "Start\nRetrying\nMirror ok\nFetching\nDone\n"
-  var outputs: List<Str> = List.filled(5, "Start\nDone\n")
+  var outputs: List<Text> = List.filled(5, "Start\nDone\n")
   outputs.extend([
     retried,
     retried,
@@ -174,7 +174,7 @@ test "hosts that reach one error from different lines each branch off at their o
 }
 
 // The transcript's rows on the screen, from the first below "(start)".
-fn picture_of(outputs: [Str]) -> Text {
+fn picture_of(outputs: [Text]) -> Text {
   var shown = web_viewer(outputs)
   rows = shown.press("").cut_text("Groups, smallest first").0.lines()[3..]
   rows.filter(row => row.size > 12).join("\n")
@@ -182,7 +182,7 @@ fn picture_of(outputs: [Str]) -> Text {
 
 test "a host that skips ahead is drawn beside another's failure" {
   (locked, failed) = ("Start\nW: lock held\nDone\n", "Start\nW: lock held\nE: gave up\n")
-  outputs = [locked, locked, failed, "Start\nDone\n"]
+  outputs: List<Text> = [locked, locked, failed, "Start\nDone\n"]
   expect picture_of(outputs) == """
          4        ●     Start
                   ├─╮   1 skips ahead: web4
@@ -215,8 +215,8 @@ test "a host that has yet to rejoin is drawn beside every line of another's fail
 
 test "a host that gets out of a dead end goes around the rest of it" {
   (halfway, failed) = ("Start\nUnpacking\n", "Start\nRetrying\nE: gave up\n")
-  outputs = [halfway, halfway, halfway, failed, failed, "Start\nRetrying\nDone\n"]
-  expect picture_of(outputs + ["{halfway}Done\n"[..], failed]) == """
+  outputs: List<Text> = [halfway, halfway, halfway, failed, failed, "Start\nRetrying\nDone\n"]
+  expect picture_of(outputs + ["{halfway}Done\n", failed]) == """
          8        ●     Start
                   ├─╮   4 branch off: web4 web5 web6 web8
          4        │ ●   Retrying
@@ -270,13 +270,12 @@ fn number_at(row: Str, first: Size, width: Size) -> Int {
 test "the numbers on the screen add up to what the hosts said" (seed: u64) {
   var rng = random.new(seed)
   runs = varied_runs(edit rng)
-  outputs = runs.map(run => run.map(key => "<{key}>\n").join(""))
-  var shown = web_viewer(outputs.map(output => output[..]))
+  var shown = web_viewer(runs.map(output_for))
   shown.session.resize((80, shown.screen.app.merge.transcript.entries.size + 20))
   rows =
     shown.press("").cut_text("Groups, smallest first").0.lines()[2..].filter(row => row.size > 12)
   for key in 0..16 {
-    said = rows.filter(row => row.ends_with("<{key}>"))
+    said = rows.filter(row => row.ends_with(line_for(key)))
     expect said.sum(row => number_at(row, 0, 6))
       == runs.sum(run => run.count(other => other == key))
     expect said.sum(row => number_at(row, 6, 6)) == runs.count(run => run.last() == Size(key))
@@ -420,7 +419,7 @@ test "a fork's hosts are still the only ones chosen once their way is the main l
 
 // web3 is chosen by n. Then two more meet its error, and three that are behind go in its group.
 fn viewer_with_grown_group() -> Viewer {
-  var outputs: List<Str> = ["Start\nUnpacking\n", "Start\nUnpacking\n", failed_run]
+  var outputs: List<Text> = ["Start\nUnpacking\n", "Start\nUnpacking\n", failed_run]
   outputs.grow_by(5, "Start\n")
   var shown = web_viewer(outputs)
   _ = shown.press("n")
@@ -621,7 +620,7 @@ test "m changes the masks, and the groups follow" {
   expect shown.press("m \x1b").contains("h0 pid=10") and not shown.press("").contains("‹host›")
 }
 
-const apt_runs: List<Str> = [
+const apt_runs: List<Text> = [
   "Start\nHit:1 main\nHit:2 updates\nUnpacking\nDone\n",
   "Start\nHit:1 updates\nHit:2 main\nUnpacking\nDone\n",
   "Start\nHit:1 main\nHit:2 updates\nUnpacking\nE: no space\n",
@@ -629,7 +628,7 @@ const apt_runs: List<Str> = [
   "Start\nHit:1 main\nHit:2 updates\nUnpacking\nDone\n",
 ]
 
-fn viewer_ignoring(typed: [Str], outputs: [Str]) -> Viewer {
+fn viewer_ignoring(typed: [Str], outputs: [Text]) -> Viewer {
   var shown = web_viewer(outputs)
   for rule in typed { _ = shown.screen.app.add_rule(rule_of(rule)) }
   shown
@@ -658,7 +657,7 @@ test "ignored lines set no host apart, and the header counts them" {
 test "the header's counts fit when there are hundreds of each" {
   var outputs = List.filled_by(100, host => "{"noise\n".repeat(100)}step {host}\n")
   outputs.grow_by(100, "")
-  var shown = viewer(outputs.map(output => output[..]))
+  var shown = viewer(outputs)
   _ = shown.screen.app.add_rule(rule_of("noise"))
   expect shown.press("g ")
     .contains("200 hosts in 100 groups, 100 behind, 200 marked, 10,000 lines ignored ")
@@ -701,7 +700,7 @@ test "a line is ignored only once it's whole" {
 const erase = "\x15"
 const box_title = "Ignore the lines that match"
 
-const kernel_runs: List<Str> = [
+const kernel_runs: List<Text> = [
   "Start\nDone\n",
   "Start\nDone\n",
   "Start\nW: web3 has 2 * old kernels\nDone\n",
@@ -866,7 +865,7 @@ fn Viewer.set_done_rules(edit self, typed: [Str]) {
   })
 }
 
-fn viewer_done_by(typed: [Str], outputs: [Str]) -> Viewer {
+fn viewer_done_by(typed: [Str], outputs: [Text]) -> Viewer {
   var shown = web_viewer(outputs)
   shown.set_done_rules(typed)
   shown
@@ -877,7 +876,7 @@ fn Viewer.header(edit self) -> Text { @press("").lines()[0].cut_text("  ").0.tri
 
 const finished = "‹host› finished in *"
 
-const ending_runs: List<Str> = [
+const ending_runs: List<Text> = [
   "Start\nUnpacking\nweb1 finished in 5s\n",
   "Start\nUnpacking\nweb2 finished in 7s\n",
   "Start\nUnpacking\nweb3 finished in 6s\n",
@@ -914,7 +913,7 @@ test "a done rule follows the masks that are changed in m" {
 test "the header's counts fit when hundreds of hosts are done too" {
   var outputs = List.filled_by(100, host => "{"noise\n".repeat(100)}step {host}\n")
   outputs.grow_by(100, "")
-  var shown = viewer_done_by(["step *"], outputs.map(output => output[..]))
+  var shown = viewer_done_by(["step *"], outputs)
   _ = shown.screen.app.add_rule(rule_of("noise"))
   expect shown.press("g ")
     .contains("200 hosts in 100 groups, 100 done, 100 behind, 200 marked, 10,000 lines ignored")
@@ -954,7 +953,7 @@ test "a host that's in the middle of a line, or has said nothing, isn't done" {
   expect shown.header().contains(", 2 done")
 }
 
-const three_endings: List<Str> = [
+const three_endings: List<Text> = [
   "Start\nDone\n",
   "Start\nW: slow mirror\nDone\n",
   "Start\nNothing to do\n",
@@ -1022,7 +1021,7 @@ test "r and the longest title of the rest fit on a screen of 80 columns" {
 test "codes that show nothing change nothing on the screen, and nor whom r chooses" (seed: u64) {
   var rng = random.new(seed)
   runs = ending_runs + ["Start\r\n5%\r\x1b[32mweb2 finished in 1s\x1b[m\r\n", "Start\nReboot? ", ""]
-  outputs = List.filled_by(rng.between(1, 6), _ => runs[rng.below(runs.size)][..])
+  outputs = List.filled_by(rng.between(1, 6), _ => copy runs[rng.below(runs.size)])
   var plain = viewer_done_by([finished], outputs)
   var coded = viewer_done_by([finished], outputs.map(_ => ""))
   coded.screen.app.update((edit hosts) => {
