@@ -8,6 +8,19 @@ fn App.receive(edit self, host: Size, output: Str) {
   })
 }
 
+fn App.try_again(edit self, host: Size, output: Str) {
+  @update((edit hosts) => {
+    hosts.restart(host)
+    hosts.append(host, output)
+    true
+  })
+}
+
+fn App.remove_host(edit self, name: Str) {
+  names = @fleet.hosts.map(host => copy host.name).filter(other => other != name)
+  @update((edit hosts) => hosts.set_hosts(names))
+}
+
 fn App.line(self) -> Text { @merge.text(@fleet, @entry().row).utf8_lossy() }
 
 test "the cursor follows the end until it's moved" {
@@ -37,28 +50,28 @@ test "the cursor stays on a fork when entries appear between it and its branch" 
 
 test "hosts that skip ahead stay chosen when another starts a line there" {
   var app = App(fleet_of(["a\nb\nc\n", "a\nb\nc\n", "a\nc\n", "a\n"]))
-  expect app.visit_fork(:forward) and app.names_to_save() == ["h2"]
+  expect app.visit_fork(:forward) and app.names_to_save() == ["web3"]
   app.receive(3, "half")
-  expect app.names_to_save() == ["h2"]
+  expect app.names_to_save() == ["web3"]
 }
 
 test "hosts that rejoin stay chosen when others rejoin there from another lane" {
   usual = "a\nb\n"
   var app = App(fleet_of([usual, usual, usual, usual, "a\nX\nY\nb\n", "a\nX\nY\n", "a\nX\nZ\n"]))
   app.move_to(app.cursor - 1)
-  expect app.names_to_save() == ["h4"]
+  expect app.names_to_save() == ["web5"]
   app.receive(6, "b\n")
-  expect app.names_to_save() == ["h4"]
+  expect app.names_to_save() == ["web5"]
 }
 
 test "a host in the middle of a line stays chosen when another starts one" {
   var app = App(fleet_of(["a\n", "a\nRestart? "]))
   app.move_to(app.cursor)
-  expect app.names_to_save() == ["h1"]
+  expect app.names_to_save() == ["web2"]
   app.receive(0, "Working")
-  expect app.names_to_save() == ["h1"]
+  expect app.names_to_save() == ["web2"]
   app.receive(1, "no\n")
-  expect app.names_to_save() == ["h1"] and app.line() == "Restart? no"
+  expect app.names_to_save() == ["web2"] and app.line() == "Restart? no"
 }
 
 const arrivals: List<Str> = ["a\n", "b\n", "c\n", "d\n", "X\n", "\n", "half"]
@@ -79,22 +92,14 @@ test "whatever arrives, the cursor stays with a host that was chosen" (seed: u64
   }
 }
 
-fn App.try_again(edit self, host: Size, output: Str) {
-  @update((edit hosts) => {
-    hosts.restart(host)
-    hosts.append(host, output)
-    true
-  })
-}
-
 test "trying one failed host again doesn't choose the hosts that succeeded" {
   (usual, failed) = ("a\nb\nc\n", "a\nE\n")
   var app = App(fleet_of([usual, usual, usual, failed, failed]))
   app.visit_group(:forward)
   if each(true, false) { app.end_visit() }
-  expect app.names_to_save() == ["h3", "h4"]
+  expect app.names_to_save() == ["web4", "web5"]
   app.try_again(3, usual)
-  expect app.names_to_save() == ["h4"]
+  expect app.names_to_save() == ["web5"]
   app.try_again(4, usual)
   expect app.names_to_save().is_empty()
 }
@@ -119,9 +124,7 @@ test "when hosts start again or go, the choice stays with the rest, or is nobody
     if rng.chance(0.7) {
       app.try_again(host, arrivals.filter(_ => rng.chance(0.5)).join(""))
     } else {
-      app.update((edit hosts) => {
-        hosts.set_hosts(hosts.hosts.map(other => copy other.name).filter(other => other != name))
-      })
+      app.remove_host(name)
     }
 
     // A host stops waiting if those that were ahead of it have gone.
@@ -149,11 +152,7 @@ test "after Esc, the choice stays with the line's hosts when the waiting ones st
 test "the cursor survives the loss of its host" {
   var app = App(fleet_of(["a\nb\nc\n"]))
   app.move_to(2)
-  app.update((edit hosts) => {
-    if each(true, false) { hosts.restart(0) } else { _ = hosts.set_hosts([]) }
-    true
-  })
-
+  if each(true, false) { app.try_again(0, "") } else { app.remove_host("web1") }
   expect app.cursor == 0
 }
 
@@ -199,7 +198,7 @@ test "waiting hosts are visited from the furthest behind" {
 
 test "hosts that have finished aren't waiting because another is at a prompt" {
   var app = App(fleet_of(["done\n", "done\n", "done\nReboot? "]))
-  expect app.visit_waiting(:forward) and app.names_to_save() == ["h2"]
+  expect app.visit_waiting(:forward) and app.names_to_save() == ["web3"]
 }
 
 test "a host that only resets its color after its last line isn't waiting" {

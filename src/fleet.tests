@@ -5,7 +5,7 @@ fn lines_of(fleet: Fleet, host: HostId) -> List<Text> {
 }
 
 test "lines that differ only in masked details have the same keys" {
-  fleet = fleet_of(["h0 up at 10:00\nok\n", "h1 up at 10:07\nfailed\n"])
+  fleet = fleet_of(["web1 up at 10:00\nok\n", "web2 up at 10:07\nfailed\n"])
   expect fleet.streams()[0] == [1, 2] and fleet.streams()[1] == [1, 3]
 }
 
@@ -26,16 +26,16 @@ test "a host that's named like a word in the output doesn't differ" {
 }
 
 test "a new choice of masks applies to what's already there" {
-  var fleet = fleet_of(["h0 pid 12\nhalf"])
+  var fleet = fleet_of(["web1 pid 12\nhalf"])
   fleet.set_choice(Choice { kinds: Set.of([masks.Kind.number]) })
-  expect lines_of(fleet, 0) == ["h0 pid ‹number›"] and fleet.hosts[0].unfinished == "half"
+  expect lines_of(fleet, 0) == ["web1 pid ‹number›"] and fleet.hosts[0].unfinished == "half"
 }
 
 test "hosts can leave and start again" {
   var fleet = fleet_of(["a\n", "b\n", "c\nd"])
-  _ = fleet.set_hosts(["h2", "h1"])
+  _ = fleet.set_hosts(["web3", "web2"])
   fleet.restart(1)
-  expect lines_of(fleet, 0) == ["b"] and fleet.hosts.map(host => copy host.name) == ["h1", "h2"]
+  expect lines_of(fleet, 0) == ["b"] and fleet.hosts.map(host => copy host.name) == ["web2", "web3"]
   restarted = fleet.hosts[1]
   expect restarted.keys.is_empty() and restarted.details.is_empty()
   expect restarted.unfinished.is_empty()
@@ -45,7 +45,7 @@ test "a rule goes by the masks as they are now, which know every host's name" {
   var fleet = fleet_of(["from db\npid 17\n"])
   fleet.set_rules([rule_of("from ‹host›"), rule_of("pid ‹number›")])
   expect fleet.streams()[0].size == 2
-  _ = fleet.set_hosts(["h0", "db"])
+  _ = fleet.set_hosts(["web1", "db"])
   expect fleet.streams()[1].size == 1
   fleet.set_choice(Choice { kinds: Set.of([masks.Kind.host, :number]) })
   expect fleet.streams()[1].is_empty()

@@ -4,10 +4,13 @@ import ./masks { Choice }
 import ./phrases { Key }
 import ./rules { Rule }
 
-// Up to ten hosts, named h0, h1 and so on, that have written these outputs.
+// web1, web2 and so on.
+pub fn host_names(count: Size) -> List<Text> { List.filled_by(count, host => "web{host + 1}") }
+
+// The hosts have written these outputs in the order of their names, where web10 is before web2.
 pub fn fleet_of(outputs: [Text]) -> Fleet {
   var fleet = Fleet(Choice.usual())
-  _ = fleet.set_hosts(List.filled_by(outputs.size, host => "h{host}"))
+  _ = fleet.set_hosts(host_names(outputs.size))
   for host, output in outputs { fleet.append(host, output) }
   fleet
 }

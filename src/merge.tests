@@ -12,7 +12,8 @@ test "a row knows its hosts, and a host knows whether it's behind" {
 }
 
 const fragments: List<Str> = [
-  "\n", "\n", "ok\n", "failed\n", "step", " ", "h0", "h1", "12:00", "3s", "\r", "\x1b[1m", "‹host›",
+  "\n", "\n", "ok\n", "failed\n", "step", " ", "web1", "web2", "12:00", "3s", "\r", "\x1b[1m",
+  "‹host›",
 ]
 
 type Piece = fragment(u8) | byte(u8)
@@ -176,7 +177,7 @@ fn is_done(output: Str, done: Str, ignored: Str) -> Bool {
 
 test is_done {
   "Start\nDone\n", "Done", "W:*"                => true
-  "h0 took 7s \r\n", "‹host› took *", "W:*"     => true
+  "web1 took 7s \r\n", "‹host› took *", "W:*"   => true
   "Done\nE: hook failed\n", "Done", "W:*"       => false
   "Start\nDone", "Done", "W:*"                  => false
   "Done\nReboot? ", "Done", "W:*"               => false

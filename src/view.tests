@@ -2,24 +2,30 @@
 import io
 import random
 import system { FakeDisk }
-import ./helpers { fleet_of, line_for, output_for, rule_of, varied_runs, with_silent_codes }
+import ./helpers {
+  fleet_of, host_names, line_for, output_for, rule_of, varied_runs, with_silent_codes,
+}
 import ./masks
 
 with Fs, Disk, FileInfo, FileControl = FakeDisk.new()
 
 const upgrade: List<Text> = [
-  "h0 starts at 10:00\nunpack\nconfigure\ndone\n",
-  "h1 starts at 10:01\nunpack\nconfigure\ndone\n",
-  "h2 starts at 10:02\nlock is held\nunpack\nconfigure\ndone\n",
-  "h3 starts at 10:03\nlock is held\nunpack\nconfigure\ndone\n",
-  "h4 starts at 10:04\nunpack\ndisk is full\n",
-  "h5 starts at 10:05\nunpack\nconfigure\nRestart? ",
+  "web1 starts at 10:00\nunpack\nconfigure\ndone\n",
+  "web2 starts at 10:01\nunpack\nconfigure\ndone\n",
+  "web3 starts at 10:02\nlock is held\nunpack\nconfigure\ndone\n",
+  "web4 starts at 10:03\nlock is held\nunpack\nconfigure\ndone\n",
+  "web5 starts at 10:04\nunpack\ndisk is full\n",
+  "web6 starts at 10:05\nunpack\nconfigure\nRestart? ",
 ]
 
 type Viewer { screen: Screen, session: ui.Session }
 
-fn viewer(outputs: [Text] = upgrade, size: (Int, Int) = (80, 24)) -> Viewer {
-  Viewer { screen: Screen { app: App(fleet_of(outputs)), out: "saved" }, session: ui.Session(size) }
+// The rules are as for --ignore and --done. With 40 rows, a short run is all in sight.
+fn viewer(outputs: [Text], ignore: [Str] = [], done: [Str] = [], rows: Int = 40) -> Viewer {
+  var hosts = fleet_of(outputs)
+  hosts.set_rules(ignore.map(rule_of))
+  hosts.set_done_rules(done.map(rule_of))
+  Viewer { screen: Screen { app: App(hosts), out: "saved" }, session: ui.Session((80, rows)) }
 }
 
 // Returns the text on the screen after these keys are typed.
@@ -30,7 +36,7 @@ fn Viewer.press(edit self, keys: Str) -> Text {
 }
 
 fn screen_after(keys: Str) -> Text {
-  var shown = viewer()
+  var shown = viewer(upgrade, rows: 24)
   shown.press(keys)
 }
 
@@ -44,11 +50,11 @@ test "the transcript branches and rejoins, with a head count beside each line" {
       said  here                                   r rest  i ignore  I list ignored
          6        ●   (start)
          6        ●   ‹host› starts at ‹time›
-                  ├─╮ 2 branch off: h2 h3
+                  ├─╮ 2 branch off: web3 web4
          2        │ ● lock is held
-                  ├─╯ 2 rejoin: h2 h3
+                  ├─╯ 2 rejoin: web3 web4
          6        ●   unpack
-                  ├─╮ 1 branches off: h4
+                  ├─╮ 1 branches off: web5
          1     1  │ ■ disk is full
          5     1  ●   configure
          1        ┆   Restart? (unfinished)
@@ -59,14 +65,6 @@ test "the transcript branches and rejoins, with a head count beside each line" {
 const usual_run = "Start\nReading lists\nUnpacking\nSetting up\nDone\n"
 const locked_run = "Start\nWaiting for lock\nReading lists\nUnpacking\nSetting up\nDone\n"
 const failed_run = "Start\nE: no space\n"
-
-// The hosts are named web1, web2 and so on, and the window is tall enough for every entry.
-fn web_viewer(outputs: [Text]) -> Viewer {
-  var hosts = fleet_of([])
-  _ = hosts.set_hosts(List.filled_by(outputs.size, host => "web{host + 1}"))
-  for host, output in outputs { hosts.append(host, output) }
-  Viewer { screen: Screen { app: App(hosts), out: "saved" }, session: ui.Session((80, 40)) }
-}
 
 // The transcript's entries, each as its counts and its words.
 fn entries_on(screen: Str) -> List<Text> {
@@ -90,7 +88,7 @@ fn follows_on(screen: Str, last: Str) -> Bool {
 }
 
 test "a host that failed at the start is drawn there, though another branch rejoins" {
-  var shown = web_viewer([usual_run, usual_run, usual_run, locked_run, failed_run])
+  var shown = viewer([usual_run, usual_run, usual_run, locked_run, failed_run])
   screen = shown.press("")
   for (turn, line) in [
     ("1 branches off: web4", "1 Waiting for lock"),
@@ -116,7 +114,7 @@ test "a host that refused the connection is drawn before the first line" {
   var outputs: List<Text> = List.filled(5, usual_run)
   outputs[warned - 1] = warned_run
   outputs[refused - 1] = "Connection refused\n"
-  var shown = web_viewer(outputs)
+  var shown = viewer(outputs)
   screen = shown.press("")
   for (host, line) in [(warned, "1 Warning: new key"), (refused, "1 1 Connection refused")] {
     expect has_in_order(screen, ["5 (start)", "1 branches off: web{host}", line, "4 Start"])
@@ -125,7 +123,7 @@ test "a host that refused the connection is drawn before the first line" {
 
 test "a branch that rejoins much later is drawn where it left" {
   var shown =
-    web_viewer([usual_run, usual_run, usual_run, locked_run, "Start\nAlready up to date\nDone\n"])
+    viewer([usual_run, usual_run, usual_run, locked_run, "Start\nAlready up to date\nDone\n"])
   expect has_in_order(shown.press(""), [
     "5 Start",
     "1 branches off: web5",
@@ -146,7 +144,7 @@ test "a branch of a branch is drawn where it left" {
     "Start\nRetrying\nSlow mirror\nMirror ok\nFetching\nDone\n",
     "Start\nRetrying\nGave up\n",
   ])
-  var shown = web_viewer(outputs)
+  var shown = viewer(outputs)
   screen = shown.press("")
   expect has_in_order(screen, ["4 Retrying", "1 branches off: web9", "1 1 Gave up", "3 Mirror ok"])
   expect follows_on(screen, "8 8 Done")
@@ -155,7 +153,7 @@ test "a branch of a branch is drawn where it left" {
 const late_failure = "Start\nReading lists\nUnpacking\nE: no space\n"
 
 test "hosts that reach one error from different lines each branch off at their own" {
-  var shown = web_viewer([usual_run, usual_run, usual_run, failed_run, late_failure])
+  var shown = viewer([usual_run, usual_run, usual_run, failed_run, late_failure])
   expect entries_on(shown.press("")) == [
     "5 (start)",
     "5 Start",
@@ -175,7 +173,7 @@ test "hosts that reach one error from different lines each branch off at their o
 
 // The transcript's rows on the screen, from the first below "(start)".
 fn picture_of(outputs: [Text]) -> Text {
-  var shown = web_viewer(outputs)
+  var shown = viewer(outputs)
   rows = shown.press("").cut_text("Groups, smallest first").0.lines()[3..]
   rows.filter(row => row.size > 12).join("\n")
 }
@@ -249,13 +247,9 @@ test "branches that rejoin share a lane, and a dead end has it when it's free" {
 test "the cursor follows the run, and not an old error" {
   halfway = "Start\nReading lists\nUnpacking\n"
   locked = "Start\nWaiting for lock\nReading lists\nUnpacking\n"
-  var shown = web_viewer([halfway, halfway, halfway, locked, failed_run])
+  var shown = viewer([halfway, halfway, halfway, locked, failed_run])
   expect follows_on(shown.press(""), "4 4 Unpacking")
-  shown.screen.app.update((edit hosts) => {
-    hosts.append(0, "Setting up\n")
-    true
-  })
-
+  shown.receive("web1", "Setting up\n")
   screen = shown.press("")
   expect follows_on(screen, "1 1 Setting up")
   expect has_in_order(screen, ["1 branches off: web5", "1 1 E: no space", "4 Reading lists"])
@@ -270,7 +264,7 @@ fn number_at(row: Str, first: Size, width: Size) -> Int {
 test "the numbers on the screen add up to what the hosts said" (seed: u64) {
   var rng = random.new(seed)
   runs = varied_runs(edit rng)
-  var shown = web_viewer(runs.map(output_for))
+  var shown = viewer(runs.map(output_for))
   shown.session.resize((80, shown.screen.app.merge.transcript.entries.size + 20))
   rows =
     shown.press("").cut_text("Groups, smallest first").0.lines()[2..].filter(row => row.size > 12)
@@ -308,7 +302,7 @@ test "n visits the smallest group, and shows its hosts' own words" {
   screen = screen_after("n")
   expect cursor_line(screen).contains("disk is full") and screen.contains("the group of 1 host")
   expect screen.contains(">   1  ■ disk is full") and screen.contains("    2  ╯ lock is held")
-  expect screen_after("nngj").contains("h2 h2 starts at 10:02")
+  expect screen_after("nngj").contains("web3 web3 starts at 10:02")
   expect screen_after("nngj\x1b").contains("6 hosts on this line")
 }
 
@@ -320,7 +314,7 @@ test "a group's description says if it skips lines, or differs twice" {
 }
 
 test "b shows what a waiting host is in the middle of" {
-  expect screen_after("b").contains("h5 Restart?")
+  expect screen_after("b").contains("web6 Restart?")
   var shown = viewer(["a\n"])
   expect shown.press("b").contains("No host is behind.")
     and not shown.press("j").contains("No host")
@@ -328,14 +322,14 @@ test "b shows what a waiting host is in the middle of" {
 
 test "s saves the chosen hosts" {
   expect screen_after("nns").contains("Saved 2 hosts in saved/hosts-1.txt")
-  expect io.read("saved/hosts-1.txt") == "h2\nh3\n"
+  expect io.read("saved/hosts-1.txt") == "web3\nweb4\n"
 }
 
 test "s saves the marked hosts instead, each once, and then unmarks them" {
-  var shown = viewer()
+  var shown = viewer(upgrade)
   expect shown.press("n n b gf  ").contains("4 marked")
-  expect shown.press("n").contains("*h4") and not shown.press("Gs").contains("marked")
-  expect io.read("saved/hosts-1.txt") == "h2\nh3\nh4\nh5\n"
+  expect shown.press("n").contains("*web5") and not shown.press("Gs").contains("marked")
+  expect io.read("saved/hosts-1.txt") == "web3\nweb4\nweb5\nweb6\n"
   expect not shown.press(" u").contains("marked")
 }
 
@@ -343,7 +337,7 @@ test "s saves the marked hosts instead, each once, and then unmarks them" {
 fn chosen_on(screen: Str) -> List<Text> {
   screen.cut_text("Chosen: ").1.map(panel => panel.lines().filter_map(row => {
     name = try (try row.cut_text("││").1).words().first()
-    if name.trim_prefix("*").starts_with("h") { copy name.trim_prefix("*") } else { none }
+    if name.trim_prefix("*").starts_with("web") { copy name.trim_prefix("*") } else { none }
   })) else []
 }
 
@@ -355,7 +349,7 @@ test "whatever keys are pressed, a list has the hosts that were marked or shown 
   picks: List<u8>,
 ) {
   run_as_written()
-  var shown = viewer(), marked = Set<Text>(), lists = List<Text>()
+  var shown = viewer(upgrade, rows: 24), marked = Set<Text>(), lists = List<Text>()
   var chosen = chosen_on(shown.press(""))
   for pick in picks.first_items(30) {
     key = choosing_keys[pick % choosing_keys.size]
@@ -379,7 +373,7 @@ test "whatever keys are pressed, a list has the hosts that were marked or shown 
   for at, list in lists { expect io.read("saved/hosts-{at + 1}.txt") == list }
 }
 
-fn Viewer.receive(edit self, name: Str, output: Str) {
+fn Viewer.receive(edit self, name: Str, output: [u8]) {
   @screen.app.update((edit hosts) => {
     hosts.append(hosts.find(name) else panic("there's no {name}"), output)
     true
@@ -407,7 +401,7 @@ fn Viewer.save(edit self) -> List<Text> {
 
 test "a fork's hosts are still the only ones chosen once their way is the main lane" {
   locked = "Start\nWaiting for lock\nUnpacking\n"
-  var shown = web_viewer([locked, locked, "Start\nUnpacking\n", "Start\n", "Start\n"])
+  var shown = viewer([locked, locked, "Start\nUnpacking\n", "Start\n", "Start\n"])
   _ = shown.press("f")
   for name in ["web4", "web5"] { shown.receive(name, "Unpacking\n") }
   expect shown.save() == ["web3"]
@@ -421,7 +415,7 @@ test "a fork's hosts are still the only ones chosen once their way is the main l
 fn viewer_with_grown_group() -> Viewer {
   var outputs: List<Text> = ["Start\nUnpacking\n", "Start\nUnpacking\n", failed_run]
   outputs.grow_by(5, "Start\n")
-  var shown = web_viewer(outputs)
+  var shown = viewer(outputs)
   _ = shown.press("n")
   for name in ["web4", "web5"] { shown.receive(name, "E: no space\n") }
   shown
@@ -447,7 +441,7 @@ test "Enter shows just the chosen hosts, and closing it or the masks makes no ne
 
 test "a host that catches up with the waiting ones isn't chosen" {
   halfway = "Start\nUnpacking\n"
-  var shown = web_viewer(["{halfway}Done\n", halfway, halfway, "Start\n"])
+  var shown = viewer(["{halfway}Done\n", halfway, halfway, "Start\n"])
   _ = shown.press("bb")
   expect shown.save() == ["web2", "web3"]
   shown.receive("web2", "Done\n")
@@ -456,7 +450,7 @@ test "a host that catches up with the waiting ones isn't chosen" {
 }
 
 test "the choice is live while the cursor follows the end, and only then" {
-  var shown = web_viewer(["Start\nDone\n", "Start\n"])
+  var shown = viewer(["Start\nDone\n", "Start\n"])
   shown.receive("web2", "Done\n")
   expect shown.save() == ["web1", "web2"]
   _ = shown.press("\x1b[A")
@@ -470,15 +464,15 @@ test "the choice is live while the cursor follows the end, and only then" {
 
 test "the panel's title fits when hundreds of hosts are chosen" {
   var shown = viewer(List.filled(200, ""))
-  for host in 0..195 { shown.receive("h{host}", "Start\n") }
+  for name in host_names(195) { shown.receive(name, "Start\n") }
   _ = shown.press("j")
-  for host in 195..200 { shown.receive("h{host}", "Start\n") }
+  for name in host_names(200)[195..] { shown.receive(name, "Start\n") }
   expect shown.press("").contains("Chosen: 195 of 200 on this line")
 }
 
 test "a chosen host that starts again or goes doesn't come back" {
   done = "Start\nDone\n"
-  var shown = web_viewer([done, done, failed_run, failed_run, done])
+  var shown = viewer([done, done, failed_run, failed_run, done])
   _ = shown.press("n")
   if each(true, false) {
     shown.empty_file("web3")
@@ -540,7 +534,7 @@ test "whatever happens after a choice, s saves those of its hosts that are still
   seed: u64,
 ) {
   run_as_written()
-  var rng = random.new(seed), shown = web_viewer(["", "", "", "", ""])
+  var rng = random.new(seed), shown = viewer(["", "", "", "", ""])
   var picked = List<Text>(), is_live = true
   for _ in 0..6 {
     for _ in 0..rng.below(12) {
@@ -577,11 +571,11 @@ test "an empty list isn't saved" {
 
 test "Enter shows the chosen hosts' own output, one at a time" {
   expect screen_after("nn\r").starts_with("""
-     h2 as it wrote it (1 of 2 chosen)
-          1 h2 starts at 10:02
+     web3 as it wrote it (1 of 2 chosen)
+          1 web3 starts at 10:02
           2 lock is held
     """)
-  expect screen_after("nn\rn").contains("h3 starts at 10:03")
+  expect screen_after("nn\rn").contains("web4 starts at 10:03")
   expect screen_after("b\r").contains("4 Restart?")
   expect screen_after("nn\r\r").contains("the group of 2 hosts")
 }
@@ -593,31 +587,27 @@ test "a host's own output opens near the cursor, and scrolls" {
 }
 
 test "the copy of a host's output is exact" {
-  output = "\x1b[1mh0\x1b[0m at 10:00 \r\n5%\r100%\n\nno line break"
+  output = "\x1b[1mweb1\x1b[0m at 10:00 \r\n5%\r100%\n\nno line break"
   var shown = viewer([output])
-  expect shown.press("\rs").contains("␛[1mh0␛[0m at 10:00 ␍")
-  expect io.read("saved/h0-1.log") == output
+  expect shown.press("\rs").contains("␛[1mweb1␛[0m at 10:00 ␍")
+  expect io.read("saved/web1-1.log") == output
 }
 
 test "it says so if the shown host's file goes" {
-  var shown = viewer()
+  var shown = viewer(upgrade)
   _ = shown.press("n\r")
-  shown.screen.app.update((edit hosts) => {
-    _ = hosts.set_hosts(["h0"])
-    true
-  })
-
+  shown.set_hosts(["web1"])
   expect shown.press("s").contains("Its file is gone.") and shown.press("\r").contains("1 host in")
 }
 
 test "m changes the masks, and the groups follow" {
-  var shown = viewer(["h0 pid=10\n", "h1 pid=11\n"])
+  var shown = viewer(["web1 pid=10\n", "web2 pid=11\n"], rows: 24)
   expect shown.press("m").contains("2 groups")
   expect shown.press("\x1b[Zpid=*\r").contains("1 group")
   expect shown.press("\x1b[Z ").contains("2 groups")
     and shown.screen.app.fleet.choice.patterns.is_empty()
   expect not shown.press("\x1b").contains("Details to mask")
-  expect shown.press("m \x1b").contains("h0 pid=10") and not shown.press("").contains("‹host›")
+  expect shown.press("m \x1b").contains("web1 pid=10") and not shown.press("").contains("‹host›")
 }
 
 const apt_runs: List<Text> = [
@@ -628,14 +618,8 @@ const apt_runs: List<Text> = [
   "Start\nHit:1 main\nHit:2 updates\nUnpacking\nDone\n",
 ]
 
-fn viewer_ignoring(typed: [Str], outputs: [Text]) -> Viewer {
-  var shown = web_viewer(outputs)
-  for rule in typed { _ = shown.screen.app.add_rule(rule_of(rule)) }
-  shown
-}
-
 test "ignored lines set no host apart, and the header counts them" {
-  var noisy = web_viewer(apt_runs), shown = viewer_ignoring(["Hit:*"], apt_runs)
+  var noisy = viewer(apt_runs), shown = viewer(apt_runs, ignore: ["Hit:*"])
   expect noisy.press("").starts_with(" 5 hosts in 4 groups  ")
   screen = shown.press("")
   expect screen.lines()[0]
@@ -657,14 +641,13 @@ test "ignored lines set no host apart, and the header counts them" {
 test "the header's counts fit when there are hundreds of each" {
   var outputs = List.filled_by(100, host => "{"noise\n".repeat(100)}step {host}\n")
   outputs.grow_by(100, "")
-  var shown = viewer(outputs)
-  _ = shown.screen.app.add_rule(rule_of("noise"))
+  var shown = viewer(outputs, ignore: ["noise"])
   expect shown.press("g ")
     .contains("200 hosts in 100 groups, 100 behind, 200 marked, 10,000 lines ignored ")
 }
 
 test "a host's own output has its ignored lines, each with a sign" {
-  var shown = viewer_ignoring(["Hit:*"], apt_runs)
+  var shown = viewer(apt_runs, ignore: ["Hit:*"])
   expect shown.press("\rn").starts_with("""
      web2 as it wrote it (2 of 3 chosen), with ~ beside ignored lines
           1 Start
@@ -679,12 +662,12 @@ test "a host's own output has its ignored lines, each with a sign" {
 }
 
 test "a host's own output opens near the cursor, though many lines before it are ignored" {
-  var shown = viewer_ignoring(["noise"], ["{"noise\n".repeat(100)}failed\n{"noise\n".repeat(100)}"])
+  var shown = viewer(["{"noise\n".repeat(100)}failed\n{"noise\n".repeat(100)}"], ignore: ["noise"])
   expect shown.press("\r").contains("101 failed")
 }
 
 test "a line is ignored only once it's whole" {
-  var shown = viewer_ignoring(["W: *"], ["Start\nDone\n", "Start\nW: overwrite? "])
+  var shown = viewer(["Start\nDone\n", "Start\nW: overwrite? "], ignore: ["W: *"])
   expect shown.press("").contains("W: overwrite? (unfinished)")
   expect shown.press("").starts_with(" 2 hosts in 1 group, 1 behind  ")
   shown.receive("web2", "y\nDone\n")
@@ -709,7 +692,7 @@ const kernel_runs: List<Text> = [
 ]
 
 test "i offers a rule for just the cursor's line, and the choice gains nobody by it" {
-  var shown = web_viewer(kernel_runs)
+  var shown = viewer(kernel_runs)
   screen = shown.press("ni")
   expect screen.contains(`W: ‹host› has 2 \* old kernels`) and screen.contains("1 line on 1 host")
   expect shown.press("{erase}W: * old kernels").contains("2 lines on 2 hosts")
@@ -721,20 +704,19 @@ test "i offers a rule for just the cursor's line, and the choice gains nobody by
 }
 
 test "the box shows all of a rule that's wider than the screen" {
-  var shown =
-    web_viewer(["Warning: Permanently added 'web1' (ED25519) to the list of known hosts.\n"])
+  var shown = viewer(["Warning: Permanently added 'web1' (ED25519) to the list of known hosts.\n"])
   box = shown.press("i").cut_text(box_title).1 else ""
   expect box.contains("Warning: Permanently") and box.contains("hosts.")
 }
 
 test "marks stay when a rule is added" {
-  var shown = web_viewer(kernel_runs)
+  var shown = viewer(kernel_runs)
   expect shown.press("n ni\r").contains("2 groups, 1 marked") and shown.save() == ["web3"]
 }
 
 test "i takes a branch's first line, and nothing from any other entry but a whole line" {
   usual = "a\nb\nc\n"
-  var shown = web_viewer([usual, usual, "a\nX*\nY\nb\nc\n", "a\nc\nok? "])
+  var shown = viewer([usual, usual, "a\nX*\nY\nb\nc\n", "a\nc\nok? "])
   _ = shown.press("g")
   var offered = List<Text>()
   for _ in shown.screen.app.merge.transcript.entries {
@@ -752,7 +734,7 @@ test "i takes a branch's first line, and nothing from any other entry but a whol
 }
 
 test "the box counts only lines that aren't ignored yet, as they arrive" {
-  var shown = viewer_ignoring(["Hit:2*"], apt_runs)
+  var shown = viewer(apt_runs, ignore: ["Hit:2*"])
   expect shown.press("i{erase}Hit:*").contains("5 lines on 5 hosts")
   shown.receive("web4", "Hit:3 backports\nHit:4 sec")
   expect shown.press("").contains("6 lines on 5 hosts")
@@ -762,7 +744,7 @@ test "the box counts only lines that aren't ignored yet, as they arrive" {
 }
 
 test "the box says why it refuses stars alone, and stays open" {
-  var shown = web_viewer(apt_runs)
+  var shown = viewer(apt_runs)
   screen = shown.press("i{erase}*\r")
   expect screen.contains(box_title) and screen.contains("stars alone would ignore every line")
   expect shown.screen.app.fleet.sieve.rules.is_empty()
@@ -770,7 +752,7 @@ test "the box says why it refuses stars alone, and stays open" {
 
 test "i ignores a blank line, or one that has odd characters" {
   line = each("", "*", "\tindented \x07 é?", `C:\`)
-  var shown = web_viewer(["a\n{line}\nb\n", "a\nb\n", "a\nb\n"])
+  var shown = viewer(["a\n{line}\nb\n", "a\nb\n", "a\nb\n"])
   expect shown.press("nix\x7f\r").contains("3 hosts in 1 group, 1 line ignored")
 }
 
@@ -781,7 +763,7 @@ fn items_on(screen: Str) -> List<Text> {
 }
 
 test "I lists each rule's texts, and Space marks their hosts" {
-  var shown = viewer_ignoring(["Hit:2*", "Hit:*"], apt_runs)
+  var shown = viewer(apt_runs, ignore: ["Hit:2*", "Hit:*"])
   expect shown.press("I").starts_with("""
      5 hosts in 2 groups, 1 behind, 9 lines ignored
      hosts   each rule, and the texts that it hides
@@ -801,7 +783,7 @@ test "I lists each rule's texts, and Space marks their hosts" {
 }
 
 test "d removes the cursor's rule, or the one that its text is under" {
-  var shown = viewer_ignoring(["Hit:2*", "Hit:*"], apt_runs)
+  var shown = viewer(apt_runs, ignore: ["Hit:2*", "Hit:*"])
   (keys, at_cursor) = each(("Id", "9 lines on 5 hosts"), ("Ijd", "Hit:2 main"))
   screen = shown.press(keys)
   expect screen.contains("9 lines on 5 hosts by 'Hit:*'")
@@ -811,7 +793,7 @@ test "d removes the cursor's rule, or the one that its text is under" {
 }
 
 test "the list stays live, and its cursor stays with its text, or else its rule" {
-  var shown = viewer_ignoring(["Start", "W: *"], ["Start\nDone\n", "Start\nW: overwrite? "])
+  var shown = viewer(["Start\nDone\n", "Start\nW: overwrite? "], ignore: ["Start", "W: *"])
   expect items_on(shown.press("IG")).last() == "> 0 lines on 0 hosts by 'W: *'"
   shown.receive("web2", "y\nDone\n")
   expect cursor_line(shown.press("j")).contains("W: overwrite? y")
@@ -824,7 +806,7 @@ test "the list stays live, and its cursor stays with its text, or else its rule"
 }
 
 test "a rule follows the masks that are changed in m" {
-  var shown = viewer_ignoring(["pid ‹number›"], ["Start\npid 17\nDone\n", "Start\nDone\n"])
+  var shown = viewer(["Start\npid 17\nDone\n", "Start\nDone\n"], ignore: ["pid ‹number›"])
   screen = shown.press("I")
   expect screen.contains("2 groups")
     and items_on(screen) == ["> 0 lines on 0 hosts by 'pid ‹number›'"]
@@ -835,7 +817,7 @@ test "a rule follows the masks that are changed in m" {
 
 test "the list scrolls both ways, and shows only whole names" {
   output = List.filled_by(100, line => "noise {line.zero_pad(2)} {"x".repeat(50)}\n").join("")
-  var shown = viewer_ignoring(["noise *"], [output, output, output])
+  var shown = viewer([output, output, output], ignore: ["noise *"])
   expect not shown.press("I").contains("noise 99")
   screen = shown.press("G")
   expect cursor_line(screen).contains("noise 99") and cursor_line(screen).ends_with("x  web1 web2")
@@ -858,19 +840,6 @@ test "the keys for ignoring are listed on a screen of 80 columns, and take no ro
   expect screen.contains("i ignore  I list ignored") and chosen_on(screen).size == 6
 }
 
-fn Viewer.set_done_rules(edit self, typed: [Str]) {
-  @screen.app.update((edit hosts) => {
-    hosts.set_done_rules(typed.map(rule => rule_of(rule)))
-    true
-  })
-}
-
-fn viewer_done_by(typed: [Str], outputs: [Text]) -> Viewer {
-  var shown = web_viewer(outputs)
-  shown.set_done_rules(typed)
-  shown
-}
-
 // The counts at the top of the screen.
 fn Viewer.header(edit self) -> Text { @press("").lines()[0].cut_text("  ").0.trim() }
 
@@ -886,7 +855,7 @@ const ending_runs: List<Text> = [
 ]
 
 test "the header counts the hosts that are done, and b passes over them" {
-  var plain = web_viewer(ending_runs), shown = viewer_done_by([finished], ending_runs)
+  var plain = viewer(ending_runs), shown = viewer(ending_runs, done: [finished])
   expect plain.header() == "6 hosts in 2 groups, 4 behind"
   expect shown.header() == "6 hosts in 2 groups, 3 done, 1 behind"
   expect shown.press("").lines()[1..] == plain.press("").lines()[1..]
@@ -899,12 +868,12 @@ test "the header counts the hosts that are done, and b passes over them" {
 }
 
 test "b finds a host at a prompt without those that are done on its line" {
-  var shown = viewer_done_by(["Done"], ["Done\n", "Done\nReboot? ", "Done\nE: hook failed\n"])
+  var shown = viewer(["Done\n", "Done\nReboot? ", "Done\nE: hook failed\n"], done: ["Done"])
   expect shown.press("b").contains("1 host waiting here") and shown.save() == ["web2"]
 }
 
 test "a done rule follows the masks that are changed in m" {
-  var shown = viewer_done_by(["exit 0"], ["exit 0\n", "exit 1\n"])
+  var shown = viewer(["exit 0\n", "exit 1\n"], done: ["exit 0"])
   expect shown.header() == "2 hosts in 2 groups, 1 done"
   expect shown.press("m{"\t".repeat(7)} ").contains("2 hosts in 1 group, 0 done")
   expect shown.press(" ").contains("2 hosts in 2 groups, 1 done")
@@ -913,8 +882,7 @@ test "a done rule follows the masks that are changed in m" {
 test "the header's counts fit when hundreds of hosts are done too" {
   var outputs = List.filled_by(100, host => "{"noise\n".repeat(100)}step {host}\n")
   outputs.grow_by(100, "")
-  var shown = viewer_done_by(["step *"], outputs)
-  _ = shown.screen.app.add_rule(rule_of("noise"))
+  var shown = viewer(outputs, ignore: ["noise"], done: ["step *"])
   expect shown.press("g ")
     .contains("200 hosts in 100 groups, 100 done, 100 behind, 200 marked, 10,000 lines ignored")
 }
@@ -926,7 +894,7 @@ fn panel_on(screen: Str) -> List<Text> {
 }
 
 test "r chooses the hosts that aren't done, whatever their groups, and shows their last lines" {
-  var shown = viewer_done_by([finished], ending_runs)
+  var shown = viewer(ending_runs, done: [finished])
   screen = shown.press(each("r", "gr", "nr", "br"))
   expect screen.contains("Chosen: 3 hosts not done")
   expect panel_on(screen) == ["web4 E: hook failed", "web5 Start", "web6 E: no space"]
@@ -934,7 +902,7 @@ test "r chooses the hosts that aren't done, whatever their groups, and shows the
 }
 
 test "the rest stay chosen after a move, and a host that finishes leaves them" {
-  var shown = viewer_done_by([finished], ending_runs)
+  var shown = viewer(ending_runs, done: [finished])
   _ = shown.press(each("r\x1b[A", "r", "rgG"))
   shown.receive("web5", "Unpacking\n")
   expect panel_on(shown.press(""))[1] == "web5 Unpacking"
@@ -944,8 +912,7 @@ test "the rest stay chosen after a move, and a host that finishes leaves them" {
 }
 
 test "a host that's in the middle of a line, or has said nothing, isn't done" {
-  var shown =
-    viewer_done_by(["Done"], ["Start\nDone\n", "Start\nDone", "Start\nDone\nReboot? ", ""])
+  var shown = viewer(["Start\nDone\n", "Start\nDone", "Start\nDone\nReboot? ", ""], done: ["Done"])
   expect shown.header().contains(", 1 done")
   expect panel_on(shown.press("r")) == ["web2 Done", "web3 Reboot?", "web4"]
   expect shown.save() == ["web2", "web3", "web4"]
@@ -960,25 +927,25 @@ const three_endings: List<Text> = [
 ]
 
 test "a host that went its own way and ended well isn't among the rest" {
-  var shown = viewer_done_by(["Done"], three_endings)
+  var shown = viewer(three_endings, done: ["Done"])
   expect shown.press("r").contains("3 hosts in 3 groups, 2 done") and shown.save() == ["web3"]
 }
 
 test "if every host is done, r says so and chooses nobody" {
-  var shown = viewer_done_by(["Done", "Nothing to do"], three_endings)
+  var shown = viewer(three_endings, done: ["Done", "Nothing to do"])
   expect shown.press(each("r", "nr")).contains("Every host is done.") and shown.save().is_empty()
   shown.receive("web1", "E: hook failed\n")
   expect shown.press("k \r").contains("Chosen: 0 of 1 not done") and shown.save().is_empty()
 }
 
 test "with no done rule, r says that it needs one and leaves the choice" {
-  var shown = web_viewer(three_endings)
+  var shown = viewer(three_endings)
   expect panel_on(shown.press("n")) == ["web1 Done"]
   expect shown.press("r").contains("r needs --done") and shown.save() == ["web1"]
 }
 
 test "Space and Enter work on the rest, and Esc lets go of them" {
-  var shown = viewer_done_by([finished], ending_runs)
+  var shown = viewer(ending_runs, done: [finished])
   expect shown.press("rg\r").contains("web4 as it wrote it (1 of 3 chosen)")
   expect shown.press("\x1b").contains("3 hosts not done") and shown.press(" ").contains("3 marked")
   expect shown.press("\x1b").contains("6 hosts on this line")
@@ -986,7 +953,7 @@ test "Space and Enter work on the rest, and Esc lets go of them" {
 }
 
 test "a host that stops being done isn't chosen until r is pressed again, and the title shows it" {
-  var shown = viewer_done_by([finished], ending_runs)
+  var shown = viewer(ending_runs, done: [finished])
   _ = shown.press("r")
   shown.receive("web1", "E: hook failed\n")
   expect shown.press("").contains("Chosen: 3 of 4 not done")
@@ -996,7 +963,7 @@ test "a host that stops being done isn't chosen until r is pressed again, and th
 }
 
 test "the rest stay chosen when the cursor's host starts again, until they all have" {
-  var shown = viewer_done_by(["Done"], ["Start\nDone\n", "Start\n", failed_run])
+  var shown = viewer(["Start\nDone\n", "Start\n", failed_run], done: ["Done"])
   _ = shown.press("nr")
   shown.empty_file("web3")
   expect shown.save() == ["web2"]
@@ -1005,16 +972,18 @@ test "the rest stay chosen when the cursor's host starts again, until they all h
 }
 
 test "the rest are shown with their own words, and without ignored lines" {
-  var shown = viewer_done_by(["Done"], ["Done\nbye\n", "E: web2 gave up at 10:02\nbye\n", "bye\n"])
-  _ = shown.screen.app.add_rule(rule_of("bye"))
+  var shown = viewer(
+    ["Done\nbye\n", "E: web2 gave up at 10:02\nbye\n", "bye\n"],
+    ignore: ["bye"],
+    done: ["Done"],
+  )
   expect panel_on(shown.press("r")) == ["web2 E: web2 gave up at 10:02", "web3"]
 }
 
 test "r and the longest title of the rest fit on a screen of 80 columns" {
-  var shown = viewer(List.filled(200, ""))
-  shown.set_done_rules(["Done"])
+  var shown = viewer(List.filled(200, ""), done: ["Done"])
   expect shown.press("r").contains("r rest")
-  for host in 0..100 { shown.receive("h{host}", "Done\n") }
+  for name in host_names(100) { shown.receive(name, "Done\n") }
   expect shown.press("").contains("Chosen: 100 of 200, 100 finished")
 }
 
@@ -1022,12 +991,11 @@ test "codes that show nothing change nothing on the screen, and nor whom r choos
   var rng = random.new(seed)
   runs = ending_runs + ["Start\r\n5%\r\x1b[32mweb2 finished in 1s\x1b[m\r\n", "Start\nReboot? ", ""]
   outputs = List.filled_by(rng.between(1, 6), _ => copy runs[rng.below(runs.size)])
-  var plain = viewer_done_by([finished], outputs)
-  var coded = viewer_done_by([finished], outputs.map(_ => ""))
-  coded.screen.app.update((edit hosts) => {
-    for host, output in outputs { hosts.append(host, with_silent_codes(output, edit rng)) }
-    true
-  })
+  var plain = viewer(outputs, done: [finished])
+  var coded = viewer(outputs.map(_ => ""), done: [finished])
+  for host, name in host_names(outputs.size) {
+    coded.receive(name, with_silent_codes(outputs[host], edit rng))
+  }
 
   for keys in ["", "b", "n", "r"] { expect coded.press(keys) == plain.press(keys) }
 }
@@ -1050,7 +1018,7 @@ fn names_not_done(state: App) -> List<Text> {
 
 test "whatever happens after r, s saves those of its hosts that still aren't done" (seed: u64) {
   run_as_written()
-  var rng = random.new(seed), shown = viewer_done_by(["b", "took *"], ["", "", "", "", ""])
+  var rng = random.new(seed), shown = viewer(["", "", "", "", ""], done: ["b", "took *"])
   for _ in 0..4 {
     var picked = names_not_done(shown.screen.app)
     _ = shown.press("r")
@@ -1072,7 +1040,7 @@ test "while the rest are chosen, each host that isn't done is saved or counted a
   seed: u64,
 ) {
   run_as_written()
-  var rng = random.new(seed), shown = viewer_done_by(["b", "took *"], ["", "", "", "", ""])
+  var rng = random.new(seed), shown = viewer(["", "", "", "", ""], done: ["b", "took *"])
   keys: List<Str> = ["r", "r", "r", "n r", "b r", " ", "n", "j", "G", "\x1b"]
   for _ in 0..6 {
     _ = shown.press(keys[rng.below(keys.size)])
@@ -1099,10 +1067,10 @@ type Step = key(u8) | write(u8, u8) | remove(u8) | resize(u8, u8)
 const writes: List<Str> = ["unpack\n", "done\n", "failed\n", "\n", "half", "é\x1b[1m\r"]
 
 test "no keys, output or window size can break it" (steps: List<Step>, has_rules: Bool) {
-  var shown = viewer()
-  if has_rules {
-    shown.set_done_rules(["done"])
-    for rule in ["unpack", "", "*e*"] { _ = shown.screen.app.add_rule(rule_of(rule)) }
+  var shown = if has_rules {
+    viewer(upgrade, ignore: ["unpack", "", "*e*"], done: ["done"], rows: 24)
+  } else {
+    viewer(upgrade, rows: 24)
   }
 
   _ = shown.press("")
@@ -1112,14 +1080,10 @@ test "no keys, output or window size can break it" (steps: List<Step>, has_rules
         events = shown.session.active_events()
         if not events.is_empty() { shown.session.send_event(events[pick % events.size]) }
       }
-      :write(host, pick) => shown.screen.app.update((edit hosts) => {
-        if host % 8 < hosts.hosts.size { hosts.append(host % 8, writes[pick % writes.size]) }
-        true
-      })
-      :remove(count) => shown.screen.app.update((edit hosts) => {
-        _ = hosts.set_hosts(List.filled_by(count % 8, host => "h{host}"))
-        true
-      })
+      :write(host, pick) => if host % 8 < shown.screen.app.fleet.hosts.size {
+        shown.receive("web{host % 8 + 1}", writes[pick % writes.size])
+      }
+      :remove(count) => shown.set_hosts(host_names(count % 8))
       :resize(columns, rows) => shown.session.resize((columns % 100, rows % 30))
     }
 
@@ -1129,7 +1093,7 @@ test "no keys, output or window size can break it" (steps: List<Step>, has_rules
 }
 
 test "a narrow header cuts its counts short, unless lines are ignored, and then it drops its hint" {
-  var shown = viewer_done_by(["Done"], ["Start\nDone\n", "Start\nE: a\n", "Start\nE: b\n"])
+  var shown = viewer(["Start\nDone\n", "Start\nE: a\n", "Start\nE: b\n"], done: ["Done"])
   shown.session.resize((30, 24))
   expect shown.press("").lines()[0] == " 3 hosts in 3 group…following"
   _ = shown.screen.app.add_rule(rule_of("Start"))
