@@ -1,4 +1,3 @@
-// A Session runs the view with no terminal.
 import io
 import random
 import system { FakeDisk }
@@ -6,43 +5,12 @@ import ./helpers {
   fleet_of, host_names, line_for, output_for, rule_of, varied_runs, with_silent_codes,
 }
 import ./masks
+import ./viewer {
+  Viewer, apt_runs, chosen_on, cursor_line, ending_runs, entries_on, failed_run, finished,
+  locked_run, number_at, panel_on, screen_after, transcript_on, upgrade, usual_run, viewer,
+}
 
 with Fs, Disk, FileInfo, FileControl = FakeDisk.new()
-
-const upgrade: List<Text> = [
-  "web1 starts at 10:00\nunpack\nconfigure\ndone\n",
-  "web2 starts at 10:01\nunpack\nconfigure\ndone\n",
-  "web3 starts at 10:02\nlock is held\nunpack\nconfigure\ndone\n",
-  "web4 starts at 10:03\nlock is held\nunpack\nconfigure\ndone\n",
-  "web5 starts at 10:04\nunpack\ndisk is full\n",
-  "web6 starts at 10:05\nunpack\nconfigure\nRestart? ",
-]
-
-type Viewer { screen: Screen, session: ui.Session }
-
-// The rules are as for --ignore and --done. With 40 rows, a short run is all in sight.
-fn viewer(outputs: [Text], ignore: [Str] = [], done: [Str] = [], rows: Int = 40) -> Viewer {
-  var hosts = fleet_of(outputs)
-  hosts.set_rules(ignore.map(rule_of))
-  hosts.set_done_rules(done.map(rule_of))
-  Viewer { screen: Screen { app: App(hosts), out: "saved" }, session: ui.Session((80, rows)) }
-}
-
-// Returns the text on the screen after these keys are typed.
-fn Viewer.press(edit self, keys: Str) -> Text {
-  @session.send_keys(keys)
-  frame = @session.render((edit provider) => with ui.View = edit provider { show(edit @screen) })
-  frame.text().lines().map(line => line.trim_end()).join("\n")
-}
-
-fn screen_after(keys: Str) -> Text {
-  var shown = viewer(upgrade, rows: 24)
-  shown.press(keys)
-}
-
-fn cursor_line(screen: Str) -> Text {
-  screen.lines().first_where(line => line.starts_with(">")) else ""
-}
 
 test "the transcript branches and rejoins, with a head count beside each line" {
   expect screen_after("").starts_with("""
@@ -60,18 +28,6 @@ test "the transcript branches and rejoins, with a head count beside each line" {
          1        ┆   Restart? (unfinished)
     >    4     4  ■   done
     """)
-}
-
-const usual_run = "Start\nReading lists\nUnpacking\nSetting up\nDone\n"
-const locked_run = "Start\nWaiting for lock\nReading lists\nUnpacking\nSetting up\nDone\n"
-const failed_run = "Start\nE: no space\n"
-
-// The transcript's entries, each as its counts and its words.
-fn entries_on(screen: Str) -> List<Text> {
-  screen.cut_text("Groups, smallest first").0
-    .lines()[2..]
-    .map(line => line.words().filter(word => word.is_ascii() and word != ">").join(" "))
-    .filter(entry => not entry.is_empty())
 }
 
 // Whether the screen has these entries, in this order from the top.
@@ -174,8 +130,7 @@ test "hosts that reach one error from different lines each branch off at their o
 // The transcript's rows on the screen, from the first below "(start)".
 fn picture_of(outputs: [Text]) -> Text {
   var shown = viewer(outputs)
-  rows = shown.press("").cut_text("Groups, smallest first").0.lines()[3..]
-  rows.filter(row => row.size > 12).join("\n")
+  transcript_on(shown.press(""))[1..].join("\n")
 }
 
 test "a host that skips ahead is drawn beside another's failure" {
@@ -255,19 +210,13 @@ test "the cursor follows the run, and not an old error" {
   expect has_in_order(screen, ["1 branches off: web5", "1 1 E: no space", "4 Reading lists"])
 }
 
-// The number in these columns of a row on the screen, or 0 if they're blank.
-fn number_at(row: Str, first: Size, width: Size) -> Int {
-  digits = row.char_list().filter_map(char => "{char}")[first..].first_items(width).join("")
-  digits.replace(">", "").trim().to_int() else 0
-}
-
 test "the numbers on the screen add up to what the hosts said" (seed: u64) {
   var rng = random.new(seed)
   runs = varied_runs(edit rng)
   var shown = viewer(runs.map(output_for))
   shown.session.resize((80, shown.screen.app.merge.transcript.entries.size + 20))
-  rows =
-    shown.press("").cut_text("Groups, smallest first").0.lines()[2..].filter(row => row.size > 12)
+  screen = shown.press("")
+  rows = transcript_on(screen)
   for key in 0..16 {
     said = rows.filter(row => row.ends_with(line_for(key)))
     expect said.sum(row => number_at(row, 0, 6))
@@ -333,14 +282,6 @@ test "s saves the marked hosts instead, each once, and then unmarks them" {
   expect not shown.press(" u").contains("marked")
 }
 
-// The names in the panel of chosen hosts.
-fn chosen_on(screen: Str) -> List<Text> {
-  screen.cut_text("Chosen: ").1.map(panel => panel.lines().filter_map(row => {
-    name = try (try row.cut_text("││").1).words().first()
-    if name.trim_prefix("*").starts_with("web") { copy name.trim_prefix("*") } else { none }
-  })) else []
-}
-
 const choosing_keys: List<Str> = [
   "n", "N", "b", "f", "j", "k", "g", "G", "\x1b", " ", " ", "u", "s", "s",
 ]
@@ -371,32 +312,6 @@ test "whatever keys are pressed, a list has the hosts that were marked or shown 
 
   expect Fs.files.size == lists.size
   for at, list in lists { expect io.read("saved/hosts-{at + 1}.txt") == list }
-}
-
-fn Viewer.receive(edit self, name: Str, output: [u8]) {
-  @screen.app.update((edit hosts) => {
-    hosts.append(hosts.find(name) else panic("there's no {name}"), output)
-    true
-  })
-}
-
-fn Viewer.set_hosts(edit self, names: [Text]) {
-  @screen.app.update((edit hosts) => hosts.set_hosts(names))
-}
-
-fn Viewer.empty_file(edit self, name: Str) {
-  @screen.app.update((edit hosts) => {
-    hosts.restart(hosts.find(name) else panic("there's no {name}"))
-    true
-  })
-}
-
-// Presses s, and returns the names in the list that it saved.
-fn Viewer.save(edit self) -> List<Text> {
-  lists = Fs.files.size
-  _ = @press("s")
-  if Fs.files.size == lists { return [] }
-  io.read_text("saved/hosts-{lists + 1}.txt").lines().map(name => copy name)
 }
 
 test "a fork's hosts are still the only ones chosen once their way is the main lane" {
@@ -489,29 +404,29 @@ const arrivals: List<Str> = ["a\n", "a\n", "b\n", "c\n", "took 1s\n", "took 2s\n
 
 // Output arrives, a file is emptied, appears or goes, or the masks or the rules change. Returns the
 // name of any host whose attempt that ended.
-fn Viewer.disturb(edit self, edit rng: random.Rng) -> Text? {
+fn disturb(edit shown: Viewer, edit rng: random.Rng) -> Text? {
   name = "web{rng.between(1, 6)}"
-  names = @screen.app.fleet.hosts.map(host => copy host.name)
+  names = shown.screen.app.fleet.hosts.map(host => copy host.name)
   match rng.below(20) {
-    _ if not names.has(name) => @set_hosts(names + [copy name])
+    _ if not names.has(name) => shown.set_hosts(names + [copy name])
     0 => {
-      @empty_file(name)
+      shown.empty_file(name)
       return name
     }
     1 => {
-      @set_hosts(names.filter(other => other != name))
+      shown.set_hosts(names.filter(other => other != name))
       return name
     }
     2 => {
-      var choice = copy @screen.app.fleet.choice
+      var choice = copy shown.screen.app.fleet.choice
       choice.set(:duration, rng.chance(0.5))
-      @screen.app.set_masks(choice)
+      shown.screen.app.set_masks(choice)
     }
     3 | 4 => {
       rule = rule_of(if rng.chance(0.5) { "a" } else { "took *" })
-      if not @screen.app.add_rule(rule) { @screen.app.remove_rule(rule) }
+      if not shown.screen.app.add_rule(rule) { shown.screen.app.remove_rule(rule) }
     }
-    else => @receive(name, arrivals[rng.below(arrivals.size)])
+    else => shown.receive(name, arrivals[rng.below(arrivals.size)])
   }
 
   none
@@ -538,7 +453,7 @@ test "whatever happens after a choice, s saves those of its hosts that are still
   var picked = List<Text>(), is_live = true
   for _ in 0..6 {
     for _ in 0..rng.below(12) {
-      if shown.disturb(edit rng) is some(ended) { picked.retain(name => name != ended) }
+      if disturb(edit shown, edit rng) is some(ended) { picked.retain(name => name != ended) }
     }
 
     there = names_there(shown.screen.app)
@@ -609,14 +524,6 @@ test "m changes the masks, and the groups follow" {
   expect not shown.press("\x1b").contains("Details to mask")
   expect shown.press("m \x1b").contains("web1 pid=10") and not shown.press("").contains("‹host›")
 }
-
-const apt_runs: List<Text> = [
-  "Start\nHit:1 main\nHit:2 updates\nUnpacking\nDone\n",
-  "Start\nHit:1 updates\nHit:2 main\nUnpacking\nDone\n",
-  "Start\nHit:1 main\nHit:2 updates\nUnpacking\nE: no space\n",
-  "Start\nHit:1 mirror down\n",
-  "Start\nHit:1 main\nHit:2 updates\nUnpacking\nDone\n",
-]
 
 test "ignored lines set no host apart, and the header counts them" {
   var noisy = viewer(apt_runs), shown = viewer(apt_runs, ignore: ["Hit:*"])
@@ -840,20 +747,6 @@ test "the keys for ignoring are listed on a screen of 80 columns, and take no ro
   expect screen.contains("i ignore  I list ignored") and chosen_on(screen).size == 6
 }
 
-// The counts at the top of the screen.
-fn Viewer.header(edit self) -> Text { @press("").lines()[0].cut_text("  ").0.trim() }
-
-const finished = "‹host› finished in *"
-
-const ending_runs: List<Text> = [
-  "Start\nUnpacking\nweb1 finished in 5s\n",
-  "Start\nUnpacking\nweb2 finished in 7s\n",
-  "Start\nUnpacking\nweb3 finished in 6s\n",
-  "Start\nUnpacking\nweb4 finished in 9s\nE: hook failed\n",
-  "Start\n",
-  failed_run,
-]
-
 test "the header counts the hosts that are done, and b passes over them" {
   var plain = viewer(ending_runs), shown = viewer(ending_runs, done: [finished])
   expect plain.header() == "6 hosts in 2 groups, 4 behind"
@@ -885,12 +778,6 @@ test "the header's counts fit when hundreds of hosts are done too" {
   var shown = viewer(outputs, ignore: ["noise"], done: ["step *"])
   expect shown.press("g ")
     .contains("200 hosts in 100 groups, 100 done, 100 behind, 200 marked, 10,000 lines ignored")
-}
-
-// The rows in the panel of chosen hosts.
-fn panel_on(screen: Str) -> List<Text> {
-  rows = screen.lines().filter_map(row => row.cut_text("││").1)
-  rows.map(row => copy row.trim_suffix("│").trim()).filter(row => not row.is_empty())
 }
 
 test "r chooses the hosts that aren't done, whatever their groups, and shows their last lines" {
@@ -1024,7 +911,7 @@ test "whatever happens after r, s saves those of its hosts that still aren't don
     _ = shown.press("r")
     expect shown.save() == picked
     for _ in 0..rng.below(16) {
-      if shown.disturb(edit rng) is some(ended) { picked.retain(name => name != ended) }
+      if disturb(edit shown, edit rng) is some(ended) { picked.retain(name => name != ended) }
 
       // Once they've all started again or gone, a move makes a new choice.
       if not picked.is_empty() { _ = shown.press("{Char("jkgG"[rng.below(4)])}") }
@@ -1044,7 +931,7 @@ test "while the rest are chosen, each host that isn't done is saved or counted a
   keys: List<Str> = ["r", "r", "r", "n r", "b r", " ", "n", "j", "G", "\x1b"]
   for _ in 0..6 {
     _ = shown.press(keys[rng.below(keys.size)])
-    for _ in 0..rng.below(12) { _ = shown.disturb(edit rng) }
+    for _ in 0..rng.below(12) { _ = disturb(edit shown, edit rng) }
 
     are_rest_chosen = shown.press("").lines().any(row => {
       row.contains("Chosen: ") and (row.contains("not done") or row.contains("finished"))
