@@ -484,47 +484,6 @@ test "an empty list isn't saved" {
   expect shown.press("s").contains("No host is chosen.") and Fs.files.is_empty()
 }
 
-test "Enter shows the chosen hosts' own output, one at a time" {
-  expect screen_after("nn\r").starts_with("""
-     web3 as it wrote it (1 of 2 chosen)
-          1 web3 starts at 10:02
-          2 lock is held
-    """)
-  expect screen_after("nn\rn").contains("web4 starts at 10:03")
-  expect screen_after("b\r").contains("4 Restart?")
-  expect screen_after("nn\r\r").contains("the group of 2 hosts")
-}
-
-test "a host's own output opens near the cursor, and scrolls" {
-  var shown = viewer([List.filled_by(100, line => "line {line}.\n").join("")])
-  expect shown.press("\r").contains("line 99.") and not shown.press("k").contains("line 99.")
-  expect shown.press("g").contains("line 0.") and shown.press("G").contains("line 99.")
-}
-
-test "the copy of a host's output is exact" {
-  output = "\x1b[1mweb1\x1b[0m at 10:00 \r\n5%\r100%\n\nno line break"
-  var shown = viewer([output])
-  expect shown.press("\rs").contains("␛[1mweb1␛[0m at 10:00 ␍")
-  expect io.read("saved/web1-1.log") == output
-}
-
-test "it says so if the shown host's file goes" {
-  var shown = viewer(upgrade)
-  _ = shown.press("n\r")
-  shown.set_hosts(["web1"])
-  expect shown.press("s").contains("Its file is gone.") and shown.press("\r").contains("1 host in")
-}
-
-test "m changes the masks, and the groups follow" {
-  var shown = viewer(["web1 pid=10\n", "web2 pid=11\n"], rows: 24)
-  expect shown.press("m").contains("2 groups")
-  expect shown.press("\x1b[Zpid=*\r").contains("1 group")
-  expect shown.press("\x1b[Z ").contains("2 groups")
-    and shown.screen.app.fleet.choice.patterns.is_empty()
-  expect not shown.press("\x1b").contains("Details to mask")
-  expect shown.press("m \x1b").contains("web1 pid=10") and not shown.press("").contains("‹host›")
-}
-
 test "ignored lines set no host apart, and the header counts them" {
   var noisy = viewer(apt_runs), shown = viewer(apt_runs, ignore: ["Hit:*"])
   expect noisy.press("").starts_with(" 5 hosts in 4 groups  ")
@@ -553,26 +512,6 @@ test "the header's counts fit when there are hundreds of each" {
     .contains("200 hosts in 100 groups, 100 behind, 200 marked, 10,000 lines ignored ")
 }
 
-test "a host's own output has its ignored lines, each with a sign" {
-  var shown = viewer(apt_runs, ignore: ["Hit:*"])
-  expect shown.press("\rn").starts_with("""
-     web2 as it wrote it (2 of 3 chosen), with ~ beside ignored lines
-          1 Start
-    ~     2 Hit:1 updates
-    ~     3 Hit:2 main
-          4 Unpacking
-          5 Done
-
-    """)
-  _ = shown.press("s")
-  expect io.read("saved/web2-1.log") == apt_runs[1]
-}
-
-test "a host's own output opens near the cursor, though many lines before it are ignored" {
-  var shown = viewer(["{"noise\n".repeat(100)}failed\n{"noise\n".repeat(100)}"], ignore: ["noise"])
-  expect shown.press("\r").contains("101 failed")
-}
-
 test "a line is ignored only once it's whole" {
   var shown = viewer(["Start\nDone\n", "Start\nW: overwrite? "], ignore: ["W: *"])
   expect shown.press("").contains("W: overwrite? (unfinished)")
@@ -584,156 +523,6 @@ test "a line is ignored only once it's whole" {
   shown.receive("web2", "W: a\nW: a\n")
   expect shown.press("").starts_with(" 2 hosts in 1 group, 1 behind, 2 lines ignored  ")
   expect entries_on(shown.press("")) == ["2 1 (start)", "1 Start", "1 1 Done"]
-}
-
-// Ctrl-U empties the box.
-const erase = "\x15"
-const box_title = "Ignore the lines that match"
-
-const kernel_runs: List<Text> = [
-  "Start\nDone\n",
-  "Start\nDone\n",
-  "Start\nW: web3 has 2 * old kernels\nDone\n",
-  "Start\nW: web4 has 2 very old kernels\nDone\n",
-  "Start\nDone\n",
-]
-
-test "i offers a rule for just the cursor's line, and the choice gains nobody by it" {
-  var shown = viewer(kernel_runs)
-  screen = shown.press("ni")
-  expect screen.contains(`W: ‹host› has 2 \* old kernels`) and screen.contains("1 line on 1 host")
-  expect shown.press("{erase}W: * old kernels").contains("2 lines on 2 hosts")
-  expect shown.press("\x1b").starts_with(" 5 hosts in 3 groups  ")
-  expect not shown.press("").contains(box_title)
-  added = shown.press("i\r")
-  expect added.contains("5 hosts in 2 groups, 1 line ignored") and added.contains("1 of 4")
-  expect shown.save() == ["web3"]
-}
-
-test "the box shows all of a rule that's wider than the screen" {
-  var shown = viewer(["Warning: Permanently added 'web1' (ED25519) to the list of known hosts.\n"])
-  box = shown.press("i").cut_text(box_title).1 else ""
-  expect box.contains("Warning: Permanently") and box.contains("hosts.")
-}
-
-test "marks stay when a rule is added" {
-  var shown = viewer(kernel_runs)
-  expect shown.press("n ni\r").contains("2 groups, 1 marked") and shown.save() == ["web3"]
-}
-
-test "i takes a branch's first line, and nothing from any other entry but a whole line" {
-  usual = "a\nb\nc\n"
-  var shown = viewer([usual, usual, "a\nX*\nY\nb\nc\n", "a\nc\nok? "])
-  _ = shown.press("g")
-  var offered = List<Text>()
-  for _ in shown.screen.app.merge.transcript.entries {
-    screen = shown.press("i")
-    expect screen.contains(box_title) != screen.contains("nothing to ignore")
-    if screen.cut_text(box_title).1 is some(box) {
-      offered.push(copy box.lines()[1].replace("│", "").trim())
-      _ = shown.press("\x1b")
-    }
-
-    _ = shown.press("j")
-  }
-
-  expect offered == ["a", `X\*`, `X\*`, "Y", "b", "c"]
-}
-
-test "the box counts only lines that aren't ignored yet, as they arrive" {
-  var shown = viewer(apt_runs, ignore: ["Hit:2*"])
-  expect shown.press("i{erase}Hit:*").contains("5 lines on 5 hosts")
-  shown.receive("web4", "Hit:3 backports\nHit:4 sec")
-  expect shown.press("").contains("6 lines on 5 hosts")
-  shown.empty_file("web4")
-  expect shown.press("").contains("4 lines on 4 hosts")
-  expect shown.press("{erase}Hit:2* \r").contains("That rule is already there.")
-}
-
-test "the box says why it refuses stars alone, and stays open" {
-  var shown = viewer(apt_runs)
-  screen = shown.press("i{erase}*\r")
-  expect screen.contains(box_title) and screen.contains("stars alone would ignore every line")
-  expect shown.screen.app.fleet.sieve.rules.is_empty()
-}
-
-test "i ignores a blank line, or one that has odd characters" {
-  line = each("", "*", "\tindented \x07 é?", `C:\`)
-  var shown = viewer(["a\n{line}\nb\n", "a\nb\n", "a\nb\n"])
-  expect shown.press("nix\x7f\r").contains("3 hosts in 1 group, 1 line ignored")
-}
-
-// The rows of I's list, each as its words.
-fn items_on(screen: Str) -> List<Text> {
-  rows = screen.cut_text("space mark").0.lines()[2..]
-  rows.map(row => row.words().list().join(" ")).filter(row => not row.is_empty())
-}
-
-test "I lists each rule's texts, and Space marks their hosts" {
-  var shown = viewer(apt_runs, ignore: ["Hit:2*", "Hit:*"])
-  expect shown.press("I").starts_with("""
-     5 hosts in 2 groups, 1 behind, 9 lines ignored
-     hosts   each rule, and the texts that it hides
-    >        4 lines on 4 hosts by 'Hit:2*'
-         1   Hit:2 main  web2
-         3   Hit:2 updates  web1 web3 web5
-             5 lines on 5 hosts by 'Hit:*'
-         1   Hit:1 mirror down  web4
-         1   Hit:1 updates  web2
-         3   Hit:1 main  web1 web3 web5
-
-    """)
-  expect cursor_line(shown.press("jjjj ")) == ">    1*  Hit:1 mirror down  *web4"
-  expect shown.press("g ").contains("5 marked") and shown.press(" ").contains("1 marked")
-  _ = shown.press("\x1b")
-  expect shown.save() == ["web4"]
-}
-
-test "d removes the cursor's rule, or the one that its text is under" {
-  var shown = viewer(apt_runs, ignore: ["Hit:2*", "Hit:*"])
-  (keys, at_cursor) = each(("Id", "9 lines on 5 hosts"), ("Ijd", "Hit:2 main"))
-  screen = shown.press(keys)
-  expect screen.contains("9 lines on 5 hosts by 'Hit:*'")
-    and cursor_line(screen).contains(at_cursor)
-  expect shown.press("d").lines()[0] == " 5 hosts in 4 groups"
-  expect shown.press("d j").contains("There are no rules.")
-}
-
-test "the list stays live, and its cursor stays with its text, or else its rule" {
-  var shown = viewer(["Start\nDone\n", "Start\nW: overwrite? "], ignore: ["Start", "W: *"])
-  expect items_on(shown.press("IG")).last() == "> 0 lines on 0 hosts by 'W: *'"
-  shown.receive("web2", "y\nDone\n")
-  expect cursor_line(shown.press("j")).contains("W: overwrite? y")
-  shown.receive("web1", "W: b\n")
-  expect items_on(shown.press(""))[3..] == ["1 W: b web1", "> 1 W: overwrite? y web2"]
-  shown.empty_file("web1")
-  shown.empty_file("web2")
-  shown.receive("web2", "W: a\nW: a\n")
-  expect items_on(shown.press(""))[1..] == ["> 2 lines on 1 host by 'W: *'", "1 W: a web2"]
-}
-
-test "a rule follows the masks that are changed in m" {
-  var shown = viewer(["Start\npid 17\nDone\n", "Start\nDone\n"], ignore: ["pid ‹number›"])
-  screen = shown.press("I")
-  expect screen.contains("2 groups")
-    and items_on(screen) == ["> 0 lines on 0 hosts by 'pid ‹number›'"]
-  _ = shown.press("\x1b")
-  expect shown.press("m{"\t".repeat(7)} ").contains("1 group,")
-    and shown.press(" ").contains("2 groups")
-}
-
-test "the list scrolls both ways, and shows only whole names" {
-  output = List.filled_by(100, line => "noise {line.zero_pad(2)} {"x".repeat(50)}\n").join("")
-  var shown = viewer([output, output, output], ignore: ["noise *"])
-  expect not shown.press("I").contains("noise 99")
-  screen = shown.press("G")
-  expect cursor_line(screen).contains("noise 99") and cursor_line(screen).ends_with("x  web1 web2")
-  expect cursor_line(shown.press("\x1b[C")).ends_with("x  web1 web2 web3")
-}
-
-test "w says so if it can't save" {
-  Fs.free_bytes = 0
-  expect screen_after("Iw").contains("Not saved") and Fs.files.is_empty()
 }
 
 test "closing the list or the box makes no new choice" {
@@ -763,13 +552,6 @@ test "the header counts the hosts that are done, and b passes over them" {
 test "b finds a host at a prompt without those that are done on its line" {
   var shown = viewer(["Done\n", "Done\nReboot? ", "Done\nE: hook failed\n"], done: ["Done"])
   expect shown.press("b").contains("1 host waiting here") and shown.save() == ["web2"]
-}
-
-test "a done rule follows the masks that are changed in m" {
-  var shown = viewer(["exit 0\n", "exit 1\n"], done: ["exit 0"])
-  expect shown.header() == "2 hosts in 2 groups, 1 done"
-  expect shown.press("m{"\t".repeat(7)} ").contains("2 hosts in 1 group, 0 done")
-  expect shown.press(" ").contains("2 hosts in 2 groups, 1 done")
 }
 
 test "the header's counts fit when hundreds of hosts are done too" {

@@ -129,3 +129,9 @@ pub fn chosen_on(screen: Str) -> List<Text> {
     if name.trim_prefix("*").starts_with("web") { copy name.trim_prefix("*") } else { none }
   })) else []
 }
+
+// The rows of I's list, each as its words.
+pub fn items_on(screen: Str) -> List<Text> {
+  rows = screen.cut_text("space mark").0.lines()[2..]
+  rows.map(row => row.words().list().join(" ")).filter(row => not row.is_empty())
+}
