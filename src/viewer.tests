@@ -1,6 +1,7 @@
 // What the screen's tests share: some runs to show, a viewer that needs no terminal, and ways to
 // read its screen.
 import io
+import random
 import extra/term_ui as ui
 import ./app { App }
 import ./helpers { fleet_of, rule_of }
@@ -87,6 +88,38 @@ pub fn Viewer.empty_file(edit self, name: Str) {
     hosts.restart(hosts.find(name) else panic("there's no {name}"))
     true
   })
+}
+
+const arrivals: List<Str> = ["a\n", "a\n", "b\n", "c\n", "took 1s\n", "took 2s\n", "half"]
+
+// Output arrives, a file is emptied, appears or goes, or the masks or the rules change. Returns the
+// name of any host whose attempt that ended.
+pub fn Viewer.disturb(edit self, edit rng: random.Rng) -> Text? {
+  name = "web{rng.between(1, 6)}"
+  names = @screen.app.fleet.hosts.map(host => copy host.name)
+  match rng.below(20) {
+    _ if not names.has(name) => @set_hosts(names + [copy name])
+    0 => {
+      @empty_file(name)
+      return name
+    }
+    1 => {
+      @set_hosts(names.filter(other => other != name))
+      return name
+    }
+    2 => {
+      var choice = copy @screen.app.fleet.choice
+      choice.set(:duration, rng.chance(0.5))
+      @screen.app.set_masks(choice)
+    }
+    3 | 4 => {
+      rule = rule_of(if rng.chance(0.5) { "a" } else { "took *" })
+      if not @screen.app.add_rule(rule) { @screen.app.remove_rule(rule) }
+    }
+    else => @receive(name, arrivals[rng.below(arrivals.size)])
+  }
+
+  none
 }
 
 // The screen for `upgrade`, in a window of the usual size.
