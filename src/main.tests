@@ -5,6 +5,7 @@ import system { FakeDisk, FakeEnv, FakeLog, FakeStdin, FakeStdout }
 import tasks
 import unix { FakeTerminal }
 import extra/tui
+import ./helpers { host_names }
 
 fn disk_with_logs() -> FakeDisk {
   var disk = FakeDisk.new()
@@ -23,11 +24,74 @@ with Env = FakeEnv { vars: Map(), arguments: ["logs"] },
   Stdout, Console = FakeStdout.new(),
   Terminal = FakeTerminal.new()
 
-// What the terminal shows now.
-fn shown() -> Text {
+const with_done_rule: List<Text> = ["runs", "--done", "Done"]
+const two_failures: List<Str> = ["Start\nDone\n", "Start\nE: a\n", "Start\nE: b\n"]
+
+const three_endings: List<Str> = [
+  "Start\nDone\n",
+  "Start\nW: slow mirror\nDone\n",
+  "Start\nNothing to do\n",
+]
+
+// Fills the folder runs with files of these names and contents.
+fn write_files(files: [(Str, Str)]) {
+  io.make_folders("runs")
+  for (name, output) in files { io.save("runs/{name}", output) }
+}
+
+// The same for hosts that are named web1, web2 and so on.
+fn write_runs(outputs: [Str]) {
+  for host, name in host_names(outputs.size) { write_files([("{name}.log", outputs[host])]) }
+}
+
+// Starts the program, takes the steps while it runs, and expects it to quit at q.
+fn while_running<T: Owned, E>(arguments: List<Text>, steps: fn() -> T fails E) -> T {
+  Env.arguments = arguments
+  (exit_code, outcome) = tasks.all(
+    () => main(),
+    () => {
+      _ = tasks.sleep(1s)
+      found = steps()
+      Stdin.after(0s, "q")
+      found
+    },
+  )
+  expect exit_code == 0
+  outcome
+}
+
+// Types the keys, and returns what the terminal shows a second later.
+fn press(keys: Str) -> Text {
+  Stdin.after(0s, keys)
+  _ = tasks.sleep(1s)
   var pane = tui.Pane.new(80, 24, 0)
   _ = pane.push(Stdout.out)
   pane.frame(0).text()
+}
+
+// Runs the program, and returns what the terminal shows after each of these is typed.
+fn screens_after(arguments: List<Text>, typed: [Str]) -> List<Text> {
+  while_running(arguments, () => typed.map(keys => press(keys)))
+}
+
+fn screen_after(arguments: List<Text>, keys: Str = "") -> Text {
+  screens_after(arguments, [keys])[0]
+}
+
+// The arguments have commas between them, so that one can have spaces.
+fn command_line(arguments: Str) -> List<Text> { arguments.split(',').map(word => copy word) }
+
+// What the screen says about the last key.
+fn notice_on(screen: Str) -> Text { screen.lines()[22].trim_end() }
+
+// Whether the program exits with 2 and this message, before it takes the screen.
+fn is_refused(arguments: List<Text>, message: Str) -> Bool {
+  Env.arguments = arguments
+  main() == 2 and Stdout.out.is_empty() and Log.lines.any(line => line.contains(message))
+}
+
+fn mode_of(path: Path) -> Int? {
+  file_details.metadata(path, true).map(found => found.mode & 0o777)
 }
 
 test "q quits, and the terminal is put back" {
@@ -64,99 +128,70 @@ test "it says so if there's no folder" {
 
 test "it shows output as it's written, and keeps it if the folder goes" {
   run_as_written()
-  Stdin.after(10s, "q")
-  _ = tasks.all(
-    () => main(),
-    () => {
-      _ = tasks.sleep(1s)
-      io.append_lines("logs/web2.log", "disk is full\n")
-      _ = tasks.sleep(1s)
-      expect shown().contains("disk is full")
-      io.rename("logs", "moved")
-      _ = tasks.sleep(1s)
-      expect shown().contains("disk is full") and shown().contains("Warning: can't list logs")
-    },
-  )
+  while_running(["logs"], () => {
+    io.append_lines("logs/web2.log", "disk is full\n")
+    expect press("").contains("disk is full")
+    io.rename("logs", "moved")
+    screen = press("")
+    expect screen.contains("disk is full") and screen.contains("Warning: can't list logs")
+  })
 }
 
 test "a host that stays quiet is only ever behind" {
   run_as_written()
-  Env.arguments = ["logs", "-p", "pid=*"]
   for host in ["web1", "web2"] { io.append_lines("logs/{host}.log", "done\n") }
-  Stdin.after(11m, "q")
-  _ = tasks.all(
-    () => main(),
-    () => {
-      _ = tasks.sleep(10m)
-      expect shown().contains("3 hosts in 1 group, 1 behind") and not shown().contains("branch")
-    },
-  )
+  while_running(["logs", "-p", "pid=*"], () => {
+    _ = tasks.sleep(10m)
+    screen = press("")
+    expect screen.contains("3 hosts in 1 group, 1 behind") and not screen.contains("branch")
+  })
 }
 
 test "it saves in the folder that --out names" {
   run_as_written()
-  Env.arguments = ["logs", "--out", "logs/again"]
-  Stdin.after(1s, "gs")
-  Stdin.after(2s, "s")
-  Stdin.after(3s, "q")
-  expect main() == 0 and io.read("logs/again/hosts-2.txt") == "web1\nweb2\nweb3\n"
+  _ = screens_after(["logs", "--out", "logs/again"], ["gs", "s"])
+  expect io.read("logs/again/hosts-2.txt") == "web1\nweb2\nweb3\n"
 }
 
 test "it won't save among the hosts' files" {
   run_as_written()
-  Env.arguments = ["logs", "--out", "./logs/"]
-  expect main() == 2
+  expect is_refused(["logs", "--out", "./logs/"], "choose another --out")
 }
 
 test "exit codes aren't hidden by files that are named by numbers" {
   run_as_written()
-  Env.arguments = ["runs"]
-  io.make_folders("runs")
-  for name, status in [0, 0, 1] { io.save("runs/{name}.log", "exit status {status}\n") }
-  Stdin.after(2s, "ns")
-  Stdin.after(3s, "q")
-  _ = tasks.all(
-    () => main(),
-    () => {
-      _ = tasks.sleep(1s)
-      expect shown().contains("3 hosts in 2 groups")
-      expect shown().contains("exit status 0") and shown().contains("exit status 1")
-    },
-  )
+  write_files([
+    ("0.log", "exit status 0\n"),
+    ("1.log", "exit status 0\n"),
+    ("2.log", "exit status 1\n"),
+  ])
+  screen = screens_after(["runs"], ["", "ns"])[0]
+  expect screen.contains("3 hosts in 2 groups")
+  expect screen.contains("exit status 0") and screen.contains("exit status 1")
   expect io.read("saved/hosts-1.txt") == "2\n"
-
-  Env.arguments = ["runs", "--mask", "number"]
-  Stdin.after(1s, "q")
-  expect main() == 0 and Stdout.out.contains("3 hosts in 1 group")
+  expect screen_after(["runs", "--mask", "number"]).contains("3 hosts in 1 group")
 }
 
 test "names that have more than digits are masked, though they start with one" {
   run_as_written()
-  Env.arguments = ["runs"]
-  io.make_folders("runs")
-  for name in ["10.0.0.1", "7a"] { io.save("runs/{name}.log", "from {name}\n") }
-  Stdin.after(1s, "q")
-  expect main() == 0 and Stdout.out.contains("2 hosts in 1 group")
-  expect Stdout.out.contains("‹host›")
+  write_files([("10.0.0.1.log", "from 10.0.0.1\n"), ("7a.log", "from 7a\n")])
+  screen = screen_after(["runs"])
+  expect screen.contains("2 hosts in 1 group") and screen.contains("‹host›")
 }
 
 test "options choose the masks" {
   run_as_written()
   (arguments, expected) = each(
     ("logs", "in 3 groups"),
-    ("logs -p pid=*", "in 1 group"),
-    ("logs -p pid=* --unmask host", "in 3 groups"),
+    ("logs,-p,pid=*", "in 1 group"),
+    ("logs,-p,pid=*,--unmask,host", "in 3 groups"),
   )
-  Env.arguments = arguments.words().map(word => copy word)
-  Stdin.after(1s, "q")
-  expect main() == 0 and Stdout.out.contains(expected)
+  expect screen_after(command_line(arguments)).contains(expected)
 }
 
 test "a rule has to match the whole line as it's masked" {
   run_as_written()
-  io.make_folders("runs")
-  io.save("runs/web1", "Start\npid 17\nDone\n")
-  io.save("runs/web2", "Start\nDone\n")
+  write_runs(["Start\npid 17\nDone\n", "Start\nDone\n"])
   (arguments, expected) = each(
     ("-i,pid ‹number›", "in 2 groups"),
     ("-i,pid ‹number›,--mask,number", "in 1 group"),
@@ -166,29 +201,22 @@ test "a rule has to match the whole line as it's masked" {
     ("-i,pid 17,--mask,number", "in 2 groups"),
     ("-i,--- *,-i,,-i,pid *", "in 1 group"),
   )
-  Env.arguments = "runs,{arguments}".split(',').map(word => copy word)
-  Stdin.after(1s, "q")
-  expect main() == 0 and Stdout.out.contains(expected)
+  expect screen_after(command_line("runs,{arguments}")).contains(expected)
 }
 
 test "a rule of stars alone stops it before it takes the screen" {
-  Env.arguments = ["logs", "-i", "**"]
-  expect main() == 2
-    and Stdout.out.is_empty()
-    and Log.lines.any(line => line.contains("stars alone"))
+  expect is_refused(["logs", "-i", "**"], "stars alone")
 }
 
 test "the other options apply after a rules file" {
   run_as_written()
   io.save("apt.rules", "unmask host\npattern pid=*\nignore web1 *\n")
   (arguments, expected) = each(
-    ("logs --rules apt.rules", "in 2 groups"),
-    ("logs --mask host --rules apt.rules", "in 1 group"),
-    ("logs --rules apt.rules -i web2*", "2 behind"),
+    ("logs,--rules,apt.rules", "in 2 groups"),
+    ("logs,--mask,host,--rules,apt.rules", "in 1 group"),
+    ("logs,--rules,apt.rules,-i,web2*", "2 behind"),
   )
-  Env.arguments = arguments.words().map(word => copy word)
-  Stdin.after(1s, "q")
-  expect main() == 0 and Stdout.out.contains(expected)
+  expect screen_after(command_line(arguments)).contains(expected)
 }
 
 test "a rules file that's missing or wrong stops it before it takes the screen" {
@@ -198,25 +226,7 @@ test "a rules file that's missing or wrong stops it before it takes the screen" 
     ("apt.rules", `apt.rules, line 4: "colour" isn't one of host, time`),
     ("gone.rules", `"gone.rules": no such file`),
   )
-  Env.arguments = ["logs", "--rules", file]
-  expect main() == 2 and Stdout.out.is_empty() and Log.lines.any(line => line.contains(message))
-}
-
-// Runs the program, and returns what the terminal shows after each of these is typed.
-fn screens_after(arguments: List<Text>, typed: [Str]) -> List<Text> {
-  Env.arguments = arguments
-  for at, keys in typed { Stdin.after(2s * (at + 1), keys) }
-  Stdin.after(2s * (typed.size + 1), "q")
-  tasks.all(
-    () => main(),
-    () => {
-      _ = tasks.sleep(1s)
-      typed.map(_ => {
-        _ = tasks.sleep(2s)
-        shown()
-      })
-    },
-  ).1
+  expect is_refused(["logs", "--rules", file], message)
 }
 
 test "the next run can start with the rules and masks that w saved" {
@@ -239,27 +249,19 @@ test "the next run can start with the rules and masks that w saved" {
     expect second[3].contains("1 line on 1 host by '{rule}'")
   }
 
-  third = screens_after(["logs", "--rules", "saved/rules-1.txt", "--mask", "duration"], [""])
-  expect third[0].contains("got ‹size› in ‹duration›")
-}
-
-fn write_three_endings() {
-  io.make_folders("runs")
-  io.save("runs/web1", "Start\nDone\n")
-  io.save("runs/web2", "Start\nW: slow mirror\nDone\n")
-  io.save("runs/web3", "Start\nNothing to do\n")
+  third = screen_after(["logs", "--rules", "saved/rules-1.txt", "--mask", "duration"])
+  expect third.contains("got ‹size› in ‹duration›")
 }
 
 test "a host is done if its last line matches any --done" {
   run_as_written()
-  write_three_endings()
+  write_runs(three_endings)
   (arguments, expected) = each(
     ("--done,Done", "3 hosts in 3 groups, 2 done"),
     ("--done,Done,--done,Nothing to do", "3 hosts in 3 groups, 3 done"),
     ("--done,Start,--done,--- *", "3 hosts in 3 groups, 0 done"),
   )
-  screens = screens_after("runs,{arguments}".split(',').map(word => copy word), [""])
-  expect screens[0].contains(expected)
+  expect screen_after(command_line("runs,{arguments}")).contains(expected)
 }
 
 test "a rule that's refused is reported under its own option" {
@@ -268,44 +270,29 @@ test "a rule that's refused is reported under its own option" {
     ("--done", "a\nb", "--done: a rule can't have a line break"),
     ("--ignore", "*", "--ignore: a rule of stars alone would ignore every line"),
   )
-  Env.arguments = ["logs", option, rule]
-  expect main() == 2 and Stdout.out.is_empty() and Log.lines.any(line => line.contains(message))
+  expect is_refused(["logs", option, rule], message)
 }
 
 test "the next run can start with the done rules that w saved" {
   run_as_written()
-  write_three_endings()
-  first = screens_after(["runs", "--done", "Done", "--done", "Nothing to do"], ["Iw"])
-  expect first[0].contains("There are no rules for ignoring.")
+  write_runs(three_endings)
+  first = screen_after(with_done_rule + ["--done", "Nothing to do"], "Iw")
+  expect first.contains("There are no rules for ignoring.")
   expect io.read_text("saved/rules-1.txt").ends_with("\ndone Done\ndone Nothing to do\n")
-  expect screens_after(["runs", "--rules", "saved/rules-1.txt"], [""])[0].contains("3 done")
+  expect screen_after(["runs", "--rules", "saved/rules-1.txt"]).contains("3 done")
 
   // A rule that's in the file already isn't added again.
-  _ = screens_after(
-    ["runs", "--done", "Bye", "--done", "Done", "--rules", "saved/rules-1.txt"],
-    ["Iw"],
-  )
+  _ = screen_after(command_line("runs,--done,Bye,--done,Done,--rules,saved/rules-1.txt"), "Iw")
   expect io.read("saved/rules-2.txt") == io.read("saved/rules-1.txt") + "done Bye\n"
 }
 
 test "a done rule that's refused in a file is reported with its line" {
   run_as_written()
   io.save("apt.rules", "# apt\ndone **\n")
-  Env.arguments = ["logs", "--rules", "apt.rules"]
-  expect main() == 2 and Stdout.out.is_empty()
-  expect Log.lines.any(
-    line => line.contains("apt.rules, line 2: a rule of stars alone would match")
+  expect is_refused(
+    ["logs", "--rules", "apt.rules"],
+    "apt.rules, line 2: a rule of stars alone would match",
   )
-}
-
-// The hosts are named web1, web2 and so on.
-fn write_runs(outputs: [Str]) {
-  io.make_folders("runs")
-  for host, output in outputs { io.save("runs/web{host + 1}.log", output) }
-}
-
-fn screens_until_done(typed: [Str]) -> List<Text> {
-  screens_after(["runs", "--done", "Done"], typed)
 }
 
 test "codes that show nothing set no host apart, and keep none from being done" {
@@ -319,16 +306,16 @@ test "codes that show nothing set no host apart, and keep none from being done" 
     "\x1b]0;x\x1b\\Done\n",
   ])
 
-  masked = screens_until_done(["r"])[0]
+  masked = screen_after(with_done_rule, "r")
   expect masked.contains("6 hosts in 1 group, 6 done") and masked.contains("Every host is done.")
-  unmasked = screens_after(["runs", "--done", "Done", "--unmask", "redraw"], [""])[0]
+  unmasked = screen_after(with_done_rule + ["--unmask", "redraw"])
   expect unmasked.contains("6 hosts in 5 groups, 0 done")
 }
 
 test "a title that isn't ended on its line hides nothing" {
   run_as_written()
   write_runs(["\x1b]0;E: no space\nDone\n\x07", "Done\n"])
-  screen = screens_until_done([""])[0]
+  screen = screen_after(with_done_rule)
   expect screen.contains("2 hosts in 2 groups, 2 done")
   expect screen.cut_text("Groups, smallest first").0.contains("E: no space")
 }
@@ -345,7 +332,7 @@ test "progress that's redrawn or erased keeps no host from being done" {
     "Done\nReboot? \x1b[K",
   ])
 
-  expect screens_until_done(["rs", "n\rnns"])[0].contains("7 hosts in 1 group, 5 done")
+  expect screens_after(with_done_rule, ["rs", "n\rnns"])[0].contains("7 hosts in 1 group, 5 done")
   expect io.read("saved/hosts-1.txt") == "web6\nweb7\n"
   expect io.read("saved/web3-1.log") == io.read("runs/web3.log")
 }
@@ -359,33 +346,25 @@ test "what a backspace takes back sets no host apart" {
     "Waiting |\x08web4 failed\n",
   ])
 
-  screen = screens_until_done(["ns"])[0]
+  screen = screen_after(with_done_rule, "ns")
   expect screen.contains("4 hosts in 2 groups")
   expect screen.contains("3     3  ■   Waiting ‹host› ok\n")
   expect screen.contains("1     1  │ ■ Waiting ‹host› failed\n")
   expect io.read("saved/hosts-1.txt") == "web4\n"
 }
 
-const two_failures: List<Str> = ["Start\nDone\n", "Start\nE: a\n", "Start\nE: b\n"]
-
-// What the screen says about the last key.
-fn notice_on(screen: Str) -> Text { screen.lines()[22].trim_end() }
-
 test "s says so if it leaves out a host that failed after r" {
   run_as_written()
   write_runs(two_failures)
-  (screens, _) = tasks.all(
-    () => screens_until_done(["rs", "s", "rs"]),
-    () => {
-      _ = tasks.sleep(2.5s)
-      io.append_lines("runs/web1.log", "E: hook failed\n")
-    },
-  )
-  expect screens.map(screen => notice_on(screen)) == [
-    "Saved 2 hosts in saved/hosts-1.txt",
-    "Careful: left out 1 not done. Saved 2 hosts in saved/hosts-2.txt",
-    "Saved 3 hosts in saved/hosts-3.txt",
-  ]
+  while_running(with_done_rule, () => {
+    expect notice_on(press("rs")) == "Saved 2 hosts in saved/hosts-1.txt"
+    io.append_lines("runs/web1.log", "E: hook failed\n")
+    _ = press("")
+    expect notice_on(press("s"))
+      == "Careful: left out 1 not done. Saved 2 hosts in saved/hosts-2.txt"
+    expect notice_on(press("rs")) == "Saved 3 hosts in saved/hosts-3.txt"
+  })
+
   for list in 1..=2 { expect io.read("saved/hosts-{list}.txt") == "web2\nweb3\n" }
   expect io.read("saved/hosts-3.txt") == "web1\nweb2\nweb3\n"
 }
@@ -394,14 +373,14 @@ test "s says so if earlier marks leave out one of the rest, however long the pat
   run_as_written()
   write_runs(two_failures)
   out = each("saved", "x".repeat(100))
-  screen = screens_after(["runs", "--done", "Done", "--out", out], ["n rs"])[0]
+  screen = screen_after(with_done_rule + ["--out", out], "n rs")
   expect screen.contains("left out 1 not done") and io.read("./{out}/hosts-1.txt") == "web2\n"
 }
 
 test "s counts nobody as left out unless the rest are chosen" {
   run_as_written()
   write_runs(two_failures)
-  screen = screens_until_done([each("ns", "rns")])[0]
+  screen = screen_after(with_done_rule, each("ns", "rns"))
   expect notice_on(screen) == "Saved 1 host in saved/hosts-1.txt"
   expect io.read("saved/hosts-1.txt") == "web2\n"
 }
@@ -409,20 +388,15 @@ test "s counts nobody as left out unless the rest are chosen" {
 test "s says so if it leaves out a host whose log was copied again after r" {
   run_as_written()
   write_runs(two_failures)
-  (screens, _) = tasks.all(
-    () => screens_until_done(["r", "", "s"]),
-    () => {
-      for output in ["", two_failures[1]] {
-        _ = tasks.sleep(2.5s)
-        io.save("runs/web2.log", output)
-      }
-    },
-  )
-  expect screens[2].contains("left out 1 not done") and io.read("saved/hosts-1.txt") == "web3\n"
-}
+  while_running(with_done_rule, () => {
+    _ = press("r")
+    for output in ["", two_failures[1]] {
+      io.save("runs/web2.log", output)
+      _ = press("")
+    }
 
-fn mode_of(path: Path) -> Int? {
-  file_details.metadata(path, true).map(found => found.mode & 0o777)
+    expect press("s").contains("left out 1 not done") and io.read("saved/hosts-1.txt") == "web3\n"
+  })
 }
 
 test "only its owner can read an exact copy, and lists and rules have the usual mode" {
@@ -436,26 +410,22 @@ test "only its owner can read an exact copy, and lists and rules have the usual 
 
 test "a host's name is masked without the user and the port that its file has" {
   run_as_written()
-  io.make_folders("runs")
-  for at, host in ["root@web1", "root@web2.example.com", "web3:2222", "admin@web4:22"] {
-    io.save("runs/{host}.log", "Upgrading web{at + 1}\n")
-  }
+  write_files([
+    ("root@web1.log", "Upgrading web1\n"),
+    ("root@web2.example.com.log", "Upgrading web2\n"),
+    ("web3:2222.log", "Upgrading web3\n"),
+    ("admin@web4:22.log", "Upgrading web4\n"),
+  ])
 
-  expect screens_after(["runs"], ["s"])[0].contains("4 hosts in 1 group")
+  expect screen_after(["runs"], "s").contains("4 hosts in 1 group")
   expect io.read("saved/hosts-1.txt")
     == "admin@web4:22\nroot@web1\nroot@web2.example.com\nweb3:2222\n"
 }
 
 test "exit codes aren't hidden by files that are named by a user and a number" {
   run_as_written()
-  io.make_folders("runs")
-  for number in [7, 8] { io.save("runs/root@{number}.log", "exit {number}\n") }
-  expect screens_after(["runs"], [""])[0].contains("2 hosts in 2 groups")
-}
-
-fn write_files(files: [(Str, Str)]) {
-  io.make_folders("runs")
-  for (name, output) in files { io.save("runs/{name}", output) }
+  write_files([("root@7.log", "exit 7\n"), ("root@8.log", "exit 8\n")])
+  expect screen_after(["runs"]).contains("2 hosts in 2 groups")
 }
 
 test "any stray file in the folder is a host" {
@@ -466,7 +436,7 @@ test "any stray file in the folder is a host" {
     ("web4.log.1", "old\n"),
     ("nohup.out", ""),
   ])
-  expect screens_until_done(["rs"])[0].contains("4 hosts in 3 groups, 1 done, 1 behind")
+  expect screen_after(with_done_rule, "rs").contains("4 hosts in 3 groups, 1 done, 1 behind")
   expect io.read("saved/hosts-1.txt") == "nohup\nweb1.err\nweb4.log.1\n"
 }
 
@@ -482,15 +452,12 @@ test "a host whose file is removed after r is saved only if it's marked" {
       "web2\nweb3\n",
     ),
   )
-  (screens, _) = tasks.all(
-    () => screens_until_done([keys, "", "s"]),
-    () => {
-      _ = tasks.sleep(2.5s)
-      io.remove("runs/web2.log")
-    },
-  )
-  expect screens[1].contains(header) and notice_on(screens[2]) == notice
-  expect io.read("saved/hosts-1.txt") == list
+  while_running(with_done_rule, () => {
+    _ = press(keys)
+    io.remove("runs/web2.log")
+    expect press("").contains(header)
+    expect notice_on(press("s")) == notice and io.read("saved/hosts-1.txt") == list
+  })
 }
 
 test "a second --rules replaces the first" {
@@ -506,14 +473,14 @@ test "a second --rules replaces the first" {
 test "‹host› in a done rule is any watched host's name" {
   run_as_written()
   write_files([("db1.log", "db1 finished in 3s\n"), ("web2.log", "db1 finished in 4s\n")])
-  screen = screens_after(["runs", "--done", "‹host› finished in *"], [""])[0]
+  screen = screen_after(["runs", "--done", "‹host› finished in *"])
   expect screen.contains("2 hosts in 1 group, 2 done")
 }
 
 test "a number after a time and a comma is masked with the time" {
   run_as_written()
   write_runs(["06:45:01,200,/health\n", "06:45:02,503,/health\n"])
-  screen = screens_after(["runs"], [""])[0]
+  screen = screen_after(["runs"])
   expect screen.contains("2 hosts in 1 group") and screen.contains("■ ‹time›,/health\n")
 }
 
@@ -534,7 +501,7 @@ test "moving up a row isn't followed, and an error that's drawn over is hidden" 
     "10%\n\x1b[1A\x1b[2KE: x\rDone\n",
   ])
 
-  expect screens_until_done(["ns"])[0].contains("3 hosts in 2 groups, 3 done")
+  expect screen_after(with_done_rule, "ns").contains("3 hosts in 2 groups, 3 done")
   expect io.read("saved/hosts-1.txt") == "web2\n"
 }
 
@@ -542,17 +509,13 @@ test "pipes are left out, with a warning that lasts as long as they do" {
   run_as_written()
   write_runs(["Done\n"])
   file_details.make_pipe("runs/web2.log", 0o644)
-  (screens, _) = tasks.all(
-    () => screens_after(["runs"], ["", "", ""]),
-    () => {
-      _ = tasks.sleep(4s)
-      file_details.make_pipe("runs/web3.log", 0o644)
-      _ = tasks.sleep(2s)
-      for pipe in ["web2.log", "web3.log"] { io.remove("runs/{pipe}") }
-    },
-  )
   reason = "web2.log is left out: it isn't a regular file"
-  expect screens[0].contains("1 host in 1 group") and screens[0].contains("Warning: {reason}")
-  expect screens[1].contains("2 warnings, such as: {reason}")
-  expect not screens[2].contains("left out")
+  while_running(["runs"], () => {
+    screen = press("")
+    expect screen.contains("1 host in 1 group") and screen.contains("Warning: {reason}")
+    file_details.make_pipe("runs/web3.log", 0o644)
+    expect press("").contains("2 warnings, such as: {reason}")
+    for pipe in ["web2.log", "web3.log"] { io.remove("runs/{pipe}") }
+    expect not press("").contains("left out")
+  })
 }
