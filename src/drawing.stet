@@ -1,6 +1,11 @@
-// Finds the parts of a line that a terminal wouldn't show. Each list of spans is in order.
+// Works out what a terminal would show of a line. Only this module knows the terminal's codes.
+//
+// A line goes through `silent_codes`, `colors_and_erasures` and `last_version` in that order, and
+// each is given what the one before has left. Each list of spans is in order.
 import ./masking { Span }
-import ./shapes
+
+// There's nothing to see in these.
+pub const spaces = ascii_set(" \t\r")
 
 const silent_starts = ascii_set("\x07\x0e\x0f\x1b")
 
@@ -39,22 +44,41 @@ fn title_end(line: [u8], start: Size) -> Size? {
   none
 }
 
-// What a piece of a line does. A color doesn't part two words, but any other control sequence does,
-// since it may move the cursor.
-type Effect = text | color | go_back | backspace | erase_line | erase_ahead | other
+// The end of the control sequence that starts here, such as one that sets a color.
+pub fn control_sequence(line: [u8], at: Size) -> Size? {
+  if line[at..].starts_with("\x1b(B") { return at + 3 }
+  if not line[at..].starts_with("\x1b[") { return none }
+  var end = at + 2
+  while line.get(end) is some(0x20..=0x3f) { end += 1 }
+  if line.get(end) is some(0x40..=0x7e) { end + 1 } else { none }
+}
+
+expect control_sequence("\x1b[1;31mred", 0) == 7 and control_sequence("\x1b[1", 0) is none
+
+// What a piece of a line does.
+type Effect =
+  | text
+  | color
+  | go_back
+  | backspace
+  | erase_line
+  | erase_ahead
+  | other_erasure  // such as \e[1K, which blanks the line up to the cursor
+  | other
 
 fn effect_of(sequence: [u8]) -> Effect {
   match sequence[1..] {
     "[G" | "[0G" | "[1G" => :go_back
     "[2K" => :erase_line
     "[K" | "[0K" => :erase_ahead
-    "(B" => :color
-    else => if sequence.last() is some('m' | 'K') { :color } else { :other }
+    "(B" => :color  // This is part of xterm's color reset.
+    else => match sequence.last() {
+      some('m') => :color
+      some('K') => :other_erasure
+      else => :other
+    }
   }
 }
-
-// Whether this control sequence does what a carriage return does.
-pub fn goes_back(sequence: [u8]) -> Bool { effect_of(sequence) == :go_back }
 
 const text_ends = ascii_set("\r\x08\x1b")
 
@@ -63,7 +87,7 @@ fn piece_at(line: [u8], at: Size) -> (Effect, Size) {
   match line[at] {
     '\r' => (:go_back, at + 1)
     0x08 => (:backspace, at + 1)
-    0x1b if shapes.control_sequence(line, at) is some(end) => (effect_of(line[at..end]), end)
+    0x1b if control_sequence(line, at) is some(end) => (effect_of(line[at..end]), end)
     else => (:text, at + 1 + (line[at + 1..].find_in(text_ends) else line.size - at - 1))
   }
 }
@@ -84,7 +108,9 @@ pub fn colors_and_erasures(line: [u8]) -> List<Span> {
     (effect, end) = piece_at(line, at)
     match effect {
       :text => drawn.push(Stretch { start: at, end })
-      :color => cover(edit spans, at, end)
+      // What such an erasure blanks isn't followed, so it stays in the text. But like a color, the
+      // code leaves the cursor where it is, so it mustn't part two words.
+      :color | :other_erasure => cover(edit spans, at, end)
       :go_back => drawn.clear()
       :backspace => cover(edit spans, take_back(edit drawn, line) else at, end)
       :erase_line => {
@@ -92,7 +118,7 @@ pub fn colors_and_erasures(line: [u8]) -> List<Span> {
         cover(edit spans, 0, end)
       }
       :erase_ahead => cover(edit spans, if drawn.is_empty() { 0 } else { at }, end)
-      :other => {}
+      :other => {}  // It may move the cursor, so it stays in the line to part two words.
     }
 
     at = end
@@ -127,4 +153,22 @@ fn last_char_size(text: [u8]) -> Size {
   }
 
   1
+}
+
+// A progress bar goes back to the start of its line to redraw it. This returns the start and the
+// end of the last version that has anything to see.
+pub fn last_version(line: [u8]) -> (Size, Size) {
+  var seen: (Size, Size) = (0, 0), version_start: Size = 0, at: Size = 0
+  while at < line.size {
+    (effect, end) = piece_at(line, at)
+    if effect is :go_back { version_start = end }
+    if effect is :text
+        and line[at..end].find_last_where(byte => not spaces.has(byte)) is some(last) {
+      seen = (version_start, at + last + 1)
+    }
+
+    at = end
+  }
+
+  seen
 }

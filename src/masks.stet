@@ -1,6 +1,6 @@
 // Chooses which parts of a line to hide.
 import glob
-import ./drawing
+import ./drawing { spaces }
 import ./masking { Masked, Span }
 import ./shapes
 
@@ -46,7 +46,6 @@ pub type Masks {
   is_opener: [Bool; 256],
 }
 
-const spaces = ascii_set(" \t\r")
 const word_breaks = ascii_set(" \t\r\x1b")
 
 // A host doesn't know which user and port it was reached by, as in root@web1:2222. A name with more
@@ -166,7 +165,7 @@ fn Masks.plain_spans(self, line: [u8]) -> List<Span> {
   from self
 
   hides_redraws = @kinds.has(:redraw)
-  (start, end) = if hides_redraws { last_drawn(line) } else { (0, line.trim_end().size) }
+  (start, end) = if hides_redraws { drawing.last_version(line) } else { (0, line.trim_end().size) }
   var spans = List<Span>()
   if start > 0 { spans.push(Span { start: 0, end: start, label: "" }) }
 
@@ -174,7 +173,7 @@ fn Masks.plain_spans(self, line: [u8]) -> List<Span> {
   var at = start, is_after_break = true
   while at < end {
     byte = shown[at]
-    if byte == 0x1b and shapes.control_sequence(shown, at) is some(sequence_end) {
+    if byte == 0x1b and drawing.control_sequence(shown, at) is some(sequence_end) {
       if hides_redraws { spans.push(Span { start: at, end: sequence_end, label: "" }) }
       at = sequence_end
     } else if spaces.has(byte) {
@@ -192,26 +191,6 @@ fn Masks.plain_spans(self, line: [u8]) -> List<Span> {
   // Nobody could see a difference in the spaces at the end.
   if end < line.size { spans.push(Span { start: end, end: line.size, label: "" }) }
   spans
-}
-
-// A progress bar goes back to the start of its line to redraw it. This returns the start and the
-// end of the last version that has anything to see.
-fn last_drawn(line: [u8]) -> (Size, Size) {
-  var start: Size = 0, end: Size = 0, redraw_start: Size = 0, at: Size = 0
-  while at < line.size {
-    byte = line[at]
-    if byte == 0x1b and shapes.control_sequence(line, at) is some(sequence_end) {
-      if drawing.goes_back(line[at..sequence_end]) { redraw_start = sequence_end }
-      at = sequence_end
-      continue
-    }
-
-    at += 1
-    if byte == '\r' { redraw_start = at }
-    if not spaces.has(byte) { (start, end) = (redraw_start, at) }
-  }
-
-  (start, end)
 }
 
 fn Masks.longest_match(self, line: [u8], at: Size, is_after_break: Bool) -> Span? {

@@ -252,11 +252,3 @@ pub fn number(line: [u8], at: Size) -> Size? {
   while line.get(end) == '.' { end = digit_run(line, end + 1) else break }
   if_word_ends(line, end)
 }
-
-// A terminal's control sequence, such as one that sets a color.
-pub fn control_sequence(line: [u8], at: Size) -> Size? {
-  if form(line, at, "\x1b(B") is some(end) { return end }
-  var end = try form(line, at, "\x1b[")
-  while line.get(end) is some(0x20..=0x3f) { end += 1 }
-  if line.get(end) is some(0x40..=0x7e) { end + 1 } else { none }
-}

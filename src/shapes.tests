@@ -54,7 +54,6 @@ expect address("10.0.0.12:22", 0) == 9
 
 expect id("123e4567-e89b-12d3-a456-426614174000.", 0) == 36 and id("deadbeefs", 0) is none
 expect number("1,200.5, then", 0) == 7 and number("4th", 0) is none
-expect control_sequence("\x1b[1;31mred", 0) == 7 and control_sequence("\x1b[1", 0) is none
 
 test "every byte of a character is part of a word, unless the character is a sign" {
   for code in 0x80..0x20000 {
