@@ -9,8 +9,9 @@ import terminal
 import extra/term_ui as ui
 import ./app { App }
 import ./fleet { Fleet }
-import ./masks { Kind, Pattern }
+import ./masks { Kind }
 import ./original_view
+import ./patterns { Pattern }
 import ./rules { Rule }
 import ./rules_file { Setup }
 import ./saving

@@ -1,7 +1,8 @@
 // Lets the user change what's masked. Each change applies at once, to all the output so far.
 import extra/term_ui as ui
 import ./app { App }
-import ./masks { Choice, Kind, Pattern }
+import ./masks { Choice, Kind }
+import ./patterns { Pattern }
 import ./wording { faint }
 
 // `draft` is the pattern that's being typed.

@@ -1,6 +1,7 @@
 // The file that keeps rules and masks for the next run. Each line means what an option does.
 import system
-import ./masks { Choice, Kind, Pattern }
+import ./masks { Choice, Kind }
+import ./patterns { Pattern }
 import ./rules { Rule }
 
 // `rules` are for the lines to ignore.
