@@ -1,4 +1,4 @@
-// Works out what a terminal would show of a line. Only this module knows the terminal's codes.
+// Works out what a terminal would show of a line.
 //
 // A line goes through `silent_codes`, `colors_and_erasures` and `last_version` in that order, and
 // each is given what the one before has left. Each list of spans is in order.

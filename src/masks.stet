@@ -44,7 +44,7 @@ pub fn Masks.new(choice: Choice, hosts: [Text]) -> Masks {
 pub fn Masks.apply(self, line: [u8]) -> Masked {
   claim masking.restored(result.text, result.details) == line
 
-  masking.hide(line, @spans(line))
+  masking.hide(line, @spans_to_hide(line))
 }
 
 // The line with all its details, much as a terminal would have left it.
@@ -52,25 +52,32 @@ pub fn as_drawn(line: [u8]) -> Text {
   Masks(Choice { kinds: Set.of([Kind.redraw]) }, []).apply(line).text.utf8_lossy()
 }
 
-// A silent code may come in the middle of anything, so the rest is looked for without those.
-fn Masks.spans(self, line: [u8]) -> List<Span> {
-  if not @kinds.has(:redraw) { return @plain_spans(line) }
-  codes = drawing.silent_codes(line)
-  if codes.is_empty() { return @drawn_spans(line) }
-  gaps.put_back(@drawn_spans(gaps.leave_out(line, codes)), codes)
+// With redraws masked, a line goes through three passes. Each hides what it finds, and has the next
+// look at what's left.
+fn Masks.spans_to_hide(self, line: [u8]) -> List<Span> {
+  if @kinds.has(:redraw) { @silent_code_pass(line) } else { @detail_pass(line) }
 }
 
-// A color may change in the middle of a detail, and a backspace may correct one, so details are
-// looked for in what those leave.
-fn Masks.drawn_spans(self, line: [u8]) -> List<Span> {
+// A silent code may come in the middle of anything, even of another code.
+fn Masks.silent_code_pass(self, line: [u8]) -> List<Span> {
+  from self
+
+  codes = drawing.silent_codes(line)
+  if codes.is_empty() { return @erasure_pass(line) }
+  gaps.put_back(@erasure_pass(gaps.leave_out(line, codes)), codes)
+}
+
+// A color may change in the middle of a detail, and a backspace may correct one.
+fn Masks.erasure_pass(self, line: [u8]) -> List<Span> {
   from self
 
   unseen = drawing.colors_and_erasures(line)
-  if unseen.is_empty() { return @plain_spans(line) }
-  gaps.put_back(@plain_spans(gaps.leave_out(line, unseen)), unseen)
+  if unseen.is_empty() { return @detail_pass(line) }
+  gaps.put_back(@detail_pass(gaps.leave_out(line, unseen)), unseen)
 }
 
-fn Masks.plain_spans(self, line: [u8]) -> List<Span> {
+// Hides the details, and with redraws masked, any other codes and all but the last version.
+fn Masks.detail_pass(self, line: [u8]) -> List<Span> {
   from self
 
   hides_redraws = @kinds.has(:redraw)

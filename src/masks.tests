@@ -91,7 +91,7 @@ test "any name that stands as a word is hidden, unless it's digits alone" (
   if name.trim_chars(ascii_set("12")).is_empty() { return }
   line = "{neighbors[before % neighbors.size]} {name} {neighbors[after % neighbors.size]}"
   start = neighbors[before % neighbors.size].size + 1
-  spans = Masks(Choice.usual(), [name]).spans(line)
+  spans = Masks(Choice.usual(), [name]).spans_to_hide(line)
   expect spans.any(span => span.start <= start and start + name.size <= span.end)
 }
 
