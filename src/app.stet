@@ -1,6 +1,6 @@
 // The merged output, and where the user is in it. This module knows nothing about the screen.
 import ./fleet { Attempt, Fleet, HostId }
-import ./masks { Choice }
+import ./masks { MaskSettings }
 import ./merge { Merge }
 import ./rules { Rule }
 import ./transcript { Entry, EntryKind, last_row }
@@ -90,9 +90,9 @@ pub fn App.update(edit self, change: fn(edit Fleet) -> Bool) {
   }
 }
 
-pub fn App.set_masks(edit self, choice: Choice) {
+pub fn App.set_masks(edit self, settings: MaskSettings) {
   @update((edit hosts) => {
-    hosts.set_choice(choice)
+    hosts.set_masks(settings)
     true
   })
 }

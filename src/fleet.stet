@@ -2,7 +2,7 @@
 part proofs/fleet
 
 import ./masking { Detail }
-import ./masks { Choice, Masks }
+import ./masks { MaskSettings, Masks }
 import ./phrases { Key, Phrases }
 import ./rules { Rule, first_match }
 import ./sieve { Sieve }
@@ -95,7 +95,7 @@ fn Host.append(edit self, bytes: [u8], masks: Masks, edit known: Phrases) {
 pub type Fleet {
   pub readonly hosts: List<Host>,
   pub readonly phrases: Phrases,
-  pub readonly choice: Choice,
+  pub readonly mask_settings: MaskSettings,
   pub readonly masks: Masks,
   pub readonly sieve: Sieve,
   // These match the last line of a good run.
@@ -104,8 +104,8 @@ pub type Fleet {
   // No line is lost, and none is left as some earlier masks made it.
   claim every host in @hosts { host.is_current(@masks, @phrases) }
   claim have_own_names(@hosts) and every host in @hosts { is_one_line(host.name) }
-  // The masks are those that were chosen, and they know every host's name.
-  claim identical(@masks, Masks(@choice, names_of(@hosts)))
+  // The masks are those that are switched on, and they know every host's name.
+  claim identical(@masks, Masks(@mask_settings, names_of(@hosts)))
   // What's ignored is never out of date.
   claim @sieve.is_for(@phrases.texts)
   claim every method except [set_done_rules] { identical(@done_rules, old @done_rules) }
@@ -115,7 +115,7 @@ pub spec fn is_one_line(name: Str) -> Bool { not name.bytes.has('\n') }
 
 fn names_of(hosts: [Host]) -> List<Text> { hosts.map(host => copy host.name) }
 
-pub fn Fleet.new(take choice: Choice) -> Fleet {
+pub fn Fleet.new(take settings: MaskSettings) -> Fleet {
   claim result.hosts.is_empty()
 
   known = Phrases.new()
@@ -123,8 +123,8 @@ pub fn Fleet.new(take choice: Choice) -> Fleet {
     hosts: [],
     sieve: Sieve([], known.texts),
     phrases: known,
-    masks: Masks(choice, []),
-    choice,
+    masks: Masks(settings, []),
+    mask_settings: settings,
   }
 }
 
@@ -137,7 +137,7 @@ pub fn Fleet.has_attempt(self, attempt: Attempt) -> Bool {
 // Adds and removes hosts, and returns whether any came or went. One that stays keeps its output.
 pub fn Fleet.set_hosts(edit self, names: [Text]) -> Bool {
   proved require every name in names { is_one_line(name) }
-  claim identical(@choice, old @choice) and identical(@sieve.rules, old @sieve.rules)
+  claim identical(@mask_settings, old @mask_settings) and identical(@sieve.rules, old @sieve.rules)
   claim are_named(@hosts, names)
   claim every host in @hosts { is_carried_over(host, old @hosts) }
   claim result == not are_named(old @hosts, names)
@@ -161,7 +161,7 @@ pub fn Fleet.set_hosts(edit self, names: [Text]) -> Bool {
     is_carried_over(host, old @hosts) and host.is_kept_in(@phrases.texts)
   }
 
-  @masks = Masks(@choice, names_of(@hosts))
+  @masks = Masks(@mask_settings, names_of(@hosts))
   mask_again(edit @hosts, @masks, edit @phrases)
   @sieve = Sieve(@sieve.rules, @phrases.texts)
   true
@@ -240,12 +240,12 @@ pub spec fn is_carried_over(host: Host, before: [Host]) -> Bool {
     or (host.is_silent() and every was in before { was.name != host.name })
 }
 
-pub fn Fleet.set_choice(edit self, take choice: Choice) {
-  claim identical(@choice, choice) and have_same_output(@hosts, old @hosts)
+pub fn Fleet.set_masks(edit self, take settings: MaskSettings) {
+  claim identical(@mask_settings, settings) and have_same_output(@hosts, old @hosts)
   claim identical(@sieve.rules, old @sieve.rules)
 
-  @choice = choice
-  @masks = Masks(@choice, names_of(@hosts))
+  @mask_settings = settings
+  @masks = Masks(@mask_settings, names_of(@hosts))
   mask_again(edit @hosts, @masks, edit @phrases)
   @sieve = Sieve(@sieve.rules, @phrases.texts)
 }
@@ -280,7 +280,7 @@ pub fn Fleet.restart(edit self, host: HostId) {
 
 // Nothing but this host's output is different.
 pub spec fn Fleet.only_changes(self, before: Fleet, changed: HostId) -> Bool {
-  identical(@choice, before.choice)
+  identical(@mask_settings, before.mask_settings)
     and identical(@sieve.rules, before.sieve.rules)
     and @hosts.size == before.hosts.size
     and every at, host in @hosts {

@@ -17,7 +17,7 @@ test "a line counts only once it's whole" {
 }
 
 test "a host that's named like a word in the output doesn't differ" {
-  var fleet = Fleet(Choice.usual())
+  var fleet = Fleet(MaskSettings.usual())
   _ = fleet.set_hosts(["web"])
   fleet.append(0, "Setting up mail\n")
   _ = fleet.set_hosts(["web", "mail"])
@@ -25,9 +25,9 @@ test "a host that's named like a word in the output doesn't differ" {
   expect fleet.hosts[0].name == "mail" and fleet.streams()[0] == fleet.streams()[1]
 }
 
-test "a new choice of masks applies to what's already there" {
+test "new mask settings apply to what's already there" {
   var fleet = fleet_of(["web1 pid 12\nhalf"])
-  fleet.set_choice(Choice { kinds: Set.of([masks.Kind.number]) })
+  fleet.set_masks(MaskSettings { kinds: Set.of([masks.Kind.number]) })
   expect lines_of(fleet, 0) == ["web1 pid ‹number›"] and fleet.hosts[0].unfinished == "half"
 }
 
@@ -47,6 +47,6 @@ test "a rule goes by the masks as they are now, which know every host's name" {
   expect fleet.streams()[0].size == 2
   _ = fleet.set_hosts(["web1", "db"])
   expect fleet.streams()[1].size == 1
-  fleet.set_choice(Choice { kinds: Set.of([masks.Kind.host, :number]) })
+  fleet.set_masks(MaskSettings { kinds: Set.of([masks.Kind.host, :number]) })
   expect fleet.streams()[1].is_empty()
 }

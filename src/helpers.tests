@@ -1,6 +1,6 @@
 import random
 import ./fleet { Fleet }
-import ./masks { Choice }
+import ./masks { MaskSettings }
 import ./phrases { Key }
 import ./rules { Rule }
 
@@ -9,7 +9,7 @@ pub fn host_names(count: Size) -> List<Text> { List.filled_by(count, host => "we
 
 // The hosts have written these outputs in the order of their names, where web10 is before web2.
 pub fn fleet_of(outputs: [Text]) -> Fleet {
-  var fleet = Fleet(Choice.usual())
+  var fleet = Fleet(MaskSettings.usual())
   _ = fleet.set_hosts(host_names(outputs.size))
   for host, output in outputs { fleet.append(host, output) }
   fleet

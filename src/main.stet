@@ -61,9 +61,9 @@ data RefusedRule { message: LogLine }
 
 // The other options apply after the rules file.
 fn Options.applied_to(self, take setup: Setup) -> Setup {
-  for kind in @mask { setup.choice.set(kind, true) }
-  for kind in @unmask { setup.choice.set(kind, false) }
-  for pattern in @pattern { setup.choice.patterns.push_unique(pattern) }
+  for kind in @mask { setup.mask_settings.set(kind, true) }
+  for kind in @unmask { setup.mask_settings.set(kind, false) }
+  for pattern in @pattern { setup.mask_settings.patterns.push_unique(pattern) }
   for typed in @ignore {
     rule = Rule.parse(typed.text()) catch e {
       fail RefusedRule { message: "--ignore: {e.message}" }
@@ -151,7 +151,7 @@ fn main() -> u8 {
     )
   }
 
-  var files = Watcher(options.folder.path()), hosts = Fleet(setup.choice)
+  var files = Watcher(options.folder.path()), hosts = Fleet(setup.mask_settings)
   hosts.set_rules(setup.rules)
   hosts.set_done_rules(setup.done_rules)
   _ = files.poll(edit hosts) catch e { return io.report(1, "chorus: {e}") }

@@ -1,7 +1,7 @@
 // Lets the user change what's masked. Each change applies at once, to all the output so far.
 import extra/term_ui as ui
 import ./app { App }
-import ./masks { Choice, Kind }
+import ./masks { MaskSettings, Kind }
 import ./patterns { Pattern }
 import ./wording { faint }
 
@@ -10,17 +10,17 @@ pub data MaskDialog { draft: Text = "" }
 
 // Returns false when the user closes the dialog.
 pub fn MaskDialog.show(edit self, edit state: App) -> Bool {
-  var choice = copy state.fleet.choice, is_open = true
+  var settings = copy state.fleet.mask_settings, is_open = true
   ui.dialog("masks", "Details to mask", width: :fixed(60), () => {
-    for kind in Kind.all { kind_checkbox(edit choice, kind) }
-    choice.patterns.retain(pattern => is_kept(pattern))
+    for kind in Kind.all { kind_checkbox(edit settings, kind) }
+    settings.patterns.retain(pattern => is_kept(pattern))
     ui.separator()
     if ui.text_input(
       "pattern",
       edit @draft,
       placeholder: "Words to mask, such as pid=* or session *",
     ) {
-      if Pattern.of(copy @draft.trim()) is some(pattern) { choice.patterns.push_unique(pattern) }
+      if Pattern.of(copy @draft.trim()) is some(pattern) { settings.patterns.push_unique(pattern) }
       @draft.clear()
     }
 
@@ -28,14 +28,14 @@ pub fn MaskDialog.show(edit self, edit state: App) -> Bool {
     if ui.is_pressed(:escape) { is_open = false }
   })
 
-  if choice != state.fleet.choice { state.set_masks(choice) }
+  if settings != state.fleet.mask_settings { state.set_masks(settings) }
   is_open
 }
 
-fn kind_checkbox(edit choice: Choice, kind: Kind) {
-  var is_masked = choice.kinds.has(kind)
+fn kind_checkbox(edit settings: MaskSettings, kind: Kind) {
+  var is_masked = settings.kinds.has(kind)
   ui.checkbox(kind.name, "{kind.name.pad_end(10)}{kind.example}", edit is_masked)
-  choice.set(kind, is_masked)
+  settings.set(kind, is_masked)
 }
 
 fn is_kept(pattern: Str) -> Bool {

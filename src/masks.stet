@@ -19,24 +19,24 @@ pub table Kind | label: Str   | example: Str               | is_default: Bool {
   redraw       | ""           | "colors and progress bars" | true
 }
 
-// What the user has chosen to hide.
-pub data Choice { kinds: Set<Kind>, patterns: List<Pattern> = [] }
+// The masks that the user has switched on.
+pub data MaskSettings { kinds: Set<Kind>, patterns: List<Pattern> = [] }
 
-pub fn Choice.usual() -> Choice {
-  Choice { kinds: Set.of(Kind.all.filter(kind => kind.is_default)) }
+pub fn MaskSettings.usual() -> MaskSettings {
+  MaskSettings { kinds: Set.of(Kind.all.filter(kind => kind.is_default)) }
 }
 
-pub fn Choice.set(edit self, kind: Kind, is_masked: Bool) {
+pub fn MaskSettings.set(edit self, kind: Kind, is_masked: Bool) {
   if is_masked { _ = @kinds.add(kind) } else { _ = @kinds.swap_remove(kind) }
 }
 
 // The kinds are in the table's order, and of two details that are as long, the earlier kind's wins.
 pub type Masks { kinds: List<Kind>, patterns: List<WordPattern>, names: HostNames }
 
-pub fn Masks.new(choice: Choice, hosts: [Text]) -> Masks {
+pub fn Masks.new(settings: MaskSettings, hosts: [Text]) -> Masks {
   Masks {
-    kinds: Kind.all.filter(kind => choice.kinds.has(kind)),
-    patterns: choice.patterns.map(pattern => WordPattern(pattern)),
+    kinds: Kind.all.filter(kind => settings.kinds.has(kind)),
+    patterns: settings.patterns.map(pattern => WordPattern(pattern)),
     names: HostNames(hosts),
   }
 }
@@ -49,7 +49,7 @@ pub fn Masks.apply(self, line: [u8]) -> Masked {
 
 // The line with all its details, much as a terminal would have left it.
 pub fn as_drawn(line: [u8]) -> Text {
-  Masks(Choice { kinds: Set.of([Kind.redraw]) }, []).apply(line).text.utf8_lossy()
+  Masks(MaskSettings { kinds: Set.of([Kind.redraw]) }, []).apply(line).text.utf8_lossy()
 }
 
 // With redraws masked, a line goes through three passes. Each hides what it finds, and has the next

@@ -3,21 +3,21 @@ import ./helpers { with_silent_codes }
 
 const hosts: List<Text> = ["web-1", "web-12", "db.example.com", "10.0.0.7"]
 
-fn masked_by(choice: Choice, line: [u8]) -> Text {
-  Masks(choice, hosts).apply(line).text.utf8_lossy()
+fn masked_by(settings: MaskSettings, line: [u8]) -> Text {
+  Masks(settings, hosts).apply(line).text.utf8_lossy()
 }
 
-fn masked(line: [u8]) -> Text { masked_by(Choice.usual(), line) }
+fn masked(line: [u8]) -> Text { masked_by(MaskSettings.usual(), line) }
 
 fn masked_by_pattern(pattern: Pattern, line: [u8]) -> Text {
-  masked_by(Choice { kinds: Set(), patterns: [pattern] }, line)
+  masked_by(MaskSettings { kinds: Set(), patterns: [pattern] }, line)
 }
 
 test "host names, times, durations and speeds are hidden unless the user says otherwise" {
   line = "[12:00:01] web-12 fetched 5 MB from 10.1.1.1 in 3s (1,700 kB/s)"
   expect masked(line) == "[‹time›] ‹host› fetched 5 MB from 10.1.1.1 in ‹duration› (‹speed›)"
-  expect masked_by(Choice { kinds: Set() }, line) == line
-  expect masked_by(Choice { kinds: Set.of(Kind.all) }, line)
+  expect masked_by(MaskSettings { kinds: Set() }, line) == line
+  expect masked_by(MaskSettings { kinds: Set.of(Kind.all) }, line)
     == "[‹time›] ‹host› fetched ‹size› from ‹address› in ‹duration› (‹speed›)"
 }
 
@@ -60,7 +60,7 @@ test "a letter that isn't ASCII is part of a word" {
 }
 
 fn masked_with_name(name: Str, line: Str) -> Text {
-  Masks(Choice.usual(), [copy name]).apply(line).text.utf8_lossy()
+  Masks(MaskSettings.usual(), [copy name]).apply(line).text.utf8_lossy()
 }
 
 test "a name is hidden whatever signs it has" {
@@ -91,7 +91,7 @@ test "any name that stands as a word is hidden, unless it's digits alone" (
   if name.trim_chars(ascii_set("12")).is_empty() { return }
   line = "{neighbors[before % neighbors.size]} {name} {neighbors[after % neighbors.size]}"
   start = neighbors[before % neighbors.size].size + 1
-  spans = Masks(Choice.usual(), [name]).spans_to_hide(line)
+  spans = Masks(MaskSettings.usual(), [name]).spans_to_hide(line)
   expect spans.any(span => span.start <= start and start + name.size <= span.end)
 }
 
@@ -122,8 +122,8 @@ test "hosts that are named by digits alone make no difference to any line" (seed
   numbers = List.filled_by(rng.between(1, 4), _ => rng.below(200).zero_pad(rng.between(1, 4)))
   words = numbers + numbers + fragments + [" ", " ", ":"]
   line = List.filled_by(rng.below(12), _ => copy words[rng.below(words.size)]).join("")
-  choice = Choice { kinds: Set.of(Kind.all.filter(_ => rng.chance(0.7))) }
-  expect Masks(choice, hosts + numbers).apply(line).text.utf8_lossy() == masked_by(choice, line)
+  settings = MaskSettings { kinds: Set.of(Kind.all.filter(_ => rng.chance(0.7))) }
+  expect Masks(settings, hosts + numbers).apply(line).text.utf8_lossy() == masked_by(settings, line)
 }
 
 test "the usual masks leave versions and exit codes alone" {
@@ -141,13 +141,13 @@ test "colors, redrawn text and spaces at the end are hidden" {
   expect masked("up\x1b[40Gweb-1") == "up‹host›"
   expect masked("10%\r55%\r100% done\r") == "100% done"
   expect masked("failed\r\x1b[m") == "failed" and masked("45%\r\x1b[K") == ""
-  expect masked_by(Choice { kinds: Set() }, "10%\r\x1b[1mok \r") == "10%\r\x1b[1mok"
+  expect masked_by(MaskSettings { kinds: Set() }, "10%\r\x1b[1mok \r") == "10%\r\x1b[1mok"
 }
 
 test "a detail is hidden though its color changes in the middle" {
-  choice = Choice { ..Choice.usual(), patterns: ["pid=*"] }
+  settings = MaskSettings { ..MaskSettings.usual(), patterns: ["pid=*"] }
   line = "\x1b[36mpid\x1b[0m=12 on \x1b[01;31m\x1b[Kweb\x1b[m\x1b[K-1 took \x1b[1m3\x1b[0ms"
-  expect masked_by(choice, line) == "‹pid=*› on ‹host› took ‹duration›"
+  expect masked_by(settings, line) == "‹pid=*› on ‹host› took ‹duration›"
 }
 
 test "a backspace takes back one character, and never a code" {
@@ -163,7 +163,8 @@ test "erasing ahead keeps what's been drawn since the return, even if that's spa
 test "a title or a link is hidden up to its end, and not at all if it has none" {
   expect masked("see \x1b]8;;file:///a\x1b\\web-1\x1b]8;;\x1b\\ now\x07") == "see ‹host› now"
   expect masked("\x1b]0;a\x07\x1b]0;on web-1\x0f \x1b]") == "\x1b]0;on ‹host› \x1b]"
-  expect masked_by(Choice { kinds: Set() }, "\x1b]0;a\x07\x1b7\x0f") == "\x1b]0;a\x07\x1b7\x0f"
+  expect masked_by(MaskSettings { kinds: Set() }, "\x1b]0;a\x07\x1b7\x0f")
+    == "\x1b]0;a\x07\x1b7\x0f"
 }
 
 test "a pattern hides whole words" {
@@ -181,7 +182,7 @@ const colors: List<Str> = ["", "", "\x1b[0m", "\x1b[1;31m", "\x1b[m\x1b[K", "\x1
 
 test "colors make no difference to a masked line, wherever they are" (seed: u64) {
   var rng = random.new(seed)
-  choice = Choice { kinds: Set.of(Kind.all), patterns: ["pid=*", "Jan ?"] }
+  settings = MaskSettings { kinds: Set.of(Kind.all), patterns: ["pid=*", "Jan ?"] }
   words = fragments.filter(fragment => not fragment.contains("\x1b"))
   line = List.filled_by(rng.below(12), _ => copy words[rng.below(words.size)]).join("")
   colored = line.chars.map(char => "{colors[rng.below(colors.size)]}{char}").join("")
@@ -189,17 +190,17 @@ test "colors make no difference to a masked line, wherever they are" (seed: u64)
 
   // Straight after a return, grep's reset would erase the line.
   unerased = ended.replace("\r\x1b[m\x1b[K", "\r\x1b[m")
-  expect masked_by(choice, unerased) == masked_by(choice, line)
+  expect masked_by(settings, unerased) == masked_by(settings, line)
 }
 
 const redraws: List<Text> = ["\r", "\x08", "\x1b[1G", "\x1b[K", "\x1b[2K", "\x1b[1A", "\x1b[32m"]
 
 test "codes that show nothing make no difference to a masked line, wherever they are" (seed: u64) {
   var rng = random.new(seed)
-  choice = Choice { kinds: Set.of(Kind.all), patterns: ["pid=*", "Jan ?"] }
+  settings = MaskSettings { kinds: Set.of(Kind.all), patterns: ["pid=*", "Jan ?"] }
   words = fragments + redraws
   line = List.filled_by(rng.below(12), _ => copy words[rng.below(words.size)]).join("")
-  expect masked_by(choice, with_silent_codes(line, edit rng)) == masked_by(choice, line)
+  expect masked_by(settings, with_silent_codes(line, edit rng)) == masked_by(settings, line)
 }
 
 // What a program can do to the line that it's writing.
@@ -235,14 +236,15 @@ test "a line reads as the last thing that was drawn, and not taken back or erase
     left = versions.last_where(version => not version.is_blank()) else ""
     expect as_drawn(line) == left.trim_end() and masked(line) == masked(left)
 
-    result = Masks(Choice.usual(), hosts).apply(line)
+    result = Masks(MaskSettings.usual(), hosts).apply(line)
     expect masking.restore(result.text, result.details) == line
-    expect masked_by(Choice { kinds: Set() }, line) == line.trim_end()
+    expect masked_by(MaskSettings { kinds: Set() }, line) == line.trim_end()
   }
 }
 
 test "any line can be masked and restored" (picks: List<u8>, kinds: List<Kind>, noise: List<u8>) {
   line = concat([picks.map(pick => fragments[pick % fragments.size]).join(""), noise])
-  result = Masks(Choice { kinds: Set.of(kinds), patterns: ["pid=*", "Jan ?"] }, hosts).apply(line)
+  result =
+    Masks(MaskSettings { kinds: Set.of(kinds), patterns: ["pid=*", "Jan ?"] }, hosts).apply(line)
   expect masking.restore(result.text, result.details) == line
 }

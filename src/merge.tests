@@ -1,6 +1,6 @@
 import random
 import ./helpers { fleet_of, line_for, output_for, rule_of, varied_runs }
-import ./masks { Choice, Kind }
+import ./masks { MaskSettings, Kind }
 
 test "a row knows its hosts, and a host knows whether it's behind" {
   hosts = fleet_of(["a\nb\nc\n", "a\nb\nc\n", "a\n", "a\nfailed\n", ""])
@@ -37,7 +37,7 @@ test "every host's output comes back exactly" (pieces: Outputs, kinds: List<Kind
   outputs = pieces.map(host => output_of(host))
   var hosts = whole_fleet(outputs)
   for host, output in outputs { expect Merge(hosts).original(hosts, host) == output }
-  hosts.set_choice(Choice { kinds: Set.of(kinds), patterns: ["st*"] })
+  hosts.set_masks(MaskSettings { kinds: Set.of(kinds), patterns: ["st*"] })
   for host, output in outputs { expect Merge(hosts).original(hosts, host) == output }
   hosts.set_rules([rule_of(""), rule_of("*ok"), rule_of("*‹*")])
   for host, output in outputs { expect Merge(hosts).original(hosts, host) == output }

@@ -1,4 +1,4 @@
-import ./masks { Choice, Kind, Masks }
+import ./masks { MaskSettings, Kind, Masks }
 
 fn ignores(typed: Str, line: Str) -> Bool { first_match([Rule.parse(typed)], line) is not none }
 
@@ -81,7 +81,7 @@ const odd_bytes: List<u8> = ['a', ' ', '\t', '\r', '*', '?', '\\', 0x0c, 0x1b, 0
 
 fn masked_line(picks: [u8], kinds: [Kind]) -> List<u8> {
   line = picks.map(pick => odd_bytes[pick % odd_bytes.size])
-  Masks(Choice { kinds: Set.of(kinds) }, []).apply(line).text
+  Masks(MaskSettings { kinds: Set.of(kinds) }, []).apply(line).text
 }
 
 test "the rule for a line matches that line and no other" (picks: List<u8>, kinds: List<Kind>) {

@@ -1,23 +1,25 @@
 // The file that keeps rules and masks for the next run. Each line means what an option does.
 import system
-import ./masks { Choice, Kind }
+import ./masks { MaskSettings, Kind }
 import ./patterns { Pattern }
 import ./rules { Rule }
 
 // `rules` are for the lines to ignore.
-pub data Setup { choice: Choice, rules: List<Rule> = [], done_rules: List<Rule> = [] }
+pub data Setup { mask_settings: MaskSettings, rules: List<Rule> = [], done_rules: List<Rule> = [] }
 
-pub fn Setup.usual() -> Setup { Setup { choice: Choice.usual() } }
+pub fn Setup.usual() -> Setup { Setup { mask_settings: MaskSettings.usual() } }
 
 // Every kind of mask is named, so the file doesn't depend on which are usual.
 pub fn Setup.contents(self) -> List<u8> {
   var text = "# Rules and masks for chorus --rules\n"
   for kind in Kind.all {
-    text.add(if @choice.kinds.has(kind) { "mask {kind.name}\n" } else { "unmask {kind.name}\n" })
+    text.add(
+      if @mask_settings.kinds.has(kind) { "mask {kind.name}\n" } else { "unmask {kind.name}\n" }
+    )
   }
 
   // To a pattern, a line break is just the end of a word.
-  for pattern in @choice.patterns { text.add("pattern {pattern.replace("\n", " ")}\n") }
+  for pattern in @mask_settings.patterns { text.add("pattern {pattern.replace("\n", " ")}\n") }
   for rule in @rules { text.add(line_for("ignore", rule)) }
   for rule in @done_rules { text.add(line_for("done", rule)) }
   system.raw_name_bytes(text)
@@ -51,10 +53,11 @@ fn Setup.apply(edit self, line: Str) -> Text? {
       kind = Kind.from_name(value)
         else return "\"{value}\" isn't one of {Kind.all.map(known => known.name).join(", ")}"
 
-      @choice.set(kind, word == "mask")
+      @mask_settings.set(kind, word == "mask")
     }
-    "pattern" =>
-      @choice.patterns.push_unique(Pattern.of(copy value) else return "a pattern can't be blank")
+    "pattern" => @mask_settings.patterns.push_unique(
+      Pattern.of(copy value) else return "a pattern can't be blank"
+    )
     else =>
       return "a line has to begin with ignore, done, mask, unmask or pattern, and then a space"
   }

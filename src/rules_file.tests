@@ -21,7 +21,7 @@ test "each line means what its option does, and the rest are skipped" {
     "pattern pid=*",
   ]
   expect parse(lines.join(each("\n", "\r\n"))) == Setup {
-    choice: Choice {
+    mask_settings: MaskSettings {
       kinds: Set.of([Kind.host, :time, :speed, :size, :redraw]),
       patterns: ["pid=*"],
     },
@@ -58,8 +58,11 @@ test "what's saved reads back the same" (
   typed: List<List<u8>>,
   typed_for_done: List<List<u8>>,
 ) {
-  var setup = Setup { choice: Choice { kinds: Set.of(kinds) } }
-  for picks in patterns { setup.choice.patterns.push_unique("{argument(picks)}a") }
+  var setup = Setup { mask_settings: MaskSettings { kinds: Set.of(kinds) } }
+  for picks in patterns {
+    setup.mask_settings.patterns.push_unique("{argument(picks)}a")
+  }
+
   for picks in typed {
     setup.rules.push_unique(Rule.parse(argument(picks)) catch :only_stars { continue })
   }
@@ -72,7 +75,10 @@ test "what's saved reads back the same" (
 }
 
 test "a pattern that has a line break is saved as the same words" {
-  setup = Setup { choice: Choice { kinds: Set(), patterns: ["pid\nignore a*", "b\r"] } }
+  setup = Setup {
+    mask_settings: MaskSettings { kinds: Set(), patterns: ["pid\nignore a*", "b\r"] },
+  }
+
   expect parse(setup.contents())
-    == Setup { choice: Choice { kinds: Set(), patterns: ["pid ignore a*", "b"] } }
+    == Setup { mask_settings: MaskSettings { kinds: Set(), patterns: ["pid ignore a*", "b"] } }
 }

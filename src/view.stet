@@ -23,7 +23,7 @@ pub data Screen {
   left: Size = 0,                // how far the lines are scrolled sideways
   reader: Reader? = none,        // shown in place of the transcript
   ignored: IgnoredList? = none,  // and so is this
-  dialog: MaskDialog? = none,
+  mask_dialog: MaskDialog? = none,
   rule_dialog: RuleDialog? = none,
 }
 
@@ -67,9 +67,9 @@ fn merged_view(edit screen: Screen) {
   visiting_keys(edit screen)
   saving_keys(edit screen)
   if ui.is_pressed(:enter, help: "original") { screen.reader = Reader.open(screen.app) }
-  if ui.is_pressed(:char('m'), help: "masks") { screen.dialog = MaskDialog {} }
-  if edit screen.dialog is some(dialog) and not dialog.show(edit screen.app) {
-    screen.dialog = none
+  if ui.is_pressed(:char('m'), help: "masks") { screen.mask_dialog = MaskDialog {} }
+  if edit screen.mask_dialog is some(dialog) and not dialog.show(edit screen.app) {
+    screen.mask_dialog = none
   }
 
   ignoring_keys(edit screen)
@@ -181,13 +181,13 @@ fn save_hosts(edit screen: Screen) -> Text {
 // Returns what to tell the user.
 fn save_rules(state: App, out: Path) -> Text {
   claim before saving.save_rules(_, saved) {
-    identical(saved.choice, state.fleet.choice)
+    identical(saved.mask_settings, state.fleet.mask_settings)
       and identical(saved.rules, state.fleet.sieve.rules)
       and identical(saved.done_rules, state.fleet.done_rules)
   }
 
   setup = Setup {
-    choice: state.fleet.choice,
+    mask_settings: state.fleet.mask_settings,
     rules: state.fleet.sieve.rules,
     done_rules: state.fleet.done_rules,
   }

@@ -18,7 +18,7 @@ test "keys move the cursor, and scroll sideways" {
 test "a host's control characters don't reach the terminal" {
   var shown = viewer(["\x1b]0;title\x07\n"])
   expect shown.press("\r").contains("␛]0;title?")
-  shown.screen.app.set_masks(masks.Choice { kinds: Set() })
+  shown.screen.app.set_masks(masks.MaskSettings { kinds: Set() })
   expect shown.press("\r").contains("?]0;title?")
 }
 

@@ -108,9 +108,9 @@ pub fn Viewer.disturb(edit self, edit rng: random.Rng) -> Text? {
       return name
     }
     2 => {
-      var choice = copy @screen.app.fleet.choice
-      choice.set(:duration, rng.chance(0.5))
-      @screen.app.set_masks(choice)
+      var settings = copy @screen.app.fleet.mask_settings
+      settings.set(:duration, rng.chance(0.5))
+      @screen.app.set_masks(settings)
     }
     3 | 4 => {
       rule = rule_of(if rng.chance(0.5) { "a" } else { "took *" })

@@ -1,6 +1,6 @@
 import random
 import system { FakeDisk }
-import ./masks { Choice }
+import ./masks { MaskSettings }
 import ./merge { Merge }
 
 with Fs, Disk, FileInfo, FileControl = FakeDisk.new()
@@ -9,7 +9,7 @@ type Watched { watcher: Watcher, hosts: Fleet }
 
 fn watch() -> Watched {
   io.make_folders("logs")
-  Watched { watcher: Watcher("logs"), hosts: Fleet(Choice.usual()) }
+  Watched { watcher: Watcher("logs"), hosts: Fleet(MaskSettings.usual()) }
 }
 
 fn Watched.has_changed(edit self) -> Bool { @watcher.poll(edit @hosts) }
