@@ -92,7 +92,8 @@ fn piece_at(line: [u8], at: Size) -> (Effect, Size) {
   }
 }
 
-type Stretch { start: Size, end: Size }
+// Where the line has some text, with no code inside it.
+type DrawnText { start: Size, end: Size }
 
 // The colors, and all that's taken back or erased, with the codes that do it. A return isn't among
 // them, since what's before it still shows unless something is drawn after it.
@@ -103,11 +104,11 @@ pub fn colors_and_erasures(line: [u8]) -> List<Span> {
   if not line.has(0x1b) and not line.has(0x08) { return spans }
 
   // The text that has been drawn since the last return, and is still there.
-  var drawn = List<Stretch>()
+  var drawn = List<DrawnText>()
   while at < line.size {
     (effect, end) = piece_at(line, at)
     match effect {
-      :text => drawn.push(Stretch { start: at, end })
+      :text => drawn.push(DrawnText { start: at, end })
       // What such an erasure blanks isn't followed, so it stays in the text. But like a color, the
       // code leaves the cursor where it is, so it mustn't part two words.
       :color | :other_erasure => cover(edit spans, at, end)
@@ -139,10 +140,10 @@ fn cover(edit spans: List<Span>, start: Size, end: Size) {
 }
 
 // Removes the last character that's drawn, if there is one, and returns where it started.
-fn take_back(edit drawn: List<Stretch>, line: [u8]) -> Size? {
+fn take_back(edit drawn: List<DrawnText>, line: [u8]) -> Size? {
   last = try drawn.pop()
   start = last.end - last_char_size(line[last.start..last.end])
-  if start > last.start { drawn.push(Stretch { start: last.start, end: start }) }
+  if start > last.start { drawn.push(DrawnText { start: last.start, end: start }) }
   start
 }
 

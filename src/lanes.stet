@@ -1,13 +1,16 @@
 // Arranges a story's rows from top to bottom, and in lanes from left to right. The busiest way
 // through is lane 0, and a branch is one lane to the right of the row that it leaves.
+//
+// A lane is how deeply a branch is nested, and a column is where it's drawn. `tracks` may give a
+// branch another column than its lane's.
 part proofs/lanes
 
 import ./story { RowId, Story }
 
-pub const drawn_lanes = 6
+pub const max_columns = 6
 
 // Where a lane is drawn unless something is in its way. Deeper lanes have the last column.
-pub fn column_of(lane: Size) -> Size { min(lane, drawn_lanes - 1) }
+pub fn column_of(lane: Size) -> Size { min(lane, max_columns - 1) }
 
 // Apart from `order`, the lists are indexed by RowId. `said` counts the hosts that have reached a
 // row, `heir` is the successor that carries on in its lane, and `column` is where it's drawn.

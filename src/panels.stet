@@ -6,7 +6,7 @@ import ./fleet { HostId }
 import ./masks
 import ./story
 import ./transcript { last_row }
-import ./wording { behind_style, faint, host_count, lane_color, masked_runs, strong }
+import ./wording { behind_style, faint, host_count, column_color, masked_runs, strong }
 
 pub fn show(state: App, rows: Size) {
   chosen = state.chosen()
@@ -62,12 +62,12 @@ fn draw_groups(edit frame: Frame, state: App) {
 // A group's color and mark say whether it has rejoined the main lane.
 fn describe_group(state: App, group: Size) -> List<Run> {
   line = state.merge.departures[group]
-    else return [Run { text: "● the main group", style: Style { color: lane_color(0) } }]
+    else return [Run { text: "● the main group", style: Style { color: column_color(0) } }]
   layout = state.merge.transcript.layout
   path = state.merge.paths[state.merge.groups[group].leader]
   (before, row) = (last_row(path[..line]), path[line])
   has_rejoined = layout.lane[last_row(path)] == 0
-  style = Style { color: if has_rejoined { :usual } else { lane_color(1) } }
+  style = Style { color: if has_rejoined { :usual } else { column_color(1) } }
 
   var lead = ""
   if not state.merge.paths[state.merge.groups[0].leader].starts_with(path[..line]) {

@@ -2,7 +2,7 @@
 // but a dead end needs one to itself, or hosts that pass by would seem to have said its lines.
 part proofs/tracks
 
-import ./lanes { Layout, column_of, drawn_lanes }
+import ./lanes { Layout, column_of, max_columns }
 import ./story { RowId, Story }
 import ./turns { column, home, is_aside, position }
 
@@ -148,13 +148,13 @@ fn traffic_to(layout: Layout, end: RowId) -> Traffic {
 // A track takes the nearest free column to its home, and looks to the right first. If there's none,
 // it shares the one that will be free first. So no column is shared while another is free.
 fn assign_columns(tracks: [Track]) -> List<Size> {
-  var free_from = [Size(0); drawn_lanes]
-  beside_main = List.filled_by(drawn_lanes - 1, at => Size(at + 1))
+  var free_from = [Size(0); max_columns]
+  beside_main = List.filled_by(max_columns - 1, at => Size(at + 1))
   tracks.map(track => {
     if track.home == 0 { return 0 }
     best = beside_main.min_by(drawn => {
       (max(free_from[drawn], track.start), drawn < track.home, (drawn - track.home).abs())
-    }) else panic("there are lanes beside the main one")
+    }) else panic("there are columns beside the main one")
 
     free_from[best] = max(free_from[best], track.end + 1)
     best
@@ -171,14 +171,14 @@ fn stretches_of(layout: Layout) -> List<Stretch> {
   claim are_stretches(result, layout)
 
   var stretches = List.filled(layout.order.size, Stretch { start: 0, end: 0 })
-  var ends = [Size(layout.order.size); drawn_lanes], next_in_column = copy ends
+  var ends = [Size(layout.order.size); max_columns], next_in_column = copy ends
   for at, row in reverse layout.order {
     invariant every done in at..layout.order.size {
       is_stretch(stretches[layout.order[done]], layout, layout.order[done])
     }
 
-    invariant every depth in 0..drawn_lanes { is_next_in(layout, at, depth, ends[depth]) }
-    invariant every drawn in 0..drawn_lanes {
+    invariant every depth in 0..max_columns { is_next_in(layout, at, depth, ends[depth]) }
+    invariant every drawn in 0..max_columns {
       is_next_in_column(layout, at, drawn, next_in_column[drawn])
     }
 

@@ -2,13 +2,13 @@
 part proofs/transcript
 
 import ./fleet { HostId }
-import ./lanes { Layout, drawn_lanes }
+import ./lanes { Layout, max_columns }
 import ./story { RowId, Story, row_before }
 import ./tracks
 import ./turns { Move, Place, Turn, TurnKind, Turns }
 
-// Which of the drawn lanes have hosts on their way to a later row.
-pub type OpenLanes = [Bool; drawn_lanes]
+// Which columns have hosts on their way to a later row.
+pub type OpenColumns = [Bool; max_columns]
 
 // Some hosts have written this text, once masked, and no line break yet.
 pub data Unfinished { text: List<u8>, hosts: List<HostId> }
@@ -17,7 +17,7 @@ pub type Content = line | turn(Box<Turn>) | unfinished(Box<Unfinished>)
 
 // `row` is the line itself, the one that a branch or a rejoin leads to, or the one that a skip or
 // an unfinished line follows. A branch may stand far above the row that it leads to.
-pub data Entry { row: RowId, content: Content, above: OpenLanes, below: OpenLanes }
+pub data Entry { row: RowId, content: Content, above: OpenColumns, below: OpenColumns }
 
 pub type EntryKind = line | turn(TurnKind) | unfinished
 
@@ -36,7 +36,7 @@ pub data Transcript {
   layout: Layout,
   entry_of: List<Size>,
   stopped_at: List<Size>,
-  lanes_used: Size,
+  columns_used: Size,
 }
 
 pub fn last_row(path: [RowId]) -> RowId { path.last() else story.start }
@@ -82,7 +82,7 @@ fn write(
   claim every entry in result.entries { is_ending_of(entry, endings) }
 
   var writer = Writer {}, entry_of = List.filled(layout.order.size, Size(0))
-  writer.in_lane[0] = host_count
+  writer.in_column[0] = host_count
   for at, row in layout.order {
     // The entries so far are the lines of the rows that are done, and the turns beside those.
     invariant are_lines_listed(writer.entries, entry_of, layout.order[..at])
@@ -106,7 +106,7 @@ fn write(
     layout,
     entry_of,
     stopped_at,
-    lanes_used: writer.lanes_used,
+    columns_used: writer.columns_used,
   }
 }
 
@@ -244,11 +244,11 @@ pub fn Transcript.find(self, host: HostId, row: RowId, kind: EntryKind) -> Int? 
   )
 }
 
-// `in_lane` counts the hosts that are on their way down each drawn lane.
+// `in_column` counts the hosts that are on their way down each column.
 type Writer {
   entries: List<Entry> = [],
-  in_lane: [Size; drawn_lanes] = [0; drawn_lanes],
-  lanes_used: Size = 1,
+  in_column: [Size; max_columns] = [0; max_columns],
+  columns_used: Size = 1,
 }
 
 fn Writer.add(edit self, row: RowId, take content: Content) {
@@ -256,9 +256,9 @@ fn Writer.add(edit self, row: RowId, take content: Content) {
   claim @entries[old @entries.size].row == row
     and identical(@entries[old @entries.size].content, content)
 
-  above = @entries.last()?.below else [false; drawn_lanes]
-  var below = [false; drawn_lanes]
-  for lane, hosts in @in_lane { below[lane] = hosts > 0 }
+  above = @entries.last()?.below else [false; max_columns]
+  var below = [false; max_columns]
+  for column, hosts in @in_column { below[column] = hosts > 0 }
   @entries.push(Entry { row, content, above, below })
 }
 
@@ -277,7 +277,7 @@ fn Writer.add_row(
 
   if found.before.get(row) is some(arrivals) { @add_turns(row, arrivals) }
   line = @entries.size
-  @in_lane[column] -= stopped
+  @in_column[column] -= stopped
   @add(row, :line)
   if endings.get(row) is some(texts) { @add_unfinished(row, texts) }
   if found.after.get(row) is some(departures) { @add_departures(departures) }
@@ -290,9 +290,9 @@ fn Writer.add_turns(edit self, row: RowId, added: [Turn]) {
     and are_turns(@entries, old @entries.size, @entries.size, row, added)
 
   for turn in added {
-    @in_lane[turn.from] -= turn.hosts.size
-    @in_lane[turn.to] += turn.hosts.size
-    @lanes_used = max(@lanes_used, turn.to + 1)
+    @in_column[turn.from] -= turn.hosts.size
+    @in_column[turn.to] += turn.hosts.size
+    @columns_used = max(@columns_used, turn.to + 1)
     @add(row, :turn(Box.of(turn)))
   }
 }

@@ -52,7 +52,7 @@ test "each host's lines are in order, and are counted once" (outputs: List<List<
     expect transcript.layout.said[row] == paths.count(path => path.has(row))
   }
 
-  expect transcript.entries.last()?.below == [false; drawn_lanes]
+  expect transcript.entries.last()?.below == [false; max_columns]
 }
 
 // Moves the runs a lane further out, by adding as many hosts that say something else first.
@@ -65,7 +65,7 @@ fn in_a_branch(runs: [List<Key>]) -> List<List<Key>> {
 fn expect_true_to(transcript: Transcript, host: HostId, path: [RowId]) {
   layout = transcript.layout
   var column: Size = 0, last_said = story.start
-  var nearest_in_column = [story.start; drawn_lanes], nearest_in_lane = copy nearest_in_column
+  var nearest_in_column = [story.start; max_columns], nearest_in_lane = copy nearest_in_column
   for entry in transcript.entries {
     if entry.content is :line {
       nearest_in_column[layout.column[entry.row]] = entry.row
@@ -92,7 +92,7 @@ fn expect_true_to(transcript: Transcript, host: HostId, path: [RowId]) {
 
 test "a host leaves its lane below the line that it had just said" (seed: u64) {
   var rng = random.new(seed)
-  for depth in [0, 0, 0, 0, 0, 0, 1, drawn_lanes - 2] {
+  for depth in [0, 0, 0, 0, 0, 0, 1, max_columns - 2] {
     var runs = varied_runs(edit rng)
     varied = runs.size
     for _ in 0..depth { runs = in_a_branch(runs) }

@@ -1,32 +1,35 @@
-// Draws the transcript: head counts on the left, then the lanes, and then the lines.
+// Draws the transcript: head counts on the left, then the graph in its columns, and then the lines.
 import extra/tui { Frame, Run, Style }
 import ./app { App }
 import ./story
 import ./transcript { Entry }
 import ./turns { Turn, TurnKind }
-import ./wording { behind_style, faint, lane_color, masked_runs, strong }
+import ./wording { behind_style, faint, column_color, masked_runs, strong }
 
 const count_width = 6
-const lanes_start = 2 * count_width + 2
+const graph_start = 2 * count_width + 2
+
+// Where a column of the graph starts on the screen.
+fn cell_of(column: Int) -> Int { graph_start + 2 * column }
 
 // The row of keys at the bottom is full at 80 columns, and a second one would shrink the panels.
 const more_keys = "r rest  i ignore  I list ignored "
 
-// `left` is how many columns of the text have been scrolled out of sight.
+// `left` is how far the text is scrolled sideways.
 pub fn draw(edit frame: Frame, state: App, left: Size) {
   frame.put(0, 0, "said".pad_start(count_width) + "here".pad_start(count_width), faint)
-  frame.put(max(frame.columns - more_keys.size, lanes_start), 0, more_keys, faint)
+  frame.put(max(frame.columns - more_keys.size, graph_start), 0, more_keys, faint)
   entries = state.merge.transcript.entries
   height = max(frame.rows - 1, 0)
 
   // The cursor rests a third of the way down, so that what follows a fork is in sight.
   top = max(min(state.cursor - height / 3, entries.size - height), 0)
-  text_start = lanes_start + 2 * state.merge.transcript.lanes_used
+  text_start = cell_of(state.merge.transcript.columns_used)
   leader = state.visited_group().map(index => state.merge.groups[index].leader)
   for offset, entry in entries[top..].first_items(height) {
     row = offset + 1
     draw_counts(edit frame, row, state, entry, top + offset == state.cursor)
-    draw_lanes(edit frame, row, state, entry)
+    draw_graph(edit frame, row, state, entry)
 
     // While a group is visited, what it didn't say fades.
     var runs = describe(state, entry)
@@ -34,7 +37,7 @@ pub fn draw(edit frame: Frame, state: App, left: Size) {
       for edit run in runs { run.style = faint }
     }
 
-    // A frame of its own keeps a scrolled line off the lanes.
+    // A frame of its own keeps a scrolled line off the graph.
     var text = Frame((frame.columns - text_start, 1))
     text.put_row(if entry.content is :turn(_) { 0 } else { -left }, 0, runs)
     frame.put_frame(text_start, row, text)
@@ -59,31 +62,31 @@ fn draw_counts(edit frame: Frame, row: Size, state: App, entry: Entry, is_at_cur
   if is_at_cursor { frame.put(0, row, ">", Style { bold: true, reverse: true }) }
 }
 
-fn draw_lanes(edit frame: Frame, row: Size, state: App, entry: Entry) {
-  for lane in 0..state.merge.transcript.lanes_used {
-    if entry.above[lane] and entry.below[lane] {
-      frame.put(lanes_start + 2 * lane, row, "│", Style { color: lane_color(lane) })
+fn draw_graph(edit frame: Frame, row: Size, state: App, entry: Entry) {
+  for column in 0..state.merge.transcript.columns_used {
+    if entry.above[column] and entry.below[column] {
+      frame.put(cell_of(column), row, "│", Style { color: column_color(column) })
     }
   }
 
-  lane = state.merge.transcript.layout.column[entry.row]
+  column = state.merge.transcript.layout.column[entry.row]
   match entry.content {
     :line => {
       is_end = state.merge.story.rows[entry.row].next.is_empty()
       mark = if is_end { "■" } else { "●" }
-      frame.put(lanes_start + 2 * lane, row, mark, Style { color: lane_color(lane) })
+      frame.put(cell_of(column), row, mark, Style { color: column_color(column) })
     }
-    :unfinished(_) => frame.put(lanes_start + 2 * lane, row, "┆", behind_style)
+    :unfinished(_) => frame.put(cell_of(column), row, "┆", behind_style)
     :turn(turn) => draw_turn(edit frame, row, entry, turn)
   }
 }
 
 fn draw_turn(edit frame: Frame, row: Size, entry: Entry, turn: Turn) {
   (first, last) = (min(turn.from, turn.to), max(turn.from, turn.to))
-  for lane in first..=last {
-    glyph = junction(entry.above[lane], entry.below[lane], lane > first, lane < last)
-    frame.put(lanes_start + 2 * lane, row, glyph, Style { color: lane_color(lane) })
-    if lane < last { frame.append("─", Style { color: lane_color(last) }) }
+  for column in first..=last {
+    glyph = junction(entry.above[column], entry.below[column], column > first, column < last)
+    frame.put(cell_of(column), row, glyph, Style { color: column_color(column) })
+    if column < last { frame.append("─", Style { color: column_color(last) }) }
   }
 }
 

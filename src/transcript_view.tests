@@ -1,6 +1,6 @@
 import random
 import ./helpers { fleet_of, line_for, output_for, varied_runs }
-import ./lanes { drawn_lanes }
+import ./lanes { max_columns }
 import ./viewer {
   cursor_line, entries_on, failed_run, locked_run, number_at, screen_after, transcript_on,
   usual_run, viewer,
@@ -227,18 +227,18 @@ test "branches that rejoin share a lane, and a dead end has it when it's free" {
     """
 }
 
-// The tests from here on read the lanes off the screen, and follow each host down them as a reader
-// would.
+// The tests from here on read the columns off the screen, and follow each host down them as a
+// reader would.
 
-// For each entry, the sign in each lane.
+// For each entry, the sign in each column.
 fn signs_of(state: App) -> List<List<Char>> {
   shown = state.merge.transcript
   var frame = Frame((40, shown.entries.size + 1))
   draw(edit frame, state, 0)
   frame.text().lines()[1..].map(row => {
     signs = "{row}{" ".repeat(40)}".char_list()
-    List.filled_by(drawn_lanes, lane => {
-      if lane < shown.lanes_used { signs[lanes_start + 2 * lane] } else { ' ' }
+    List.filled_by(max_columns, column => {
+      if column < shown.columns_used { signs[graph_start + 2 * column] } else { ' ' }
     })
   })
 }
@@ -249,12 +249,12 @@ fn leads_up(sign: Char) -> Bool { sign is '●' | '■' | '│' | '├' | '┤' 
 
 fn leads_down(sign: Char) -> Bool { sign is '●' | '■' | '│' | '├' | '┤' | '┼' | '╭' | '╮' }
 
-// Where a turn takes a host that comes down this lane.
-fn other_end(signs: [Char], lane: Size) -> Size {
-  left = signs.find_where(sign => sign is '├' | '╰' | '╭') else return lane
+// Where a turn takes a host that comes down this column.
+fn other_end(signs: [Char], column: Size) -> Size {
+  left = signs.find_where(sign => sign is '├' | '╰' | '╭') else return column
   right = signs.find_where(sign => sign is '┤' | '╯' | '╮') else panic("a turn has two ends")
-  expect lane == left or lane == right
-  if lane == left { right } else { left }
+  expect column == left or column == right
+  if column == left { right } else { left }
 }
 
 // A host is drawn through a line that it didn't say, on its way to `next`.
@@ -267,23 +267,23 @@ type Reading { passings: List<Passing> = [], straight_on: Map<Size, Size> = Map(
 // Expects a host's way down to be unbroken, and to go through each line that it said.
 fn Reading.follow(edit self, state: App, signs: [List<Char>], host: Size) {
   entries = state.merge.transcript.entries
-  var lane: Size = 0, last: Size = 0
+  var column: Size = 0, last: Size = 0
   for next in state.merge.paths[host].map(row => state.merge.transcript.entry_of[row]) {
     var has_turned = false, is_nearest_line = true
     for at in last + 1..next {
-      expect leads_up(signs[at][lane])
+      expect leads_up(signs[at][column])
       if entries[at].content is :turn(turn) and turn.hosts.has(host) {
         expect turn.kind == :rejoin or is_nearest_line
-        (lane, has_turned) = (other_end(signs[at], lane), true)
-      } else if is_line(signs[at][lane]) {
+        (column, has_turned) = (other_end(signs[at], column), true)
+      } else if is_line(signs[at][column]) {
         @passings.push(Passing { line: at, next })
         is_nearest_line = false
       }
 
-      expect leads_down(signs[at][lane])
+      expect leads_down(signs[at][column])
     }
 
-    expect is_line(signs[next][lane])
+    expect is_line(signs[next][column])
     if not has_turned { @straight_on[last] = next }
     last = next
   }
@@ -310,8 +310,8 @@ fn expect_clear_dead_ends(outputs: [Text]) {
   }
 
   for at, row in signs {
-    if row.has(' ') and row.find('■') is some(lane) and signs.get(at + 1) is some(below) {
-      expect not leads_up(below[lane])
+    if row.has(' ') and row.find('■') is some(column) and signs.get(at + 1) is some(below) {
+      expect not leads_up(below[column])
     }
   }
 }
@@ -319,7 +319,7 @@ fn expect_clear_dead_ends(outputs: [Text]) {
 test "while a lane is free, only a dead end's own hosts are drawn through it" (seed: u64) {
   var rng = random.new(seed)
 
-  // The more fleets are put together, the likelier the lanes are to run out.
+  // The more fleets are put together, the likelier the columns are to run out.
   for fleets in [1, 1, 1, 2, 4, 8] {
     var runs = varied_runs(edit rng)
     for _ in 1..fleets { runs.append(varied_runs(edit rng)) }
@@ -336,7 +336,7 @@ test "five dead ends fit beside the main lane at once, and a sixth shares a lane
 
   expect_clear_dead_ends(outputs)
   signs = signs_of(App(fleet_of(outputs)))
-  expect Set.of(signs.filter_map(row => row.find('■'))).size == drawn_lanes
+  expect Set.of(signs.filter_map(row => row.find('■'))).size == max_columns
 }
 
 test "a host that has to leave a shared lane early is given room too" {

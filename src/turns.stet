@@ -2,7 +2,7 @@
 part proofs/turns
 
 import ./fleet { HostId }
-import ./lanes { Layout, drawn_lanes }
+import ./lanes { Layout, max_columns }
 import ./story { RowId, row_before }
 
 // Hosts branch off to say something else, or skip ahead by leaving lines out.
@@ -73,7 +73,7 @@ pub spec fn position(layout: Layout, row: RowId) -> Int { layout.order.find(row)
 
 pub spec fn lane_of(layout: Layout, row: RowId) -> Size { layout.lane.get(row) else 0 }
 
-pub spec fn home(layout: Layout, row: RowId) -> Int { min(lane_of(layout, row), drawn_lanes - 1) }
+pub spec fn home(layout: Layout, row: RowId) -> Int { min(lane_of(layout, row), max_columns - 1) }
 
 pub spec fn column(layout: Layout, row: RowId) -> Size { layout.column.get(row) else 0 }
 

@@ -9,15 +9,15 @@ pub const strong = Style { bold: true }
 // Being behind has a color of its own, which no branch has.
 pub const behind_style = Style { color: :cyan }
 
-pub table lane_color(lane: Size) -> Color {
+pub table column_color(column: Size) -> Color {
   0    => :green
   1    => :yellow
   2    => :red
   else => :magenta
 }
 
-pub fn line_style(lane: Size) -> Style {
-  Style { color: if lane == 0 { :usual } else { lane_color(lane) } }
+pub fn line_style(column: Size) -> Style {
+  Style { color: if column == 0 { :usual } else { column_color(column) } }
 }
 
 pub fn host_count(count: Int) -> Text { count.with_noun("host", "hosts") }
