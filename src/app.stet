@@ -98,19 +98,19 @@ pub fn App.set_masks(edit self, settings: MaskSettings) {
 }
 
 // Returns false if the rule is already there.
-pub fn App.add_rule(edit self, rule: Rule) -> Bool {
+pub fn App.add_ignore_rule(edit self, rule: Rule) -> Bool {
   if @fleet.sieve.rules.has(rule) { return false }
-  @set_rules(@fleet.sieve.rules + [rule])
+  @set_ignore_rules(@fleet.sieve.rules + [rule])
   true
 }
 
-pub fn App.remove_rule(edit self, rule: Rule) {
-  @set_rules(@fleet.sieve.rules.filter(other => other != rule))
+pub fn App.remove_ignore_rule(edit self, rule: Rule) {
+  @set_ignore_rules(@fleet.sieve.rules.filter(other => other != rule))
 }
 
-fn App.set_rules(edit self, wanted: List<Rule>) {
+fn App.set_ignore_rules(edit self, wanted: List<Rule>) {
   @update((edit hosts) => {
-    hosts.set_rules(wanted)
+    hosts.set_ignore_rules(wanted)
     true
   })
 }

@@ -251,28 +251,28 @@ test "there's nothing to visit without hosts" {
 test "the cursor stays on its line as rules come and go, or just above while that's ignored" {
   var app = App(fleet_of(["a\nnoise\nb\nc\nd\n"]))
   app.move_to(4)
-  expect app.add_rule(rule_of("noise")) and app.line() == "c"
-  expect app.add_rule(rule_of("c")) and app.line() == "b"
-  app.remove_rule(rule_of("c"))
+  expect app.add_ignore_rule(rule_of("noise")) and app.line() == "c"
+  expect app.add_ignore_rule(rule_of("c")) and app.line() == "b"
+  app.remove_ignore_rule(rule_of("c"))
   expect app.line() == "c"
   app.move_to(app.cursor + 1)
-  app.remove_rule(rule_of("noise"))
+  app.remove_ignore_rule(rule_of("noise"))
   expect app.line() == "d"
 }
 
 test "the cursor stays with an unfinished line that follows ignored ones" {
   var app = App(fleet_of(["a\nnoise\nok? "]))
-  _ = app.add_rule(rule_of("noise*"))
+  _ = app.add_ignore_rule(rule_of("noise*"))
   app.move_to(app.cursor)
-  app.remove_rule(rule_of("noise*"))
+  app.remove_ignore_rule(rule_of("noise*"))
   expect app.entry().kind() == :unfinished
   app.receive(0, "y\nb\n")
   expect app.line() == "ok? y"
-  expect app.add_rule(rule_of("ok*")) and app.line() == "noise"
+  expect app.add_ignore_rule(rule_of("ok*")) and app.line() == "noise"
 }
 
 test "a rule that's already there isn't added again" {
   var app = App(fleet_of([]))
-  expect app.add_rule(rule_of("a*")) and not app.add_rule(rule_of("a* "))
+  expect app.add_ignore_rule(rule_of("a*")) and not app.add_ignore_rule(rule_of("a* "))
   expect app.fleet.sieve.rules.size == 1
 }

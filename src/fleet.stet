@@ -250,7 +250,7 @@ pub fn Fleet.set_masks(edit self, take settings: MaskSettings) {
   @sieve = Sieve(@sieve.rules, @phrases.texts)
 }
 
-pub fn Fleet.set_rules(edit self, take wanted: List<Rule>) {
+pub fn Fleet.set_ignore_rules(edit self, take wanted: List<Rule>) {
   claim identical(@sieve.rules, wanted) and identical(self, Fleet { ..old self, sieve: @sieve })
 
   @sieve = Sieve(wanted, @phrases.texts)

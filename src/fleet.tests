@@ -43,7 +43,7 @@ test "hosts can leave and start again" {
 
 test "a rule goes by the masks as they are now, which know every host's name" {
   var fleet = fleet_of(["from db\npid 17\n"])
-  fleet.set_rules([rule_of("from ‹host›"), rule_of("pid ‹number›")])
+  fleet.set_ignore_rules([rule_of("from ‹host›"), rule_of("pid ‹number›")])
   expect fleet.streams()[0].size == 2
   _ = fleet.set_hosts(["web1", "db"])
   expect fleet.streams()[1].size == 1

@@ -70,7 +70,7 @@ test "a narrow header cuts its counts short, unless lines are ignored, and then 
   var shown = viewer(["Start\nDone\n", "Start\nE: a\n", "Start\nE: b\n"], done: ["Done"])
   shown.session.resize((30, 24))
   expect shown.press("").lines()[0] == " 3 hosts in 3 group…following"
-  _ = shown.screen.app.add_rule(rule_of("Start"))
+  _ = shown.screen.app.add_ignore_rule(rule_of("Start"))
   shown.session.resize((45, 24))
   expect shown.press("").lines()[0] == " 3 hosts in 3 groups, 1 done, 3 lines ignored"
   shown.session.resize((55, 24))

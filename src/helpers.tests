@@ -16,7 +16,7 @@ pub fn fleet_of(outputs: [Text]) -> Fleet {
 }
 
 pub fn rule_of(typed: Str) -> Rule {
-  Rule.parse(typed) catch e { panic("{e.message}") }
+  Rule.parse(typed) catch e { panic("{e}") }
 }
 
 // With so few different lines, generated hosts often agree. 0 is the blank line.

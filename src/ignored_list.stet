@@ -72,7 +72,7 @@ pub fn IgnoredList.show(edit self, edit state: App, edit notice: Text) {
   if ui.is_pressed(:char(' '), help: "mark") { state.toggle_marks_of(@items[@cursor].tally.hosts) }
   if ui.is_pressed(:char('d'), help: "remove the rule") {
     rule = copy state.fleet.sieve.rules[@rule]
-    state.remove_rule(rule)
+    state.remove_ignore_rule(rule)
     notice = "Removed the rule {quoted(rule)}"
   }
 }

@@ -12,9 +12,10 @@ import ./fleet { Fleet }
 import ./masks { Kind }
 import ./original_view
 import ./patterns { Pattern }
-import ./rules { Rule }
-import ./rules_file { Setup }
+import ./rules { Purpose }
+import ./rules_file
 import ./saving
+import ./setup { Setup }
 import ./view { Screen }
 import ./watcher { Watcher }
 
@@ -38,7 +39,7 @@ claim never uses saving.save_rules except [view.save_rules]
 data Options {
   folder: cli.File,
   out: cli.File?,  // save in this folder, and not in ./saved
-  rules: cli.File?,  // start with the rules and masks in this file, as saved by I and then w
+  rules_file: cli.File?,  // start with the rules and masks in this file, as saved by I and then w
   mask: List<Kind>,  // mask this too, besides host, time, duration, speed and redraw
   unmask: List<Kind>,  // don't mask this
   pattern: List<Pattern>,  // mask these words, where * is any part of a word, as in 'pid=*'
@@ -49,7 +50,7 @@ data Options {
 Options is cli.Cli {
   folder as "FOLDER",
   out as "-o --out DIR",
-  rules as "--rules FILE",
+  rules_file as "--rules FILE",
   mask as "-m --mask KIND",
   unmask as "-u --unmask KIND",
   pattern as "-p --pattern WORDS",
@@ -64,23 +65,17 @@ fn Options.applied_to(self, take setup: Setup) -> Setup {
   for kind in @mask { setup.mask_settings.set(kind, true) }
   for kind in @unmask { setup.mask_settings.set(kind, false) }
   for pattern in @pattern { setup.mask_settings.patterns.push_unique(pattern) }
-  for typed in @ignore {
-    rule = Rule.parse(typed.text()) catch e {
-      fail RefusedRule { message: "--ignore: {e.message}" }
-    }
-
-    setup.rules.push_unique(rule)
-  }
-
-  for typed in @done {
-    rule = Rule.parse(typed.text()) catch e {
-      fail RefusedRule { message: "--done: {e.message_for_done()}" }
-    }
-
-    setup.done_rules.push_unique(rule)
-  }
-
+  add_rules(edit setup, :ignore, @ignore)
+  add_rules(edit setup, :done, @done)
   setup
+}
+
+fn add_rules(edit setup: Setup, purpose: Purpose, typed: [cli.AnyText]) {
+  for rule in typed {
+    setup.add_rule(purpose, rule.text()) catch e {
+      fail RefusedRule { message: "--{purpose.name}: {e.message(purpose)}" }
+    }
+  }
 }
 
 // How long the program has to finish after a signal such as SIGTERM.
@@ -125,7 +120,7 @@ fn run_on_screen(edit screen: Screen, edit files: Watcher) -> ui.Ending {
 fn main() -> u8 {
   options = cli.read<Options>("chorus") catch e { return cli.report(e) }
   var setup = Setup.usual()
-  if options.rules is some(file) {
+  if options.rules_file is some(file) {
     contents = io.read(file.path()) catch e { return io.report(2, "chorus: {e}") }
     setup = rules_file.parse(contents) catch e {
       return io.report(
@@ -152,7 +147,7 @@ fn main() -> u8 {
   }
 
   var files = Watcher(options.folder.path()), hosts = Fleet(setup.mask_settings)
-  hosts.set_rules(setup.rules)
+  hosts.set_ignore_rules(setup.ignore_rules)
   hosts.set_done_rules(setup.done_rules)
   _ = files.poll(edit hosts) catch e { return io.report(1, "chorus: {e}") }
 

@@ -1,7 +1,7 @@
 // Lets the user change what's masked. Each change applies at once, to all the output so far.
 import extra/term_ui as ui
 import ./app { App }
-import ./masks { MaskSettings, Kind }
+import ./masks { Kind, MaskSettings }
 import ./patterns { Pattern }
 import ./wording { faint }
 

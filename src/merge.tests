@@ -1,6 +1,6 @@
 import random
 import ./helpers { fleet_of, line_for, output_for, rule_of, varied_runs }
-import ./masks { MaskSettings, Kind }
+import ./masks { Kind, MaskSettings }
 
 test "a row knows its hosts, and a host knows whether it's behind" {
   hosts = fleet_of(["a\nb\nc\n", "a\nb\nc\n", "a\n", "a\nfailed\n", ""])
@@ -39,7 +39,7 @@ test "every host's output comes back exactly" (pieces: Outputs, kinds: List<Kind
   for host, output in outputs { expect Merge(hosts).original(hosts, host) == output }
   hosts.set_masks(MaskSettings { kinds: Set.of(kinds), patterns: ["st*"] })
   for host, output in outputs { expect Merge(hosts).original(hosts, host) == output }
-  hosts.set_rules([rule_of(""), rule_of("*ok"), rule_of("*‹*")])
+  hosts.set_ignore_rules([rule_of(""), rule_of("*ok"), rule_of("*‹*")])
   for host, output in outputs { expect Merge(hosts).original(hosts, host) == output }
 }
 
@@ -151,7 +151,7 @@ test "the picture is the one that there'd be if the ignored lines had never been
   // The rules come after some hosts' output, and before the others'.
   rules_come_at = rng.below(runs.size)
   for host, run in runs {
-    if host == rules_come_at { noisy.set_rules(rules_for(ignored)) }
+    if host == rules_come_at { noisy.set_ignore_rules(rules_for(ignored)) }
 
     noisy.append(host, with_blanks(output_for(run)) + endings[host])
     quiet.append(
@@ -171,7 +171,7 @@ test "the picture is the one that there'd be if the ignored lines had never been
 fn is_done(output: Str, done: Str, ignored: Str) -> Bool {
   var hosts = fleet_of([output])
   hosts.set_done_rules([rule_of(done)])
-  hosts.set_rules([rule_of(ignored)])
+  hosts.set_ignore_rules([rule_of(ignored)])
   Merge(hosts).is_done[0]
 }
 
@@ -199,7 +199,7 @@ test "done rules change only which hosts are done, and those aren't behind" (see
   good = List.filled_by(rng.below(8), _ => Key(rng.below(16)))
   ignored = List.filled_by(rng.below(6), _ => Key(rng.below(16)))
   var hosts = fleet_of(runs.map(_ => ""))
-  hosts.set_rules(rules_for(ignored))
+  hosts.set_ignore_rules(rules_for(ignored))
   for host, run in runs {
     hosts.append(host, with_blanks(output_for(run)) + endings[host])
   }

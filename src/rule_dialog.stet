@@ -33,11 +33,11 @@ pub fn RuleDialog.show(edit self, edit state: App, edit notice: Text) -> Bool {
       rule = Rule.parse(@draft)
       ui.label("This would also ignore {wording.lines_on_hosts(@tally(state, rule))}.")
       if is_entered {
-        if not state.add_rule(rule) { notice = "That rule is already there." }
+        if not state.add_ignore_rule(rule) { notice = "That rule is already there." }
         is_open = false
       }
     } catch e {
-      ui.label("Refused: {e.message}.", style: Style { color: :red })
+      ui.label("Refused: {e.message(:ignore)}.", style: Style { color: :red })
     }
 
     ui.label(`* is any text, ? is one character, \ makes the next one plain`, style: faint)

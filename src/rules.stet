@@ -7,13 +7,15 @@ import system
 // line that's shorter than `min_size` can match.
 pub type Rule { pub readonly text: Text, min_size: Size }
 
-pub table Refusal | message: LogLine {
-  only_stars      | "a rule of stars alone would ignore every line"
-  line_break      | "a rule can't have a line break"
-}
+// What a rule is for. This is also the name of its option, and its word in a rules file.
+pub type Purpose = ignore | done
 
-pub fn Refusal.message_for_done(self) -> LogLine {
-  if self is :only_stars { "a rule of stars alone would match every line" } else { @message }
+pub type Refusal = only_stars | line_break
+
+pub table Refusal.message(self, purpose: Purpose) -> LogLine {
+  :only_stars | :ignore => "a rule of stars alone would ignore every line"
+  :only_stars | :done   => "a rule of stars alone would match every line"
+  :line_break | _       => "a rule can't have a line break"
 }
 
 // These are always masked at the end of a line.

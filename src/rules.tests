@@ -1,4 +1,4 @@
-import ./masks { MaskSettings, Kind, Masks }
+import ./masks { Kind, MaskSettings, Masks }
 
 fn ignores(typed: Str, line: Str) -> Bool { first_match([Rule.parse(typed)], line) is not none }
 

@@ -1,4 +1,5 @@
 import ./helpers { rule_of }
+import ./masks { MaskSettings }
 
 test "each line means what its option does, and the rest are skipped" {
   lines: List<Str> = [
@@ -25,7 +26,7 @@ test "each line means what its option does, and the rest are skipped" {
       kinds: Set.of([Kind.host, :time, :speed, :size, :redraw]),
       patterns: ["pid=*"],
     },
-    rules: [rule_of("  linux-image-*"), rule_of(""), rule_of("#*")],
+    ignore_rules: [rule_of("  linux-image-*"), rule_of(""), rule_of("#*")],
     done_rules: [rule_of("  ok *"), rule_of("")],
   }
 }
@@ -64,14 +65,14 @@ test "what's saved reads back the same" (
   }
 
   for picks in typed {
-    setup.rules.push_unique(Rule.parse(argument(picks)) catch :only_stars { continue })
+    setup.ignore_rules.push_unique(Rule.parse(argument(picks)) catch :only_stars { continue })
   }
 
   for picks in typed_for_done {
     setup.done_rules.push_unique(Rule.parse(argument(picks)) catch :only_stars { continue })
   }
 
-  expect parse(setup.contents()) == setup
+  expect parse(contents_for(setup)) == setup
 }
 
 test "a pattern that has a line break is saved as the same words" {
@@ -79,6 +80,6 @@ test "a pattern that has a line break is saved as the same words" {
     mask_settings: MaskSettings { kinds: Set(), patterns: ["pid\nignore a*", "b\r"] },
   }
 
-  expect parse(setup.contents())
+  expect parse(contents_for(setup))
     == Setup { mask_settings: MaskSettings { kinds: Set(), patterns: ["pid ignore a*", "b"] } }
 }

@@ -2,7 +2,8 @@
 // last list.
 import io
 import ./fleet
-import ./rules_file { Setup }
+import ./rules_file
+import ./setup { Setup }
 
 // Anybody is whoever the umask allows.
 type Readers = anybody | owner
@@ -64,9 +65,9 @@ pub fn save_output(folder: Path, host: Str, output: [u8]) -> Text {
 }
 
 pub fn save_rules(folder: Path, setup: Setup) -> Text {
-  claim before io.save_new(_, saved, _) { saved == setup.contents() }
+  claim before io.save_new(_, saved, _) { saved == rules_file.contents_for(setup) }
   claim if succeeds { io.save_new returned _ }
   claim io.save_new_private never called
 
-  save_numbered(folder, "rules", "txt", setup.contents(), :anybody)
+  save_numbered(folder, "rules", "txt", rules_file.contents_for(setup), :anybody)
 }

@@ -21,7 +21,7 @@ test "each line is counted once, in the transcript or under its first rule" (see
   var hosts = fleet_of(runs.map(run => output_for(run) + "<1 unfinished"))
   var outputs = runs.map(run => run.map(line_for))
   starts = List.filled_by(rng.below(4), _ => beginnings[rng.below(beginnings.size)])
-  hosts.set_rules(starts.map(start => rule_of("{start}*")))
+  hosts.set_ignore_rules(starts.map(start => rule_of("{start}*")))
   restarted = rng.below(outputs.size)
   hosts.restart(restarted)
   outputs[restarted].clear()

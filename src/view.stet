@@ -8,8 +8,8 @@ import ./mask_dialog { MaskDialog }
 import ./original_view { Reader }
 import ./panels
 import ./rule_dialog { RuleDialog }
-import ./rules_file { Setup }
 import ./saving
+import ./setup { Setup }
 import ./transcript_view
 import ./wording { behind_style, faint, host_count, strong }
 
@@ -182,13 +182,13 @@ fn save_hosts(edit screen: Screen) -> Text {
 fn save_rules(state: App, out: Path) -> Text {
   claim before saving.save_rules(_, saved) {
     identical(saved.mask_settings, state.fleet.mask_settings)
-      and identical(saved.rules, state.fleet.sieve.rules)
+      and identical(saved.ignore_rules, state.fleet.sieve.rules)
       and identical(saved.done_rules, state.fleet.done_rules)
   }
 
   setup = Setup {
     mask_settings: state.fleet.mask_settings,
-    rules: state.fleet.sieve.rules,
+    ignore_rules: state.fleet.sieve.rules,
     done_rules: state.fleet.done_rules,
   }
 

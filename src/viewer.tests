@@ -44,7 +44,7 @@ pub data Viewer { screen: Screen, session: ui.Session }
 // The rules are as for --ignore and --done. With 40 rows, a short run is all in sight.
 pub fn viewer(outputs: [Text], ignore: [Str] = [], done: [Str] = [], rows: Int = 40) -> Viewer {
   var hosts = fleet_of(outputs)
-  hosts.set_rules(ignore.map(rule_of))
+  hosts.set_ignore_rules(ignore.map(rule_of))
   hosts.set_done_rules(done.map(rule_of))
   Viewer { screen: Screen { app: App(hosts), out: "saved" }, session: ui.Session((80, rows)) }
 }
@@ -114,7 +114,7 @@ pub fn Viewer.disturb(edit self, edit rng: random.Rng) -> Text? {
     }
     3 | 4 => {
       rule = rule_of(if rng.chance(0.5) { "a" } else { "took *" })
-      if not @screen.app.add_rule(rule) { @screen.app.remove_rule(rule) }
+      if not @screen.app.add_ignore_rule(rule) { @screen.app.remove_ignore_rule(rule) }
     }
     else => @receive(name, arrivals[rng.below(arrivals.size)])
   }
