@@ -99,13 +99,13 @@ pub fn App.set_masks(edit self, settings: MaskSettings) {
 
 // Returns false if the rule is already there.
 pub fn App.add_ignore_rule(edit self, rule: Rule) -> Bool {
-  if @fleet.sieve.rules.has(rule) { return false }
-  @set_ignore_rules(@fleet.sieve.rules + [rule])
+  if @fleet.setup.ignore_rules.has(rule) { return false }
+  @set_ignore_rules(@fleet.setup.ignore_rules + [rule])
   true
 }
 
 pub fn App.remove_ignore_rule(edit self, rule: Rule) {
-  @set_ignore_rules(@fleet.sieve.rules.filter(other => other != rule))
+  @set_ignore_rules(@fleet.setup.ignore_rules.filter(other => other != rule))
 }
 
 fn App.set_ignore_rules(edit self, wanted: List<Rule>) {
@@ -345,7 +345,7 @@ pub fn App.visit_group(edit self, direction: Direction) {
 
 // Chooses all the hosts that aren't done. Returns false if there's no rule to tell them by.
 pub fn App.visit_rest(edit self) -> Bool {
-  claim result == not @fleet.done_rules.is_empty()
+  claim result == not @fleet.setup.done_rules.is_empty()
   claim result or identical(self, old self)
   claim identical(@fleet, old @fleet) and identical(@merge, old @merge)
   claim if @chosen() returns hosts { not result or @merge.are_the_rest(hosts) }
@@ -357,7 +357,7 @@ pub fn App.visit_rest(edit self) -> Bool {
     }
   }
 
-  if @fleet.done_rules.is_empty() { return false }
+  if @fleet.setup.done_rules.is_empty() { return false }
   @choose(:rest, @merge.rest())
   prove @visited() == @merge.rest()
   prove every host in @merge.rest() { @may_choose(host) }

@@ -274,5 +274,5 @@ test "the cursor stays with an unfinished line that follows ignored ones" {
 test "a rule that's already there isn't added again" {
   var app = App(fleet_of([]))
   expect app.add_ignore_rule(rule_of("a*")) and not app.add_ignore_rule(rule_of("a* "))
-  expect app.fleet.sieve.rules.size == 1
+  expect app.fleet.setup.ignore_rules.size == 1
 }

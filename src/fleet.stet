@@ -5,6 +5,7 @@ import ./masking { Detail }
 import ./masks { MaskSettings, Masks }
 import ./phrases { Key, Phrases }
 import ./rules { Rule, first_match }
+import ./setup { Setup }
 import ./sieve { Sieve }
 
 // A position in `Fleet.hosts`.
@@ -91,40 +92,39 @@ fn Host.append(edit self, bytes: [u8], masks: Masks, edit known: Phrases) {
   @unfinished.extend(rest)
 }
 
-// The hosts are in order of their names.
+// The hosts are in order of their names. `masks` and `sieve` are worked out from `setup`.
 pub type Fleet {
   pub readonly hosts: List<Host>,
   pub readonly phrases: Phrases,
-  pub readonly mask_settings: MaskSettings,
+  pub readonly setup: Setup,
   pub readonly masks: Masks,
   pub readonly sieve: Sieve,
-  // These match the last line of a good run.
-  pub readonly done_rules: List<Rule> = [],
 }
   // No line is lost, and none is left as some earlier masks made it.
   claim every host in @hosts { host.is_current(@masks, @phrases) }
   claim have_own_names(@hosts) and every host in @hosts { is_one_line(host.name) }
   // The masks are those that are switched on, and they know every host's name.
-  claim identical(@masks, Masks(@mask_settings, names_of(@hosts)))
+  claim identical(@masks, Masks(@setup.mask_settings, names_of(@hosts)))
   // What's ignored is never out of date.
-  claim @sieve.is_for(@phrases.texts)
-  claim every method except [set_done_rules] { identical(@done_rules, old @done_rules) }
+  claim @sieve.is_for(@setup.ignore_rules, @phrases.texts)
+  // Only the user changes the masks or the rules.
+  claim every method except [set_masks, set_ignore_rules] { identical(@setup, old @setup) }
 
 // In a saved list, a name with a line break would be read as two hosts.
 pub spec fn is_one_line(name: Str) -> Bool { not name.bytes.has('\n') }
 
 fn names_of(hosts: [Host]) -> List<Text> { hosts.map(host => copy host.name) }
 
-pub fn Fleet.new(take settings: MaskSettings) -> Fleet {
-  claim result.hosts.is_empty()
+pub fn Fleet.new(take setup: Setup) -> Fleet {
+  claim result.hosts.is_empty() and identical(result.setup, setup)
 
   known = Phrases.new()
   Fleet {
     hosts: [],
-    sieve: Sieve([], known.texts),
+    masks: Masks(setup.mask_settings, []),
+    sieve: Sieve(setup.ignore_rules, known.texts),
     phrases: known,
-    masks: Masks(settings, []),
-    mask_settings: settings,
+    setup,
   }
 }
 
@@ -137,7 +137,6 @@ pub fn Fleet.has_attempt(self, attempt: Attempt) -> Bool {
 // Adds and removes hosts, and returns whether any came or went. One that stays keeps its output.
 pub fn Fleet.set_hosts(edit self, names: [Text]) -> Bool {
   proved require every name in names { is_one_line(name) }
-  claim identical(@mask_settings, old @mask_settings) and identical(@sieve.rules, old @sieve.rules)
   claim are_named(@hosts, names)
   claim every host in @hosts { is_carried_over(host, old @hosts) }
   claim result == not are_named(old @hosts, names)
@@ -161,9 +160,9 @@ pub fn Fleet.set_hosts(edit self, names: [Text]) -> Bool {
     is_carried_over(host, old @hosts) and host.is_kept_in(@phrases.texts)
   }
 
-  @masks = Masks(@mask_settings, names_of(@hosts))
+  @masks = Masks(@setup.mask_settings, names_of(@hosts))
   mask_again(edit @hosts, @masks, edit @phrases)
-  @sieve = Sieve(@sieve.rules, @phrases.texts)
+  @sieve = Sieve(@setup.ignore_rules, @phrases.texts)
   true
 }
 
@@ -241,25 +240,21 @@ pub spec fn is_carried_over(host: Host, before: [Host]) -> Bool {
 }
 
 pub fn Fleet.set_masks(edit self, take settings: MaskSettings) {
-  claim identical(@mask_settings, settings) and have_same_output(@hosts, old @hosts)
-  claim identical(@sieve.rules, old @sieve.rules)
+  claim identical(@setup, Setup { ..old @setup, mask_settings: settings })
+  claim have_same_output(@hosts, old @hosts)
 
-  @mask_settings = settings
-  @masks = Masks(@mask_settings, names_of(@hosts))
+  @setup.mask_settings = settings
+  @masks = Masks(@setup.mask_settings, names_of(@hosts))
   mask_again(edit @hosts, @masks, edit @phrases)
-  @sieve = Sieve(@sieve.rules, @phrases.texts)
+  @sieve = Sieve(@setup.ignore_rules, @phrases.texts)
 }
 
 pub fn Fleet.set_ignore_rules(edit self, take wanted: List<Rule>) {
-  claim identical(@sieve.rules, wanted) and identical(self, Fleet { ..old self, sieve: @sieve })
+  claim identical(@setup, Setup { ..old @setup, ignore_rules: wanted })
+  claim identical(self, Fleet { ..old self, setup: @setup, sieve: @sieve })
 
-  @sieve = Sieve(wanted, @phrases.texts)
-}
-
-pub fn Fleet.set_done_rules(edit self, take wanted: List<Rule>) {
-  claim identical(self, Fleet { ..old self, done_rules: wanted })
-
-  @done_rules = wanted
+  @setup.ignore_rules = wanted
+  @sieve = Sieve(@setup.ignore_rules, @phrases.texts)
 }
 
 pub fn Fleet.append(edit self, host: HostId, bytes: [u8]) {
@@ -267,7 +262,7 @@ pub fn Fleet.append(edit self, host: HostId, bytes: [u8]) {
   claim @only_changes(old self, host) and @hosts[host].attempt() == (old @hosts)[host].attempt()
 
   @hosts[host].append(bytes, @masks, edit @phrases)
-  @sieve.catch_up(@phrases.texts)
+  @sieve.catch_up(@setup.ignore_rules, @phrases.texts)
 }
 
 // Forgets a host's output, as when its file is written again from the start.
@@ -280,8 +275,7 @@ pub fn Fleet.restart(edit self, host: HostId) {
 
 // Nothing but this host's output is different.
 pub spec fn Fleet.only_changes(self, before: Fleet, changed: HostId) -> Bool {
-  identical(@mask_settings, before.mask_settings)
-    and identical(@sieve.rules, before.sieve.rules)
+  identical(@setup, before.setup)
     and @hosts.size == before.hosts.size
     and every at, host in @hosts {
       host.name == before.hosts[at].name and (at == changed or identical(host, before.hosts[at]))
@@ -308,14 +302,14 @@ pub spec fn Fleet.has_good_end(self, keys: [Key]) -> Bool {
 spec fn Fleet.is_good_line(self, key: Key) -> Bool {
   key < @phrases.texts.size
     and @phrases.texts[key].size <= Size.max_items()
-    and first_match(@done_rules, @phrases.texts[key]) is not none
+    and first_match(@setup.done_rules, @phrases.texts[key]) is not none
 }
 
 pub fn Fleet.ends_well(self, host: HostId) -> Bool {
   claim result == @has_good_end(@hosts[host].keys)
 
   for key in reverse @hosts[host].keys {
-    if first_match(@done_rules, @phrases.texts[key]) is not none { return true }
+    if first_match(@setup.done_rules, @phrases.texts[key]) is not none { return true }
     if @sieve.rule_of[key] is none { return false }
   }
 

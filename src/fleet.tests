@@ -17,7 +17,7 @@ test "a line counts only once it's whole" {
 }
 
 test "a host that's named like a word in the output doesn't differ" {
-  var fleet = Fleet(MaskSettings.usual())
+  var fleet = Fleet(Setup.usual())
   _ = fleet.set_hosts(["web"])
   fleet.append(0, "Setting up mail\n")
   _ = fleet.set_hosts(["web", "mail"])

@@ -1,15 +1,17 @@
 import random
 import ./fleet { Fleet }
-import ./masks { MaskSettings }
 import ./phrases { Key }
 import ./rules { Rule }
+import ./setup { Setup }
 
 // web1, web2 and so on.
 pub fn host_names(count: Size) -> List<Text> { List.filled_by(count, host => "web{host + 1}") }
 
 // The hosts have written these outputs in the order of their names, where web10 is before web2.
-pub fn fleet_of(outputs: [Text]) -> Fleet {
-  var fleet = Fleet(MaskSettings.usual())
+// The rules are as for --ignore and --done.
+pub fn fleet_of(outputs: [Text], ignore: [Text] = [], done: [Text] = []) -> Fleet {
+  var fleet =
+    Fleet(Setup { ..Setup.usual(), ignore_rules: rules_of(ignore), done_rules: rules_of(done) })
   _ = fleet.set_hosts(host_names(outputs.size))
   for host, output in outputs { fleet.append(host, output) }
   fleet
@@ -18,6 +20,8 @@ pub fn fleet_of(outputs: [Text]) -> Fleet {
 pub fn rule_of(typed: Str) -> Rule {
   Rule.parse(typed) catch e { panic("{e}") }
 }
+
+pub fn rules_of(typed: [Text]) -> List<Rule> { typed.map(rule => rule_of(rule)) }
 
 // With so few different lines, generated hosts often agree. 0 is the blank line.
 pub type Letter = Int where 0 <= it <= 3

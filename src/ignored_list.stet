@@ -29,7 +29,7 @@ fn IgnoredList.refresh(edit self, state: App) {
   @revision = state.revision
   @items = tallies.list_ignored(state.fleet)
   texts = state.fleet.phrases.texts
-  rule = min(@rule, state.fleet.sieve.rules.size - 1)
+  rule = min(@rule, state.fleet.setup.ignore_rules.size - 1)
   @move_to(
     state,
     @items.find_where(item => item.key is some(key) and @text == texts[key])
@@ -49,7 +49,7 @@ fn IgnoredList.move_to(edit self, state: App, position: Int) {
 pub fn IgnoredList.show(edit self, edit state: App, edit notice: Text) {
   @refresh(state)
   if @items.is_empty() {
-    missing = if state.fleet.done_rules.is_empty() { "rules" } else { "rules for ignoring" }
+    missing = if state.fleet.setup.done_rules.is_empty() { "rules" } else { "rules for ignoring" }
     return ui.column(
       height: :fill,
       () => ui.label(" There are no {missing}. To add one, go back and press i on a line."),
@@ -71,7 +71,7 @@ pub fn IgnoredList.show(edit self, edit state: App, edit notice: Text) {
   keys.scroll_sideways(edit @left)
   if ui.is_pressed(:char(' '), help: "mark") { state.toggle_marks_of(@items[@cursor].tally.hosts) }
   if ui.is_pressed(:char('d'), help: "remove the rule") {
-    rule = copy state.fleet.sieve.rules[@rule]
+    rule = copy state.fleet.setup.ignore_rules[@rule]
     state.remove_ignore_rule(rule)
     notice = "Removed the rule {quoted(rule)}"
   }
@@ -103,7 +103,7 @@ fn IgnoredList.draw(self, edit frame: Frame, state: App) {
 // A text is followed by as many names as fit in `width`.
 fn describe(state: App, item: Item, width: Int) -> List<Run> {
   key = item.key else {
-    rule = quoted(state.fleet.sieve.rules[item.rule])
+    rule = quoted(state.fleet.setup.ignore_rules[item.rule])
     return [Run { text: "{wording.lines_on_hosts(item.tally)} by {rule}", style: strong }]
   }
 

@@ -146,9 +146,7 @@ fn main() -> u8 {
     )
   }
 
-  var files = Watcher(options.folder.path()), hosts = Fleet(setup.mask_settings)
-  hosts.set_ignore_rules(setup.ignore_rules)
-  hosts.set_done_rules(setup.done_rules)
+  var files = Watcher(options.folder.path()), hosts = Fleet(setup)
   _ = files.poll(edit hosts) catch e { return io.report(1, "chorus: {e}") }
 
   var screen = Screen { app: App(hosts), out, warnings: files.warnings }

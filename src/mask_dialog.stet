@@ -10,7 +10,7 @@ pub data MaskDialog { draft: Text = "" }
 
 // Returns false when the user closes the dialog.
 pub fn MaskDialog.show(edit self, edit state: App) -> Bool {
-  var settings = copy state.fleet.mask_settings, is_open = true
+  var settings = copy state.fleet.setup.mask_settings, is_open = true
   ui.dialog("masks", "Details to mask", width: :fixed(60), () => {
     for kind in Kind.all { kind_checkbox(edit settings, kind) }
     settings.patterns.retain(pattern => is_kept(pattern))
@@ -28,7 +28,7 @@ pub fn MaskDialog.show(edit self, edit state: App) -> Bool {
     if ui.is_pressed(:escape) { is_open = false }
   })
 
-  if settings != state.fleet.mask_settings { state.set_masks(settings) }
+  if settings != state.fleet.setup.mask_settings { state.set_masks(settings) }
   is_open
 }
 

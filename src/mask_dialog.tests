@@ -5,7 +5,7 @@ test "m changes the masks, and the groups follow" {
   expect shown.press("m").contains("2 groups")
   expect shown.press("\x1b[Zpid=*\r").contains("1 group")
   expect shown.press("\x1b[Z ").contains("2 groups")
-    and shown.screen.app.fleet.mask_settings.patterns.is_empty()
+    and shown.screen.app.fleet.setup.mask_settings.patterns.is_empty()
   expect not shown.press("\x1b").contains("Details to mask")
   expect shown.press("m \x1b").contains("web1 pid=10") and not shown.press("").contains("‹host›")
 }

@@ -1,5 +1,5 @@
 import random
-import ./helpers { fleet_of, line_for, output_for, rule_of, varied_runs }
+import ./helpers { fleet_of, line_for, output_for, rule_of, rules_of, varied_runs }
 import ./masks { Kind, MaskSettings }
 
 test "a row knows its hosts, and a host knows whether it's behind" {
@@ -135,9 +135,7 @@ test "hosts that go on with a run share its lines, wherever others waited or gav
 // Makes key 0's line a blank one, since those rejoin in a way of their own.
 fn with_blanks(text: Str) -> Text { text.replace(line_for(0), "") }
 
-fn rules_for(keys: [Key]) -> List<rules.Rule> {
-  keys.map(key => rule_of(with_blanks(line_for(key))))
-}
+fn rules_for(keys: [Key]) -> List<Text> { keys.map(key => with_blanks(line_for(key))) }
 
 test "the picture is the one that there'd be if the ignored lines had never been written" (
   seed: u64,
@@ -151,7 +149,7 @@ test "the picture is the one that there'd be if the ignored lines had never been
   // The rules come after some hosts' output, and before the others'.
   rules_come_at = rng.below(runs.size)
   for host, run in runs {
-    if host == rules_come_at { noisy.set_ignore_rules(rules_for(ignored)) }
+    if host == rules_come_at { noisy.set_ignore_rules(rules_of(rules_for(ignored))) }
 
     noisy.append(host, with_blanks(output_for(run)) + endings[host])
     quiet.append(
@@ -169,10 +167,7 @@ test "the picture is the one that there'd be if the ignored lines had never been
 }
 
 fn is_done(output: Str, done: Str, ignored: Str) -> Bool {
-  var hosts = fleet_of([output])
-  hosts.set_done_rules([rule_of(done)])
-  hosts.set_ignore_rules([rule_of(ignored)])
-  Merge(hosts).is_done[0]
+  Merge(fleet_of([output], ignore: [ignored], done: [done])).is_done[0]
 }
 
 test is_done {
@@ -198,15 +193,9 @@ test "done rules change only which hosts are done, and those aren't behind" (see
   endings = runs.map(_ => if rng.chance(0.2) { line_for(rng.below(16)) } else { "" })
   good = List.filled_by(rng.below(8), _ => Key(rng.below(16)))
   ignored = List.filled_by(rng.below(6), _ => Key(rng.below(16)))
-  var hosts = fleet_of(runs.map(_ => ""))
-  hosts.set_ignore_rules(rules_for(ignored))
-  for host, run in runs {
-    hosts.append(host, with_blanks(output_for(run)) + endings[host])
-  }
-
-  plain = Merge(hosts)
-  hosts.set_done_rules(rules_for(good))
-  judged = Merge(hosts)
+  outputs = List.filled_by(runs.size, host => with_blanks(output_for(runs[host])) + endings[host])
+  plain = Merge(fleet_of(outputs, ignore: rules_for(ignored)))
+  judged = Merge(fleet_of(outputs, ignore: rules_for(ignored), done: rules_for(good)))
   expect judged.groups == plain.groups and judged.departures == plain.departures
   expect judged.paths == plain.paths and judged.transcript == plain.transcript
   for host, run in runs {

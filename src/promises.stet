@@ -129,8 +129,10 @@ pub proof fn no_line_vanishes(merge: Merge, hosts: Fleet, host: HostId, line: Si
 pub proof fn only_matching_lines_are_left_out(hosts: Fleet, host: HostId, line: Size) {
   require host < hosts.hosts.size and line < hosts.hosts[host].keys.size
   claim hosts.sieve.keeps(hosts.hosts[host].keys[line])
-    == (rules.first_match(hosts.sieve.rules, hosts.masks.apply(hosts.hosts[host].lines[line]).text)
-      is none)
+    == (rules.first_match(
+      hosts.setup.ignore_rules,
+      hosts.masks.apply(hosts.hosts[host].lines[line]).text,
+    ) is none)
 }
 
 // The done rules change no group, head count or fork.
@@ -156,12 +158,12 @@ pub proof fn the_last_line_decides(merge: Merge, hosts: Fleet, id: HostId) {
   claim if host.keys.is_empty() or merge.is_mid_line[id] { not merge.is_done[id] }
   claim if host.keys.last() is some(key) and hosts.sieve.keeps(key) and not merge.is_mid_line[id] {
     last = hosts.masks.apply(host.lines[host.keys.size - 1]).text
-    merge.is_done[id] == (rules.first_match(hosts.done_rules, last) is not none)
+    merge.is_done[id] == (rules.first_match(hosts.setup.done_rules, last) is not none)
   }
 }
 
 // With no done rule, no host is done, so none is kept from counting as behind.
 pub proof fn nobody_is_done_without_a_rule(merge: Merge, hosts: Fleet) {
-  require merge.knows_who_is_done(hosts) and hosts.done_rules.is_empty()
+  require merge.knows_who_is_done(hosts) and hosts.setup.done_rules.is_empty()
   claim not merge.is_done.has(true)
 }

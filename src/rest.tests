@@ -87,7 +87,7 @@ test "a host that stops being done isn't chosen until r is pressed again, and th
 
 // Reads each host's exact copy from the end, for the done rules "b" and "took *".
 fn names_not_done(state: App) -> List<Text> {
-  ignores_a = state.fleet.sieve.rules.has(rule_of("a"))
+  ignores_a = state.fleet.setup.ignore_rules.has(rule_of("a"))
   var names = List<Text>()
   for id, host in state.fleet.hosts {
     var output = state.merge.original(state.fleet, id).utf8_lossy()

@@ -77,5 +77,5 @@ test "the box says why it refuses stars alone, and stays open" {
   var shown = viewer(apt_runs)
   screen = shown.press("i{erase}*\r")
   expect screen.contains(box_title) and screen.contains("stars alone would ignore every line")
-  expect shown.screen.app.fleet.sieve.rules.is_empty()
+  expect shown.screen.app.fleet.setup.ignore_rules.is_empty()
 }

@@ -4,32 +4,32 @@ import parallel
 import ./phrases { Key }
 import ./rules { Rule, first_match }
 
-// `rule_of` is indexed by Key, and has positions in `rules`.
-pub type Sieve { pub readonly rules: List<Rule>, pub readonly rule_of: List<Size?> }
+// `rule_of` is indexed by Key, and has positions in the rules for ignoring.
+pub type Sieve { pub readonly rule_of: List<Size?> }
 
 // Each of these phrases is under the first rule that matches it, if any does.
-pub spec fn Sieve.is_for(self, texts: [List<u8>]) -> Bool {
+pub spec fn Sieve.is_for(self, ignore_rules: [Rule], texts: [List<u8>]) -> Bool {
   @rule_of.size == texts.size and every key, text in texts {
-    text.size <= Size.max_items() and @rule_of[key] == first_match(@rules, text)
+    text.size <= Size.max_items() and @rule_of[key] == first_match(ignore_rules, text)
   }
 }
 
-pub fn Sieve.new(take wanted: List<Rule>, texts: [List<u8>]) -> Sieve {
-  claim identical(result.rules, wanted) and result.is_for(texts)
+pub fn Sieve.new(ignore_rules: [Rule], texts: [List<u8>]) -> Sieve {
+  claim result.is_for(ignore_rules, texts)
 
-  var sieve = Sieve { rules: wanted, rule_of: [] }
-  sieve.catch_up(texts)
+  var sieve = Sieve { rule_of: [] }
+  sieve.catch_up(ignore_rules, texts)
   sieve
 }
 
 // Matches the phrases that have been added since the last call.
-pub fn Sieve.catch_up(edit self, texts: [List<u8>]) {
-  proved require @rule_of.size <= texts.size and @is_for(texts[..@rule_of.size])
-  claim identical(@rules, old @rules) and @is_for(texts)
+pub fn Sieve.catch_up(edit self, ignore_rules: [Rule], texts: [List<u8>]) {
+  proved require @rule_of.size <= texts.size and @is_for(ignore_rules, texts[..@rule_of.size])
+  claim @is_for(ignore_rules, texts)
 
   // Threads would only slow a run that has no rules.
-  if @rules.is_empty() { return @rule_of.grow_to(texts.size, none) }
-  @rule_of.append(parallel.map(texts[@rule_of.size..], text => first_match(@rules, text)))
+  if ignore_rules.is_empty() { return @rule_of.grow_to(texts.size, none) }
+  @rule_of.append(parallel.map(texts[@rule_of.size..], text => first_match(ignore_rules, text)))
 }
 
 pub spec fn Sieve.keeps(self, key: Key) -> Bool { key < @rule_of.size and @rule_of[key] is none }

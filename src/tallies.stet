@@ -53,7 +53,7 @@ spec fn has_every_text(items: [Item], hosts: Fleet) -> Bool {
 pub fn list_ignored(hosts: Fleet) -> List<Item> {
   claim are_distinct(result) and every item in result { item.is_right(hosts) }
   claim has_every_text(result, hosts)
-    and every rule in 0..hosts.sieve.rules.size { has_item(result, rule, none) }
+    and every rule in 0..hosts.setup.ignore_rules.size { has_item(result, rule, none) }
 
   var items = rule_items(hosts) + text_items(hosts)
   items.sort_by(item => match item.key {
@@ -65,11 +65,11 @@ pub fn list_ignored(hosts: Fleet) -> List<Item> {
 }
 
 fn rule_items(hosts: Fleet) -> List<Item> {
-  claim result.size == hosts.sieve.rules.size and every rule, item in result {
+  claim result.size == hosts.setup.ignore_rules.size and every rule, item in result {
     item.rule == rule and item.key is none and item.is_right(hosts)
   }
 
-  found = count(hosts.hosts, hosts.sieve.rule_of, hosts.sieve.rules.size)
+  found = count(hosts.hosts, hosts.sieve.rule_of, hosts.setup.ignore_rules.size)
   List.filled_by(found.size, rule => Item { rule, key: none, tally: found[rule] })
 }
 

@@ -9,7 +9,6 @@ import ./original_view { Reader }
 import ./panels
 import ./rule_dialog { RuleDialog }
 import ./saving
-import ./setup { Setup }
 import ./transcript_view
 import ./wording { behind_style, faint, host_count, strong }
 
@@ -82,7 +81,7 @@ fn summary(state: App, hint: Str) {
   ignored = state.merge.ignored_count(state.fleet)
   runs: List<Run> = [
     Run { text: " {host_count(state.fleet.hosts.size)} in {groups}", style: strong },
-    Run { text: if state.fleet.done_rules.is_empty() { "" } else { ", {done} done" } },
+    Run { text: if state.fleet.setup.done_rules.is_empty() { "" } else { ", {done} done" } },
     Run { text: if behind > 0 { ", {behind} behind" } else { "" }, style: behind_style },
     Run { text: if state.marked.is_empty() { "" } else { ", {state.marked.size} marked" } },
     Run { text: if ignored > 0 { ", {wording.line_count(ignored)} ignored" } else { "" } },
@@ -180,19 +179,9 @@ fn save_hosts(edit screen: Screen) -> Text {
 
 // Returns what to tell the user.
 fn save_rules(state: App, out: Path) -> Text {
-  claim before saving.save_rules(_, saved) {
-    identical(saved.mask_settings, state.fleet.mask_settings)
-      and identical(saved.ignore_rules, state.fleet.sieve.rules)
-      and identical(saved.done_rules, state.fleet.done_rules)
-  }
+  claim before saving.save_rules(_, saved) { identical(saved, state.fleet.setup) }
 
-  setup = Setup {
-    mask_settings: state.fleet.mask_settings,
-    ignore_rules: state.fleet.sieve.rules,
-    done_rules: state.fleet.done_rules,
-  }
-
-  path = saving.save_rules(out, setup) catch e { return "Not saved: {e.unquoted()}" }
+  path = saving.save_rules(out, state.fleet.setup) catch e { return "Not saved: {e.unquoted()}" }
   "Saved the rules and masks in {path}"
 }
 

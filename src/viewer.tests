@@ -41,12 +41,10 @@ pub const ending_runs: List<Text> = [
 
 pub data Viewer { screen: Screen, session: ui.Session }
 
-// The rules are as for --ignore and --done. With 40 rows, a short run is all in sight.
-pub fn viewer(outputs: [Text], ignore: [Str] = [], done: [Str] = [], rows: Int = 40) -> Viewer {
-  var hosts = fleet_of(outputs)
-  hosts.set_ignore_rules(ignore.map(rule_of))
-  hosts.set_done_rules(done.map(rule_of))
-  Viewer { screen: Screen { app: App(hosts), out: "saved" }, session: ui.Session((80, rows)) }
+// With 40 rows, all of a short run is in sight.
+pub fn viewer(outputs: [Text], ignore: [Text] = [], done: [Text] = [], rows: Int = 40) -> Viewer {
+  screen = Screen { app: App(fleet_of(outputs, ignore, done)), out: "saved" }
+  Viewer { screen, session: ui.Session((80, rows)) }
 }
 
 // Returns the text on the screen after these keys are typed.
@@ -108,7 +106,7 @@ pub fn Viewer.disturb(edit self, edit rng: random.Rng) -> Text? {
       return name
     }
     2 => {
-      var settings = copy @screen.app.fleet.mask_settings
+      var settings = copy @screen.app.fleet.setup.mask_settings
       settings.set(:duration, rng.chance(0.5))
       @screen.app.set_masks(settings)
     }

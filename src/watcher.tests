@@ -1,7 +1,7 @@
 import random
 import system { FakeDisk }
-import ./masks { MaskSettings }
 import ./merge { Merge }
+import ./setup { Setup }
 
 with Fs, Disk, FileInfo, FileControl = FakeDisk.new()
 
@@ -9,7 +9,7 @@ type Watched { watcher: Watcher, hosts: Fleet }
 
 fn watch() -> Watched {
   io.make_folders("logs")
-  Watched { watcher: Watcher("logs"), hosts: Fleet(MaskSettings.usual()) }
+  Watched { watcher: Watcher("logs"), hosts: Fleet(Setup.usual()) }
 }
 
 fn Watched.has_changed(edit self) -> Bool { @watcher.poll(edit @hosts) }
