@@ -4,6 +4,7 @@ import extra/tui { Frame, Run, Style }
 import ./app { App }
 import ./fleet { HostId }
 import ./keys
+import ./lists
 import ./rules { Rule }
 import ./tallies { Item }
 import ./wording { faint, masked_runs, strong }
@@ -81,7 +82,7 @@ pub fn IgnoredList.show(edit self, edit state: App, edit notice: Text) {
 fn quoted(rule: Rule) -> Text { "'{rule.text}'" }
 
 fn IgnoredList.draw(self, edit frame: Frame, state: App) {
-  top = max(min(@cursor - frame.rows / 2, @items.size - frame.rows), 0)
+  top = lists.first_visible(@cursor, @items.size, frame.rows, rows_above: frame.rows / 2)
   for row, item in @items[top..].first_items(frame.rows) {
     is_at_cursor = top + row == @cursor
     hosts = item.tally.hosts
@@ -89,14 +90,10 @@ fn IgnoredList.draw(self, edit frame: Frame, state: App) {
     style = Style { bold: true, reverse: is_at_cursor }
     frame.put(0, row, if is_at_cursor { ">" } else { " " }, style)
     frame.append(count.pad_start(count_width - 1), style)
-    if not hosts.is_empty() and hosts.all(host => state.marked.has(state.fleet.hosts[host].name)) {
-      frame.append("*", strong)
-    }
-
-    // A frame of its own keeps a scrolled line off the counts.
-    var text = Frame((frame.columns - text_start, 1))
-    text.put_row(-@left, 0, describe(state, item, text.columns + @left))
-    frame.put_frame(text_start, row, text)
+    lists.append_star(edit frame, state, hosts)
+    lists.clip_row(edit frame, text_start, row, (edit part) => {
+      part.put_row(-@left, 0, describe(state, item, part.columns + @left))
+    })
   }
 }
 
@@ -122,8 +119,7 @@ fn describe(state: App, item: Item, width: Int) -> List<Run> {
 fn names_within(state: App, hosts: [HostId], width: Int) -> Text {
   var names = " "
   for host in hosts {
-    name = state.fleet.hosts[host].name
-    longer = if state.marked.has(name) { "{names} *{name}" } else { "{names} {name}" }
+    longer = "{names} {lists.starred_name(state, host)}"
     if tui.display_width(longer) > width { break }
     names = longer
   }

@@ -1,9 +1,10 @@
 // Shows one host's own output, as recovered from the merged transcript.
 import extra/term_ui as ui
-import extra/tui { Frame, Style }
+import extra/tui { Frame, Run }
 import ./app { App }
 import ./fleet { HostId }
 import ./keys
+import ./lists
 import ./saving
 import ./wording { behind_style, faint, strong }
 
@@ -81,25 +82,26 @@ fn line_count(state: App, host: HostId) -> Size {
     + if state.fleet.hosts[host].unfinished.is_empty() { 0 } else { 1 }
 }
 
-// A line has the color of its branch.
 fn draw(edit frame: Frame, state: App, host: HostId, top: Size, left: Size) {
   for line in top..min(top + frame.rows, line_count(state, host)) {
-    var text = Frame((frame.columns - number_width - 1, 1)), sign = ""
-    if line < state.fleet.hosts[host].keys.size {
-      var style = faint
-      match state.merge.row_of(host, line) {
-        some(row) => style = wording.line_style(state.merge.transcript.layout.column[row])
-        none => sign = ignored_sign
-      }
-
-      text.put(-left, 0, visible(state.merge.original_line(state.fleet, host, line)), style)
-    } else {
-      text.put(-left, 0, visible(state.fleet.hosts[host].unfinished), behind_style)
-    }
-
+    (sign, run) = describe(state, host, line)
     frame.put(0, line - top, sign + "{line + 1}".pad_start(number_width - sign.size), faint)
-    frame.put_frame(number_width + 1, line - top, text)
+    lists.clip_row(edit frame, number_width + 1, line - top, (edit part) => {
+      // `put_row` would drop a control character such as a form feed from the line's end.
+      part.put(-left, 0, run.text, run.style)
+    })
   }
+}
+
+// The sign beside a line, and its text, which has the color of its branch.
+fn describe(state: App, host: HostId, line: Size) -> (Str, Run) {
+  if line == state.fleet.hosts[host].keys.size {
+    return ("", Run { text: visible(state.fleet.hosts[host].unfinished), style: behind_style })
+  }
+
+  text = visible(state.merge.original_line(state.fleet, host, line))
+  row = state.merge.row_of(host, line) else return (ignored_sign, Run { text, style: faint })
+  ("", Run { text, style: wording.line_style(state.merge.transcript.layout.column[row]) })
 }
 
 fn visible(line: [u8]) -> Text { line.utf8_lossy().replace("\r", "␍").replace("\x1b", "␛") }

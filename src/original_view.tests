@@ -41,6 +41,11 @@ test "a host's own output has its ignored lines, each with a sign" {
   expect io.read("saved/web2-1.log") == apt_runs[1]
 }
 
+test "a host's own output shows a control character that ends a line" {
+  var shown = viewer(["page one \x0c\n"])
+  expect shown.press("\r").contains("1 page one ?\n")
+}
+
 test "the copy of a host's output is exact" {
   output = "\x1b[1mweb1\x1b[0m at 10:00 \r\n5%\r100%\n\nno line break"
   var shown = viewer([output])

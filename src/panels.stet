@@ -3,6 +3,7 @@ import extra/term_ui as ui
 import extra/tui { Frame, Run, Style }
 import ./app { App }
 import ./fleet { HostId }
+import ./lists
 import ./masks
 import ./story
 import ./transcript { last_row }
@@ -40,21 +41,17 @@ fn title(state: App, chosen: [HostId]) -> Text {
 fn draw_groups(edit frame: Frame, state: App) {
   order = state.merge.smallest_first()
   visited = order.find_where(group => state.visited_group() == group)
-  top = max(min((visited else 0) - frame.rows / 2, order.size - frame.rows), 0)
+  top = lists.first_visible(visited else 0, order.size, frame.rows, rows_above: frame.rows / 2)
   for row, group in order[top..].first_items(frame.rows) {
     is_visited = visited == top + row
-    size = "{state.merge.groups[group].members.size}".pad_start(4)
+    members = state.merge.groups[group].members
+    size = "{members.size}".pad_start(4)
     frame.put(0, row, if is_visited { ">{size}" } else { " {size}" }, Style {
       bold: true,
       reverse: is_visited,
     })
 
-    if state.merge.groups[group].members.all(
-      host => state.marked.has(state.fleet.hosts[host].name)
-    ) {
-      frame.append("*", strong)
-    }
-
+    lists.append_star(edit frame, state, members)
     frame.put_row(7, row, describe_group(state, group))
   }
 }
@@ -87,8 +84,7 @@ fn draw_hosts(edit frame: Frame, state: App, chosen: [HostId]) {
     chosen.first_items(if chosen.size > frame.rows { max(frame.rows - 1, 0) } else { frame.rows })
   name_width = shown.map(host => tui.display_width(state.fleet.hosts[host].name)).max() else 0
   for row, host in shown {
-    name = state.fleet.hosts[host].name
-    frame.put(0, row, if state.marked.has(name) { "*{name}" } else { " {name}" }, strong)
+    frame.put(0, row, lists.starred_name(state, host, no_star: " "), strong)
     frame.put_row(name_width + 2, row, [own_words(state, host)])
   }
 

@@ -1,6 +1,7 @@
 // Draws the transcript: head counts on the left, then the graph in its columns, and then the lines.
 import extra/tui { Frame, Run, Style }
 import ./app { App }
+import ./lists
 import ./story
 import ./transcript { Entry }
 import ./turns { Turn, TurnKind }
@@ -10,7 +11,7 @@ const count_width = 6
 const graph_start = 2 * count_width + 2
 
 // Where a column of the graph starts on the screen.
-fn cell_of(column: Int) -> Int { graph_start + 2 * column }
+fn cell_of(column: Size) -> Size { graph_start + 2 * column }
 
 // The row of keys at the bottom is full at 80 columns, and a second one would shrink the panels.
 const more_keys = "r rest  i ignore  I list ignored "
@@ -23,7 +24,7 @@ pub fn draw(edit frame: Frame, state: App, left: Size) {
   height = max(frame.rows - 1, 0)
 
   // The cursor rests a third of the way down, so that what follows a fork is in sight.
-  top = max(min(state.cursor - height / 3, entries.size - height), 0)
+  top = lists.first_visible(state.cursor, entries.size, height, rows_above: height / 3)
   text_start = cell_of(state.merge.transcript.columns_used)
   leader = state.visited_group().map(index => state.merge.groups[index].leader)
   for offset, entry in entries[top..].first_items(height) {
@@ -37,10 +38,8 @@ pub fn draw(edit frame: Frame, state: App, left: Size) {
       for edit run in runs { run.style = faint }
     }
 
-    // A frame of its own keeps a scrolled line off the graph.
-    var text = Frame((frame.columns - text_start, 1))
-    text.put_row(if entry.content is :turn(_) { 0 } else { -left }, 0, runs)
-    frame.put_frame(text_start, row, text)
+    scroll = if entry.content is :turn(_) { 0 } else { left }
+    lists.clip_row(edit frame, text_start, row, (edit part) => part.put_row(-scroll, 0, runs))
   }
 }
 
