@@ -1,7 +1,8 @@
 // What the screen shows, and what each key does.
 import extra/term_ui as ui
-import extra/tui { Run, Style }
+import extra/tui { Style }
 import ./app { App }
+import ./header
 import ./ignored_list { IgnoredList }
 import ./keys
 import ./mask_dialog { MaskDialog }
@@ -10,7 +11,7 @@ import ./panels
 import ./rule_dialog { RuleDialog }
 import ./saving
 import ./transcript_view
-import ./wording { behind_style, faint, host_count, strong }
+import ./wording { host_count, strong }
 
 const max_panel_rows = 12
 
@@ -37,7 +38,7 @@ pub fn show(edit screen: Screen) {
     reader.show(screen.app, screen.out, edit screen.notice)
     if ui.is_pressed(:escape, help: "back") or ui.is_pressed(:enter) { screen.reader = none }
   } else if edit screen.ignored is some(list) {
-    summary(screen.app, "")
+    header.show(screen.app, "")
     list.show(edit screen.app, edit screen.notice)
     if ui.is_pressed(:char('w'), help: "save rules") {
       screen.notice = save_rules(screen.app, screen.out)
@@ -55,7 +56,7 @@ pub fn show(edit screen: Screen) {
 }
 
 fn merged_view(edit screen: Screen) {
-  summary(screen.app, if screen.app.is_following() { "following " } else { "End to follow " })
+  header.show(screen.app, if screen.app.is_following() { "following " } else { "End to follow " })
   ui.with_size((_, rows) => {
     panel_rows = min(rows / 3 + 1, max_panel_rows)
     ui.canvas((edit frame) => transcript_view.draw(edit frame, screen.app, screen.left))
@@ -72,29 +73,6 @@ fn merged_view(edit screen: Screen) {
   }
 
   ignoring_keys(edit screen)
-}
-
-fn summary(state: App, hint: Str) {
-  behind = state.merge.hosts_where(host => state.merge.is_behind(host)).size
-  done = state.merge.is_done.count(is_done => is_done)
-  groups = state.merge.groups.size.with_noun("group", "groups")
-  ignored = state.merge.ignored_count(state.fleet)
-  runs: List<Run> = [
-    Run { text: " {host_count(state.fleet.hosts.size)} in {groups}", style: strong },
-    Run { text: if state.fleet.setup.done_rules.is_empty() { "" } else { ", {done} done" } },
-    Run { text: if behind > 0 { ", {behind} behind" } else { "" }, style: behind_style },
-    Run { text: if state.marked.is_empty() { "" } else { ", {state.marked.size} marked" } },
-    Run { text: if ignored > 0 { ", {wording.line_count(ignored)} ignored" } else { "" } },
-  ]
-
-  // With ignored lines, the counts can need the whole row.
-  ui.with_size(height: :fixed(1), (columns, _) => {
-    ui.row(gap: if ignored > 0 { 1 } else { 0 }, () => {
-      ui.styled_text(runs, wraps: false, width: if ignored > 0 { :fit } else { :fill })
-      if ignored > 0 and runs.sum(run => run.text.size) + 1 >= columns { return }
-      ui.label(hint, style: faint, align: :right, width: if ignored > 0 { :fill } else { :auto })
-    })
-  })
 }
 
 fn movement_keys(edit screen: Screen, page: Int) {
