@@ -257,32 +257,27 @@ fn App.names_of(self, hosts: [HostId]) -> List<Text> {
   hosts.map(host => copy @fleet.hosts[host].name)
 }
 
-// Marks the chosen hosts, or unmarks them if they're all marked.
-pub fn App.toggle_marks(edit self) {
-  spec chosen = (old self).chosen_names()
-  claim every name: Text {
-    @marked.has(name)
-      == if chosen.has(name) {
-        not chosen.all(other => (old @marked).has(other))
+// The toggled names are all marked now, or none is if they all were before. No other mark changes.
+spec fn are_toggled(marked: Set<Text>, before: Set<Text>, toggled: [Text]) -> Bool {
+  every name: Text {
+    marked.has(name)
+      == if toggled.has(name) {
+        not toggled.all(other => before.has(other))
       } else {
-        (old @marked).has(name)
+        before.has(name)
       }
   }
+}
+
+// Marks the chosen hosts, or unmarks them if they're all marked.
+pub fn App.toggle_marks(edit self) {
+  claim are_toggled(@marked, old @marked, (old self).chosen_names())
 
   @toggle_marks_of(@chosen())
 }
 
-// Marks these hosts, or unmarks them if they're all marked.
 pub fn App.toggle_marks_of(edit self, hosts: [HostId]) {
-  spec toggled = (old self).names_of(hosts)
-  claim every name: Text {
-    @marked.has(name)
-      == if toggled.has(name) {
-        not toggled.all(other => (old @marked).has(other))
-      } else {
-        (old @marked).has(name)
-      }
-  }
+  claim are_toggled(@marked, old @marked, (old self).names_of(hosts))
 
   names = Set.of(@names_of(hosts))
   @marked = if @marked.has_all(names) { @marked.difference(names) } else { @marked.union(names) }
