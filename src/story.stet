@@ -167,18 +167,6 @@ spec fn Story.leads_to(self, from: Int, key: Key, to: RowId) -> Bool {
   has_link(@rows, from, to) and key_at(@rows, to) == key
 }
 
-// A host that's behind another is on no row that the other hasn't passed.
-pub proof fn behind_is_on_the_same_path(story: Story, ahead: [Key], behind: [Key]) {
-  require ahead.starts_with(behind) and story.has_path_for(ahead) and story.has_path_for(behind)
-  claim if story.path(ahead) returns long and story.path(behind) returns short {
-    long.starts_with(short)
-  }
-
-  if story.path(ahead) returns long and story.path(behind) returns short {
-    paths_match(story, ahead, long, behind, short, behind.size)
-  }
-}
-
 fn Story.step(self, from: RowId, key: Key) -> RowId? {
   claim if result is some(row) { @leads_to(from, key, row) }
   claim if result is none { @lacks_step(from, key) }
