@@ -80,16 +80,22 @@ fn effect_of(sequence: [u8]) -> Effect {
   }
 }
 
-const text_ends = ascii_set("\r\x08\x1b")
-
-// The piece that starts here, and its end.
-fn piece_at(line: [u8], at: Size) -> (Effect, Size) {
+// The code that starts here, if one does, and its end.
+inline fn code_at(line: [u8], at: Size) -> (Effect, Size)? {
   match line[at] {
     '\r' => (:go_back, at + 1)
     0x08 => (:backspace, at + 1)
     0x1b if control_sequence(line, at) is some(end) => (effect_of(line[at..end]), end)
-    else => (:text, at + 1 + (line[at + 1..].find_in(text_ends) else line.size - at - 1))
+    else => none
   }
+}
+
+const code_starts = ascii_set("\r\x08\x1b")
+
+// The code or the text that starts here, and its end.
+fn piece_at(line: [u8], at: Size) -> (Effect, Size) {
+  code_at(line, at)
+    else (:text, at + 1 + (line[at + 1..].find_in(code_starts) else line.size - at - 1))
 }
 
 // Where the line has some text, with no code inside it.
@@ -161,14 +167,14 @@ fn last_char_size(text: [u8]) -> Size {
 pub fn last_version(line: [u8]) -> (Size, Size) {
   var seen: (Size, Size) = (0, 0), version_start: Size = 0, at: Size = 0
   while at < line.size {
-    (effect, end) = piece_at(line, at)
-    if effect is :go_back { version_start = end }
-    if effect is :text
-        and line[at..end].find_last_where(byte => not spaces.has(byte)) is some(last) {
-      seen = (version_start, at + last + 1)
+    // Only a control character can start a code, and testing that first keeps plain text quick.
+    if line[at] < ' ' and code_at(line, at) is some((effect, end)) {
+      if effect is :go_back { version_start = end }
+      at = end
+    } else {
+      if not spaces.has(line[at]) { seen = (version_start, at + 1) }
+      at += 1
     }
-
-    at = end
   }
 
   seen
