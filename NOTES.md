@@ -10,9 +10,9 @@
 4. No line vanishes. Each whole line of each host is counted either in the transcript or in I's list,
    never both, and an unfinished line is never ignored.
 5. The number beside a line is the number of hosts that said it there.
-6. The groups, head counts and forks depend only on the masks, and on the lines that the files hold
-   now and that aren't ignored. The done rules make no difference to them, and the order in which
-   output arrived makes none to what I see.
+6. What I see depends on what the files hold now, and not on the order in which it arrived. The
+   groups, head counts and forks are just those that I'd get with no done rules, and if the ignored
+   lines had never been written.
 7. While host names are masked, every watched host's name is masked in every host's output, unless
    it's made of digits alone.
 8. While colors are masked, the codes that show nothing, which README.md lists, never set hosts apart
