@@ -246,16 +246,20 @@ up to 0.1 s for each done rule.
   right.
 - Long names can leave no room for a host's line in the panel. Press Enter to read it.
 
-## What's proved
-In short, Stet's prover has shown these for every input:
+## What's proved and what's only tested
+In short, these are proved for every input:
 - Every host is in exactly one group, and one that's merely behind is never set apart for that.
 - No byte that was read is lost, and an exact copy has them all.
 - The number beside a line is right, and each branch has just the hosts that take it.
 - A saved list has just the marked or chosen hosts, and no file is ever overwritten.
 
+These are only tested: how the files are read, what a mask hides, what a rule matches, what each
+option and key does, and how the screen is drawn.
+
+### What's proved, in detail
 The proofs begin at the bytes that were read for each host, and end at what's handed to the screen
 or the disk. They take the masks and rules as given. It isn't proved that the program never panics
-or hangs. The rest of this section has the details.
+or hangs.
 
 **A host's output** (src/fleet.stet, src/merge.stet)
 - No change of masks or rules, and no other host's coming or going, loses any of a host's bytes.
@@ -310,10 +314,7 @@ or hangs. The rest of this section has the details.
   the current rules and masks under a name that's free. An exact copy is always saved as a private
   file.
 
-## What's only tested
-In short, tests alone check how the files are read, what a mask hides, what a rule matches, what
-each option and key does, and how the screen is drawn. These are the details.
-
+### What's only tested, in detail
 **Files**
 - A file that's replaced, emptied or removed is noticed. The tests compare the view with the files
   after random changes, and with reads that fail.
