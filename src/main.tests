@@ -282,6 +282,19 @@ test "progress that's redrawn or erased keeps no host from being done" {
   expect io.read("saved/web3-1.log") == io.read("runs/web3.log")
 }
 
+test "a host is done by the last version of its line that has anything to see" {
+  run_as_written()
+  write_runs([
+    "Receiving 10%\rReceiving 100%\r   \r\n",
+    "5%\x1b[1GReceiving 100%\n",
+    "Receiving 100%\rE: x\n",
+  ])
+
+  screen = screen_after(["runs", "--done", "Receiving 100%"], "rs")
+  expect screen.contains("3 hosts in 2 groups, 2 done")
+  expect io.read("saved/hosts-1.txt") == "web3\n"
+}
+
 test "what a backspace takes back sets no host apart" {
   run_as_written()
   write_runs([

@@ -132,8 +132,49 @@ fn terminal_codes_set_no_host_apart() {
   quit(child, terminal)
 }
 
+// `line` makes a line from its host's name and its number.
+fn opens_as_one_group(line_count: Size, last_line: Str, line: fn(Str, Int) -> Text) {
+  write_logs(host => List.filled_by(line_count, at => line(host_name(host), at) + "\n").join(""))
+  child = start()
+  terminal = Exec.stream(child, :input) else panic("it has no terminal")
+  var screen = tui.Pane.new(80, 24, 0)
+  wait_for(terminal, edit screen, "200 hosts in 1 group ")
+  wait_for(terminal, edit screen, "200   200  ■ {last_line}")
+  quit(child, terminal)
+}
+
+fn progress_bars_read_as_their_last_versions() {
+  dpkg = List.filled_by(21, step => "(Reading database ... {5 * step}%\r").join("")
+  opens_as_one_group(1500, "step 1499", (_, at) => "{dpkg}step {at}")
+
+  git = List
+    .filled_by(100, done => "Receiving objects: {"{done}".pad_start(3)}% ({12 * done}/1200)\r")
+    .join("")
+  opens_as_one_group(5000, "step 4999", (_, at) => {
+    if at % 20 == 0 { "{git}step {at}" } else { "step {at}" }
+  })
+
+  short = List.filled_by(40, done => "{done}%\r").join("")
+  opens_as_one_group(5000, "step 4999", (_, at) => "{short}step {at}")
+
+  npm = "⠙\x1b[1G\x1b[0K".repeat(8)
+  opens_as_one_group(2500, "step 2499", (_, at) => "{npm}step {at}")
+}
+
+fn plain_and_colored_lines_are_masked() {
+  opens_as_one_group(5000, "Setting up package-4999 (1.2.3) on ‹host› ...", (host, at) => {
+    "Setting up package-{at} (1.2.3) on {host} ..."
+  })
+
+  opens_as_one_group(5000, "[‹time›] ‹host› step 4999", (host, at) => {
+    "\x1b[32m[12:00:00]\x1b[0m {host} \x1b[1mstep\x1b[m {at}"
+  })
+}
+
 fn main() {
   failed_hosts_are_saved()
   terminal_codes_set_no_host_apart()
   blank_lines_cost_no_more_than_others()
+  progress_bars_read_as_their_last_versions()
+  plain_and_colored_lines_are_masked()
 }
