@@ -2,6 +2,7 @@
 //
 // A line goes through `silent_codes`, `colors_and_erasures` and `last_version` in that order, and
 // each is given what the one before has left. Each list of spans is in order.
+import cost
 import ./masking { Span }
 
 // There's nothing to see in these.
@@ -165,6 +166,9 @@ fn last_char_size(text: [u8]) -> Size {
 // A progress bar goes back to the start of its line to redraw it. This returns the start and the
 // end of the last version that has anything to see.
 pub fn last_version(line: [u8]) -> (Size, Size) {
+  // Whatever comes before the last \r ahead of that version costs nothing, and the rest is linear.
+  claim cost.steps() <= 32 * (line.size - (line[..result.0].find_last('\r') else 0) + 1)
+
   var seen: (Size, Size) = (0, 0), version_start: Size = 0, at: Size = 0
   while at < line.size {
     // Only a control character can start a code, and testing that first keeps plain text quick.
