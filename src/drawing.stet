@@ -47,6 +47,11 @@ fn title_end(line: [u8], start: Size) -> Size? {
 
 // The end of the control sequence that starts here, such as one that sets a color.
 pub fn control_sequence(line: [u8], at: Size) -> Size? {
+  // Even if the sequence is never ended, the search stops at the next escape.
+  claim every stop in at + 1..=line.size {
+    if is_escape_or_end(line, stop) { cost.steps() <= stop - at + 4 }
+  }
+
   if line[at..].starts_with("\x1b(B") { return at + 3 }
   if not line[at..].starts_with("\x1b[") { return none }
   var end = at + 2
@@ -55,6 +60,8 @@ pub fn control_sequence(line: [u8], at: Size) -> Size? {
 }
 
 expect control_sequence("\x1b[1;31mred", 0) == 7 and control_sequence("\x1b[1", 0) is none
+
+spec fn is_escape_or_end(line: [u8], at: Size) -> Bool { at >= line.size or line[at] == 0x1b }
 
 // What a piece of a line does.
 type Effect =
@@ -169,8 +176,31 @@ pub fn last_version(line: [u8]) -> (Size, Size) {
   // Whatever comes before the last \r ahead of that version costs nothing, and the rest is linear.
   claim cost.steps() <= 32 * (line.size - (line[..result.0].find_last('\r') else 0) + 1)
 
-  var seen: (Size, Size) = (0, 0), version_start: Size = 0, at: Size = 0
+  // A \r is never inside a control sequence, so the line can be read from any of them.
+  var rest = line
+  while rest.find_last('\r') is some(at) {
+    invariant line.starts_with(rest) and cost.steps() <= 32 * (line.size - rest.size)
+
+    if last_version_from(rest, at) is some(version) { return version }
+    rest = rest[..at]
+  }
+
+  last_version_from(rest, 0) else (0, 0)
+}
+
+// The same, reading forward from `start`, or none if there's nothing to see from there on.
+fn last_version_from(line: [u8], start: Size) -> (Size, Size)? {
+  require start <= line.size
+  claim if result is some(version) { version.0 <= line.size }
+  claim cost.steps() <= 16 * (line.size - start)
+
+  var seen: (Size, Size)? = none, version_start = start, at = start
   while at < line.size {
+    // After a sequence that's never ended, the bytes up to the next escape are read twice.
+    invariant every stop in at..=line.size {
+      if is_escape_or_end(line, stop) { cost.steps() <= 15 * (at - start) + (stop - start) }
+    }
+
     // Only a control character can start a code, and testing that first keeps plain text quick.
     if line[at] < ' ' and code_at(line, at) is some((effect, end)) {
       if effect is :go_back { version_start = end }
