@@ -314,6 +314,11 @@ or hangs.
   the current rules and masks under a name that's free. An exact copy is always saved as a private
   file.
 
+**Progress bars** (src/drawing.stet)
+- The search for a line's last version spends no steps on what's before the last `\r` ahead of that
+  version, and at most a fixed number for each later byte. Reading the line, looking for other codes
+  in it and keeping it aren't covered, and nor is the time by the clock.
+
 ### What's only tested, in detail
 **Files**
 - A file that's replaced, emptied or removed is noticed. The tests compare the view with the files
