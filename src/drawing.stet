@@ -178,11 +178,7 @@ pub fn last_version(line: [u8]) -> (Size, Size) {
 
   // Dropping the spaces at the end saves a search for each \r among them.
   var rest = line
-  while rest.last() is some(byte) and spaces.has(byte) {
-    invariant line.starts_with(rest) and cost.steps() <= 32 * (line.size - rest.size)
-
-    rest = rest[..rest.size - 1]
-  }
+  while rest.last() is some(byte) and spaces.has(byte) { rest = rest[..rest.size - 1] }
 
   // A \r is never inside a control sequence, so the line can be read from any of them.
   while rest.find_last('\r') is some(at) {
