@@ -314,11 +314,6 @@ or hangs.
   the current rules and masks under a name that's free. An exact copy is always saved as a private
   file.
 
-**Progress bars** (src/drawing.stet)
-- The search for a line's last version spends no steps on what's before the last `\r` ahead of that
-  version, and at most a fixed number for each later byte. Reading the line, looking for other codes
-  in it and keeping it aren't covered, and nor is the time by the clock.
-
 ### What's only tested, in detail
 **Files**
 - A file that's replaced, emptied or removed is noticed. The tests compare the view with the files
@@ -330,6 +325,7 @@ or hangs.
 - Every host's name is masked unless it's digits alone, also without its user and its port.
 - Codes that show nothing make no difference, and a redrawn line reads as its last version. The
   tests put such codes between any two bytes, and compare random redraws with a plain model.
+- The search for a line's last version passes over the earlier ones, if each ends in `\r`.
 - The groups, counts and forks come out just as if the ignored lines had never been written.
 - Wrong rules and rules files are refused, and the rule that i offers matches just its own line.
 

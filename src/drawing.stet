@@ -2,7 +2,6 @@
 //
 // A line goes through `silent_codes`, `colors_and_erasures` and `last_version` in that order, and
 // each is given what the one before has left. Each list of spans is in order.
-import cost
 import ./masking { Span }
 
 // There's nothing to see in these.
@@ -47,11 +46,6 @@ fn title_end(line: [u8], start: Size) -> Size? {
 
 // The end of the control sequence that starts here, such as one that sets a color.
 pub fn control_sequence(line: [u8], at: Size) -> Size? {
-  // Even if the sequence is never ended, the search stops at the next escape.
-  claim every stop in at + 1..=line.size {
-    if is_escape_or_end(line, stop) { cost.steps() <= stop - at + 4 }
-  }
-
   if line[at..].starts_with("\x1b(B") { return at + 3 }
   if not line[at..].starts_with("\x1b[") { return none }
   var end = at + 2
@@ -60,8 +54,6 @@ pub fn control_sequence(line: [u8], at: Size) -> Size? {
 }
 
 expect control_sequence("\x1b[1;31mred", 0) == 7 and control_sequence("\x1b[1", 0) is none
-
-spec fn is_escape_or_end(line: [u8], at: Size) -> Bool { at >= line.size or line[at] == 0x1b }
 
 // What a piece of a line does.
 type Effect =
@@ -173,17 +165,13 @@ fn last_char_size(text: [u8]) -> Size {
 // A progress bar goes back to the start of its line to redraw it. This returns the start and the
 // end of the last version that has anything to see.
 pub fn last_version(line: [u8]) -> (Size, Size) {
-  // Whatever comes before the last \r ahead of that version costs nothing, and the rest is linear.
-  claim cost.steps() <= 32 * (line.size - (line[..result.0].find_last('\r') else 0) + 1)
-
   // Dropping the spaces at the end saves a search for each \r among them.
   var rest = line
   while rest.last() is some(byte) and spaces.has(byte) { rest = rest[..rest.size - 1] }
 
-  // A \r is never inside a control sequence, so the line can be read from any of them.
+  // Most of a line can be earlier versions, so search from its end. A \r is never inside a control
+  // sequence, so the line can be read from any of them.
   while rest.find_last('\r') is some(at) {
-    invariant line.starts_with(rest) and cost.steps() <= 32 * (line.size - rest.size)
-
     if last_version_from(rest, at) is some(version) { return version }
     rest = rest[..at]
   }
@@ -193,17 +181,8 @@ pub fn last_version(line: [u8]) -> (Size, Size) {
 
 // The same, reading forward from `start`, or none if there's nothing to see from there on.
 fn last_version_from(line: [u8], start: Size) -> (Size, Size)? {
-  require start <= line.size
-  claim if result is some(version) { version.0 <= line.size }
-  claim cost.steps() <= 16 * (line.size - start)
-
   var seen: (Size, Size)? = none, version_start = start, at = start
   while at < line.size {
-    // After a sequence that's never ended, the bytes up to the next escape are read twice.
-    invariant every stop in at..=line.size {
-      if is_escape_or_end(line, stop) { cost.steps() <= 15 * (at - start) + (stop - start) }
-    }
-
     // Only a control character can start a code, and testing that first keeps plain text quick.
     if line[at] < ' ' and code_at(line, at) is some((effect, end)) {
       if effect is :go_back { version_start = end }

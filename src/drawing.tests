@@ -3,9 +3,11 @@ import random
 // If each search read all the earlier versions, this would pass stet's limit on a test's steps.
 test "a progress bar's last version is found at once, however often it has been redrawn" {
   version = each("(Reading database ... 45%", "Receiving objects:  45% (540/1200)", "45%")
-  line = "{version}\r".repeat(200_000)
-  for end in version.size..line.size by version.size + 1 {
-    expect last_version(line[..end]) == (end - version.size, end)
+  unseen = each("", "\r", "  \r    \r", "\x1b[?25h", "\r\x1b[1A\x1b[1G")
+  redraw = "\r{version}{unseen}"
+  line = redraw.repeat(200_000)
+  for at in 0..line.size by redraw.size {
+    expect last_version(line[..at + redraw.size]) == (at + 1, at + 1 + version.size)
   }
 }
 
